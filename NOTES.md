@@ -1,0 +1,27 @@
+# Notes
+
+## Open questions
+The brief doesn't settle these. Each says what the app does for now.
+
+- **Is a square unfinished while it waits for a parent?** Yes, so a child can't claim another until it's approved. Otherwise sending one back could leave them holding two.
+- **May a child claim the last square of a line that they've done alone?** Yes, after a warning. That line then doesn't win, unless a parent reopens a square and another child does it.
+- **What happens on Sunday night?** Nothing more can be claimed on that board. A square that's already held can still be finished, approved or given back, and is that child's one square until then.
+
+## Who may do what
+- **A visitor** can sign in, or create an account with an email address. They see nothing of any family.
+- **A grown-up with no family** can start one, or join one by a parent's invitation.
+- **A parent** sees all of their family. They plan boards, approve squares, send them back, reopen them, hand out treats, and add or remove people. They never claim a square.
+- **A child** sees their family's boards, treats and past weeks. They claim a square, mark it ready or give it back.
+
+## Rules that always hold
+1. Each child holds at most one unfinished square, counting every week's board.
+2. No square has two holders, and no child can take a square from another.
+3. Only a child claims a square, for themselves, and only its holder marks it ready.
+4. Only a parent approves a square, and only once it's ready. It counts for the child who held it.
+5. A row, column or diagonal wins when all its squares are approved and at least two different children did them, and not otherwise.
+6. A line wins once. It then stays won, and keeps its treat.
+7. A treat is only handed out for a line that has won, and only by a parent.
+8. Only a parent changes the chores and treats, and no chore changes once it's claimed.
+9. A highlighted square would finish a line, and the children that it names are the ones who would win it.
+10. Nobody sees or changes anything of a family that they aren't in.
+11. A family always has a parent, and only its parents decide who is in it. Nobody is in two families.
