@@ -2,7 +2,7 @@
 // don't test the user themselves.
 import calls
 import server/backend { User }
-import server/private_rows { Reader }
+import server/private_rows { Private, Reader }
 import ./family { Family, Role }
 import ./state { State }
 
@@ -32,6 +32,16 @@ pub fn member(db: State, user: User) -> Viewer {
     else fail calls.forbidden("You aren't in a family yet.").with_code("no_family")
 }
 
+pub fn parent(db: State, user: User) -> Viewer {
+  viewer = member(db, user)
+  if viewer.role is not :parent { fail calls.forbidden("Only a parent can do that.") }
+  viewer
+}
+
 pub fn check_has_no_family(db: State, user: User) {
   if find_viewer(db, user) is not none { fail calls.forbidden("You're already in a family.") }
+}
+
+pub fn Viewer.save_family(self, edit db: State, take changed: Family) {
+  db.families.put(@reader.owner, Private(@reader.owner, changed))
 }

@@ -1,6 +1,7 @@
 import server/access_test { Customer }
 import server/scenarios
-import ./account { joined }
+import ./account { joined, signed_in }
+import ./children { child_of }
 import ./families { founder }
 import ./main { play }
 
@@ -13,10 +14,20 @@ test "each route keeps families apart" with scenarios {
   ])
 }
 
+// This lists what a child may use, so that a route that's added later is refused too.
+const not_for_children = """
+  /_calls/* except /_calls/account/* /_calls/reset/* /_calls/session /_calls/sign_out
+  /_calls/families/me
+  """
+
 // This is called for each of two families, on one server.
 fn set_up_family(name: Str) -> Customer {
   signed_out = joined("old-{name}")
   expect signed_out.post("/_calls/sign_out", "").status() == 204
   parent = founder(name)
-  Customer { people: [parent], refused: [(signed_out, "/_calls/families/*")] }
+  child = child_of(parent, "kid-{name}")
+  Customer {
+    people: [parent, signed_in(name), copy child],
+    refused: [(signed_out, "/_calls/families/*"), (child, not_for_children)],
+  }
 }

@@ -17,10 +17,11 @@ export mutation join(
   backend.sign_up_with_code(edit session, email, password, code, database, (_, _) => {})
 }
 
-export mutation sign_in(edit session: Session, email: Text, password: Password) by anyone {
+// `login` is a grown-up's email address or a child's username. Tablets often add a space after it.
+export mutation sign_in(edit session: Session, login: Text, password: Password) by anyone {
   safe to repeat
 
-  backend.sign_in(edit session, email, password, database)
+  backend.sign_in(edit session, login.trim(), password, database)
 }
 
 export mutation change_password(

@@ -43,7 +43,7 @@ pub fn join_by_form(tab: BrowserTab, name: Str) {
 }
 
 pub fn sign_in_by_form(tab: BrowserTab, name: Str, password: Str) {
-  tab.type("Email", "{name}@example.com")
+  tab.type("Username or email", "{name}@example.com")
   tab.type("Password", password)
   tab.click("Sign in")
 }

@@ -1,18 +1,38 @@
 // Starting a family, and looking after it.
 import server/backend { Tx, User }
 import server/private_rows { Private }
+import ../share/mascots { Mascot }
 import ./access
-import ./family { Family, Name, Parent, Settings }
+import ./family { Family, Name, Parent, Profile, Settings }
 import ./state { State }
 
-pub data Me { name: Text, family_name: Text, is_parent: Bool }
+pub data Me { name: Text, mascot: Mascot?, family_name: Text, is_parent: Bool }
 
 export query me(user: User, db: State) -> Me {
   viewer = access.member(db, user)
   Me {
-    name: viewer.family.parents.first_where(it => it.id == viewer.id)?.name else "",
+    name: viewer.family.name_of(viewer.id),
+    mascot: viewer.family.profile_of(viewer.id)?.mascot,
     family_name: viewer.family.settings.name,
     is_parent: viewer.role is :parent,
+  }
+}
+
+pub data ListedParent { key id: Text, name: Text, is_me: Bool }
+pub data ListedChild { key id: Text, profile: Profile, username: Text }
+pub data Roster { settings: Settings, parents: List<ListedParent>, children: List<ListedChild> }
+
+export query roster(user: User, db: State) -> Roster {
+  viewer = access.parent(db, user)
+  Roster {
+    settings: viewer.family.settings,
+    parents: viewer.family.parents.map(it => ListedParent {
+      id: it.id,
+      name: it.name,
+      is_me: it.id == viewer.id,
+    }),
+    children: viewer.family.players()
+      .map(it => ListedChild { id: it.id, profile: it.profile, username: it.username }),
   }
 }
 

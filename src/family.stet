@@ -1,24 +1,64 @@
 // A family as it's saved.
+import calls
 import tzdata
+import ../share/mascots { Mascot }
+
+// A family is one row, so it has to stay small.
+const max_people = 30
 
 // A form shows the message that follows each `where`.
 pub type Name = Text
   where not it.is_blank() and it.char_count() <= 30, "Enter a name of up to 30 characters."
+
+// It has no @, so a child's account can't take a grown-up's email address.
+pub type Username = Text
+  where 3 <= it.size <= 30
+      and it.bytes.all(c => c is 'a'..='z' | 'A'..='Z' | '0'..='9' | '.' | '-'),
+    "Use 3 to 30 letters, digits, dots or dashes."
 
 pub type Role = parent | child
 
 // A person's id is their account's.
 pub data Parent { key id: Text, name: Name }
 
+pub data Profile { name: Name, mascot: Mascot }
+
+// A child who has left is kept, so that their old squares still have their name.
+pub data Child { key id: Text, profile: Profile, username: Username, has_left: Bool = false }
+
 pub data Settings { name: Name, time_zone: Text }
 
-pub data Family { settings: Settings, parents: List<Parent> } where not parents.is_empty()
+pub data Family { settings: Settings, parents: List<Parent>, children: List<Child> = [] }
+  where not parents.is_empty()
 
 // Returns none for anyone who isn't in the family.
 pub fn Family.role_of(self, id: Str) -> Role? {
-  if @parents.any(parent => parent.id == id) { :parent } else { none }
+  if @parents.any(parent => parent.id == id) { return :parent }
+  if @children.any(child => child.id == id and not child.has_left) { :child } else { none }
 }
 
-pub fn Family.member_ids(self) -> List<Text> { @parents.map(parent => parent.id) }
+// The children who are still in the family.
+pub fn Family.players(self) -> List<Child> { @children.filter(child => not child.has_left) }
+
+pub fn Family.member_ids(self) -> List<Text> {
+  @parents.map(parent => parent.id) + @players().map(child => child.id)
+}
+
+pub fn Family.profile_of(self, id: Str) -> Profile? {
+  @children.first_where(child => child.id == id)?.profile
+}
+
+pub fn Family.name_of(self, id: Str) -> Text {
+  if @profile_of(id) is some(profile) { return profile.name }
+  @parents.first_where(parent => parent.id == id)?.name else panic("they were never in this family")
+}
+
+pub fn Family.check_has_room(self) {
+  if @parents.size + @children.size >= max_people {
+    fail calls.invalid(
+      "A family can have up to {max_people} people, counting children who have left."
+    )
+  }
+}
 
 pub fn is_time_zone(name: Str) -> Bool { tzdata.load(name) is not none }

@@ -24,9 +24,9 @@ pub State is store.Tables
 
 pub const database = saved_state.Database<State>.new()
 
-// Users sign in with an email address that they've shown is theirs. Their session is in a cookie.
+// Grown-ups sign in with an email address, which `account.join` confirms. Children have a Username.
 pub const store_options: saved_state.Options = saved_state.Options {
-  members: members.Options { token_transport: :cookie, names: :confirmed_emails },
+  members: members.Options { token_transport: :cookie, names: :custom },
 }
 
 pub State is saved_state.Stored {

@@ -3,6 +3,7 @@ import calls { CallError }
 import ./layout { Layout }
 import ./account_screen
 import ./board_screen
+import ./family_screen
 import ./reset_screens
 import ./sign_in { SignInForm }
 import ./start_family { StartFamily }

@@ -1,8 +1,11 @@
 // What the screens share.
 import avatar { Avatar }
 import icons { Icon }
+import router
 import widgets/menus
+import widgets/toasts
 import ../../src/families { Me }
+import ./mascot_badge { MascotBadge }
 import ./sign_in { SignInAgain }
 
 // Goes around every screen.
@@ -12,6 +15,7 @@ pub view Layout(children: view()) {
 
   // An invisible screen keeps its typing and its scroll position.
   <div class.signed-out={Server.session_ended}>children()</div>
+  <toasts.ToastList/>
 
   // The last title wins, and the screen's may be private.
   if Server.session_ended { <title>"Sign in again"</title> }
@@ -23,12 +27,23 @@ pub view NarrowLayout(children: view()) in Layout { <main class="flow narrow">ch
 // Goes around the screens that are for someone in a family.
 pub view FamilyLayout(children: view()) in Layout {
   live me = await Server.families.me()
+  live section: Text = router.segments().first() else ""
 
   task live { await Server.follow_changes() }
 
   <div class="shell">
     <header>
       <a class="brand" href="/"><Icon name={icons.grid_3x3}/>"Chore Bingo"</a>
+      <nav>
+        <a href="/" aria-current={if @section is "" | "week" | "plan" { "page" }}>
+          <Icon name={icons.layout_grid}/>"Board"
+        </a>
+        if @me.is_parent {
+          <a href="/family" aria-current={if @section == "family" { "page" }}>
+            <Icon name={icons.users}/>"Family"
+          </a>
+        }
+      </nav>
       <AccountMenu me={@me}/>
     </header>
     <main class="flow">children()</main>
@@ -38,7 +53,14 @@ pub view FamilyLayout(children: view()) in Layout {
 view AccountMenu(me: Me) {
   <div class="row end">
     <menus.Menu class="ghost" aria-label="Menu for {me.name}">
-      view label() { <Avatar name={me.name}/> {me.name} }
+      view label() {
+        if me.mascot is some(mascot) {
+          <MascotBadge mascot={mascot}/>
+        } else {
+          <Avatar name={me.name}/>
+        }
+        {me.name}
+      }
       <menus.MenuLink href="/account">"Change password"</menus.MenuLink>
       <menus.MenuItem on.click={Server.sign_out("/")}>"Sign out"</menus.MenuItem>
     </menus.Menu>

@@ -8,6 +8,7 @@ view ForgotPassword() at "/forgot-password" in NarrowLayout {
 
   <title>"Forgot your password?"</title>
   <h1>"Forgot your password?"</h1>
+  <p class="muted">"If you sign in with a username, ask a parent for a new password."</p>
   <form
     class="card"
     on.submit={

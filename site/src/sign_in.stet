@@ -12,7 +12,13 @@ pub view SignInForm() {
       <JoinForm/>
     } else {
       <form on.submit={await Server.account.sign_in(form)}>
-        <Field label="Email" name="email" type="email" required autocomplete="username"/>
+        <Field
+          label="Username or email"
+          name="login"
+          required
+          autocomplete="username"
+          autocapitalize="none"
+        />
         <Field
           label="Password"
           name="password"

@@ -1,0 +1,59 @@
+// Where parents see and change who is in the family.
+import avatar { Avatar }
+import icons { Icon }
+import ../../share/mascots { Mascot }
+import ../../src/families { ListedChild, ListedParent }
+import ./child_forms { AddChildDialog }
+import ./layout { FamilyLayout }
+import ./mascot_badge { MascotBadge }
+
+view FamilyScreen() at "/family" in FamilyLayout {
+  live roster = await Server.families.roster()
+  live unused = Mascot.all.filter(mascot => @roster.children.all(it => it.profile.mascot != mascot))
+  var is_adding = false
+
+  <title>"Family"</title>
+  <header>
+    <h1>{@roster.settings.name}</h1>
+    <button class="primary" on.click={@is_adding = true}>
+      <Icon name={icons.plus}/>"Add a child"
+    </button>
+  </header>
+  if @is_adding {
+    <AddChildDialog suggested={@unused.first() else :fox} on.close={@is_adding = false}/>
+  }
+  <div class="columns">
+    <section class="panel wide">
+      <h2>"Children"</h2>
+      <ul class="list children">
+        for child in @roster.children { <ChildRow child={child}/> }
+      </ul>
+      if @roster.children.size < 2 {
+        <p class="empty">
+          "It takes two children to win a line. They don't need an email address to play."
+        </p>
+      }
+    </section>
+    <section class="panel">
+      <h2>"Parents"</h2>
+      <ul class="list parents">
+        for parent in @roster.parents { <ParentRow parent={parent}/> }
+      </ul>
+    </section>
+  </div>
+}
+
+view ChildRow(child: ListedChild) {
+  <li>
+    <MascotBadge mascot={child.profile.mascot}/>
+    <div><b>{child.profile.name}</b> <small>"Signs in as {child.username}"</small></div>
+  </li>
+}
+
+view ParentRow(parent: ListedParent) {
+  <li>
+    <Avatar name={parent.name}/>
+    <div><b>{parent.name}</b></div>
+    if parent.is_me { <span class="badge">"You"</span> }
+  </li>
+}

@@ -1,0 +1,78 @@
+import test_tabs { css, open_tab }
+import server/scenarios { TestClient, anonymous, as_user, checkpoint, wait }
+import ../share/mascots { Mascot }
+import ./account
+import ./families { founder }
+import ./main { play }
+import ./reset
+
+with scenarios
+
+// Adds a child, and signs them in.
+pub fn child_of(parent: TestClient, name: Str, mascot: Mascot = :fox) -> TestClient {
+  username = name.lower_ascii()
+  _ = parent.send(Server.children.add(Profile { name, mascot }, username, "a-password"))
+  as_user(name).with_login(anonymous().post_call(Server.account.sign_in(username, "a-password")))
+}
+
+test "a parent adds a child, who signs in with a username" with test_tabs {
+  play(() => {
+    mom = founder("mom").open_tab("/family")
+    mom.click("Add a child")
+    mom.type("Name", "Mia")
+    mom.click("Whale")
+    mom.type("Username", "mia@example.com")
+    mom.type("Password", "purple pancake")
+    mom.click("Add")
+    expect mom.is_visible("Use 3 to 30 letters, digits, dots or dashes.")
+    mom.type("Username", "mia.parker")
+    mom.click("Add")
+    expect mom.texts(css(".children b")) == ["Mia"]
+      and mom.texts(css(".children .mascot")) == ["🐳"]
+
+    mia = open_tab("/", browser: "tablet")
+    mia.type("Username or email", "Mia.Parker ")
+    mia.type("Password", "purple pancake")
+    mia.click("Sign in")
+    expect mia.is_visible("Menu for Mia") and not mia.is_visible("Family")
+  })
+}
+
+test "a name is unique in its family, and a username on the whole server" {
+  play(() => {
+    (mom, neighbor) = (founder("mom"), founder("neighbor"))
+    _ = child_of(mom, "Mia")
+    twin = Profile { name: "MIA", mascot: :pig }
+    expect mom.send(Server.children.add(twin, "mia2", "a-password")) fails e
+      and e.message == "Another child in your family has that name."
+    expect neighbor.send(Server.children.add(twin, "Mia", "a-password")) fails e
+      and e.message.starts_with("That username is taken.")
+    _ = neighbor.send(Server.children.add(twin, "mia2", "a-password"))
+  })
+}
+
+test "a child can't add anyone, see usernames or start a family" {
+  play(() => {
+    mia = child_of(founder("mom"), "Mia")
+    adding = Server.children.add(Profile { name: "Teddy", mascot: :pig }, "teddy", "a-password")
+    expect mia.send(adding) fails e and e.message == "Only a parent can do that."
+    expect mia.send(Server.families.roster()) fails e and e.kind is :forbidden
+    expect mia.send(Server.families.start("UTC", "Mine", "Mia")) fails e and e.kind is :forbidden
+  })
+}
+
+test "a child who has forgotten their password is told to ask a parent" {
+  play(() => {
+    _ = child_of(founder("mom"), "Mia")
+    expect anonymous().send(Server.reset.send_link("mia")) fails e
+      and e.message.contains("ask a parent")
+  })
+}
+
+test "nobody creates an account for themselves without an email address" {
+  play(() => {
+    expect anonymous()
+      .send(Server.account.join("mia", "a-password", each(none, some("123456")))) fails _
+    expect anonymous().send(Server.account.sign_in("mia", "a-password")) fails _
+  })
+}
