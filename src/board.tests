@@ -1,0 +1,51 @@
+// Makes a board from a sketch such as "M l . / . m? . / . . .". A dot is an open square, and a
+// letter is a child's id. A capital is approved, a small letter is claimed, and ? means ready.
+pub fn sketched(sketch: Str) -> Board {
+  marks = sketch.words().list().filter(mark => mark != "/")
+  side = Side(sketch.split('/').list().size)
+  Board {
+    side,
+    squares: List.filled_by(marks.size, i => Square {
+      chore: "Chore {i}",
+      progress: marked(marks[i]),
+    }),
+    prizes: List.filled_by(grid.line_count(side), line => Prize { treat: "Treat {line}" }),
+  }
+}
+
+fn marked(mark: Str) -> Progress {
+  child: Text = mark[..1].lower_ascii()
+  if mark == "." { return :open }
+  if mark.ends_with("?") { return :ready(child, Moment.epoch()) }
+  if mark == child { :claimed(child) } else { :approved(child, Moment.epoch()) }
+}
+
+fn won_lines(sketch: Str) -> List<Int> {
+  board = sketched(sketch)
+  List.filled_by(board.prizes.size, line => Int(line)).filter(line => board.is_won(line))
+}
+
+test "a line needs every square approved, and two children" {
+  expect won_lines("M M L / . . . / . . .") == [0]
+  expect won_lines("M M M / L . . / . . .").is_empty()
+  expect won_lines("M L {each(".", "a", "a?")} / . . . / . . .").is_empty()
+  expect won_lines(". . . / . . . / . . .").is_empty()
+}
+
+test "columns and diagonals win too, on a board of any size" {
+  expect won_lines("M . L / M A . / L . M") == [3, 6, 7]
+  expect won_lines(". . . M / . . M . / . M . . / L . . .") == [9]
+  expect won_lines("M L M . / . . . . / . . . . / . . . .").is_empty()
+}
+
+type Mark = Int where 0 <= it <= 4
+
+test "wins agree with a count of each line's children" (picks: [Mark; 9]) {
+  marks = picks.map(pick => ["M", "L", "A", "m?", "."][pick])
+  lines = [[0, 1, 2], [3, 4, 5], [6, 7, 8], [0, 3, 6], [1, 4, 7], [2, 5, 8], [0, 4, 8], [2, 4, 6]]
+  won = won_lines("{marks[..3].join(" ")} / {marks[3..6].join(" ")} / {marks[6..].join(" ")}")
+  for line, positions in lines {
+    found = Set.of(positions.map(position => Text(marks[position])))
+    expect won.has(line) == (found.size >= 2 and not found.has("m?") and not found.has("."))
+  }
+}
