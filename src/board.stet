@@ -62,6 +62,10 @@ pub fn Board.is_won(self, line: Int) -> Bool {
   }
 }
 
+pub fn Board.is_in_won_line(self, position: Size) -> Bool {
+  any line in 0..@prizes.size { @crosses(line, position) and @is_won(line) }
+}
+
 pub proof fn nobody_wins_alone(board: Board, line: Int, child: Text) {
   claim if board.is_won(line) {
     any position in 0..board.squares.size {

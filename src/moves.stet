@@ -1,0 +1,86 @@
+// What each person can do to a square, and what that makes of it.
+import calls
+import ./board { Board, Note, Progress }
+import ./family { Role }
+
+pub type Move = claim | mark_ready | release | approve | send_back | reopen
+
+// Who is making a move, with what the board itself can't tell about them or the date.
+pub data Turn {
+  user_id: Text,
+  role: Role,
+  now: Moment,
+  is_this_week: Bool,
+  holds_on_another_board: Bool,
+}
+
+// What someone is to one square.
+type Standing = parent | holder | sibling
+
+// The first row that matches wins.
+table step_refusal(move: Move, standing: Standing, progress: Progress) -> Str? {
+  :claim or :mark_ready             | :parent             | _               => "The chores are for the children to do."
+  :approve or :send_back or :reopen | :holder or :sibling | _               => "Only a parent can do that."
+  :reopen                           | _                   | :approved(_, _) => none
+  :reopen                           | _                   | _               => "That square isn't approved."
+  _                                 | _                   | :approved(_, _) => "That square is already done."
+  :claim                            | _                   | :open           => none
+  _                                 | _                   | :open           => "Nobody has that square now."
+  :claim                            | :holder             | _               => "That square is already yours."
+  :claim                            | _                   | _               => "Someone else got that square first."
+  _                                 | :sibling            | _               => "That's someone else's square."
+  :mark_ready                       | _                   | :ready(_, _)    => "That square is already waiting for a parent."
+  :mark_ready or :release           | _                   | _               => none
+  _                                 | _                   | :ready(_, _)    => none
+  _                                 | _                   | _               => "That square isn't ready to be checked."
+}
+
+// Returns why a move can't be made, or none if it can. The page offers just the moves that can.
+pub fn refusal(current: Board, position: Size, move: Move, turn: Turn) -> Str? {
+  progress = current.squares[position].progress
+  if step_refusal(move, standing(progress, turn), progress) is some(reason) { return reason }
+  match move {
+    :claim if not turn.is_this_week => "You can only claim a square on this week's board."
+    :claim if turn.holds_on_another_board or current.held_by(turn.user_id) is not none =>
+      "You already have a square. You can claim another once it's approved, or if you give it back."
+    :reopen if current.is_in_won_line(position) => "That square is in a winning line, so it stays."
+    else => none
+  }
+}
+
+fn standing(progress: Progress, turn: Turn) -> Standing {
+  if turn.role is :parent { return :parent }
+  if progress.holder() == turn.user_id { :holder } else { :sibling }
+}
+
+// Returns the board after a move. The note is for a square that's sent back.
+pub fn make(current: Board, position: Size, move: Move, turn: Turn, note: Note = "") -> Board {
+  require position < current.squares.size
+
+  // The store's rules would all hold if every move were refused, so these say when one is accepted.
+  claim if move is :claim {
+    succeeds
+      == (turn.role is :child
+        and turn.is_this_week
+        and not turn.holds_on_another_board
+        and current.squares[position].progress is :open
+        and every square in current.squares { square.progress.holder() != turn.user_id })
+  }
+
+  claim if move is :approve {
+    succeeds == (turn.role is :parent and current.squares[position].progress is :ready(_, _))
+  }
+
+  if refusal(current, position, move, turn) is some(reason) { fail calls.forbidden(reason) }
+  child = current.squares[position].progress.holder() else turn.user_id
+  var next = copy current
+  next.squares[position].progress = match move {
+    :claim => :claimed(child)
+    :mark_ready => :ready(child, turn.now)
+    :approve => :approved(child, turn.now)
+    :send_back => :sent_back(child, note)
+    :release | :reopen => :open
+  }
+
+  next
+}
