@@ -12,6 +12,9 @@ pub type Direction = row(Int) | column(Int) | falling | rising
 pub fn square_count(side: Side) -> Size { side * side }
 pub fn line_count(side: Side) -> Size { 2 * side + 2 }
 
+pub fn positions(side: Side) -> List<Size> { List.filled_by(square_count(side), at => at) }
+pub fn lines(side: Side) -> List<Size> { List.filled_by(line_count(side), line => line) }
+
 pub fn direction(side: Side, line: Int) -> Direction {
   if line < side { return :row(line) }
   if line < 2 * side { return :column(line - side) }

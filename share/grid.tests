@@ -1,7 +1,6 @@
 fn drawn(side: Side) -> List<Text> {
-  positions = List.filled_by(square_count(side), position => position)
-  List.filled_by(line_count(side), line => {
-    on_line = positions.filter(position => crosses(side, line, position))
+  lines(side).map(line => {
+    on_line = positions(side).filter(position => crosses(side, line, position))
     "{line_name(side, line)}: {on_line.map(position => "{position}").join(" ")}"
   })
 }

@@ -1,8 +1,10 @@
 // Who may see and do what. Saved rows are private, so queries and mutations get them from here, and
 // don't test the user themselves.
 import calls
+import time { Date }
 import server/backend { User }
 import server/private_rows { Private, Reader }
+import ./board { Board }
 import ./family { Family, Role }
 import ./state { State }
 
@@ -44,4 +46,22 @@ pub fn check_has_no_family(db: State, user: User) {
 
 pub fn Viewer.save_family(self, edit db: State, take changed: Family) {
   db.families.put(@reader.owner, Private(@reader.owner, changed))
+}
+
+// The weeks for which the viewer's family has a board, oldest first.
+pub fn Viewer.weeks(self, db: State) -> List<Date> {
+  db.boards.all().under(@reader.owner).keys().map(((_, week)) => week)
+}
+
+pub fn Viewer.find_board(self, db: State, week: Date) -> Board? {
+  stored = try db.boards.get((@reader.owner, week))
+  stored.read(@reader) else panic("a board is saved under its own family's id")
+}
+
+pub fn Viewer.board(self, db: State, week: Date) -> Board {
+  @find_board(db, week) else fail calls.not_found("That week has no board.")
+}
+
+pub fn Viewer.save_board(self, edit db: State, week: Date, take changed: Board) {
+  db.boards.put((@reader.owner, week), Private(@reader.owner, changed))
 }

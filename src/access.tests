@@ -1,9 +1,11 @@
 import server/access_test { Customer }
 import server/scenarios
 import ./account { joined, signed_in }
+import ./board { Treat }
 import ./children { child_of }
 import ./families { founder }
 import ./main { play }
+import ./plans { Plan, plan_week, small_plan }
 
 // This finds each export by itself, and fails if one lets anyone see or change another family's
 // data.
@@ -26,6 +28,7 @@ fn set_up_family(name: Str) -> Customer {
   expect signed_out.post("/_calls/sign_out", "").status() == 204
   parent = founder(name)
   child = child_of(parent, "kid-{name}")
+  plan_week(parent, plan: Plan { ..small_plan(), treats: List.filled(8, Treat("{name} pie")) })
   Customer {
     people: [parent, signed_in(name), copy child],
     refused: [(signed_out, "/_calls/families/*"), (child, not_for_children)],

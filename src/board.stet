@@ -62,6 +62,8 @@ pub fn Board.is_won(self, line: Int) -> Bool {
   }
 }
 
+pub fn Board.won_lines(self) -> List<Size> { grid.lines(@side).filter(line => @is_won(line)) }
+
 pub fn Board.is_in_won_line(self, position: Size) -> Bool {
   any line in 0..@prizes.size { @crosses(line, position) and @is_won(line) }
 }

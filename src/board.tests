@@ -20,10 +20,7 @@ fn marked(mark: Str) -> Progress {
   if mark == child { :claimed(child) } else { :approved(child, Moment.epoch()) }
 }
 
-fn won_lines(sketch: Str) -> List<Int> {
-  board = sketched(sketch)
-  List.filled_by(board.prizes.size, line => Int(line)).filter(line => board.is_won(line))
-}
+fn won_lines(sketch: Str) -> List<Size> { sketched(sketch).won_lines() }
 
 test "a line needs every square approved, and two children" {
   expect won_lines("M M L / . . . / . . .") == [0]

@@ -1,5 +1,6 @@
 // A family as it's saved.
 import calls
+import time { Date }
 import tzdata
 import ../share/mascots { Mascot }
 
@@ -59,6 +60,21 @@ pub fn Family.check_has_room(self) {
       "A family can have up to {max_people} people, counting children who have left."
     )
   }
+}
+
+// A week is known by its Monday, and begins at midnight where the family lives.
+pub fn Family.this_week(self, now: Moment) -> Date { @today(now).monday() }
+
+pub fn Family.next_week(self, now: Moment) -> Date {
+  @this_week(now).plus_days(7) else panic("the calendar has run out")
+}
+
+pub fn Family.can_plan(self, week: Date, now: Moment) -> Bool {
+  week == @this_week(now) or week == @next_week(now)
+}
+
+pub fn Family.today(self, now: Moment) -> Date {
+  tzdata.load(@settings.time_zone)?.to_local(now).date else panic("an unknown zone isn't saved")
 }
 
 pub fn is_time_zone(name: Str) -> Bool { tzdata.load(name) is not none }

@@ -5,6 +5,7 @@ import ./account
 import ./account_mail
 import ./children
 import ./families
+import ./plans
 import ./reset
 import ./state { database }
 
@@ -20,6 +21,7 @@ pub fn add(edit router: backend.Router) {
   account.add_routes(edit router)
   children.add_routes(edit router)
   families.add_routes(edit router)
+  plans.add_routes(edit router)
   reset.add_routes(edit router)
   backend.add_sign_out(edit router, database)
   router.background(() => account_mail.send_codes(database))

@@ -1,10 +1,13 @@
 // What the server saves, and the rules that every change has to follow. Rows are held in memory,
 // and each change is synced to a log on disk before the reply is sent.
+import time { Date }
 import server/members
 import server/private_rows { Private }
 import server/saved_state
 import server/store
-import ./family { Family }
+import ./board { Board }
+import ./fair_play { BoardChange }
+import ./family { Family, Role }
 
 pub data FamilyIndexes { member: store.Index<Text> }
 
@@ -18,6 +21,9 @@ pub FamilyIndexes is store.Indexes<Text, Private<Family>> {
 // Every row is private, and its owner is its family's id. access.stet says who may look inside.
 pub type State {
   pub families: store.Table<Text, Private<Family>, store.InMemory, FamilyIndexes> = store.Table(),
+
+  // By family, and the Monday of the board's week.
+  pub boards: store.Table<(Text, Date), Private<Board>> = store.Table(),
 }
 
 pub State is store.Tables
@@ -36,13 +42,44 @@ pub State is saved_state.Stored {
   // This runs after every change, whichever mutation made it. If a rule is broken, nothing is
   // saved.
   fn rules(before: State, after: State, edit tx: saved_state.Tx) {
-    State { families } = after
+    State { families, boards: _ } = after
+    user_id = copy tx.user_id
 
     is_by_parent = families.all_changes(before.families, (id, old_row, _) => {
-      stored = old_row else return true
-      stored.read(private_rows.read_as(id))?.role_of(tx.user_id) == :parent
+      old_row is none or before.role_in(id, user_id) == :parent
     })
 
-    tx.guard_rule("only a parent changes their family", is_by_parent)
+    kept_family = tx.keeps_rule("only a parent changes their family", is_by_parent)
+    proved require kept_family
+
+    kept_plans = tx.keeps_rule(
+      "only a parent changes the chores and treats",
+      boards_follow(before, after, user_id, fair_play.only_parents_plan),
+    )
+    proved require kept_plans
+
+    kept_chores = tx.keeps_rule(
+      "no chore changes once it's claimed",
+      boards_follow(before, after, user_id, fair_play.claimed_chores_stay),
+    )
+    proved require kept_chores
   }
+}
+
+// Whether `rule` holds for each board that has been added, changed or removed.
+fn boards_follow(before: State, after: State, user_id: Str, rule: fn(BoardChange) -> Bool) -> Bool {
+  after.boards.all_changes(before.boards, (key, old_row, new_row) => {
+    role = before.role_in(key.0, user_id)
+    rule(BoardChange { before: opened(old_row), after: opened(new_row), user_id, role })
+  })
+}
+
+fn State.role_in(self, family_id: Str, user_id: Str) -> Role? {
+  opened(@families.get(family_id))?.role_of(user_id)
+}
+
+// This is only for the rules, and a claim in main.stet keeps it that way.
+fn opened<T: Copy + Owned>(row: Private<T>?) -> T? {
+  stored = try row
+  stored.read(private_rows.read_as(stored.owner))
 }

@@ -1,11 +1,18 @@
 // These tests break each rule in `State.rules` on purpose. The mutations never do, so nothing else
 // would notice if a rule were weakened or removed.
-import ./family { Parent, Settings }
+import ./board { sketched }
+import ./family { Child, Parent, Profile, Settings }
+import ./plans { monday }
 
 fn parkers() -> Family {
   Family {
     settings: Settings { name: "The Parkers", time_zone: "UTC" },
     parents: [Parent { id: "mom", name: "Mom" }],
+    children: ["m", "l"].map(id => Child {
+      id,
+      profile: Profile { name: id, mascot: :fox },
+      username: "kid",
+    }),
   }
 }
 
@@ -27,5 +34,32 @@ test "only a parent changes their family" {
   var larger = parkers()
   larger.parents.push(Parent { id: "dad", name: "Dad" })
   expect may_save_family("mom", parkers(), larger)
-  expect not may_save_family(each("dad", "mia", ""), parkers(), larger)
+  expect not may_save_family(each("dad", "m", ""), parkers(), larger)
+}
+
+fn may_save_board(user_id: Str, was: Board, now: Board) -> Bool {
+  var before = State {}
+  before.families.put("parkers", Private("parkers", parkers()))
+  before.boards.put(("parkers", monday), Private("parkers", was))
+  var after = copy before
+  after.boards.put(("parkers", monday), Private("parkers", now))
+  passes_rules(user_id, before, after)
+}
+
+// Who may make this edit, out of a parent, two children and a stranger.
+fn who_may(sketch: Str, make_edit: fn(edit Board)) -> List<Text> {
+  var edited = sketched(sketch)
+  make_edit(edit edited)
+  everyone: List<Text> = ["mom", "m", "l", "stranger"]
+  everyone.filter(id => may_save_board(id, sketched(sketch), edited))
+}
+
+test "only a parent changes the chores and treats" {
+  expect who_may(". . . / . . . / . . .", it => it.squares[8].chore = "Nap") == ["mom"]
+  expect who_may(". . . / . . . / . . .", it => it.prizes[7].treat = "A pony") == ["mom"]
+}
+
+test "no chore changes once it's claimed" {
+  expect who_may("{each("m", "m?", "M")} . . / . . . / . . .", it => it.squares[0].chore = "Nap")
+    .is_empty()
 }

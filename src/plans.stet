@@ -1,0 +1,110 @@
+// Filling in a week's chores and treats.
+import calls { Edit }
+import time { Date }
+import server/backend { Now, User }
+import ../share/grid { Side }
+import ./access
+import ./board { Board, Chore, Prize, Square, Treat }
+import ./family { Family }
+import ./state { State }
+
+pub data Plan { side: Side, chores: List<Chore>, treats: List<Treat> }
+  where chores.size == grid.square_count(side) and treats.size == grid.line_count(side),
+    "Give every square a chore, and every line a treat."
+
+fn Plan.new(saved: Board) -> Plan {
+  Plan {
+    side: saved.side,
+    chores: saved.squares.map(square => square.chore),
+    treats: saved.prizes.map(prize => prize.treat),
+  }
+}
+
+pub data Planning {
+  plan: Plan?,
+  previous: Plan?,                // the latest earlier board's, to start from
+  fixed_chores: List<Size> = [],  // those that a child has claimed or done
+  fixed_treats: List<Size> = [],  // those that have been won
+}
+
+export query planning(user: User, db: State, now: Now, week: Date) -> Planning {
+  viewer = access.parent(db, user)
+  check_can_plan(viewer.family, now, week)
+  earlier = viewer.weeks(db).last_where(other => other < week)
+  previous = earlier.map(other => Plan(viewer.board(db, other)))
+  saved = viewer.find_board(db, week) else return Planning { plan: none, previous }
+  Planning {
+    plan: Plan(saved),
+    previous,
+    fixed_chores: grid.positions(saved.side).filter(at => saved.squares[at].progress is not :open),
+    fixed_treats: saved.won_lines(),
+  }
+}
+
+// The plan is none while the week has no board, so two parents can't both make the first one.
+export mutation save(
+  user: User,
+  edit db: State,
+  now: Now,
+  week: Date,
+  change: Edit<Plan?>,
+) -> Plan? {
+  viewer = access.parent(db, user)
+  check_can_plan(viewer.family, now, week)
+  saved = viewer.find_board(db, week)
+  plan = change.over(saved.map(it => Plan(it))) else fail calls.invalid("Fill in the board first.")
+  if saved is some(begun) and not begun.is_untouched() {
+    viewer.save_board(edit db, week, revised(begun, plan))
+  } else {
+    viewer.save_board(edit db, week, fresh(plan))
+  }
+
+  plan
+}
+
+fn check_can_plan(planners: Family, now: Moment, week: Date) {
+  if not planners.can_plan(week, now) {
+    fail calls.forbidden("You can only plan this week's board and next week's.")
+  }
+}
+
+fn fresh(plan: Plan) -> Board {
+  Board {
+    side: plan.side,
+    squares: plan.chores.map(chore => Square { chore }),
+    prizes: plan.treats.map(treat => Prize { treat }),
+  }
+}
+
+// Changes the words on a board that's being played, and leaves the children's progress alone.
+fn revised(begun: Board, plan: Plan) -> Board {
+  if plan.side != begun.side {
+    fail calls.invalid("The children have begun this board, so its size can't change.")
+  }
+
+  Board {
+    side: begun.side,
+    squares: List.filled_by(
+      begun.squares.size,
+      at => with_chore(begun.squares[at], plan.chores[at]),
+    ),
+    prizes: List.filled_by(begun.prizes.size, line => with_treat(begun, line, plan.treats[line])),
+  }
+}
+
+fn with_chore(square: Square, chore: Chore) -> Square {
+  if chore != square.chore and square.progress is not :open {
+    fail calls.invalid("“{square.chore}” has been claimed, so it has to stay where it is.")
+  }
+
+  Square { ..square, chore }
+}
+
+fn with_treat(begun: Board, line: Size, treat: Treat) -> Prize {
+  prize = begun.prizes[line]
+  if treat != prize.treat and begun.is_won(line) {
+    fail calls.invalid("“{prize.treat}” has been won, so it has to stay.")
+  }
+
+  Prize { ..prize, treat }
+}

@@ -1,0 +1,66 @@
+import server/scenarios { TestClient, wait }
+import ./children { child_of }
+import ./families { founder }
+import ./main { play }
+
+with scenarios
+
+// Every scene starts on this day.
+pub const monday = Date { year: 2027, month: 3, day: 1 }
+pub const next_monday = Date { year: 2027, month: 3, day: 8 }
+
+pub fn small_plan() -> Plan {
+  Plan {
+    side: 3,
+    chores: ["Dishes", "Beds", "Cat", "Trash", "Socks", "Plants", "Toys", "Table", "Sweep"],
+    treats: ["Pizza", "Movie", "Park", "Cookies", "Swim", "Games", "Pancakes", "Zoo"],
+  }
+}
+
+pub fn plan_week(parent: TestClient, week: Date = monday, plan: Plan = small_plan()) {
+  saved = parent.send(Server.plans.planning(week)).plan
+  _ = parent.send(Server.plans.save(week, Edit.of(saved, some(plan))))
+}
+
+test "a plan is saved, and is offered as a start for the next week" {
+  play(() => {
+    mom = founder("mom")
+    plan_week(mom)
+    expect mom.send(Server.plans.planning(monday))
+      == Planning { plan: small_plan(), previous: none }
+    expect mom.send(Server.plans.planning(next_monday))
+      == Planning { plan: none, previous: small_plan() }
+  })
+}
+
+test "only this week and next can be planned, by their Mondays" {
+  play(() => {
+    mom = founder("mom")
+    for day in ["2027-02-22", "2027-03-02", "2027-03-15", "9999-12-27"] {
+      week = Date.parse(day) else never
+      expect mom.send(Server.plans.save(week, Edit.of(none, some(small_plan())))) fails e
+        and e.message == "You can only plan this week's board and next week's."
+    }
+  })
+}
+
+test "a week ends at midnight where the family lives" {
+  play(() => {
+    (east, west) = (founder("east", "Pacific/Auckland"), founder("west", "America/Los_Angeles"))
+    wait(6 * 24h + 3h)  // It's Sunday noon in UTC, and 1 a.m. on Monday in Auckland.
+    expect plan_week(east) fails e and e.kind is :forbidden
+    plan_week(west)
+  })
+}
+
+test "a child can't plan, and a parent can't overwrite a plan that they haven't seen" {
+  play(() => {
+    mom = founder("mom")
+    first_plan =
+      Edit.of(none, some(Plan { ..small_plan(), treats: List.filled(8, Treat("Candy")) }))
+    expect child_of(mom, "Mia").send(Server.plans.save(monday, first_plan)) fails e
+      and e.message == "Only a parent can do that."
+    plan_week(mom)
+    expect mom.send(Server.plans.save(monday, first_plan)) fails e and e.code == "changed_elsewhere"
+  })
+}
