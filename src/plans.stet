@@ -78,6 +78,20 @@ fn fresh(plan: Plan) -> Board {
 
 // Changes the words on a board that's being played, and leaves the children's progress alone.
 fn revised(begun: Board, plan: Plan) -> Board {
+  claim if succeeds {
+    result.side == begun.side and every position, square in begun.squares {
+      result.squares[position].progress == square.progress
+        and (square.progress is :open or result.squares[position].chore == square.chore)
+    }
+  }
+
+  claim if succeeds {
+    every line, prize in begun.prizes {
+      result.prizes[line].is_given == prize.is_given
+        and (not begun.is_won(line) or result.prizes[line].treat == prize.treat)
+    }
+  }
+
   if plan.side != begun.side {
     fail calls.invalid("The children have begun this board, so its size can't change.")
   }
