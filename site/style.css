@@ -33,3 +33,7 @@ fieldset[name=code] { display: contents }
 }
 
 .mascot { display: inline-grid; flex: none; place-items: center; width: var(--mascot-size, 2.25rem); height: var(--mascot-size, 2.25rem); border-radius: 50%; background: var(--child-wash); font-size: calc(var(--mascot-size, 2.25rem) * .58); line-height: 1 }
+
+.side-3 { --side: 3 }
+.side-4 { --side: 4 }
+.side-5 { --side: 5 }

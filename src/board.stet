@@ -2,11 +2,12 @@
 // can't disagree.
 import ../share/grid { Side }
 
-pub type Chore = Text
-  where not it.is_blank() and it.char_count() <= 40, "Enter a chore of up to 40 characters."
+// This has to fit in a square.
+pub type Label = Text
+  where not it.is_blank() and it.char_count() <= 40, "Fill this in, with up to 40 characters."
 
-pub type Treat = Text
-  where not it.is_blank() and it.char_count() <= 40, "Enter a treat of up to 40 characters."
+pub type Chore = Label
+pub type Treat = Label
 
 pub type Note = Text where it.char_count() <= 200, "Keep the note to 200 characters."
 

@@ -1,3 +1,4 @@
+import test_tabs { css }
 import server/scenarios { TestClient, wait }
 import ./children { child_of }
 import ./families { founder }
@@ -62,5 +63,56 @@ test "a child can't plan, and a parent can't overwrite a plan that they haven't 
       and e.message == "Only a parent can do that."
     plan_week(mom)
     expect mom.send(Server.plans.save(monday, first_plan)) fails e and e.code == "changed_elsewhere"
+  })
+}
+
+// ## Through the page
+
+fn saved_plan(parent: TestClient, week: Date = monday) -> Plan {
+  parent.send(Server.plans.planning(week)).plan else panic("nothing was saved")
+}
+
+test "a parent types some chores, and fills the rest with ideas" with test_tabs {
+  play(() => {
+    mom = founder("mom")
+    tab = mom.open_tab("/plan/{monday}")
+    tab.type("Row 2, column 3", "Polish the tuba")
+    tab.type("Treat for Up diagonal", "piz")
+    tab.click("🍕 Pizza night")
+    tab.click("5 × 5")
+    tab.click("Save the board")
+    expect mom.send(Server.plans.planning(monday)).plan is none
+
+    tab.click("Fill the blanks with ideas")
+    tab.click("Save the board")
+    plan = saved_plan(mom)
+    expect plan.chores[7] == "Polish the tuba" and plan.treats[11] == "Pizza night"
+    expect Set.of(plan.chores).size == 25 and Set.of(plan.treats).size == 12
+  })
+}
+
+test "a parent copies the last board and shuffles it" with test_tabs {
+  play(() => {
+    mom = founder("mom")
+    plan_week(mom)
+    tab = mom.open_tab("/plan/{next_monday}")
+    tab.click("Copy the last board")
+    tab.click("Shuffle")
+    tab.click("Save the board")
+    (next, first) = (saved_plan(mom, next_monday), small_plan())
+    expect next.chores != first.chores and next.chores.sorted() == first.chores.sorted()
+    expect next.treats == first.treats and saved_plan(mom) == first
+  })
+}
+
+test "a chore that's too long is explained, and stays to be mended" with test_tabs {
+  play(() => {
+    mom = founder("mom")
+    plan_week(mom)
+    tab = mom.open_tab("/plan/{monday}")
+    tab.type("Row 1, column 1", "x".repeat(41))
+    tab.click("Save the board")
+    expect tab.is_visible("Fill this in, with up to 40 characters.")
+    expect tab.value("Row 1, column 1").size == 41 and saved_plan(mom) == small_plan()
   })
 }

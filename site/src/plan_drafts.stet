@@ -1,0 +1,61 @@
+// The planner's shortcuts, each of which edits the form's draft.
+import editing { Draft }
+import random
+import ../../share/grid { Side }
+import ../../src/plans { Plan }
+import ./ideas { Idea }
+
+// What's in the fields, which may be blank or too long.
+data Typed { chores: List<Text>, treats: List<Text> }
+
+fn typed_in(draft: Draft<Plan?>) -> Typed {
+  Typed {
+    chores: draft.chores.map(chore => Text(chore.text())),
+    treats: draft.treats.map(treat => Text(treat.text())),
+  }
+}
+
+fn retype(edit draft: Draft<Plan?>, typed: Typed) {
+  draft.chores.clear()
+  for chore in typed.chores { editing.enter(edit draft.chores.add(), chore) }
+  draft.treats.clear()
+  for treat in typed.treats { editing.enter(edit draft.treats.add(), treat) }
+}
+
+// Keeps each chore and treat where it is, as far as the new size has room for it.
+pub fn resize(edit draft: Draft<Plan?>, side: Side) {
+  (typed, was) = (typed_in(draft), draft.side.value() else side)
+  chores = grid.positions(side).map(at => {
+    (row, column) = (at / side, at % side)
+    Text(if column < was { typed.chores.get(row * was + column) else "" } else { "" })
+  })
+
+  treats = grid.lines(side).map(line => {
+    same = grid.lines(was).first_where(it => grid.direction(was, it) == grid.direction(side, line))
+    Text(if same is some(at) { typed.treats.get(at) else "" } else { "" })
+  })
+
+  draft.side.set(side)
+  retype(edit draft, Typed { chores, treats })
+}
+
+pub fn fill_blanks(edit draft: Draft<Plan?>, seed: u64) {
+  var typed = typed_in(draft)
+  fill_from(edit typed.chores, ideas.chores, seed)
+  fill_from(edit typed.treats, ideas.treats, seed)
+  retype(edit draft, typed)
+}
+
+fn fill_from(edit texts: List<Text>, among: [Idea], seed: u64) {
+  var unused = among.filter(idea => not texts.has(idea.text)), dice = random.new(seed)
+  dice.shuffle(edit unused)
+  for edit text in texts {
+    if text.is_blank() and unused.pop() is some(idea) { text = idea.text }
+  }
+}
+
+pub fn shuffle(edit draft: Draft<Plan?>, seed: u64) {
+  var typed = typed_in(draft), dice = random.new(seed)
+  dice.shuffle(edit typed.chores)
+  retype(edit draft, typed)
+}

@@ -1,0 +1,140 @@
+// Where a parent fills in a week's chores and treats.
+import editing { Draft }
+import icons { Icon }
+import router
+import time { Date }
+import widgets/combobox
+import ../../share/grid { Side }
+import ../../src/board { Label }
+import ../../src/plans { Plan }
+import ./ideas { Idea }
+import ./layout { FamilyLayout }
+import ./line_icon { LineIcon }
+import ./plan_drafts
+import ./week_words
+
+view PlanScreen(week: Date) at "/plan/{week}" in FamilyLayout {
+  live planning = await Server.plans.planning(week)
+  var draft = Draft.of(@planning.plan).preset((edit new) => {
+    if @planning.plan is none {
+      plan_drafts.resize(edit new, @planning.previous?.side else 3)
+    }
+  })
+
+  live side: Side = @draft.side.value() else 3
+
+  <title>"Plan the board"</title>
+  <header>
+    <hgroup><h1>"Plan the board"</h1><p>{week_words.dates_of(week)}</p></hgroup>
+  </header>
+  <form
+    class="planner"
+    edits={edit @draft}
+    key={week}
+    on.submit={
+      await Server.plans.save(week, form)
+      router.push("/week/{week}")
+    }
+  >
+    if @planning.fixed_chores.is_empty() {
+      <Shortcuts draft={edit @draft} previous={@planning.previous}/>
+    } else {
+      <p class="alert">
+        "The children have begun. Claimed chores and won treats stay as they are."
+      </p>
+    }
+    <div class="parts">
+      <section class="panel">
+        <h2>"A chore for each square"</h2>
+        <div class="chores side-{@side}">
+          for at, chore in @draft.chores key at {
+            <div class="chore">
+              <span class="picture" aria-hidden="true">
+                if not chore.text().is_blank() { {ideas.chore_emoji(chore.text())} }
+              </span>
+              <IdeaField
+                text={edit @draft.chores[at]}
+                among={ideas.chores}
+                aria-label="Row {at / @side + 1}, column {at % @side + 1}"
+                placeholder="Chore"
+                disabled={@planning.fixed_chores.has(at)}
+              />
+            </div>
+          }
+        </div>
+      </section>
+      <section class="panel">
+        <h2>"A treat for each line"</h2>
+        for line, _ in @draft.treats key line {
+          <div class="treat">
+            <LineIcon side={@side} line={line}/>
+            <div>
+              <IdeaField
+                text={edit @draft.treats[line]}
+                among={ideas.treats}
+                aria-label="Treat for {grid.line_name(@side, line)}"
+                placeholder={grid.line_name(@side, line)}
+                disabled={@planning.fixed_treats.has(line)}
+              />
+            </div>
+          </div>
+        }
+      </section>
+    </div>
+    <footer>
+      <button type="button" on.click={router.push("/week/{week}")}>"Cancel"</button>
+      <button class="primary">"Save the board"</button>
+    </footer>
+  </form>
+}
+
+view Shortcuts(edit draft: Draft<Plan?>, previous: Plan?) {
+  <div class="row">
+    <div class="segmented" role="group" aria-label="Size">
+      for side in grid.sides {
+        <button
+          type="button"
+          aria-pressed={@draft.side.value() == side}
+          on.click={plan_drafts.resize(edit @draft, side)}
+        >
+          "{side} × {side}"
+        </button>
+      }
+    </div>
+    if previous is some(plan) {
+      <button type="button" on.click={@draft.set(plan)}>
+        <Icon name={icons.history}/>"Copy the last board"
+      </button>
+    }
+    <button type="button" on.click={plan_drafts.fill_blanks(edit @draft, new_seed())}>
+      <Icon name={icons.sparkles}/>"Fill the blanks with ideas"
+    </button>
+    <button type="button" on.click={plan_drafts.shuffle(edit @draft, new_seed())}>
+      <Icon name={icons.shuffle}/>"Shuffle"
+    </button>
+  </div>
+}
+
+fn new_seed() -> u64 { u64(Random.below(1 << 40)) }
+
+// A field that wraps its one line, and suggests ideas as it's typed in.
+view IdeaField(edit text: Draft<Label>, among: [Idea], ...textarea) {
+  live offered = ideas.matching(@text.text(), among)
+  live list = combobox.choices(@offered, on.pick: editing.enter(edit @text, value.text))
+
+  <textarea
+    rows="1"
+    required
+    value={edit @text}
+    aria-autocomplete="list"
+    aria-controls={@list.id}
+    aria-activedescendant={@list.active_id}
+    on.input={@list.start_over()}
+    on.keydown={if not @list.press(event) and event.key == "Enter" { event.prevent_default() }}
+    on.blur={@list.close()}
+    ...
+  ></textarea>
+  <combobox.Listbox list={@list}>
+    view row(idea) { "{idea.emoji} {idea.text}" }
+  </combobox.Listbox>
+}
