@@ -2,7 +2,7 @@
 
 @palette { color: #6d3fd1; gray: warm }
 
-:root { --radius: 14px; --font-size: 16px; --font-heading: ui-rounded, "Nunito", "Arial Rounded MT Bold", var(--font-sans) }
+:root { --gold: #ffd447; --on-gold: #4a3300; --radius: 14px; --font-size: 16px; --font-heading: ui-rounded, "Nunito", "Arial Rounded MT Bold", var(--font-sans) }
 
 .short-form { max-width: 28rem }
 

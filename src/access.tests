@@ -19,7 +19,7 @@ test "each route keeps families apart" with scenarios {
 // This lists what a child may use, so that a route that's added later is refused too.
 const not_for_children = """
   /_calls/* except /_calls/account/* /_calls/reset/* /_calls/session /_calls/sign_out
-  /_calls/families/me
+  /_calls/families/me /_calls/weeks/*
   """
 
 // This is called for each of two families, on one server.

@@ -48,6 +48,10 @@ pub fn Board.done_by(self, position: Size) -> Text? { @squares[position].progres
 
 pub fn Board.crosses(self, line: Int, position: Int) -> Bool { grid.crosses(@side, line, position) }
 
+pub fn Board.positions_in(self, line: Int) -> List<Size> {
+  grid.positions(@side).filter(position => @crosses(line, position))
+}
+
 pub fn Board.is_complete(self, line: Int) -> Bool {
   every position in 0..@squares.size {
     not @crosses(line, position) or @done_by(position) is not none

@@ -6,14 +6,13 @@ import ./access
 import ./family { Family, Name, Parent, Profile, Settings }
 import ./state { State }
 
-pub data Me { name: Text, mascot: Mascot?, family_name: Text, is_parent: Bool }
+pub data Me { name: Text, mascot: Mascot?, is_parent: Bool }
 
 export query me(user: User, db: State) -> Me {
   viewer = access.member(db, user)
   Me {
     name: viewer.family.name_of(viewer.id),
     mascot: viewer.family.profile_of(viewer.id)?.mascot,
-    family_name: viewer.family.settings.name,
     is_parent: viewer.role is :parent,
   }
 }

@@ -17,6 +17,7 @@ test "a new grown-up starts a family" with scenarios, test_tabs {
     tab.type("Family name", "The Parkers")
     tab.type("What the children call you", "Mom")
     tab.click("Start")
+    tab.click("Family")
     expect tab.has_text(css("main"), "The Parkers") and tab.is_visible("Menu for Mom")
   })
 }

@@ -1,9 +1,82 @@
-// The first screen.
-import ../../src/families
+// The first screen, which has a week's board.
+import icons { Icon }
+import time { Date }
+import ../../src/weeks { ShownBoard, Week }
+import ./board_grid { BoardGrid }
 import ./layout { FamilyLayout }
+import ./team { Team }
+import ./week_words
 
-view BoardScreen() at "/" in FamilyLayout {
-  live me = await Server.families.me()
+view ThisWeek() at "/" in FamilyLayout {
+  live week = await Server.weeks.get(none)
 
-  <h1>{@me.family_name}</h1>
+  <WeekPage week={@week} key={@week.monday}/>
+}
+
+view OtherWeek(day: Date) at "/week/{day}" in FamilyLayout {
+  live week = await Server.weeks.get(day)
+
+  <WeekPage week={@week}/>
+}
+
+view WeekPage(week: Week) {
+  <WeekHeader week={week}/>
+  if week.may_plan and week.needs_children {
+    <p class="alert warning">
+      <span>"It takes two children to win a line. " <a href="/family">"Add your children"</a></span>
+    </p>
+  }
+  <div class="table">
+    if week.board is some(board) { <BoardGrid board={board}/> } else { <NoBoard week={week}/> }
+    <div class="stack beside">
+      if week.board is some(board) { <Team tallies={board.tallies}/> }
+    </div>
+  </div>
+}
+
+view WeekHeader(week: Week) {
+  live dates = week_words.dates_of(week.monday)
+
+  <header class="week">
+    <hgroup>
+      match week.when {
+        :past => { <h1>{@dates}</h1> <p>"This week is over"</p> }
+        :this_week(1) => { <h1>"This week"</h1> <p>"{@dates} · last day!"</p> }
+        :this_week(days) => { <h1>"This week"</h1> <p>"{@dates} · {days} days left"</p> }
+        :to_come => { <h1>"Next week"</h1> <p>"{@dates} · opens on Monday"</p> }
+      }
+    </hgroup>
+    <div class="row">
+      if week.may_plan and week.board is not none {
+        <a class="button" href="/plan/{week.monday}" aria-label="Edit the board">
+          <Icon name={icons.pencil}/><span class="wide-only">"Edit the board"</span>
+        </a>
+      }
+      if week.earlier is some(monday) {
+        <a class="button" href="/week/{monday}" aria-label="Earlier week">
+          <Icon name={icons.chevron_left}/><span class="wide-only">"Earlier"</span>
+        </a>
+      }
+      if week.later is some(monday) {
+        <a class="button" href="/week/{monday}" aria-label="Later week">
+          <span class="wide-only">"Later"</span><Icon name={icons.chevron_right}/>
+        </a>
+      }
+    </div>
+  </header>
+}
+
+view NoBoard(week: Week) {
+  <section class="panel no-board">
+    <span aria-hidden="true">"🧹🧦🍕"</span>
+    <h2>"There's no board yet"</h2>
+    if week.may_plan {
+      <p class="muted">
+        "Fill a grid with chores, and name a treat for each line. There are ideas to start from."
+      </p>
+      <a class="button primary" href="/plan/{week.monday}">"Plan the board"</a>
+    } else {
+      <p class="muted">"It will be here as soon as a parent has filled it in."</p>
+    }
+  </section>
 }

@@ -1,0 +1,43 @@
+// One square of the bingo card.
+import icons { Icon }
+import ../../src/shown { ShownSquare }
+import ../../src/weeks { Tile }
+import ./ideas
+
+pub view SquareTile(tile: Tile, ...button) {
+  live square = tile.square
+
+  <button
+    class="plain tile tile-{@square.stage.name} mascot-{@square.child?.mascot.name else "none"}"
+    class.winning={tile.is_in_won_line}
+    aria-label="{@square.chore}: {stage_words(@square)}"
+    ...
+  >
+    <span class="picture">{ideas.chore_emoji(@square.chore)}</span>
+    <span class="chore">{@square.chore}</span>
+    if @square.child is some(child) {
+      <span class="stamp">{child.mascot.emoji}</span>
+      <span class="who">
+        match @square.stage {
+          :approved => <Icon name={icons.check}/>
+          :ready => <Icon name={icons.hourglass}/>
+          :sent_back => <Icon name={icons.undo_2}/>
+          else => <Icon name={icons.hand}/>
+        }
+        <span class="wide-only">{stage_words(@square)}</span>
+        <span class="narrow-only">{child.name}</span>
+      </span>
+    }
+  </button>
+}
+
+pub fn stage_words(square: ShownSquare) -> Text {
+  name = square.child?.name else ""
+  match square.stage {
+    :open => "Up for grabs"
+    :claimed => "{name} is on it"
+    :ready => "{name} is ready"
+    :sent_back => "Back to {name}"
+    :approved => "{name} did it"
+  }
+}

@@ -1,0 +1,83 @@
+// Squares and lines as the page is sent them, with children's names in place of their ids.
+import time { Date }
+import ../share/grid { Side }
+import ./board { Board }
+import ./family { Family, Profile }
+
+pub type Stage = open | claimed | ready | sent_back | approved
+
+// The page passes this back with each move, so nobody acts on a square that has changed since.
+pub data ShownSquare {
+  week: Date,
+  position: Size,
+  chore: Text,
+  stage: Stage,
+  child: Profile? = none,
+  since: Moment? = none,
+  note: Text = "",
+}
+
+pub fn square(owners: Family, week: Date, saved: Board, position: Size) -> ShownSquare {
+  open = ShownSquare { week, position, chore: saved.squares[position].chore, stage: :open }
+  match saved.squares[position].progress {
+    :open => open
+    :claimed(id) => ShownSquare { ..open, stage: :claimed, child: owners.profile_of(id) }
+    :ready(id, since) => ShownSquare { ..open, stage: :ready, child: owners.profile_of(id), since }
+    :sent_back(id, note) => ShownSquare {
+      ..open,
+      stage: :sent_back,
+      child: owners.profile_of(id),
+      note,
+    }
+    :approved(id, since) => ShownSquare {
+      ..open,
+      stage: :approved,
+      child: owners.profile_of(id),
+      since,
+    }
+  }
+}
+
+// A line is `solo` if it's complete, but one child did all of it.
+pub type Outcome = unfinished | solo | won
+
+pub data ShownLine {
+  week: Date,
+  side: Side,
+  number: Size,
+  treat: Text,
+  outcome: Outcome,
+  approved: Int,
+  team: List<Profile>,  // the children who did its approved squares
+}
+
+pub fn line(owners: Family, week: Date, saved: Board, number: Size) -> ShownLine {
+  doers = saved.positions_in(number).filter_map(position => saved.done_by(position))
+  ShownLine {
+    week,
+    side: saved.side,
+    number,
+    treat: saved.prizes[number].treat,
+    outcome: if saved.is_won(number) {
+      :won
+    } else if saved.is_complete(number) {
+      :solo
+    } else {
+      :unfinished
+    },
+    approved: doers.size,
+    team: owners.children.filter(child => doers.has(child.id)).map(child => child.profile),
+  }
+}
+
+pub data Tally { key id: Text, child: Profile, approved: Int }
+
+// How many of these boards' squares each child did. One who has left is listed only if they did
+// any.
+pub fn tallies(owners: Family, boards: [Board]) -> List<Tally> {
+  owners.children.filter_map(child => {
+    approved = boards.sum(saved => saved.squares.count(it => it.progress.done_by() == child.id))
+    if child.has_left and approved == 0 { return none }
+    some(Tally { id: child.id, child: child.profile, approved })
+  })
+}
