@@ -6,6 +6,7 @@ import server/backend { User }
 import server/private_rows { Private, Reader }
 import ./board { Board }
 import ./family { Family, Role }
+import ./moves { Turn }
 import ./state { State }
 
 // Someone who is in a family. Only this module can make one, so an export can't skip the check.
@@ -64,4 +65,15 @@ pub fn Viewer.board(self, db: State, week: Date) -> Board {
 
 pub fn Viewer.save_board(self, edit db: State, week: Date, take changed: Board) {
   db.boards.put((@reader.owner, week), Private(@reader.owner, changed))
+}
+
+pub fn Viewer.turn(self, db: State, week: Date, now: Moment) -> Turn {
+  held_on = db.boards.all_with_key(it => it.holder, @id).keys()
+  Turn {
+    user_id: @id,
+    role: @role,
+    now,
+    is_this_week: week == @family.this_week(now),
+    holds_on_another_board: held_on.any(((_, other)) => other != week),
+  }
 }

@@ -1,11 +1,13 @@
 import server/access_test { Customer }
-import server/scenarios
+import server/scenarios { TestClient }
 import ./account { joined, signed_in }
 import ./board { Treat }
 import ./children { child_of }
 import ./families { founder }
 import ./main { play }
+import ./parkers { finish, get_ready, seen }
 import ./plans { Plan, plan_week, small_plan }
+import ./squares
 
 // This finds each export by itself, and fails if one lets anyone see or change another family's
 // data.
@@ -20,6 +22,7 @@ test "each route keeps families apart" with scenarios {
 const not_for_children = """
   /_calls/* except /_calls/account/* /_calls/reset/* /_calls/session /_calls/sign_out
   /_calls/families/me /_calls/weeks/*
+  /_calls/squares/claim /_calls/squares/mark_ready /_calls/squares/release
   """
 
 // This is called for each of two families, on one server.
@@ -27,10 +30,22 @@ fn set_up_family(name: Str) -> Customer {
   signed_out = joined("old-{name}")
   expect signed_out.post("/_calls/sign_out", "").status() == 204
   parent = founder(name)
+  second_device = signed_in(name)
   child = child_of(parent, "kid-{name}")
   plan_week(parent, plan: Plan { ..small_plan(), treats: List.filled(8, Treat("{name} pie")) })
+  make_every_move(parent, child)
   Customer {
-    people: [parent, signed_in(name), copy child],
+    people: [parent, second_device, copy child],
     refused: [(signed_out, "/_calls/families/*"), (child, not_for_children)],
   }
+}
+
+// The test can't make up a square, so it copies these requests.
+fn make_every_move(parent: TestClient, child: TestClient) {
+  finish(parent, child, ["Dishes", "Toys"])
+  parent.send(Server.squares.reopen(seen(parent, "Toys")))
+  get_ready(child, "Beds")
+  parent.send(Server.squares.send_back(seen(parent, "Beds"), "Once more"))
+  child.send(Server.squares.release(seen(child, "Beds")))
+  get_ready(child, "Socks")
 }

@@ -7,6 +7,7 @@ import ./children
 import ./families
 import ./plans
 import ./reset
+import ./squares
 import ./state { database }
 import ./weeks
 
@@ -24,6 +25,7 @@ pub fn add(edit router: backend.Router) {
   families.add_routes(edit router)
   plans.add_routes(edit router)
   reset.add_routes(edit router)
+  squares.add_routes(edit router)
   weeks.add_routes(edit router)
   backend.add_sign_out(edit router, database)
   router.background(() => account_mail.send_codes(database))

@@ -18,12 +18,24 @@ pub FamilyIndexes is store.Indexes<Text, Private<Family>> {
   }
 }
 
+pub data BoardIndexes { holder: store.Index<Text> }
+
+pub BoardIndexes is store.Indexes<(Text, Date), Private<Board>> {
+  fn add_keys(edit self, _key: (Text, Date), stored: Private<Board>) {
+    // The keys are unique, so no child holds squares on two boards.
+    for square in stored.read_for_index(@holder).squares {
+      if square.progress.holder() is some(child) { @holder.add_unique(child) }
+    }
+  }
+}
+
 // Every row is private, and its owner is its family's id. access.stet says who may look inside.
 pub type State {
   pub families: store.Table<Text, Private<Family>, store.InMemory, FamilyIndexes> = store.Table(),
 
   // By family, and the Monday of the board's week.
-  pub boards: store.Table<(Text, Date), Private<Board>> = store.Table(),
+  pub boards: store.Table<(Text, Date), Private<Board>, store.InMemory, BoardIndexes> =
+    store.Table(),
 }
 
 pub State is store.Tables

@@ -1,0 +1,55 @@
+// A family for scenes to start from.
+import calls { Seen }
+import time { Date }
+import server/scenarios { TestClient }
+import ./children { child_of }
+import ./families { founder }
+import ./plans { monday, plan_week }
+import ./shown { ShownSquare }
+import ./squares
+import ./weeks { ShownBoard }
+
+pub type Parkers {
+  pub mom: TestClient,
+  pub mia: TestClient,
+  pub leo: TestClient,
+  pub ava: TestClient,
+}
+
+// This week's board, with the treat for each line:
+//
+//                               Zoo
+//     Dishes   Beds    Cat      Pizza
+//     Trash    Socks   Plants   Movie
+//     Toys     Table   Sweep    Park
+//     Cookies  Swim    Games    Pancakes
+pub fn the_parkers() -> Parkers {
+  mom = founder("Mom")
+  plan_week(mom)
+  mia = child_of(mom, "Mia", :fox)
+  leo = child_of(mom, "Leo", :frog)
+  ava = child_of(mom, "Ava", :whale)
+  Parkers { mom, mia, leo, ava }
+}
+
+pub fn board_of(viewer: TestClient, week: Date = monday) -> ShownBoard {
+  viewer.send(Server.weeks.get(week)).board else panic("that week has no board")
+}
+
+// A square as it is now.
+pub fn seen(viewer: TestClient, chore: Str, week: Date = monday) -> Seen<ShownSquare> {
+  tiles = board_of(viewer, week).tiles
+  Seen.of(tiles.first_where(tile => tile.square.chore == chore)?.square else panic("no such chore"))
+}
+
+pub fn get_ready(child: TestClient, chore: Str, week: Date = monday) {
+  child.send(Server.squares.claim(seen(child, chore, week)))
+  child.send(Server.squares.mark_ready(seen(child, chore, week)))
+}
+
+pub fn finish(parent: TestClient, child: TestClient, chores: [Str], week: Date = monday) {
+  for chore in chores {
+    get_ready(child, chore, week)
+    parent.send(Server.squares.approve(seen(parent, chore, week)))
+  }
+}

@@ -1,0 +1,59 @@
+// Playing a square. moves.stet says who may make each move.
+import calls { Seen }
+import server/backend { Tx, User }
+import ./access
+import ./board { Note }
+import ./moves { Move }
+import ./shown { ShownSquare }
+import ./state { State }
+
+export mutation claim(user: User, edit db: State, edit tx: Tx, seen: Seen<ShownSquare>) {
+  make_move(user, edit db, tx.now, seen, :claim)
+}
+
+export mutation mark_ready(user: User, edit db: State, edit tx: Tx, seen: Seen<ShownSquare>) {
+  make_move(user, edit db, tx.now, seen, :mark_ready)
+}
+
+export mutation release(user: User, edit db: State, edit tx: Tx, seen: Seen<ShownSquare>) {
+  make_move(user, edit db, tx.now, seen, :release)
+}
+
+export mutation approve(user: User, edit db: State, edit tx: Tx, seen: Seen<ShownSquare>) {
+  make_move(user, edit db, tx.now, seen, :approve)
+}
+
+export mutation send_back(
+  user: User,
+  edit db: State,
+  edit tx: Tx,
+  seen: Seen<ShownSquare>,
+  note: Note,
+) {
+  make_move(user, edit db, tx.now, seen, :send_back, note)
+}
+
+export mutation reopen(user: User, edit db: State, edit tx: Tx, seen: Seen<ShownSquare>) {
+  make_move(user, edit db, tx.now, seen, :reopen)
+}
+
+fn make_move(
+  user: User,
+  edit db: State,
+  now: Moment,
+  seen: Seen<ShownSquare>,
+  move: Move,
+  note: Note = "",
+) {
+  viewer = access.member(db, user)
+  ShownSquare { week, position, .. } = seen.value
+  saved = viewer.board(db, week)
+  if position >= saved.squares.size {
+    fail calls.not_found("That square is no longer on the board.")
+  }
+
+  // This comes first, since its refusals say more than that the square has changed.
+  next = moves.make(saved, position, move, viewer.turn(db, week, now), note)
+  seen.check_unchanged(shown.square(viewer.family, week, saved, position))
+  viewer.save_board(edit db, week, next)
+}
