@@ -11,6 +11,14 @@ pub data BoardChange {
   role: Role?,  // in the board's family
 }
 
+pub spec fn is_fair(change: BoardChange) -> Bool {
+  only_parents_plan(change)
+    and claimed_chores_stay(change)
+    and one_square_each(change)
+    and squares_move_fairly(change)
+    and wins_last(change)
+}
+
 fn square_at(saved: Board?, position: Size) -> Square? { saved?.squares.get(position) }
 
 fn progress_at(saved: Board?, position: Size) -> Progress {
@@ -31,4 +39,58 @@ pub fn claimed_chores_stay(change: BoardChange) -> Bool {
     progress_at(before, position) is :open
       or square_at(before, position)?.chore == square_at(after, position)?.chore
   }
+}
+
+pub fn one_square_each(change: BoardChange) -> Bool {
+  // A new board has nobody with two, so no later one has.
+  not someone_holds_two(change.after) or someone_holds_two(change.before)
+}
+
+fn someone_holds_two(saved: Board?) -> Bool {
+  any one in 0..max_squares {
+    any other in 0..one {
+      progress_at(saved, one).holder() is some(child)
+        and progress_at(saved, other).holder() == child
+    }
+  }
+}
+
+pub fn squares_move_fairly(change: BoardChange) -> Bool {
+  every position in 0..max_squares {
+    is_fair_step(progress_at(change.before, position), progress_at(change.after, position), change)
+  }
+}
+
+fn is_fair_step(was: Progress, now: Progress, change: BoardChange) -> Bool {
+  if now == was { return true }
+  (by_parent, by_child) = (change.role == :parent, change.role == :child)
+  by_holder = by_child and was.holder() == change.user_id
+  match now {
+    :claimed(child) => was is :open and by_child and child == change.user_id
+    :ready(child, _) => by_holder and child == change.user_id
+    :approved(child, _) | :sent_back(child, _) =>
+      by_parent and was is :ready(holder, _) and holder == child
+    :open => by_parent or by_holder
+  }
+}
+
+// To win a second time, a line would first have to stop being won.
+pub fn wins_last(change: BoardChange) -> Bool {
+  was = change.before else return true
+  every line in 0..was.prizes.size {
+    not was.is_won(line) or (change.after is some(now) and keeps_win(was, now, line))
+  }
+}
+
+fn keeps_win(was: Board, now: Board, line: Size) -> Bool {
+  now.side == was.side
+    and now.prizes[line].treat == was.prizes[line].treat
+    and every position in 0..was.squares.size {
+      not was.crosses(line, position) or now.squares[position] == was.squares[position]
+    }
+}
+
+pub proof fn a_kept_line_is_still_won(was: Board, now: Board, line: Size) {
+  require line < was.prizes.size and was.is_won(line) and keeps_win(was, now, line)
+  claim now.is_won(line)
 }

@@ -1,6 +1,7 @@
 // What each person can do to a square, and what that makes of it.
 import calls
 import ./board { Board, Note, Progress }
+import ./fair_play { BoardChange }
 import ./family { Role }
 
 pub type Move = claim | mark_ready | release | approve | send_back | reopen
@@ -57,6 +58,15 @@ fn standing(progress: Progress, turn: Turn) -> Standing {
 pub fn make(current: Board, position: Size, move: Move, turn: Turn, note: Note = "") -> Board {
   require position < current.squares.size
 
+  claim if succeeds {
+    fair_play.is_fair(BoardChange {
+      before: current,
+      after: result,
+      user_id: turn.user_id,
+      role: turn.role,
+    })
+  }
+
   // The store's rules would all hold if every move were refused, so these say when one is accepted.
   claim if move is :claim {
     succeeds
@@ -72,6 +82,12 @@ pub fn make(current: Board, position: Size, move: Move, turn: Turn, note: Note =
   }
 
   if refusal(current, position, move, turn) is some(reason) { fail calls.forbidden(reason) }
+
+  // No move touches a winning line.
+  prove every line in 0..current.prizes.size {
+    not (current.crosses(line, position) and current.is_won(line))
+  }
+
   child = current.squares[position].progress.holder() else turn.user_id
   var next = copy current
   next.squares[position].progress = match move {

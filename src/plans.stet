@@ -5,6 +5,7 @@ import server/backend { Now, User }
 import ../share/grid { Side }
 import ./access
 import ./board { Board, Chore, Prize, Square, Treat }
+import ./fair_play { BoardChange }
 import ./family { Family }
 import ./state { State }
 
@@ -53,11 +54,7 @@ export mutation save(
   check_can_plan(viewer.family, now, week)
   saved = viewer.find_board(db, week)
   plan = change.over(saved.map(it => Plan(it))) else fail calls.invalid("Fill in the board first.")
-  if saved is some(begun) and not begun.is_untouched() {
-    viewer.save_board(edit db, week, revised(begun, plan))
-  } else {
-    viewer.save_board(edit db, week, fresh(plan))
-  }
+  viewer.save_board(edit db, week, planned(saved, plan))
 
   plan
 }
@@ -66,6 +63,16 @@ fn check_can_plan(planners: Family, now: Moment, week: Date) {
   if not planners.can_plan(week, now) {
     fail calls.forbidden("You can only plan this week's board and next week's.")
   }
+}
+
+fn planned(saved: Board?, plan: Plan) -> Board {
+  claim if succeeds {
+    every user_id: Text {
+      fair_play.is_fair(BoardChange { before: saved, after: result, user_id, role: :parent })
+    }
+  }
+
+  if saved is some(begun) and not begun.is_untouched() { revised(begun, plan) } else { fresh(plan) }
 }
 
 fn fresh(plan: Plan) -> Board {

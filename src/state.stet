@@ -75,6 +75,24 @@ pub State is saved_state.Stored {
       boards_follow(before, after, user_id, fair_play.claimed_chores_stay),
     )
     proved require kept_chores
+
+    kept_one_each = tx.keeps_rule(
+      "a child holds at most one unfinished square",
+      boards_follow(before, after, user_id, fair_play.one_square_each),
+    )
+    proved require kept_one_each
+
+    kept_steps = tx.keeps_rule(
+      "a child claims a free square and marks it ready, and then a parent checks it",
+      boards_follow(before, after, user_id, fair_play.squares_move_fairly),
+    )
+    proved require kept_steps
+
+    kept_wins = tx.keeps_rule(
+      "a line wins once, and keeps its treat",
+      boards_follow(before, after, user_id, fair_play.wins_last),
+    )
+    proved require kept_wins
   }
 }
 

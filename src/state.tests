@@ -63,3 +63,41 @@ test "no chore changes once it's claimed" {
   expect who_may("{each("m", "m?", "M")} . . / . . . / . . .", it => it.squares[0].chore = "Nap")
     .is_empty()
 }
+
+// Who may turn a board with the first top row into one with the second.
+fn who_may_play(was: Str, now: Str) -> List<Text> {
+  who_may("{was} / . . . / . . .", it => it = sketched("{now} / . . . / . . ."))
+}
+
+test "a child holds at most one unfinished square" {
+  expect who_may_play("M . .", "M m .") == ["m"]
+  expect who_may_play("m . .", "m m .").is_empty()
+  expect who_may_play(". . m?", "m . m?").is_empty()
+}
+
+test "the store refuses a child's square on a second board" {
+  var saved = State {}
+  saved.boards.put(("parkers", monday), Private("parkers", sketched("m? L . / . . . / . . .")))
+  next = (Text("parkers"), plans.next_monday)
+  expect saved.boards.has_conflict(next, Private("parkers", sketched(". . m / . . . / . . .")))
+  expect not saved.boards.has_conflict(next, Private("parkers", sketched(". . l / . . . / . . .")))
+}
+
+test "a child claims a free square and marks it ready, and then a parent checks it" {
+  expect who_may_play(". . .", "m . .") == ["m"]
+  expect who_may_play("m . .", "m? . .") == ["m"]
+  expect who_may_play("m? . .", "M . .") == ["mom"]
+  expect who_may_play("m . .", ". . .") == ["mom", "m"]
+  expect who_may_play("M . .", ". . .") == ["mom"]
+}
+
+test "no step is skipped, and no square passes to another child" {
+  expect who_may_play(each(". . .", "m . .", "l? . .", "L . ."), "M . .").is_empty()
+  expect who_may_play(each("l . .", "l? . .", "L . ."), each("m . .", "m? . .")).is_empty()
+}
+
+test "a line wins once, and keeps its treat" {
+  expect who_may_play("M M M", "M M .") == ["mom"]
+  expect who_may_play("M L M", "M L .").is_empty()
+  expect who_may("M L M / . . . / . . .", it => it.prizes[0].treat = "Broccoli").is_empty()
+}

@@ -57,7 +57,7 @@ view PlanScreen(week: Date) at "/plan/{week}" in FamilyLayout {
                 among={ideas.chores}
                 aria-label="Row {at / @side + 1}, column {at % @side + 1}"
                 placeholder="Chore"
-                disabled={@planning.fixed_chores.has(at)}
+                disabled={@planning.fixed_chores.has(Size(at))}
               />
             </div>
           }
@@ -74,7 +74,7 @@ view PlanScreen(week: Date) at "/plan/{week}" in FamilyLayout {
                 among={ideas.treats}
                 aria-label="Treat for {grid.line_name(@side, line)}"
                 placeholder={grid.line_name(@side, line)}
-                disabled={@planning.fixed_treats.has(line)}
+                disabled={@planning.fixed_treats.has(Size(line))}
               />
             </div>
           </div>
@@ -102,7 +102,7 @@ view Shortcuts(edit draft: Draft<Plan?>, previous: Plan?) {
       }
     </div>
     if previous is some(plan) {
-      <button type="button" on.click={@draft.set(plan)}>
+      <button type="button" on.click={@draft.set(copy plan)}>
         <Icon name={icons.history}/>"Copy the last board"
       </button>
     }
