@@ -67,13 +67,18 @@ pub fn Viewer.save_board(self, edit db: State, week: Date, take changed: Board) 
   db.boards.put((@reader.owner, week), Private(@reader.owner, changed))
 }
 
+// The week of the board on which a child holds a square, if they do.
+pub fn Viewer.week_held_by(self, db: State, child_id: Str) -> Date? {
+  ((family_id, week), _) = try db.boards.find(it => it.holder, child_id)
+  if family_id == @reader.owner { week } else { none }
+}
+
 pub fn Viewer.turn(self, db: State, week: Date, now: Moment) -> Turn {
-  held_on = db.boards.all_with_key(it => it.holder, @id).keys()
   Turn {
     user_id: @id,
     role: @role,
     now,
     is_this_week: week == @family.this_week(now),
-    holds_on_another_board: held_on.any(((_, other)) => other != week),
+    holds_on_another_board: @week_held_by(db, @id) is some(other) and other != week,
   }
 }

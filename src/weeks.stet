@@ -5,8 +5,11 @@ import server/backend { Now, User }
 import ../share/grid { Side }
 import ./access { Viewer }
 import ./board { Board }
-import ./shown { ShownLine, ShownSquare, Tally }
+import ./family { Family }
+import ./moves { Turn }
+import ./shown { ShownLine, Tally }
 import ./state { State }
+import ./tiles { Tile }
 
 pub type When = past | this_week(days_left: Int) | to_come
 
@@ -15,15 +18,14 @@ pub data Week {
   when: When,
   earlier: Date?,
   later: Date?,
+  is_parent: Bool,
   may_plan: Bool,
   needs_children: Bool,  // Nothing can be won until there are two.
   board: ShownBoard?,
+  in_hand: List<Tile>,
 }
 
 pub data ShownBoard { side: Side, tiles: List<Tile>, lines: List<ShownLine>, tallies: List<Tally> }
-
-// A square, with what else the viewer is told about it.
-pub data Tile { square: ShownSquare, is_in_won_line: Bool }
 
 // Gives the week that `day` is in, or else this week.
 export query get(user: User, db: State, now: Now, day: Date?) -> Week {
@@ -33,14 +35,18 @@ export query get(user: User, db: State, now: Now, day: Date?) -> Week {
   known = (viewer.weeks(db) + [this_week, viewer.family.next_week(now)]).sorted()
   if not known.has(monday) { fail calls.not_found("That week has no board.") }
 
+  turn = viewer.turn(db, monday, now)
   Week {
     monday,
     when: timing(monday, viewer.family.today(now)),
     earlier: known.last_where(week => week < monday),
     later: known.first_where(week => week > monday),
+    is_parent: viewer.role is :parent,
     may_plan: viewer.role is :parent and viewer.family.can_plan(monday, now),
     needs_children: viewer.family.players().size < 2,
-    board: viewer.find_board(db, monday).map(saved => shown_board(viewer, monday, saved)),
+    board: viewer.find_board(db, monday)
+      .map(saved => shown_board(viewer.family, turn, monday, saved)),
+    in_hand: in_hand(db, viewer, now),
   }
 }
 
@@ -50,14 +56,27 @@ fn timing(monday: Date, today: Date) -> When {
   if days_gone < 0 { :to_come } else if days_gone < 7 { :this_week(7 - days_gone) } else { :past }
 }
 
-fn shown_board(viewer: Viewer, week: Date, saved: Board) -> ShownBoard {
+fn shown_board(owners: Family, turn: Turn, week: Date, saved: Board) -> ShownBoard {
   ShownBoard {
     side: saved.side,
-    tiles: grid.positions(saved.side).map(position => Tile {
-      square: shown.square(viewer.family, week, saved, position),
-      is_in_won_line: saved.is_in_won_line(position),
-    }),
-    lines: grid.lines(saved.side).map(line => shown.line(viewer.family, week, saved, line)),
-    tallies: shown.tallies(viewer.family, [saved]),
+    tiles: grid.positions(saved.side).map(at => tiles.tile(owners, turn, week, saved, at)),
+    lines: grid.lines(saved.side).map(line => shown.line(owners, week, saved, line)),
+    tallies: shown.tallies(owners, [saved]),
   }
+}
+
+// A child's own square, or for a parent, all those that are ready to check.
+fn in_hand(db: State, viewer: Viewer, now: Moment) -> List<Tile> {
+  viewer.family.players().filter_map(child => {
+    week = try viewer.week_held_by(db, child.id)
+    saved = viewer.board(db, week)
+    held = tiles.tile(
+      viewer.family,
+      viewer.turn(db, week, now),
+      week,
+      saved,
+      try saved.held_by(child.id),
+    )
+    if child.id == viewer.id or held.moves.has(:approve) { some(held) } else { none }
+  })
 }

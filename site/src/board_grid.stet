@@ -9,7 +9,7 @@ import ./ideas
 import ./line_icon { LineIcon }
 import ./tile { SquareTile }
 
-pub view BoardGrid(board: ShownBoard) {
+pub view BoardGrid(board: ShownBoard, on.choose: Size) {
   live side = board.side
   live done = board.tiles.count(tile => tile.square.stage is :approved)
   live won = board.lines.count(line => line.outcome is :won)
@@ -24,7 +24,9 @@ pub view BoardGrid(board: ShownBoard) {
     </div>
     <Ticket line={board.lines[2 * @side + 1]}/>
     for row in 0..@side {
-      for column in 0..@side { <SquareTile tile={board.tiles[row * @side + column]}/> }
+      for tile in board.tiles[row * @side..(row + 1) * @side] key tile.square.position {
+        <SquareTile tile={tile} on.click={on.choose(tile.square.position)}/>
+      }
       <Ticket line={board.lines[row]}/>
     }
     for line in @side..=2 * @side { <Ticket line={board.lines[line]}/> }

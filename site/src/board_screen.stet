@@ -3,7 +3,9 @@ import icons { Icon }
 import time { Date }
 import ../../src/weeks { ShownBoard, Week }
 import ./board_grid { BoardGrid }
+import ./in_hand { InHand }
 import ./layout { FamilyLayout }
+import ./square_dialog { SquareDialog }
 import ./team { Team }
 import ./week_words
 
@@ -20,18 +22,32 @@ view OtherWeek(day: Date) at "/week/{day}" in FamilyLayout {
 }
 
 view WeekPage(week: Week) {
+  var chosen: Size? = none
+
   <WeekHeader week={week}/>
   if week.may_plan and week.needs_children {
     <p class="alert warning">
       <span>"It takes two children to win a line. " <a href="/family">"Add your children"</a></span>
     </p>
   }
-  <div class="table">
-    if week.board is some(board) { <BoardGrid board={board}/> } else { <NoBoard week={week}/> }
-    <div class="stack beside">
-      if week.board is some(board) { <Team tallies={board.tallies}/> }
+  <div class="play-area">
+    <InHand week={week}/>
+    <div class="board">
+      if week.board is some(board) {
+        <BoardGrid board={board} on.choose={@chosen = value}/>
+      } else {
+        <NoBoard week={week}/>
+      }
     </div>
+    if week.board is some(board) {
+      <div class="stack beside">
+        <Team tallies={board.tallies}/>
+      </div>
+    }
   </div>
+  if @chosen is some(position) and week.board?.tiles.get(position) is some(tile) {
+    <SquareDialog chosen={tile} is_parent={week.is_parent} on.close={@chosen = none}/>
+  }
 }
 
 view WeekHeader(week: Week) {

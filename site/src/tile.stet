@@ -1,7 +1,7 @@
 // One square of the bingo card.
 import icons { Icon }
 import ../../src/shown { ShownSquare }
-import ../../src/weeks { Tile }
+import ../../src/tiles { Tile }
 import ./ideas
 
 pub view SquareTile(tile: Tile, ...button) {

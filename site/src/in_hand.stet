@@ -1,0 +1,31 @@
+// The squares that are waiting for the viewer, whichever week they're from.
+import ../../src/weeks { Week }
+import ./move_buttons { MoveButtons }
+import ./square_dialog { SquareSummary }
+import ./week_words
+
+pub view InHand(week: Week) {
+  live can_claim = week.board?.tiles.any(tile => tile.moves.has(:claim)) else false
+
+  if week.in_hand.is_empty() and not @can_claim { return }
+  <section class="panel in-hand">
+    <h2>
+      if week.is_parent { "Ready to check" } else { "Your square" }
+    </h2>
+    if week.in_hand.is_empty() {
+      <p class="muted">"Tap any free square on the board to make it yours."</p>
+    }
+    for tile in week.in_hand key (tile.square.week, tile.square.position, tile.square.stage) {
+      <div class="held">
+        <SquareSummary square={tile.square}/>
+        if tile.square.week != week.monday {
+          <a href="/week/{tile.square.week}">"From {week_words.dates_of(tile.square.week)}"</a>
+        }
+        if tile.square.stage is :ready and not week.is_parent {
+          <p class="muted">"Nice work! Now a parent has to check it."</p>
+        }
+        <MoveButtons tile={tile} is_parent={week.is_parent}/>
+      </div>
+    }
+  </section>
+}

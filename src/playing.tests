@@ -1,0 +1,116 @@
+// A week's play, through each person's page.
+import test_tabs { BrowserTab, css }
+import server/scenarios { becomes_true, wait }
+import ./main { play }
+import ./parkers { Parkers, board_of, finish, get_ready, seen, the_parkers }
+import ./squares
+
+with scenarios, test_tabs
+
+fn soon_shows(tab: BrowserTab, text: Str) -> Bool {
+  is_shown = becomes_true(5s, () => tab.is_visible(text))
+  wait(1s)  // The page ignores a click on something that has only just moved.
+  is_shown
+}
+
+test "a square is claimed, marked ready, sent back, and then approved" {
+  play(() => {
+    parkers = the_parkers()
+    (mom, mia) = (parkers.mom.open_tab("/"), parkers.mia.open_tab("/"))
+    mia.click("Cat: Up for grabs")
+    mia.click("I'll do it!")
+    expect soon_shows(mom, "Cat: Mia is on it") and not mom.is_visible("Ready to check")
+    mia.click("It's ready!")
+
+    expect soon_shows(mom, "Ready to check")
+    mom.click("Send back Cat")
+    mom.type("What's left to do?", "Water too")
+    mom.click("Send to Mia")
+    expect soon_shows(mia, "“Water too”") and mia.is_visible("Cat: Back to Mia")
+    mia.click("It's ready!")
+
+    expect soon_shows(mom, "Approve Cat") and not mia.is_visible("Approve Cat")
+    mom.click("Approve Cat")
+    expect soon_shows(mia, "Cat: Mia did it") and not mom.is_visible("Ready to check")
+  })
+}
+
+test "a child with a square is told why they can't have another, and can give theirs back" {
+  play(() => {
+    mia = the_parkers().mia
+    get_ready(mia, "Cat")
+    tab = mia.open_tab("/")
+    tab.click("Beds: Up for grabs")
+    expect tab.has_text(css("dialog"), "You already have a square.")
+      and not tab.is_visible("I'll do it!")
+    tab.click("Close")
+    tab.click("Give it back")
+    tab.click("Yes, free it")
+    expect tab.is_visible("Cat: Up for grabs")
+  })
+}
+
+test "of two children who both see a square as free, the slower is told what happened" {
+  play(() => {
+    Parkers { mia, leo, .. } = the_parkers()
+    tab = leo.open_tab("/")
+    tab.click("Cat: Up for grabs")
+    tab.set_network(:late_request(2s))
+    tab.click("I'll do it!")
+    mia.send(Server.squares.claim(seen(mia, "Cat")))
+    expect soon_shows(tab, "Someone else got that square first.")
+  })
+}
+
+test "an approval counts once, whatever the network does" {
+  play(() => {
+    Parkers { mom, mia, .. } = the_parkers()
+    get_ready(mia, "Cat")
+    tab = mom.open_tab("/")
+    tab.set_network(each(:lost_request(1), :lost_reply(1), :repeat(5s)))
+    tab.click("Approve Cat")
+    wait(45s)
+    expect tab.is_visible("1 of 9 chores done · 0 treats won")
+    expect not tab.has_text(css("body"), "already done")
+  })
+}
+
+test "the board counts only approved squares, and only lines that two children shared" {
+  play(() => {
+    Parkers { mom, mia, leo, ava } = the_parkers()
+    finish(mom, mia, ["Dishes", "Beds", "Cat", "Trash"])
+    finish(mom, leo, ["Toys"])
+    get_ready(ava, "Socks")
+    tab = mom.open_tab("/")
+    expect tab.is_visible("5 of 9 chores done · 1 treat won")
+    expect tab.texts(css(".tally p")) == ["Mia 4 chores", "Leo 1 chore", "Ava 0 chores"]
+    expect tab.texts(css(".winning .chore")) == ["Dishes", "Trash", "Toys"]
+    expect tab.texts(css(".ticket-won .treat")) == ["Cookies"]
+    for (ticket, words) in [
+      ("Row 1: Pizza", "No win, since Mia did it all alone"),
+      ("Row 2: Movie", "1 of 3 done"),
+      ("Column 1: Cookies", "Won by Mia and Leo"),
+    ] {
+      tab.click(ticket)
+      expect tab.has_text(css(".about"), words)
+      tab.press("escape")
+    }
+
+    tab.click("Cat: Mia did it")
+    tab.click("Reopen this square")
+    tab.click("Yes, reopen it")
+    expect tab.is_visible("4 of 9 chores done · 1 treat won")
+  })
+}
+
+test "Sunday's chore is still there for a parent to check on Monday" {
+  play(() => {
+    Parkers { mom, mia, .. } = the_parkers()
+    get_ready(mia, "Cat")
+    wait(7 * 24h)
+    tab = mom.open_tab("/")
+    expect tab.is_visible("There's no board yet") and tab.is_visible("From Mar 1 – Mar 7")
+    tab.click("Approve Cat")
+    expect seen(mia, "Cat").value.stage is :approved
+  })
+}
