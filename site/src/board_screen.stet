@@ -3,6 +3,7 @@ import icons { Icon }
 import time { Date }
 import ../../src/weeks { ShownBoard, Week }
 import ./board_grid { BoardGrid }
+import ./finishes { OneToGo }
 import ./in_hand { InHand }
 import ./layout { FamilyLayout }
 import ./square_dialog { SquareDialog }
@@ -41,6 +42,7 @@ view WeekPage(week: Week) {
     </div>
     if week.board is some(board) {
       <div class="stack beside">
+        <OneToGo tiles={board.tiles} on.choose={@chosen = value}/>
         <Team tallies={board.tallies}/>
       </div>
     }

@@ -1,5 +1,6 @@
 // The squares that are waiting for the viewer, whichever week they're from.
 import ../../src/weeks { Week }
+import ./finishes { Stakes }
 import ./move_buttons { MoveButtons }
 import ./square_dialog { SquareSummary }
 import ./week_words
@@ -21,6 +22,7 @@ pub view InHand(week: Week) {
         if tile.square.week != week.monday {
           <a href="/week/{tile.square.week}">"From {week_words.dates_of(tile.square.week)}"</a>
         }
+        <Stakes tile={tile} is_parent={week.is_parent}/>
         if tile.square.stage is :ready and not week.is_parent {
           <p class="muted">"Nice work! Now a parent has to check it."</p>
         }

@@ -4,6 +4,7 @@ import widgets/dialog
 import widgets/relative_time { RelativeTime }
 import ../../src/shown { ShownSquare }
 import ../../src/tiles { Tile }
+import ./finishes { Stakes }
 import ./ideas
 import ./move_buttons { MoveButtons }
 import ./tile { stage_words }
@@ -12,6 +13,7 @@ pub view SquareDialog(chosen: Tile, is_parent: Bool, on.close) {
   <dialog.Dialog aria-label={chosen.square.chore} on.close={on.close()}>
     <div class="stack">
       <SquareSummary square={chosen.square}/>
+      <Stakes tile={chosen} is_parent={is_parent}/>
       if chosen.why_not_claim is some(reason) { <p class="muted">{reason}</p> }
       <MoveButtons tile={chosen} is_parent={is_parent} on.moved={on.close()}/>
     </div>

@@ -2,14 +2,18 @@
 import icons { Icon }
 import ../../src/shown { ShownSquare }
 import ../../src/tiles { Tile }
+import ./finishes
 import ./ideas
 
 pub view SquareTile(tile: Tile, ...button) {
   live square = tile.square
+  live flag = finishes.flag_words(tile)
 
   <button
     class="plain tile tile-{@square.stage.name} mascot-{@square.child?.mascot.name else "none"}"
     class.winning={tile.is_in_won_line}
+    class.glowing={@flag is not none}
+    aria-description={@flag}
     aria-label="{@square.chore}: {stage_words(@square)}"
     ...
   >
@@ -28,6 +32,7 @@ pub view SquareTile(tile: Tile, ...button) {
         <span class="narrow-only">{child.name}</span>
       </span>
     }
+    if @flag is some(words) { <span class="flag">{words}</span> }
   </button>
 }
 
