@@ -15,7 +15,8 @@
 fieldset[name=code] { display: contents }
 
 .panel { display: grid; gap: .75rem; align-content: start; padding: 1.1rem 1.25rem; border: 1px solid var(--border); border-radius: 1.25rem; background: var(--card) }
-.panel h2 { margin: 0; font-size: 1.05rem }
+.panel > * { margin: 0 }
+.panel h2 { font-size: 1.05rem }
 
 /* Each mascot has a hue, from which its child's colors are made. */
 .mascot-fox { --hue: 48 }

@@ -1,5 +1,5 @@
 import test_tabs { BrowserTab, css }
-import server/scenarios
+import server/scenarios { wait }
 import ./children { child_of }
 import ./families { founder }
 import ./main { play }
@@ -56,6 +56,8 @@ test "a parent sees whether an approval would win, and a square that's only read
     get_ready(ava, "Toys")
     tab = mom.open_tab("/")
     expect highlights(tab) == ["Cat: Needs Leo or Ava", "Toys: Bingo next!"]
+    expect tab.texts(css(".finish small"))
+      == ["if Leo or Ava does “Cat”", "once Ava's “Toys” is approved"]
     expect tab.texts(css(".in-hand .stake")) == [
       "Mia did the rest of Row 1 alone. To win “Pizza”, Leo or Ava has to do this.",
       "This finishes Column 1, and wins “Cookies”!",
@@ -70,5 +72,16 @@ test "an only child is told that a line needs another" {
     mia = child_of(mom, "Mia")
     finish(mom, mia, ["Dishes", "Beds"])
     expect highlights(mia.open_tab("/")) == ["Cat: Needs another child"]
+  })
+}
+
+test "once a week is over, only a square that's still held is highlighted" {
+  play(() => {
+    Parkers { mom, mia, leo, ava } = the_parkers()
+    finish(mom, mia, ["Dishes", "Beds"])
+    finish(mom, leo, ["Trash"])
+    get_ready(ava, "Toys")
+    wait(7 * 24h)
+    expect highlights(mia.open_tab("/week/2027-03-01")) == ["Toys: Bingo next!"]
   })
 }

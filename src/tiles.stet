@@ -32,7 +32,9 @@ pub fn tile(owners: Family, turn: Turn, week: Date, saved: Board, position: Size
   offered = Move.all.filter(move => moves.refusal(saved, position, move, turn) is none)
   may_want = turn.role is :child and progress is :open
   doer = if offered.has(:claim) { some(turn.user_id) } else { progress.holder() }
-  lines = grid.lines(saved.side).filter(line => hints.would_finish(saved, position, line))
+  is_in_play = turn.is_this_week or doer is not none
+  lines =
+    grid.lines(saved.side).filter(line => is_in_play and hints.would_finish(saved, position, line))
   Tile {
     square: shown.square(owners, week, saved, position),
     is_in_won_line: saved.is_in_won_line(position),

@@ -37,12 +37,20 @@ pub view OneToGo(tiles: List<Tile>, on.choose: Size) {
           <LineIcon side={finish.side} line={finish.line}/>
           <span>
             <b>"{finish.treat} {ideas.treat_emoji(finish.treat)}"</b>
-            <small>"if {who_words(finish.winners)} does “{tile.square.chore}”"</small>
+            <small>{condition_words(tile, finish)}</small>
           </span>
         </button>
       }
     }
   </section>
+}
+
+fn condition_words(tile: Tile, finish: Finish) -> Text {
+  if tile.square.child is some(holder) and finish.would_win == true {
+    return "once {holder.name}'s “{tile.square.chore}” is approved"
+  }
+
+  "if {who_words(finish.winners)} does “{tile.square.chore}”"
 }
 
 // What's at stake on one square.

@@ -103,7 +103,7 @@ pub view MoveButtons(tile: Tile, is_parent: Bool, on.moved) {
     }
     if tile.moves.has(:release) {
       <button class="ghost" on.click={await release()}>
-        if is_parent { "Free this square" } else { "Give it back" }
+        if is_parent { "Free it" } else { "Give it back" }
       </button>
     }
     if tile.moves.has(:reopen) {

@@ -22,6 +22,6 @@
 @media screen and (max-width: 40rem) {
   .tile { min-height: calc(21rem / var(--side)); padding: .3rem 0; border-width: 2px; border-radius: .7rem; font-size: calc(.3rem + 1.7rem / var(--side)) }
   .picture { font-size: calc(6rem / var(--side)) }
-  .stamp { top: .15rem; right: .15rem }
+  .stamp { top: .1rem; right: .05rem; font-size: 1.1em }
   .winning { box-shadow: 0 0 0 1px var(--gold) }
 }
