@@ -1,3 +1,4 @@
+import calls { Seen }
 import server/access_test { Customer }
 import server/scenarios { TestClient }
 import ./account { joined, signed_in }
@@ -8,6 +9,7 @@ import ./main { play }
 import ./parkers { finish, get_ready, seen }
 import ./plans { Plan, plan_week, small_plan }
 import ./squares
+import ./treats
 
 // This finds each export by itself, and fails if one lets anyone see or change another family's
 // data.
@@ -21,7 +23,7 @@ test "each route keeps families apart" with scenarios {
 // This lists what a child may use, so that a route that's added later is refused too.
 const not_for_children = """
   /_calls/* except /_calls/account/* /_calls/reset/* /_calls/session /_calls/sign_out
-  /_calls/families/me /_calls/weeks/*
+  /_calls/families/me /_calls/weeks/* /_calls/treats/shelf
   /_calls/squares/claim /_calls/squares/mark_ready /_calls/squares/release
   """
 
@@ -31,9 +33,11 @@ fn set_up_family(name: Str) -> Customer {
   expect signed_out.post("/_calls/sign_out", "").status() == 204
   parent = founder(name)
   second_device = signed_in(name)
-  child = child_of(parent, "kid-{name}")
+  (child, sibling) = (child_of(parent, "kid-{name}"), child_of(parent, "sib-{name}"))
   plan_week(parent, plan: Plan { ..small_plan(), treats: List.filled(8, Treat("{name} pie")) })
   make_every_move(parent, child)
+  finish(parent, sibling, ["Trash", "Toys"])
+  parent.send(Server.treats.set_given(Seen.of(parent.send(Server.treats.shelf()).owed[0]), true))
   Customer {
     people: [parent, second_device, copy child],
     refused: [(signed_out, "/_calls/families/*"), (child, not_for_children)],

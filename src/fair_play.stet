@@ -17,6 +17,7 @@ pub spec fn is_fair(change: BoardChange) -> Bool {
     and one_square_each(change)
     and squares_move_fairly(change)
     and wins_last(change)
+    and only_won_treats_are_given(change)
 }
 
 fn square_at(saved: Board?, position: Size) -> Square? { saved?.squares.get(position) }
@@ -71,6 +72,15 @@ fn is_fair_step(was: Progress, now: Progress, change: BoardChange) -> Bool {
     :approved(child, _) | :sent_back(child, _) =>
       by_parent and was is :ready(holder, _) and holder == child
     :open => by_parent or by_holder
+  }
+}
+
+pub fn only_won_treats_are_given(change: BoardChange) -> Bool {
+  now = change.after else return true
+  every line, prize in now.prizes {
+    not prize.is_given
+      or (change.before is some(was)
+        and (was.is_won(line) or was.prizes.get(line)?.is_given == true))
   }
 }
 

@@ -47,6 +47,7 @@ pub data ShownLine {
   number: Size,
   treat: Text,
   outcome: Outcome,
+  is_given: Bool,
   approved: Int,
   team: List<Profile>,  // the children who did its approved squares
 }
@@ -65,6 +66,7 @@ pub fn line(owners: Family, week: Date, saved: Board, number: Size) -> ShownLine
     } else {
       :unfinished
     },
+    is_given: saved.prizes[number].is_given,
     approved: doers.size,
     team: owners.children.filter(child => doers.has(child.id)).map(child => child.profile),
   }

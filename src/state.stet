@@ -93,6 +93,12 @@ pub State is saved_state.Stored {
       boards_follow(before, after, user_id, fair_play.wins_last),
     )
     proved require kept_wins
+
+    kept_treats = tx.keeps_rule(
+      "a treat is only given for a line that has won",
+      boards_follow(before, after, user_id, fair_play.only_won_treats_are_given),
+    )
+    proved require kept_treats
   }
 }
 

@@ -101,3 +101,9 @@ test "a line wins once, and keeps its treat" {
   expect who_may_play("M L M", "M L .").is_empty()
   expect who_may("M L M / . . . / . . .", it => it.prizes[0].treat = "Broccoli").is_empty()
 }
+
+test "a treat is only given for a line that has won" {
+  expect who_may("M L M / . . . / . . .", it => it.prizes[0].is_given = true) == ["mom"]
+  expect who_may("M {each("M", "l?")} M / . . . / . . .", it => it.prizes[0].is_given = true)
+    .is_empty()
+}

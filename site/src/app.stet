@@ -8,6 +8,7 @@ import ./plan_screen
 import ./reset_screens
 import ./sign_in { SignInForm }
 import ./start_family { StartFamily }
+import ./treats_screen
 
 // This takes a screen's place if there's no such address, or if a query that the screen awaits is
 // refused.

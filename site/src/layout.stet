@@ -40,6 +40,9 @@ pub view FamilyLayout(children: view()) in Layout {
         <a href="/" aria-current={if @section is "" | "week" | "plan" { "page" }}>
           <Icon name={icons.layout_grid}/>"Board"
         </a>
+        <a href="/treats" aria-current={if @section == "treats" { "page" }}>
+          <Icon name={icons.gift}/>"Treats"
+        </a>
         if @me.is_parent {
           <a href="/family" aria-current={if @section == "family" { "page" }}>
             <Icon name={icons.users}/>"Family"

@@ -1,0 +1,58 @@
+// The treats that have been won, and handing them out.
+import calls { Seen }
+import server/backend { User }
+import ./access
+import ./board { Board }
+import ./fair_play { BoardChange }
+import ./shown { ShownLine }
+import ./state { State }
+
+// Older ones can still be seen on their weeks' boards.
+const max_enjoyed = 12
+
+pub data Shelf {
+  owed: List<ShownLine>,     // oldest first
+  enjoyed: List<ShownLine>,  // newest first
+  may_give: Bool,
+}
+
+export query shelf(user: User, db: State) -> Shelf {
+  viewer = access.member(db, user)
+  won = viewer.weeks(db).flat_map(week => {
+    saved = viewer.board(db, week)
+    saved.won_lines().map(line => shown.line(viewer.family, week, saved, line))
+  })
+
+  var enjoyed = won.filter(line => line.is_given).reversed()
+  enjoyed.truncate(max_enjoyed)
+  Shelf { owed: won.filter(line => not line.is_given), enjoyed, may_give: viewer.role is :parent }
+}
+
+export mutation set_given(user: User, edit db: State, seen: Seen<ShownLine>, is_given: Bool) {
+  viewer = access.parent(db, user)
+  ShownLine { week, number, .. } = seen.value
+  saved = viewer.board(db, week)
+  next = with_given(saved, number, is_given)
+  seen.check_unchanged(shown.line(viewer.family, week, saved, number))
+  viewer.save_board(edit db, week, next)
+}
+
+fn with_given(saved: Board, line: Size, is_given: Bool) -> Board {
+  claim if succeeds {
+    every user_id: Text {
+      fair_play.is_fair(BoardChange { before: saved, after: result, user_id, role: :parent })
+    }
+  }
+
+  if line >= saved.prizes.size or not saved.is_won(line) {
+    fail calls.forbidden("That treat hasn't been won.")
+  }
+
+  if is_given and saved.prizes[line].is_given {
+    fail calls.forbidden("That treat has already been given.")
+  }
+
+  var next = copy saved
+  next.prizes[line].is_given = is_given
+  next
+}

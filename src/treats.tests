@@ -1,0 +1,66 @@
+import tasks
+import test_tabs { css }
+import server/scenarios { becomes_true, wait }
+import ./main { play }
+import ./parkers { Parkers, board_of, finish, the_parkers }
+
+with scenarios
+
+test "one approval wins two treats, which are cheered once and kept until they're given"
+    with test_tabs {
+  play(() => {
+    Parkers { mom, mia, leo, ava } = the_parkers()
+    finish(mom, mia, ["Dishes", "Beds"])
+    finish(mom, leo, ["Plants", "Sweep"])
+    watching = mia.open_tab("/")
+    finish(mom, ava, ["Cat"])
+    wait(3s)
+    expect watching.texts(css(".cheer")) == ["Bingo! Pizza and Games"]
+    wait(10s)
+    finish(mom, ava, ["Table"])
+    wait(2s)
+    expect watching.count(css(".cheer")) == 0
+    watching.click("Treats")
+    expect watching.texts(css(".owed h3, .owed p"))
+      == ["Pizza", "Won by Mia and Ava", "Games", "Won by Leo and Ava"]
+    expect watching.count(css(".coupon button")) == 0
+    watching.close()
+
+    wait(14 * 24h)
+    tab = mom.open_tab("/treats")
+    tab.click("Mark Games as given")
+    expect tab.texts(css(".owed h3")) == ["Pizza"] and tab.texts(css(".enjoyed h3")) == ["Games"]
+    wait(1s)
+    tab.click("Undo giving Games")
+    expect tab.texts(css(".owed h3")) == ["Pizza", "Games"]
+  })
+}
+
+test "a treat isn't given for a line that's unfinished, was done alone or doesn't exist" {
+  play(() => {
+    Parkers { mom, mia, .. } = the_parkers()
+    finish(mom, mia, ["Dishes", "Beds", "Cat"])
+    lines = board_of(mom).lines
+    for line in [lines[0], lines[3], ShownLine { ..lines[0], number: 8 }] {
+      expect mom.send(Server.treats.set_given(Seen.of(line), true)) fails e
+        and e.message == "That treat hasn't been won."
+    }
+
+    expect mia.send(Server.treats.shelf()).owed.is_empty()
+  })
+}
+
+test "a treat is given only by a parent, and only once even if two requests race" {
+  play(() => {
+    simulate(only: [], () => {
+      Parkers { mom, mia, leo, .. } = the_parkers()
+      finish(mom, mia, ["Dishes", "Beds"])
+      finish(mom, leo, ["Cat"])
+      giving = Server.treats.set_given(Seen.of(board_of(mom).lines[0]), true)
+      expect mia.send(giving) fails e and e.message == "Only a parent can do that."
+      replies = tasks.map_index(2, _ => mom.post_call(giving))
+      expect replies.count(reply => reply.contains("That treat has already been given.")) == 1
+      expect mom.send(Server.treats.shelf()).enjoyed.size == 1
+    })
+  })
+}
