@@ -45,6 +45,24 @@ pub fn check_has_no_family(db: State, user: User) {
   if find_viewer(db, user) is not none { fail calls.forbidden("You're already in a family.") }
 }
 
+// Where one of the family's present children is in its list. This is all that keeps a parent from
+// other people's accounts.
+pub fn Viewer.own_child(self, id: Str) -> Size {
+  claim if succeeds {
+    @role is :parent
+      and @family.children.get(result) is some(found)
+      and found.id == id
+      and not found.has_left
+  }
+
+  if @role is :parent
+      and @family.children.find_where(child => child.id == id and not child.has_left) is some(at) {
+    return at
+  }
+
+  fail calls.not_found("That child isn't in your family.")
+}
+
 pub fn Viewer.save_family(self, edit db: State, take changed: Family) {
   db.families.put(@reader.owner, Private(@reader.owner, changed))
 }

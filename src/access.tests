@@ -1,9 +1,9 @@
-import calls { Seen }
+import calls { Edit, Seen }
 import server/access_test { Customer }
 import server/scenarios { TestClient }
 import ./account { joined, signed_in }
 import ./board { Treat }
-import ./children { child_of }
+import ./children { child_of, listed_child }
 import ./families { founder }
 import ./main { play }
 import ./parkers { finish, get_ready, seen }
@@ -38,9 +38,13 @@ fn set_up_family(name: Str) -> Customer {
   make_every_move(parent, child)
   finish(parent, sibling, ["Trash", "Toys"])
   parent.send(Server.treats.set_given(Seen.of(parent.send(Server.treats.shelf()).owed[0]), true))
+  listed = listed_child(parent, "sib-{name}")
+  _ = parent.send(Server.children.change(listed.id, Edit.of(listed.profile, listed.profile)))
+  removing_child = parent.new_call(Server.children.remove(Seen.of(listed)))
   Customer {
     people: [parent, second_device, copy child],
     refused: [(signed_out, "/_calls/families/*"), (child, not_for_children)],
+    leavers: [(sibling, removing_child)],
   }
 }
 

@@ -1,12 +1,19 @@
 // Children's accounts. A child needs no email address, since a parent chooses their username and
 // password.
-import calls
+import calls { Edit, Seen }
 import unicode
 import server/backend { After, Password, Tx, User }
 import server/members { PasswordHash }
-import ./access
+import ./access { Viewer }
 import ./family { Child, Family, Profile, Username }
+import ./moves
 import ./state { database, State }
+
+pub data ListedChild { key id: Text, profile: Profile, username: Text }
+
+pub fn ListedChild.new(child: Child) -> ListedChild {
+  ListedChild { id: child.id, profile: child.profile, username: child.username }
+}
 
 // Hashing a password is too slow for a transaction, so it comes first, and `save` is the change.
 export mutation add(
@@ -35,6 +42,54 @@ NewChild is backend.Change {
     viewer.save_family(edit db, changed)
     id
   }
+}
+
+export mutation change(user: User, edit db: State, id: Text, profile: Edit<Profile>) -> Profile {
+  viewer = access.parent(db, user)
+  at = viewer.own_child(id)
+  edited = profile.over(viewer.family.children[at].profile)
+  check_stands_out(viewer.family.players().filter(other => other.id != id), edited)
+
+  var changed = copy viewer.family
+  changed.children[at].profile = edited
+  viewer.save_family(edit db, changed)
+  edited
+}
+
+// This also signs the child out everywhere.
+export mutation set_password(_user: User, id: Text, password: Password) -> After<NewPassword, ()> {
+  After(NewPassword { id, password: backend.hash_password(password, database) })
+}
+
+data NewPassword { id: Text, password: PasswordHash }
+
+NewPassword is backend.Change {
+  fn save(self, user: User, edit db: State, edit tx: Tx) {
+    _ = access.parent(db, user).own_child(@id)
+    members.set_password(edit tx, @id, @password, members.allowed_by_app(), database)
+  }
+}
+
+// Closes a child's account. The squares that they finished still count.
+export mutation remove(user: User, edit db: State, edit tx: Tx, seen: Seen<ListedChild>) {
+  viewer = access.parent(db, user)
+  id = seen.value.id
+  at = viewer.own_child(id)
+  seen.check_unchanged(ListedChild(viewer.family.children[at]))
+  free_square_of(edit db, viewer, id, tx.now)
+
+  var changed = copy viewer.family
+  changed.children[at].has_left = true
+  viewer.save_family(edit db, changed)
+  members.remove_account(edit tx, id, members.allowed_by_app(), database)
+}
+
+fn free_square_of(edit db: State, viewer: Viewer, child_id: Str, now: Moment) {
+  week = viewer.week_held_by(db, child_id) else return
+  saved = viewer.board(db, week)
+  position = saved.held_by(child_id) else panic("the index says that they hold one")
+  freed = moves.make(saved, position, :release, viewer.turn(db, week, now))
+  viewer.save_board(edit db, week, freed)
 }
 
 // The board names the children who can win a line, so they mustn't share a name.

@@ -4,6 +4,7 @@ import ../share/mascots { Mascot }
 import ./account
 import ./families { founder }
 import ./main { play }
+import ./parkers { Parkers, board_of, finish, get_ready, seen, the_parkers }
 import ./reset
 
 with scenarios
@@ -74,5 +75,66 @@ test "nobody creates an account for themselves without an email address" {
     expect anonymous()
       .send(Server.account.join("mia", "a-password", each(none, some("123456")))) fails _
     expect anonymous().send(Server.account.sign_in("mia", "a-password")) fails _
+  })
+}
+
+pub fn listed_child(parent: TestClient, name: Str) -> ListedChild {
+  listed = parent.send(Server.families.roster()).children
+  listed.first_where(child => child.profile.name == name) else panic("no such child")
+}
+
+test "a parent renames a child, gives them a new password, and removes another" with test_tabs {
+  play(() => {
+    Parkers { mom, mia, .. } = the_parkers()
+    tab = mom.open_tab("/family")
+    tab.click("Options for Mia")
+    tab.click("Change name or mascot")
+    tab.type("Name", "leo")
+    tab.click("Save")
+    expect tab.is_visible("Another child in your family has that name.")
+    tab.type("Name", "Amelia")
+    tab.click("Save")
+
+    tab.click("Options for Amelia")
+    tab.click("Set a new password")
+    tab.type("Password", "purple pancake")
+    tab.click("Set password")
+    expect mia.send(Server.families.me()) fails e and e.kind is :signed_out
+    anonymous().send(Server.account.sign_in("mia", "purple pancake"))
+
+    tab.click("Options for Leo")
+    tab.click("Remove from the family")
+    tab.click("Yes, remove")
+    expect tab.texts(css(".children b")) == ["Amelia", "Ava"]
+  })
+}
+
+test "a child who is removed gives up their square, and what they finished still counts" {
+  play(() => {
+    Parkers { mom, mia, leo, .. } = the_parkers()
+    finish(mom, mia, ["Dishes", "Beds"])
+    get_ready(mia, "Cat")
+    for name in ["Mia", "Ava"] {
+      mom.send(Server.children.remove(Seen.of(listed_child(mom, name))))
+    }
+
+    expect mia.send(Server.families.me()) fails e and e.kind is :signed_out
+
+    finish(mom, leo, ["Cat"])
+    expect board_of(leo).lines[0].outcome is :won
+    expect board_of(leo).tallies.map(it => "{it.child.name} {it.approved}") == ["Mia 2", "Leo 1"]
+  })
+}
+
+test "nobody sets the password of anyone but their own child" {
+  play(() => {
+    Parkers { mom, leo, .. } = the_parkers()
+    taking_over = Server.children.set_password(listed_child(mom, "Mia").id, "stolen password")
+    expect leo.send(taking_over) fails e and e.kind is :forbidden
+    expect founder("neighbor").send(taking_over) fails e and e.kind is :not_found
+
+    parent_id = copy mom.send(Server.families.roster()).parents[0].id
+    expect mom.send(Server.children.set_password(parent_id, "stolen password")) fails e
+      and e.kind is :not_found
   })
 }

@@ -3,6 +3,7 @@ import server/backend { Tx, User }
 import server/private_rows { Private }
 import ../share/mascots { Mascot }
 import ./access
+import ./children { ListedChild }
 import ./family { Family, Name, Parent, Profile, Settings }
 import ./state { State }
 
@@ -18,7 +19,6 @@ export query me(user: User, db: State) -> Me {
 }
 
 pub data ListedParent { key id: Text, name: Text, is_me: Bool }
-pub data ListedChild { key id: Text, profile: Profile, username: Text }
 pub data Roster { settings: Settings, parents: List<ListedParent>, children: List<ListedChild> }
 
 export query roster(user: User, db: State) -> Roster {
@@ -30,8 +30,7 @@ export query roster(user: User, db: State) -> Roster {
       name: it.name,
       is_me: it.id == viewer.id,
     }),
-    children: viewer.family.players()
-      .map(it => ListedChild { id: it.id, profile: it.profile, username: it.username }),
+    children: viewer.family.players().map(it => ListedChild(it)),
   }
 }
 

@@ -3,7 +3,7 @@ import editing { Draft }
 import widgets/dialog
 import widgets/toasts
 import ../../share/mascots { Mascot }
-import ../../src/children
+import ../../src/children { ListedChild }
 import ../../src/family { Profile }
 import ./layout { Field }
 import ./mascot_badge { MascotBadge }
@@ -28,6 +28,47 @@ pub view AddChildDialog(suggested: Mascot, on.close) {
       <footer>
         <button type="button" on.click={on.close()}>"Cancel"</button>
         <button class="primary">"Add"</button>
+      </footer>
+    </form>
+  </dialog.Dialog>
+}
+
+pub view EditChildDialog(child: ListedChild, on.close) {
+  var draft = Draft.of(child.profile)
+
+  <dialog.Dialog aria-label="Edit {child.profile.name}" on.close={on.close()}>
+    <form
+      edits={edit @draft}
+      key={child.id}
+      on.submit={
+        await Server.children.change(child.id, form)
+        await on.close()
+      }
+    >
+      <h2>"Edit {child.profile.name}"</h2>
+      <ProfileFields profile={edit @draft}/>
+      <footer>
+        <button type="button" on.click={on.close()}>"Cancel"</button>
+        <button class="primary">"Save"</button>
+      </footer>
+    </form>
+  </dialog.Dialog>
+}
+
+pub view ChildPasswordDialog(child: ListedChild, on.close) {
+  <dialog.Dialog aria-label="A new password" on.close={on.close()}>
+    <form
+      on.submit={
+        await Server.children.set_password(child.id, form)
+        toasts.show("{child.profile.name} can sign in with it now.", kind: :success)
+        await on.close()
+      }
+    >
+      <h2>"A new password for {child.profile.name}"</h2>
+      <PasswordField/>
+      <footer>
+        <button type="button" on.click={on.close()}>"Cancel"</button>
+        <button class="primary">"Set password"</button>
       </footer>
     </form>
   </dialog.Dialog>

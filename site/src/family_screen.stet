@@ -1,9 +1,13 @@
 // Where parents see and change who is in the family.
 import avatar { Avatar }
+import calls
 import icons { Icon }
+import widgets/dialog
+import widgets/menus
 import ../../share/mascots { Mascot }
-import ../../src/families { ListedChild, ListedParent }
-import ./child_forms { AddChildDialog }
+import ../../src/children { ListedChild }
+import ../../src/families { ListedParent }
+import ./child_forms { AddChildDialog, ChildPasswordDialog, EditChildDialog }
 import ./layout { FamilyLayout }
 import ./mascot_badge { MascotBadge }
 
@@ -43,10 +47,41 @@ view FamilyScreen() at "/family" in FamilyLayout {
   </div>
 }
 
+type Changing = profile | password
+
 view ChildRow(child: ListedChild) {
+  live decision = calls.deciding_on(child)
+  var changing: Changing? = none
+
+  action remove() {
+    skip if running
+
+    detail = "Their account is closed for good. The chores that they finished still count."
+    if await dialog.confirm(
+      "Remove {child.profile.name}?",
+      detail,
+      accept: "Yes, remove",
+      is_destructive: true,
+    ) {
+      await Server.children.remove(@decision.seen)
+    }
+  }
+
   <li>
     <MascotBadge mascot={child.profile.mascot}/>
     <div><b>{child.profile.name}</b> <small>"Signs in as {child.username}"</small></div>
+    <menus.Menu class="ghost icon" aria-label="Options for {child.profile.name}">
+      view label() { <Icon name={icons.ellipsis}/> }
+      <menus.MenuItem on.click={@changing = :profile}>"Change name or mascot"</menus.MenuItem>
+      <menus.MenuItem on.click={@changing = :password}>"Set a new password"</menus.MenuItem>
+      <menus.MenuItem on.click={remove()}>"Remove from the family"</menus.MenuItem>
+    </menus.Menu>
+    if @changing == :profile {
+      <EditChildDialog child={child} on.close={@changing = none}/>
+    }
+    if @changing == :password {
+      <ChildPasswordDialog child={child} on.close={@changing = none}/>
+    }
   </li>
 }
 
