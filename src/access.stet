@@ -5,7 +5,7 @@ import time { Date }
 import server/backend { User }
 import server/private_rows { Private, Reader }
 import ./board { Board }
-import ./family { Family, Role }
+import ./family { CodeHash, Family, Name, Parent, Role }
 import ./moves { Turn }
 import ./state { State }
 
@@ -99,4 +99,33 @@ pub fn Viewer.turn(self, db: State, week: Date, now: Moment) -> Turn {
     is_this_week: week == @family.this_week(now),
     holds_on_another_board: @week_held_by(db, @id) is some(other) and other != week,
   }
+}
+
+// Someone who has a family's invitation. All that they can do is learn its name, and join it.
+pub check Invitee { id: Text, family_id: Text, family: Family }
+
+pub fn invitee(db: State, user: User, code_hash: CodeHash, now: Moment) -> Invitee {
+  claim if succeeds {
+    result.family.invitation is some(open) and open.code_hash == code_hash and now < open.expires
+  }
+
+  check_has_no_family(db, user)
+  if db.families.find(it => it.invitation, code_hash) is some((family_id, stored))
+      and stored.read(private_rows.read_as(family_id)) is some(found)
+      and found.invitation is some(invitation)
+      and invitation.code_hash == code_hash
+      and now < invitation.expires {
+    return Invitee { id: user.id, family_id, family: found }
+  }
+
+  fail calls.not_found("That invitation doesn't work any more. Ask for a new link.")
+}
+
+pub fn Invitee.family_name(self) -> Text { @family.settings.name }
+
+pub fn Invitee.join(self, edit db: State, name: Name) {
+  @family.check_has_room()
+  var joined = Family { ..@family, invitation: none }
+  joined.parents.push(Parent { id: @id, name })
+  db.families.put(@family_id, Private(@family_id, joined))
 }

@@ -6,6 +6,7 @@ import ./board { Treat }
 import ./children { child_of, listed_child }
 import ./families { founder }
 import ./main { play }
+import ./parents { id_of, partner_of }
 import ./parkers { finish, get_ready, seen }
 import ./plans { Plan, plan_week, small_plan }
 import ./squares
@@ -16,7 +17,12 @@ import ./treats
 test "each route keeps families apart" with scenarios {
   set_time_limit(5m)
   access_test.run(play, set_up_family, [
-    :shared("/_calls/account/join"), :shared("/_calls/reset/*"),
+    :shared("/_calls/account/join"),
+    :shared("/_calls/reset/*"),
+
+    // An invitation works for whoever has it.
+    :shared("/_calls/parents/inviting_family"),
+    :shared_input("/_calls/parents/accept", "code"),
   ])
 }
 
@@ -32,7 +38,7 @@ fn set_up_family(name: Str) -> Customer {
   signed_out = joined("old-{name}")
   expect signed_out.post("/_calls/sign_out", "").status() == 204
   parent = founder(name)
-  second_device = signed_in(name)
+  (second_device, partner) = (signed_in(name), partner_of(parent, "ex-{name}"))
   (child, sibling) = (child_of(parent, "kid-{name}"), child_of(parent, "sib-{name}"))
   plan_week(parent, plan: Plan { ..small_plan(), treats: List.filled(8, Treat("{name} pie")) })
   make_every_move(parent, child)
@@ -40,11 +46,14 @@ fn set_up_family(name: Str) -> Customer {
   parent.send(Server.treats.set_given(Seen.of(parent.send(Server.treats.shelf()).owed[0]), true))
   listed = listed_child(parent, "sib-{name}")
   _ = parent.send(Server.children.change(listed.id, Edit.of(listed.profile, listed.profile)))
+  newcomer = joined("new-{name}")
+  _ = newcomer.send(Server.parents.inviting_family(parent.send(Server.parents.invite())))
   removing_child = parent.new_call(Server.children.remove(Seen.of(listed)))
+  removing_partner = parent.new_call(Server.parents.remove(id_of(partner)))
   Customer {
-    people: [parent, second_device, copy child],
+    people: [parent, second_device, copy child, newcomer],
     refused: [(signed_out, "/_calls/families/*"), (child, not_for_children)],
-    leavers: [(sibling, removing_child)],
+    leavers: [(sibling, removing_child), (partner, removing_partner)],
   }
 }
 

@@ -29,8 +29,17 @@ pub data Child { key id: Text, profile: Profile, username: Username, has_left: B
 
 pub data Settings { name: Name, time_zone: Text }
 
-pub data Family { settings: Settings, parents: List<Parent>, children: List<Child> = [] }
-  where not parents.is_empty()
+pub type CodeHash = [u8; 32]
+
+// Whoever has the code may join as a parent.
+pub data Invitation { code_hash: CodeHash, expires: Moment }
+
+pub data Family {
+  settings: Settings,
+  parents: List<Parent>,
+  children: List<Child> = [],
+  invitation: Invitation? = none,
+} where not parents.is_empty()
 
 // Returns none for anyone who isn't in the family.
 pub fn Family.role_of(self, id: Str) -> Role? {

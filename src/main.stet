@@ -16,8 +16,9 @@ import ./access
 import ./routes
 import ./state { database }
 
-// Only a member of a family can look inside its rows. The rules can too, but show nobody anything.
-claim never uses private_rows.read_as except [access.find_viewer, state.State.rules]
+// Only its members and someone with its invitation can look inside a family's rows. The rules can
+// too, but show nobody anything.
+claim never uses private_rows.read_as except [access.find_viewer, access.invitee, state.State.rules]
 
 fn main() {
   system.private_file_modes()  // so that this machine's other users can't read what it saves

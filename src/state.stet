@@ -7,14 +7,17 @@ import server/saved_state
 import server/store
 import ./board { Board }
 import ./fair_play { BoardChange }
-import ./family { Family, Role }
+import ./family { CodeHash, Family, Role }
 
-pub data FamilyIndexes { member: store.Index<Text> }
+pub data FamilyIndexes { member: store.Index<Text>, invitation: store.Index<CodeHash> }
 
 pub FamilyIndexes is store.Indexes<Text, Private<Family>> {
   fn add_keys(edit self, _id: Text, stored: Private<Family>) {
     // The keys are unique, so nobody is in two families.
     for id in stored.read_for_index(@member).member_ids() { @member.add_unique(id) }
+    if stored.read_for_index(@invitation).invitation is some(open) {
+      @invitation.add_unique(open.code_hash)
+    }
   }
 }
 
@@ -57,11 +60,14 @@ pub State is saved_state.Stored {
     State { families, boards: _ } = after
     user_id = copy tx.user_id
 
-    is_by_parent = families.all_changes(before.families, (id, old_row, _) => {
-      old_row is none or before.role_in(id, user_id) == :parent
+    is_by_parent = families.all_changes(before.families, (id, old_row, new_row) => {
+      old_row is none
+        or before.role_in(id, user_id) == :parent
+        or joins_by_invitation(opened(old_row), opened(new_row), user_id, tx.now)
     })
 
-    kept_family = tx.keeps_rule("only a parent changes their family", is_by_parent)
+    kept_family =
+      tx.keeps_rule("only a parent changes their family, or invites someone into it", is_by_parent)
     proved require kept_family
 
     kept_plans = tx.keeps_rule(
@@ -100,6 +106,19 @@ pub State is saved_state.Stored {
     )
     proved require kept_treats
   }
+}
+
+// Whether all that has changed is that the user has used up an invitation, and become a parent.
+fn joins_by_invitation(before: Family?, after: Family?, user_id: Str, at: Moment) -> Bool {
+  (some(was), some(now)) = (before, after) else return false
+  was.invitation is some(open)
+    and at < open.expires
+    and now.invitation is none
+    and now.settings == was.settings
+    and now.children == was.children
+    and now.parents.size == was.parents.size + 1
+    and now.parents[..was.parents.size] == was.parents
+    and now.parents[was.parents.size].id == user_id
 }
 
 // Whether `rule` holds for each board that has been added, changed or removed.

@@ -1,7 +1,7 @@
 // These tests break each rule in `State.rules` on purpose. The mutations never do, so nothing else
 // would notice if a rule were weakened or removed.
 import ./board { sketched }
-import ./family { Child, Parent, Profile, Settings }
+import ./family { Child, Invitation, Parent, Profile, Settings }
 import ./plans { monday }
 
 fn parkers() -> Family {
@@ -35,6 +35,27 @@ test "only a parent changes their family" {
   larger.parents.push(Parent { id: "dad", name: "Dad" })
   expect may_save_family("mom", parkers(), larger)
   expect not may_save_family(each("dad", "m", ""), parkers(), larger)
+}
+
+test "someone who is invited can add only themselves, once, and in time" {
+  invited = Family {
+    ..parkers(),
+    invitation: Invitation { code_hash: [0; 32], expires: Moment.epoch() + 1h },
+  }
+
+  var larger = parkers()
+  larger.parents.push(Parent { id: "dad", name: "Dad" })
+  expect may_save_family("dad", invited, larger)
+  expect not may_save_family("stranger", invited, larger)
+  expect not may_save_family("dad", invited, Family { ..larger, children: [] })
+  expect not may_save_family("dad", invited, Family { ..larger, invitation: invited.invitation })
+
+  expired = Family {
+    ..invited,
+    invitation: Invitation { code_hash: [0; 32], expires: Moment.epoch() },
+  }
+
+  expect not may_save_family("dad", expired, larger)
 }
 
 fn may_save_board(user_id: Str, was: Board, now: Board) -> Bool {

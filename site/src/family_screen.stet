@@ -1,15 +1,15 @@
 // Where parents see and change who is in the family.
-import avatar { Avatar }
 import calls
 import icons { Icon }
 import widgets/dialog
 import widgets/menus
 import ../../share/mascots { Mascot }
 import ../../src/children { ListedChild }
-import ../../src/families { ListedParent }
+import ../../src/families
 import ./child_forms { AddChildDialog, ChildPasswordDialog, EditChildDialog }
 import ./layout { FamilyLayout }
 import ./mascot_badge { MascotBadge }
+import ./parents_panel { ParentsPanel }
 
 view FamilyScreen() at "/family" in FamilyLayout {
   live roster = await Server.families.roster()
@@ -38,12 +38,7 @@ view FamilyScreen() at "/family" in FamilyLayout {
         </p>
       }
     </section>
-    <section class="panel">
-      <h2>"Parents"</h2>
-      <ul class="list parents">
-        for parent in @roster.parents { <ParentRow parent={parent}/> }
-      </ul>
-    </section>
+    <ParentsPanel listed={@roster.parents}/>
   </div>
 }
 
@@ -82,13 +77,5 @@ view ChildRow(child: ListedChild) {
     if @changing == :password {
       <ChildPasswordDialog child={child} on.close={@changing = none}/>
     }
-  </li>
-}
-
-view ParentRow(parent: ListedParent) {
-  <li>
-    <Avatar name={parent.name}/>
-    <div><b>{parent.name}</b></div>
-    if parent.is_me { <span class="badge">"You"</span> }
   </li>
 }

@@ -1,0 +1,80 @@
+// The family's grown-ups, and the link that invites another.
+import avatar { Avatar }
+import browser { window }
+import icons { Icon }
+import widgets/dialog
+import widgets/toasts
+import ../../src/families { ListedParent }
+import ../../src/parents
+
+pub view ParentsPanel(listed: List<ListedParent>) {
+  <section class="panel">
+    <h2>"Parents"</h2>
+    <ul class="list parents">
+      for parent in listed {
+        <ParentRow parent={parent} may_remove={listed.size > 1}/>
+      }
+    </ul>
+    // A link stops working when a parent joins or leaves.
+    <InviteButton key={listed.size}/>
+  </section>
+}
+
+view ParentRow(parent: ListedParent, may_remove: Bool) {
+  live verb: Text = if parent.is_me { "Leave this family" } else { "Remove {parent.name}" }
+
+  fn remove() {
+    detail = "It takes a new invitation to come back."
+    if await dialog.confirm("{@verb}?", detail, accept: "Yes", is_destructive: true) {
+      await Server.parents.remove(parent.id)
+    }
+  }
+
+  <li>
+    <Avatar name={parent.name}/>
+    <div>
+      <b>{parent.name}</b> if parent.is_me { <small>"That's you"</small> }
+    </div>
+    if may_remove {
+      <button class="ghost" aria-label={@verb} on.click={await remove()}>
+        if parent.is_me { "Leave" } else { "Remove" }
+      </button>
+    }
+  </li>
+}
+
+view InviteButton() {
+  var link: Text? = none
+
+  fn invite() {
+    code = await Server.parents.invite()
+
+    // A browser doesn't send what follows the # to any server, so the code stays out of logs.
+    @link = "{window.location.origin}/join#{code}"
+  }
+
+  if @link is some(address) {
+    <div class="input">
+      <input aria-label="Invitation link" readonly value={address}/>
+      <button on.click={await copy_link(address)}>"Copy"</button>
+    </div>
+    <p class="muted">
+      "Send this to one grown-up. It works once, within a week, and makes them a parent here."
+    </p>
+  } else {
+    <div>
+      <button on.click={await invite()}><Icon name={icons.link}/>"Invite another parent"</button>
+    </div>
+  }
+}
+
+fn copy_link(address: Str) {
+  if await Clipboard.write(address) {
+    toasts.show("The link is copied.", kind: :success)
+  } else {
+    toasts.show(
+      "This browser won't copy it. Select the link, and copy it yourself.",
+      kind: :warning,
+    )
+  }
+}

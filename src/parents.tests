@@ -1,0 +1,84 @@
+import tasks
+import test_tabs { css, open_tab }
+import server/scenarios { TestClient, becomes_true, wait }
+import ./account { join_by_form, joined }
+import ./children { child_of }
+import ./families { founder }
+import ./main { play }
+
+with scenarios
+
+pub fn partner_of(parent: TestClient, name: Str) -> TestClient {
+  partner = joined(name)
+  partner.send(Server.parents.accept(parent.send(Server.parents.invite()), name))
+  partner
+}
+
+pub fn id_of(parent: TestClient) -> Text {
+  parent.send(Server.families.roster()).parents.first_where(it => it.is_me)?.id else never
+}
+
+test "a newcomer follows a parent's link, creates an account and joins" with test_tabs {
+  play(() => {
+    mom = founder("Mom").open_tab("/family")
+    mom.click("Invite another parent")
+    link = mom.value("Invitation link")
+    dad = open_tab("/join#{link.cut_text("/join#").1 else never}", browser: "phone")
+    join_by_form(dad, "dad")
+    expect dad.is_visible("Join Mom's family")
+    dad.type("What the children call you", "Dad")
+    dad.click("Join as a parent")
+    expect dad.address() == "/" and dad.is_visible("Plan the board")
+    expect becomes_true(5s, () => mom.texts(css(".parents b")) == ["Mom", "Dad"])
+
+    wait(1s)
+    mom.click("Remove Dad")
+    mom.click("Yes")
+    expect becomes_true(5s, () => dad.is_visible("Start your family"))
+  })
+}
+
+test "a link stops working once it's used, replaced or a week old, or when a parent leaves" {
+  play(() => {
+    mom = founder("Mom")
+    dad = partner_of(mom, "Dad")
+    code = dad.send(Server.parents.invite())
+    match each("used", "replaced", "old", "left") {
+      "used" => joined("gran").send(Server.parents.accept(code, "Gran"))
+      "replaced" => _ = mom.send(Server.parents.invite())
+      "old" => wait(7 * 24h)
+      else => mom.send(Server.parents.remove(id_of(dad)))
+    }
+
+    expect joined("late").send(Server.parents.accept(code, "Late")) fails e
+      and e.message == "That invitation doesn't work any more. Ask for a new link."
+  })
+}
+
+test "a child can't invite or remove a parent, or use a link to become one" {
+  play(() => {
+    mom = founder("Mom")
+    mia = child_of(mom, "Mia")
+    expect mia.send(Server.parents.invite()) fails e and e.kind is :forbidden
+    expect mia.send(Server.parents.remove(id_of(mom))) fails e
+      and e.message == "Only a parent can do that."
+    expect mia.send(Server.parents.accept(mom.send(Server.parents.invite()), "Boss")) fails e
+      and e.message == "You're already in a family."
+  })
+}
+
+test "if two parents remove each other or both leave at once, one is left" {
+  play(() => {
+    are_leaving = each(true, false)
+    simulate(only: [], () => {
+      mom = founder("Mom")
+      both = [partner_of(mom, "Dad"), mom]
+      ids = both.map(parent => id_of(parent))
+      _ = tasks.map_index(
+        2,
+        i => both[i].post_call(Server.parents.remove(ids[if are_leaving { i } else { 1 - i }])),
+      )
+      expect both.count(parent => parent.post_call(Server.families.me()).status() == 200) == 1
+    })
+  })
+}
