@@ -14,6 +14,8 @@
 .sign-in-again::backdrop { background: var(--background) }
 fieldset[name=code] { display: contents }
 
+.panels { display: grid; grid-template-columns: repeat(auto-fit, minmax(min(20rem, 100%), 1fr)); gap: 1rem }
+.panels > * { margin: 0 }
 .panel { display: grid; gap: .75rem; align-content: start; padding: 1.1rem 1.25rem; border: 1px solid var(--border); border-radius: 1.25rem; background: var(--card) }
 .panel > * { margin: 0 }
 .panel h2 { font-size: 1.05rem }

@@ -67,6 +67,17 @@ pub fn Viewer.save_family(self, edit db: State, take changed: Family) {
   db.families.put(@reader.owner, Private(@reader.owner, changed))
 }
 
+pub fn Viewer.is_alone(self) -> Bool { @family.member_ids().size == 1 }
+
+pub fn Viewer.delete_family(self, edit db: State) {
+  if not @is_alone() {
+    fail calls.forbidden("A family can only be deleted once everyone else has left it.")
+  }
+
+  db.families.remove(@reader.owner)
+  _ = db.boards.remove_range(:under(@reader.owner))
+}
+
 // The weeks for which the viewer's family has a board, oldest first.
 pub fn Viewer.weeks(self, db: State) -> List<Date> {
   db.boards.all().under(@reader.owner).keys().map(((_, week)) => week)

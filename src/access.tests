@@ -46,7 +46,11 @@ fn set_up_family(name: Str) -> Customer {
   parent.send(Server.treats.set_given(Seen.of(parent.send(Server.treats.shelf()).owed[0]), true))
   listed = listed_child(parent, "sib-{name}")
   _ = parent.send(Server.children.change(listed.id, Edit.of(listed.profile, listed.profile)))
+  settings = parent.send(Server.families.roster()).settings
+  _ = parent.send(Server.families.change_settings(Edit.of(settings, settings)))
   newcomer = joined("new-{name}")
+  newcomer.send(Server.families.start("UTC", "{name} by mistake", name))
+  newcomer.send(Server.families.delete())
   _ = newcomer.send(Server.parents.inviting_family(parent.send(Server.parents.invite())))
   removing_child = parent.new_call(Server.children.remove(Seen.of(listed)))
   removing_partner = parent.new_call(Server.parents.remove(id_of(partner)))

@@ -1,4 +1,6 @@
 // Starting a family, and looking after it.
+import calls { Edit }
+import tzdata
 import server/backend { Tx, User }
 import server/private_rows { Private }
 import ../share/mascots { Mascot }
@@ -19,7 +21,13 @@ export query me(user: User, db: State) -> Me {
 }
 
 pub data ListedParent { key id: Text, name: Text, is_me: Bool }
-pub data Roster { settings: Settings, parents: List<ListedParent>, children: List<ListedChild> }
+
+pub data Roster {
+  settings: Settings,
+  parents: List<ListedParent>,
+  children: List<ListedChild>,
+  may_delete: Bool,
+}
 
 export query roster(user: User, db: State) -> Roster {
   viewer = access.parent(db, user)
@@ -31,6 +39,7 @@ export query roster(user: User, db: State) -> Roster {
       is_me: it.id == viewer.id,
     }),
     children: viewer.family.players().map(it => ListedChild(it)),
+    may_delete: viewer.is_alone(),
   }
 }
 
@@ -51,4 +60,25 @@ export mutation start(
 
   id = tx.new_id()
   db.families.insert(id, Private(id, Family { settings, parents: [Parent { id: user.id, name }] }))
+}
+
+export query time_zones(user: User, db: State) -> List<Text> {
+  _ = access.parent(db, user)
+  tzdata.names()
+}
+
+export mutation change_settings(user: User, edit db: State, change: Edit<Settings>) -> Settings {
+  viewer = access.parent(db, user)
+  settings = change.over(viewer.family.settings)
+  if not family.is_time_zone(settings.time_zone) {
+    fail calls.invalid("Choose a time zone from the list.", field: "time_zone")
+  }
+
+  viewer.save_family(edit db, Family { ..viewer.family, settings })
+  settings
+}
+
+// This frees a grown-up who started a family of their own, but meant to join their partner's.
+export mutation delete(user: User, edit db: State) {
+  access.parent(db, user).delete_family(edit db)
 }

@@ -1,7 +1,10 @@
+import calls { Seen }
 import test_tabs { css, open_tab }
 import server/scenarios { TestClient }
 import ./account { join_by_form, joined }
+import ./children { child_of, listed_child }
 import ./main { play }
+import ./plans { plan_week }
 
 // Returns a parent who has just started a family.
 pub fn founder(name: Str, time_zone: Str = "UTC") -> TestClient {
@@ -26,5 +29,37 @@ test "nobody starts a second family" with scenarios {
   play(() => {
     expect founder("ann").send(Server.families.start("UTC", "Another", "Ann")) fails e
       and e.message == "You're already in a family."
+  })
+}
+
+test "a parent renames the family, and picks a time zone that exists" with scenarios, test_tabs {
+  play(() => {
+    mom = founder("Mom", "Mars/Olympus")
+    tab = mom.open_tab("/family")
+    expect tab.value("Time zone") == "UTC"
+    tab.type("Family name", "The Parkers")
+    tab.type("Time zone", "Europe/Oslo")
+    tab.click("Save settings")
+    saved = mom.send(Server.families.roster()).settings
+    expect saved == Settings { name: "The Parkers", time_zone: "Europe/Oslo" }
+
+    moving = Edit.of(saved, Settings { ..saved, time_zone: "Mars/Olympus" })
+    expect mom.send(Server.families.change_settings(moving)) fails e
+      and e.message == "Choose a time zone from the list."
+  })
+}
+
+test "a family can be deleted once only one parent is left in it" with scenarios, test_tabs {
+  play(() => {
+    mom = founder("Mom")
+    plan_week(mom)
+    _ = child_of(mom, "Mia")
+    expect mom.send(Server.families.delete()) fails e and e.kind is :forbidden
+
+    mom.send(Server.children.remove(Seen.of(listed_child(mom, "Mia"))))
+    tab = mom.open_tab("/family")
+    tab.click("Delete this family")
+    tab.click("Yes, delete")
+    expect tab.is_visible("Start your family")
   })
 }

@@ -86,4 +86,4 @@ pub fn Family.today(self, now: Moment) -> Date {
   tzdata.load(@settings.time_zone)?.to_local(now).date else panic("an unknown zone isn't saved")
 }
 
-pub fn is_time_zone(name: Str) -> Bool { tzdata.load(name) is not none }
+pub fn is_time_zone(name: Str) -> Bool { tzdata.names().has(name) }

@@ -44,6 +44,8 @@ test "the server refuses the moves that the page doesn't offer" {
       and e.message == "Only a parent can do that."
     expect leo.send(Server.squares.release(cat)) fails e
       and e.message == "That's someone else's square."
+    expect leo.send(Server.squares.reopen(cat)) fails e
+      and e.message == "Only a parent can do that."
     expect mom.send(Server.squares.claim(seen(mom, "Beds"))) fails e and e.kind is :forbidden
     expect mom.send(Server.squares.approve(seen(mom, "Beds"))) fails e and e.kind is :forbidden
     expect leo.send(Server.squares.claim(Seen.of(ShownSquare { ..cat.value, position: 9 }))) fails e

@@ -121,9 +121,11 @@ fn joins_by_invitation(before: Family?, after: Family?, user_id: Str, at: Moment
     and now.parents[was.parents.size].id == user_id
 }
 
-// Whether `rule` holds for each board that has been added, changed or removed.
+// Whether `rule` holds for each board that has been added, changed or removed. A board that goes
+// along with its family is let off.
 fn boards_follow(before: State, after: State, user_id: Str, rule: fn(BoardChange) -> Bool) -> Bool {
   after.boards.all_changes(before.boards, (key, old_row, new_row) => {
+    if new_row is none and not after.families.has(key.0) { return true }
     role = before.role_in(key.0, user_id)
     rule(BoardChange { before: opened(old_row), after: opened(new_row), user_id, role })
   })

@@ -128,3 +128,14 @@ test "a treat is only given for a line that has won" {
   expect who_may("M {each("M", "l?")} M / . . . / . . .", it => it.prizes[0].is_given = true)
     .is_empty()
 }
+
+test "a board that has been played is only removed along with its family" {
+  var before = State {}
+  before.families.put("parkers", Private("parkers", parkers()))
+  before.boards.put(("parkers", monday), Private("parkers", sketched("M L M / . . . / . . .")))
+  var after = copy before
+  after.boards.remove(("parkers", monday))
+  expect not passes_rules("mom", before, after)
+  after.families.remove("parkers")
+  expect passes_rules("mom", before, after) and not passes_rules("m", before, after)
+}

@@ -10,9 +10,11 @@ import ./child_forms { AddChildDialog, ChildPasswordDialog, EditChildDialog }
 import ./layout { FamilyLayout }
 import ./mascot_badge { MascotBadge }
 import ./parents_panel { ParentsPanel }
+import ./settings_panel { SettingsPanel }
 
 view FamilyScreen() at "/family" in FamilyLayout {
   live roster = await Server.families.roster()
+  live time_zones = await Server.families.time_zones()
   live unused = Mascot.all.filter(mascot => @roster.children.all(it => it.profile.mascot != mascot))
   var is_adding = false
 
@@ -26,8 +28,8 @@ view FamilyScreen() at "/family" in FamilyLayout {
   if @is_adding {
     <AddChildDialog suggested={@unused.first() else :fox} on.close={@is_adding = false}/>
   }
-  <div class="columns">
-    <section class="panel wide">
+  <div class="panels">
+    <section class="panel">
       <h2>"Children"</h2>
       <ul class="list children">
         for child in @roster.children { <ChildRow child={child}/> }
@@ -39,6 +41,7 @@ view FamilyScreen() at "/family" in FamilyLayout {
       }
     </section>
     <ParentsPanel listed={@roster.parents}/>
+    <SettingsPanel roster={@roster} time_zones={@time_zones}/>
   </div>
 }
 

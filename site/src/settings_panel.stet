@@ -1,0 +1,51 @@
+// The family's name and time zone, and deleting it.
+import editing { Draft }
+import widgets/dialog
+import widgets/toasts
+import ../../src/families { Roster }
+import ./layout { Field }
+
+pub view SettingsPanel(roster: Roster, time_zones: List<Text>) {
+  var draft = Draft.of(roster.settings)
+
+  fn delete() {
+    detail = "All of its boards and treats go too, for good."
+    if await dialog.confirm(
+      "Delete {roster.settings.name}?",
+      detail,
+      accept: "Yes, delete",
+      is_destructive: true,
+    ) {
+      await Server.families.delete()
+    }
+  }
+
+  <section class="panel">
+    <h2>"Settings"</h2>
+    <form
+      edits={edit @draft}
+      key={1}
+      on.submit={
+        await Server.families.change_settings(form)
+        toasts.show("Saved.", kind: :success)
+      }
+    >
+      <Field label="Family name" value={edit @draft.name} required/>
+      <label>
+        "Time zone"
+        <select aria-label="Time zone" value={edit @draft.time_zone}>
+          for zone in time_zones { <option value={zone}>{zone}</option> }
+        </select>
+        <small>"Each week begins on Monday, at midnight there."</small>
+      </label>
+      <div class="row">
+        <button>"Save settings"</button>
+        if roster.may_delete {
+          <button type="button" class="ghost danger end" on.click={await delete()}>
+            "Delete this family"
+          </button>
+        }
+      </div>
+    </form>
+  </section>
+}
