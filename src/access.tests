@@ -29,7 +29,7 @@ test "each route keeps families apart" with scenarios {
 // This lists what a child may use, so that a route that's added later is refused too.
 const not_for_children = """
   /_calls/* except /_calls/account/* /_calls/reset/* /_calls/session /_calls/sign_out
-  /_calls/families/me /_calls/weeks/* /_calls/treats/shelf
+  /_calls/families/me /_calls/weeks/* /_calls/treats/shelf /_calls/history/all
   /_calls/squares/claim /_calls/squares/mark_ready /_calls/squares/release
   """
 

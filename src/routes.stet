@@ -5,6 +5,7 @@ import ./account
 import ./account_mail
 import ./children
 import ./families
+import ./history
 import ./parents
 import ./plans
 import ./reset
@@ -25,6 +26,7 @@ pub fn add(edit router: backend.Router) {
   account.add_routes(edit router)
   children.add_routes(edit router)
   families.add_routes(edit router)
+  history.add_routes(edit router)
   parents.add_routes(edit router)
   plans.add_routes(edit router)
   reset.add_routes(edit router)

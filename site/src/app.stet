@@ -4,6 +4,7 @@ import ./layout { Layout }
 import ./account_screen
 import ./board_screen
 import ./family_screen
+import ./history_screen
 import ./join_screen
 import ./plan_screen
 import ./reset_screens

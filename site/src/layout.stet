@@ -43,6 +43,9 @@ pub view FamilyLayout(children: view()) in Layout {
         <a href="/treats" aria-current={if @section == "treats" { "page" }}>
           <Icon name={icons.gift}/>"Treats"
         </a>
+        <a href="/history" aria-current={if @section == "history" { "page" }}>
+          <Icon name={icons.calendar_days}/>"History"
+        </a>
         if @me.is_parent {
           <a href="/family" aria-current={if @section == "family" { "page" }}>
             <Icon name={icons.users}/>"Family"
