@@ -38,7 +38,8 @@ test "a parent renames the family, and picks a time zone that exists" with scena
     tab = mom.open_tab("/family")
     expect tab.value("Time zone") == "UTC"
     tab.type("Family name", "The Parkers")
-    tab.type("Time zone", "Europe/Oslo")
+    tab.type("Time zone", "oslo")
+    tab.click("Europe/Oslo")
     tab.click("Save settings")
     saved = mom.send(Server.families.roster()).settings
     expect saved == Settings { name: "The Parkers", time_zone: "Europe/Oslo" }

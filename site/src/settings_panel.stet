@@ -1,5 +1,7 @@
 // The family's name and time zone, and deleting it.
 import editing { Draft }
+import text_search
+import widgets/combobox
 import widgets/dialog
 import widgets/toasts
 import ../../src/families { Roster }
@@ -31,13 +33,7 @@ pub view SettingsPanel(roster: Roster, time_zones: List<Text>) {
       }
     >
       <Field label="Family name" value={edit @draft.name} required/>
-      <label>
-        "Time zone"
-        <select aria-label="Time zone" value={edit @draft.time_zone}>
-          for zone in time_zones { <option value={zone}>{zone}</option> }
-        </select>
-        <small>"Each week begins on Monday, at midnight there."</small>
-      </label>
+      <TimeZoneField zone={edit @draft.time_zone} time_zones={time_zones}/>
       <div class="row">
         <button>"Save settings"</button>
         if roster.may_delete {
@@ -48,4 +44,25 @@ pub view SettingsPanel(roster: Roster, time_zones: List<Text>) {
       </div>
     </form>
   </section>
+}
+
+view TimeZoneField(edit zone: Draft<Text>, time_zones: List<Text>) {
+  live typed = @zone.text().replace(" ", "_")
+  live matches = time_zones.filter(name => text_search.contains(name, @typed))
+
+  <label>
+    "Time zone"
+    <combobox.Combobox
+      aria-label="Time zone"
+      placeholder="A large city near you"
+      form-part={edit @zone}
+      text={@zone.text()}
+      options={@matches[..min(@matches.size, 20)]}
+      on.input={@zone.set(value)}
+      on.pick={@zone.set(value)}
+    >
+      view row(name) { {name} }
+    </combobox.Combobox>
+    <small>"Each week begins on Monday, at midnight there."</small>
+  </label>
 }
