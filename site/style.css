@@ -2,11 +2,19 @@
 
 @palette { color: #6d3fd1; gray: warm }
 
-:root { --gold: #ffd447; --on-gold: #4a3300; --radius: 14px; --font-size: 16px; --font-heading: ui-rounded, "Nunito", "Arial Rounded MT Bold", var(--font-sans) }
+:root {
+  --radius: 14px;
+  --font-size: 16px;
+  --font-heading: ui-rounded, "Nunito", "Arial Rounded MT Bold", var(--font-sans);
+  --felt: linear-gradient(150deg, light-dark(#6d3fd1, #3d2580), light-dark(#47259c, #25154f));
+  --gold: #ffd447;
+  --on-gold: #4a3300;
+}
 
+.alert { max-width: none }
 .short-form { max-width: 28rem }
 
-.sign-in { width: 100%; max-width: 24rem; margin-inline: auto }
+.sign-in { width: 100%; max-width: 25rem; margin-inline: auto }
 .signed-out { visibility: hidden }
 .sign-in-again { width: 26rem; border: 0; background: none; box-shadow: none }
 .sign-in-again[open] { display: grid; gap: 1rem }

@@ -11,19 +11,20 @@ import ./reset_screens
 import ./sign_in { SignInForm }
 import ./start_family { StartFamily }
 import ./treats_screen
+import ./welcome { Welcome }
 
 // This takes a screen's place if there's no such address, or if a query that the screen awaits is
 // refused.
 view ErrorPage(error: CallError) at else in Layout {
   // If a session has just ended, the layout is already offering a sign-in.
   if error.kind is :signed_out and not Server.session_ended {
-    <SignInForm/>
+    <Welcome><SignInForm/></Welcome>
   } else if error.code == "no_family" {
-    <StartFamily/>
+    <Welcome><StartFamily/></Welcome>
   } else {
-    <main class="flow narrow">
+    <Welcome>
       <h1>{error.message}</h1>
       <a href="/">"Go to this week's board"</a>
-    </main>
+    </Welcome>
   }
 }

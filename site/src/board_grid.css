@@ -1,4 +1,4 @@
-.bingo { display: grid; grid-template-columns: repeat(var(--side), minmax(0, 1fr)) 6.5rem; gap: .5rem; padding: .9rem; border-radius: 1.6rem; background: linear-gradient(150deg, light-dark(#6d3fd1, #3d2580), light-dark(#47259c, #25154f)); color: #fff; print-color-adjust: exact }
+.bingo { display: grid; grid-template-columns: repeat(var(--side), minmax(0, 1fr)) 6.5rem; gap: .5rem; padding: .9rem; border-radius: 1.6rem; background: var(--felt); color: #fff; print-color-adjust: exact }
 .bingo > :global(*) { margin: 0 }
 .score { grid-column: span var(--side); display: grid; align-content: center; gap: .4rem; padding-inline: .4rem }
 .score p, .about p { margin: 0 }

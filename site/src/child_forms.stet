@@ -98,7 +98,7 @@ view PasswordField() {
     label="Password"
     name="password"
     type="password"
-    placeholder="8 or more letters, such as two silly words"
+    placeholder="8 or more characters"
     required
     autocomplete="new-password"
   />

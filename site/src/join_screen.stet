@@ -1,14 +1,14 @@
 // What an invitation's link, /join#CODE, opens.
 import router
 import ../../src/parents
-import ./layout { Field, Layout }
+import ./layout { Field, WelcomeLayout }
 import ./sign_in { SignInForm }
 
-view JoinScreen() at "/join" in Layout {
+view JoinScreen() at "/join" in WelcomeLayout {
   live inviting = Server.parents.inviting_family(router.fragment())
 
   <title>"Join a family"</title>
-  <main class="flow narrow">
+  <div class="stack">
     if @inviting.failure is some(error) {
       if error.kind is :signed_out {
         <p class="alert primary">
@@ -32,5 +32,5 @@ view JoinScreen() at "/join" in Layout {
         <button class="primary">"Join as a parent"</button>
       </form>
     }
-  </main>
+  </div>
 }

@@ -8,6 +8,7 @@ import widgets/toasts
 import ../../src/families { Me }
 import ./mascot_badge { MascotBadge }
 import ./sign_in { SignInAgain }
+import ./welcome { Welcome }
 
 // Goes around every screen.
 pub view Layout(children: view()) {
@@ -23,8 +24,8 @@ pub view Layout(children: view()) {
   if Server.session_ended { <title>"Sign in again"</title> }
 }
 
-// Goes around a screen that's only a form.
-pub view NarrowLayout(children: view()) in Layout { <main class="flow narrow">children()</main> }
+// Goes around a screen that's for someone who isn't playing yet.
+pub view WelcomeLayout(children: view()) in Layout { <Welcome>children()</Welcome> }
 
 // Goes around the screens that are for someone in a family.
 pub view FamilyLayout(children: view()) in Layout {

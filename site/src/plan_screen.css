@@ -1,9 +1,9 @@
 .planner { max-width: none }
 .parts { display: grid; gap: 1rem; align-items: start }
 .chores { display: grid; grid-template-columns: repeat(var(--side), minmax(0, 1fr)); gap: .5rem }
-.chore { display: grid; align-content: center; gap: .25rem; min-height: 7.5rem; padding: .4rem; border-radius: 1rem; background: var(--muted); text-align: center }
+.chore { display: grid; align-content: start; gap: .25rem; min-height: 7rem; padding: .7rem .4rem; border-radius: 1rem; background: var(--muted); text-align: center }
 .chore textarea { padding-inline: .2rem; text-align: center }
-.picture { font-size: 2rem; line-height: 1.3 }
+.picture { min-height: 1lh; font-size: 2rem; line-height: 1.3 }
 .treat { display: grid; grid-template-columns: auto minmax(0, 1fr); align-items: center; gap: .75rem }
 textarea { width: 100%; min-width: 0; min-height: 0; resize: none }
 

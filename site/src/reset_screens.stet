@@ -1,9 +1,9 @@
 // A form that asks for a link by email, and the form that the link opens.
 import router
 import ../../src/reset
-import ./layout { Field, NarrowLayout }
+import ./layout { Field, WelcomeLayout }
 
-view ForgotPassword() at "/forgot-password" in NarrowLayout {
+view ForgotPassword() at "/forgot-password" in WelcomeLayout {
   var is_sent = false
 
   <title>"Forgot your password?"</title>
@@ -29,7 +29,7 @@ view ForgotPassword() at "/forgot-password" in NarrowLayout {
 }
 
 // The mailed link is /reset#CODE. Opening a second one in the same tab changes only the code.
-view ChoosePassword() at "/reset" in NarrowLayout {
+view ChoosePassword() at "/reset" in WelcomeLayout {
   var is_set = false
 
   <title>"Choose a password"</title>

@@ -7,10 +7,12 @@ pub view SignInForm() {
   var is_joining = false
 
   <div class="card stack sign-in">
-    <h1>"Welcome"</h1>
     if @is_joining {
+      <h1>"A grown-up's account"</h1>
+      <p class="muted">"You'll add the children next. They don't need an email address."</p>
       <JoinForm/>
     } else {
+      <h1>"Welcome"</h1>
       <form on.submit={await Server.account.sign_in(form)}>
         <Field
           label="Username or email"

@@ -5,7 +5,7 @@ import ./layout { Field }
 
 pub view StartFamily() {
   <title>"Start your family"</title>
-  <main class="flow narrow">
+  <div class="stack">
     <hgroup>
       <h1>"Start your family"</h1>
       <p>"Then add your children, and fill in this week's board."</p>
@@ -19,5 +19,5 @@ pub view StartFamily() {
       "Is your family already playing? Ask a parent there for an invitation link."
     </p>
     <div><button on.click={Server.sign_out("/")}>"Sign out"</button></div>
-  </main>
+  </div>
 }
