@@ -3,6 +3,8 @@ import server/scenarios { TestClient, wait }
 import ./children { child_of }
 import ./families { founder }
 import ./main { play }
+import ./parents { partner_of }
+import ./parkers { Parkers, get_ready, the_parkers }
 
 with scenarios
 
@@ -114,5 +116,39 @@ test "a chore that's too long is explained, and stays to be mended" with test_ta
     tab.click("Save the board")
     expect tab.is_visible("Fill this in, with up to 40 characters.")
     expect tab.value("Row 1, column 1").size == 41 and saved_plan(mom) == small_plan()
+  })
+}
+
+test "if a child claims a square while a parent is editing, the rest can still be saved"
+    with test_tabs {
+  play(() => {
+    Parkers { mom, mia, .. } = the_parkers()
+    tab = mom.open_tab("/plan/{monday}")
+    tab.type("Treat for Row 1", "Circus")
+    tab.click(each("Shuffle", "4 × 4"))
+    get_ready(mia, "Cat")
+    wait(5s)
+    expect tab.is_disabled("Row 1, column 3") and tab.value("Row 1, column 3") == "Cat"
+
+    tab.click("Save the board")
+    plan = saved_plan(mom)
+    expect plan.treats[0] == "Circus" and plan.chores.sorted() == small_plan().chores.sorted()
+  })
+}
+
+test "two parents who edit at once keep both their changes" with test_tabs {
+  play(() => {
+    mom = founder("Mom")
+    plan_week(mom)
+    (hers, his) =
+      (mom.open_tab("/plan/{monday}"), partner_of(mom, "Dad").open_tab("/plan/{monday}"))
+    hers.type("Row 1, column 1", "Mop")
+    his.type("Treat for Row 1", "Circus")
+    hers.click("Save the board")
+    wait(5s)
+    his.click("Save the board")  // This press only shows him her change.
+    wait(1s)
+    his.click("Save the board")
+    expect saved_plan(mom).chores[0] == "Mop" and saved_plan(mom).treats[0] == "Circus"
   })
 }

@@ -2,7 +2,7 @@
 import editing { Draft }
 import random
 import ../../share/grid { Side }
-import ../../src/plans { Plan }
+import ../../src/plans { Plan, Planning }
 import ./ideas { Idea }
 
 // What's in the fields, which may be blank or too long.
@@ -58,4 +58,28 @@ pub fn shuffle(edit draft: Draft<Plan?>, seed: u64) {
   var typed = typed_in(draft), dice = random.new(seed)
   dice.shuffle(edit typed.chores)
   retype(edit draft, typed)
+}
+
+// A child may claim a square while a parent is editing. Its field is then disabled, so whatever was
+// typed or shuffled there has to be put back for them.
+pub fn restore_fixed(edit draft: Draft<Plan?>, planning: Planning) {
+  saved = planning.plan else return
+  if planning.fixed_chores.is_empty() { return }
+  if draft.side.value() != saved.side { resize(edit draft, saved.side) }
+
+  var typed = typed_in(draft)
+  for at in planning.fixed_chores {
+    moved_to = grid.positions(saved.side).first_where(other => {
+      typed.chores[other] == saved.chores[at] and typed.chores[other] != saved.chores[other]
+    })
+
+    if typed.chores[at] != saved.chores[at] and moved_to is some(other) {
+      typed.chores.swap(at, other)
+    }
+
+    typed.chores[at] = saved.chores[at]
+  }
+
+  for line in planning.fixed_treats { typed.treats[line] = saved.treats[line] }
+  if typed != typed_in(draft) { retype(edit draft, typed) }
 }

@@ -23,6 +23,12 @@ view PlanScreen(week: Date) at "/plan/{week}" in FamilyLayout {
 
   live side: Side = @draft.side.value() else 3
 
+  task keep_up {
+    restart on @planning
+
+    plan_drafts.restore_fixed(edit @draft, @planning)
+  }
+
   <title>"Plan the board"</title>
   <header>
     <hgroup><h1>"Plan the board"</h1><p>{week_words.dates_of(week)}</p></hgroup>
