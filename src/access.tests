@@ -1,6 +1,8 @@
 import calls { Edit, Seen }
 import server/access_test { Customer }
-import server/scenarios { TestClient }
+import server/request_search
+import server/scenarios { TestClient, anonymous }
+import server/two_worlds
 import ./account { joined, signed_in }
 import ./board { Treat }
 import ./children { child_of, listed_child }
@@ -24,6 +26,24 @@ test "each route keeps families apart" with scenarios {
     :shared("/_calls/parents/inviting_family"),
     :shared_input("/_calls/parents/accept", "code"),
   ])
+}
+
+// This plays a scene with a secret and without it, and fails if any route then sends an outsider
+// something different.
+test "nobody outside a family can tell what's on its board" with scenarios {
+  set_time_limit(5m)
+  two_worlds.run(play, worlds => {
+    (mom, neighbor) = (founder("mom"), founder("neighbor"))
+    _ = worlds.secretly(owner: mom, outsiders: [neighbor, joined("drifter"), anonymous()], () => {
+      mom.post_call(Server.plans.save(plans.monday, Edit.of(none, some(small_plan()))))
+    })
+  })
+}
+
+test "no request breaks a rule or makes the server panic" (seed: request_search.Seed)
+    with scenarios {
+  set_time_limit(10m)
+  request_search.run(play, seed, set_up_family)
 }
 
 // This lists what a child may use, so that a route that's added later is refused too.
