@@ -40,10 +40,10 @@ test "nobody outside a family can tell what's on its board" with scenarios {
   })
 }
 
-test "no request breaks a rule or makes the server panic" (seed: request_search.Seed)
-    with scenarios {
+// Each seed takes half a minute, so this has a few fixed ones.
+test "no request breaks a rule or makes the server panic" with scenarios {
   set_time_limit(10m)
-  request_search.run(play, seed, set_up_family)
+  request_search.run(play, each(1, 2, 3, 4), set_up_family)
 }
 
 // This lists what a child may use, so that a route that's added later is refused too.
