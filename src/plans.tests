@@ -152,3 +152,24 @@ test "two parents who edit at once keep both their changes" with test_tabs {
     expect saved_plan(mom).chores[0] == "Mop" and saved_plan(mom).treats[0] == "Circus"
   })
 }
+
+test "the planner keeps up if the board is resized and then begun meanwhile" with test_tabs {
+  play(() => {
+    mom = founder("Mom")
+    plan_week(mom)
+    his = partner_of(mom, "Dad").open_tab("/plan/{monday}")
+    his.type("Row 1, column 1", "Mop")
+    larger = Plan {
+      side: 4,
+      chores: List.filled(16, Chore("Cat")),
+      treats: List.filled(10, Treat("Zoo")),
+    }
+
+    plan_week(mom, plan: larger)
+    wait(5s)
+    get_ready(child_of(mom, "Mia"), "Cat")
+    wait(5s)
+    expect his.browser_messages().is_empty() and his.count(css(".chores textarea")) == 16
+    expect his.value("Row 1, column 1") == "Cat"
+  })
+}

@@ -65,7 +65,10 @@ pub fn shuffle(edit draft: Draft<Plan?>, seed: u64) {
 pub fn restore_fixed(edit draft: Draft<Plan?>, planning: Planning) {
   saved = planning.plan else return
   if planning.fixed_chores.is_empty() { return }
-  if draft.side.value() != saved.side { resize(edit draft, saved.side) }
+
+  // If another parent resized the board, the draft may have their size with this one's fields.
+  fits = draft.chores.size == saved.chores.size and draft.treats.size == saved.treats.size
+  if not fits { resize(edit draft, saved.side) }
 
   var typed = typed_in(draft)
   for at in planning.fixed_chores {
