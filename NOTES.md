@@ -21,7 +21,21 @@ The brief doesn't settle these. Each says what the app does for now.
 5. A row, column or diagonal wins when all its squares are approved and at least two different children did them, and not otherwise.
 6. A line wins once. It then stays won, and keeps its treat.
 7. A treat is only handed out for a line that has won, and only by a parent.
-8. Only a parent changes the chores and treats, and no chore changes once it's claimed.
-9. A highlighted square would finish a line, and the children that it names are the ones who would win it.
-10. Nobody sees or changes anything of a family that they aren't in.
+8. Only a parent changes the chores and treats, and no chore changes while it's held or approved.
+9. A highlighted square would finish a line, and names the children who would win it. If it would finish several, it names those who would win the most.
+10. Nobody sees or changes anything of a family that they aren't in. An invitation shows only its name.
 11. A family always has a parent, and only its parents decide who is in it. Nobody is in two families.
+
+## Other rules that a user would notice
+- A week runs from Monday to Sunday in the family's time zone, which starts as the first parent's browser's.
+- A parent can plan this week and next. Children can look at next week's board, which opens by itself on Monday.
+- A board's size can't change while any square is held or approved.
+- A parent can free a square that a child holds, and reopen an approved one unless it's in a winning line.
+- After its week, only a square that's still held is highlighted.
+- A treat stays owed, however long, until a parent marks it given, which they can undo. Treats lists the 12 given ones from the latest weeks.
+- A chore's or a treat's picture comes from English words in it.
+- All of a family's parents are equal. Any can remove another, or set a child's password and so sign in as them.
+- An invitation works once, for a week. A newer one ends it, and so does any parent's leaving.
+- Children in a family have different names. A username is unique on the whole server, so a parent can tell that one is taken.
+- Removing a child closes their account and frees their square. What they finished still counts, under their name.
+- A family has up to 30 people, counting children who have left. Its last member can delete it, with all its boards.
