@@ -29,6 +29,7 @@ test "a line that one child has started needs another, and a shared one needs an
     tab.click("Close")
     tab.click("Toys: Up for grabs")
     expect tab.texts(css(".stake")) == ["This finishes Column 1, and wins “Cookies”!"]
+    expect tab.count(css(".stake rect.on")) == 3 and tab.count(css(".stake rect.on[x='1']")) == 3
   })
 }
 

@@ -37,9 +37,11 @@ test "a square is claimed, marked ready, sent back, and then approved" {
 
 test "a child with a square is told why they can't have another, and can give theirs back" {
   play(() => {
-    mia = the_parkers().mia
+    Parkers { mia, leo, .. } = the_parkers()
+    get_ready(leo, "Toys")
     get_ready(mia, "Cat")
     tab = mia.open_tab("/")
+    expect tab.texts(css(".in-hand h3")) == ["Cat"]
     tab.click("Beds: Up for grabs")
     expect tab.has_text(css("dialog"), "You already have a square.")
       and not tab.is_visible("I'll do it!")
@@ -84,6 +86,15 @@ test "the board counts only approved squares, and only lines that two children s
     tab = mom.open_tab("/")
     expect tab.is_visible("5 of 9 chores done · 1 treat won")
     expect tab.texts(css(".tally p")) == ["Mia 4 chores", "Leo 1 chore", "Ava 0 chores"]
+    expect tab.texts(css(".stamp")) == ["🦊", "🦊", "🦊", "🦊", "🐳", "🐸"]
+    for (bar, percent) in [
+      (".bar div", 55),
+      (".mascot-fox .share div", 80),
+      (".mascot-frog .share div", 20),
+    ] {
+      expect tab.attribute(css(bar), "style") == "width: {percent}%;"
+    }
+
     expect tab.texts(css(".winning .chore")) == ["Dishes", "Trash", "Toys"]
     expect tab.texts(css(".ticket-won .treat")) == ["Cookies"]
     for (ticket, words) in [

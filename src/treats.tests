@@ -3,6 +3,7 @@ import test_tabs { css }
 import server/scenarios { becomes_true, wait }
 import ./main { play }
 import ./parkers { Parkers, board_of, finish, the_parkers }
+import ./plans { monday, next_monday, plan_week }
 
 with scenarios
 
@@ -62,5 +63,22 @@ test "a treat is given only by a parent, and only once even if two requests race
       expect replies.count(reply => reply.contains("That treat has already been given.")) == 1
       expect mom.send(Server.treats.shelf()).enjoyed.size == 1
     })
+  })
+}
+
+test "the oldest treat that's owed comes first, and the latest that was given" {
+  play(() => {
+    Parkers { mom, mia, leo, .. } = the_parkers()
+    plan_week(mom, next_monday)
+    for week in [monday, next_monday] {
+      finish(mom, mia, ["Dishes", "Beds"], week)
+      finish(mom, leo, ["Cat"], week)
+      wait(7 * 24h)
+    }
+
+    owed = mom.send(Server.treats.shelf()).owed
+    expect owed.map(line => line.week) == [monday, next_monday]
+    for line in owed { mom.send(Server.treats.set_given(Seen.of(line), true)) }
+    expect mom.send(Server.treats.shelf()).enjoyed.map(line => line.week) == [next_monday, monday]
   })
 }
