@@ -4,6 +4,6 @@
 .summary p { font-size: .875rem }
 .picture { display: grid; flex: none; place-items: center; width: 3.5rem; height: 3.5rem; border-radius: 1rem; background: var(--muted); font-size: 2rem }
 .taken { background: var(--child-wash) }
-.note { overflow-wrap: anywhere }
+.note { margin: 0; overflow-wrap: anywhere }
 .stack > .summary { padding-inline-end: 2rem }
 .close { position: absolute; top: .6rem; inset-inline-end: .6rem; margin: 0 }
