@@ -10,14 +10,15 @@
 .tile-ready { background: repeating-linear-gradient(-45deg, var(--child-wash) 0 .7rem, var(--card) .7rem 1.4rem) var(--card) }
 .tile-approved { background: var(--child-wash); color: var(--child-ink) }
 .winning { border-color: var(--gold); box-shadow: 0 0 0 2px var(--gold) }
-.glowing { background-color: color-mix(in oklab, var(--gold) 16%, var(--card)); box-shadow: 0 0 0 2px #fff, 0 0 1.1rem .35rem var(--gold) }
+.glowing { background-color: color-mix(in oklab, var(--gold) 16%, var(--card)); box-shadow: 0 0 0 2px #fff }
+.glowing::after { content: ""; position: absolute; inset: -3px; border-radius: inherit; box-shadow: 0 0 1.1rem .35rem var(--gold) }
 .flag { max-width: 100%; padding: .2em .55em; border-radius: .8em; background: var(--gold); color: var(--on-gold); font-size: .82em; font-weight: 700; overflow-wrap: anywhere }
 
 @media (prefers-reduced-motion: no-preference) {
-  .glowing { animation: glow 1.4s ease-in-out infinite alternate }
+  .glowing::after { animation: glow 1.4s ease-in-out infinite alternate }
 }
 
-@keyframes glow { to { box-shadow: 0 0 0 2px #fff, 0 0 .5rem .15rem var(--gold) } }
+@keyframes glow { to { opacity: .4 } }
 
 @media screen and (max-width: 40rem) {
   .tile { min-height: calc(21rem / var(--side)); padding: .3rem 0; border-width: 2px; border-radius: .7rem; font-size: calc(.3rem + 1.7rem / var(--side)) }
