@@ -52,12 +52,13 @@ test "a name is unique in its family, and a username on the whole server" {
   })
 }
 
-test "a child can't add anyone, see usernames or start a family" {
+test "a child can't add anyone, see usernames or start or delete a family" {
   play(() => {
     mia = child_of(founder("mom"), "Mia")
     adding = Server.children.add(Profile { name: "Teddy", mascot: :pig }, "teddy", "a-password")
     expect mia.send(adding) fails e and e.message == "Only a parent can do that."
     expect mia.send(Server.families.roster()) fails e and e.kind is :forbidden
+    expect mia.send(Server.families.delete()) fails e and e.message == "Only a parent can do that."
     expect mia.send(Server.families.start("UTC", "Mine", "Mia")) fails e and e.kind is :forbidden
   })
 }

@@ -70,10 +70,10 @@ test "a child can't invite or remove a parent, or use a link to become one" {
 test "if two parents remove each other or both leave at once, one is left" {
   play(() => {
     are_leaving = each(true, false)
+    mom = founder("Mom")
+    both = [partner_of(mom, "Dad"), mom]
+    ids = both.map(parent => id_of(parent))
     simulate(only: [], () => {
-      mom = founder("Mom")
-      both = [partner_of(mom, "Dad"), mom]
-      ids = both.map(parent => id_of(parent))
       _ = tasks.map_index(
         2,
         i => both[i].post_call(Server.parents.remove(ids[if are_leaving { i } else { 1 - i }])),

@@ -10,8 +10,8 @@ with scenarios
 
 test "three children race for one square, and just one gets it" {
   play(() => {
+    Parkers { mom, mia, leo, ava } = the_parkers()
     simulate(only: [], () => {
-      Parkers { mom, mia, leo, ava } = the_parkers()
       (children, claiming) = ([mia, leo, ava], Server.squares.claim(seen(mom, "Cat")))
       replies = tasks.map_index(3, i => children[i].post_call(claiming))
       winner = replies.find_where(reply => reply.status() == 200) else panic("nobody got it")
@@ -23,8 +23,8 @@ test "three children race for one square, and just one gets it" {
 
 test "a child who claims three squares at once gets just one" {
   play(() => {
+    mia = the_parkers().mia
     simulate(only: [], () => {
-      mia = the_parkers().mia
       claims = ["Cat", "Beds", "Toys"].map(chore => Server.squares.claim(seen(mia, chore)))
       replies = tasks.map_index(3, i => mia.post_call(claims[i]))
       expect replies.count(reply => reply.contains("You already have a square.")) == 2

@@ -53,10 +53,10 @@ test "a treat isn't given for a line that's unfinished, was done alone or doesn'
 
 test "a treat is given only by a parent, and only once even if two requests race" {
   play(() => {
+    Parkers { mom, mia, leo, .. } = the_parkers()
+    finish(mom, mia, ["Dishes", "Beds"])
+    finish(mom, leo, ["Cat"])
     simulate(only: [], () => {
-      Parkers { mom, mia, leo, .. } = the_parkers()
-      finish(mom, mia, ["Dishes", "Beds"])
-      finish(mom, leo, ["Cat"])
       giving = Server.treats.set_given(Seen.of(board_of(mom).lines[0]), true)
       expect mia.send(giving) fails e and e.message == "Only a parent can do that."
       replies = tasks.map_index(2, _ => mom.post_call(giving))
