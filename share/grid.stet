@@ -31,6 +31,32 @@ pub fn crosses(side: Side, line: Int, position: Int) -> Bool {
   }
 }
 
+// A line's squares are those that you pass on a straight walk across the board, and no others.
+pub proof fn lines_are_straight(side: Side, line: Size, position: Size) {
+  require line < line_count(side) and position < square_count(side)
+  claim crosses(side, line, position)
+    == any steps in 0..side { position == square_along(side, line, steps) }
+
+  // The number of steps is the square's column if the line is a row, and otherwise its row.
+  spec taken = if line < side { position % side } else { position / side }
+  prove if crosses(side, line, position) { position == square_along(side, line, taken) } by {
+    cases side
+  }
+}
+
+// Where a walk along a line has got to. A step right adds 1, and a step down adds `side`.
+spec fn square_along(side: Int, line: Int, steps: Int) -> Int {
+  if line < side { return line * side + steps }
+  if line < 2 * side { return line - side + steps * side }
+  if line == 2 * side { steps * (side + 1) } else { side - 1 + steps * (side - 1) }
+}
+
+pub proof fn nothing_is_left_out(side: Side) {
+  claim positions(side).size == side * side
+    and every i, position in positions(side) { position == i }
+  claim lines(side).size == side + side + 2 and every i, line in lines(side) { line == i }
+}
+
 pub fn line_name(side: Side, line: Int) -> Text {
   match direction(side, line) {
     :row(row) => "Row {row + 1}"

@@ -21,6 +21,10 @@ pub type Progress =
 
 // The child who has this square and hasn't finished it. It's finished once it's approved.
 pub fn Progress.holder(self) -> Text? {
+  // The rules and the moves both call this, so no other proof would notice a mistake in it.
+  claim (result is none) == (self is :open or self is :approved(_, _))
+  claim if self is :claimed(child) | :ready(child, _) | :sent_back(child, _) { result == child }
+
   match self {
     :claimed(child) | :ready(child, _) | :sent_back(child, _) => child
     :open | :approved(_, _) => none
@@ -67,10 +71,29 @@ pub fn Board.is_won(self, line: Int) -> Bool {
   }
 }
 
-pub fn Board.won_lines(self) -> List<Size> { grid.lines(@side).filter(line => @is_won(line)) }
+pub fn Board.won_lines(self) -> List<Size> {
+  // Each line that has won is listed once, so its treat is owed once.
+  claim every line: Size { result.has(line) == (line < @prizes.size and @is_won(line)) }
+  claim every i in 1..result.size { result[i - 1] < result[i] }
+
+  grid.lines(@side).filter(line => @is_won(line))
+}
 
 pub fn Board.is_in_won_line(self, position: Size) -> Bool {
   any line in 0..@prizes.size { @crosses(line, position) and @is_won(line) }
+}
+
+pub proof fn a_shared_line_wins(board: Board, line: Int, one: Size, other: Size) {
+  require every position, square in board.squares {
+    if board.crosses(line, position) { square.progress is :approved(_, _) }
+  }
+
+  require one < board.squares.size and board.crosses(line, one)
+  require other < board.squares.size and board.crosses(line, other)
+  require board.squares[one].progress is :approved(child, _)
+    and board.squares[other].progress is :approved(helper, _)
+    and child != helper
+  claim board.is_won(line)
 }
 
 pub proof fn nobody_wins_alone(board: Board, line: Int, child: Text) {

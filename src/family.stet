@@ -43,6 +43,11 @@ pub data Family {
 
 // Returns none for anyone who isn't in the family.
 pub fn Family.role_of(self, id: Str) -> Role? {
+  // The rules and access.stet both call this, so no other proof would notice a mistake in it.
+  spec is_parent = any parent in @parents { parent.id == id }
+  spec is_child = any child in @children { child.id == id and not child.has_left }
+  claim (result == :parent) == is_parent and (result is none) == not (is_parent or is_child)
+
   if @parents.any(parent => parent.id == id) { return :parent }
   if @children.any(child => child.id == id and not child.has_left) { :child } else { none }
 }
