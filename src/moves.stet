@@ -58,6 +58,10 @@ fn standing(progress: Progress, turn: Turn) -> Standing {
 pub fn make(current: Board, position: Size, move: Move, turn: Turn, note: Note = "") -> Board {
   require position < current.squares.size
 
+  spec was = current.squares[position].progress
+  spec by_parent = turn.role is :parent
+  spec by_holder = turn.role is :child and was.holder() == turn.user_id
+
   claim if succeeds {
     fair_play.is_fair(BoardChange {
       before: current,
@@ -73,13 +77,29 @@ pub fn make(current: Board, position: Size, move: Move, turn: Turn, note: Note =
       == (turn.role is :child
         and turn.is_this_week
         and not turn.holds_on_another_board
-        and current.squares[position].progress is :open
+        and was is :open
         and every square in current.squares { square.progress.holder() != turn.user_id })
   }
 
-  claim if move is :approve {
-    succeeds == (turn.role is :parent and current.squares[position].progress is :ready(_, _))
+  claim if move is :mark_ready { succeeds == (by_holder and was is not :ready(_, _)) }
+  claim if move is :release {
+    succeeds == (by_holder or (by_parent and was.holder() is not none))
   }
+
+  claim if move is :approve | :send_back { succeeds == (by_parent and was is :ready(_, _)) }
+  claim if move is :reopen {
+    succeeds
+      == (by_parent and was is :approved(_, _) and every line in 0..current.prizes.size {
+        not (current.crosses(line, position) and current.is_won(line))
+      })
+  }
+
+  // They'd also hold if a move did nothing, or freed some other square too.
+  claim if succeeds {
+    leads_to(move, was, result.squares[position].progress, turn.user_id, turn.now, note)
+  }
+
+  claim if succeeds { only_progress_differs(current, result, position) }
 
   if refusal(current, position, move, turn) is some(reason) { fail calls.forbidden(reason) }
 
@@ -99,4 +119,28 @@ pub fn make(current: Board, position: Size, move: Move, turn: Turn, note: Note =
   }
 
   next
+}
+
+pub spec fn leads_to(
+  move: Move,
+  was: Progress,
+  next: Progress,
+  user_id: Text,
+  now: Moment,
+  note: Note,
+) -> Bool {
+  match move {
+    :claim => next == :claimed(user_id)
+    :mark_ready => next == :ready(user_id, now)
+    :approve => was is :ready(child, _) and next == :approved(child, now)
+    :send_back => was is :ready(child, _) and next == :sent_back(child, note)
+    :release | :reopen => next is :open
+  }
+}
+
+// Whether two boards are the same, apart from the progress of one square.
+pub spec fn only_progress_differs(was: Board, now: Board, position: Size) -> Bool {
+  now.side == was.side and now.prizes == was.prizes and every at, square in was.squares {
+    now.squares[at].chore == square.chore and (at == position or now.squares[at] == square)
+  }
 }

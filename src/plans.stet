@@ -72,7 +72,31 @@ fn planned(saved: Board?, plan: Plan) -> Board {
     }
   }
 
+  // A parent may free any square, so the rules alone would let a new plan wipe the children's work.
+  claim if succeeds {
+    result.side == plan.side and every position, square in result.squares {
+      square.chore == plan.chores[position]
+        and square.progress == (saved?.squares.get(position)?.progress else :open)
+    }
+  }
+
+  claim if succeeds {
+    every line, prize in result.prizes { prize.treat == plan.treats[line] }
+  }
+
+  claim succeeds == (saved is not some(begun) or fits(plan, begun))
+
   if saved is some(begun) and not begun.is_untouched() { revised(begun, plan) } else { fresh(plan) }
+}
+
+// Whether a plan leaves each claimed chore and each won treat where it is.
+spec fn fits(plan: Plan, begun: Board) -> Bool {
+  every position, square in begun.squares {
+    square.progress is :open or (plan.side == begun.side and plan.chores[position] == square.chore)
+  }
+    and every line, prize in begun.prizes {
+      not begun.is_won(line) or plan.treats.get(line) == prize.treat
+    }
 }
 
 fn fresh(plan: Plan) -> Board {

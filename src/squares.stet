@@ -45,6 +45,23 @@ fn make_move(
   move: Move,
   note: Note = "",
 ) {
+  // A move that's accepted is saved, on just the square that was asked for.
+  spec at = seen.value.position
+  claim if succeeds {
+    access.find_viewer(old db, user) is some(mover)
+      and mover.find_board(old db, seen.value.week) is some(before)
+      and mover.find_board(db, seen.value.week) is some(after)
+      and moves.only_progress_differs(before, after, at)
+      and moves.leads_to(
+        move,
+        before.squares[at].progress,
+        after.squares[at].progress,
+        user.id,
+        now,
+        note,
+      )
+  }
+
   viewer = access.member(db, user)
   ShownSquare { week, position, .. } = seen.value
   saved = viewer.board(db, week)

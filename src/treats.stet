@@ -44,6 +44,20 @@ fn with_given(saved: Board, line: Size, is_given: Bool) -> Board {
     }
   }
 
+  claim succeeds
+    == (line < saved.prizes.size
+      and saved.is_won(line)
+      and not (is_given and saved.prizes[line].is_given))
+
+  claim if succeeds {
+    result.side == saved.side
+      and result.squares == saved.squares
+      and every at, prize in saved.prizes {
+        result.prizes[at].treat == prize.treat
+          and result.prizes[at].is_given == if at == line { is_given } else { prize.is_given }
+      }
+  }
+
   if line >= saved.prizes.size or not saved.is_won(line) {
     fail calls.forbidden("That treat hasn't been won.")
   }
