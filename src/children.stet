@@ -5,6 +5,7 @@ import unicode
 import server/backend { After, Password, Tx, User }
 import server/members { PasswordHash }
 import ./access { Viewer }
+import ./fair_play { BoardChange }
 import ./family { Child, Family, Profile, Username }
 import ./moves
 import ./state { database, State }
@@ -89,6 +90,16 @@ fn free_square_of(edit db: State, viewer: Viewer, child_id: Str, now: Moment) {
   saved = viewer.board(db, week)
   position = saved.held_by(child_id) else panic("the index says that they hold one")
   freed = moves.make(saved, position, :release, viewer.turn(db, week, now))
+
+  // These spare the proofs of `State.rules` from working out whose turn it is.
+  prove fair_play.is_fair(BoardChange {
+    before: saved,
+    after: freed,
+    user_id: viewer.id,
+    role: viewer.role,
+  })
+
+  prove not fair_play.takes_a_square(saved, freed)
   viewer.save_board(edit db, week, freed)
 }
 

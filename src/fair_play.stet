@@ -42,6 +42,21 @@ pub fn claimed_chores_stay(change: BoardChange) -> Bool {
   }
 }
 
+// Whether a square that was free no longer is. That may only happen in the board's own week.
+pub fn takes_a_square(before: Board?, after: Board?) -> Bool {
+  any position in 0..max_squares {
+    progress_at(before, position) is :open and progress_at(after, position) is not :open
+  }
+}
+
+// Whether any chore or treat is added, changed or removed. That has to stop once its week is over.
+pub fn changes_the_plan(before: Board?, after: Board?) -> Bool {
+  any at in 0..max_squares {
+    square_at(before, at)?.chore != square_at(after, at)?.chore
+      or before?.prizes.get(at)?.treat != after?.prizes.get(at)?.treat
+  }
+}
+
 pub fn one_square_each(change: BoardChange) -> Bool {
   // A new board has nobody with two, so no later one has.
   not someone_holds_two(change.after) or someone_holds_two(change.before)

@@ -71,6 +71,9 @@ pub fn make(current: Board, position: Size, move: Move, turn: Turn, note: Note =
     })
   }
 
+  claim if succeeds { not fair_play.changes_the_plan(current, result) }
+  claim if succeeds and move is not :claim { not fair_play.takes_a_square(current, result) }
+
   // The store's rules would all hold if every move were refused, so these say when one is accepted.
   claim if move is :claim {
     succeeds
@@ -129,6 +132,7 @@ pub spec fn leads_to(
   now: Moment,
   note: Note,
 ) -> Bool {
+  opaque
   match move {
     :claim => next == :claimed(user_id)
     :mark_ready => next == :ready(user_id, now)
@@ -140,6 +144,7 @@ pub spec fn leads_to(
 
 // Whether two boards are the same, apart from the progress of one square.
 pub spec fn only_progress_differs(was: Board, now: Board, position: Size) -> Bool {
+  opaque
   now.side == was.side and now.prizes == was.prizes and every at, square in was.squares {
     now.squares[at].chore == square.chore and (at == position or now.squares[at] == square)
   }

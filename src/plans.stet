@@ -72,6 +72,8 @@ fn planned(saved: Board?, plan: Plan) -> Board {
     }
   }
 
+  claim if succeeds { not fair_play.takes_a_square(saved, result) }
+
   // A parent may free any square, so the rules alone would let a new plan wipe the children's work.
   claim if succeeds {
     result.side == plan.side and every position, square in result.squares {

@@ -57,7 +57,7 @@ pub State is saved_state.Stored {
   // This runs after every change, whichever mutation made it. If a rule is broken, nothing is
   // saved.
   fn rules(before: State, after: State, edit tx: saved_state.Tx) {
-    State { families, boards: _ } = after
+    State { families, boards } = after
     user_id = copy tx.user_id
 
     is_by_parent = families.all_changes(before.families, (id, old_row, new_row) => {
@@ -105,6 +105,24 @@ pub State is saved_state.Stored {
       boards_follow(before, after, user_id, fair_play.only_won_treats_are_given),
     )
     proved require kept_treats
+
+    is_claimed_in_time = boards.all_changes(before.boards, ((id, week), old_row, new_row) => {
+      not fair_play.takes_a_square(opened(old_row), opened(new_row))
+        or (opened(before.families.get(id)) is some(owners) and week == owners.this_week(tx.now))
+    })
+
+    kept_claim_week =
+      tx.keeps_rule("a square is only claimed on this week's board", is_claimed_in_time)
+    proved require kept_claim_week
+
+    is_planned_in_time = boards.all_changes(before.boards, ((id, week), old_row, new_row) => {
+      (new_row is none and not families.has(id))
+        or not fair_play.changes_the_plan(opened(old_row), opened(new_row))
+        or (opened(before.families.get(id)) is some(owners) and owners.can_plan(week, tx.now))
+    })
+
+    kept_plan_week = tx.keeps_rule("only this week and next are planned", is_planned_in_time)
+    proved require kept_plan_week
   }
 }
 

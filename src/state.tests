@@ -2,7 +2,7 @@
 // would notice if a rule were weakened or removed.
 import ./board { sketched }
 import ./family { Child, Invitation, Parent, Profile, Settings }
-import ./plans { monday }
+import ./plans { monday, next_monday }
 
 fn parkers() -> Family {
   Family {
@@ -16,8 +16,12 @@ fn parkers() -> Family {
   }
 }
 
-fn passes_rules(user_id: Str, before: State, after: State) -> Bool {
-  var tx = saved_state.fake_tx(user_id, Moment.epoch())
+fn moment(text: Str) -> Moment { time.parse(text) else panic("that isn't a time") }
+
+const midweek = moment("2027-03-03T12:00:00Z")
+
+fn passes_rules(user_id: Str, before: State, after: State, at: Moment = midweek) -> Bool {
+  var tx = saved_state.fake_tx(user_id, at)
   saved_state.run_rules(before, after, edit tx)
   tx.broken_rule is none
 }
@@ -40,7 +44,7 @@ test "only a parent changes their family" {
 test "someone who is invited can add only themselves, once, and in time" {
   invited = Family {
     ..parkers(),
-    invitation: Invitation { code_hash: [0; 32], expires: Moment.epoch() + 1h },
+    invitation: Invitation { code_hash: [0; 32], expires: midweek + 1h },
   }
 
   var larger = parkers()
@@ -50,10 +54,7 @@ test "someone who is invited can add only themselves, once, and in time" {
   expect not may_save_family("dad", invited, Family { ..larger, children: [] })
   expect not may_save_family("dad", invited, Family { ..larger, invitation: invited.invitation })
 
-  expired = Family {
-    ..invited,
-    invitation: Invitation { code_hash: [0; 32], expires: Moment.epoch() },
-  }
+  expired = Family { ..invited, invitation: Invitation { code_hash: [0; 32], expires: midweek } }
 
   expect not may_save_family("dad", expired, larger)
 }
@@ -99,7 +100,7 @@ test "a child holds at most one unfinished square" {
 test "the store refuses a child's square on a second board" {
   var saved = State {}
   saved.boards.put(("parkers", monday), Private("parkers", sketched("m? L . / . . . / . . .")))
-  next = (Text("parkers"), plans.next_monday)
+  next = (Text("parkers"), next_monday)
   expect saved.boards.has_conflict(next, Private("parkers", sketched(". . m / . . . / . . .")))
   expect not saved.boards.has_conflict(next, Private("parkers", sketched(". . l / . . . / . . .")))
 }
@@ -138,4 +139,54 @@ test "a board that has been played is only removed along with its family" {
   expect not passes_rules("mom", before, after)
   after.families.remove("parkers")
   expect passes_rules("mom", before, after) and not passes_rules("m", before, after)
+}
+
+// Whether a family in Auckland may save a week's board, when their clocks show `local_time`.
+fn may_save_at(local_time: Str, user_id: Str, week: Date, was: Board?, now: Board) -> Bool {
+  var before = State {}, owners = parkers()
+  owners.settings.time_zone = "Pacific/Auckland"
+  before.families.put("parkers", Private("parkers", owners))
+  if was is some(saved) {
+    before.boards.put(("parkers", week), Private("parkers", saved))
+  }
+
+  var after = copy before
+  after.boards.put(("parkers", week), Private("parkers", now))
+  passes_rules(user_id, before, after, moment("{local_time}+13:00"))
+}
+
+fn top_row(row: Str) -> Board { sketched("{row} / . . . / . . .") }
+
+fn may_claim_at(local_time: Str) -> Bool {
+  may_save_at(local_time, "m", monday, top_row(". . ."), top_row("m . ."))
+}
+
+test "a square is only claimed on this week's board" {
+  expect may_claim_at(each("2027-03-01T00:00:00", "2027-03-07T23:59:59"))
+  expect not may_claim_at(each("2027-02-28T23:59:59", "2027-03-08T00:00:00", "2999-03-01T12:00:00"))
+}
+
+test "a square that's held can still be finished after its week" {
+  late = "2027-03-20T12:00:00"
+  expect may_save_at(late, "m", monday, top_row("m . ."), top_row(each("m? . .", ". . .")))
+  expect may_save_at(late, "mom", monday, top_row("m? . ."), top_row("M . ."))
+}
+
+test "only this week and next are planned" {
+  var was = some(top_row(". . .")), now = top_row(". . .")
+  match each("new", "chore", "treat") {
+    "new" => was = none
+    "chore" => now.squares[8].chore = "Nap"
+    else => now.prizes[7].treat = "A pony"
+  }
+
+  expect may_save_at(each("2027-02-22T00:00:00", "2027-03-07T23:59:59"), "mom", monday, was, now)
+  expect not may_save_at(
+    each("2027-02-21T23:59:59", "2027-03-08T00:00:00"),
+    "mom",
+    monday,
+    was,
+    now,
+  )
+  expect not may_save_at("2027-03-02T12:00:00", "mom", monday.plus_days(1) else never, was, now)
 }

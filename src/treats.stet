@@ -44,6 +44,10 @@ fn with_given(saved: Board, line: Size, is_given: Bool) -> Board {
     }
   }
 
+  claim if succeeds {
+    not fair_play.changes_the_plan(saved, result) and not fair_play.takes_a_square(saved, result)
+  }
+
   claim succeeds
     == (line < saved.prizes.size
       and saved.is_won(line)
