@@ -8,6 +8,7 @@ import server/store
 import ./board { Board }
 import ./fair_play { BoardChange }
 import ./family { CodeHash, Family, Role }
+import ./membership { FamilyChange }
 
 pub data FamilyIndexes { member: store.Index<Text>, invitation: store.Index<CodeHash> }
 
@@ -58,17 +59,51 @@ pub State is saved_state.Stored {
   // saved.
   fn rules(before: State, after: State, edit tx: saved_state.Tx) {
     State { families, boards } = after
-    user_id = copy tx.user_id
+    (user_id, now) = (copy tx.user_id, tx.now)
 
-    is_by_parent = families.all_changes(before.families, (id, old_row, new_row) => {
-      old_row is none
-        or before.role_in(id, user_id) == :parent
-        or joins_by_invitation(opened(old_row), opened(new_row), user_id, tx.now)
+    kept_family = tx.keeps_rule(
+      "only a parent changes their family, or invites someone into it",
+      families_follow(before, after, user_id, now, membership.only_parents_change_it),
+    )
+    proved require kept_family
+
+    kept_founder = tx.keeps_rule(
+      "a new family has nobody but its founder",
+      families_follow(before, after, user_id, now, membership.starts_with_its_founder),
+    )
+    proved require kept_founder
+
+    kept_parents = tx.keeps_rule(
+      "nobody is made a parent by someone else",
+      families_follow(before, after, user_id, now, membership.parents_add_themselves),
+    )
+    proved require kept_parents
+
+    // A parent can set their child's password, so listing another's account would take it over.
+    has_own_accounts = families.all_changes(before.families, (_, old_row, new_row) => {
+      (was, some(changed)) = (opened(old_row), opened(new_row)) else return true
+      changed.players().all(
+        child => was?.role_of(child.id) == :child
+          or tx.members.by_name(child.username)?.id == child.id
+      )
     })
 
-    kept_family =
-      tx.keeps_rule("only a parent changes their family, or invites someone into it", is_by_parent)
-    proved require kept_family
+    tx.guard_rule("a new child's account is the one that has their username", has_own_accounts)
+
+    kept_last_member = tx.keeps_rule(
+      "only its last member deletes a family",
+      families_follow(before, after, user_id, now, membership.only_its_last_member_deletes_it),
+    )
+    proved require kept_last_member
+
+    kept_no_strays = tx.keeps_rule(
+      "a family's boards are deleted with it",
+      families.all_changes(
+        before.families,
+        (id, _, new_row) => new_row is not none or boards.count_under(id) == 0,
+      ),
+    )
+    proved require kept_no_strays
 
     kept_plans = tx.keeps_rule(
       "only a parent changes the chores and treats",
@@ -108,7 +143,7 @@ pub State is saved_state.Stored {
 
     is_claimed_in_time = boards.all_changes(before.boards, ((id, week), old_row, new_row) => {
       not fair_play.takes_a_square(opened(old_row), opened(new_row))
-        or (opened(before.families.get(id)) is some(owners) and week == owners.this_week(tx.now))
+        or (opened(before.families.get(id)) is some(owners) and week == owners.this_week(now))
     })
 
     kept_claim_week =
@@ -118,7 +153,7 @@ pub State is saved_state.Stored {
     is_planned_in_time = boards.all_changes(before.boards, ((id, week), old_row, new_row) => {
       (new_row is none and not families.has(id))
         or not fair_play.changes_the_plan(opened(old_row), opened(new_row))
-        or (opened(before.families.get(id)) is some(owners) and owners.can_plan(week, tx.now))
+        or (opened(before.families.get(id)) is some(owners) and owners.can_plan(week, now))
     })
 
     kept_plan_week = tx.keeps_rule("only this week and next are planned", is_planned_in_time)
@@ -126,17 +161,17 @@ pub State is saved_state.Stored {
   }
 }
 
-// Whether all that has changed is that the user has used up an invitation, and become a parent.
-fn joins_by_invitation(before: Family?, after: Family?, user_id: Str, at: Moment) -> Bool {
-  (some(was), some(now)) = (before, after) else return false
-  was.invitation is some(open)
-    and at < open.expires
-    and now.invitation is none
-    and now.settings == was.settings
-    and now.children == was.children
-    and now.parents.size == was.parents.size + 1
-    and now.parents[..was.parents.size] == was.parents
-    and now.parents[was.parents.size].id == user_id
+// Whether `rule` holds for each family that has been added, changed or deleted.
+fn families_follow(
+  before: State,
+  after: State,
+  user_id: Str,
+  at: Moment,
+  rule: fn(FamilyChange) -> Bool,
+) -> Bool {
+  after.families.all_changes(before.families, (_, old_row, new_row) => {
+    rule(FamilyChange { before: opened(old_row), after: opened(new_row), user_id, at })
+  })
 }
 
 // Whether `rule` holds for each board that has been added, changed or removed. A board that goes

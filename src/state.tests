@@ -26,19 +26,53 @@ fn passes_rules(user_id: Str, before: State, after: State, at: Moment = midweek)
   tx.broken_rule is none
 }
 
-fn may_save_family(user_id: Str, was: Family, now: Family) -> Bool {
+fn may_save_family(user_id: Str, was: Family?, now: Family?) -> Bool {
   var before = State {}
-  before.families.put("parkers", Private("parkers", was))
+  if was is some(saved) { before.families.put("parkers", Private("parkers", saved)) }
   var after = copy before
-  after.families.put("parkers", Private("parkers", now))
+  after.families.remove("parkers")
+  if now is some(changed) { after.families.put("parkers", Private("parkers", changed)) }
   passes_rules(user_id, before, after)
 }
 
 test "only a parent changes their family" {
+  var renamed = parkers()
+  renamed.settings.name = "The Porkers"
+  expect may_save_family("mom", parkers(), renamed)
+  expect not may_save_family(each("dad", "m", ""), parkers(), renamed)
+}
+
+test "nobody becomes a parent without an invitation" {
   var larger = parkers()
-  larger.parents.push(Parent { id: "dad", name: "Dad" })
-  expect may_save_family("mom", parkers(), larger)
-  expect not may_save_family(each("dad", "m", ""), parkers(), larger)
+  larger.parents.push(Parent { id: each("dad", "m"), name: "Dad" })
+  expect not may_save_family(each("mom", "dad", "m", ""), parkers(), larger)
+}
+
+fn mom_alone() -> Family { Family { ..parkers(), children: [] } }
+
+fn couple() -> Family {
+  Family { ..mom_alone(), parents: ["mom", "dad"].map(id => Parent { id, name: id }) }
+}
+
+test "a new family has nobody but its founder" {
+  expect may_save_family("mom", none, mom_alone())
+  expect not may_save_family(each("dad", ""), none, mom_alone())
+  expect not may_save_family("mom", none, each(parkers(), couple()))
+}
+
+test "a parent can't list someone else's account as their child" {
+  var swapped = parkers(), with_leaver = parkers()
+  swapped.children[0].id = "neighbor"
+  with_leaver.children[0].has_left = true
+  expect not may_save_family("mom", parkers(), swapped)
+  expect not may_save_family("mom", each(mom_alone(), with_leaver), parkers())
+  expect may_save_family("mom", parkers(), with_leaver)
+}
+
+test "only its last member deletes a family" {
+  expect may_save_family("mom", mom_alone(), none)
+  expect not may_save_family("dad", mom_alone(), none)
+  expect not may_save_family("mom", each(parkers(), couple()), none)
 }
 
 test "someone who is invited can add only themselves, once, and in time" {
@@ -132,13 +166,22 @@ test "a treat is only given for a line that has won" {
 
 test "a board that has been played is only removed along with its family" {
   var before = State {}
-  before.families.put("parkers", Private("parkers", parkers()))
+  before.families.put("parkers", Private("parkers", mom_alone()))
   before.boards.put(("parkers", monday), Private("parkers", sketched("M L M / . . . / . . .")))
   var after = copy before
   after.boards.remove(("parkers", monday))
   expect not passes_rules("mom", before, after)
   after.families.remove("parkers")
   expect passes_rules("mom", before, after) and not passes_rules("m", before, after)
+}
+
+test "a family's boards are deleted with it" {
+  var before = State {}
+  before.families.put("parkers", Private("parkers", mom_alone()))
+  before.boards.put(("parkers", monday), Private("parkers", top_row("M L M")))
+  var after = copy before
+  after.families.remove("parkers")
+  expect not passes_rules("mom", before, after)
 }
 
 // Whether a family in Auckland may save a week's board, when their clocks show `local_time`.
