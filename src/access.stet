@@ -63,6 +63,8 @@ pub fn Viewer.own_child(self, id: Str) -> Size {
   fail calls.not_found("That child isn't in your family.")
 }
 
+pub spec fn Viewer.family_id(self) -> Text { @reader.owner }
+
 pub fn Viewer.save_family(self, edit db: State, take changed: Family) {
   db.families.put(@reader.owner, Private(@reader.owner, changed))
 }
@@ -98,11 +100,18 @@ pub fn Viewer.save_board(self, edit db: State, week: Date, take changed: Board) 
 
 // The week of the board on which a child holds a square, if they do.
 pub fn Viewer.week_held_by(self, db: State, child_id: Str) -> Date? {
+  claim every week: Date {
+    (result == week) == db.holds_in(@reader.owner, week, child_id)
+  }
+
   ((family_id, week), _) = try db.boards.find(it => it.holder, child_id)
   if family_id == @reader.owner { week } else { none }
 }
 
 pub fn Viewer.turn(self, db: State, week: Date, now: Moment) -> Turn {
+  claim result.holds_on_another_board
+    == any other: Date { other != week and db.holds_in(@reader.owner, other, @id) }
+
   Turn {
     user_id: @id,
     role: @role,

@@ -1,6 +1,7 @@
 // Children's accounts. A child needs no email address, since a parent chooses their username and
 // password.
 import calls { Edit, Seen }
+import time { Date }
 import unicode
 import server/backend { After, Password, Tx, User }
 import server/members { PasswordHash }
@@ -77,7 +78,7 @@ export mutation remove(user: User, edit db: State, edit tx: Tx, seen: Seen<Liste
   id = seen.value.id
   at = viewer.own_child(id)
   seen.check_unchanged(ListedChild(viewer.family.children[at]))
-  free_square_of(edit db, viewer, id, tx.now)
+  if viewer.week_held_by(db, id) is some(week) { free_square_of(edit db, viewer, id, week, tx.now) }
 
   var changed = copy viewer.family
   changed.children[at].has_left = true
@@ -85,13 +86,16 @@ export mutation remove(user: User, edit db: State, edit tx: Tx, seen: Seen<Liste
   members.remove_account(edit tx, id, members.allowed_by_app(), database)
 }
 
-fn free_square_of(edit db: State, viewer: Viewer, child_id: Str, now: Moment) {
-  week = viewer.week_held_by(db, child_id) else return
+fn free_square_of(edit db: State, viewer: Viewer, child_id: Str, week: Date, now: Moment) {
+  // These spare the proofs of `State.rules` from looking inside.
+  claim identical(db.families, (old db).families)
+  claim if succeeds {
+    db.has_harmless_move(old db, viewer.family_id(), week, viewer.id, viewer.role)
+  }
+
   saved = viewer.board(db, week)
   position = saved.held_by(child_id) else panic("the index says that they hold one")
   freed = moves.make(saved, position, :release, viewer.turn(db, week, now))
-
-  // These spare the proofs of `State.rules` from working out whose turn it is.
   prove fair_play.is_fair(BoardChange {
     before: saved,
     after: freed,
@@ -99,8 +103,14 @@ fn free_square_of(edit db: State, viewer: Viewer, child_id: Str, now: Moment) {
     role: viewer.role,
   })
 
-  prove not fair_play.takes_a_square(saved, freed)
+  prove identical(db.board_at(viewer.family_id(), week), some(saved))
+  prove every child: Text {
+    if state.has_holder(freed.squares, child) { state.has_holder(saved.squares, child) }
+  }
+
+  spec kept = freed
   viewer.save_board(edit db, week, freed)
+  prove identical(db.board_at(viewer.family_id(), week), some(kept)) by { unfold Viewer.save_board }
 }
 
 // The board names the children who can win a line, so they mustn't share a name.

@@ -5,7 +5,7 @@ import server/members
 import server/private_rows { Private }
 import server/saved_state
 import server/store
-import ./board { Board }
+import ./board { Board, Square }
 import ./fair_play { BoardChange }
 import ./family { CodeHash, Family, Role }
 import ./membership { FamilyChange }
@@ -26,11 +26,20 @@ pub data BoardIndexes { holder: store.Index<Text> }
 
 pub BoardIndexes is store.Indexes<(Text, Date), Private<Board>> {
   fn add_keys(edit self, _key: (Text, Date), stored: Private<Board>) {
+    claim every child: Text {
+      @holder.has(child)
+        == ((old @holder).has(child) or has_holder(stored.read_for_index(@holder).squares, child))
+    }
+
     // The keys are unique, so no child holds squares on two boards.
     for square in stored.read_for_index(@holder).squares {
       if square.progress.holder() is some(child) { @holder.add_unique(child) }
     }
   }
+}
+
+pub spec fn has_holder(squares: [Square], child: Text) -> Bool {
+  any square in squares { square.progress.holder() == child }
 }
 
 // Every row is private, and its owner is its family's id. access.stet says who may look inside.
@@ -123,6 +132,11 @@ pub State is saved_state.Stored {
     )
     proved require kept_one_each
 
+    // That rule sees one board at a time. Across them, the unique index is the guard.
+    if not tx.skips_proof {
+      proved require if before.has_one_board_each() { after.has_one_board_each() }
+    }
+
     kept_steps = tx.keeps_rule(
       "a child claims a free square and marks it ready, and then a parent checks it",
       boards_follow(before, after, user_id, fair_play.squares_move_fairly),
@@ -182,6 +196,51 @@ fn boards_follow(before: State, after: State, user_id: Str, rule: fn(BoardChange
     role = before.role_in(key.0, user_id)
     rule(BoardChange { before: opened(old_row), after: opened(new_row), user_id, role })
   })
+}
+
+pub spec fn State.board_at(self, family_id: Text, week: Date) -> Board? {
+  opened(@boards.row((family_id, week)))
+}
+
+// Whether a child has an unfinished square on one of a family's boards.
+pub spec fn State.holds_in(self, family_id: Text, week: Date, child: Text) -> Bool {
+  @board_at(family_id, week) is some(saved) and has_holder(saved.squares, child)
+}
+
+// No child has unfinished squares in two different weeks.
+spec fn State.has_one_board_each(self) -> Bool {
+  every family_id: Text {
+    every child: Text {
+      every one: Date {
+        every other: Date {
+          if @holds_in(family_id, one, child) and @holds_in(family_id, other, child) {
+            one == other
+          }
+        }
+      }
+    }
+  }
+}
+
+pub proof fn a_new_server_has_one_board_each() { claim State {}.has_one_board_each() }
+
+// Whether just one board has changed, by a fair move that claims nothing.
+pub spec fn State.has_harmless_move(
+  self,
+  before: State,
+  family_id: Text,
+  week: Date,
+  user_id: Text,
+  role: Role,
+) -> Bool {
+  (was, now) = (before.board_at(family_id, week), @board_at(family_id, week))
+  @boards.differs_only_at(before.boards, (family_id, week))
+    and fair_play.is_fair(BoardChange { before: was, after: now, user_id, role })
+    and not fair_play.takes_a_square(was, now)
+    and not fair_play.changes_the_plan(was, now)
+    and every child: Text {
+      if @holds_in(family_id, week, child) { before.holds_in(family_id, week, child) }
+    }
 }
 
 fn State.role_in(self, family_id: Str, user_id: Str) -> Role? {
