@@ -31,7 +31,7 @@ The brief doesn't settle these. Each says what the app does for now.
 - A parent can plan this week and next. Children can look at next week's board, which opens by itself on Monday.
 - A board's size can't change while any square is held or approved.
 - A parent can free a square that a child holds, and reopen an approved one unless it's in a winning line.
-- After its week, only a square that's still held is highlighted.
+- After its week, only a square that's still held is highlighted, and only for the lines that its holder would win.
 - A treat stays owed, however long, until a parent marks it given, which they can undo. Treats lists the 12 given ones from the latest weeks.
 - A chore's or a treat's picture comes from English words in it.
 - All of a family's parents are equal. Any can remove another, or set a child's password and so sign in as them.

@@ -86,3 +86,15 @@ test "once a week is over, only a square that's still held is highlighted" {
     expect highlights(mia.open_tab("/week/2027-03-01")) == ["Toys: Bingo next!"]
   })
 }
+
+test "once a week is over, no hint asks for a child who can no longer claim the square" {
+  play(() => {
+    Parkers { mom, mia, .. } = the_parkers()
+    finish(mom, mia, ["Dishes", "Beds"])
+    get_ready(mia, "Cat")
+    wait(7 * 24h)
+    tab = mia.open_tab("/week/2027-03-01")
+    expect highlights(tab) == [] and tab.texts(css(".stake")) == []
+    expect tab.texts(css(".in-hand h3")) == ["Cat"]
+  })
+}

@@ -32,9 +32,7 @@ pub fn tile(owners: Family, turn: Turn, week: Date, saved: Board, position: Size
   offered = Move.all.filter(move => moves.refusal(saved, position, move, turn) is none)
   may_want = turn.role is :child and progress is :open
   doer = if offered.has(:claim) { some(turn.user_id) } else { progress.holder() }
-  is_in_play = turn.is_this_week or doer is not none
-  lines =
-    grid.lines(saved.side).filter(line => is_in_play and hints.would_finish(saved, position, line))
+  lines = lines_at_stake(saved, position, turn.is_this_week)
   Tile {
     square: shown.square(owners, week, saved, position),
     is_in_won_line: saved.is_in_won_line(position),
@@ -53,6 +51,15 @@ pub fn tile(owners: Family, turn: Turn, week: Date, saved: Board, position: Size
       who_wins_most(owners.players(), saved, lines)
     },
   }
+}
+
+// Outside its week nobody else can claim a square, so only what its holder would win is at stake.
+fn lines_at_stake(saved: Board, position: Size, is_this_week: Bool) -> List<Size> {
+  holder = saved.squares[position].progress.holder()
+  grid.lines(saved.side).filter(line => {
+    hints.would_finish(saved, position, line)
+      and (is_this_week or (holder is some(child) and hints.has_partner(saved, child, line)))
+  })
 }
 
 fn who_wins_most(players: [Child], saved: Board, lines: [Size]) -> Winners {
