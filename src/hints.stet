@@ -27,3 +27,18 @@ pub fn hints_come_true(current: Board, position: Size, line: Int, turn: Turn) ->
   is_new_win = approved.is_won(line) and not current.is_won(line)
   is_new_win == (would_finish(current, position, line) and has_partner(current, child, line))
 }
+
+// A hint is first shown while the square is free. It stays true as that square is claimed, marked
+// ready, sent back or given back.
+pub proof fn hints_last_until_approval(
+  was: Board,
+  now: Board,
+  position: Size,
+  line: Int,
+  child: Text,
+) {
+  require position < was.squares.size and moves.only_progress_differs(was, now, position)
+  require was.done_by(position) is none and now.done_by(position) is none
+  claim would_finish(now, position, line) == would_finish(was, position, line)
+  claim has_partner(now, child, line) == has_partner(was, child, line)
+}

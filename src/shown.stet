@@ -53,6 +53,11 @@ pub data ShownLine {
 }
 
 pub fn line(owners: Family, week: Date, saved: Board, number: Size) -> ShownLine {
+  require number < saved.prizes.size
+  claim (result.outcome is :won) == saved.is_won(number)
+  claim result.treat == saved.prizes[number].treat
+    and result.is_given == saved.prizes[number].is_given
+
   doers = saved.positions_in(number).filter_map(position => saved.done_by(position))
   ShownLine {
     week,

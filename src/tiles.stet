@@ -28,6 +28,40 @@ pub data Finish {
 }
 
 pub fn tile(owners: Family, turn: Turn, week: Date, saved: Board, position: Size) -> Tile {
+  require position < saved.squares.size
+
+  spec holder = saved.squares[position].progress.holder()
+  claim every move: Move {
+    result.moves.has(move) == (moves.refusal(saved, position, move, turn) is none)
+  }
+
+  // Each line that's at stake is listed once, and no other is.
+  claim every line: Size {
+    (any finish in result.finishes { finish.line == line })
+      == is_at_stake(saved, position, line, turn.is_this_week)
+  }
+
+  claim every i in 1..result.finishes.size { result.finishes[i - 1].line < result.finishes[i].line }
+  claim every finish in result.finishes {
+    finish.side == saved.side
+      and finish.treat == saved.prizes[finish.line].treat
+      and names_the_best(finish.winners, owners, saved, [finish.line])
+  }
+
+  claim every finish in result.finishes {
+    finish.would_win == match holder {
+      some(child) => some(hints.has_partner(saved, child, finish.line))
+      none if result.moves.has(:claim) => some(hints.has_partner(saved, turn.user_id, finish.line))
+      none => none
+    }
+  }
+
+  // The page highlights a square just when it has `best_winners`.
+  claim (result.best_winners is none) == result.finishes.is_empty()
+  claim if result.best_winners is some(winners) {
+    names_the_best(winners, owners, saved, result.finishes.map(finish => finish.line))
+  }
+
   progress = saved.squares[position].progress
   offered = Move.all.filter(move => moves.refusal(saved, position, move, turn) is none)
   may_want = turn.role is :child and progress is :open
@@ -42,19 +76,21 @@ pub fn tile(owners: Family, turn: Turn, week: Date, saved: Board, position: Size
       line,
       side: saved.side,
       treat: saved.prizes[line].treat,
-      winners: who_wins_most(owners.players(), saved, [line]),
+      winners: who_wins_most(owners, saved, [line]),
       would_win: doer.map(child => hints.has_partner(saved, child, line)),
     }),
-    best_winners: if lines.is_empty() {
-      none
-    } else {
-      who_wins_most(owners.players(), saved, lines)
-    },
+    best_winners: if lines.is_empty() { none } else { who_wins_most(owners, saved, lines) },
   }
 }
 
 // Outside its week nobody else can claim a square, so only what its holder would win is at stake.
 fn lines_at_stake(saved: Board, position: Size, is_this_week: Bool) -> List<Size> {
+  claim every line: Size {
+    result.has(line) == is_at_stake(saved, position, line, is_this_week)
+  }
+
+  claim every i in 1..result.size { result[i - 1] < result[i] }
+
   holder = saved.squares[position].progress.holder()
   grid.lines(saved.side).filter(line => {
     hints.would_finish(saved, position, line)
@@ -62,17 +98,67 @@ fn lines_at_stake(saved: Board, position: Size, is_this_week: Bool) -> List<Size
   })
 }
 
-fn who_wins_most(players: [Child], saved: Board, lines: [Size]) -> Winners {
-  wins = Map.of(
-    players,
-    child => (child.id, lines.count(line => hints.has_partner(saved, child.id, line))),
-  )
-  most = wins.values().max() else 0
+fn who_wins_most(owners: Family, saved: Board, lines: [Size]) -> Winners {
+  claim names_the_best(result, owners, saved, lines)
+
+  players = owners.players()
+  most = players.map(child => count_wins(child, saved, lines)).max() else 0
+  prove every child in players { wins_for(child.id, saved, lines) <= most }
+  prove most == 0 or any child in players { wins_for(child.id, saved, lines) == most }
+  prove every child in owners.children {
+    wins_most(child, owners, saved, lines)
+      == (not child.has_left and most > 0 and wins_for(child.id, saved, lines) == most)
+  }
+
   if most == 0 { return :only([]) }
-  best = players.filter(child => wins.get(child.id) == most)
+  best = players.filter(child => count_wins(child, saved, lines) == most)
   if best.size == players.size {
     :anyone
   } else {
     :only(best.map(child => Text(child.profile.name)))
   }
+}
+
+fn count_wins(child: Child, saved: Board, lines: [Size]) -> Int {
+  claim result == wins_for(child.id, saved, lines)
+
+  lines.count(line => hints.has_partner(saved, child.id, line))
+}
+
+// ## What the claims mean
+// `hints.hints_come_true` ties `would_finish` and `has_partner` to what an approval really wins.
+
+spec fn is_at_stake(saved: Board, position: Size, line: Size, is_this_week: Bool) -> Bool {
+  if line >= saved.prizes.size or not hints.would_finish(saved, position, line) { return false }
+  is_this_week
+    or (saved.squares[position].progress.holder() is some(child)
+      and hints.has_partner(saved, child, line))
+}
+
+// Whether `winners` is just the children who would win the most of these lines.
+spec fn names_the_best(winners: Winners, owners: Family, saved: Board, lines: [Size]) -> Bool {
+  opaque
+  is_everyone = any child in owners.children { not child.has_left }
+    and every child in owners.children { child.has_left or wins_most(child, owners, saved, lines) }
+  match winners {
+    :anyone => is_everyone
+    :only(names) => not is_everyone and every name: Text {
+      names.has(name) == any child in owners.children {
+        child.profile.name == name and wins_most(child, owners, saved, lines)
+      }
+    }
+  }
+}
+
+// Whether a child is still here, would win something, and has no sibling who would win more.
+spec fn wins_most(child: Child, owners: Family, saved: Board, lines: [Size]) -> Bool {
+  opaque
+  theirs = wins_for(child.id, saved, lines)
+  not child.has_left and theirs > 0 and every other in owners.children {
+    other.has_left or wins_for(other.id, saved, lines) <= theirs
+  }
+}
+
+spec fn wins_for(child: Str, saved: Board, lines: [Size]) -> Int {
+  lines.count(line => hints.has_partner(saved, child, line))
 }
