@@ -1,10 +1,13 @@
+import calls { Seen }
 import test_tabs { BrowserTab, css }
 import server/scenarios { wait }
-import ./children { child_of }
+import ./board { Chore, Treat }
+import ./children { child_of, listed_child }
 import ./families { founder }
 import ./main { play }
 import ./parkers { Parkers, finish, get_ready, the_parkers }
-import ./plans { plan_week }
+import ./plans { Plan, plan_week }
+import ./treats
 
 with scenarios, test_tabs
 
@@ -63,6 +66,55 @@ test "a parent sees whether an approval would win, and a square that's only read
       "Mia did the rest of Row 1 alone. To win “Pizza”, Leo or Ava has to do this.",
       "This finishes Column 1, and wins “Cookies”!",
     ]
+  })
+}
+
+test "once a child leaves, the other two are each told which line they would win" {
+  play(() => {
+    Parkers { mom, mia, leo, .. } = the_parkers()
+    finish(mom, mia, ["Dishes", "Beds"])
+    finish(mom, leo, ["Plants", "Sweep"])
+    mom.send(Server.children.remove(Seen.of(listed_child(mom, "Ava"))))
+    (hers, his) = (mia.open_tab("/"), leo.open_tab("/"))
+    expect highlights(hers) == ["Cat: Anyone wins!", "Socks: Anyone wins!"]
+    expect hers.texts(css(".finish small"))
+      == ["if Leo does “Cat”", "if Mia does “Cat”", "if anyone does “Socks”"]
+
+    hers.click("Cat: Up for grabs")
+    expect hers.texts(css(".stake")) == [
+      "You did the rest of Row 1 alone. To win “Pizza”, Leo has to do this.",
+      "This finishes Column 3, and wins “Games”!",
+    ]
+
+    his.click("Cat: Up for grabs")
+    expect his.texts(css(".stake")) == [
+      "This finishes Row 1, and wins “Pizza”!",
+      "You did the rest of Column 3 alone. To win “Games”, Mia has to do this.",
+    ]
+
+    finish(mom, leo, ["Cat"])
+    expect mom.send(Server.treats.shelf()).owed.map(line => line.treat) == ["Pizza"]
+  })
+}
+
+test "a hint on the largest board comes true" {
+  play(() => {
+    Parkers { mom, mia, leo, .. } = the_parkers()
+    largest = Plan {
+      side: 5,
+      chores: List.filled_by(25, at => Chore("Job {at}")),
+      treats: List.filled_by(12, line => Treat("Treat {line}")),
+    }
+
+    plan_week(mom, plan: largest)
+    finish(mom, mia, ["Job 4", "Job 8", "Job 12", "Job 16"])
+    tab = leo.open_tab("/")
+    expect highlights(tab) == ["Job 20: Needs Leo or Ava"]
+    tab.click("Job 20: Up for grabs")
+    expect tab.texts(css(".stake")) == ["This finishes Up diagonal, and wins “Treat 11”!"]
+
+    finish(mom, leo, ["Job 20"])
+    expect mom.send(Server.treats.shelf()).owed.map(line => line.treat) == ["Treat 11"]
   })
 }
 

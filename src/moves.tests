@@ -1,6 +1,6 @@
 import ./board { sketched }
 
-fn turn_of(user_id: Str) -> Turn {
+pub fn turn_of(user_id: Str) -> Turn {
   role: Role = if user_id == "mom" { :parent } else { :child }
   Turn { user_id, role, now: Moment.epoch(), is_this_week: true, holds_on_another_board: false }
 }
