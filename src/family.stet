@@ -56,6 +56,8 @@ pub fn Family.role_of(self, id: Str) -> Role? {
 pub fn Family.players(self) -> List<Child> { @children.filter(child => not child.has_left) }
 
 pub fn Family.member_ids(self) -> List<Text> {
+  claim every id: Text { result.has(id) == (@role_of(id) is not none) }
+
   @parents.map(parent => parent.id) + @players().map(child => child.id)
 }
 

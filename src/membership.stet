@@ -14,10 +14,11 @@ pub fn only_parents_change_it(change: FamilyChange) -> Bool {
   was.role_of(change.user_id) == :parent or joins_by_invitation(change)
 }
 
-// Whether all that has changed is that the user has used up an invitation, and become a parent.
+// Whether all that has changed is that a newcomer has used up an invitation, and become a parent.
 fn joins_by_invitation(change: FamilyChange) -> Bool {
   (some(was), some(now)) = (change.before, change.after) else return false
-  was.invitation is some(open)
+  was.role_of(change.user_id) is none
+    and was.invitation is some(open)
     and change.at < open.expires
     and now.invitation is none
     and now.settings == was.settings

@@ -14,6 +14,11 @@ pub data FamilyIndexes { member: store.Index<Text>, invitation: store.Index<Code
 
 pub FamilyIndexes is store.Indexes<Text, Private<Family>> {
   fn add_keys(edit self, _id: Text, stored: Private<Family>) {
+    claim every id: Text {
+      @member.has(id)
+        == ((old @member).has(id) or stored.read_for_index(@member).role_of(id) is not none)
+    }
+
     // The keys are unique, so nobody is in two families.
     for id in stored.read_for_index(@member).member_ids() { @member.add_unique(id) }
     if stored.read_for_index(@invitation).invitation is some(open) {

@@ -88,6 +88,10 @@ test "someone who is invited can add only themselves, once, and in time" {
   expect not may_save_family("dad", invited, Family { ..larger, children: [] })
   expect not may_save_family("dad", invited, Family { ..larger, invitation: invited.invitation })
 
+  var promoted = parkers()
+  promoted.parents.push(Parent { id: "m", name: "Boss" })
+  expect not may_save_family("m", invited, promoted)
+
   expired = Family { ..invited, invitation: Invitation { code_hash: [0; 32], expires: midweek } }
 
   expect not may_save_family("dad", expired, larger)
@@ -145,6 +149,14 @@ test "a child claims a free square and marks it ready, and then a parent checks 
   expect who_may_play("m? . .", "M . .") == ["mom"]
   expect who_may_play("m . .", ". . .") == ["mom", "m"]
   expect who_may_play("M . .", ". . .") == ["mom"]
+}
+
+test "only a parent sends a square back, once it's ready, and to the same child" {
+  for (mark, allowed) in [("m?", "mom"), (".", ""), ("m", ""), ("M", ""), ("l?", "")] {
+    senders =
+      who_may("{mark} . . / . . . / . . .", it => it.squares[0].progress = :sent_back("m", ""))
+    expect senders.join(" ") == allowed
+  }
 }
 
 test "no step is skipped, and no square passes to another child" {
