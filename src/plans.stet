@@ -54,7 +54,13 @@ export mutation save(
   check_can_plan(viewer.family, now, week)
   saved = viewer.find_board(db, week)
   plan = change.over(saved.map(it => Plan(it))) else fail calls.invalid("Fill in the board first.")
-  viewer.save_board(edit db, week, planned(saved, plan))
+  next = planned(saved, plan)
+
+  // These steps show the proofs of `State.rules` which two boards they're comparing.
+  prove identical(db.board_at(viewer.family_id(), week), saved)
+  spec kept = next
+  viewer.save_board(edit db, week, next)
+  prove identical(db.board_at(viewer.family_id(), week), some(kept))
 
   plan
 }

@@ -72,5 +72,10 @@ fn make_move(
   // This comes first, since its refusals say more than that the square has changed.
   next = moves.make(saved, position, move, viewer.turn(db, week, now), note)
   seen.check_unchanged(shown.square(viewer.family, week, saved, position))
+
+  // These steps show the proofs of `State.rules` which two boards they're comparing.
+  prove identical(db.board_at(viewer.family_id(), week), some(saved))
+  spec kept = next
   viewer.save_board(edit db, week, next)
+  prove identical(db.board_at(viewer.family_id(), week), some(kept))
 }
