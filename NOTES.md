@@ -6,6 +6,7 @@ The brief doesn't settle these. Each says what the app does for now.
 - **Is a square unfinished while it waits for a parent?** Yes, so a child can't claim another until it's approved. Otherwise sending one back could leave them holding two.
 - **May a child claim the last square of a line that they've done alone?** Yes, after a warning. That line then doesn't win, unless a parent reopens a square and another child does it.
 - **What happens on Sunday night?** Nothing more can be claimed on that board. A square that's already held can still be finished, approved or given back, and is that child's one square until then.
+- **Who has to do a square by which each child would win a different line?** Any of them. It says "Anyone wins!" if they'd all win as many, and each line still names who would win it.
 
 ## Who may do what
 - **A visitor** can sign in, or create an account with an email address. They see nothing of any family.
@@ -16,21 +17,23 @@ The brief doesn't settle these. Each says what the app does for now.
 ## Rules that always hold
 1. Each child holds at most one unfinished square, counting every week's board.
 2. No square has two holders, and no child can take a square from another.
-3. Only a child claims a square, for themselves, and only its holder marks it ready.
+3. Only a child claims a square, for themselves and on this week's board, and only its holder marks it ready.
 4. Only a parent approves a square, and only once it's ready. It counts for the child who held it.
 5. A row, column or diagonal wins when all its squares are approved and at least two different children did them, and not otherwise.
 6. A line wins once. It then stays won, and keeps its treat.
 7. A treat is only handed out for a line that has won, and only by a parent.
-8. Only a parent changes the chores and treats, and no chore changes while it's held or approved.
+8. Only a parent changes the chores and treats, for this week or next, and no chore changes while it's held or approved.
 9. A highlighted square would finish a line, and names the children who would win it. If it would finish several, it names those who would win the most.
 10. Nobody sees or changes anything of a family that they aren't in. An invitation shows only its name.
 11. A family always has a parent, and only its parents decide who is in it. Nobody is in two families.
+12. A family starts with just its founder. A grown-up only ever joins by their own act, and a child only as a new account.
 
 ## Other rules that a user would notice
 - A week runs from Monday to Sunday in the family's time zone, which starts as the first parent's browser's.
 - A parent can plan this week and next. Children can look at next week's board, which opens by itself on Monday.
 - A board's size can't change while any square is held or approved.
 - A parent can free a square that a child holds, and reopen an approved one unless it's in a winning line.
+- A held square says "Bingo next!" in place of names, if its holder would win any line by it.
 - After its week, only a square that's still held is highlighted, and only for the lines that its holder would win.
 - A treat stays owed, however long, until a parent marks it given, which they can undo. Treats lists the 12 given ones from the latest weeks.
 - A chore's or a treat's picture comes from English words in it.

@@ -12,28 +12,39 @@ One server holds any number of families. NOTES.md has the rules, and the questio
 It needs no settings. Create an account with the code that it prints in place of a mail, and start your family. Under Family, give each child a username and a password, and invite another parent. Then plan the board.
 
 ## What's proved
-For every mutation, including any that's added later (src/state.stet and src/fair_play.stet). These are also checked on each save.
-- No child comes to hold two unfinished squares on a board.
-- A child claims only a free square, and only for themselves, so none is taken from another. Only its holder marks it ready. Only a parent approves it or sends it back, and it stays that child's.
+The proofs take the store's word for how it keeps rows, and say nothing of a call that panics. A square has room for only one holder, by its type.
+
+### For every mutation
+That includes any that's added later (src/state.stet, src/fair_play.stet and src/membership.stet). These are also checked on each save. They're about changes, so they don't cover rows that another release saved.
+- No child comes to hold two unfinished squares, counting all of their family's weeks.
+- A child claims only a free square, only for themselves, and only on this week's board. Only its holder marks it ready. Only a parent approves it or sends it back, and it stays that child's.
 - A line that has won stays won, with the same children and the same treat, until its family is deleted. So it can't win twice.
-- A treat is only marked as given for a line that has won.
-- Only a parent in the family changes its chores and treats, and a chore doesn't change while it's held or approved.
-- Only its parents change a family, except that someone may use up its invitation to add themselves.
+- A treat is only marked as given for a line that has won, and only by a parent.
+- Only a parent in the family changes its chores and treats, and only for this week or next. A chore doesn't change while it's held or approved.
+- A new family has nobody but its founder, and nobody is made a parent by someone else.
+- Only its parents change a family, except that a newcomer may use up its unexpired invitation to add themselves. This rule can't see the invitation's code, which `access.invitee` checks.
+- Only its last member deletes a family, and its boards go with it.
 
-For the functions that decide:
-- No line wins before all its squares are approved, or by one child's work alone.
-- Approving a square wins exactly the lines that the hints say it would for its holder. Turning that into highlights and names is only tested.
-- A child who holds nothing can claim any free square on this week's board, and a parent can approve any that's ready. Working out which week it is, and what a child holds on other boards, is only tested.
-- Apart from the store's own rules and indexes, a family's saved rows are only opened for one of its members, or for someone with its unexpired invitation. That the latter is shown just its name is only tested.
+### For the functions that decide
+- **Lines.** Each row, column and diagonal is just the squares on a straight walk across the board, at every size.
+- **Wins.** A line wins if all its squares are approved and two different children did them, and not otherwise. A board's wins list each such line once, and a line is marked for the page as won just when it has won.
+- **Moves.** Each of the six is accepted by `moves.make` just when the rules allow it, counting what the child holds in other weeks. One that's accepted is saved, takes its square to the right stage, and changes nothing else on that board. That each export asks for the right move, and refuses a screen that's out of date but no other, is only tested.
+- **Plans and treats.** A plan is accepted for a board just when it leaves each claimed chore and won treat in place, and doesn't resize a begun board. The new board has the plan's words and all of the children's progress. Any won treat that's still owed can be given, and that changes nothing else on the board. That the exports save those boards is only tested.
+- **Highlights.** A square's tile lists just the lines that it would finish, each with its treat. Outside its week, it lists only those that its holder would win. For each line it names just the children who would win it, and for the square, those who would win the most. It never names a child who has left. Approving the square wins exactly the lines that the hints gave for its holder. That `weeks.get` passes each tile the right board and viewer, and the page's words for it, are only tested.
+- **Access.** Apart from the store's own rules and indexes, a family's saved rows are only opened for one of its members, or for someone with its unexpired invitation.
 
-A square has room for only one holder, by its type.
+## What's only checked on each save
+- Nobody is in two families, by a unique index.
+- A family always has a parent, by the row's type.
+- A child who is added is the account that has their username, by a `guard_rule`. So a parent can't list a grown-up's account as a child's, and then set its password.
 
 ## What's only tested
-- That a child holds one square across different weeks' boards, that nobody is in two families, and that a family always has a parent. The store or the row's type checks these on each save.
-- Which squares make up each line, and who counts as a square's holder or a family's parent. The proofs share those definitions with the code.
-- Accounts, passwords, dates and time zones.
+- That no reply to an outsider depends on a family's plan, children's names, progress, notes or treats, and that an invitation shows just the family's name (src/access.tests and src/privacy.tests). They don't compare how long a reply takes. Any parent can tell that a username is taken.
+- Which week it is in a family's time zone. The proofs share `Family.this_week` and `Family.can_plan` with the code.
+- The list of treats owed, the history and each child's tally.
+- Accounts and passwords.
 - Races, screens that are out of date, lost replies, crashes and restarts.
-- Everything on the page, including each count, highlight and treat.
+- Everything that the page draws, including each count, highlight and treat.
 
 ## Reading the code
 Start with src/board.stet and src/moves.stet, which are the game, and src/access.stet, which says who may see what. src/routes.stet lists the files whose exports the page calls. The page starts in site/src/app.stet, and share/ has what both sides need.
