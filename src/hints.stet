@@ -42,3 +42,9 @@ pub proof fn hints_last_until_approval(
   claim would_finish(now, position, line) == would_finish(was, position, line)
   claim has_partner(now, child, line) == has_partner(was, child, line)
 }
+
+// The two proofs above say nothing of a square that's already done.
+pub proof fn a_done_square_has_no_hint(current: Board, position: Size, line: Int) {
+  require position < current.squares.size and current.squares[position].progress is :approved(_, _)
+  claim not would_finish(current, position, line)
+}
