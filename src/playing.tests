@@ -125,3 +125,14 @@ test "Sunday's chore is still there for a parent to check on Monday" {
     expect seen(mia, "Cat").value.stage is :approved
   })
 }
+
+test "a child who gives back last week's square is warned that nobody can claim it again" {
+  play(() => {
+    mia = the_parkers().mia
+    get_ready(mia, "Cat")
+    wait(7 * 24h)
+    tab = mia.open_tab("/")
+    tab.click("Give it back")
+    expect tab.has_text(css("dialog"), "nobody can claim it")
+  })
+}
