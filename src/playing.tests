@@ -3,6 +3,7 @@ import test_tabs { BrowserTab, css }
 import server/scenarios { becomes_true, wait }
 import ./main { play }
 import ./parkers { Parkers, board_of, finish, get_ready, seen, the_parkers }
+import ./plans { monday, next_monday, plan_week }
 import ./squares
 
 with scenarios, test_tabs
@@ -134,5 +135,36 @@ test "a child who gives back last week's square is warned that nobody can claim 
     tab = mia.open_tab("/")
     tab.click("Give it back")
     expect tab.has_text(css("dialog"), "nobody can claim it")
+  })
+}
+
+test "however a square is freed, the page says that it can be claimed just when it can" {
+  play(() => {
+    Parkers { mom, mia, leo, .. } = the_parkers()
+    get_ready(mia, "Cat")
+    button = each("Give it back", "Free it", "Reopen this square")
+    if button == "Reopen this square" { mom.send(Server.squares.approve(seen(mom, "Cat"))) }
+    wait(each(0, 6, 7, 20) * 24h)
+
+    tab = (if button == "Give it back" { mia } else { mom }).open_tab("/week/{monday}")
+    tab.click(css(".tile[aria-label^=Cat]"))
+    tab.click(css("dialog button", text: button))
+    is_promised = tab.screen().lower_ascii().contains("anyone can")
+    tab.click(if button == "Reopen this square" { "Yes, reopen it" } else { "Yes, free it" })
+    is_offered = tab.is_visible("Cat: Up for grabs")
+
+    is_claimed = leo.post_call(Server.squares.claim(seen(leo, "Cat"))).status() == 200
+    expect is_promised == is_claimed and is_offered == is_claimed
+  })
+}
+
+test "next week's squares are up for grabs just when they can be claimed" {
+  play(() => {
+    Parkers { mom, mia, .. } = the_parkers()
+    plan_week(mom, next_monday)
+    wait(each(6, 7) * 24h)
+    is_offered = mia.open_tab("/week/{next_monday}").is_visible("Cat: Up for grabs")
+    reply = mia.post_call(Server.squares.claim(seen(mia, "Cat", next_monday)))
+    expect is_offered == (reply.status() == 200)
   })
 }
