@@ -9,6 +9,7 @@ import ./shown { ShownSquare }
 
 pub data Tile {
   square: ShownSquare,
+  is_this_week: Bool,  // Otherwise nobody can claim it, even once it's free.
   is_in_won_line: Bool,
   moves: List<Move>,
   why_not_claim: Text?,  // for a child who can't have a free square
@@ -69,6 +70,7 @@ pub fn tile(owners: Family, turn: Turn, week: Date, saved: Board, position: Size
   lines = lines_at_stake(saved, position, turn.is_this_week)
   Tile {
     square: shown.square(owners, week, saved, position),
+    is_this_week: turn.is_this_week,
     is_in_won_line: saved.is_in_won_line(position),
     moves: offered,
     why_not_claim: if may_want { moves.refusal(saved, position, :claim, turn) } else { none },

@@ -18,7 +18,7 @@ pub view InHand(week: Week) {
     }
     for tile in week.in_hand key (tile.square.week, tile.square.position, tile.square.stage) {
       <div class="held">
-        <SquareSummary square={tile.square}/>
+        <SquareSummary chosen={tile}/>
         if tile.square.week != week.monday {
           <a href="/week/{tile.square.week}">"From {week_words.dates_of(tile.square.week)}"</a>
         }

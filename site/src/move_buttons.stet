@@ -10,6 +10,12 @@ pub view MoveButtons(tile: Tile, is_parent: Bool, on.moved) {
   live decision = calls.deciding_on(tile.square)
   live chore = tile.square.chore
   live name: Text = tile.square.child?.name else ""
+  live once_free: Text = if tile.is_this_week {
+    "Anyone can then claim it."
+  } else {
+    "It isn't on this week's board, so nobody can claim it or win its lines."
+  }
+
   var is_sending_back = false
 
   fn release() {
@@ -19,14 +25,14 @@ pub view MoveButtons(tile: Tile, is_parent: Bool, on.moved) {
       "Give back “{@chore}”?"
     }
 
-    if await dialog.confirm(question, "Anyone can then claim it.", accept: "Yes, free it") {
+    if await dialog.confirm(question, @once_free, accept: "Yes, free it") {
       await Server.squares.release(@decision.seen)
       await on.moved()
     }
   }
 
   fn reopen() {
-    detail: Text = "It will no longer count for {@name}, and anyone can claim it."
+    detail: Text = "It will no longer count for {@name}. {@once_free}"
     if await dialog.confirm(
       "Reopen “{@chore}”?",
       detail,

@@ -2,7 +2,6 @@
 import icons { Icon }
 import widgets/dialog
 import widgets/relative_time { RelativeTime }
-import ../../src/shown { ShownSquare }
 import ../../src/tiles { Tile }
 import ./finishes { Stakes }
 import ./ideas
@@ -12,7 +11,7 @@ import ./tile { stage_words }
 pub view SquareDialog(chosen: Tile, is_parent: Bool, on.close) {
   <dialog.Dialog aria-label={chosen.square.chore} on.close={on.close()}>
     <div class="stack">
-      <SquareSummary square={chosen.square}/>
+      <SquareSummary chosen={chosen}/>
       <Stakes tile={chosen} is_parent={is_parent}/>
       if chosen.why_not_claim is some(reason) { <p class="muted">{reason}</p> }
       <MoveButtons tile={chosen} is_parent={is_parent} on.moved={on.close()}/>
@@ -23,7 +22,8 @@ pub view SquareDialog(chosen: Tile, is_parent: Bool, on.close) {
   </dialog.Dialog>
 }
 
-pub view SquareSummary(square: ShownSquare) {
+pub view SquareSummary(chosen: Tile) {
+  square = chosen.square
   <div class="summary">
     <span
       class="picture mascot-{square.child?.mascot.name else "none"}"
@@ -35,7 +35,7 @@ pub view SquareSummary(square: ShownSquare) {
     <div>
       <h3>{square.chore}</h3>
       <p class="muted">
-        {stage_words(square)}
+        {stage_words(chosen)}
         if square.since is some(at) { " · " <RelativeTime at={at} is_past={true}/> }
       </p>
     </div>

@@ -1,6 +1,5 @@
 // One square of the bingo card.
 import icons { Icon }
-import ../../src/shown { ShownSquare }
 import ../../src/tiles { Tile }
 import ./finishes
 import ./ideas
@@ -14,7 +13,7 @@ pub view SquareTile(tile: Tile, ...button) {
     class.winning={tile.is_in_won_line}
     class.glowing={@flag is not none}
     aria-description={@flag}
-    aria-label="{@square.chore}: {stage_words(@square)}"
+    aria-label="{@square.chore}: {stage_words(tile)}"
     ...
   >
     <span class="picture">{ideas.chore_emoji(@square.chore)}</span>
@@ -28,7 +27,7 @@ pub view SquareTile(tile: Tile, ...button) {
           :sent_back => <Icon name={icons.undo_2}/>
           else => <Icon name={icons.hand}/>
         }
-        <span class="wide-only">{stage_words(@square)}</span>
+        <span class="wide-only">{stage_words(tile)}</span>
         <span class="narrow-only">{child.name}</span>
       </span>
     }
@@ -36,10 +35,11 @@ pub view SquareTile(tile: Tile, ...button) {
   </button>
 }
 
-pub fn stage_words(square: ShownSquare) -> Text {
-  name = square.child?.name else ""
-  match square.stage {
-    :open => "Up for grabs"
+pub fn stage_words(tile: Tile) -> Text {
+  name = tile.square.child?.name else ""
+  match tile.square.stage {
+    :open if tile.is_this_week => "Up for grabs"
+    :open => "Not claimed"
     :claimed => "{name} is on it"
     :ready => "{name} is ready"
     :sent_back => "Back to {name}"
