@@ -1,9 +1,10 @@
 import tasks
 import test_tabs { css }
 import server/scenarios { becomes_true, wait }
+import ./board { Treat }
 import ./main { play }
 import ./parkers { Parkers, board_of, finish, the_parkers }
-import ./plans { monday, next_monday, plan_week }
+import ./plans { Plan, monday, next_monday, plan_week, small_plan }
 
 with scenarios
 
@@ -80,5 +81,29 @@ test "the oldest treat that's owed comes first, and the latest that was given" {
     expect owed.map(line => line.week) == [monday, next_monday]
     for line in owed { mom.send(Server.treats.set_given(Seen.of(line), true)) }
     expect mom.send(Server.treats.shelf()).enjoyed.map(line => line.week) == [next_monday, monday]
+  })
+}
+
+test "a parent can undo giving an old treat, however many have been given since" with test_tabs {
+  play(() => {
+    Parkers { mom, mia, leo, .. } = the_parkers()
+    plan_week(mom, next_monday, Plan { ..small_plan(), treats: List.filled(8, Treat("Candy")) })
+    for week in [monday, next_monday] {
+      finish(mom, mia, ["Dishes", "Beds", "Plants", "Toys", "Sweep"], week)
+      finish(mom, leo, ["Cat", "Trash", "Socks", "Table"], week)
+      wait(7 * 24h)
+    }
+
+    owed = mom.send(Server.treats.shelf()).owed
+    expect owed.size == 16
+    for line in owed[1..] { mom.send(Server.treats.set_given(Seen.of(line), true)) }
+
+    tab = mom.open_tab("/treats")
+    tab.click("Mark Pizza as given")
+    expect tab.count(css(".owed h3")) == 0 and tab.count(css(".enjoyed h3")) == 12
+    wait(1s)
+    tab.click("Show 4 earlier treats")
+    tab.click("Undo giving Pizza")
+    expect tab.texts(css(".owed h3")) == ["Pizza"] and tab.count(css(".enjoyed h3")) == 15
   })
 }
