@@ -23,9 +23,18 @@ export query shelf(user: User, db: State) -> Shelf {
     saved.won_lines().map(line => shown.line(viewer.family, week, saved, line))
   })
 
+  Shelf(won, viewer.role is :parent)
+}
+
+fn Shelf.new(won: [ShownLine], may_give: Bool) -> Shelf {
+  // This is the only place where a treat can be given or that undone, so none may be left out.
+  claim every line in won {
+    result.owed.has(line) == not line.is_given and result.enjoyed.has(line) == line.is_given
+  }
+
   var enjoyed = won.filter(line => line.is_given).reversed()
   enjoyed.truncate(max_enjoyed)
-  Shelf { owed: won.filter(line => not line.is_given), enjoyed, may_give: viewer.role is :parent }
+  Shelf { owed: won.filter(line => not line.is_given), enjoyed, may_give }
 }
 
 export mutation set_given(user: User, edit db: State, seen: Seen<ShownLine>, is_given: Bool) {

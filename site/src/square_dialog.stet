@@ -24,6 +24,7 @@ pub view SquareDialog(chosen: Tile, is_parent: Bool, on.close) {
 
 pub view SquareSummary(chosen: Tile) {
   square = chosen.square
+
   <div class="summary">
     <span
       class="picture mascot-{square.child?.mascot.name else "none"}"
