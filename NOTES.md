@@ -35,7 +35,7 @@ The brief doesn't settle these. Each says what the app does for now.
 - A parent can free a square that a child holds, and reopen an approved one unless it's in a winning line. After its week, the page first warns that nobody can claim it again, as it does for a child who gives one back.
 - A held square says "Bingo next!" in place of names, if its holder would win any line by it.
 - After its week, only a square that's still held is highlighted, and only for the lines that its holder would win.
-- A treat stays owed, however long, until a parent marks it given, which they can undo. Treats lists the 12 given ones from the latest weeks.
+- A treat stays owed, however long, until a parent marks it given, which they can undo. Treats lists the 12 given ones from the latest weeks, and a button shows the rest.
 - A chore's or a treat's picture comes from English words in it.
 - All of a family's parents are equal. Any can remove another, or set a child's password and so sign in as them.
 - An invitation works once, for a week. A newer one ends it, and so does any parent's leaving.

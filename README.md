@@ -29,7 +29,7 @@ That includes any that's added later (src/state.stet, src/fair_play.stet and src
 - **Lines.** Each row, column and diagonal is just the squares on a straight walk across the board, at every size.
 - **Wins.** A line wins if all its squares are approved and two different children did them, and not otherwise. A board's wins list each such line once, and a line is marked for the page as won just when it has won.
 - **Moves.** Each of the six is accepted by `moves.make` just when the rules allow it, counting what the child holds in other weeks. One that's accepted is saved, takes its square to the right stage, and changes nothing else on that board. That each export asks for the right move, and refuses a screen that's out of date but no other, is only tested.
-- **Plans and treats.** A plan is accepted for a board just when it leaves each claimed chore and won treat in place, and doesn't resize a begun board. The new board has the plan's words and all of the children's progress. Any won treat that's still owed can be given, and that changes nothing else on the board. That the exports save those boards is only tested.
+- **Plans and treats.** A plan is accepted for a board just when it leaves each claimed chore and won treat in place, and doesn't resize a begun board. The new board has the plan's words and all of the children's progress. Any won treat that's still owed can be given, and that changes nothing else on the board. The Treats screen is sent every won line that was found, as owed or as given. Finding them in each week, and that the exports save those boards, are only tested.
 - **Highlights.** A square's tile lists just the lines that it would finish, each with its treat. Outside its week, it lists only those that its holder would win. For each line it names just the children who would win it, and for the square, those who would win the most. It never names a child who has left. Approving the square wins exactly the lines that the hints gave for its holder. That `weeks.get` passes each tile the right board and viewer, and the page's words for it, are only tested.
 - **Access.** Apart from the store's own rules and indexes, a family's saved rows are only opened for one of its members, or for someone with its unexpired invitation.
 
@@ -41,7 +41,7 @@ That includes any that's added later (src/state.stet, src/fair_play.stet and src
 ## What's only tested
 - That no reply to an outsider depends on a family's plan, children's names, progress, notes or treats, and that an invitation shows just the family's name (src/access.tests and src/privacy.tests). They don't compare how long a reply takes. Any parent can tell that a username is taken.
 - Which week it is in a family's time zone. The proofs share `Family.this_week` and `Family.can_plan` with the code.
-- The list of treats owed, the history and each child's tally.
+- The order of the treats, the history and each child's tally.
 - Accounts and passwords.
 - Races, screens that are out of date, lost replies, crashes and restarts.
 - Everything that the page draws, including each count, highlight and treat.

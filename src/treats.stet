@@ -7,9 +7,6 @@ import ./fair_play { BoardChange }
 import ./shown { ShownLine }
 import ./state { State }
 
-// Older ones can still be seen on their weeks' boards.
-const max_enjoyed = 12
-
 pub data Shelf {
   owed: List<ShownLine>,     // oldest first
   enjoyed: List<ShownLine>,  // newest first
@@ -27,13 +24,12 @@ export query shelf(user: User, db: State) -> Shelf {
 }
 
 fn Shelf.new(won: [ShownLine], may_give: Bool) -> Shelf {
-  // This is the only place where a treat can be given or that undone, so none may be left out.
+  // Only the shelf has a treat's Mark given and Undo, so none may be left out.
   claim every line in won {
     result.owed.has(line) == not line.is_given and result.enjoyed.has(line) == line.is_given
   }
 
-  var enjoyed = won.filter(line => line.is_given).reversed()
-  enjoyed.truncate(max_enjoyed)
+  enjoyed = won.filter(line => line.is_given).reversed()
   Shelf { owed: won.filter(line => not line.is_given), enjoyed, may_give }
 }
 

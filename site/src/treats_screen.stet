@@ -9,8 +9,12 @@ import ./layout { FamilyLayout }
 import ./line_icon { LineIcon }
 import ./week_words
 
+const enjoyed_at_first = 12
+
 view TreatsScreen() at "/treats" in FamilyLayout {
   live shelf = await Server.treats.shelf()
+  var shows_all = false
+  live hidden = if @shows_all { 0 } else { max(@shelf.enjoyed.size - enjoyed_at_first, 0) }
 
   <title>"Treats"</title>
   <hgroup><h1>"Treats"</h1><p>"Won together, and kept here until they're enjoyed."</p></hgroup>
@@ -26,10 +30,17 @@ view TreatsScreen() at "/treats" in FamilyLayout {
   if not @shelf.enjoyed.is_empty() {
     <h2>"Already enjoyed"</h2>
     <ul class="coupons enjoyed">
-      for line in @shelf.enjoyed key (line.week, line.number) {
+      for line in @shelf.enjoyed[..@shelf.enjoyed.size - @hidden] key (line.week, line.number) {
         <Coupon line={line} may_give={@shelf.may_give}/>
       }
     </ul>
+  }
+  if @hidden > 0 {
+    <div>
+      <button on.click={@shows_all = true}>
+        "Show {@hidden.with_noun("earlier treat", "earlier treats")}"
+      </button>
+    </div>
   }
 }
 
