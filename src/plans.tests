@@ -173,3 +173,31 @@ test "the planner keeps up if the board is resized and then begun meanwhile" wit
     expect his.value("Row 1, column 1") == "Cat"
   })
 }
+
+fn numbered_plan(side: Side) -> Plan {
+  Plan {
+    side,
+    chores: grid.positions(side).map(at => Chore("Job {at}")),
+    treats: grid.lines(side).map(line => Treat("Treat {line}")),
+  }
+}
+
+test "if one parent enlarges the board, the other's chores stay put and can be saved"
+    with test_tabs {
+  play(() => {
+    mom = founder("Mom")
+    plan_week(mom)
+    his = partner_of(mom, "Dad").open_tab("/plan/{monday}")
+    his.type("Row 2, column 1", "Mop")
+    plan_week(mom, plan: numbered_plan(4))
+    wait(5s)
+    expect his.count(css(".chores textarea")) == 16 and his.value("Row 2, column 1") == "Mop"
+
+    his.click("Save the board")
+    his.click("Keep mine")
+    wait(1s)
+    his.click("Save the board")
+    expect saved_plan(mom).chores[..5] == ["Dishes", "Beds", "Cat", "Job 3", "Mop"]
+    expect saved_plan(mom).treats == numbered_plan(4).treats
+  })
+}
