@@ -1,4 +1,4 @@
-import test_tabs { css }
+import test_tabs { BrowserTab, css }
 import server/scenarios { TestClient, wait }
 import ./children { child_of }
 import ./families { founder }
@@ -199,5 +199,47 @@ test "if one parent enlarges the board, the other's chores stay put and can be s
     his.click("Save the board")
     expect saved_plan(mom).chores[..5] == ["Dishes", "Beds", "Cat", "Job 3", "Mop"]
     expect saved_plan(mom).treats == numbered_plan(4).treats
+  })
+}
+
+test "whatever is saved meanwhile, the planner has a field for everything, and can be saved"
+    with test_tabs {
+  set_time_limit(5m)
+  play(() => {
+    mom = founder("Mom")
+    plan_week(mom, plan: numbered_plan(4))
+    tab = mom.open_tab("/plan/{monday}")
+    match each("chore", "treat", "size") {
+      "chore" => tab.type("Row 2, column 1", "Mop")
+      "treat" => tab.type("Treat for Column 1", "Circus")
+      else => tab.click("3 × 3")
+    }
+
+    var theirs = numbered_plan(each(3, 4, 5))
+    (theirs.chores[0], theirs.treats[0]) = ("Cat", "Zoo")
+    plan_week(mom, plan: theirs)
+    if each(false, true) { get_ready(child_of(mom, "Mia"), "Cat") }
+    wait(5s)
+    expect has_every_field(tab)
+
+    // The first press may only show what has changed, and ask whose words to keep.
+    tab.click("Save the board")
+    answer = css("footer ~ :last-child button", text: each("Keep mine", "Use theirs"))
+    for _ in 0..tab.count("Keep mine") {
+      tab.click(answer)
+      wait(1s)
+      expect has_every_field(tab)
+    }
+
+    wait(1s)
+    if tab.is_visible("Save the board") { tab.click("Save the board") }
+    expect tab.address() == "/week/{monday}" and tab.browser_messages().is_empty()
+  })
+}
+
+fn has_every_field(tab: BrowserTab) -> Bool {
+  grid.sides.any(side => {
+    tab.count(css(".side-{side} textarea")) == side * side
+      and tab.count(css(".treat textarea")) == 2 * side + 2
   })
 }
