@@ -1,7 +1,7 @@
 // The planner's shortcuts, each of which edits the form's draft.
 import editing { Draft }
 import random
-import ../../share/grid { Side }
+import ../../share/grid { Direction, Side }
 import ../../src/plans { Plan, Planning }
 import ./ideas { Idea }
 
@@ -15,6 +15,10 @@ fn typed_in(draft: Draft<Plan?>) -> Typed {
   }
 }
 
+fn words_of(plan: Plan) -> Typed {
+  Typed { chores: plan.chores.map(it => Text(it)), treats: plan.treats.map(it => Text(it)) }
+}
+
 fn retype(edit draft: Draft<Plan?>, typed: Typed) {
   draft.chores.clear()
   for chore in typed.chores { editing.enter(edit draft.chores.add(), chore) }
@@ -22,21 +26,33 @@ fn retype(edit draft: Draft<Plan?>, typed: Typed) {
   for treat in typed.treats { editing.enter(edit draft.treats.add(), treat) }
 }
 
-// Keeps each chore and treat where it is, as far as the new size has room for it.
 pub fn resize(edit draft: Draft<Plan?>, side: Side) {
-  (typed, was) = (typed_in(draft), draft.side.value() else side)
-  chores = grid.positions(side).map(at => {
-    (row, column) = (at / side, at % side)
-    Text(if column < was { typed.chores.get(row * was + column) else "" } else { "" })
-  })
-
-  treats = grid.lines(side).map(line => {
-    same = grid.lines(was).first_where(it => grid.direction(was, it) == grid.direction(side, line))
-    Text(if same is some(at) { typed.treats.get(at) else "" } else { "" })
-  })
-
   draft.side.set(side)
-  retype(edit draft, Typed { chores, treats })
+  retype(edit draft, laid_out(side, [typed_in(draft)]))
+}
+
+// Gives each square and line the words from the first of `sources` that has that place.
+fn laid_out(side: Side, sources: [Typed]) -> Typed {
+  Typed {
+    chores: grid.positions(side).map(
+      at => Text(sources.filter_map(it => it.chore_at(at / side, at % side)).first() else "")
+    ),
+    treats: grid.lines(side).map(
+      line => Text(sources.filter_map(it => it.treat_for(grid.direction(side, line))).first() else "")
+    ),
+  }
+}
+
+// Another parent's size, chores and treats are merged into the draft separately. So these two go by
+// the length of their own list, which needn't match the draft's size.
+fn Typed.chore_at(self, row: Int, column: Int) -> Text? {
+  side = try grid.sides.first_where(it => grid.square_count(it) == @chores.size)
+  if row < side and column < side { @chores[row * side + column] } else { none }
+}
+
+fn Typed.treat_for(self, direction: Direction) -> Text? {
+  side = try grid.sides.first_where(it => grid.line_count(it) == @treats.size)
+  @treats[try grid.lines(side).first_where(line => grid.direction(side, line) == direction)]
 }
 
 pub fn fill_blanks(edit draft: Draft<Plan?>, seed: u64) {
@@ -60,17 +76,15 @@ pub fn shuffle(edit draft: Draft<Plan?>, seed: u64) {
   retype(edit draft, typed)
 }
 
-// A child may claim a square while a parent is editing. Its field is then disabled, so whatever was
-// typed or shuffled there has to be put back for them.
-pub fn restore_fixed(edit draft: Draft<Plan?>, planning: Planning) {
+// Keeps the draft fit to save, whatever the rest of the family has done meanwhile.
+pub fn keep_up(edit draft: Draft<Plan?>, planning: Planning) {
   saved = planning.plan else return
-  if planning.fixed_chores.is_empty() { return }
+  side = if planning.fixed_chores.is_empty() { draft.side.value() else saved.side } else { saved.side }
+  if draft.side.value() != side { draft.side.set(side) }
+  var typed = laid_out(side, [typed_in(draft), words_of(saved)])
 
-  // If another parent resized the board, the draft may have their size with this one's fields.
-  fits = draft.chores.size == saved.chores.size and draft.treats.size == saved.treats.size
-  if not fits { resize(edit draft, saved.side) }
-
-  var typed = typed_in(draft)
+  // The field of a claimed chore or a won treat is disabled, so whatever was typed or shuffled there
+  // has to be put back.
   for at in planning.fixed_chores {
     moved_to = grid.positions(saved.side).first_where(other => {
       typed.chores[other] == saved.chores[at] and typed.chores[other] != saved.chores[other]

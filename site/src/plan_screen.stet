@@ -24,9 +24,9 @@ view PlanScreen(week: Date) at "/plan/{week}" in FamilyLayout {
   live side: Side = @draft.side.value() else 3
 
   task keep_up {
-    restart on @planning
+    restart on (@planning, @draft)
 
-    plan_drafts.restore_fixed(edit @draft, @planning)
+    plan_drafts.keep_up(edit @draft, @planning)
   }
 
   <title>"Plan the board"</title>
