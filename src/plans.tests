@@ -243,3 +243,17 @@ fn has_every_field(tab: BrowserTab) -> Bool {
       and tab.count(css(".treat textarea")) == 2 * side + 2
   })
 }
+
+test "a planner that was left in a hidden tab shows the board as it now is" with test_tabs {
+  play(() => {
+    Parkers { mom, mia, .. } = the_parkers()
+    tab = mom.open_tab("/plan/{monday}")
+    tab.hide()
+    wait(1m)
+    plan_week(mom, plan: numbered_plan(each(3, 4)))
+    get_ready(mia, "Job 0")
+    tab.show()
+    wait(5s)
+    expect tab.value("Row 1, column 1") == "Job 0" and tab.value("Row 1, column 2") == "Job 1"
+  })
+}
