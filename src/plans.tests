@@ -4,7 +4,7 @@ import ./children { child_of }
 import ./families { founder }
 import ./main { play }
 import ./parents { partner_of }
-import ./parkers { Parkers, get_ready, the_parkers }
+import ./parkers { Parkers, finish, get_ready, the_parkers }
 
 with scenarios
 
@@ -255,5 +255,28 @@ test "a planner that was left in a hidden tab shows the board as it now is" with
     tab.show()
     wait(5s)
     expect tab.value("Row 1, column 1") == "Job 0" and tab.value("Row 1, column 2") == "Job 1"
+  })
+}
+
+test "a parent who has changed nothing is asked nothing, and their save changes nothing"
+    with test_tabs {
+  play(() => {
+    Parkers { mom, mia, leo, .. } = the_parkers()
+    tab = mom.open_tab("/plan/{monday}")
+    is_hidden = each(false, true)
+    if is_hidden { tab.hide() }
+    wait(1m)
+
+    theirs = numbered_plan(each(3, 4))
+    plan_week(mom, plan: theirs)
+    for at in 0..each(0, 1, 4) {
+      finish(mom, if at == 0 { mia } else { leo }, [theirs.chores[at]])
+    }
+
+    if is_hidden { tab.show() }
+    wait(5s)
+
+    tab.click("Save the board")
+    expect tab.address() == "/week/{monday}" and saved_plan(mom) == theirs
   })
 }
