@@ -24,8 +24,10 @@ view PlanScreen(week: Date) at "/plan/{week}" in FamilyLayout {
   live side: Side = @draft.side.value() else 3
 
   task keep_up {
-    restart on (@planning, @draft)
+    restart on @planning, @draft
 
+    // The form takes in a new plan just after it's drawn. An edit before that would keep the old one.
+    await next_draw()
     plan_drafts.keep_up(edit @draft, @planning)
   }
 
