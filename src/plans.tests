@@ -280,3 +280,17 @@ test "a parent who has changed nothing is asked nothing, and their save changes 
     expect tab.address() == "/week/{monday}" and saved_plan(mom) == theirs
   })
 }
+
+test "a chore that's typed where a smaller board has no room is still shown" with test_tabs {
+  play(() => {
+    tab = founder("Mom").open_tab("/plan/{monday}")
+    tab.click("4 × 4")
+    tab.type("Row 4, column 4", "Polish the tuba")
+    tab.type("Treat for Row 4", "Circus")
+    tab.click("Fill the blanks with ideas")
+    tab.click("3 × 3")
+    expect tab.texts(css(".set-aside")) == ["No longer on the board: “Polish the tuba”, “Circus”"]
+    tab.type("Row 1, column 1", "Polish the tuba")
+    expect tab.texts(css(".set-aside")) == ["No longer on the board: “Circus”"]
+  })
+}
