@@ -294,3 +294,22 @@ test "a chore that's typed where a smaller board has no room is still shown" wit
     expect tab.texts(css(".set-aside")) == ["No longer on the board: “Circus”"]
   })
 }
+
+test "what a parent has typed stays on the screen, whatever else edits the plan" with test_tabs {
+  set_time_limit(5m)
+  play(() => {
+    Parkers { mom, mia, .. } = the_parkers()
+    wait(7 * 24h)
+    plan_week(mom, next_monday, numbered_plan(4))
+    tab = mom.open_tab("/plan/{next_monday}")
+    tab.type(each("Row 1, column 4", "Treat for Row 4"), "Tuba time")
+    match each("claimed", "shrunk", "3 × 3", "5 × 5", "Copy the last board", "Shuffle") {
+      "claimed" => get_ready(mia, "Job 3", next_monday)
+      "shrunk" => plan_week(mom, next_monday)
+      button => tab.click(button)
+    }
+
+    wait(5s)
+    expect tab.screen().lines().count(line => line.contains("Tuba time")) == 1
+  })
+}
