@@ -32,6 +32,7 @@ The brief doesn't settle these. Each says what the app does for now.
 - A week runs from Monday to Sunday in the family's time zone, which starts as the first parent's browser's.
 - A parent can plan this week and next. Children can look at next week's board, which opens by itself on Monday.
 - A board's size can't change while any square is held or approved.
+- If a new size, a copied board or a child's claim displaces words that a parent has typed and not saved, the planner lists them until it's closed.
 - A parent can free a square that a child holds, and reopen an approved one unless it's in a winning line. After its week, the page first warns that nobody can claim it again, as it does for a child who gives one back.
 - A held square says "Bingo next!" in place of names, if its holder would win any line by it.
 - After its week, only a square that's still held is highlighted, and only for the lines that its holder would win.

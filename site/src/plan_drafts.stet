@@ -1,4 +1,5 @@
-// The planner's shortcuts, each of which edits the form's draft.
+// The planner's shortcuts, each of which edits the form's draft. Those that can overwrite words
+// return them.
 import editing { Draft }
 import random
 import ../../share/grid { Direction, Side }
@@ -19,14 +20,36 @@ fn words_of(plan: Plan) -> Typed {
   Typed { chores: plan.chores.map(it => Text(it)), treats: plan.treats.map(it => Text(it)) }
 }
 
-fn retype(edit draft: Draft<Plan?>, typed: Typed) {
+fn Typed.all(self) -> List<Text> { @chores + @treats }
+
+fn retype(edit draft: Draft<Plan?>, typed: Typed) -> List<Text> {
+  replaced = typed_in(draft).all().filter(text => not typed.all().has(text))
   draft.chores.clear()
   for chore in typed.chores { editing.enter(edit draft.chores.add(), chore) }
   draft.treats.clear()
   for treat in typed.treats { editing.enter(edit draft.treats.add(), treat) }
+  replaced
 }
 
-pub fn resize(edit draft: Draft<Plan?>, side: Side) {
+// Those of the replaced words that a parent would have to think of again.
+pub fn lost_words(draft: Draft<Plan?>, replaced: [Text], planning: Planning) -> List<Text> {
+  var at_hand = typed_in(draft).all() + (ideas.chores + ideas.treats).map(idea => idea.text)
+  if planning.plan is some(saved) { at_hand += words_of(saved).all() }
+  if planning.previous is some(previous) { at_hand += words_of(previous).all() }
+  var lost = List<Text>()
+  for text in replaced {
+    if not (text.is_blank() or at_hand.has(text) or lost.has(text)) { lost.push(text) }
+  }
+
+  lost
+}
+
+pub fn copy_from(edit draft: Draft<Plan?>, plan: Plan) -> List<Text> {
+  draft.side.set(plan.side)
+  retype(edit draft, words_of(plan))
+}
+
+pub fn resize(edit draft: Draft<Plan?>, side: Side) -> List<Text> {
   draft.side.set(side)
   retype(edit draft, laid_out(side, [typed_in(draft)]))
 }
@@ -34,11 +57,12 @@ pub fn resize(edit draft: Draft<Plan?>, side: Side) {
 // Gives each square and line the words from the first of `sources` that has that place.
 fn laid_out(side: Side, sources: [Typed]) -> Typed {
   Typed {
-    chores: grid.positions(side).map(
-      at => Text(sources.filter_map(it => it.chore_at(at / side, at % side)).first() else "")
-    ),
+    chores: grid.positions(side)
+      .map(at => Text(sources.filter_map(it => it.chore_at(at / side, at % side)).first() else "")),
     treats: grid.lines(side).map(
-      line => Text(sources.filter_map(it => it.treat_for(grid.direction(side, line))).first() else "")
+      line => Text(
+        sources.filter_map(it => it.treat_for(grid.direction(side, line))).first() else ""
+      )
     ),
   }
 }
@@ -59,7 +83,7 @@ pub fn fill_blanks(edit draft: Draft<Plan?>, seed: u64) {
   var typed = typed_in(draft)
   fill_from(edit typed.chores, ideas.chores, seed)
   fill_from(edit typed.treats, ideas.treats, seed)
-  retype(edit draft, typed)
+  _ = retype(edit draft, typed)
 }
 
 fn fill_from(edit texts: List<Text>, among: [Idea], seed: u64) {
@@ -73,18 +97,23 @@ fn fill_from(edit texts: List<Text>, among: [Idea], seed: u64) {
 pub fn shuffle(edit draft: Draft<Plan?>, seed: u64) {
   var typed = typed_in(draft), dice = random.new(seed)
   dice.shuffle(edit typed.chores)
-  retype(edit draft, typed)
+  _ = retype(edit draft, typed)
 }
 
 // Keeps the draft fit to save, whatever the rest of the family has done meanwhile.
-pub fn keep_up(edit draft: Draft<Plan?>, planning: Planning) {
-  saved = planning.plan else return
-  side = if planning.fixed_chores.is_empty() { draft.side.value() else saved.side } else { saved.side }
+pub fn keep_up(edit draft: Draft<Plan?>, planning: Planning) -> List<Text> {
+  saved = planning.plan else return []
+  side = if planning.fixed_chores.is_empty() {
+    draft.side.value() else saved.side
+  } else {
+    saved.side
+  }
+
   if draft.side.value() != side { draft.side.set(side) }
   var typed = laid_out(side, [typed_in(draft), words_of(saved)])
 
-  // The field of a claimed chore or a won treat is disabled, so whatever was typed or shuffled there
-  // has to be put back.
+  // The field of a claimed chore or a won treat is disabled, so whatever was typed or shuffled
+  // there has to be put back.
   for at in planning.fixed_chores {
     moved_to = grid.positions(saved.side).first_where(other => {
       typed.chores[other] == saved.chores[at] and typed.chores[other] != saved.chores[other]
@@ -98,5 +127,5 @@ pub fn keep_up(edit draft: Draft<Plan?>, planning: Planning) {
   }
 
   for line in planning.fixed_treats { typed.treats[line] = saved.treats[line] }
-  if typed != typed_in(draft) { retype(edit draft, typed) }
+  if typed == typed_in(draft) { [] } else { retype(edit draft, typed) }
 }

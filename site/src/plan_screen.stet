@@ -17,18 +17,22 @@ view PlanScreen(week: Date) at "/plan/{week}" in FamilyLayout {
   live planning = await Server.plans.planning(week)
   var draft = Draft.of(@planning.plan).preset((edit new) => {
     if @planning.plan is none {
-      plan_drafts.resize(edit new, @planning.previous?.side else 3)
+      _ = plan_drafts.resize(edit new, @planning.previous?.side else 3)
     }
   })
 
+  var replaced: List<Text> = []
+  live lost = plan_drafts.lost_words(@draft, @replaced, @planning).map(text => "“{text}”")
   live side: Side = @draft.side.value() else 3
 
   task keep_up {
     restart on @planning, @draft
 
-    // The form takes in a new plan just after it's drawn. An edit before that would keep the old one.
+    // The form takes in a new plan just after it's drawn. An edit before that would keep the old
+    // one.
     await next_draw()
-    plan_drafts.keep_up(edit @draft, @planning)
+    overwritten = plan_drafts.keep_up(edit @draft, @planning)
+    @replaced += overwritten
   }
 
   <title>"Plan the board"</title>
@@ -45,10 +49,15 @@ view PlanScreen(week: Date) at "/plan/{week}" in FamilyLayout {
     }
   >
     if @planning.fixed_chores.is_empty() {
-      <Shortcuts draft={edit @draft} previous={@planning.previous}/>
+      <Shortcuts draft={edit @draft} previous={@planning.previous} on.replace={@replaced += value}/>
     } else {
       <p class="alert">
         "The children have begun. Claimed chores and won treats stay as they are."
+      </p>
+    }
+    if not @lost.is_empty() {
+      <p class="alert warning set-aside" role="alert">
+        "No longer on the board: {@lost.join(", ")}"
       </p>
     }
     <div class="parts">
@@ -96,21 +105,21 @@ view PlanScreen(week: Date) at "/plan/{week}" in FamilyLayout {
   </form>
 }
 
-view Shortcuts(edit draft: Draft<Plan?>, previous: Plan?) {
+view Shortcuts(edit draft: Draft<Plan?>, previous: Plan?, on.replace: List<Text>) {
   <div class="row">
     <div class="segmented" role="group" aria-label="Size">
       for side in grid.sides {
         <button
           type="button"
           aria-pressed={@draft.side.value() == side}
-          on.click={plan_drafts.resize(edit @draft, side)}
+          on.click={on.replace(plan_drafts.resize(edit @draft, side))}
         >
           "{side} × {side}"
         </button>
       }
     </div>
     if previous is some(plan) {
-      <button type="button" on.click={@draft.set(copy plan)}>
+      <button type="button" on.click={on.replace(plan_drafts.copy_from(edit @draft, plan))}>
         <Icon name={icons.history}/>"Copy the last board"
       </button>
     }
