@@ -174,7 +174,7 @@ test "the planner keeps up if the board is resized and then begun meanwhile" wit
   })
 }
 
-fn numbered_plan(side: Side) -> Plan {
+pub fn numbered_plan(side: Side) -> Plan {
   Plan {
     side,
     chores: grid.positions(side).map(at => Chore("Job {at}")),

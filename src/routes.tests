@@ -1,0 +1,51 @@
+// The store keeps each save's reply for a day, to answer a repeat, and anyone can get an account.
+import calls { Edit, Seen }
+import server/scenarios { wait }
+import ./account { signed_in }
+import ./children { child_of }
+import ./families { founder }
+import ./main { play }
+import ./parkers { get_ready, seen }
+import ./plans { monday, numbered_plan, plan_week, small_plan }
+
+with scenarios
+
+test "one account can't fill the server by saving over and over" {
+  set_time_limit(5m)
+  play(() => {
+    pest = founder("pest")
+    plan_week(pest)
+    again = Server.plans.save(monday, Edit.of(some(small_plan()), some(small_plan())))
+    for _ in 2..2000 { _ = pest.send(again) }
+    expect pest.post_call(again).status() == 429
+    expect signed_in("pest").post_call(again).status() == 429
+
+    plan_week(founder("neighbor"))
+    wait(25h)
+    _ = pest.send(again)
+  })
+}
+
+test "the largest family can play a whole board in a day, with every chore sent back twice" {
+  set_time_limit(5m)
+  play(() => {
+    (mom, plan) = (founder("Mom"), numbered_plan(5))
+    team = List.filled_by(29, i => child_of(mom, "kid{i}"))
+    plan_week(mom, plan: plan)
+    for at, chore in plan.chores {
+      get_ready(team[at], chore)
+      for _ in 0..2 {
+        mom.send(Server.squares.send_back(seen(mom, chore), "Once more"))
+        team[at].send(Server.squares.mark_ready(seen(mom, chore)))
+      }
+
+      mom.send(Server.squares.approve(seen(mom, chore)))
+    }
+
+    for line in mom.send(Server.treats.shelf()).owed {
+      mom.send(Server.treats.set_given(Seen.of(line), true))
+    }
+
+    expect mom.send(Server.treats.shelf()).enjoyed.size == 12
+  })
+}
