@@ -43,3 +43,4 @@ The brief doesn't settle these. Each says what the app does for now.
 - Children in a family have different names. A username is unique on the whole server, so a parent can tell that one is taken.
 - Removing a child closes their account and frees their square. What they finished still counts, under their name.
 - A family has up to 30 people, counting children who have left. Its last member can delete it, with all its boards.
+- An account can save 2,000 changes in a day.

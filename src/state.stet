@@ -63,6 +63,9 @@ pub const database = saved_state.Database<State>.new()
 // Grown-ups sign in with an email address, which `account.join` confirms. Children have a Username.
 pub const store_options: saved_state.Options = saved_state.Options {
   members: members.Options { token_transport: :cookie, names: :custom },
+
+  // Each save's reply stays in memory for a day. A parent's busiest day has under 200.
+  max_idempotency_keys_per_caller: 2_000,
 }
 
 pub State is saved_state.Stored {
