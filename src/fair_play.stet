@@ -34,11 +34,13 @@ pub fn only_parents_plan(change: BoardChange) -> Bool {
     })
 }
 
+// The size counts too, since the same position is in other lines on a board of another size.
 pub fn claimed_chores_stay(change: BoardChange) -> Bool {
   BoardChange { before, after, .. } = change
   every position in 0..max_squares {
     progress_at(before, position) is :open
-      or square_at(before, position)?.chore == square_at(after, position)?.chore
+      or (before?.side == after?.side
+        and square_at(before, position)?.chore == square_at(after, position)?.chore)
   }
 }
 

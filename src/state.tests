@@ -124,6 +124,13 @@ test "no chore changes once it's claimed" {
     .is_empty()
 }
 
+test "a begun board keeps its size, or scattered squares could become a winning line" {
+  scattered = ". . . M / L M . . / . . . . / . . . ."
+  expect who_may(scattered, it => it = sketched(". . . / M L M / . . .")).is_empty()
+  untouched = ". . . . / . . . . / . . . . / . . . ."
+  expect who_may(untouched, it => it = sketched(". . . / . . . / . . .")) == ["mom"]
+}
+
 // Who may turn a board with the first top row into one with the second.
 fn who_may_play(was: Str, now: Str) -> List<Text> {
   who_may("{was} / . . . / . . .", it => it = sketched("{now} / . . . / . . ."))
