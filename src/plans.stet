@@ -92,6 +92,13 @@ fn planned(saved: Board?, plan: Plan) -> Board {
     every line, prize in result.prizes { prize.treat == plan.treats[line] }
   }
 
+  // Nor would they stop it from making a treat that has been given owed again.
+  claim if succeeds and saved is some(begun) {
+    every line, prize in begun.prizes {
+      if begun.is_won(line) { result.prizes.get(line)?.is_given == prize.is_given }
+    }
+  }
+
   claim succeeds == (saved is not some(begun) or fits(plan, begun))
 
   if saved is some(begun) and not begun.is_untouched() { revised(begun, plan) } else { fresh(plan) }
