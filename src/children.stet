@@ -67,6 +67,11 @@ data NewPassword { id: Text, password: PasswordHash }
 
 NewPassword is backend.Change {
   fn save(self, user: User, edit db: State, edit tx: Tx) {
+    // `State.rules` can't see a password change, so nothing else would stop an account's takeover.
+    claim before members.set_password(_, child_id, _, _, _) {
+      Viewer.own_child(id: child_id) returned _
+    }
+
     _ = access.parent(db, user).own_child(@id)
     members.set_password(edit tx, @id, @password, members.allowed_by_app(), database)
   }
