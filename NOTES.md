@@ -7,6 +7,10 @@ The brief doesn't settle these. Each says what the app does for now.
 - **May a child claim the last square of a line that they've done alone?** Yes, after a warning. That line then doesn't win, unless a parent reopens a square and another child does it.
 - **What happens on Sunday night?** Nothing more can be claimed on that board. A square that's already held can still be finished, approved or given back, and is that child's one square until then.
 - **Who has to do a square by which each child would win a different line?** Any of them. It says "Anyone wins!" if they'd all win as many, and each line still names who would win it.
+- **Is a child who is removed and added again the same child?** No, they're a new one, so they can finish their own line, which is then "Won by Mia and Mia". That's also the only way to change a username. The alternative is a way to bring a child back as themselves.
+- **Should removing a parent reset the children's passwords?** It doesn't, so one who knows a child's password can still see the boards and play as that child, until a parent sets a new one. The alternative locks every child out until then.
+- **Should a new time zone wait for the next week?** No, it applies at once. So moving it west early on Monday reopens last week's board until midnight there.
+- **May anyone with an email address create an account?** Yes, and there's no limit on how many there are, so someone with hundreds of addresses could fill a small server. The alternative is to join only by invitation.
 
 ## Who may do what
 - **A visitor** can sign in, or create an account with an email address. They see nothing of any family.
@@ -22,7 +26,7 @@ The brief doesn't settle these. Each says what the app does for now.
 5. A row, column or diagonal wins when all its squares are approved and at least two different children did them, and not otherwise.
 6. A line wins once. It then stays won, and keeps its treat.
 7. A treat is only handed out for a line that has won, and only by a parent.
-8. Only a parent changes the chores and treats, for this week or next, and no chore changes while it's held or approved.
+8. Only a parent changes the chores and treats, for this week or next, and neither a chore nor its board's size changes while it's held or approved.
 9. A highlighted square would finish a line, and names the children who would win it. If it would finish several, it names those who would win the most.
 10. Nobody sees or changes anything of a family that they aren't in. An invitation shows only its name.
 11. A family always has a parent, and only its parents decide who is in it. Nobody is in two families.
@@ -31,7 +35,6 @@ The brief doesn't settle these. Each says what the app does for now.
 ## Other rules that a user would notice
 - A week runs from Monday to Sunday in the family's time zone, which starts as the first parent's browser's.
 - A parent can plan this week and next. Children can look at next week's board, which opens by itself on Monday.
-- A board's size can't change while any square is held or approved.
 - If a new size, a copied board or a child's claim displaces words that a parent has typed and not saved, the planner lists them until it's closed.
 - A parent can free a square that a child holds, and reopen an approved one unless it's in a winning line. After its week, the page first warns that nobody can claim it again, as it does for a child who gives one back.
 - A held square says "Bingo next!" in place of names, if its holder would win any line by it.

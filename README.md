@@ -20,7 +20,7 @@ That includes any that's added later (src/state.stet, src/fair_play.stet and src
 - A child claims only a free square, only for themselves, and only on this week's board. Only its holder marks it ready. Only a parent approves it or sends it back, and it stays that child's.
 - A line that has won stays won, with the same children and the same treat, until its family is deleted. So it can't win twice.
 - A treat is only marked as given for a line that has won, and only by a parent.
-- Only a parent in the family changes its chores and treats, and only for this week or next. A chore doesn't change while it's held or approved.
+- Only a parent in the family changes its chores and treats, and only for this week or next. While a square is held or approved, neither its chore nor its board's size changes.
 - A new family has nobody but its founder, and nobody is made a parent by someone else.
 - Only its parents change a family, except that a newcomer may use up its unexpired invitation to add themselves. This rule can't see the invitation's code, which `access.invitee` checks.
 - Only its last member deletes a family, and its boards go with it.
@@ -29,9 +29,9 @@ That includes any that's added later (src/state.stet, src/fair_play.stet and src
 - **Lines.** Each row, column and diagonal is just the squares on a straight walk across the board, at every size.
 - **Wins.** A line wins if all its squares are approved and two different children did them, and not otherwise. A board's wins list each such line once, and a line is marked for the page as won just when it has won.
 - **Moves.** Each of the six is accepted by `moves.make` just when the rules allow it, counting what the child holds in other weeks. One that's accepted is saved, takes its square to the right stage, and changes nothing else on that board. That each export asks for the right move, and refuses a screen that's out of date but no other, is only tested.
-- **Plans and treats.** A plan is accepted for a board just when it leaves each claimed chore and won treat in place, and doesn't resize a begun board. The new board has the plan's words and all of the children's progress. Any won treat that's still owed can be given, and that changes nothing else on the board. The Treats screen is sent every won line that was found, as owed or as given. Finding them in each week, and that the exports save those boards, are only tested.
+- **Plans and treats.** A plan is accepted for a board just when it leaves each claimed chore and won treat in place, and doesn't resize a begun board. The new board has the plan's words and all of the children's progress, and a treat that was given stays given. Any won treat that's still owed can be given, and that changes nothing else on the board. The Treats screen is sent every won line that was found, as owed or as given. Finding them in each week, and that the exports save those boards, are only tested.
 - **Highlights.** A square's tile lists just the lines that it would finish, each with its treat. Outside its week, it lists only those that its holder would win. For each line it names just the children who would win it, and for the square, those who would win the most. It never names a child who has left. Approving the square wins exactly the lines that the hints gave for its holder. That `weeks.get` passes each tile the right board and viewer, and the page's words for it, are only tested.
-- **Access.** Apart from the store's own rules and indexes, a family's saved rows are only opened for one of its members, or for someone with its unexpired invitation.
+- **Access.** Apart from the store's own rules and indexes, a family's saved rows are only opened for one of its members, or for someone with its unexpired invitation. `children.set_password` only sets a password once `own_child` has found that account among a parent's present children. That the parent is the caller is only tested, and no rule would stop a new export from setting a password.
 
 ## What's only checked on each save
 - Nobody is in two families, by a unique index.
@@ -42,7 +42,8 @@ That includes any that's added later (src/state.stet, src/fair_play.stet and src
 - That no reply to an outsider depends on a family's plan, children's names, progress, notes or treats, and that an invitation shows just the family's name (src/access.tests and src/privacy.tests). They don't compare how long a reply takes. Any parent can tell that a username is taken.
 - Which week it is in a family's time zone. The proofs share `Family.this_week` and `Family.can_plan` with the code.
 - The order of the treats, the history and each child's tally.
-- Accounts and passwords.
+- The rest of accounts and passwords, and the limit on one account's saves.
+- That removing a child frees their square, and keeps their name on those that they finished.
 - Races, screens that are out of date, lost replies, crashes and restarts.
 - Everything that the page draws, including each count, highlight and treat.
 
