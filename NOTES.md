@@ -3,23 +3,18 @@
 ## Open questions
 The brief doesn't settle these. Each says what the app does for now.
 
-- **Is a square unfinished while it waits for a parent?** Yes, so a child can't claim another until it's approved. Otherwise sending one back could leave them holding two.
-- **May a child claim the last square of a line that they've done alone?** Yes, after a warning. That line then doesn't win, unless a parent reopens a square and another child does it.
-- **What happens on Sunday night?** Nothing more can be claimed on that board. A square that's already held can still be finished, approved or given back, and is that child's one square until then.
 - **Who has to do a square by which each child would win a different line?** Any of them. It says "Anyone wins!" if they'd all win as many, and each line still names who would win it.
 - **Is a child who is removed and added again the same child?** No, they're a new one, so they can finish their own line, which is then "Won by Mia and Mia". That's also the only way to change a username. The alternative is a way to bring a child back as themselves.
 - **Should removing a parent reset the children's passwords?** It doesn't, so one who knows a child's password can still see the boards and play as that child, until a parent sets a new one. The alternative locks every child out until then.
-- **Should a new time zone wait for the next week?** No, it applies at once. So moving it west early on Monday reopens last week's board until midnight there.
-- **May anyone with an email address create an account?** Yes, and there's no limit on how many there are, so someone with hundreds of addresses could fill a small server. The alternative is to join only by invitation.
 
 ## Who may do what
-- **A visitor** can sign in, or create an account with an email address. They see nothing of any family.
+- **A visitor** can sign in, or create an account. Anyone with an email address may, and there's no limit on how many accounts there are. They see nothing of any family.
 - **A grown-up with no family** can start one, or join one by a parent's invitation.
 - **A parent** sees all of their family. They plan boards, approve squares, send them back, reopen them, hand out treats, and add or remove people. They never claim a square.
 - **A child** sees their family's boards, treats and past weeks. They claim a square, mark it ready or give it back.
 
 ## Rules that always hold
-1. Each child holds at most one unfinished square, counting every week's board.
+1. Each child holds at most one unfinished square, counting every week's board. A square that's waiting for a parent is unfinished.
 2. No square has two holders, and no child can take a square from another.
 3. Only a child claims a square, for themselves and on this week's board, and only its holder marks it ready.
 4. Only a parent approves a square, and only once it's ready. It counts for the child who held it.
@@ -34,6 +29,9 @@ The brief doesn't settle these. Each says what the app does for now.
 
 ## Other rules that a user would notice
 - A week runs from Monday to Sunday in the family's time zone, which starts as the first parent's browser's.
+- A new time zone applies at once. So moving it west early on Monday reopens last week's board until midnight there.
+- After Sunday, nothing more can be claimed on that board. A square that's already held can still be finished, approved or given back, and is that child's one square until then.
+- A child may claim the last square of a line that they've done alone, after a warning. That line then doesn't win, unless a parent reopens a square and another child does it.
 - A parent can plan this week and next. Children can look at next week's board, which opens by itself on Monday.
 - If a new size, a copied board or a child's claim displaces words that a parent has typed and not saved, the planner lists them until it's closed.
 - A parent can free a square that a child holds, and reopen an approved one unless it's in a winning line. After its week, the page first warns that nobody can claim it again, as it does for a child who gives one back.

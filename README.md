@@ -59,6 +59,8 @@ The page uses Stet's look, dialogs, menus, toasts, comboboxes, icons and data ta
 ## Putting it online
 Stet's pages are experimental.
 
+**Anyone who can reach the server may create an account,** with any email address that they can read, and start a family. They can't see other families, but they use your memory, your disk and your mail relay, and can take usernames. Each account gets 2,000 saves a day, but nothing limits the number of accounts, and a parent can add children's with no more addresses. So a determined stranger could fill a small server, and then nobody could save. If it's just for people that you know, keep it on a private network or behind a proxy that admits only them.
+
 For a hosting service, run `stet release --verify --target x86_64-linux-gnu` and then `stet deploy docker`, which adds a Dockerfile and out/backup. Ship everything in out/, and give it these settings. `stet doc DEPLOY BACKUPS` has the rest.
 - HOST=0.0.0.0 serves other machines, and PORT is 8080 by default. HOSTS lists the names that people call it by, separated by commas, such as notes.example.com or a router's nas.lan or nas.fritz.box. The server refuses any other, apart from an address or a local name such as localhost.
 - STET_BEHIND_PROXY=https says that a proxy in front of it handles TLS. With no proxy, as on a local network, set it to `none`. Passwords and cookies then travel unencrypted.
