@@ -5,7 +5,7 @@ import time { Date }
 import server/backend { User }
 import server/private_rows { Private, Reader }
 import ./board { Board }
-import ./family { CodeHash, Family, Name, Parent, Role }
+import ./family { Child, CodeHash, Family, Name, Parent, Role }
 import ./moves { Turn }
 import ./state { State }
 
@@ -45,19 +45,29 @@ pub fn check_has_no_family(db: State, user: User) {
   if find_viewer(db, user) is not none { fail calls.forbidden("You're already in a family.") }
 }
 
-// Where one of the family's present children is in its list. This is all that keeps a parent from
-// other people's accounts.
-pub fn Viewer.own_child(self, id: Str) -> Size {
+// A parent, and where one of their children is in the family's list. It takes one of these to
+// change another person's account, and only this module can make one.
+pub type OwnChild {
+  pub readonly parent_id: Text,
+  pub readonly family: Family,
+  pub readonly at: Size,
+}
+  claim @family.role_of(@parent_id) == :parent and @at < @family.children.size
+
+pub fn OwnChild.child(self) -> Child { @family.children[@at] }
+
+// Finds one of the family's present children.
+pub fn Viewer.own_child(self, id: Str) -> OwnChild {
   claim if succeeds {
-    @role is :parent
-      and @family.children.get(result) is some(found)
-      and found.id == id
-      and not found.has_left
+    result.parent_id == @id
+      and result.family == @family
+      and result.child().id == id
+      and not result.child().has_left
   }
 
-  if @role is :parent
+  if @family.role_of(@id) == :parent
       and @family.children.find_where(child => child.id == id and not child.has_left) is some(at) {
-    return at
+    return OwnChild { parent_id: @id, family: @family, at }
   }
 
   fail calls.not_found("That child isn't in your family.")

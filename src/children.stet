@@ -6,6 +6,7 @@ import unicode
 import server/backend { After, Password, Tx, User }
 import server/members { PasswordHash }
 import ./access { Viewer }
+import ./child_accounts
 import ./fair_play { BoardChange }
 import ./family { Child, Family, Profile, Username }
 import ./moves
@@ -48,7 +49,7 @@ NewChild is backend.Change {
 
 export mutation change(user: User, edit db: State, id: Text, profile: Edit<Profile>) -> Profile {
   viewer = access.parent(db, user)
-  at = viewer.own_child(id)
+  at = viewer.own_child(id).at
   edited = profile.over(viewer.family.children[at].profile)
   check_stands_out(viewer.family.players().filter(other => other.id != id), edited)
 
@@ -67,13 +68,8 @@ data NewPassword { id: Text, password: PasswordHash }
 
 NewPassword is backend.Change {
   fn save(self, user: User, edit db: State, edit tx: Tx) {
-    // `State.rules` can't see a password change, so nothing else would stop an account's takeover.
-    claim before members.set_password(_, child_id, _, _, _) {
-      Viewer.own_child(id: child_id) returned _
-    }
-
-    _ = access.parent(db, user).own_child(@id)
-    members.set_password(edit tx, @id, @password, members.allowed_by_app(), database)
+    own = access.parent(db, user).own_child(@id)
+    child_accounts.change(edit tx, own, :set_password(@password))
   }
 }
 
@@ -81,14 +77,14 @@ NewPassword is backend.Change {
 export mutation remove(user: User, edit db: State, edit tx: Tx, seen: Seen<ListedChild>) {
   viewer = access.parent(db, user)
   id = seen.value.id
-  at = viewer.own_child(id)
-  seen.check_unchanged(ListedChild(viewer.family.children[at]))
+  own = viewer.own_child(id)
+  seen.check_unchanged(ListedChild(own.child()))
   if viewer.week_held_by(db, id) is some(week) { free_square_of(edit db, viewer, id, week, tx.now) }
 
   var changed = copy viewer.family
-  changed.children[at].has_left = true
+  changed.children[own.at].has_left = true
   viewer.save_family(edit db, changed)
-  members.remove_account(edit tx, id, members.allowed_by_app(), database)
+  child_accounts.change(edit tx, own, :erase)
 }
 
 fn free_square_of(edit db: State, viewer: Viewer, child_id: Str, week: Date, now: Moment) {

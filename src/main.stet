@@ -10,15 +10,22 @@ import server/compression
 import server/config
 import server/earlier_pages
 import server/http
+import server/members
 import server/private_rows
 import server/saved_state
 import ./access
+import ./child_accounts
 import ./routes
 import ./state { database }
 
 // Only its members and someone with its invitation can look inside a family's rows. The rules can
 // too, but show nobody anything.
 claim never uses private_rows.read_as except [access.find_viewer, access.invitee, state.State.rules]
+
+// Nobody changes another person's account, except a parent for their own child. The library asks
+// for one of these permissions to do so.
+claim never uses members.allowed_by_app except [child_accounts.change]
+claim never uses members.as_staff
 
 fn main() {
   system.private_file_modes()  // so that this machine's other users can't read what it saves

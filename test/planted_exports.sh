@@ -48,4 +48,8 @@ do
   expect_refusal other-route "members.$call, members.allowed_by_app(), database)"
 done
 
+expect_refusal private-field \
+  'own = access.OwnChild { parent_id: user.id, family: viewer.family, at: 0 }
+    child_accounts.change(edit tx, own, :erase)'
+
 exit $status
