@@ -139,3 +139,22 @@ test "nobody sets the password of anyone but their own child" {
       and e.kind is :not_found
   })
 }
+
+pub fn remove_child(parent: TestClient, name: Str) {
+  parent.send(Server.children.remove(Seen.of(listed_child(parent, name))))
+}
+
+test "a removed child can't be added again, to finish her own line as a second child" {
+  play(() => {
+    Parkers { mom, mia, .. } = the_parkers()
+    finish(mom, mia, ["Dishes", "Beds"])
+    remove_child(mom, "Mia")
+    again = Profile { name: each("Mia", "mia", " MIA "), mascot: :fox }
+    expect mom.send(Server.children.add(again, "mia.p", "a-password")) fails e
+      and e.message.contains("Bring back")
+
+    leo = listed_child(mom, "Leo")
+    expect mom.send(Server.children.change(leo.id, Edit.of(leo.profile, again))) fails e
+      and e.message.contains("Bring back")
+  })
+}
