@@ -25,7 +25,15 @@ pub data Parent { key id: Text, name: Name }
 pub data Profile { name: Name, mascot: Mascot }
 
 // A child who has left is kept, so that their old squares still have their name.
-pub data Child { key id: Text, profile: Profile, username: Username, has_left: Bool = false }
+pub data Child {
+  key id: Text,
+  profile: Profile,
+  username: Username,
+  has_left: Bool = false,
+  can_return: Bool = false,  // The first release deleted a leaver's account, so those can't.
+} where has_left or not can_return
+
+pub fn Child.is_gone_for_good(self) -> Bool { @has_left and not @can_return }
 
 pub data Settings { name: Name, time_zone: Text }
 

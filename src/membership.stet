@@ -1,5 +1,6 @@
 // The rules about who is in a family, each as a test of one change to a saved one. `State.rules`
 // holds every mutation to them.
+import unicode
 import ./family { Family }
 
 pub data FamilyChange {
@@ -37,6 +38,30 @@ pub fn starts_with_its_founder(change: FamilyChange) -> Bool {
 pub fn parents_add_themselves(change: FamilyChange) -> Bool {
   (some(was), some(now)) = (change.before, change.after) else return true
   now.parents.all(parent => parent.id == change.user_id or was.role_of(parent.id) == :parent)
+}
+
+// Boards know a child by their id. So one who was dropped from the list, or couldn't be brought back,
+// could only play again as a second child.
+pub fn children_are_kept(change: FamilyChange) -> Bool {
+  (some(was), some(now)) = (change.before, change.after) else return true
+  was.children.size <= now.children.size and every at, child in now.children {
+    match was.children.get(at) {
+      some(known) => child.id == known.id and child.is_gone_for_good() == known.is_gone_for_good()
+      none => not child.has_left
+    }
+  }
+}
+
+// A name is all that shows that a new child is really one who was removed.
+pub fn no_child_takes_anothers_name(change: FamilyChange) -> Bool {
+  (some(was), some(now)) = (change.before, change.after) else return true
+  every at, child in now.children {
+    was.children.get(at)?.profile.name == child.profile.name or every other_at, other in now.children {
+      other_at == at
+        or other.is_gone_for_good()
+        or unicode.name_key(other.profile.name) != unicode.name_key(child.profile.name)
+    }
+  }
 }
 
 pub fn only_its_last_member_deletes_it(change: FamilyChange) -> Bool {

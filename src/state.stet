@@ -107,6 +107,18 @@ pub State is saved_state.Stored {
 
     tx.guard_rule("a new child's account is the one that has their username", has_own_accounts)
 
+    kept_children = tx.keeps_rule(
+      "a child keeps their id, and one who is removed can be brought back",
+      families_follow(before, after, user_id, now, membership.children_are_kept),
+    )
+    proved require kept_children
+
+    kept_names = tx.keeps_rule(
+      "no child takes the name of one who is present or can be brought back",
+      families_follow(before, after, user_id, now, membership.no_child_takes_anothers_name),
+    )
+    proved require kept_names
+
     kept_last_member = tx.keeps_rule(
       "only its last member deletes a family",
       families_follow(before, after, user_id, now, membership.only_its_last_member_deletes_it),

@@ -60,13 +60,47 @@ test "a new family has nobody but its founder" {
   expect not may_save_family("mom", none, each(parkers(), couple()))
 }
 
+fn without_m(can_return: Bool = true) -> Family {
+  var smaller = parkers()
+  smaller.children[0] = Child { ..smaller.children[0], has_left: true, can_return }
+  smaller
+}
+
 test "a parent can't list someone else's account as their child" {
-  var swapped = parkers(), with_leaver = parkers()
+  with_leaver = without_m()
+  var swapped = parkers()
   swapped.children[0].id = "neighbor"
-  with_leaver.children[0].has_left = true
   expect not may_save_family("mom", parkers(), swapped)
   expect not may_save_family("mom", each(mom_alone(), with_leaver), parkers())
   expect may_save_family("mom", parkers(), with_leaver)
+}
+
+test "a child keeps their id, and one who is removed can be brought back" {
+  expect not may_save_family("mom", each(parkers(), without_m()), without_m(can_return: false))
+  expect not may_save_family("mom", without_m(can_return: false), without_m())
+  expect not may_save_family("mom", each(parkers(), without_m()), mom_alone())
+
+  var swapped = without_m(), larger = parkers()
+  swapped.children[0] = Child {
+    ..swapped.children[0],
+    id: "neighbor",
+    profile: Profile { name: "Sam", mascot: :fox },
+  }
+
+  larger.children.push(swapped.children[0])
+  expect not may_save_family("mom", without_m(), swapped)
+  expect not may_save_family("mom", parkers(), larger)
+}
+
+fn may_rename_l(was: Family, name: Str) -> Bool {
+  var renamed = copy was
+  renamed.children[1].profile.name = name
+  may_save_family("mom", was, renamed)
+}
+
+test "no child takes the name of one who is present or can be brought back" {
+  expect not may_rename_l(each(parkers(), without_m()), each("m", "M"))
+  expect may_rename_l(without_m(), "L") and may_rename_l(without_m(can_return: false), "m")
 }
 
 test "only its last member deletes a family" {
