@@ -4,7 +4,6 @@
 The brief doesn't settle these. Each says what the app does for now.
 
 - **Who has to do a square by which each child would win a different line?** Any of them. It says "Anyone wins!" if they'd all win as many, and each line still names who would win it.
-- **Is a child who is removed and added again the same child?** No, they're a new one, so they can finish their own line, which is then "Won by Mia and Mia". That's also the only way to change a username. The alternative is a way to bring a child back as themselves.
 - **Should removing a parent reset the children's passwords?** It doesn't, so one who knows a child's password can still see the boards and play as that child, until a parent sets a new one. The alternative locks every child out until then.
 
 ## Who may do what
@@ -25,7 +24,7 @@ The brief doesn't settle these. Each says what the app does for now.
 9. A highlighted square would finish a line, and names the children who would win it. If it would finish several, it names those who would win the most.
 10. Nobody sees or changes anything of a family that they aren't in. An invitation shows only its name.
 11. A family always has a parent, and only its parents decide who is in it. Nobody is in two families.
-12. A family starts with just its founder. A grown-up only ever joins by their own act, and a child only as a new account.
+12. A family starts with just its founder. A grown-up only ever joins by their own act, and a child only as a new account, or by being brought back to the family that removed them.
 13. Nobody changes another person's account, except a parent for a child of their own family.
 
 ## Other rules that a user would notice
@@ -42,7 +41,9 @@ The brief doesn't settle these. Each says what the app does for now.
 - A chore's or a treat's picture comes from English words in it.
 - All of a family's parents are equal. Any can remove another, or set a child's password and so sign in as them.
 - An invitation works once, for a week. A newer one ends it, and so does any parent's leaving.
-- Children in a family have different names. A username is unique on the whole server, so a parent can tell that one is taken.
-- Removing a child closes their account and frees their square. What they finished still counts, under their name.
-- A family has up to 30 people, counting children who have left. Its last member can delete it, with all its boards.
+- Children in a family have different names, counting those who can be brought back. A username is unique on the whole server, so a parent can tell that one is taken.
+- Removing a child closes their account, and frees their square and their username. What they finished still counts, under their name.
+- A parent can bring a removed child back, with a username and a new password. They're the same child in every week, and hold nothing. Their old password and sign-ins stay dead.
+- A child whose account was deleted, as the first release did on removal, can't be brought back, and their name is free.
+- A family has up to 30 people, counting children who have left, so one who comes back takes no second place. Its last member can delete it, with all its boards and its removed children's accounts.
 - An account can save 2,000 changes in a day.

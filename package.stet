@@ -11,7 +11,7 @@ limits src/main.stet
   nobody may use saved_state.Tx.skip_proof
   // So that no code signs in as someone else, acts for them, or gets their reset codes.
   nobody may use saved_state.Tx.act_for, other opt-outs
-  only src/child_accounts may use members.allowed_by_app, members.set_password
+  only src/child_accounts may use members.allowed_by_app, members.set_password, members.set_name
   only src/account_mail may use mail.Transport.implement
 
 // The sites that the page may load from or send to. It checks each address against this as it runs (stet doc NEEDS, Pages).

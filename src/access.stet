@@ -49,6 +49,7 @@ pub fn check_has_no_family(db: State, user: User) {
 // change another person's account, and only this module can make one.
 pub type OwnChild {
   pub readonly parent_id: Text,
+  pub readonly family_id: Text,
   pub readonly family: Family,
   pub readonly at: Size,
 }
@@ -60,17 +61,31 @@ pub fn OwnChild.child(self) -> Child { @family.children[@at] }
 pub fn Viewer.own_child(self, id: Str) -> OwnChild {
   claim if succeeds {
     result.parent_id == @id
-      and result.family == @family
+      and identical(result.family, @family)
       and result.child().id == id
       and not result.child().has_left
   }
 
-  if @family.role_of(@id) == :parent
-      and @family.children.find_where(child => child.id == id and not child.has_left) is some(at) {
-    return OwnChild { parent_id: @id, family: @family, at }
+  @own_child_where(child => child.id == id and not child.has_left)
+    else fail calls.not_found("That child isn't in your family.")
+}
+
+pub fn Viewer.own_removed_child(self, id: Str) -> OwnChild {
+  claim if succeeds {
+    result.parent_id == @id
+      and identical(result.family, @family)
+      and result.child().id == id
+      and result.child().can_return
   }
 
-  fail calls.not_found("That child isn't in your family.")
+  @own_child_where(child => child.id == id and child.can_return)
+    else fail calls.not_found("That child is back already, or isn't yours to bring back.")
+}
+
+fn Viewer.own_child_where(self, is_wanted: fn(Child) -> Bool) -> OwnChild? {
+  if @family.role_of(@id) != :parent { return none }
+  at = try @family.children.find_where(is_wanted)
+  OwnChild { parent_id: @id, family_id: @reader.owner, family: @family, at }
 }
 
 pub spec fn Viewer.family_id(self) -> Text { @reader.owner }

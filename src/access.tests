@@ -5,7 +5,7 @@ import server/scenarios { TestClient, anonymous }
 import server/two_worlds
 import ./account { joined, signed_in }
 import ./board { Treat }
-import ./children { child_of, listed_child }
+import ./children { child_of, listed_child, remove_child }
 import ./families { founder }
 import ./main { play }
 import ./parents { id_of, partner_of }
@@ -60,6 +60,7 @@ fn set_up_family(name: Str) -> Customer {
   parent = founder(name)
   (second_device, partner) = (signed_in(name), partner_of(parent, "ex-{name}"))
   (child, sibling) = (child_of(parent, "kid-{name}"), child_of(parent, "sib-{name}"))
+  remove_and_bring_back(parent, "back-{name}")
   plan_week(parent, plan: Plan { ..small_plan(), treats: List.filled(8, Treat("{name} pie")) })
   make_every_move(parent, child)
   finish(parent, sibling, ["Trash", "Toys"])
@@ -89,4 +90,13 @@ fn make_every_move(parent: TestClient, child: TestClient) {
   parent.send(Server.squares.send_back(seen(parent, "Beds"), "Once more"))
   child.send(Server.squares.release(seen(child, "Beds")))
   get_ready(child, "Socks")
+}
+
+// The child ends up removed, so that there's one for the test to try to bring back.
+fn remove_and_bring_back(parent: TestClient, name: Str) {
+  _ = child_of(parent, name)
+  id = listed_child(parent, name).id
+  remove_child(parent, name)
+  parent.send(Server.children.bring_back(id, name, "a-password"))
+  remove_child(parent, name)
 }

@@ -33,11 +33,11 @@ data NewChild { profile: Profile, username: Username, password: PasswordHash }
 NewChild is backend.Change {
   fn save(self, user: User, edit db: State, edit tx: Tx) -> Text {
     viewer = access.parent(db, user)
+
+    // This comes first, since a full family can still bring a child back.
+    check_stands_out(viewer.family, viewer.family.children.size, @profile)
     viewer.family.check_has_room()
-    check_stands_out(viewer.family.players(), @profile)
-    if tx.members.by_name(@username) is not none {
-      fail calls.invalid("That username is taken. Try adding your last name.", field: "username")
-    }
+    check_is_free(tx, @username)
 
     id = copy members.add_account(edit tx, @username, @password, database).id
     var changed = copy viewer.family
@@ -51,7 +51,7 @@ export mutation change(user: User, edit db: State, id: Text, profile: Edit<Profi
   viewer = access.parent(db, user)
   at = viewer.own_child(id).at
   edited = profile.over(viewer.family.children[at].profile)
-  check_stands_out(viewer.family.players().filter(other => other.id != id), edited)
+  check_stands_out(viewer.family, at, edited)
 
   var changed = copy viewer.family
   changed.children[at].profile = edited
@@ -82,9 +82,40 @@ export mutation remove(user: User, edit db: State, edit tx: Tx, seen: Seen<Liste
   if viewer.week_held_by(db, id) is some(week) { free_square_of(edit db, viewer, id, week, tx.now) }
 
   var changed = copy viewer.family
-  changed.children[own.at].has_left = true
+  changed.children[own.at] = Child { ..own.child(), has_left: true, can_return: true }
   viewer.save_family(edit db, changed)
-  child_accounts.change(edit tx, own, :erase)
+  child_accounts.change(edit tx, own, :close)
+}
+
+// The child keeps their id, and so their place in the family and on every board.
+export mutation bring_back(
+  _user: User,
+  id: Text,
+  username: Username,
+  password: Password,
+) -> After<ReturningChild, ()> {
+  After(ReturningChild { id, username, password: backend.hash_password(password, database) })
+}
+
+data ReturningChild { id: Text, username: Username, password: PasswordHash }
+
+ReturningChild is backend.Change {
+  fn save(self, user: User, edit db: State, edit tx: Tx) {
+    viewer = access.parent(db, user)
+    own = viewer.own_removed_child(@id)
+    check_is_free(tx, @username)
+
+    var changed = copy viewer.family
+    changed.children[own.at] = Child {
+      ..own.child(),
+      username: @username,
+      has_left: false,
+      can_return: false,
+    }
+
+    viewer.save_family(edit db, changed)
+    child_accounts.change(edit tx, own, :reopen(@username, @password))
+  }
 }
 
 fn free_square_of(edit db: State, viewer: Viewer, child_id: Str, week: Date, now: Moment) {
@@ -114,9 +145,24 @@ fn free_square_of(edit db: State, viewer: Viewer, child_id: Str, week: Date, now
   prove identical(db.board_at(viewer.family_id(), week), some(kept)) by { unfold Viewer.save_board }
 }
 
-// The board names the children who can win a line, so they mustn't share a name.
-fn check_stands_out(others: [Child], profile: Profile) {
-  if others.any(other => unicode.name_key(other.profile.name) == unicode.name_key(profile.name)) {
-    fail calls.invalid("Another child in your family has that name.", field: "name")
+fn check_is_free(tx: Tx, username: Username) {
+  if tx.members.by_name(username) is not none {
+    fail calls.invalid("That username is taken. Try adding your last name.", field: "username")
+  }
+}
+
+// The board names the children who can win a line, so they mustn't share a name. `at` is where this
+// child is in the family's list, or will be.
+fn check_stands_out(owners: Family, at: Size, profile: Profile) {
+  for other_at, other in owners.children {
+    if other_at == at or other.is_gone_for_good() { continue }
+    if unicode.name_key(other.profile.name) != unicode.name_key(profile.name) { continue }
+    reason: Text = if other.can_return {
+      "{other.profile.name} was removed. If this is the same child, use “Bring back”. If not, choose another name."
+    } else {
+      "Another child in your family has that name."
+    }
+
+    fail calls.invalid(reason, field: "name")
   }
 }

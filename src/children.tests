@@ -16,6 +16,14 @@ pub fn child_of(parent: TestClient, name: Str, mascot: Mascot = :fox) -> TestCli
   as_user(name).with_login(anonymous().post_call(Server.account.sign_in(username, "a-password")))
 }
 
+pub fn signed_in_child(username: Str, password: Str) -> TestClient {
+  as_user(username).with_login(anonymous().post_call(Server.account.sign_in(username, password)))
+}
+
+pub fn can_sign_in(login: Str, password: Str) -> Bool {
+  anonymous().post_call(Server.account.sign_in(login, password)).status() == 200
+}
+
 test "a parent adds a child, who signs in with a username" with test_tabs {
   play(() => {
     mom = founder("mom").open_tab("/family")

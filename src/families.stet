@@ -5,6 +5,7 @@ import server/backend { Tx, User }
 import server/private_rows { Private }
 import ../share/mascots { Mascot }
 import ./access
+import ./child_accounts
 import ./children { ListedChild }
 import ./family { Family, Name, Parent, Profile, Settings }
 import ./state { State }
@@ -26,6 +27,7 @@ pub data Roster {
   settings: Settings,
   parents: List<ListedParent>,
   children: List<ListedChild>,
+  removed_children: List<ListedChild>,
   may_delete: Bool,
 }
 
@@ -39,6 +41,7 @@ export query roster(user: User, db: State) -> Roster {
       is_me: it.id == viewer.id,
     }),
     children: viewer.family.players().map(it => ListedChild(it)),
+    removed_children: viewer.family.removed_children().map(it => ListedChild(it)),
     may_delete: viewer.is_alone(),
   }
 }
@@ -79,6 +82,10 @@ export mutation change_settings(user: User, edit db: State, change: Edit<Setting
 }
 
 // This frees a grown-up who started a family of their own, but meant to join their partner's.
-export mutation delete(user: User, edit db: State) {
-  access.parent(db, user).delete_family(edit db)
+export mutation delete(user: User, edit db: State, edit tx: Tx) {
+  viewer = access.parent(db, user)
+  viewer.delete_family(edit db)
+  for child in viewer.family.removed_children() {
+    child_accounts.change(edit tx, viewer.own_removed_child(child.id), :erase)
+  }
 }

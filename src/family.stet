@@ -63,6 +63,9 @@ pub fn Family.role_of(self, id: Str) -> Role? {
 // The children who are still in the family.
 pub fn Family.players(self) -> List<Child> { @children.filter(child => not child.has_left) }
 
+// The children who have been removed, and can be brought back.
+pub fn Family.removed_children(self) -> List<Child> { @children.filter(child => child.can_return) }
+
 pub fn Family.member_ids(self) -> List<Text> {
   claim every id: Text { result.has(id) == (@role_of(id) is not none) }
 

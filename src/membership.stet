@@ -40,8 +40,8 @@ pub fn parents_add_themselves(change: FamilyChange) -> Bool {
   now.parents.all(parent => parent.id == change.user_id or was.role_of(parent.id) == :parent)
 }
 
-// Boards know a child by their id. So one who was dropped from the list, or couldn't be brought back,
-// could only play again as a second child.
+// Boards know a child by their id. So one who was dropped from the list, or couldn't be brought
+// back, could only play again as a second child.
 pub fn children_are_kept(change: FamilyChange) -> Bool {
   (some(was), some(now)) = (change.before, change.after) else return true
   was.children.size <= now.children.size and every at, child in now.children {
@@ -56,11 +56,12 @@ pub fn children_are_kept(change: FamilyChange) -> Bool {
 pub fn no_child_takes_anothers_name(change: FamilyChange) -> Bool {
   (some(was), some(now)) = (change.before, change.after) else return true
   every at, child in now.children {
-    was.children.get(at)?.profile.name == child.profile.name or every other_at, other in now.children {
-      other_at == at
-        or other.is_gone_for_good()
-        or unicode.name_key(other.profile.name) != unicode.name_key(child.profile.name)
-    }
+    was.children.get(at)?.profile.name == child.profile.name
+      or every other_at, other in now.children {
+        other_at == at
+          or other.is_gone_for_good()
+          or unicode.name_key(other.profile.name) != unicode.name_key(child.profile.name)
+      }
   }
 }
 

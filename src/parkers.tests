@@ -1,9 +1,10 @@
-// A family for scenes to start from.
+// Families for scenes to start from.
 import calls { Seen }
 import time { Date }
 import server/scenarios { TestClient }
 import ./children { child_of }
 import ./families { founder }
+import ./parents { partner_of }
 import ./plans { monday, plan_week }
 import ./shown { ShownSquare }
 import ./squares
@@ -30,6 +31,17 @@ pub fn the_parkers() -> Parkers {
   leo = child_of(mom, "Leo", :frog)
   ava = child_of(mom, "Ava", :whale)
   Parkers { mom, mia, leo, ava }
+}
+
+pub data Foursome { mom: TestClient, dad: TestClient, mia: TestClient, leo: TestClient }
+
+// Two parents and two children, with the same board.
+pub fn the_foursome() -> Foursome {
+  mom = founder("Mom")
+  plan_week(mom)
+  dad = partner_of(mom, "Dad")
+  (mia, leo) = (child_of(mom, "Mia", :fox), child_of(mom, "Leo", :frog))
+  Foursome { mom, dad, mia, leo }
 }
 
 pub fn board_of(viewer: TestClient, week: Date = monday) -> ShownBoard {

@@ -4,7 +4,7 @@ import calls { Edit, Seen }
 import server/scenarios { Reply, TestClient, anonymous }
 import server/two_worlds
 import ./account { joined }
-import ./children { child_of, listed_child }
+import ./children { child_of, listed_child, remove_child }
 import ./families { founder }
 import ./family { Profile }
 import ./main { play }
@@ -50,6 +50,9 @@ fn make_secrets(parkers: Parkers) -> Reply {
     name: "Zelda",
     mascot: :pig,
   })))
+
+  _ = mom.send(Server.children.add(Profile { name: "Otto", mascot: :turtle }, "otto", "a-password"))
+  remove_child(mom, "Otto")
 
   finish(mom, mia, ["Beds", "Cat", "Trash", "Toys"])
   finish(mom, leo, ["Dishes"])

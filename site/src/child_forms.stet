@@ -23,7 +23,7 @@ pub view AddChildDialog(suggested: Mascot, on.close) {
     >
       <h2>"Add a child"</h2>
       <ProfileFields profile={edit @draft}/>
-      <Field label="Username" name="username" required autocomplete="off" autocapitalize="none"/>
+      <UsernameField name="username"/>
       <PasswordField/>
       <footer>
         <button type="button" on.click={on.close()}>"Cancel"</button>
@@ -74,6 +74,27 @@ pub view ChildPasswordDialog(child: ListedChild, on.close) {
   </dialog.Dialog>
 }
 
+pub view BringBackDialog(child: ListedChild, on.close) {
+  <dialog.Dialog aria-label="Bring back a child" on.close={on.close()}>
+    // allow(unchecked-edit): The old username is only a suggestion, and replaces nothing.
+    <form
+      on.submit={
+        await Server.children.bring_back(child.id, form)
+        toasts.show("{child.profile.name} can sign in again.", kind: :success)
+        await on.close()
+      }
+    >
+      <h2>"Bring back {child.profile.name}"</h2>
+      <UsernameField name="username" value={child.username}/>
+      <PasswordField label="New password"/>
+      <footer>
+        <button type="button" on.click={on.close()}>"Cancel"</button>
+        <button class="primary">"Bring back"</button>
+      </footer>
+    </form>
+  </dialog.Dialog>
+}
+
 view ProfileFields(edit profile: Draft<Profile>) {
   <Field label="Name" value={edit @profile.name} required autocomplete="off" autofocus/>
   <fieldset class="mascots">
@@ -93,9 +114,13 @@ view ProfileFields(edit profile: Draft<Profile>) {
   </fieldset>
 }
 
-view PasswordField() {
+view UsernameField(...input) {
+  <Field label="Username" required autocomplete="off" autocapitalize="none" .../>
+}
+
+view PasswordField(label: Str = "Password") {
   <Field
-    label="Password"
+    label={label}
     name="password"
     type="password"
     placeholder="8 or more characters"

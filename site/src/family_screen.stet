@@ -6,7 +6,7 @@ import widgets/menus
 import ../../share/mascots { Mascot }
 import ../../src/children { ListedChild }
 import ../../src/families
-import ./child_forms { AddChildDialog, ChildPasswordDialog, EditChildDialog }
+import ./child_forms { AddChildDialog, BringBackDialog, ChildPasswordDialog, EditChildDialog }
 import ./layout { FamilyLayout }
 import ./mascot_badge { MascotBadge }
 import ./parents_panel { ParentsPanel }
@@ -39,6 +39,12 @@ view FamilyScreen() at "/family" in FamilyLayout {
           "It takes two children to win a line. They don't need an email address to play."
         </p>
       }
+      if not @roster.removed_children.is_empty() {
+        <h2>"Removed children"</h2>
+        <ul class="list removed">
+          for child in @roster.removed_children { <RemovedChildRow child={child}/> }
+        </ul>
+      }
     </section>
     <ParentsPanel listed={@roster.parents}/>
     <SettingsPanel roster={@roster} time_zones={@time_zones}/>
@@ -54,7 +60,7 @@ view ChildRow(child: ListedChild) {
   action remove() {
     skip if running
 
-    detail = "Their account is closed for good. The chores that they finished still count."
+    detail = "Their account is closed until a parent brings them back. The chores that they finished still count."
     if await dialog.confirm(
       "Remove {child.profile.name}?",
       detail,
@@ -79,6 +85,25 @@ view ChildRow(child: ListedChild) {
     }
     if @changing == :password {
       <ChildPasswordDialog child={child} on.close={@changing = none}/>
+    }
+  </li>
+}
+
+view RemovedChildRow(child: ListedChild) {
+  var is_returning = false
+
+  <li>
+    <MascotBadge mascot={child.profile.mascot}/>
+    <div><b>{child.profile.name}</b></div>
+    <button
+      class="ghost"
+      aria-label="Bring back {child.profile.name}"
+      on.click={@is_returning = true}
+    >
+      "Bring back"
+    </button>
+    if @is_returning {
+      <BringBackDialog child={child} on.close={@is_returning = false}/>
     }
   </li>
 }

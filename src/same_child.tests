@@ -1,0 +1,133 @@
+// A child is the same child, whatever happens to their account.
+import calls { Edit }
+import tasks
+import test_tabs { css }
+import server/scenarios { becomes_true, kill, start, stored_rows, wait }
+import ./children { can_sign_in, child_of, listed_child, remove_child, signed_in_child }
+import ./families { founder }
+import ./family { Profile }
+import ./main { play }
+import ./parents { id_of, partner_of }
+import ./parkers { Foursome, board_of, finish, seen, the_foursome }
+import ./squares
+import ./treats
+
+with scenarios
+
+test "a child who is brought back can't win the line that she began" with test_tabs {
+  play(() => {
+    Foursome { mom, mia, .. } = the_foursome()
+    finish(mom, mia, ["Dishes", "Beds"])
+    old_tab = mia.open_tab("/")
+    remove_child(mom, "Mia")
+    tab = mom.open_tab("/family")
+    expect tab.texts(css(".children b")) == ["Leo"] and tab.texts(css(".removed b")) == ["Mia"]
+    tab.click("Bring back Mia")
+    tab.type("Username", "leo")
+    tab.type("New password", "purple pancake")
+    tab.click(css("dialog button", text: "Bring back"))
+    expect tab.is_visible("That username is taken. Try adding your last name.")
+    tab.type("Username", "mia.p")
+    tab.click(css("dialog button", text: "Bring back"))
+    expect tab.is_visible("Mia can sign in again.")
+    expect tab.texts(css(".children b")) == ["Mia", "Leo"]
+      and not tab.is_visible("Removed children")
+
+    expect not can_sign_in("mia", "a-password") and not can_sign_in("mia.p", "a-password")
+    expect mia.send(Server.families.me()) fails e and e.kind is :signed_out
+    expect becomes_true(5s, () => not old_tab.is_visible("Menu for Mia"))
+
+    tab.visit("/")
+    expect tab.texts(css(".flag")) == ["Needs Leo"]
+    finish(mom, signed_in_child("mia.p", "purple pancake"), ["Cat"])
+    expect mom.send(Server.treats.shelf()).owed.is_empty()
+    tab.reload()
+    expect tab.texts(css(".tally p")) == ["Mia 3 chores", "Leo 0 chores"]
+  })
+}
+
+test "a child comes back after a restart with her win, and holding nothing" {
+  play(() => {
+    Foursome { mom, mia, leo, .. } = the_foursome()
+    finish(mom, mia, ["Dishes", "Beds"])
+    finish(mom, leo, ["Cat"])
+    mia.send(Server.squares.claim(seen(mia, "Trash")))
+    id = listed_child(mom, "Mia").id
+    remove_child(mom, "Mia")
+    kill()
+    start([])
+    mom.send(Server.children.bring_back(id, "mia", "purple pancake"))
+
+    owed = mom.send(Server.treats.shelf()).owed
+    expect owed.map(line => line.treat) == ["Pizza"]
+    expect owed[0].team.map(child => child.name) == ["Mia", "Leo"]
+    expect seen(mom, "Trash").value.stage is :open
+    back = signed_in_child("mia", "purple pancake")
+    back.send(Server.squares.claim(seen(back, "Socks")))
+  })
+}
+
+test "removal frees a username, and its next owner keeps it" {
+  play(() => {
+    mom = the_foursome().mom
+    id = listed_child(mom, "Mia").id
+    remove_child(mom, "Mia")
+    other = child_of(founder("neighbor"), "Mia", :pig)
+    expect mom.send(Server.children.bring_back(id, "mia", "purple pancake")) fails e
+      and e.message.starts_with("That username is taken.")
+    mom.send(Server.children.bring_back(id, "mia.p", "purple pancake"))
+    expect other.send(Server.families.me()).mascot == :pig and can_sign_in("mia", "a-password")
+  })
+}
+
+test "only her own parents bring a child back, and only once she's removed" {
+  play(() => {
+    Foursome { mom, leo, .. } = the_foursome()
+    returning = Server.children.bring_back(listed_child(mom, "Mia").id, "mia.p", "purple pancake")
+    expect mom.send(returning) fails e and e.kind is :not_found
+    remove_child(mom, "Mia")
+    expect leo.send(returning) fails e and e.kind is :forbidden
+    expect founder("neighbor").send(returning) fails e and e.kind is :not_found
+    expect not can_sign_in("mia.p", "purple pancake")
+  })
+}
+
+test "a full family can bring a child back, and if both parents do at once, just one succeeds" {
+  set_time_limit(5m)
+  play(() => {
+    Foursome { mom, dad, .. } = the_foursome()
+    for i in 4..30 { _ = child_of(mom, "kid{i}") }
+    id = listed_child(mom, "Mia").id
+    remove_child(mom, "Mia")
+    for (name, reason) in [("Ava", "up to 30 people"), ("Mia", "Bring back")] {
+      adding = Server.children.add(Profile { name, mascot: :whale }, "extra", "a-password")
+      expect mom.send(adding) fails e and e.message.contains(reason)
+    }
+
+    (both, usernames) = ([mom, dad], ["mia.m", "mia.d"])
+    simulate(only: [], () => {
+      statuses = tasks.map_index(2, i => {
+        both[i].post_call(Server.children.bring_back(id, usernames[i], "purple pancake")).status()
+      })
+
+      expect statuses.sorted() == [200, 404]
+      for i in 0..2 {
+        expect can_sign_in(usernames[i], "purple pancake") == (statuses[i] == 200)
+      }
+
+      expect mom.send(Server.families.roster()).children.size == 28
+    })
+  })
+}
+
+test "a deleted family leaves none of its children's accounts behind" {
+  play(() => {
+    Foursome { mom, dad, .. } = the_foursome()
+    for name in ["Mia", "Leo"] { remove_child(mom, name) }
+    expect mom.send(Server.families.delete()) fails e and e.kind is :forbidden
+    expect stored_rows("kit_people").size == 4
+    mom.send(Server.parents.remove(id_of(dad)))
+    mom.send(Server.families.delete())
+    expect stored_rows("kit_people").size == 2
+  })
+}
