@@ -42,6 +42,7 @@ The brief doesn't settle these. Each says what the app does for now.
 - All of a family's parents are equal. Any can remove another, or set a child's password and so sign in as them.
 - An invitation works once, for a week. A newer one ends it, and so does any parent's leaving.
 - Children in a family have different names, counting those who can be brought back. A username is unique on the whole server, so a parent can tell that one is taken.
+- A parent can change a present child's username, under the rules for a new one, which frees the old one. The child keeps their password, their sign-ins, their square and their record.
 - Removing a child closes their account, and frees their square and their username. What they finished still counts, under their name.
 - A parent can bring a removed child back, with a username and a new password. They're the same child in every week, and hold nothing. Their old password and sign-ins stay dead.
 - A child whose account was deleted, as the first release did on removal, can't be brought back, and their name is free.

@@ -5,7 +5,7 @@ import server/scenarios { TestClient, anonymous }
 import server/two_worlds
 import ./account { joined, signed_in }
 import ./board { Treat }
-import ./children { child_of, listed_child, remove_child }
+import ./children { child_of, listed_child, remove_child, set_username }
 import ./families { founder }
 import ./main { play }
 import ./parents { id_of, partner_of }
@@ -61,6 +61,7 @@ fn set_up_family(name: Str) -> Customer {
   (second_device, partner) = (signed_in(name), partner_of(parent, "ex-{name}"))
   (child, sibling) = (child_of(parent, "kid-{name}"), child_of(parent, "sib-{name}"))
   remove_and_bring_back(parent, "back-{name}")
+  set_username(parent, "kid-{name}", "kid.{name}")
   plan_week(parent, plan: Plan { ..small_plan(), treats: List.filled(8, Treat("{name} pie")) })
   make_every_move(parent, child)
   finish(parent, sibling, ["Trash", "Toys"])

@@ -7,7 +7,12 @@ import ./family { Family, Username }
 import ./state { database }
 
 // A closed account is kept, since the boards know a child by its id.
-pub type AccountChange = set_password(PasswordHash) | close | reopen(Username, PasswordHash) | erase
+pub type AccountChange =
+  | set_password(PasswordHash)
+  | set_username(Username)
+  | close
+  | reopen(Username, PasswordHash)
+  | erase
 
 pub fn change(edit tx: Tx, own: OwnChild, wanted: AccountChange) {
   require own.parent_id == tx.user_id
@@ -25,6 +30,7 @@ pub fn change(edit tx: Tx, own: OwnChild, wanted: AccountChange) {
   (id, allowed) = (own.child().id, members.allowed_by_app())
   match wanted {
     :set_password(password) => members.set_password(edit tx, id, password, allowed, database)
+    :set_username(username) => members.set_name(edit tx, id, username, allowed, database)
     :close => {
       members.set_name(edit tx, id, closed_name(own), allowed, database)
       members.set_password(edit tx, id, members.no_password(), allowed, database)

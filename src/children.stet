@@ -12,7 +12,7 @@ import ./family { Child, Family, Profile, Username }
 import ./moves
 import ./state { database, State }
 
-pub data ListedChild { key id: Text, profile: Profile, username: Text }
+pub data ListedChild { key id: Text, profile: Profile, username: Username }
 
 pub fn ListedChild.new(child: Child) -> ListedChild {
   ListedChild { id: child.id, profile: child.profile, username: child.username }
@@ -56,6 +56,26 @@ export mutation change(user: User, edit db: State, id: Text, profile: Edit<Profi
   var changed = copy viewer.family
   changed.children[at].profile = edited
   viewer.save_family(edit db, changed)
+  edited
+}
+
+// The child stays signed in.
+export mutation change_username(
+  user: User,
+  edit db: State,
+  edit tx: Tx,
+  id: Text,
+  username: Edit<Username>,
+) -> Username {
+  viewer = access.parent(db, user)
+  own = viewer.own_child(id)
+  edited = username.over(own.child().username)
+  check_is_free(tx, edited, except_for: id)
+
+  var changed = copy viewer.family
+  changed.children[own.at].username = edited
+  viewer.save_family(edit db, changed)
+  child_accounts.change(edit tx, own, :set_username(edited))
   edited
 }
 
@@ -145,8 +165,8 @@ fn free_square_of(edit db: State, viewer: Viewer, child_id: Str, week: Date, now
   prove identical(db.board_at(viewer.family_id(), week), some(kept)) by { unfold Viewer.save_board }
 }
 
-fn check_is_free(tx: Tx, username: Username) {
-  if tx.members.by_name(username) is not none {
+fn check_is_free(tx: Tx, username: Username, except_for: Str? = none) {
+  if tx.members.by_name(username) is some(holder) and holder.id != except_for {
     fail calls.invalid("That username is taken. Try adding your last name.", field: "username")
   }
 }

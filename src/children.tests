@@ -148,6 +148,11 @@ test "nobody sets the password of anyone but their own child" {
   })
 }
 
+pub fn set_username(parent: TestClient, name: Str, username: Username) {
+  child = listed_child(parent, name)
+  _ = parent.send(Server.children.change_username(child.id, Edit.of(child.username, username)))
+}
+
 pub fn remove_child(parent: TestClient, name: Str) {
   parent.send(Server.children.remove(Seen.of(listed_child(parent, name))))
 }

@@ -3,14 +3,17 @@ import calls { Edit }
 import tasks
 import test_tabs { css }
 import server/scenarios { becomes_true, kill, start, stored_rows, wait }
-import ./children { can_sign_in, child_of, listed_child, remove_child, signed_in_child }
+import ./children {
+  can_sign_in, child_of, listed_child, remove_child, set_username, signed_in_child,
+}
 import ./families { founder }
-import ./family { Profile }
+import ./family { Profile, Username }
 import ./main { play }
 import ./parents { id_of, partner_of }
 import ./parkers { Foursome, board_of, finish, seen, the_foursome }
 import ./squares
 import ./treats
+import ./weeks
 
 with scenarios
 
@@ -129,5 +132,69 @@ test "a deleted family leaves none of its children's accounts behind" {
     mom.send(Server.parents.remove(id_of(dad)))
     mom.send(Server.families.delete())
     expect stored_rows("kit_people").size == 2
+  })
+}
+
+test "a child keeps her password and her square under a new username" with test_tabs {
+  play(() => {
+    Foursome { mom, mia, .. } = the_foursome()
+    mia.send(Server.squares.claim(seen(mia, "Dishes")))
+    tab = mom.open_tab("/family")
+    tab.click("Options for Mia")
+    tab.click("Change username")
+    for (username, reason) in [
+      ("leo", "That username is taken. Try adding your last name."),
+      ("m", "Use 3 to 30 letters, digits, dots or dashes."),
+    ] {
+      tab.type("Username", username)
+      tab.click("Save")
+      expect tab.is_visible(reason) and listed_child(mom, "Mia").username == "mia"
+      expect can_sign_in("mia", "a-password")
+    }
+
+    tab.type("Username", "mia.p")
+    tab.click("Save")
+    expect tab.texts(css(".children small")) == ["Signs in as mia.p", "Signs in as leo"]
+    for device in [mia, signed_in_child("mia.p", "a-password")] {
+      expect device.send(Server.weeks.get(none)).in_hand.map(it => it.square.chore) == ["Dishes"]
+    }
+
+    expect not can_sign_in("mia", "a-password")
+    _ = child_of(founder("neighbor"), "Mia")
+  })
+}
+
+test "a username can be saved as it is, or with other capitals" {
+  play(() => {
+    mom = the_foursome().mom
+    username: Username = each("mia", "Mia")
+    set_username(mom, "Mia", username)
+    expect listed_child(mom, "Mia").username == username and can_sign_in("mia", "a-password")
+  })
+}
+
+test "only his own parents change a child's username, and only as they last saw it" {
+  play(() => {
+    Foursome { mom, dad, leo, .. } = the_foursome()
+    renaming = Server.children.change_username(listed_child(mom, "Leo").id, Edit.of("leo", "lion"))
+    expect leo.send(renaming) fails e and e.kind is :forbidden
+    expect founder("neighbor").send(renaming) fails e and e.kind is :not_found
+    if each(true, false) { set_username(dad, "Leo", "leo.p") } else { remove_child(dad, "Leo") }
+    expect mom.send(renaming) fails e and e.kind is not :failed
+    expect not can_sign_in("lion", "a-password")
+  })
+}
+
+test "a parent can't change another parent's account" {
+  play(() => {
+    Foursome { mom, dad, .. } = the_foursome()
+    id = id_of(dad)
+    expect mom.send(Server.children.set_password(id, "stolen password")) fails e
+      and e.kind is :not_found
+    expect mom.send(Server.children.change_username(id, Edit.of("dad", "stolen"))) fails e
+      and e.kind is :not_found
+    expect mom.send(Server.children.bring_back(id, "stolen", "stolen password")) fails e
+      and e.kind is :not_found
+    expect can_sign_in("dad@example.com", "a-password") and dad.send(Server.families.me()).is_parent
   })
 }

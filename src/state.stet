@@ -100,12 +100,12 @@ pub State is saved_state.Stored {
     has_own_accounts = families.all_changes(before.families, (_, old_row, new_row) => {
       (was, some(changed)) = (opened(old_row), opened(new_row)) else return true
       changed.players().all(
-        child => was?.role_of(child.id) == :child
+        child => was?.players().first_where(it => it.id == child.id)?.username == child.username
           or tx.members.by_name(child.username)?.id == child.id
       )
     })
 
-    tx.guard_rule("a new child's account is the one that has their username", has_own_accounts)
+    tx.guard_rule("a child's account is the one that has their username", has_own_accounts)
 
     kept_children = tx.keeps_rule(
       "a child keeps their id, and one who is removed can be brought back",

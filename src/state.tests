@@ -75,6 +75,12 @@ test "a parent can't list someone else's account as their child" {
   expect may_save_family("mom", parkers(), with_leaver)
 }
 
+test "a child isn't listed under a username that their account doesn't have" {
+  var renamed = parkers()
+  renamed.children[0].username = "another"
+  expect not may_save_family("mom", parkers(), renamed)
+}
+
 test "a child keeps their id, and one who is removed can be brought back" {
   expect not may_save_family("mom", each(parkers(), without_m()), without_m(can_return: false))
   expect not may_save_family("mom", without_m(can_return: false), without_m())

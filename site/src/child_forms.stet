@@ -55,6 +55,28 @@ pub view EditChildDialog(child: ListedChild, on.close) {
   </dialog.Dialog>
 }
 
+pub view ChildUsernameDialog(child: ListedChild, on.close) {
+  var draft = Draft.of(child.username)
+
+  <dialog.Dialog aria-label="A new username" on.close={on.close()}>
+    <form
+      edits={edit @draft}
+      key={child.id}
+      on.submit={
+        await Server.children.change_username(child.id, form)
+        await on.close()
+      }
+    >
+      <h2>"A new username for {child.profile.name}"</h2>
+      <UsernameField value={edit @draft}/>
+      <footer>
+        <button type="button" on.click={on.close()}>"Cancel"</button>
+        <button class="primary">"Save"</button>
+      </footer>
+    </form>
+  </dialog.Dialog>
+}
+
 pub view ChildPasswordDialog(child: ListedChild, on.close) {
   <dialog.Dialog aria-label="A new password" on.close={on.close()}>
     <form

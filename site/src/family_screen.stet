@@ -6,7 +6,9 @@ import widgets/menus
 import ../../share/mascots { Mascot }
 import ../../src/children { ListedChild }
 import ../../src/families
-import ./child_forms { AddChildDialog, BringBackDialog, ChildPasswordDialog, EditChildDialog }
+import ./child_forms {
+  AddChildDialog, BringBackDialog, ChildPasswordDialog, ChildUsernameDialog, EditChildDialog,
+}
 import ./layout { FamilyLayout }
 import ./mascot_badge { MascotBadge }
 import ./parents_panel { ParentsPanel }
@@ -51,7 +53,7 @@ view FamilyScreen() at "/family" in FamilyLayout {
   </div>
 }
 
-type Changing = profile | password
+type Changing = profile | username | password
 
 view ChildRow(child: ListedChild) {
   live decision = calls.deciding_on(child)
@@ -77,11 +79,15 @@ view ChildRow(child: ListedChild) {
     <menus.Menu class="ghost icon" aria-label="Options for {child.profile.name}">
       view label() { <Icon name={icons.ellipsis}/> }
       <menus.MenuItem on.click={@changing = :profile}>"Change name or mascot"</menus.MenuItem>
+      <menus.MenuItem on.click={@changing = :username}>"Change username"</menus.MenuItem>
       <menus.MenuItem on.click={@changing = :password}>"Set a new password"</menus.MenuItem>
       <menus.MenuItem on.click={remove()}>"Remove from the family"</menus.MenuItem>
     </menus.Menu>
     if @changing == :profile {
       <EditChildDialog child={child} on.close={@changing = none}/>
+    }
+    if @changing == :username {
+      <ChildUsernameDialog child={child} on.close={@changing = none}/>
     }
     if @changing == :password {
       <ChildPasswordDialog child={child} on.close={@changing = none}/>
