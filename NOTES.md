@@ -26,6 +26,7 @@ The brief doesn't settle these. Each says what the app does for now.
 11. A family always has a parent, and only its parents decide who is in it. Nobody is in two families.
 12. A family starts with just its founder. A grown-up only ever joins by their own act, and a child only as a new account, or by being brought back to the family that removed them.
 13. Nobody changes another person's account, except a parent for a child of their own family.
+14. Removing a child, bringing them back or changing their username never changes which lines have won, and never makes one child count as two.
 
 ## Other rules that a user would notice
 - A week runs from Monday to Sunday in the family's time zone, which starts as the first parent's browser's.

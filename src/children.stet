@@ -67,6 +67,8 @@ export mutation change_username(
   id: Text,
   username: Edit<Username>,
 ) -> Username {
+  claim identical(db.boards, (old db).boards)
+
   viewer = access.parent(db, user)
   own = viewer.own_child(id)
   edited = username.over(own.child().username)
@@ -95,6 +97,8 @@ NewPassword is backend.Change {
 
 // Closes a child's account. The squares that they finished still count.
 export mutation remove(user: User, edit db: State, edit tx: Tx, seen: Seen<ListedChild>) {
+  claim if succeeds { db.has_same_wins(old db) }
+
   viewer = access.parent(db, user)
   id = seen.value.id
   own = viewer.own_child(id)
@@ -121,6 +125,8 @@ data ReturningChild { id: Text, username: Username, password: PasswordHash }
 
 ReturningChild is backend.Change {
   fn save(self, user: User, edit db: State, edit tx: Tx) {
+    claim identical(db.boards, (old db).boards)
+
     viewer = access.parent(db, user)
     own = viewer.own_removed_child(@id)
     check_is_free(tx, @username)
@@ -139,6 +145,8 @@ ReturningChild is backend.Change {
 }
 
 fn free_square_of(edit db: State, viewer: Viewer, child_id: Str, week: Date, now: Moment) {
+  claim if succeeds { db.has_same_wins(old db) }
+
   // These spare the proofs of `State.rules` from looking inside.
   claim identical(db.families, (old db).families)
   claim if succeeds {

@@ -2,7 +2,7 @@
 import calls { Edit }
 import tasks
 import test_tabs { css }
-import server/scenarios { becomes_true, kill, start, stored_rows, wait }
+import server/scenarios { TestClient, becomes_true, kill, start, stored_rows, wait }
 import ./children {
   can_sign_in, child_of, listed_child, remove_child, set_username, signed_in_child,
 }
@@ -10,10 +10,11 @@ import ./families { founder }
 import ./family { Profile, Username }
 import ./main { play }
 import ./parents { id_of, partner_of }
-import ./parkers { Foursome, board_of, finish, seen, the_foursome }
+import ./parkers { Foursome, board_of, finish, get_ready, seen, the_foursome }
 import ./squares
 import ./treats
 import ./weeks
+import ./history
 
 with scenarios
 
@@ -197,4 +198,53 @@ test "a parent can't change another parent's account" {
       and e.kind is :not_found
     expect can_sign_in("dad@example.com", "a-password") and dad.send(Server.families.me()).is_parent
   })
+}
+
+// ## Against a model, which knows the children only by their names
+
+type Upset = nothing | new_username | away_and_back | away_with_a_square
+
+data Step { is_mia: Bool, upset: Upset }
+
+// The top row and the last column share Cat.
+const chores_in_turn: [Str] = ["Dishes", "Beds", "Cat", "Plants", "Sweep"]
+
+test "whatever happens to their accounts, a line wins just if both children worked on it" (
+  steps: [Step; 5],
+) {
+  set_time_limit(5m)
+  play(() => {
+    mom = the_foursome().mom
+    for i, step in steps {
+      name = if step.is_mia { "Mia" } else { "Leo" }
+      listed = listed_child(mom, name)
+      child = signed_in_child(listed.username, "a-password")
+      finish(mom, child, [chores_in_turn[i]])
+      if step.upset is :new_username { set_username(mom, name, "kid{i}") }
+      if step.upset is :away_with_a_square { get_ready(child, "Toys") }
+      if step.upset is :away_and_back | :away_with_a_square {
+        remove_child(mom, name)
+        expect_score(mom, steps[..=i])
+        mom.send(Server.children.bring_back(listed.id, "kid{i}", "a-password"))
+      }
+
+      expect_score(mom, steps[..=i])
+    }
+  })
+}
+
+fn expect_score(parent: TestClient, done: [Step]) {
+  var won = List<Text>()
+  for (treat, first) in [("Pizza", 0), ("Games", 2)] {
+    if done.size >= first + 3 and done[first..first + 3].count(it => it.is_mia) is 1 | 2 {
+      won.push(treat)
+    }
+  }
+
+  expect parent.send(Server.treats.shelf()).owed.map(line => line.treat) == won
+  hers = done.count(it => it.is_mia)
+  for tallies in [board_of(parent).tallies, parent.send(Server.history.all()).tallies] {
+    expect tallies.map(it => "{it.child.name} {it.approved}")
+      == ["Mia {hers}", "Leo {done.size - hers}"]
+  }
 }

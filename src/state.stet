@@ -222,6 +222,16 @@ pub spec fn State.board_at(self, family_id: Text, week: Date) -> Board? {
   opened(@boards.row((family_id, week)))
 }
 
+pub spec fn State.has_same_wins(self, before: State) -> Bool {
+  every family_id: Text {
+    every week: Date {
+      every line: Int {
+        @board_at(family_id, week)?.is_won(line) == before.board_at(family_id, week)?.is_won(line)
+      }
+    }
+  }
+}
+
 // Whether a child has an unfinished square on one of a family's boards.
 pub spec fn State.holds_in(self, family_id: Text, week: Date, child: Text) -> Bool {
   @board_at(family_id, week) is some(saved) and has_holder(saved.squares, child)
