@@ -1,5 +1,6 @@
 // The one place where someone changes another person's account. `State.rules` can't see such a
 // change, so claims in main.stet rule out every other way.
+import calls
 import server/backend { Tx }
 import server/members { PasswordHash }
 import ./access { OwnChild }
@@ -15,11 +16,6 @@ pub type AccountChange =
   | erase
 
 pub fn change(edit tx: Tx, own: OwnChild, wanted: AccountChange) {
-  require own.parent_id == tx.user_id
-
-  // Otherwise one mutation could list anyone as a child, and then rename their account to match.
-  require tx.members.by_name(account_name(own))?.id == own.child().id
-
   spec caller = (old tx).user_id
   claim before members.set_password(_, id, _, _, _) { is_parent_of(own.family, caller, id) }
   claim before members.set_name(_, id, _, _, _) { is_parent_of(own.family, caller, id) }
@@ -28,6 +24,13 @@ pub fn change(edit tx: Tx, own: OwnChild, wanted: AccountChange) {
   claim before members.remove_account(_, id, _, _) { is_parent_of(own.family, caller, id) }
 
   (id, allowed) = (own.child().id, members.allowed_by_app())
+  if own.parent_id != tx.user_id { fail calls.forbidden("Only their own parent can do that.") }
+
+  // Otherwise one mutation could list anyone as a child, and then rename their account to match.
+  if tx.members.by_name(account_name(own))?.id != id {
+    fail calls.forbidden("That isn't your child's account.")
+  }
+
   match wanted {
     :set_password(password) => members.set_password(edit tx, id, password, allowed, database)
     :set_username(username) => members.set_name(edit tx, id, username, allowed, database)
