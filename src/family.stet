@@ -31,6 +31,7 @@ pub data Child {
   username: Username,
   has_left: Bool = false,
   can_return: Bool = false,  // The first release deleted a leaver's account, so those can't.
+  needs_new_password: Bool = false,  // A parent who has left may know this one.
 } where has_left or not can_return
 
 pub fn Child.is_gone_for_good(self) -> Bool { @has_left and not @can_return }

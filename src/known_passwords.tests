@@ -1,10 +1,17 @@
 // A parent who has left may still know the children's passwords.
+import calls { Edit }
 import test_tabs { BrowserTab, css }
-import server/scenarios { kill, start }
-import ./children { can_sign_in, child_of, set_username }
+import server/scenarios { TestClient, kill, start }
+import ./children { can_sign_in, child_of, listed_child, remove_child, set_username }
+import ./family { Profile }
+import ./parents { id_of, partner_of }
 import ./main { play }
 import ./parkers { Foursome, the_foursome }
 import ./families
+import ./account
+import ./weeks
+import ./treats
+import ./history
 
 with scenarios, test_tabs
 
@@ -41,5 +48,59 @@ test "a parent's leaving comes with a warning, and marks each child until their 
     start([])
     tab.reload()
     expect marked(tab) == ["Mia"] and tab.texts(css(".children b")) == ["Mia", "Leo", "Ava"]
+  })
+}
+
+test "only a password that a parent sets for that child clears their mark" {
+  play(() => {
+    Foursome { mom, dad, mia, .. } = the_foursome()
+    mom.send(Server.parents.remove(id_of(dad)))
+    mom.send(Server.children.set_password(listed_child(mom, "Leo").id, "purple pancake"))
+    listed = listed_child(mom, "Mia")
+    event =
+      each("set", "brought back", "her own", "renamed", "new parent", "set, and another leaves")
+    if event.starts_with("set") {
+      mom.send(Server.children.set_password(listed.id, "purple pancake"))
+    }
+
+    match event {
+      "brought back" => {
+        remove_child(mom, "Mia")
+        mom.send(Server.children.bring_back(listed.id, "mia", "purple pancake"))
+      }
+      // Whoever knows the old password could do this.
+      "her own" => mia.send(Server.account.change_password("a-password", "purple pancake"))
+      "renamed" => {
+        renamed = Profile { name: "Mia Rose", mascot: :pig }
+        _ = mom.send(Server.children.change(listed.id, Edit.of(listed.profile, renamed)))
+      }
+      "new parent" => _ = partner_of(mom, "Gran")
+      "set, and another leaves" => mom.send(Server.parents.remove(id_of(partner_of(mom, "Gran"))))
+      else => {}
+    }
+
+    tab = mom.open_tab("/family")
+    is_cleared = event is "set" | "brought back"
+    expect marked(tab).any(name => name.starts_with("Mia")) == not is_cleared
+    expect tab.has_text(css("main"), reason) == not is_cleared
+  })
+}
+
+fn replies_to(child: TestClient) -> List<Text> {
+  [
+    child.post_call(Server.families.me()),
+    child.post_call(Server.weeks.get(none)),
+    child.post_call(Server.treats.shelf()),
+    child.post_call(Server.history.all()),
+  ].map(reply => reply.body)
+}
+
+test "a child is told nothing of it" {
+  play(() => {
+    Foursome { mom, dad, mia, .. } = the_foursome()
+    before = replies_to(mia)
+    mom.send(Server.parents.remove(id_of(dad)))
+    expect replies_to(mia) == before
+    expect mia.send(Server.families.roster()) fails e and e.kind is :forbidden
   })
 }

@@ -65,6 +65,12 @@ pub fn no_child_takes_anothers_name(change: FamilyChange) -> Bool {
   }
 }
 
+pub fn a_leaving_parent_marks_the_children(change: FamilyChange) -> Bool {
+  (some(was), some(now)) = (change.before, change.after) else return true
+  was.parents.all(parent => now.role_of(parent.id) == :parent)
+    or now.children.all(child => child.has_left or child.needs_new_password)
+}
+
 pub fn only_its_last_member_deletes_it(change: FamilyChange) -> Bool {
   (some(was), none) = (change.before, change.after) else return true
   was.parents.size == 1 and was.children.all(child => child.has_left)

@@ -119,6 +119,12 @@ pub State is saved_state.Stored {
     )
     proved require kept_names
 
+    kept_marks = tx.keeps_rule(
+      "when a parent leaves, each present child needs a new password",
+      families_follow(before, after, user_id, now, membership.a_leaving_parent_marks_the_children),
+    )
+    proved require kept_marks
+
     kept_last_member = tx.keeps_rule(
       "only its last member deletes a family",
       families_follow(before, after, user_id, now, membership.only_its_last_member_deletes_it),

@@ -109,6 +109,14 @@ test "no child takes the name of one who is present or can be brought back" {
   expect may_rename_l(without_m(), "L") and may_rename_l(without_m(can_return: false), "m")
 }
 
+test "when a parent leaves, each present child needs a new password" {
+  was = Family { ..couple(), children: parkers().children }
+  marks = [each(false, true), each(false, true)]
+  var now = parkers()
+  for at, is_marked in marks { now.children[at].needs_new_password = is_marked }
+  expect may_save_family(each("mom", "dad"), was, now) == (marks == [true, true])
+}
+
 test "only its last member deletes a family" {
   expect may_save_family("mom", mom_alone(), none)
   expect not may_save_family("dad", mom_alone(), none)
