@@ -4,7 +4,6 @@
 The brief doesn't settle these. Each says what the app does for now.
 
 - **Who has to do a square by which each child would win a different line?** Any of them. It says "Anyone wins!" if they'd all win as many, and each line still names who would win it.
-- **Should removing a parent reset the children's passwords?** It doesn't, so one who knows a child's password can still see the boards and play as that child, until a parent sets a new one. The alternative locks every child out until then.
 
 ## Who may do what
 - **A visitor** can sign in, or create an account. Anyone with an email address may, and there's no limit on how many accounts there are. They see nothing of any family.
@@ -41,6 +40,7 @@ The brief doesn't settle these. Each says what the app does for now.
 - A treat stays owed, however long, until a parent marks it given, which they can undo. Treats lists the 12 given ones from the latest weeks, and a button shows the rest.
 - A chore's or a treat's picture comes from English words in it.
 - All of a family's parents are equal. Any can remove another, or set a child's password and so sign in as them.
+- When a parent leaves or is removed, the children can still sign in, but Family marks each present one "Needs a new password", and says why. The confirmation warns of that, if there are any. Only a password that a parent sets clears a mark, as in bringing a child back, since a child's own change could be the leaver's. Children see none of it.
 - An invitation works once, for a week. A newer one ends it, and so does any parent's leaving.
 - Children in a family have different names, counting those who can be brought back. A username is unique on the whole server, so a parent can tell that one is taken.
 - A parent can change a present child's username, under the rules for a new one, which frees the old one. The child keeps their password, their sign-ins, their square and their record.

@@ -90,7 +90,11 @@ data NewPassword { id: Text, password: PasswordHash }
 
 NewPassword is backend.Change {
   fn save(self, user: User, edit db: State, edit tx: Tx) {
-    own = access.parent(db, user).own_child(@id)
+    viewer = access.parent(db, user)
+    own = viewer.own_child(@id)
+    var changed = copy viewer.family
+    changed.children[own.at].needs_new_password = false
+    viewer.save_family(edit db, changed)
     child_accounts.change(edit tx, own, :set_password(@password))
   }
 }
@@ -137,6 +141,7 @@ ReturningChild is backend.Change {
       username: @username,
       has_left: false,
       can_return: false,
+      needs_new_password: false,
     }
 
     viewer.save_family(edit db, changed)

@@ -28,6 +28,7 @@ pub data Roster {
   parents: List<ListedParent>,
   children: List<ListedChild>,
   removed_children: List<ListedChild>,
+  needing_passwords: List<Text>,  // children's ids
   may_delete: Bool,
 }
 
@@ -42,6 +43,7 @@ export query roster(user: User, db: State) -> Roster {
     }),
     children: viewer.family.players().map(it => ListedChild(it)),
     removed_children: viewer.family.removed_children().map(it => ListedChild(it)),
+    needing_passwords: viewer.family.players().filter(it => it.needs_new_password).map(it => it.id),
     may_delete: viewer.is_alone(),
   }
 }

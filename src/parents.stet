@@ -4,7 +4,7 @@ import sha256 { sha256 }
 import server/auth
 import server/backend { Now, ShownOnce, Tx, User }
 import ./access
-import ./family { Invitation, Name, Parent }
+import ./family { Child, Family, Invitation, Name, Parent }
 import ./state { State }
 
 const invitation_lifetime = 7 * 24h
@@ -38,7 +38,15 @@ export mutation remove(user: User, edit db: State, edit tx: Tx, id: Text) {
   others = viewer.family.parents.filter(parent => parent.id != id)
   if others.is_empty() { fail calls.forbidden("A family needs at least one parent.") }
 
-  // They may have kept a link, with which they could come back.
-  viewer.save_family(edit db, family.Family { ..viewer.family, parents: others, invitation: none })
+  // They may know the children's passwords, or have kept a link with which they could come back.
+  children =
+    viewer.family.children.map(child => Child { ..child, needs_new_password: not child.has_left })
+  viewer.save_family(edit db, Family {
+    ..viewer.family,
+    parents: others,
+    children,
+    invitation: none,
+  })
+
   tx.withhold_stored_responses(id)
 }

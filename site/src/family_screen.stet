@@ -33,8 +33,15 @@ view FamilyScreen() at "/family" in FamilyLayout {
   <div class="panels">
     <section class="panel">
       <h2>"Children"</h2>
+      if not @roster.needing_passwords.is_empty() {
+        <p class="alert warning">
+          "A parent has left, and can still sign in as any child whose password they know. Set a new one for each child who is marked."
+        </p>
+      }
       <ul class="list children">
-        for child in @roster.children { <ChildRow child={child}/> }
+        for child in @roster.children {
+          <ChildRow child={child} needs_password={@roster.needing_passwords.has(child.id)}/>
+        }
       </ul>
       if @roster.children.size < 2 {
         <p class="empty">
@@ -48,14 +55,14 @@ view FamilyScreen() at "/family" in FamilyLayout {
         </ul>
       }
     </section>
-    <ParentsPanel listed={@roster.parents}/>
+    <ParentsPanel listed={@roster.parents} has_children={not @roster.children.is_empty()}/>
     <SettingsPanel roster={@roster} time_zones={@time_zones}/>
   </div>
 }
 
 type Changing = profile | username | password
 
-view ChildRow(child: ListedChild) {
+view ChildRow(child: ListedChild, needs_password: Bool) {
   live decision = calls.deciding_on(child)
   var changing: Changing? = none
 
@@ -75,7 +82,10 @@ view ChildRow(child: ListedChild) {
 
   <li>
     <MascotBadge mascot={child.profile.mascot}/>
-    <div><b>{child.profile.name}</b> <small>"Signs in as {child.username}"</small></div>
+    <div>
+      <b>{child.profile.name}</b> <small>"Signs in as {child.username}"</small>
+      if needs_password { <span class="status warning">"Needs a new password"</span> }
+    </div>
     <menus.Menu class="ghost icon" aria-label="Options for {child.profile.name}">
       view label() { <Icon name={icons.ellipsis}/> }
       <menus.MenuItem on.click={@changing = :profile}>"Change name or mascot"</menus.MenuItem>

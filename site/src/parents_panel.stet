@@ -7,12 +7,12 @@ import widgets/toasts
 import ../../src/families { ListedParent }
 import ../../src/parents
 
-pub view ParentsPanel(listed: List<ListedParent>) {
+pub view ParentsPanel(listed: List<ListedParent>, has_children: Bool) {
   <section class="panel">
     <h2>"Parents"</h2>
     <ul class="list parents">
       for parent in listed {
-        <ParentRow parent={parent} may_remove={listed.size > 1}/>
+        <ParentRow parent={parent} may_remove={listed.size > 1} has_children={has_children}/>
       }
     </ul>
     // A link stops working when a parent joins or leaves.
@@ -20,11 +20,17 @@ pub view ParentsPanel(listed: List<ListedParent>) {
   </section>
 }
 
-view ParentRow(parent: ListedParent, may_remove: Bool) {
+view ParentRow(parent: ListedParent, may_remove: Bool, has_children: Bool) {
   live verb: Text = if parent.is_me { "Leave this family" } else { "Remove {parent.name}" }
 
   fn remove() {
-    detail = "It takes a new invitation to come back."
+    var detail = "It takes a new invitation to come back."
+    if has_children {
+      who = if parent.is_me { "You" } else { parent.name }
+      detail += " {who} may know the children's passwords, and could still sign in as them."
+      detail += " Each child will be marked “Needs a new password” until a parent sets one."
+    }
+
     if await dialog.confirm("{@verb}?", detail, accept: "Yes", is_destructive: true) {
       await Server.parents.remove(parent.id)
     }
