@@ -5,7 +5,7 @@ import ./board { Chore, Treat }
 import ./children { child_of, listed_child }
 import ./families { founder }
 import ./main { play }
-import ./parkers { Parkers, finish, get_ready, the_parkers }
+import ./parkers { Foursome, Parkers, finish, get_ready, the_foursome, the_parkers }
 import ./plans { Plan, plan_week }
 import ./treats
 
@@ -94,6 +94,22 @@ test "once a child leaves, the other two are each told which line they would win
 
     finish(mom, leo, ["Cat"])
     expect mom.send(Server.treats.shelf()).owed.map(line => line.treat) == ["Pizza"]
+  })
+}
+
+test "a square by which each child would win a different treat says to pick one" {
+  play(() => {
+    Foursome { mom, mia, leo, .. } = the_foursome()
+    finish(mom, mia, ["Dishes", "Beds"])
+    finish(mom, leo, ["Plants", "Sweep"])
+    tab = each(mom, mia).open_tab("/")
+    expect highlights(tab) == ["Cat: Pick a treat!", "Socks: Anyone wins!"]
+    expect tab.texts(css(".finish b"))[..2] == ["Pizza 🍕", "Games 🎲"]
+    expect tab.texts(css(".finish small"))[..2] == ["if Leo does “Cat”", "if Mia does “Cat”"]
+
+    _ = child_of(mom, "Ava")
+    tab.reload()
+    expect highlights(tab) == ["Cat: Needs Ava", "Socks: Anyone wins!"]
   })
 }
 
