@@ -63,6 +63,11 @@ pub fn tile(owners: Family, turn: Turn, week: Date, saved: Board, position: Size
     names_the_best(winners, owners, saved, result.finishes.map(finish => finish.line))
   }
 
+  // If it's said not to matter who does a square, no choice of child loses a treat.
+  claim if result.best_winners == :anyone {
+    all_win_the_same(owners, saved, result.finishes.map(finish => finish.line))
+  }
+
   progress = saved.squares[position].progress
   offered = Move.all.filter(move => moves.refusal(saved, position, move, turn) is none)
   may_want = turn.role is :child and progress is :open
@@ -147,6 +152,19 @@ spec fn names_the_best(winners: Winners, owners: Family, saved: Board, lines: [S
     :only(names) => not is_everyone and every name: Text {
       names.has(name) == any child in owners.children {
         child.profile.name == name and wins_most(child, owners, saved, lines)
+      }
+    }
+  }
+}
+
+// Whether each of these lines would be won by all of the present children, or by none.
+spec fn all_win_the_same(owners: Family, saved: Board, lines: [Size]) -> Bool {
+  every line in lines {
+    every child in owners.children {
+      every other in owners.children {
+        child.has_left
+          or other.has_left
+          or hints.has_partner(saved, child.id, line) == hints.has_partner(saved, other.id, line)
       }
     }
   }
