@@ -1,9 +1,7 @@
 # Notes
 
 ## Open questions
-The brief doesn't settle these. Each says what the app does for now.
-
-- **Who has to do a square by which each child would win a different line?** Any of them. It says "Anyone wins!" if they'd all win as many, and each line still names who would win it.
+There are none.
 
 ## Who may do what
 - **A visitor** can sign in, or create an account. Anyone with an email address may, and there's no limit on how many accounts there are. They see nothing of any family.
@@ -35,6 +33,7 @@ The brief doesn't settle these. Each says what the app does for now.
 - A parent can plan this week and next. Children can look at next week's board, which opens by itself on Monday.
 - If a new size, a copied board or a child's claim displaces words that a parent has typed and not saved, the planner lists them until it's closed.
 - A parent can free a square that a child holds, and reopen an approved one unless it's in a winning line. After its week, the page first warns that nobody can claim it again, as it does for a child who gives one back.
+- A square by which every child would win as many lines says "Anyone wins!" if those are the same lines, and "Pick a treat!" if not. Each line still names who would win it.
 - A held square says "Bingo next!" in place of names, if its holder would win any line by it.
 - After its week, only a square that's still held is highlighted, and only for the lines that its holder would win.
 - A treat stays owed, however long, until a parent marks it given, which they can undo. Treats lists the 12 given ones from the latest weeks, and a button shows the rest.

@@ -76,7 +76,7 @@ test "once a child leaves, the other two are each told which line they would win
     finish(mom, leo, ["Plants", "Sweep"])
     mom.send(Server.children.remove(Seen.of(listed_child(mom, "Ava"))))
     (hers, his) = (mia.open_tab("/"), leo.open_tab("/"))
-    expect highlights(hers) == ["Cat: Anyone wins!", "Socks: Anyone wins!"]
+    expect highlights(hers) == ["Cat: Pick a treat!", "Socks: Anyone wins!"]
     expect hers.texts(css(".finish small"))
       == ["if Leo does “Cat”", "if Mia does “Cat”", "if anyone does “Socks”"]
 

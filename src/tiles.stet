@@ -17,7 +17,8 @@ pub data Tile {
   best_winners: Winners?,  // those who would win the most of those lines, if there are any
 }
 
-pub type Winners = anyone | only(names: List<Text>)
+// With `anyone_picks`, each child would win as many lines, but not the same ones.
+pub type Winners = anyone | anyone_picks | only(names: List<Text>)
 
 // A line that a square would finish.
 pub data Finish {
@@ -119,11 +120,14 @@ fn who_wins_most(owners: Family, saved: Board, lines: [Size]) -> Winners {
 
   if most == 0 { return :only([]) }
   best = players.filter(child => count_wins(child, saved, lines) == most)
-  if best.size == players.size {
-    :anyone
-  } else {
-    :only(best.map(child => Text(child.profile.name)))
-  }
+  if best.size != players.size { return :only(best.map(child => Text(child.profile.name))) }
+  if lines.any(line => divides(players, saved, line)) { :anyone_picks } else { :anyone }
+}
+
+// Whether some of these children would win a line, and some wouldn't.
+fn divides(players: [Child], saved: Board, line: Size) -> Bool {
+  players.any(child => hints.has_partner(saved, child.id, line))
+    and players.any(child => not hints.has_partner(saved, child.id, line))
 }
 
 fn count_wins(child: Child, saved: Board, lines: [Size]) -> Int {
@@ -148,7 +152,8 @@ spec fn names_the_best(winners: Winners, owners: Family, saved: Board, lines: [S
   is_everyone = any child in owners.children { not child.has_left }
     and every child in owners.children { child.has_left or wins_most(child, owners, saved, lines) }
   match winners {
-    :anyone => is_everyone
+    :anyone => is_everyone and all_win_the_same(owners, saved, lines)
+    :anyone_picks => is_everyone and not all_win_the_same(owners, saved, lines)
     :only(names) => not is_everyone and every name: Text {
       names.has(name) == any child in owners.children {
         child.profile.name == name and wins_most(child, owners, saved, lines)

@@ -32,6 +32,7 @@ fn tile_for(user_id: Str, owners: Family, saved: Board, position: Size) -> Tile 
 fn words(winners: Winners) -> Text {
   match winners {
     :anyone => "anyone"
+    :anyone_picks => "pick"
     :only(names) if names.is_empty() => "nobody"
     :only(names) => names.join(" ")
   }
@@ -65,14 +66,24 @@ test "a square that would finish four lines names those who would win the most" 
 
 test "two children may each win a different line by the same square" {
   corner = "M M . / . . L / . . L"
-  expect highlights("m l", corner)[0] == "2 anyone (Row 1: Leo, Column 3: Mia)"
+  expect highlights("m l", corner)[0] == "2 pick (Row 1: Leo, Column 3: Mia)"
   expect highlights("m l a", corner)[0] == "2 Ava (Row 1: Leo Ava, Column 3: Mia Ava)"
-  expect highlights("m l A", corner)[0] == "2 anyone (Row 1: Leo, Column 3: Mia)"
+  expect highlights("m l A", corner)[0] == "2 pick (Row 1: Leo, Column 3: Mia)"
 
   for (child, wins_row) in [("m", false), ("l", true)] {
     finishes = tile_for(child, family_of("m l"), sketched(corner), 2).finishes
     expect finishes.map(it => it.would_win) == [some(wins_row), some(not wins_row)]
   }
+}
+
+test "there's nothing to pick if no child could win the other line" {
+  expect highlights("m L", "M M . / . . L / . . L")[0]
+    == "2 anyone (Row 1: nobody, Column 3: anyone)"
+}
+
+test "there's still a treat to pick if a third line is anyone's" {
+  expect highlights("m l", "M M . / . M L / L . L")[0]
+    == "2 pick (Row 1: Leo, Column 3: Mia, Up diagonal: anyone)"
 }
 
 test "a child who has left is never asked for, but their work still counts" {
@@ -105,14 +116,19 @@ fn model_wins(side: Side, doers: [Text], position: Size, child: Str) -> List<Siz
   wins
 }
 
-// Who scores highest of the children who are still here, unless that score is 0.
-fn model_best(owners: Family, score: fn(Str) -> Int) -> Winners {
+// Who wins the most lines of the children who are still here, unless that's none.
+fn model_best(owners: Family, wins: fn(Str) -> List<Size>) -> Winners {
   present = owners.children.filter(child => not child.has_left)
-  best = present.filter(
-    child => score(child.id) > 0 and present.all(other => score(other.id) <= score(child.id))
-  )
-  if best == present and not best.is_empty() { return :anyone }
-  :only(best.map(child => Text(child.profile.name)))
+  best = present.filter(child => {
+    score = wins(child.id).size
+    score > 0 and present.all(other => wins(other.id).size <= score)
+  })
+
+  if best != present or best.is_empty() {
+    return :only(best.map(child => Text(child.profile.name)))
+  }
+
+  if Set.of(best.map(child => wins(child.id))).size == 1 { :anyone } else { :anyone_picks }
 }
 
 type Mark = Int where 0 <= it <= 5
@@ -152,11 +168,11 @@ test "a tile names the children who would really win" (
     for finish in sent.finishes {
       expect finish.winners == model_best(
         owners,
-        id => model_wins(side, doers, position, id).count(line => line == finish.line),
+        id => model_wins(side, doers, position, id).filter(line => line == finish.line),
       )
     }
 
-    best = model_best(owners, id => model_wins(side, doers, position, id).size)
+    best = model_best(owners, id => model_wins(side, doers, position, id))
     expect sent.best_winners == if sent.finishes.is_empty() { none } else { some(best) }
   }
 }

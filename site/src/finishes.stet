@@ -7,7 +7,7 @@ import ./line_icon { LineIcon }
 
 pub fn who_words(winners: Winners) -> Text {
   match winners {
-    :anyone => "anyone"
+    :anyone | :anyone_picks => "anyone"
     :only(names) if names.is_empty() => "another child"
     :only(names) => locale.list(names, :disjunction)
   }
@@ -20,7 +20,11 @@ pub fn flag_words(tile: Tile) -> Text? {
     return "Bingo next!"
   }
 
-  if winners is :anyone { "Anyone wins!" } else { "Needs {who_words(winners)}" }
+  match winners {
+    :anyone => "Anyone wins!"
+    :anyone_picks => "Pick a treat!"
+    :only(_) => "Needs {who_words(winners)}"
+  }
 }
 
 pub view OneToGo(tiles: List<Tile>, on.choose: Size) {
