@@ -2,7 +2,9 @@
 import test_tabs { BrowserTab, css }
 import server/scenarios { wait }
 import ./main { play }
-import ./parkers { Foursome, finish, get_ready, the_foursome }
+import ./parkers { Foursome, finish, get_ready, seen, the_foursome }
+import ./plans { next_monday, plan_week }
+import ./squares
 
 with scenarios, test_tabs
 
@@ -28,6 +30,56 @@ test "approving last week's winning square from this week's screen gets a cheer"
     tab = mom.open_tab("/")
     expect tab.is_visible("There's no board yet")
     tab.click("Approve Cat")
+    expect cheers(tab) == ["Bingo! Pizza"]
+  })
+}
+
+test "an approval gets one cheer, for just what it won, whichever week is showing" {
+  set_time_limit(5m)
+  play(() => {
+    Foursome { mom, mia, leo, .. } = the_foursome()
+    plan_week(mom, next_monday)
+    finish(mom, leo, ["Toys"])
+    finish(mom, mia, ["Trash", "Dishes", "Beds"])  // Cookies is won already.
+    wins = each(0, 1, 2)
+    if wins == 2 { finish(mom, mia, ["Plants", "Sweep"]) }
+    get_ready(if wins == 0 { mia } else { leo }, "Cat")
+    wait(each(0, 7) * 24h)
+    tab = mom.open_tab(each("/", "/week/2027-03-01", "/week/2027-03-08"))
+    tab.click("Approve Cat")
+    expect cheers(tab).join(" | ") == ["", "Bingo! Pizza", "Bingo! Pizza and Games"][wins]
+    tab.visit("/week/2027-03-01")
+    expect tab.count(css(".cheer")) == 0
+  })
+}
+
+test "there's still one cheer if the network is slow, or the parent moves on meanwhile" {
+  set_time_limit(5m)
+  play(() => {
+    Foursome { mom, mia, leo, .. } = the_foursome()
+    finish(mom, mia, ["Dishes", "Beds"])
+    get_ready(leo, "Cat")
+    wait(7 * 24h)
+    (address, way_out) = each(("/", "Earlier week"), ("/week/2027-03-01", "Later week"))
+    tab = mom.open_tab(address)
+    tab.set_network(each(:lost_request(1), :lost_reply(1), :late_request(2s), :repeat(8s)))
+    tab.click("Approve Cat")
+    if each(false, true) { tab.click(way_out) }
+    expect cheers(tab) == ["Bingo! Pizza"]
+  })
+}
+
+test "the cheer is for what was really won, even if the parent's screen was behind" {
+  play(() => {
+    Foursome { mom, dad, mia, leo } = the_foursome()
+    finish(mom, mia, ["Dishes"])
+    get_ready(mia, "Beds")
+    get_ready(leo, "Cat")
+    wait(7 * 24h)
+    tab = mom.open_tab("/")
+    tab.set_network(:late_request(2s))
+    tab.click("Approve Cat")
+    _ = dad.post_call(Server.squares.approve(seen(dad, "Beds")))
     expect cheers(tab) == ["Bingo! Pizza"]
   })
 }
