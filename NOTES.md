@@ -36,6 +36,7 @@ There are none.
 - A square by which every child would win as many lines says "Anyone wins!" if those are the same lines, and "Pick a treat!" if not. Each line still names who would win it.
 - A held square says "Bingo next!" in place of names, if its holder would win any line by it.
 - After its week, only a square that's still held is highlighted, and only for the lines that its holder would win.
+- A win is cheered once, with its treats, for anyone who is looking at its board, and for the parent who approved it, whichever screen they're on.
 - A treat stays owed, however long, until a parent marks it given, which they can undo. Treats lists the 12 given ones from the latest weeks, and a button shows the rest.
 - A chore's or a treat's picture comes from English words in it.
 - All of a family's parents are equal. Any can remove another, or set a child's password and so sign in as them.

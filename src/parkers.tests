@@ -62,6 +62,6 @@ pub fn get_ready(child: TestClient, chore: Str, week: Date = monday) {
 pub fn finish(parent: TestClient, child: TestClient, chores: [Str], week: Date = monday) {
   for chore in chores {
     get_ready(child, chore, week)
-    parent.send(Server.squares.approve(seen(parent, chore, week)))
+    _ = parent.send(Server.squares.approve(seen(parent, chore, week)))
   }
 }

@@ -143,7 +143,7 @@ test "however a square is freed, the page says that it can be claimed just when 
     Parkers { mom, mia, leo, .. } = the_parkers()
     get_ready(mia, "Cat")
     button = each("Give it back", "Free it", "Reopen this square")
-    if button == "Reopen this square" { mom.send(Server.squares.approve(seen(mom, "Cat"))) }
+    if button == "Reopen this square" { _ = mom.send(Server.squares.approve(seen(mom, "Cat"))) }
     wait(each(0, 6, 7, 20) * 24h)
 
     tab = (if button == "Give it back" { mia } else { mom }).open_tab("/week/{monday}")

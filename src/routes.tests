@@ -39,7 +39,7 @@ test "the largest family can play a whole board in a day, with every chore sent 
         team[at].send(Server.squares.mark_ready(seen(mom, chore)))
       }
 
-      mom.send(Server.squares.approve(seen(mom, chore)))
+      _ = mom.send(Server.squares.approve(seen(mom, chore)))
     }
 
     for line in mom.send(Server.treats.shelf()).owed {

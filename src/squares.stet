@@ -4,7 +4,7 @@ import server/backend { Tx, User }
 import ./access
 import ./board { Note }
 import ./moves { Move }
-import ./shown { ShownSquare }
+import ./shown { ShownLine, ShownSquare }
 import ./state { State }
 
 export mutation claim(user: User, edit db: State, edit tx: Tx, seen: Seen<ShownSquare>) {
@@ -19,8 +19,19 @@ export mutation release(user: User, edit db: State, edit tx: Tx, seen: Seen<Show
   make_move(user, edit db, tx.now, seen, :release)
 }
 
-export mutation approve(user: User, edit db: State, edit tx: Tx, seen: Seen<ShownSquare>) {
+// Returns the lines that this has won, since the parent may be looking at another week's board.
+export mutation approve(
+  user: User,
+  edit db: State,
+  edit tx: Tx,
+  seen: Seen<ShownSquare>,
+) -> List<ShownLine> {
   make_move(user, edit db, tx.now, seen, :approve)
+  viewer = access.member(db, user)
+  ShownSquare { week, position, .. } = seen.value
+  saved = viewer.board(db, week)
+  won = saved.won_lines().filter(line => saved.crosses(line, position))
+  won.map(line => shown.line(viewer.family, week, saved, line))
 }
 
 export mutation send_back(

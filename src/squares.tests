@@ -88,7 +88,7 @@ test "a square from last week is still a child's one square, and can still win i
     expect leo.send(Server.squares.claim(seen(leo, "Toys"))) fails e
       and e.message.contains("this week's board")
     expect mia.send(claiming_next) fails e and e.message.starts_with("You already have a square.")
-    mom.send(Server.squares.approve(seen(mom, "Cat")))
+    _ = mom.send(Server.squares.approve(seen(mom, "Cat")))
     expect board_of(mom).lines[0].outcome is :won
     mia.send(claiming_next)
   })
@@ -128,7 +128,7 @@ test "a winning approval is saved once, even if the server crashes or its disk f
     same_call = mom.with_header("idempotency-key", "winning-approval")
     approving = Server.squares.approve(seen(mom, "Cat"))
     _ = simulate(() => same_call.post_call(approving))
-    same_call.send(approving)
+    _ = same_call.send(approving)
     kill()
     start([])
     expect mom.send(approving) fails e and e.message == "That square is already done."

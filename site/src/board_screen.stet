@@ -3,7 +3,7 @@ import icons { Icon }
 import time { Date }
 import ../../src/weeks { ShownBoard, Week }
 import ./board_grid { BoardGrid }
-import ./celebration { Celebration }
+import ./celebration { WatchForWins }
 import ./finishes { OneToGo }
 import ./in_hand { InHand }
 import ./layout { FamilyLayout }
@@ -48,7 +48,7 @@ view WeekPage(week: Week) {
       </div>
     }
   </div>
-  if week.board is some(board) { <Celebration lines={board.lines}/> }
+  if week.board is some(board) { <WatchForWins lines={board.lines}/> }
   if @chosen is some(position) and week.board?.tiles.get(position) is some(tile) {
     <SquareDialog chosen={tile} is_parent={week.is_parent} on.close={@chosen = none}/>
   }

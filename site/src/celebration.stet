@@ -1,21 +1,43 @@
-// A cheer for each line that wins while its board is on the screen.
+// A cheer for each line that wins while its board is on the screen, or by the viewer's own
+// approval.
 import locale
+import time { Date }
 import ../../src/shown { ShownLine }
 import ./ideas
 
-pub view Celebration(lines: List<ShownLine>) {
-  live won = lines.filter(line => line.outcome is :won)
-  var cheered = @won.map(line => line.number)
-  var treats: List<Text> = []
+// A win can be both, in either order, and is only cheered once.
+var cheered: List<(Date, Size)> = []
+var treats: List<Text> = []
 
-  task cheer {
+pub action cheer(won: List<ShownLine>) {
+  news = won.filter(line => not @cheered.has((line.week, line.number)))
+  if news.is_empty() { return }
+  @cheered.extend(news.map(line => (line.week, line.number)))
+  show(news.map(line => line.treat))
+}
+
+action show(won_treats: List<Text>) {
+  restart if running
+
+  @treats = won_treats
+  await sleep(5s)
+  @treats = []
+}
+
+pub view WatchForWins(lines: List<ShownLine>) {
+  live won = lines.filter(line => line.outcome is :won)
+  var won_earlier = @won.map(line => line.number)
+
+  task watch {
     restart on @won.size
 
-    @treats = @won.filter(line => not @cheered.has(line.number)).map(line => line.treat)
-    @cheered = @won.map(line => line.number)
-    await sleep(5s)
-    @treats = []
+    cheer(@won.filter(line => not @won_earlier.has(line.number)))
   }
+}
+
+pub view Celebration() {
+  // Someone who comes to another family has cheered none of its lines.
+  task forget { @cheered = [] }
 
   <div class="celebration" role="status">
     if not @treats.is_empty() {

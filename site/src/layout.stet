@@ -6,6 +6,7 @@ import widgets/dialog
 import widgets/menus
 import widgets/toasts
 import ../../src/families { Me }
+import ./celebration { Celebration }
 import ./mascot_badge { MascotBadge }
 import ./sign_in { SignInAgain }
 import ./welcome { Welcome }
@@ -57,6 +58,7 @@ pub view FamilyLayout(children: view()) in Layout {
     </header>
     <main class="flow">children()</main>
   </div>
+  <Celebration/>
 }
 
 view AccountMenu(me: Me) {

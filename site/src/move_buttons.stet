@@ -4,6 +4,7 @@ import icons { Icon }
 import widgets/dialog
 import ../../src/squares
 import ../../src/tiles { Tile }
+import ./celebration
 import ./layout { Field }
 
 pub view MoveButtons(tile: Tile, is_parent: Bool, on.moved) {
@@ -95,7 +96,7 @@ pub view MoveButtons(tile: Tile, is_parent: Bool, on.moved) {
         class="primary"
         aria-label="Approve {@chore}"
         on.click={
-          await Server.squares.approve(@decision.seen)
+          celebration.cheer(await Server.squares.approve(@decision.seen))
           await on.moved()
         }
       >
