@@ -1,5 +1,5 @@
 import tasks
-import test_tabs { css, open_tab }
+import test_tabs { BrowserTab, css, open_tab }
 import server/scenarios { TestClient, becomes_true, wait }
 import ./account { join_by_form, joined }
 import ./children { child_of }
@@ -81,4 +81,21 @@ test "if two parents remove each other or both leave at once, one is left" {
       expect both.count(parent => parent.post_call(Server.families.me()).status() == 200) == 1
     })
   })
+}
+
+test "a link gives way to the invite button once another parent makes one" with test_tabs {
+  play(() => {
+    mom = founder("Mom")
+    (hers, his) = (mom.open_tab("/family"), partner_of(mom, "Dad").open_tab("/family"))
+    wait(2s)
+    for tab in [hers, his] { tab.click("Invite another parent") }
+    expect becomes_true(5s, () => hers.is_visible("Invite another parent"))
+    expect not hers.is_visible("Invitation link")
+    joined("gran").send(Server.parents.accept(shown_code(his), "Gran"))
+  })
+}
+
+fn shown_code(tab: BrowserTab) -> Text {
+  link = tab.value("Invitation link")
+  Text(link.cut('#').1 else never)
 }
