@@ -1,6 +1,6 @@
 import tasks
 import test_tabs { BrowserTab, css, open_tab }
-import server/scenarios { TestClient, becomes_true, wait }
+import server/scenarios { TestClient, becomes_true, move_clock, wait }
 import ./account { join_by_form, joined }
 import ./children { child_of }
 import ./families { founder }
@@ -98,4 +98,47 @@ test "a link gives way to the invite button once another parent makes one" with 
 fn shown_code(tab: BrowserTab) -> Text {
   link = tab.value("Invitation link")
   Text(link.cut('#').1 else never)
+}
+
+test "a link is on show for just as long as it works" with test_tabs {
+  play(() => {
+    mom = founder("Mom")
+    dad = partner_of(mom, "Dad")
+    tab = mom.open_tab("/family")
+    tab.click("Invite another parent")
+    code = shown_code(tab)
+    match each(
+      "used",
+      "replaced",
+      "replaced by her",
+      "old",
+      "nearly old",
+      "left",
+      "swapped",
+      "child",
+    ) {
+      "used" => joined("gran").send(Server.parents.accept(code, "Gran"))
+      "replaced" => _ = dad.send(Server.parents.invite())
+      "replaced by her" => _ = mom.send(Server.parents.invite())
+      "old" => move_clock(7 * 24h)
+      "nearly old" => move_clock(7 * 24h - 5m)
+      "left" => dad.send(Server.parents.remove(id_of(dad)))
+      "swapped" => {
+        tab.set_network(:offline)
+        joined("gran").send(Server.parents.accept(code, "Gran"))
+        dad.send(Server.parents.remove(id_of(dad)))
+        tab.set_network(:ok)
+      }
+      else => _ = child_of(mom, "Mia")
+    }
+
+    wait(10s)
+    works = joined("late").post_call(Server.parents.inviting_family(code)).status() == 200
+    expect tab.is_visible("Invitation link") == works
+    expect tab.is_visible("Invite another parent") == not works
+
+    if not works { tab.click("Invite another parent") }
+    wait(10s)
+    joined("next").send(Server.parents.accept(shown_code(tab), "Next"))
+  })
 }
