@@ -41,7 +41,7 @@ There are none.
 - A chore's or a treat's picture comes from English words in it.
 - All of a family's parents are equal. Any can remove another, or set a child's password and so sign in as them.
 - When a parent leaves or is removed, the children can still sign in, but Family marks each present one "Needs a new password", and says why. The confirmation warns of that, if there are any. Only a password that a parent sets clears a mark, as in bringing a child back, since a child's own change could be the leaver's. Children see none of it.
-- An invitation works once, for a week. A newer one ends it, and so does any parent's leaving.
+- An invitation works once, for a week. A newer one ends it, and so does any parent's leaving. A link that has stopped working gives way to the invite button on its maker's screen.
 - Children in a family have different names, counting those who can be brought back. A username is unique on the whole server, so a parent can tell that one is taken.
 - A parent can change a present child's username, under the rules for a new one, which frees the old one. The child keeps their password, their sign-ins, their square and their record.
 - Removing a child closes their account, and frees their square and their username. What they finished still counts, under their name.

@@ -158,9 +158,7 @@ pub fn invitee(db: State, user: User, code_hash: CodeHash, now: Moment) -> Invit
   check_has_no_family(db, user)
   if db.families.find(it => it.invitation, code_hash) is some((family_id, stored))
       and stored.read(private_rows.read_as(family_id)) is some(found)
-      and found.invitation is some(invitation)
-      and invitation.code_hash == code_hash
-      and now < invitation.expires {
+      and found.has_open_invitation(code_hash, now) {
     return Invitee { id: user.id, family_id, family: found }
   }
 

@@ -1,4 +1,5 @@
 import calls { Edit, Seen }
+import sha256 { sha256 }
 import server/access_test { Customer }
 import server/request_search
 import server/scenarios { TestClient, anonymous }
@@ -73,7 +74,9 @@ fn set_up_family(name: Str) -> Customer {
   newcomer = joined("new-{name}")
   newcomer.send(Server.families.start("UTC", "{name} by mistake", name))
   newcomer.send(Server.families.delete())
-  _ = newcomer.send(Server.parents.inviting_family(parent.send(Server.parents.invite())))
+  code = parent.send(Server.parents.invite())
+  expect parent.send(Server.parents.link_works(sha256(code)))
+  _ = newcomer.send(Server.parents.inviting_family(code))
   removing_child = parent.new_call(Server.children.remove(Seen.of(listed)))
   removing_partner = parent.new_call(Server.parents.remove(id_of(partner)))
   Customer {

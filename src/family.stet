@@ -82,6 +82,10 @@ pub fn Family.name_of(self, id: Str) -> Text {
   @parents.first_where(parent => parent.id == id)?.name else panic("they were never in this family")
 }
 
+pub fn Family.has_open_invitation(self, code_hash: CodeHash, now: Moment) -> Bool {
+  @invitation is some(open) and open.code_hash == code_hash and now < open.expires
+}
+
 pub fn Family.check_has_room(self) {
   if @parents.size + @children.size >= max_people {
     fail calls.invalid(

@@ -4,7 +4,7 @@ import sha256 { sha256 }
 import server/auth
 import server/backend { Now, ShownOnce, Tx, User }
 import ./access
-import ./family { Child, Family, Invitation, Name, Parent }
+import ./family { Child, CodeHash, Family, Invitation, Name, Parent }
 import ./state { State }
 
 const invitation_lifetime = 7 * 24h
@@ -17,6 +17,11 @@ export mutation invite(user: User, edit db: State, now: Now) -> ShownOnce {
   changed.invitation = Invitation { code_hash: code.hash, expires: now + invitation_lifetime }
   viewer.save_family(edit db, changed)
   backend.show_once(code)
+}
+
+// This takes a hash, since a page repeats its queries in a header that a proxy may log.
+export query link_works(user: User, db: State, now: Now, code_hash: CodeHash) -> Bool {
+  access.parent(db, user).family.has_open_invitation(code_hash, now)
 }
 
 // The name of the family that a code is for, so that nobody joins one unawares.

@@ -2,6 +2,7 @@
 import avatar { Avatar }
 import browser { window }
 import icons { Icon }
+import sha256 { sha256 }
 import widgets/dialog
 import widgets/toasts
 import ../../src/families { ListedParent }
@@ -15,8 +16,7 @@ pub view ParentsPanel(listed: List<ListedParent>, has_children: Bool) {
         <ParentRow parent={parent} may_remove={listed.size > 1} has_children={has_children}/>
       }
     </ul>
-    // A link stops working when a parent joins or leaves.
-    <InviteButton key={listed.size}/>
+    <Invitation/>
   </section>
 }
 
@@ -49,29 +49,38 @@ view ParentRow(parent: ListedParent, may_remove: Bool, has_children: Bool) {
   </li>
 }
 
-view InviteButton() {
-  var link: Text? = none
+view Invitation() {
+  var code: Text? = none
 
-  fn invite() {
-    code = await Server.parents.invite()
-
-    // A browser doesn't send what follows the # to any server, so the code stays out of logs.
-    @link = "{window.location.origin}/join#{code}"
-  }
-
-  if @link is some(address) {
-    <div class="input">
-      <input aria-label="Invitation link" readonly value={address}/>
-      <button on.click={await copy_link(address)}>"Copy"</button>
-    </div>
-    <p class="muted">
-      "Send this to one grown-up. It works once, within a week, and makes them a parent here."
-    </p>
+  if @code is some(code) {
+    <InvitationLink code={code} on.stale={@code = none}/>
   } else {
     <div>
-      <button on.click={await invite()}><Icon name={icons.link}/>"Invite another parent"</button>
+      <button on.click={@code = await Server.parents.invite()}>
+        <Icon name={icons.link}/>"Invite another parent"
+      </button>
     </div>
   }
+}
+
+view InvitationLink(code: Str, on.stale) {
+  // A browser doesn't send what follows the # to any server, so the code stays out of logs.
+  var address: Text = "{window.location.origin}/join#{code}"
+  live works = Server.parents.link_works(sha256(code))
+
+  task give_way {
+    run while @works == false
+
+    on.stale()
+  }
+
+  <div class="input">
+    <input aria-label="Invitation link" readonly value={@address}/>
+    <button on.click={await copy_link(@address)}>"Copy"</button>
+  </div>
+  <p class="muted">
+    "Send this to one grown-up. It works once, within a week, and makes them a parent here."
+  </p>
 }
 
 fn copy_link(address: Str) {
