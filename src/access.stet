@@ -27,6 +27,7 @@ pub fn find_viewer(db: State, user: User) -> Viewer? {
   (family_id, stored) = try db.families.find(it => it.member, user.id)
   reader = private_rows.read_as(family_id)
   found = copy try stored.read(reader)
+  prove identical(db.family_at(family_id), some(found))
   Viewer { reader, id: user.id, role: try found.role_of(user.id), family: found }
 }
 
@@ -91,7 +92,9 @@ fn Viewer.own_child_where(self, is_wanted: fn(Child) -> Bool) -> OwnChild? {
 pub spec fn Viewer.family_id(self) -> Text { @reader.owner }
 
 pub fn Viewer.save_family(self, edit db: State, take changed: Family) {
+  spec kept = changed
   db.families.put(@reader.owner, Private(@reader.owner, changed))
+  prove identical(db.family_at(@reader.owner), some(kept))
 }
 
 pub fn Viewer.is_alone(self) -> Bool { @family.member_ids().size == 1 }
@@ -159,6 +162,7 @@ pub fn invitee(db: State, user: User, code_hash: CodeHash, now: Moment) -> Invit
   if db.families.find(it => it.invitation, code_hash) is some((family_id, stored))
       and stored.read(private_rows.read_as(family_id)) is some(found)
       and found.has_open_invitation(code_hash, now) {
+    prove identical(db.family_at(family_id), some(found))
     return Invitee { id: user.id, family_id, family: found }
   }
 
@@ -171,5 +175,7 @@ pub fn Invitee.join(self, edit db: State, name: Name) {
   @family.check_has_room()
   var joined = Family { ..@family, invitation: none }
   joined.parents.push(Parent { id: @id, name })
+  spec kept = joined
   db.families.put(@family_id, Private(@family_id, joined))
+  prove identical(db.family_at(@family_id), some(kept))
 }

@@ -23,6 +23,9 @@ pub fn change(edit tx: Tx, own: OwnChild, wanted: AccountChange) {
   claim before members.enable(_, id, _, _) { is_parent_of(own.family, caller, id) }
   claim before members.remove_account(_, id, _, _) { is_parent_of(own.family, caller, id) }
 
+  // This spares the proofs of `State.rules` from looking inside.
+  claim tx.user_id == caller and tx.now == (old tx).now
+
   (id, allowed) = (own.child().id, members.allowed_by_app())
   if own.parent_id != tx.user_id { fail calls.forbidden("Only their own parent can do that.") }
 

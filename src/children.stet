@@ -9,6 +9,7 @@ import ./access { Viewer }
 import ./child_accounts
 import ./fair_play { BoardChange }
 import ./family { Child, Family, Profile, Username }
+import ./membership
 import ./moves
 import ./state { database, State }
 
@@ -173,6 +174,8 @@ fn free_square_of(edit db: State, viewer: Viewer, child_id: Str, week: Date, now
     if state.has_holder(freed.squares, child) { state.has_holder(saved.squares, child) }
   }
 
+  prove every at in 0..saved.squares.size { freed.done_by(at) == saved.done_by(at) }
+  prove every line: Int { freed.is_won(line) == saved.is_won(line) }
   spec kept = freed
   viewer.save_board(edit db, week, freed)
   prove identical(db.board_at(viewer.family_id(), week), some(kept)) by { unfold Viewer.save_board }
@@ -187,6 +190,8 @@ fn check_is_free(tx: Tx, username: Username, except_for: Str? = none) {
 // The board names the children who can win a line, so they mustn't share a name. `at` is where this
 // child is in the family's list, or will be.
 fn check_stands_out(owners: Family, at: Size, profile: Profile) {
+  claim succeeds == membership.is_name_free(owners, at, profile.name)
+
   for other_at, other in owners.children {
     if other_at == at or other.is_gone_for_good() { continue }
     if unicode.name_key(other.profile.name) != unicode.name_key(profile.name) { continue }

@@ -57,11 +57,16 @@ pub fn no_child_takes_anothers_name(change: FamilyChange) -> Bool {
   (some(was), some(now)) = (change.before, change.after) else return true
   every at, child in now.children {
     was.children.get(at)?.profile.name == child.profile.name
-      or every other_at, other in now.children {
-        other_at == at
-          or other.is_gone_for_good()
-          or unicode.name_key(other.profile.name) != unicode.name_key(child.profile.name)
-      }
+      or is_name_free(now, at, child.profile.name)
+  }
+}
+
+// Whether no child who is present or can be brought back has this name, apart from the one at `at`.
+pub fn is_name_free(owners: Family, at: Size, name: Str) -> Bool {
+  every other_at, other in owners.children {
+    other_at == at
+      or other.is_gone_for_good()
+      or unicode.name_key(other.profile.name) != unicode.name_key(name)
   }
 }
 

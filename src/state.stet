@@ -224,6 +224,10 @@ fn boards_follow(before: State, after: State, user_id: Str, rule: fn(BoardChange
   })
 }
 
+// Steps in access.stet use this to show the proofs of `State.rules` which families they're
+// comparing.
+pub spec fn State.family_at(self, id: Text) -> Family? { opened(@families.row(id)) }
+
 pub spec fn State.board_at(self, family_id: Text, week: Date) -> Board? {
   opened(@boards.row((family_id, week)))
 }
