@@ -63,6 +63,9 @@ fn make_secrets(parkers: Parkers) -> Reply {
   get_ready(leo, "Plants")
   get_ready(ava, "Table")
   mom.send(Server.squares.send_back(seen(mom, "Table"), "There's jam under it"))
+
+  // This clears the mark that she got when ex left.
+  mom.send(Server.children.set_password(listed.id, "purple pancake"))
   mom.post_call(Server.weeks.get(none))
 }
 
