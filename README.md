@@ -2,7 +2,9 @@
 
 A weekly chore grid that nobody wins alone. A parent fills a board of 3 × 3 to 5 × 5 with chores, and names a treat for each line. Children claim a square, do the chore and mark it ready, and a parent approves it or sends it back. A row, column or diagonal wins only if at least two children helped. Squares that would finish a line glow, and say who has to do them.
 
-One server holds any number of families. NOTES.md has the rules, and the questions that the brief left open.
+One server holds any number of families. NOTES.md has the rules.
+
+A parent can change a child's username, or remove a child and later bring them back, and they stay the same child. **The app only recognizes a removed child by their name.** One who is added again under a different name counts as a second child, and can finish their own line, so use Bring back under Family. The same goes for a child whom the first release removed, since they can't be brought back.
 
 ## Starting it
     stet run --watch    # then open http://127.0.0.1:8081
@@ -23,27 +25,37 @@ That includes any that's added later (src/state.stet, src/fair_play.stet and src
 - Only a parent in the family changes its chores and treats, and only for this week or next. While a square is held or approved, neither its chore nor its board's size changes.
 - A new family has nobody but its founder, and nobody is made a parent by someone else.
 - Only its parents change a family, except that a newcomer may use up its unexpired invitation to add themselves. This rule can't see the invitation's code, which `access.invitee` checks.
+- A child stays in their family's list, under the id that the boards know, and one who is removed stays listed as able to return.
+- No child is added or renamed under the name of one who is present or can be brought back.
+- When a parent leaves or is removed, each present child is marked as needing a new password. What clears a mark is only tested.
 - Only its last member deletes a family, and its boards go with it.
+
+### For every export
+No export, present or future, sets the password of another person's account, or renames, closes, reopens or deletes it, except through `child_accounts.change`. `stet check` refuses any other way (src/main.stet and package.stet), and test/planted_exports.sh tries some. That function is proved to do those only to a child of a family that lists the caller as a parent.
+
+The proof doesn't say that this family is the saved one, so it wouldn't stop code that forged a family on purpose. Even then a grown-up's account is refused, by a check on every call that the account has the name that its child should. Changing your own password, and resetting it by mail, are the library's work.
 
 ### For the functions that decide
 - **Lines.** Each row, column and diagonal is just the squares on a straight walk across the board, at every size.
 - **Wins.** A line wins if all its squares are approved and two different children did them, and not otherwise. A board's wins list each such line once, and a line is marked for the page as won just when it has won.
 - **Moves.** Each of the six is accepted by `moves.make` just when the rules allow it, counting what the child holds in other weeks. One that's accepted is saved, takes its square to the right stage, and changes nothing else on that board. That each export asks for the right move, and refuses a screen that's out of date but no other, is only tested.
 - **Plans and treats.** A plan is accepted for a board just when it leaves each claimed chore and won treat in place, and doesn't resize a begun board. The new board has the plan's words and all of the children's progress, and a treat that was given stays given. Any won treat that's still owed can be given, and that changes nothing else on the board. The Treats screen is sent every won line that was found, as owed or as given. Finding them in each week, and that the exports save those boards, are only tested.
-- **Highlights.** A square's tile lists just the lines that it would finish, each with its treat. Outside its week, it lists only those that its holder would win. For each line it names just the children who would win it, and for the square, those who would win the most. It never names a child who has left. Approving the square wins exactly the lines that the hints gave for its holder. That `weeks.get` passes each tile the right board and viewer, and the page's words for it, are only tested.
-- **Access.** Apart from the store's own rules and indexes, a family's saved rows are only opened for one of its members, or for someone with its unexpired invitation. `children.set_password` only sets a password once `own_child` has found that account among a parent's present children. That the parent is the caller is only tested, and no rule would stop a new export from setting a password.
+- **Highlights.** A square's tile lists just the lines that it would finish, each with its treat. Outside its week, it lists only those that its holder would win. For each line it names just the children who would win it, and for the square, those who would win the most. It's said to be anyone's only if every child would win the same lines, and is a pick if they'd win as many but not the same. It never names a child who has left. Approving the square wins exactly the lines that the hints gave for its holder. That `weeks.get` passes each tile the right board and viewer, and the page's words for it, are only tested.
+- **Access.** Apart from the store's own rules and indexes, a family's saved rows are only opened for one of its members, or for someone with its unexpired invitation.
+- **The same child.** Removing a child doesn't change which lines have won. Bringing them back or changing their username changes no board at all.
 
 ## What's only checked on each save
 - Nobody is in two families, by a unique index.
 - A family always has a parent, by the row's type.
-- A child who is added is the account that has their username, by a `guard_rule`. So a parent can't list a grown-up's account as a child's, and then set its password.
+- A child who is added, brought back or given a new username is the account that has that username, by a `guard_rule`. So a parent can't list a grown-up's account as a child's, and then set its password.
 
 ## What's only tested
 - That no reply to an outsider depends on a family's plan, children's names, progress, notes or treats, and that an invitation shows just the family's name (src/access.tests and src/privacy.tests). They don't compare how long a reply takes. Any parent can tell that a username is taken.
 - Which week it is in a family's time zone. The proofs share `Family.this_week` and `Family.can_plan` with the code.
 - The order of the treats, the history and each child's tally.
-- The rest of accounts and passwords, and the limit on one account's saves.
+- The rest of accounts and passwords, such as that removal frees a username and ends the old password and sign-ins, and the limit on one account's saves.
 - That removing a child frees their square, and keeps their name on those that they finished.
+- Which lines an approval is cheered for, and that an invitation link is only shown while it works.
 - Races, screens that are out of date, lost replies, crashes and restarts.
 - Everything that the page draws, including each count, highlight and treat.
 
@@ -64,5 +76,5 @@ Stet's pages are experimental.
 For a hosting service, run `stet release --verify --target x86_64-linux-gnu` and then `stet deploy docker`, which adds a Dockerfile and out/backup. Ship everything in out/, and give it these settings. `stet doc DEPLOY BACKUPS` has the rest.
 - HOST=0.0.0.0 serves other machines, and PORT is 8080 by default. HOSTS lists the names that people call it by, separated by commas, such as notes.example.com or a router's nas.lan or nas.fritz.box. The server refuses any other, apart from an address or a local name such as localhost.
 - STET_BEHIND_PROXY=https says that a proxy in front of it handles TLS. With no proxy, as on a local network, set it to `none`. Passwords and cookies then travel unencrypted.
-- DATA is the folder that it saves in, which has to be on a disk that lasts. After the first start, set DATA_THERE=1, so that it won't start empty if that disk is missing. Back it up with `out/backup --from FOLDER --to NEW_FOLDER`, and never with cp.
+- DATA is the folder that it saves in, which has to be on a disk that lasts. After the first start, set DATA_THERE=1, so that it won't start empty if that disk is missing. Back it up with `out/backup --from FOLDER --to NEW_FOLDER`, and never with cp. Do that before an upgrade, since the first release can't read what later ones save.
 - SMTP is the mail relay's HOST:PORT, and SMTP_LOGIN is user:password@HOST if it needs a login. MAIL_FROM is the sender's address, and SITE_URL is where a mail's links lead.
