@@ -61,8 +61,6 @@ fn set_up_family(name: Str) -> Customer {
   parent = founder(name)
   (second_device, partner) = (signed_in(name), partner_of(parent, "ex-{name}"))
   (child, sibling) = (child_of(parent, "kid-{name}"), child_of(parent, "sib-{name}"))
-  remove_and_bring_back(parent, "back-{name}")
-  set_username(parent, "kid-{name}", "kid.{name}")
   plan_week(parent, plan: Plan { ..small_plan(), treats: List.filled(8, Treat("{name} pie")) })
   make_every_move(parent, child)
   finish(parent, sibling, ["Trash", "Toys"])
@@ -77,6 +75,8 @@ fn set_up_family(name: Str) -> Customer {
   code = parent.send(Server.parents.invite())
   expect parent.send(Server.parents.link_works(sha256(code)))
   _ = newcomer.send(Server.parents.inviting_family(code))
+  set_username(parent, "kid-{name}", "kid.{name}")
+  remove_and_bring_back(parent, "back-{name}")
   removing_child = parent.new_call(Server.children.remove(Seen.of(listed)))
   removing_partner = parent.new_call(Server.parents.remove(id_of(partner)))
   Customer {
@@ -96,11 +96,9 @@ fn make_every_move(parent: TestClient, child: TestClient) {
   get_ready(child, "Socks")
 }
 
-// The child ends up removed, so that there's one for the test to try to bring back.
 fn remove_and_bring_back(parent: TestClient, name: Str) {
   _ = child_of(parent, name)
   id = listed_child(parent, name).id
   remove_child(parent, name)
   parent.send(Server.children.bring_back(id, name, "a-password"))
-  remove_child(parent, name)
 }

@@ -1,6 +1,7 @@
 // This plays a scene with the Parkers' secrets and without them, and fails if any route then sends
 // an outsider something different. access.tests does the same for a plan.
 import calls { Edit, Seen }
+import sha256 { sha256 }
 import server/scenarios { Reply, TestClient, anonymous }
 import server/two_worlds
 import ./account { joined }
@@ -35,6 +36,8 @@ test "no outsider can tell a family's names, progress, notes or treats" {
       () => make_secrets(parkers),
     )
 
+    expect not neighbor.send(Server.parents.link_works(sha256(code)))
+
     // The invitation is then used up, or an outsider would be right to join by it.
     expect invitee.send(Server.parents.inviting_family(code)) == "Mom's family"
     gran.send(Server.parents.accept(code, "Gran"))
@@ -64,8 +67,9 @@ fn make_secrets(parkers: Parkers) -> Reply {
   get_ready(ava, "Table")
   mom.send(Server.squares.send_back(seen(mom, "Table"), "There's jam under it"))
 
-  // This clears the mark that she got when ex left.
-  mom.send(Server.children.set_password(listed.id, "purple pancake"))
+  // This clears the mark that she got when ex left. The password is the same, since the test gives
+  // it to the outsiders, who could rightly tell that it had changed.
+  mom.send(Server.children.set_password(listed.id, "a-password"))
   mom.post_call(Server.weeks.get(none))
 }
 
