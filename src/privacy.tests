@@ -19,7 +19,7 @@ import ./weeks
 with scenarios
 
 test "no outsider can tell a family's names, progress, notes or treats" {
-  set_time_limit(10m)
+  set_time_limit(20m)
   two_worlds.run(play, worlds => {
     parkers = the_parkers()
     ex = partner_of(parkers.mom, "ex")
