@@ -60,25 +60,28 @@ export mutation change(user: User, edit db: State, id: Text, profile: Edit<Profi
   edited
 }
 
+// This is a record so that a refusal can name its field, and is then shown there.
+pub data Login { username: Username }
+
 // The child stays signed in.
 export mutation change_username(
   user: User,
   edit db: State,
   edit tx: Tx,
   id: Text,
-  username: Edit<Username>,
-) -> Username {
+  login: Edit<Login>,
+) -> Login {
   claim identical(db.boards, (old db).boards)
 
   viewer = access.parent(db, user)
   own = viewer.own_child(id)
-  edited = username.over(own.child().username)
-  check_is_free(tx, edited, except_for: id)
+  edited = login.over(Login { username: own.child().username })
+  check_is_free(tx, edited.username, except_for: id)
 
   var changed = copy viewer.family
-  changed.children[own.at].username = edited
+  changed.children[own.at].username = edited.username
   viewer.save_family(edit db, changed)
-  child_accounts.change(edit tx, own, :set_username(edited))
+  child_accounts.change(edit tx, own, :set_username(edited.username))
   edited
 }
 

@@ -1,10 +1,9 @@
 // A child is the same child, whatever happens to their account.
-import calls { Edit }
 import tasks
 import test_tabs { css }
 import server/scenarios { TestClient, becomes_true, kill, start, stored_rows, wait }
 import ./children {
-  can_sign_in, child_of, listed_child, remove_child, set_username, signed_in_child,
+  can_sign_in, child_of, listed_child, remove_child, set_username, signed_in_child, username_edit,
 }
 import ./families { founder }
 import ./family { Profile, Username }
@@ -149,6 +148,8 @@ test "a child keeps her password and her square under a new username" with test_
     ] {
       tab.type("Username", username)
       tab.click("Save")
+      expect tab.texts(css("dialog label + .field-error")) == [reason]
+      expect tab.attribute("Username", "aria-invalid") == "true"
       expect tab.is_visible(reason) and listed_child(mom, "Mia").username == "mia"
       expect can_sign_in("mia", "a-password")
     }
@@ -177,7 +178,8 @@ test "a username can be saved as it is, or with other capitals" {
 test "only his own parents change a child's username, and only as they last saw it" {
   play(() => {
     Foursome { mom, dad, leo, .. } = the_foursome()
-    renaming = Server.children.change_username(listed_child(mom, "Leo").id, Edit.of("leo", "lion"))
+    renaming =
+      Server.children.change_username(listed_child(mom, "Leo").id, username_edit("leo", "lion"))
     expect leo.send(renaming) fails e and e.kind is :forbidden
     expect founder("neighbor").send(renaming) fails e and e.kind is :not_found
     if each(true, false) { set_username(dad, "Leo", "leo.p") } else { remove_child(dad, "Leo") }
@@ -192,7 +194,7 @@ test "a parent can't change another parent's account" {
     id = id_of(dad)
     expect mom.send(Server.children.set_password(id, "stolen password")) fails e
       and e.kind is :not_found
-    expect mom.send(Server.children.change_username(id, Edit.of("dad", "stolen"))) fails e
+    expect mom.send(Server.children.change_username(id, username_edit("dad", "stolen"))) fails e
       and e.kind is :not_found
     expect mom.send(Server.children.bring_back(id, "stolen", "stolen password")) fails e
       and e.kind is :not_found

@@ -3,7 +3,7 @@ import editing { Draft }
 import widgets/dialog
 import widgets/toasts
 import ../../share/mascots { Mascot }
-import ../../src/children { ListedChild }
+import ../../src/children { ListedChild, Login }
 import ../../src/family { Profile }
 import ./layout { Field }
 import ./mascot_badge { MascotBadge }
@@ -56,7 +56,7 @@ pub view EditChildDialog(child: ListedChild, on.close) {
 }
 
 pub view ChildUsernameDialog(child: ListedChild, on.close) {
-  var draft = Draft.of(child.username)
+  var draft = Draft.of(Login { username: child.username })
 
   <dialog.Dialog aria-label="A new username" on.close={on.close()}>
     <form
@@ -68,7 +68,7 @@ pub view ChildUsernameDialog(child: ListedChild, on.close) {
       }
     >
       <h2>"A new username for {child.profile.name}"</h2>
-      <UsernameField value={edit @draft}/>
+      <UsernameField value={edit @draft.username}/>
       <footer>
         <button type="button" on.click={on.close()}>"Cancel"</button>
         <button class="primary">"Save"</button>
