@@ -1,5 +1,6 @@
 // One week's board, as it's saved. Wins aren't saved but worked out from the squares, so the two
 // can't disagree.
+import ../share/chore_limits { Limits }
 import ../share/grid { Side }
 
 // This has to fit in a square.
@@ -35,7 +36,7 @@ pub fn Progress.done_by(self) -> Text? {
   if self is :approved(child, _) { child } else { none }
 }
 
-pub data Square { chore: Chore, progress: Progress = :open }
+pub data Square { chore: Chore, limits: Limits = Limits {}, progress: Progress = :open }
 pub data Prize { treat: Treat, is_given: Bool = false }
 
 // There's a prize for each line.

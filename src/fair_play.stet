@@ -26,11 +26,17 @@ fn progress_at(saved: Board?, position: Size) -> Progress {
   square_at(saved, position)?.progress else :open
 }
 
+// Whether a square has the same chore and the same limits on both boards.
+fn has_same_chore(before: Board?, after: Board?, position: Size) -> Bool {
+  (was, now) = (square_at(before, position), square_at(after, position))
+  was?.chore == now?.chore and was?.limits == now?.limits
+}
+
 pub fn only_parents_plan(change: BoardChange) -> Bool {
   BoardChange { before, after, role, .. } = change
   role == :parent
     or (role == :child and before?.prizes == after?.prizes and every position in 0..max_squares {
-      square_at(before, position)?.chore == square_at(after, position)?.chore
+      has_same_chore(before, after, position)
     })
 }
 
@@ -40,7 +46,7 @@ pub fn claimed_chores_stay(change: BoardChange) -> Bool {
   every position in 0..max_squares {
     progress_at(before, position) is :open
       or (before?.side == after?.side
-        and square_at(before, position)?.chore == square_at(after, position)?.chore)
+        and has_same_chore(before, after, position))
   }
 }
 
@@ -51,10 +57,10 @@ pub fn takes_a_square(before: Board?, after: Board?) -> Bool {
   }
 }
 
-// Whether any chore or treat is added, changed or removed. That has to stop once its week is over.
+// Whether any chore, limit or treat is added, changed or removed. That has to stop once its week is over.
 pub fn changes_the_plan(before: Board?, after: Board?) -> Bool {
   any at in 0..max_squares {
-    square_at(before, at)?.chore != square_at(after, at)?.chore
+    not has_same_chore(before, after, at)
       or before?.prizes.get(at)?.treat != after?.prizes.get(at)?.treat
   }
 }

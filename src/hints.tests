@@ -1,12 +1,12 @@
 import calls { Seen }
 import test_tabs { BrowserTab, css }
 import server/scenarios { wait }
-import ./board { Chore, Treat }
+import ./board { Treat }
 import ./children { child_of, listed_child }
 import ./families { founder }
 import ./main { play }
 import ./parkers { Foursome, Parkers, finish, get_ready, the_foursome, the_parkers }
-import ./plans { Plan, plan_week }
+import ./plans { Plan, PlannedChore, plan_week }
 import ./treats
 
 with scenarios, test_tabs
@@ -118,7 +118,7 @@ test "a hint on the largest board comes true" {
     Parkers { mom, mia, leo, .. } = the_parkers()
     largest = Plan {
       side: 5,
-      chores: List.filled_by(25, at => Chore("Job {at}")),
+      chores: List.filled_by(25, at => PlannedChore { text: "Job {at}" }),
       treats: List.filled_by(12, line => Treat("Treat {line}")),
     }
 

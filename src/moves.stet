@@ -146,6 +146,6 @@ pub spec fn leads_to(
 pub spec fn only_progress_differs(was: Board, now: Board, position: Size) -> Bool {
   opaque
   now.side == was.side and now.prizes == was.prizes and every at, square in was.squares {
-    now.squares[at].chore == square.chore and (at == position or now.squares[at] == square)
+    now.squares[at].chore == square.chore and now.squares[at].limits == square.limits and (at == position or now.squares[at] == square)
   }
 }

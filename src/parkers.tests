@@ -2,10 +2,11 @@
 import calls { Seen }
 import time { Date }
 import server/scenarios { TestClient }
-import ./children { child_of }
+import ../share/chore_limits { Day, Limits }
+import ./children { child_of, listed_child }
 import ./families { founder }
 import ./parents { partner_of }
-import ./plans { monday, plan_week }
+import ./plans { chores_of, monday, plan_week, saved_plan }
 import ./shown { ShownSquare }
 import ./squares
 import ./weeks { ShownBoard }
@@ -64,4 +65,19 @@ pub fn finish(parent: TestClient, child: TestClient, chores: [Str], week: Date =
     get_ready(child, chore, week)
     _ = parent.send(Server.squares.approve(seen(parent, chore, week)))
   }
+}
+
+// Limits for these children and days. An empty list stands for anyone, or any day.
+pub fn limits_for(parent: TestClient, names: [Str], days: [Day] = []) -> Limits {
+  var limits = Limits {}
+  if not names.is_empty() { limits.children = names.map(name => listed_child(parent, name).id) }
+  if not days.is_empty() { limits.days = days.map(day => day) }
+  limits
+}
+
+pub fn limit(parent: TestClient, chore: Str, names: [Str], days: [Day] = [], week: Date = monday) {
+  var plan = saved_plan(parent, week)
+  at = chores_of(plan).find(chore) else panic("no such chore")
+  plan.chores[at].limits = limits_for(parent, names, days)
+  plan_week(parent, week, plan)
 }

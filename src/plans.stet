@@ -2,6 +2,7 @@
 import calls { Edit }
 import time { Date }
 import server/backend { Now, User }
+import ../share/chore_limits { Limits }
 import ../share/grid { Side }
 import ./access
 import ./board { Board, Chore, Prize, Square, Treat }
@@ -9,14 +10,18 @@ import ./fair_play { BoardChange }
 import ./family { Family }
 import ./state { State }
 
-pub data Plan { side: Side, chores: List<Chore>, treats: List<Treat> }
+// The limits aren't a list of their own, or a merge of two parents' edits could give them to
+// another chore.
+pub data PlannedChore { text: Chore, limits: Limits = Limits {} }
+
+pub data Plan { side: Side, chores: List<PlannedChore>, treats: List<Treat> }
   where chores.size == grid.square_count(side) and treats.size == grid.line_count(side),
     "Give every square a chore, and every line a treat."
 
 fn Plan.new(saved: Board) -> Plan {
   Plan {
     side: saved.side,
-    chores: saved.squares.map(square => square.chore),
+    chores: saved.squares.map(square => PlannedChore { text: square.chore, limits: square.limits }),
     treats: saved.prizes.map(prize => prize.treat),
   }
 }
@@ -54,6 +59,7 @@ export mutation save(
   check_can_plan(viewer.family, now, week)
   saved = viewer.find_board(db, week)
   plan = change.over(saved.map(it => Plan(it))) else fail calls.invalid("Fill in the board first.")
+  check_children(viewer.family, plan)
   next = planned(saved, plan)
 
   // These steps show the proofs of `State.rules` which two boards they're comparing.
@@ -71,6 +77,23 @@ fn check_can_plan(planners: Family, now: Moment, week: Date) {
   }
 }
 
+// A child who has been removed stays chosen, so they're accepted too.
+fn check_children(planners: Family, plan: Plan) {
+  claim succeeds == every chore in plan.chores {
+    if chore.limits.children is some(ids) {
+      every id in ids {
+        any child in planners.children { child.id == id }
+      }
+    }
+  }
+
+  for chore in plan.chores {
+    if chore.limits.children is some(ids) and ids.any(id => planners.profile_of(id) is none) {
+      fail calls.invalid("“{chore.text}” can only be for children in your family.")
+    }
+  }
+}
+
 fn planned(saved: Board?, plan: Plan) -> Board {
   claim if succeeds {
     every user_id: Text {
@@ -83,7 +106,8 @@ fn planned(saved: Board?, plan: Plan) -> Board {
   // A parent may free any square, so the rules alone would let a new plan wipe the children's work.
   claim if succeeds {
     result.side == plan.side and every position, square in result.squares {
-      square.chore == plan.chores[position]
+      square.chore == plan.chores[position].text
+        and square.limits == plan.chores[position].limits
         and square.progress == (saved?.squares.get(position)?.progress else :open)
     }
   }
@@ -99,15 +123,23 @@ fn planned(saved: Board?, plan: Plan) -> Board {
     }
   }
 
+  // Whatever its limits, a plan neither makes a line win nor takes a win away.
+  claim if succeeds {
+    every line in 0..result.prizes.size { result.is_won(line) == (saved?.is_won(line) == true) }
+  }
+
   claim succeeds == (saved is not some(begun) or fits(plan, begun))
 
   if saved is some(begun) and not begun.is_untouched() { revised(begun, plan) } else { fresh(plan) }
 }
 
-// Whether a plan leaves each claimed chore and each won treat where it is.
+// Whether a plan leaves each claimed chore, with its limits, and each won treat where it is.
 spec fn fits(plan: Plan, begun: Board) -> Bool {
   every position, square in begun.squares {
-    square.progress is :open or (plan.side == begun.side and plan.chores[position] == square.chore)
+    square.progress is :open
+      or (plan.side == begun.side
+        and plan.chores[position].text == square.chore
+        and plan.chores[position].limits == square.limits)
   }
     and every line, prize in begun.prizes {
       not begun.is_won(line) or plan.treats.get(line) == prize.treat
@@ -117,17 +149,18 @@ spec fn fits(plan: Plan, begun: Board) -> Bool {
 fn fresh(plan: Plan) -> Board {
   Board {
     side: plan.side,
-    squares: plan.chores.map(chore => Square { chore }),
+    squares: plan.chores.map(chore => Square { chore: chore.text, limits: chore.limits }),
     prizes: plan.treats.map(treat => Prize { treat }),
   }
 }
 
-// Changes the words on a board that's being played, and leaves the children's progress alone.
+// Changes the words and limits on a board that's being played, and leaves the children's progress
+// alone.
 fn revised(begun: Board, plan: Plan) -> Board {
   claim if succeeds {
     result.side == begun.side and every position, square in begun.squares {
       result.squares[position].progress == square.progress
-        and (square.progress is :open or result.squares[position].chore == square.chore)
+        and (square.progress is :open or result.squares[position] == square)
     }
   }
 
@@ -152,12 +185,16 @@ fn revised(begun: Board, plan: Plan) -> Board {
   }
 }
 
-fn with_chore(square: Square, chore: Chore) -> Square {
-  if chore != square.chore and square.progress is not :open {
+fn with_chore(square: Square, chore: PlannedChore) -> Square {
+  if chore.text != square.chore and square.progress is not :open {
     fail calls.invalid("“{square.chore}” has been claimed, so it has to stay where it is.")
   }
 
-  Square { ..square, chore }
+  if chore.limits != square.limits and square.progress is not :open {
+    fail calls.invalid("“{square.chore}” has been claimed, so its limits can't change.")
+  }
+
+  Square { ..square, chore: chore.text, limits: chore.limits }
 }
 
 fn with_treat(begun: Board, line: Size, treat: Treat) -> Prize {

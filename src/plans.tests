@@ -12,10 +12,16 @@ with scenarios
 pub const monday = Date { year: 2027, month: 3, day: 1 }
 pub const next_monday = Date { year: 2027, month: 3, day: 8 }
 
+pub fn unlimited(texts: [Text]) -> List<PlannedChore> { texts.map(text => PlannedChore { text }) }
+
+pub fn chores_of(plan: Plan) -> List<Text> { plan.chores.map(chore => Text(chore.text)) }
+
 pub fn small_plan() -> Plan {
   Plan {
     side: 3,
-    chores: ["Dishes", "Beds", "Cat", "Trash", "Socks", "Plants", "Toys", "Table", "Sweep"],
+    chores: unlimited([
+      "Dishes", "Beds", "Cat", "Trash", "Socks", "Plants", "Toys", "Table", "Sweep",
+    ]),
     treats: ["Pizza", "Movie", "Park", "Cookies", "Swim", "Games", "Pancakes", "Zoo"],
   }
 }
@@ -70,7 +76,7 @@ test "a child can't plan, and a parent can't overwrite a plan that they haven't 
 
 // ## Through the page
 
-fn saved_plan(parent: TestClient, week: Date = monday) -> Plan {
+pub fn saved_plan(parent: TestClient, week: Date = monday) -> Plan {
   parent.send(Server.plans.planning(week)).plan else panic("nothing was saved")
 }
 
@@ -88,8 +94,8 @@ test "a parent types some chores, and fills the rest with ideas" with test_tabs 
     tab.click("Fill the blanks with ideas")
     tab.click("Save the board")
     plan = saved_plan(mom)
-    expect plan.chores[7] == "Polish the tuba" and plan.treats[11] == "Pizza night"
-    expect Set.of(plan.chores).size == 25 and Set.of(plan.treats).size == 12
+    expect plan.chores[7].text == "Polish the tuba" and plan.treats[11] == "Pizza night"
+    expect Set.of(chores_of(plan)).size == 25 and Set.of(plan.treats).size == 12
   })
 }
 
@@ -102,7 +108,7 @@ test "a parent copies the last board and shuffles it" with test_tabs {
     tab.click("Shuffle")
     tab.click("Save the board")
     (next, first) = (saved_plan(mom, next_monday), small_plan())
-    expect next.chores != first.chores and next.chores.sorted() == first.chores.sorted()
+    expect next.chores != first.chores and chores_of(next).sorted() == chores_of(first).sorted()
     expect next.treats == first.treats and saved_plan(mom) == first
   })
 }
@@ -132,7 +138,8 @@ test "if a child claims a square while a parent is editing, the rest can still b
 
     tab.click("Save the board")
     plan = saved_plan(mom)
-    expect plan.treats[0] == "Circus" and plan.chores.sorted() == small_plan().chores.sorted()
+    expect plan.treats[0] == "Circus"
+      and chores_of(plan).sorted() == chores_of(small_plan()).sorted()
   })
 }
 
@@ -149,7 +156,7 @@ test "two parents who edit at once keep both their changes" with test_tabs {
     his.click("Save the board")  // This press only shows him her change.
     wait(1s)
     his.click("Save the board")
-    expect saved_plan(mom).chores[0] == "Mop" and saved_plan(mom).treats[0] == "Circus"
+    expect saved_plan(mom).chores[0].text == "Mop" and saved_plan(mom).treats[0] == "Circus"
   })
 }
 
@@ -161,7 +168,7 @@ test "the planner keeps up if the board is resized and then begun meanwhile" wit
     his.type("Row 1, column 1", "Mop")
     larger = Plan {
       side: 4,
-      chores: List.filled(16, Chore("Cat")),
+      chores: List.filled(16, PlannedChore { text: "Cat" }),
       treats: List.filled(10, Treat("Zoo")),
     }
 
@@ -177,7 +184,7 @@ test "the planner keeps up if the board is resized and then begun meanwhile" wit
 pub fn numbered_plan(side: Side) -> Plan {
   Plan {
     side,
-    chores: grid.positions(side).map(at => Chore("Job {at}")),
+    chores: grid.positions(side).map(at => PlannedChore { text: "Job {at}" }),
     treats: grid.lines(side).map(line => Treat("Treat {line}")),
   }
 }
@@ -197,7 +204,7 @@ test "if one parent enlarges the board, the other's chores stay put and can be s
     his.click("Keep mine")
     wait(1s)
     his.click("Save the board")
-    expect saved_plan(mom).chores[..5] == ["Dishes", "Beds", "Cat", "Job 3", "Mop"]
+    expect chores_of(saved_plan(mom))[..5] == ["Dishes", "Beds", "Cat", "Job 3", "Mop"]
     expect saved_plan(mom).treats == numbered_plan(4).treats
   })
 }
@@ -216,7 +223,7 @@ test "whatever is saved meanwhile, the planner has a field for everything, and c
     }
 
     var theirs = numbered_plan(each(3, 4, 5))
-    (theirs.chores[0], theirs.treats[0]) = ("Cat", "Zoo")
+    (theirs.chores[0].text, theirs.treats[0]) = ("Cat", "Zoo")
     plan_week(mom, plan: theirs)
     if each(false, true) { get_ready(child_of(mom, "Mia"), "Cat") }
     wait(5s)
@@ -270,7 +277,7 @@ test "a parent who has changed nothing is asked nothing, and their save changes 
     theirs = numbered_plan(each(3, 4))
     plan_week(mom, plan: theirs)
     for at in 0..each(0, 1, 4) {
-      finish(mom, if at == 0 { mia } else { leo }, [theirs.chores[at]])
+      finish(mom, if at == 0 { mia } else { leo }, [theirs.chores[at].text])
     }
 
     if is_hidden { tab.show() }

@@ -6,7 +6,7 @@ import ./children { child_of }
 import ./families { founder }
 import ./main { play }
 import ./parkers { get_ready, seen }
-import ./plans { monday, numbered_plan, plan_week, small_plan }
+import ./plans { chores_of, monday, numbered_plan, plan_week, small_plan }
 
 with scenarios
 
@@ -32,7 +32,7 @@ test "the largest family can play a whole board in a day, with every chore sent 
     (mom, plan) = (founder("Mom"), numbered_plan(5))
     team = List.filled_by(29, i => child_of(mom, "kid{i}"))
     plan_week(mom, plan: plan)
-    for at, chore in plan.chores {
+    for at, chore in chores_of(plan) {
       get_ready(team[at], chore)
       for _ in 0..2 {
         mom.send(Server.squares.send_back(seen(mom, chore), "Once more"))

@@ -63,7 +63,7 @@ test "nobody claims a chore that was renamed, or approves work that they haven't
     Parkers { mom, mia, leo, .. } = the_parkers()
     beds = seen(mia, "Beds")
     var harder = small_plan()
-    harder.chores[1] = "Clear the attic"
+    harder.chores[1].text = "Clear the attic"
     plan_week(mom, plan: harder)
     expect mia.send(Server.squares.claim(beds)) fails e and e.code == "changed_elsewhere"
 
@@ -100,14 +100,14 @@ test "a plan can be revised around what's claimed and won, but not over it" {
     finish(mom, leo, ["Dishes", "Beds"])
     finish(mom, mia, ["Cat"])
     var plan = small_plan()
-    (plan.chores[8], plan.treats[1]) = ("Mop", "Circus")
+    (plan.chores[8].text, plan.treats[1]) = ("Mop", "Circus")
     plan_week(mom, plan: plan)
     expect board_of(mia).lines[0].outcome is :won and board_of(mia).lines[1].treat == "Circus"
 
     plan.treats[0] = "Broccoli"
     expect plan_week(mom, plan: plan) fails e
       and e.message == "“Pizza” has been won, so it has to stay."
-    plan.chores[2] = "Dog"
+    plan.chores[2].text = "Dog"
     expect plan_week(mom, plan: plan) fails e and e.message.starts_with("“Cat” has been claimed")
 
     larger = plans.Plan {

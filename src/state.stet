@@ -141,13 +141,13 @@ pub State is saved_state.Stored {
     proved require kept_no_strays
 
     kept_plans = tx.keeps_rule(
-      "only a parent changes the chores and treats",
+      "only a parent changes the chores, limits and treats",
       boards_follow(before, after, user_id, fair_play.only_parents_plan),
     )
     proved require kept_plans
 
     kept_chores = tx.keeps_rule(
-      "no chore changes once it's claimed",
+      "neither a chore nor its limits change once it's claimed",
       boards_follow(before, after, user_id, fair_play.claimed_chores_stay),
     )
     proved require kept_chores

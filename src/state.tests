@@ -1,5 +1,6 @@
 // These tests break each rule in `State.rules` on purpose. The mutations never do, so nothing else
 // would notice if a rule were weakened or removed.
+import ../share/chore_limits { Limits }
 import ./board { sketched }
 import ./family { Child, Invitation, Parent, Profile, Settings }
 import ./plans { monday, next_monday }
@@ -172,6 +173,16 @@ test "no chore changes once it's claimed" {
     .is_empty()
 }
 
+fn some_limit() -> Limits { each(Limits { children: ["m"] }, Limits { days: [:friday] }) }
+
+test "only a parent changes a square's limits, and not while it's held or approved" {
+  limits = some_limit()
+  expect who_may(". . . / . . . / . . .", it => it.squares[0].limits = limits) == ["mom"]
+  taken: Text = "{each("m", "m?", "M")} . . / . . . / . . ."
+  expect who_may(taken, it => it.squares[0].limits = limits).is_empty()
+  expect who_may(taken, it => it.squares[0] = Square { chore: "Chore 0", limits }).is_empty()
+}
+
 test "a begun board keeps its size, or scattered squares could become a winning line" {
   scattered = ". . . M / L M . . / . . . . / . . . ."
   expect who_may(scattered, it => it = sketched(". . . / M L M / . . .")).is_empty()
@@ -284,9 +295,10 @@ test "a square that's held can still be finished after its week" {
 
 test "only this week and next are planned" {
   var was = some(top_row(". . .")), now = top_row(". . .")
-  match each("new", "chore", "treat") {
+  match each("new", "chore", "limit", "treat") {
     "new" => was = none
     "chore" => now.squares[8].chore = "Nap"
+    "limit" => now.squares[8].limits = some_limit()
     else => now.prizes[7].treat = "A pony"
   }
 

@@ -2,30 +2,41 @@
 // return them.
 import editing { Draft }
 import random
+import ../../share/chore_limits { Limits }
 import ../../share/grid { Direction, Side }
-import ../../src/plans { Plan, Planning }
+import ../../src/plans { Plan, PlannedChore, Planning }
 import ./ideas { Idea }
 
 // What's in the fields, which may be blank or too long.
-data Typed { chores: List<Text>, treats: List<Text> }
+data Typed { chores: List<TypedChore>, treats: List<Text> }
+data TypedChore { text: Text, limits: Limits = Limits {} }
 
 fn typed_in(draft: Draft<Plan?>) -> Typed {
   Typed {
-    chores: draft.chores.map(chore => Text(chore.text())),
+    chores: draft.chores.map(chore => TypedChore { text: chore.text.text(), limits: limits_in(chore) }),
     treats: draft.treats.map(treat => Text(treat.text())),
   }
 }
 
-fn words_of(plan: Plan) -> Typed {
-  Typed { chores: plan.chores.map(it => Text(it)), treats: plan.treats.map(it => Text(it)) }
+pub fn limits_in(chore: Draft<PlannedChore>) -> Limits {
+  chore.limits.value() else panic("limits are only ever set whole")
 }
 
-fn Typed.all(self) -> List<Text> { @chores + @treats }
+fn words_of(plan: Plan) -> Typed {
+  Typed { chores: plan.chores.map(it => TypedChore { text: it.text, limits: it.limits }), treats: plan.treats.map(it => Text(it)) }
+}
+
+fn Typed.all(self) -> List<Text> { @chores.map(chore => chore.text) + @treats }
 
 fn retype(edit draft: Draft<Plan?>, typed: Typed) -> List<Text> {
   replaced = typed_in(draft).all().filter(text => not typed.all().has(text))
   draft.chores.clear()
-  for chore in typed.chores { editing.enter(edit draft.chores.add(), chore) }
+  for chore in typed.chores {
+    edit added = draft.chores.add()
+    editing.enter(edit added.text, chore.text)
+    added.limits.set(chore.limits)
+  }
+
   draft.treats.clear()
   for treat in typed.treats { editing.enter(edit draft.treats.add(), treat) }
   replaced
@@ -58,7 +69,7 @@ pub fn resize(edit draft: Draft<Plan?>, side: Side) -> List<Text> {
 fn laid_out(side: Side, sources: [Typed]) -> Typed {
   Typed {
     chores: grid.positions(side)
-      .map(at => Text(sources.filter_map(it => it.chore_at(at / side, at % side)).first() else "")),
+      .map(at => sources.filter_map(it => it.chore_at(at / side, at % side)).first() else TypedChore { text: "" }),
     treats: grid.lines(side).map(
       line => Text(
         sources.filter_map(it => it.treat_for(grid.direction(side, line))).first() else ""
@@ -69,7 +80,7 @@ fn laid_out(side: Side, sources: [Typed]) -> Typed {
 
 // Another parent's size, chores and treats are merged into the draft separately. So these two go by
 // the length of their own list, which needn't match the draft's size.
-fn Typed.chore_at(self, row: Int, column: Int) -> Text? {
+fn Typed.chore_at(self, row: Int, column: Int) -> TypedChore? {
   side = try grid.sides.first_where(it => grid.square_count(it) == @chores.size)
   if row < side and column < side { @chores[row * side + column] } else { none }
 }
@@ -81,7 +92,9 @@ fn Typed.treat_for(self, direction: Direction) -> Text? {
 
 pub fn fill_blanks(edit draft: Draft<Plan?>, seed: u64) {
   var typed = typed_in(draft)
-  fill_from(edit typed.chores, ideas.chores, seed)
+  var texts = typed.chores.map(chore => chore.text)
+  fill_from(edit texts, ideas.chores, seed)
+  for at, text in texts { typed.chores[at].text = text }
   fill_from(edit typed.treats, ideas.treats, seed)
   _ = retype(edit draft, typed)
 }
@@ -114,18 +127,21 @@ pub fn keep_up(edit draft: Draft<Plan?>, planning: Planning) -> List<Text> {
 
   // The field of a claimed chore or a won treat is disabled, so whatever was typed or shuffled
   // there has to be put back.
+  fixed = words_of(saved).chores
   for at in planning.fixed_chores {
-    moved_to = grid.positions(saved.side).first_where(other => {
-      typed.chores[other] == saved.chores[at] and typed.chores[other] != saved.chores[other]
-    })
-
-    if typed.chores[at] != saved.chores[at] and moved_to is some(other) {
-      typed.chores.swap(at, other)
-    }
-
-    typed.chores[at] = saved.chores[at]
+    typed.chores.swap(at, moved_to(typed.chores, fixed, at))
+    typed.chores[at] = fixed[at]
   }
 
   for line in planning.fixed_treats { typed.treats[line] = saved.treats[line] }
   if typed == typed_in(draft) { [] } else { retype(edit draft, typed) }
+}
+
+// Where the chore that's saved at `at` is among the typed ones, or else `at`. Two chores may differ
+// only in their limits, so one that matches in those too is the best guess.
+fn moved_to(typed: [TypedChore], saved: [TypedChore], at: Size) -> Size {
+  places = [at] + List.filled_by(typed.size, other => other).filter(other => typed[other] != saved[other])
+  places.first_where(other => typed[other] == saved[at])
+    else places.first_where(other => typed[other].text == saved[at].text)
+    else at
 }

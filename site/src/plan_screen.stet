@@ -67,10 +67,10 @@ view PlanScreen(week: Date) at "/plan/{week}" in FamilyLayout {
           for at, chore in @draft.chores key at {
             <div class="chore">
               <span class="picture" aria-hidden="true">
-                if not chore.text().is_blank() { {ideas.chore_emoji(chore.text())} }
+                if not chore.text.text().is_blank() { {ideas.chore_emoji(chore.text.text())} }
               </span>
               <IdeaField
-                text={edit @draft.chores[at]}
+                text={edit @draft.chores[at].text}
                 among={ideas.chores}
                 aria-label="Row {at / @side + 1}, column {at % @side + 1}"
                 placeholder="Chore"

@@ -1,0 +1,141 @@
+// A parent says who a chore is for, and on which days.
+import calls { Edit }
+import test_tabs { css }
+import server/scenarios { TestClient, kill, start, wait }
+import ../share/chore_limits { Limits }
+import ./children { child_of, listed_child }
+import ./families { founder }
+import ./main { play }
+import ./parents { id_of, partner_of }
+import ./parkers { Parkers, finish, get_ready, limit, limits_for, the_parkers }
+import ./plans { Plan, PlannedChore, monday, next_monday, plan_week, saved_plan, small_plan }
+
+with scenarios, test_tabs
+
+fn limited(plan: Plan) -> List<PlannedChore> {
+  plan.chores.filter(chore => chore.limits != Limits {})
+}
+
+test "a square can't be for a parent or for another family's child, and a child can't limit one" {
+  play(() => {
+    Parkers { mom, mia, .. } = the_parkers()
+    neighbor = founder("neighbor")
+    _ = child_of(neighbor, "Sam")
+    var plan = small_plan()
+    for stranger in [id_of(mom), listed_child(neighbor, "Sam").id, ""] {
+      plan.chores[4].limits.children = [listed_child(mom, "Mia").id, stranger]
+      expect plan_week(mom, plan: plan) fails e
+        and e.message == "“Socks” can only be for children in your family."
+    }
+
+    plan.chores[4].limits = limits_for(mom, ["Mia"])
+    expect mia.send(Server.plans.save(monday, Edit.of(some(small_plan()), some(plan)))) fails e
+      and e.message == "Only a parent can do that."
+    expect saved_plan(mom) == small_plan()
+  })
+}
+
+// The types can't hold these, so the request is edited as text.
+test "a plan with a square for no child or no day, or for one twice, is refused" {
+  play(() => {
+    mom = the_parkers().mom
+    var plan = small_plan()
+    plan.chores[4].limits = limits_for(mom, ["Mia"], [:friday])
+    saving = Server.plans.save(monday, Edit.of(some(small_plan()), some(plan)))
+    for (choice, reason) in [
+      (Text("\"{listed_child(mom, "Mia").id}\""), "Choose one or more children, once each."),
+      (Text(`"friday"`), "Choose one or more days, once each."),
+    ] {
+      for choices in [Text(""), "{choice},{choice}"] {
+        reply = mom.post(saving.path, saving.body.replace(choice, choices))
+        expect reply.status() == 400 and reply.contains(reason)
+      }
+    }
+
+    expect saved_plan(mom) == small_plan()
+    expect mom.post(saving.path, saving.body).status() == 200 and saved_plan(mom) == plan
+  })
+}
+
+test "the limits of a square that's held or approved can't change" {
+  play(() => {
+    Parkers { mom, mia, .. } = the_parkers()
+    limit(mom, "Cat", ["Mia"], [:monday])
+    before = saved_plan(mom)
+    if each(true, false) { get_ready(mia, "Cat") } else { finish(mom, mia, ["Cat"]) }
+    reason = "“Cat” has been claimed, so its limits can't change."
+    expect limit(mom, "Cat", ["Leo"], [:monday]) fails e and e.message == reason
+    expect limit(mom, "Cat", ["Mia"]) fails e and e.message == reason
+    expect saved_plan(mom) == before
+
+    limit(mom, "Beds", ["Leo"])
+    expect limited(saved_plan(mom)).map(chore => chore.text) == ["Beds", "Cat"]
+  })
+}
+
+test "limits go with their chore through a copy, a shuffle, a new size and a restart" {
+  play(() => {
+    mom = the_parkers().mom
+    limit(mom, "Trash", ["Leo"], [:thursday])
+    tab = mom.open_tab("/plan/{next_monday}")
+    tab.click("Copy the last board")
+    while tab.value("Row 2, column 1") == "Trash" { tab.click("Shuffle") }
+    for button in ["4 × 4", "Fill the blanks with ideas", "Save the board"] { tab.click(button) }
+
+    kill()
+    start([])
+    next = saved_plan(mom, next_monday)
+    expect next.side == 4 and next.chores[4].text != "Trash"
+    expect limited(next)
+      == [PlannedChore { text: "Trash", limits: limits_for(mom, ["Leo"], [:thursday]) }]
+  })
+}
+
+test "retyping a chore keeps its limits, even by way of a blank" {
+  play(() => {
+    mom = the_parkers().mom
+    limit(mom, "Trash", ["Leo"], [:thursday])
+    tab = mom.open_tab("/plan/{monday}")
+    tab.type("Row 2, column 1", each("", "Bins"))
+    tab.click("Fill the blanks with ideas")
+    tab.click("Save the board")
+    chore = saved_plan(mom).chores[3]
+    expect chore.text != "Trash" and chore.limits == limits_for(mom, ["Leo"], [:thursday])
+  })
+}
+
+test "a claim during a shuffle loses none of the chores that differ only in their limits" {
+  play(() => {
+    Parkers { mom, mia, .. } = the_parkers()
+    var plan = small_plan()
+    for at, day in chore_limits.Day.all {
+      plan.chores[at] = PlannedChore { text: "Dishes", limits: Limits { days: [day] } }
+    }
+
+    plan_week(mom, plan: plan)
+    tab = mom.open_tab("/plan/{monday}")
+    for _ in 0..each(1, 2, 3) { tab.click("Shuffle") }
+    get_ready(mia, "Dishes")
+    wait(5s)
+    tab.click("Save the board")
+    shuffled = saved_plan(mom).chores
+    expect shuffled != plan.chores and plan.chores.all(chore => shuffled.has(chore))
+  })
+}
+
+test "one parent's shuffle can't give the other's new limit to a different chore" {
+  play(() => {
+    mom = the_parkers().mom
+    his = partner_of(mom, "Dad").open_tab("/plan/{monday}")
+    his.click("Shuffle")
+    limit(mom, "Trash", ["Leo"])
+    wait(5s)
+    his.click("Save the board")
+    keeps_his = each(true, false)
+    his.click(if keeps_his { "Keep mine" } else { "Use theirs" })
+    wait(1s)
+    his.click("Save the board")
+    expect limited(saved_plan(mom)).map(chore => Text(chore.text))
+      == if keeps_his { [] } else { ["Trash"] }
+  })
+}
