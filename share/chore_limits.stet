@@ -1,4 +1,5 @@
 // Who may claim a square, and on which days.
+import time { Date }
 
 pub table Day | label: Str {
   monday | "Monday"
@@ -10,6 +11,12 @@ pub table Day | label: Str {
   sunday | "Sunday"
 }
 
+pub fn day_of(date: Date) -> Day {
+  claim Int(result) + 1 == date.weekday()
+
+  Day.all[date.weekday() - 1]
+}
+
 pub type ChildIds = List<Text>
   where not it.is_empty() and Set.of(it).size == it.size, "Choose one or more children, once each."
 
@@ -19,4 +26,17 @@ pub type Days = List<Day>
 pub data Limits {
   children: ChildIds? = none,  // none for anyone, including a child who is added later
   days: Days? = none,  // none for any day
+}
+
+pub fn Limits.is_for(self, child: Str) -> Bool {
+  // The rules, the moves and the hints all call this, so no other proof would notice a mistake in it.
+  claim result == (@children is not some(chosen) or any id in chosen { id == child })
+
+  @children?.has(child) else true
+}
+
+pub fn Limits.is_on(self, day: Day) -> Bool {
+  claim result == (@days is not some(chosen) or any other in chosen { other == day })
+
+  @days?.has(day) else true
 }

@@ -138,13 +138,16 @@ pub fn Viewer.week_held_by(self, db: State, child_id: Str) -> Date? {
 
 pub fn Viewer.turn(self, db: State, week: Date, now: Moment) -> Turn {
   claim result.is_this_week == (week == @family.this_week(now))
+  claim result.today == @family.weekday(now)
   claim result.holds_on_another_board
     == any other: Date { other != week and db.holds_in(@reader.owner, other, @id) }
 
   Turn {
     user_id: @id,
     role: @role,
+    children: @family.children,
     now,
+    today: @family.weekday(now),
     is_this_week: week == @family.this_week(now),
     holds_on_another_board: @week_held_by(db, @id) is some(other) and other != week,
   }

@@ -1,5 +1,6 @@
 // The rules of the game, each as a test of one change to a saved board. `State.rules` holds every
 // mutation to them. They say nothing of how a change was made, so they don't share its mistakes.
+import ../share/chore_limits { Day }
 import ../share/grid { max_squares }
 import ./board { Board, Progress, Square }
 import ./family { Role }
@@ -16,6 +17,7 @@ pub spec fn is_fair(change: BoardChange) -> Bool {
     and claimed_chores_stay(change)
     and one_square_each(change)
     and squares_move_fairly(change)
+    and squares_go_to_their_children(change)
     and wins_last(change)
     and only_won_treats_are_given(change)
 }
@@ -54,6 +56,23 @@ pub fn claimed_chores_stay(change: BoardChange) -> Bool {
 pub fn takes_a_square(before: Board?, after: Board?) -> Bool {
   any position in 0..max_squares {
     progress_at(before, position) is :open and progress_at(after, position) is not :open
+  }
+}
+
+// Whether each square that has just been taken may be claimed on this day.
+pub fn claims_are_on(day: Day, before: Board?, after: Board?) -> Bool {
+  every position in 0..max_squares {
+    progress_at(before, position) is not :open
+      or progress_at(after, position) is :open
+      or square_at(before, position)?.limits.is_on(day) == true
+  }
+}
+
+pub fn squares_go_to_their_children(change: BoardChange) -> Bool {
+  every position in 0..max_squares {
+    progress_at(change.before, position) is not :open
+      or progress_at(change.after, position).holder() is not some(child)
+      or square_at(change.before, position)?.limits.is_for(child) == true
   }
 }
 

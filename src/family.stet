@@ -2,6 +2,7 @@
 import calls
 import time { Date }
 import tzdata
+import ../share/chore_limits { Day }
 import ../share/mascots { Mascot }
 
 // A family is one row, so it has to stay small.
@@ -108,5 +109,7 @@ pub fn Family.can_plan(self, week: Date, now: Moment) -> Bool {
 pub fn Family.today(self, now: Moment) -> Date {
   tzdata.load(@settings.time_zone)?.to_local(now).date else panic("an unknown zone isn't saved")
 }
+
+pub fn Family.weekday(self, now: Moment) -> Day { chore_limits.day_of(@today(now)) }
 
 pub fn is_time_zone(name: Str) -> Bool { tzdata.names().has(name) }

@@ -1,16 +1,19 @@
 // What each person can do to a square, and what that makes of it.
 import calls
-import ./board { Board, Note, Progress }
+import ../share/chore_limits { Day, Limits }
+import ./board { Board, Note, Progress, Square }
 import ./fair_play { BoardChange }
-import ./family { Role }
+import ./family { Child, Role }
 
 pub type Move = claim | mark_ready | release | approve | send_back | reopen
 
-// Who is making a move, with what the board itself can't tell about them or the date.
+// Who is making a move, with what the board itself can't tell about them, their family or the date.
 pub data Turn {
   user_id: Text,
   role: Role,
+  children: List<Child>,
   now: Moment,
+  today: Day,
   is_this_week: Bool,
   holds_on_another_board: Bool,
 }
@@ -37,16 +40,34 @@ table step_refusal(move: Move, standing: Standing, progress: Progress) -> Str? {
 }
 
 // Returns why a move can't be made, or none if it can. The page offers just the moves that can.
-pub fn refusal(current: Board, position: Size, move: Move, turn: Turn) -> Str? {
-  progress = current.squares[position].progress
+pub fn refusal(current: Board, position: Size, move: Move, turn: Turn) -> Text? {
+  Square { limits, progress, .. } = current.squares[position]
   if step_refusal(move, standing(progress, turn), progress) is some(reason) { return reason }
   match move {
     :claim if not turn.is_this_week => "You can only claim a square on this week's board."
+    :claim if not limits.is_for(turn.user_id) => who_it_is_for(limits, turn.children)
+    :claim if not limits.is_on(turn.today) => when_it_is_for(limits)
     :claim if turn.holds_on_another_board or current.held_by(turn.user_id) is not none =>
       "You already have a square. You can claim another once it's approved, or if you give it back."
     :reopen if current.is_in_won_line(position) => "That square is in a winning line, so it stays."
     else => none
   }
+}
+
+fn who_it_is_for(limits: Limits, children: [Child]) -> Text {
+  chosen = children.filter(child => limits.is_for(child.id))
+  present = chosen.filter(child => not child.has_left)
+  if not present.is_empty() { return "That square is for {names_of(present)}." }
+  "That square is for {names_of(chosen)}, who {if chosen.size == 1 { "was" } else { "were" }} removed."
+}
+
+fn names_of(children: [Child]) -> Text {
+  children.map(child => Text(child.profile.name)).join(" and ")
+}
+
+fn when_it_is_for(limits: Limits) -> Text {
+  days = Day.all.filter(day => limits.is_on(day)).map(day => Text(day.label))
+  "That square can only be claimed on {days.join(" or ")}."
 }
 
 fn standing(progress: Progress, turn: Turn) -> Standing {
@@ -72,6 +93,7 @@ pub fn make(current: Board, position: Size, move: Move, turn: Turn, note: Note =
   }
 
   claim if succeeds { not fair_play.changes_the_plan(current, result) }
+  claim if succeeds { fair_play.claims_are_on(turn.today, current, result) }
   claim if succeeds and move is not :claim { not fair_play.takes_a_square(current, result) }
 
   // The store's rules would all hold if every move were refused, so these say when one is accepted.
@@ -79,6 +101,8 @@ pub fn make(current: Board, position: Size, move: Move, turn: Turn, note: Note =
     succeeds
       == (turn.role is :child
         and turn.is_this_week
+        and current.squares[position].limits.is_for(turn.user_id)
+        and current.squares[position].limits.is_on(turn.today)
         and not turn.holds_on_another_board
         and was is :open
         and every square in current.squares { square.progress.holder() != turn.user_id })
@@ -146,6 +170,8 @@ pub spec fn leads_to(
 pub spec fn only_progress_differs(was: Board, now: Board, position: Size) -> Bool {
   opaque
   now.side == was.side and now.prizes == was.prizes and every at, square in was.squares {
-    now.squares[at].chore == square.chore and now.squares[at].limits == square.limits and (at == position or now.squares[at] == square)
+    now.squares[at].chore == square.chore
+      and now.squares[at].limits == square.limits
+      and (at == position or now.squares[at] == square)
   }
 }

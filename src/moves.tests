@@ -2,7 +2,15 @@ import ./board { sketched }
 
 pub fn turn_of(user_id: Str) -> Turn {
   role: Role = if user_id == "mom" { :parent } else { :child }
-  Turn { user_id, role, now: Moment.epoch(), is_this_week: true, holds_on_another_board: false }
+  Turn {
+    user_id,
+    role,
+    children: [],
+    now: Moment.epoch(),
+    today: :wednesday,
+    is_this_week: true,
+    holds_on_another_board: false,
+  }
 }
 
 // The moves that can be made on the first square.
@@ -51,4 +59,15 @@ test "after its week a square can be finished, but not claimed" {
 test "a square can be reopened unless it's in a winning line" {
   expect offered(sketched("M M M / L A L / . . ."), turn_of("mom")) == [:reopen]
   expect offered(sketched("M M M / . L . / . . M"), turn_of("mom")).is_empty()
+}
+
+test "a square's limits stop a claim, and no other move" {
+  var current = sketched("{each(".", "m", "m?", "M")} . . / . . . / . . .")
+  unlimited = everyones_moves(current)
+  is_free = current.is_untouched()
+
+  current.squares[0].limits = Limits { children: ["m"], days: [:monday, :wednesday] }
+  expect everyones_moves(current) == if is_free { ["", "claim", ""] } else { unlimited }
+  current.squares[0].limits.days = [:tuesday, :thursday]
+  expect everyones_moves(current) == if is_free { ["", "", ""] } else { unlimited }
 }

@@ -25,8 +25,8 @@ pub type Parkers {
 //     Trash    Socks   Plants   Movie
 //     Toys     Table   Sweep    Park
 //     Cookies  Swim    Games    Pancakes
-pub fn the_parkers() -> Parkers {
-  mom = founder("Mom")
+pub fn the_parkers(time_zone: Str = "UTC") -> Parkers {
+  mom = founder("Mom", time_zone: time_zone)
   plan_week(mom)
   mia = child_of(mom, "Mia", :fox)
   leo = child_of(mom, "Leo", :frog)

@@ -169,6 +169,12 @@ pub State is saved_state.Stored {
     )
     proved require kept_steps
 
+    kept_chosen = tx.keeps_rule(
+      "a child only claims a square that's for them",
+      boards_follow(before, after, user_id, fair_play.squares_go_to_their_children),
+    )
+    proved require kept_chosen
+
     kept_wins = tx.keeps_rule(
       "a line wins once, and keeps its treat",
       boards_follow(before, after, user_id, fair_play.wins_last),
@@ -189,6 +195,16 @@ pub State is saved_state.Stored {
     kept_claim_week =
       tx.keeps_rule("a square is only claimed on this week's board", is_claimed_in_time)
     proved require kept_claim_week
+
+    is_claimed_on_its_day = boards.all_changes(before.boards, ((id, _), old_row, new_row) => {
+      not fair_play.takes_a_square(opened(old_row), opened(new_row))
+        or (opened(before.families.get(id)) is some(owners)
+          and fair_play.claims_are_on(owners.weekday(now), opened(old_row), opened(new_row)))
+    })
+
+    kept_claim_day =
+      tx.keeps_rule("a square is only claimed on one of its days", is_claimed_on_its_day)
+    proved require kept_claim_day
 
     is_planned_in_time = boards.all_changes(before.boards, ((id, week), old_row, new_row) => {
       (new_row is none and not families.has(id))

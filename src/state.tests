@@ -287,6 +287,31 @@ test "a square is only claimed on this week's board" {
   expect not may_claim_at(each("2027-02-28T23:59:59", "2027-03-08T00:00:00", "2999-03-01T12:00:00"))
 }
 
+fn limited(row: Str, limits: Limits) -> Board {
+  var saved = top_row(row)
+  saved.squares[0].limits = limits
+  saved
+}
+
+test "a child only claims a square that's for them" {
+  limits = Limits { children: ["l"] }
+  expect may_save_board("l", limited(". . .", limits), limited("l . .", limits))
+  expect not may_save_board(
+    "m",
+    limited(". . .", limits),
+    each(limited("m . .", limits), top_row("m . .")),
+  )
+}
+
+test "a square is only claimed on one of its days, and can be finished on any" {
+  limits = Limits { days: [:thursday] }
+  (free, held) = (limited(". . .", limits), limited("m . .", limits))
+  (early, late) = ("2027-03-03T23:59:59", "2027-03-05T00:00:00")
+  expect may_save_at(each("2027-03-04T00:00:00", "2027-03-04T23:59:59"), "m", monday, free, held)
+  expect not may_save_at(each(early, late), "m", monday, free, held)
+  expect may_save_at(late, "m", monday, held, limited("m? . .", limits))
+}
+
 test "a square that's held can still be finished after its week" {
   late = "2027-03-20T12:00:00"
   expect may_save_at(late, "m", monday, top_row("m . ."), top_row(each("m? . .", ". . .")))
