@@ -40,3 +40,10 @@ pub fn Limits.is_on(self, day: Day) -> Bool {
 
   @days?.has(day) else true
 }
+
+// Whether it may be claimed on this day, or later in the same week.
+pub fn Limits.has_day_from(self, first: Day) -> Bool {
+  claim result == any day: Day { Int(day) >= Int(first) and @is_on(day) }
+
+  Day.all.any(day => Int(day) >= Int(first) and @is_on(day))
+}

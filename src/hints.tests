@@ -1,12 +1,13 @@
 import calls { Seen }
 import test_tabs { BrowserTab, css }
-import server/scenarios { wait }
+import server/scenarios { TestClient, wait }
 import ./board { Treat }
-import ./children { child_of, listed_child }
+import ./children { child_of, listed_child, remove_child }
 import ./families { founder }
 import ./main { play }
-import ./parkers { Foursome, Parkers, finish, get_ready, the_foursome, the_parkers }
+import ./parkers { Foursome, Parkers, finish, get_ready, limit, seen, the_foursome, the_parkers }
 import ./plans { Plan, PlannedChore, plan_week }
+import ./squares
 import ./treats
 
 with scenarios, test_tabs
@@ -164,5 +165,75 @@ test "once a week is over, no hint asks for a child who can no longer claim the 
     tab = mia.open_tab("/week/2027-03-01")
     expect highlights(tab) == [] and tab.texts(css(".stake")) == []
     expect tab.texts(css(".in-hand h3")) == ["Cat"]
+  })
+}
+
+// ## With limits
+
+test "a highlight names only the children whom its square is for" {
+  play(() => {
+    Parkers { mom, mia, .. } = the_parkers()
+    finish(mom, mia, ["Dishes", "Beds"])
+    expect highlights(mia.open_tab("/")) == ["Cat: Needs Leo or Ava"]
+    limit(mom, "Cat", ["Mia", "Leo"])
+    expect highlights(mia.open_tab("/")) == ["Cat: Needs Leo"]
+    limit(mom, "Cat", ["Mia"])
+    tab = mia.open_tab("/")
+    expect highlights(tab) == ["Cat: Needs another child"]
+
+    tab.click("Cat: Up for grabs")
+    expect tab.texts(css(".stake"))
+      == ["You did the rest of Row 1 alone. To win “Pizza”, another child has to do this."]
+    finish(mom, mia, ["Cat"])
+    expect mom.send(Server.treats.shelf()).owed.is_empty()
+  })
+}
+
+test "a square is only anyone's, or a pick, if it's for every present child" {
+  play(() => {
+    Parkers { mom, mia, leo, .. } = the_parkers()
+    finish(mom, mia, ["Dishes", "Beds"])
+    finish(mom, leo, ["Plants", "Sweep"])
+    limit(mom, "Cat", ["Mia", "Leo"])
+    limit(mom, "Socks", ["Leo", "Ava"])
+    tab = mom.open_tab("/")
+    expect highlights(tab) == ["Cat: Needs Mia or Leo", "Socks: Needs Leo or Ava"]
+    expect tab.texts(css(".finish b")) == ["Pizza 🍕", "Games 🎲", "Pancakes 🥞"]
+    expect tab.texts(css(".finish small"))
+      == ["if Leo does “Cat”", "if Mia does “Cat”", "if Leo or Ava does “Socks”"]
+
+    remove_child(mom, "Ava")
+    tab.reload()
+    expect highlights(tab) == ["Cat: Pick a treat!", "Socks: Needs Leo"]
+  })
+}
+
+// An open tab asks for news every two seconds, which would make a day's wait slow.
+fn glance(viewer: TestClient) -> List<Text> {
+  tab = viewer.open_tab("/")
+  shown = highlights(tab)
+  tab.close()
+  shown
+}
+
+test "a square glows until its last day, and then only for a holder who would win" {
+  play(() => {
+    Parkers { mom, mia, leo, .. } = the_parkers()
+    limit(mom, "Cat", [], [:tuesday])
+    finish(mom, mia, ["Dishes", "Beds"])
+    expect glance(leo) == ["Cat: Needs Leo or Ava"]
+    expect leo.send(Server.squares.claim(seen(leo, "Cat"))) fails e and e.kind is :forbidden
+
+    wait(24h)
+    expect glance(mia) == ["Cat: Needs Leo or Ava"]
+    holder = each("nobody", "Mia", "Leo")
+    if holder != "nobody" {
+      (if holder == "Mia" { mia } else { leo }).send(Server.squares.claim(seen(mom, "Cat")))
+    }
+
+    wait(24h)
+    tab = mom.open_tab("/")
+    expect highlights(tab) == if holder == "Leo" { ["Cat: Bingo next!"] } else { [] }
+    expect tab.texts(css(".finish b")) == if holder == "Leo" { ["Pizza 🍕"] } else { [] }
   })
 }

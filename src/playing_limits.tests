@@ -52,6 +52,7 @@ test "a square opens at the family's midnight, and can be finished after its day
     expect not tab.is_visible("I'll do it!")
     wait(15s)
     tab.click("I'll do it!")
+    tab.close()
 
     wait(24h)
     leo.send(Server.squares.mark_ready(seen(leo, "Trash")))

@@ -1,7 +1,8 @@
 // A square, with what else one viewer is told about it.
 import time { Date }
+import ../share/chore_limits { Limits }
 import ../share/grid { Side }
-import ./board { Board }
+import ./board { Board, Square }
 import ./family { Child, Family }
 import ./hints
 import ./moves { Move, Turn }
@@ -17,7 +18,8 @@ pub data Tile {
   best_winners: Winners?,  // those who would win the most of those lines, if there are any
 }
 
-// With `anyone_picks`, each child would win as many lines, but not the same ones.
+// The first two are only for a square that every present child may do. With `anyone_picks`, each
+// child would win as many lines, but not the same ones.
 pub type Winners = anyone | anyone_picks | only(names: List<Text>)
 
 // A line that a square would finish.
@@ -33,6 +35,8 @@ pub fn tile(owners: Family, turn: Turn, week: Date, saved: Board, position: Size
   require position < saved.squares.size
 
   spec holder = saved.squares[position].progress.holder()
+  spec its_limits = saved.squares[position].limits
+  spec has_day_left = turn.is_this_week and its_limits.has_day_from(turn.today)
   claim every move: Move {
     result.moves.has(move) == (moves.refusal(saved, position, move, turn) is none)
   }
@@ -40,14 +44,14 @@ pub fn tile(owners: Family, turn: Turn, week: Date, saved: Board, position: Size
   // Each line that's at stake is listed once, and no other is.
   claim every line: Size {
     (any finish in result.finishes { finish.line == line })
-      == is_at_stake(saved, position, line, turn.is_this_week)
+      == is_at_stake(saved, position, line, has_day_left)
   }
 
   claim every i in 1..result.finishes.size { result.finishes[i - 1].line < result.finishes[i].line }
   claim every finish in result.finishes {
     finish.side == saved.side
       and finish.treat == saved.prizes[finish.line].treat
-      and names_the_best(finish.winners, owners, saved, [finish.line])
+      and names_the_best(finish.winners, owners, its_limits, saved, [finish.line])
   }
 
   claim every finish in result.finishes {
@@ -61,7 +65,7 @@ pub fn tile(owners: Family, turn: Turn, week: Date, saved: Board, position: Size
   // The page highlights a square just when it has `best_winners`.
   claim (result.best_winners is none) == result.finishes.is_empty()
   claim if result.best_winners is some(winners) {
-    names_the_best(winners, owners, saved, result.finishes.map(finish => finish.line))
+    names_the_best(winners, owners, its_limits, saved, result.finishes.map(finish => finish.line))
   }
 
   // If it's said not to matter who does a square, no choice of child loses a treat.
@@ -69,11 +73,21 @@ pub fn tile(owners: Family, turn: Turn, week: Date, saved: Board, position: Size
     all_win_the_same(owners, saved, result.finishes.map(finish => finish.line))
   }
 
-  progress = saved.squares[position].progress
+  // No child is ever told to do a square that isn't for them.
+  claim every finish in result.finishes {
+    asks_only_its_children(finish.winners, owners, its_limits)
+  }
+
+  claim if result.best_winners is some(winners) {
+    asks_only_its_children(winners, owners, its_limits)
+  }
+
+  Square { limits, progress, .. } = saved.squares[position]
+  is_in_time = turn.is_this_week and limits.has_day_from(turn.today)
   offered = Move.all.filter(move => moves.refusal(saved, position, move, turn) is none)
   may_want = turn.role is :child and progress is :open
   doer = if offered.has(:claim) { some(turn.user_id) } else { progress.holder() }
-  lines = lines_at_stake(saved, position, turn.is_this_week)
+  lines = lines_at_stake(saved, position, is_in_time)
   Tile {
     square: shown.square(owners, week, saved, position),
     is_this_week: turn.is_this_week,
@@ -84,17 +98,18 @@ pub fn tile(owners: Family, turn: Turn, week: Date, saved: Board, position: Size
       line,
       side: saved.side,
       treat: saved.prizes[line].treat,
-      winners: who_wins_most(owners, saved, [line]),
+      winners: who_wins_most(owners, limits, saved, [line]),
       would_win: doer.map(child => hints.has_partner(saved, child, line)),
     }),
-    best_winners: if lines.is_empty() { none } else { who_wins_most(owners, saved, lines) },
+    best_winners: if lines.is_empty() { none } else { who_wins_most(owners, limits, saved, lines) },
   }
 }
 
-// Outside its week nobody else can claim a square, so only what its holder would win is at stake.
-fn lines_at_stake(saved: Board, position: Size, is_this_week: Bool) -> List<Size> {
+// Outside its week or after its last day, nobody else can claim a square, so only what its holder
+// would win is at stake.
+fn lines_at_stake(saved: Board, position: Size, is_in_time: Bool) -> List<Size> {
   claim every line: Size {
-    result.has(line) == is_at_stake(saved, position, line, is_this_week)
+    result.has(line) == is_at_stake(saved, position, line, is_in_time)
   }
 
   claim every i in 1..result.size { result[i - 1] < result[i] }
@@ -102,24 +117,29 @@ fn lines_at_stake(saved: Board, position: Size, is_this_week: Bool) -> List<Size
   holder = saved.squares[position].progress.holder()
   grid.lines(saved.side).filter(line => {
     hints.would_finish(saved, position, line)
-      and (is_this_week or (holder is some(child) and hints.has_partner(saved, child, line)))
+      and (is_in_time or (holder is some(child) and hints.has_partner(saved, child, line)))
   })
 }
 
-fn who_wins_most(owners: Family, saved: Board, lines: [Size]) -> Winners {
-  claim names_the_best(result, owners, saved, lines)
+fn who_wins_most(owners: Family, limits: Limits, saved: Board, lines: [Size]) -> Winners {
+  claim names_the_best(result, owners, limits, saved, lines)
+  claim asks_only_its_children(result, owners, limits)
 
   players = owners.players()
-  most = players.map(child => count_wins(child, saved, lines)).max() else 0
-  prove every child in players { wins_for(child.id, saved, lines) <= most }
-  prove most == 0 or any child in players { wins_for(child.id, saved, lines) == most }
+  allowed = players.filter(child => limits.is_for(child.id))
+  most = allowed.map(child => count_wins(child, saved, lines)).max() else 0
+  prove every child in allowed { wins_for(child.id, saved, lines) <= most }
+  prove most == 0 or any child in allowed { wins_for(child.id, saved, lines) == most }
   prove every child in owners.children {
-    wins_most(child, owners, saved, lines)
-      == (not child.has_left and most > 0 and wins_for(child.id, saved, lines) == most)
+    wins_most(child, owners, limits, saved, lines)
+      == (not child.has_left
+        and limits.is_for(child.id)
+        and most > 0
+        and wins_for(child.id, saved, lines) == most)
   }
 
   if most == 0 { return :only([]) }
-  best = players.filter(child => count_wins(child, saved, lines) == most)
+  best = allowed.filter(child => count_wins(child, saved, lines) == most)
   if best.size != players.size { return :only(best.map(child => Text(child.profile.name))) }
   if lines.any(line => divides(players, saved, line)) { :anyone_picks } else { :anyone }
 }
@@ -139,24 +159,47 @@ fn count_wins(child: Child, saved: Board, lines: [Size]) -> Int {
 // ## What the claims mean
 // `hints.hints_come_true` ties `would_finish` and `has_partner` to what an approval really wins.
 
-spec fn is_at_stake(saved: Board, position: Size, line: Size, is_this_week: Bool) -> Bool {
+spec fn is_at_stake(saved: Board, position: Size, line: Size, is_in_time: Bool) -> Bool {
   if line >= saved.prizes.size or not hints.would_finish(saved, position, line) { return false }
-  is_this_week
+  is_in_time
     or (saved.squares[position].progress.holder() is some(child)
       and hints.has_partner(saved, child, line))
 }
 
 // Whether `winners` is just the children who would win the most of these lines.
-spec fn names_the_best(winners: Winners, owners: Family, saved: Board, lines: [Size]) -> Bool {
+spec fn names_the_best(
+  winners: Winners,
+  owners: Family,
+  limits: Limits,
+  saved: Board,
+  lines: [Size],
+) -> Bool {
   opaque
   is_everyone = any child in owners.children { not child.has_left }
-    and every child in owners.children { child.has_left or wins_most(child, owners, saved, lines) }
+    and every child in owners.children {
+      child.has_left or wins_most(child, owners, limits, saved, lines)
+    }
+
   match winners {
     :anyone => is_everyone and all_win_the_same(owners, saved, lines)
     :anyone_picks => is_everyone and not all_win_the_same(owners, saved, lines)
     :only(names) => not is_everyone and every name: Text {
       names.has(name) == any child in owners.children {
-        child.profile.name == name and wins_most(child, owners, saved, lines)
+        child.profile.name == name and wins_most(child, owners, limits, saved, lines)
+      }
+    }
+  }
+}
+
+spec fn asks_only_its_children(winners: Winners, owners: Family, limits: Limits) -> Bool {
+  opaque
+  match winners {
+    :anyone | :anyone_picks => every child in owners.children {
+      child.has_left or limits.is_for(child.id)
+    }
+    :only(names) => every name in names {
+      any child in owners.children {
+        child.profile.name == name and not child.has_left and limits.is_for(child.id)
       }
     }
   }
@@ -175,12 +218,19 @@ spec fn all_win_the_same(owners: Family, saved: Board, lines: [Size]) -> Bool {
   }
 }
 
-// Whether a child is still here, would win something, and has no sibling who would win more.
-spec fn wins_most(child: Child, owners: Family, saved: Board, lines: [Size]) -> Bool {
+// Whether a child is still here, may do the square and would win something, and no sibling who may
+// do it would win more.
+spec fn wins_most(
+  child: Child,
+  owners: Family,
+  limits: Limits,
+  saved: Board,
+  lines: [Size],
+) -> Bool {
   opaque
   theirs = wins_for(child.id, saved, lines)
-  not child.has_left and theirs > 0 and every other in owners.children {
-    other.has_left or wins_for(other.id, saved, lines) <= theirs
+  not child.has_left and limits.is_for(child.id) and theirs > 0 and every other in owners.children {
+    other.has_left or not limits.is_for(other.id) or wins_for(other.id, saved, lines) <= theirs
   }
 }
 

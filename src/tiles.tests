@@ -116,12 +116,13 @@ fn model_wins(side: Side, doers: [Text], position: Size, child: Str) -> List<Siz
   wins
 }
 
-// Who wins the most lines of the children who are still here, unless that's none.
-fn model_best(owners: Family, wins: fn(Str) -> List<Size>) -> Winners {
+// Who wins the most lines of the chosen children who are still here, unless that's none.
+fn model_best(owners: Family, chosen: Str, wins: fn(Str) -> List<Size>) -> Winners {
   present = owners.children.filter(child => not child.has_left)
-  best = present.filter(child => {
+  allowed = present.filter(child => chosen == "" or chosen.contains(child.id))
+  best = allowed.filter(child => {
     score = wins(child.id).size
-    score > 0 and present.all(other => wins(other.id).size <= score)
+    score > 0 and allowed.all(other => wins(other.id).size <= score)
   })
 
   if best != present or best.is_empty() {
@@ -134,6 +135,7 @@ fn model_best(owners: Family, wins: fn(Str) -> List<Size>) -> Winners {
 type Mark = Int where 0 <= it <= 5
 type Cell = Int where 0 <= it <= 24
 type Roster = Int where 0 <= it <= 4
+type Choice = Int where 0 <= it <= 7
 
 // Lines that one child did alone are rare on a random board, so this gives them whole lines first.
 fn painted(side: Side, strokes: [(Cell, Mark)], dots: [(Cell, Mark)]) -> List<Text> {
@@ -152,15 +154,21 @@ test "a tile names the children who would really win" (
   strokes: [(Cell, Mark); 6],
   dots: [(Cell, Mark); 3],
   roster: Roster,
+  choice: Choice,
 ) {
   owners = family_of(["m l a", "m l A", "M l a", "m L A", "M L A"][roster])
-  for position in 0..side * side {
+  choices = [Text(""), ["m", "l", "a", "m l", "m a", "l a", "a l m", "l m"][choice]]
+  for (position, chosen) in grid.positions(side).flat_map(at => choices.map(it => (at, it))) {
     // Each square gets a turn at being the free one.
     var marks = painted(side, strokes, dots)
     marks[position] = "."
     doers: List<Text> =
       marks.map(mark => if mark is "M" | "L" | "A" { mark.lower_ascii() } else { "" })
-    saved = sketched(marks.chunks(side).map(row => row.join(" ")).join(" / "))
+    var saved = sketched(marks.chunks(side).map(row => row.join(" ")).join(" / "))
+    if chosen != "" {
+      saved.squares[position].limits.children = chosen.words().list().map(id => Text(id))
+    }
+
     sent = tile_for("mom", owners, saved, position)
 
     // Someone who has done nothing yet would win every line that the square finishes.
@@ -168,11 +176,12 @@ test "a tile names the children who would really win" (
     for finish in sent.finishes {
       expect finish.winners == model_best(
         owners,
+        chosen,
         id => model_wins(side, doers, position, id).filter(line => line == finish.line),
       )
     }
 
-    best = model_best(owners, id => model_wins(side, doers, position, id))
+    best = model_best(owners, chosen, id => model_wins(side, doers, position, id))
     expect sent.best_winners == if sent.finishes.is_empty() { none } else { some(best) }
   }
 }
