@@ -2,13 +2,13 @@
 import time { Date }
 
 pub table Day | label: Str {
-  monday | "Monday"
-  tuesday | "Tuesday"
-  wednesday | "Wednesday"
-  thursday | "Thursday"
-  friday | "Friday"
-  saturday | "Saturday"
-  sunday | "Sunday"
+  monday      | "Monday"
+  tuesday     | "Tuesday"
+  wednesday   | "Wednesday"
+  thursday    | "Thursday"
+  friday      | "Friday"
+  saturday    | "Saturday"
+  sunday      | "Sunday"
 }
 
 pub fn day_of(date: Date) -> Day {
@@ -25,11 +25,12 @@ pub type Days = List<Day>
 
 pub data Limits {
   children: ChildIds? = none,  // none for anyone, including a child who is added later
-  days: Days? = none,  // none for any day
+  days: Days? = none,          // none for any day
 }
 
 pub fn Limits.is_for(self, child: Str) -> Bool {
-  // The rules, the moves and the hints all call this, so no other proof would notice a mistake in it.
+  // The rules, the moves and the hints all call this, so no other proof would notice a mistake in
+  // it.
   claim result == (@children is not some(chosen) or any id in chosen { id == child })
 
   @children?.has(child) else true

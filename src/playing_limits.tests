@@ -33,6 +33,8 @@ test "a child claims only a square that's for them, and is told who it's for" {
   })
 }
 
+fn locked(tab: BrowserTab) -> List<Text> { tab.texts(css(".dimmed:has(.lock) .chore")) }
+
 // It's then 23:59 on Wednesday there, and already Thursday in UTC.
 fn late_in_new_york() -> Parkers {
   parkers = the_parkers(time_zone: "America/New_York")
@@ -46,11 +48,12 @@ test "a square opens at the family's midnight, and can be finished after its day
     Parkers { mom, leo, .. } = late_in_new_york()
     expect try_claim(leo, "Trash") == "That square can only be claimed on Thursday."
     tab = leo.open_tab("/")
-    tab.click(css(".tile[aria-label^=Trash]"))
+    tab.click("Trash: Not today")
     expect tab.has_text(css("dialog"), "That square can only be claimed on Thursday.")
     wait(50s)
-    expect not tab.is_visible("I'll do it!")
+    expect not tab.is_visible("I'll do it!") and locked(tab) == ["Trash"]
     wait(15s)
+    expect locked(tab) == []
     tab.click("I'll do it!")
     tab.close()
 
@@ -75,6 +78,11 @@ test "a chosen child stays chosen through removal, a return and a new name" {
       expect try_claim(child, "Toys") == "That square is for Ava, who was removed."
     }
 
+    tab = mom.open_tab("/")
+    expect tab.texts(css(".limit")) == ["Its child was removed"]
+    tab.click("Toys: Nobody can claim it")
+    expect tab.texts(css(".limits")) == ["For Ava (removed), on any day"]
+
     toys = saved_plan(mom).chores[6]
     planner = mom.open_tab("/plan/{monday}")
     planner.type("Row 1, column 2", "Mop")
@@ -84,6 +92,8 @@ test "a chosen child stays chosen through removal, a return and a new name" {
     mom.send(Server.children.bring_back(listed.id, "eve", "a-password"))
     renaming = Edit.of(listed.profile, Profile { ..listed.profile, name: "Eve" })
     _ = mom.send(Server.children.change(listed.id, renaming))
+    tab.reload()
+    expect tab.texts(css(".limit")) == ["🐳 Eve"]
     expect try_claim(mia, "Toys") == "That square is for Eve."
     expect try_claim(signed_in_child("eve", "a-password"), "Toys") == ""
   })
@@ -105,5 +115,93 @@ test "if a claim races a limit that rules the child out, just one of them is sav
       expect statuses.count(status => status == 200) == 1 and statuses.all(status => status < 500)
       expect (seen(mom, "Cat").value.stage is :open) == (saved_plan(mom) == plan)
     })
+  })
+}
+
+test "each square shows its limits, and a lock to a child whom it isn't for today" {
+  play(() => {
+    Parkers { mom, leo, ava, .. } = the_parkers()
+    _ = child_of(mom, "Sam")
+    limit(mom, "Dishes", ["Leo", "Mia"], [:friday, :monday])
+    limit(mom, "Beds", ["Mia", "Leo", "Ava", "Sam"])
+    limit(mom, "Trash", [], [:thursday])
+    limit(mom, "Toys", ["Ava"])
+    plan_week(mom, next_monday, saved_plan(mom))
+    get_ready(leo, "Cat")
+    expect locked(leo.open_tab("/")) == ["Trash", "Toys"] and locked(mom.open_tab("/")) == []
+    expect locked(leo.open_tab("/week/{next_monday}")) == ["Toys"]
+
+    tab = ava.open_tab("/")
+    expect locked(tab) == ["Dishes", "Trash"]
+    expect tab.is_visible("Tap any free square without a lock to make it yours.")
+    expect tab.texts(css(".limit")) == ["🦊🐸 Mia, Leo", "Mon Fri", "4 children", "Thu", "🐳 Ava"]
+    for (square, words) in [
+      ("Dishes: For someone else", "For Mia and Leo, on Monday or Friday"),
+      ("Beds: Up for grabs", "For Mia, Leo, Ava, and Sam, on any day"),
+      ("Trash: Not today", "For anyone, on Thursday"),
+      ("Socks: Up for grabs", ""),
+    ] {
+      tab.click(square)
+      expect tab.texts(css(".limits")).join("") == words
+      tab.click("Close")
+    }
+  })
+}
+
+test "a square that's given back after its day is missed, until a parent gives it another" {
+  play(() => {
+    Parkers { mom, mia, leo, .. } = late_in_new_york()
+    wait(2m)
+    expect try_claim(leo, "Trash") == ""
+    wait(24h)
+    tab = leo.open_tab("/")
+    expect tab.texts(css(".missed")) == []
+    tab.click("Give it back")
+    expect tab.has_text(css("dialog"), "Its last day has passed, so it will be missed")
+    tab.click("Yes, free it")
+    expect tab.is_visible("Trash: Missed") and tab.texts(css(".missed")) == ["Missed"]
+
+    limit(mom, "Trash", [], [:thursday, :saturday])
+    expect becomes_true(5s, () => tab.is_visible("Trash: Not today"))
+      and tab.count(css(".missed")) == 0
+    tab.close()
+    days_later = each(0, 1, 2)
+    wait(days_later * 24h)
+    expect try_claim(mia, "Trash")
+      == if days_later == 1 {
+        ""
+      } else {
+        "That square can only be claimed on Thursday or Saturday."
+      }
+
+    // Once its week is over, it's like any other square that nobody claimed.
+    wait(3 * 24h)
+    expect mom.open_tab("/week/{monday}").count(css(".missed")) == 0
+  })
+}
+
+test "however a square is freed, the page first says who can claim it, or that it will be missed" {
+  set_time_limit(2m)
+  play(() => {
+    Parkers { mom, mia, .. } = the_parkers()
+    limit(mom, "Cat", ["Mia", "Leo"], [:monday, :wednesday])
+    get_ready(mia, "Cat")
+    button = each("Give it back", "Free it", "Reopen this square")
+    if button == "Reopen this square" { _ = mom.send(Server.squares.approve(seen(mom, "Cat"))) }
+    accept = if button == "Reopen this square" { "Yes, reopen it" } else { "Yes, free it" }
+
+    // The question is opened at 23:59 on its last day, and answered after midnight.
+    wait(2 * 24h + 14h + 59m)
+    tab = (if button == "Give it back" { mia } else { mom }).open_tab("/")
+    tab.click(css(".tile[aria-label^=Cat]"))
+    tab.click(css("dialog button", text: button))
+    expect tab.has_text(css("dialog"), "Mia or Leo can then claim it on Monday or Wednesday.")
+    wait(70s)
+    tab.click(accept)
+    expect tab.has_text(css("dialog"), "it will be missed")
+      and seen(mom, "Cat").value.stage is not :open
+    wait(1s)
+    tab.click(accept)
+    expect tab.is_visible("Cat: Missed")
   })
 }

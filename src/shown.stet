@@ -2,7 +2,7 @@
 import time { Date }
 import ../share/grid { Side }
 import ./board { Board }
-import ./family { Family, Profile }
+import ./family { Child, Family, Profile }
 
 pub type Stage = open | claimed | ready | sent_back | approved
 
@@ -36,6 +36,13 @@ pub fn square(owners: Family, week: Date, saved: Board, position: Size) -> Shown
       since,
     }
   }
+}
+
+// A child whom a square's limits can name.
+pub data KnownChild { key id: Text, profile: Profile, has_left: Bool }
+
+pub fn KnownChild.new(child: Child) -> KnownChild {
+  KnownChild { id: child.id, profile: child.profile, has_left: child.has_left }
 }
 
 // A line is `solo` if it's complete, but one child did all of it.

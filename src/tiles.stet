@@ -6,17 +6,23 @@ import ./board { Board, Square }
 import ./family { Child, Family }
 import ./hints
 import ./moves { Move, Turn }
-import ./shown { ShownSquare }
+import ./shown { KnownChild, ShownSquare }
 
 pub data Tile {
   square: ShownSquare,
-  is_this_week: Bool,  // Otherwise nobody can claim it, even once it's free.
+  limits: Limits,
+  chosen: List<KnownChild>,  // the children whom those limits name
+  timing: Timing,
+  is_locked: Bool,  // It's free, but its limits keep the child who is looking from it.
   is_in_won_line: Bool,
   moves: List<Move>,
   why_not_claim: Text?,  // for a child who can't have a free square
   finishes: List<Finish>,
   best_winners: Winners?,  // those who would win the most of those lines, if there are any
 }
+
+// When a square can be claimed, once it's free. With `too_late`, it's then missed.
+pub type Timing = today | later | too_late | other_week
 
 // The first two are only for a square that every present child may do. With `anyone_picks`, each
 // child would win as many lines, but not the same ones.
@@ -40,6 +46,10 @@ pub fn tile(owners: Family, turn: Turn, week: Date, saved: Board, position: Size
   claim every move: Move {
     result.moves.has(move) == (moves.refusal(saved, position, move, turn) is none)
   }
+
+  claim (result.timing is :too_late) == (turn.is_this_week and not has_day_left)
+  claim (result.timing is :today) == (turn.is_this_week and its_limits.is_on(turn.today))
+  claim if result.is_locked { not result.moves.has(:claim) }
 
   // Each line that's at stake is listed once, and no other is.
   claim every line: Size {
@@ -83,14 +93,17 @@ pub fn tile(owners: Family, turn: Turn, week: Date, saved: Board, position: Size
   }
 
   Square { limits, progress, .. } = saved.squares[position]
-  is_in_time = turn.is_this_week and limits.has_day_from(turn.today)
+  timing = timing_of(limits, turn)
   offered = Move.all.filter(move => moves.refusal(saved, position, move, turn) is none)
   may_want = turn.role is :child and progress is :open
   doer = if offered.has(:claim) { some(turn.user_id) } else { progress.holder() }
-  lines = lines_at_stake(saved, position, is_in_time)
+  lines = lines_at_stake(saved, position, timing is :today | :later)
   Tile {
     square: shown.square(owners, week, saved, position),
-    is_this_week: turn.is_this_week,
+    limits,
+    chosen: owners.children.filter(child => limits.children?.has(child.id) == true).map(child => KnownChild(child)),
+    timing,
+    is_locked: may_want and (not limits.is_for(turn.user_id) or timing is :later | :too_late),
     is_in_won_line: saved.is_in_won_line(position),
     moves: offered,
     why_not_claim: if may_want { moves.refusal(saved, position, :claim, turn) } else { none },
@@ -103,6 +116,12 @@ pub fn tile(owners: Family, turn: Turn, week: Date, saved: Board, position: Size
     }),
     best_winners: if lines.is_empty() { none } else { who_wins_most(owners, limits, saved, lines) },
   }
+}
+
+fn timing_of(limits: Limits, turn: Turn) -> Timing {
+  if not turn.is_this_week { return :other_week }
+  if limits.is_on(turn.today) { return :today }
+  if limits.has_day_from(turn.today) { :later } else { :too_late }
 }
 
 // Outside its week or after its last day, nobody else can claim a square, so only what its holder

@@ -7,6 +7,7 @@ import ./week_words
 
 pub view InHand(week: Week) {
   live can_claim = week.board?.tiles.any(tile => tile.moves.has(:claim)) else false
+  live has_locks = week.board?.tiles.any(tile => tile.is_locked) else false
 
   if week.in_hand.is_empty() and not @can_claim { return }
   <section class="panel in-hand">
@@ -14,7 +15,8 @@ pub view InHand(week: Week) {
       if week.is_parent { "Ready to check" } else { "Your square" }
     </h2>
     if week.in_hand.is_empty() {
-      <p class="muted">"Tap any free square on the board to make it yours."</p>
+      which = if @has_locks { "without a lock" } else { "on the board" }
+      <p class="muted">"Tap any free square {which} to make it yours."</p>
     }
     for tile in week.in_hand key (tile.square.week, tile.square.position, tile.square.stage) {
       <div class="held">

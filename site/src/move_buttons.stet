@@ -6,18 +6,50 @@ import ../../src/squares
 import ../../src/tiles { Tile }
 import ./celebration
 import ./layout { Field }
+import ./limit_words
 
 pub view MoveButtons(tile: Tile, is_parent: Bool, on.moved) {
   live decision = calls.deciding_on(tile.square)
   live chore = tile.square.chore
   live name: Text = tile.square.child?.name else ""
-  live once_free: Text = if tile.is_this_week {
-    "Anyone can then claim it."
-  } else {
-    "It isn't on this week's board, so nobody can claim it or win its lines."
+  live once_free: Text = match tile.timing {
+    :today | :later => limit_words.who_can_then_claim(tile.limits, tile.chosen)
+    :too_late =>
+      "Its last day has passed, so it will be missed, unless a parent gives it another day."
+    :other_week => "It isn't on this week's board, so nobody can claim it or win its lines."
   }
 
   var is_sending_back = false
+
+  // A handler that waits goes on seeing the tile that it began with, so this tells it of a change.
+  var latest_once_free = @once_free
+  task keep_up {
+    restart on @once_free
+
+    @latest_once_free = @once_free
+  }
+
+  // Midnight may pass while the question is open, and it's then asked again with the new warning.
+  fn agrees_to_free(
+    question: Text,
+    lead: Text,
+    accept: Text,
+    is_destructive: Bool = false,
+  ) -> Bool {
+    loop {
+      told = copy @latest_once_free
+      if not await dialog.confirm(
+        question,
+        lead + told,
+        accept: accept,
+        is_destructive: is_destructive,
+      ) {
+        return false
+      }
+
+      if told == @latest_once_free { return true }
+    }
+  }
 
   fn release() {
     question: Text = if is_parent {
@@ -26,20 +58,15 @@ pub view MoveButtons(tile: Tile, is_parent: Bool, on.moved) {
       "Give back “{@chore}”?"
     }
 
-    if await dialog.confirm(question, @once_free, accept: "Yes, free it") {
+    if await agrees_to_free(question, "", "Yes, free it") {
       await Server.squares.release(@decision.seen)
       await on.moved()
     }
   }
 
   fn reopen() {
-    detail: Text = "It will no longer count for {@name}. {@once_free}"
-    if await dialog.confirm(
-      "Reopen “{@chore}”?",
-      detail,
-      accept: "Yes, reopen it",
-      is_destructive: true,
-    ) {
+    lead: Text = "It will no longer count for {@name}. "
+    if await agrees_to_free("Reopen “{@chore}”?", lead, "Yes, reopen it", is_destructive: true) {
       await Server.squares.reopen(@decision.seen)
       await on.moved()
     }

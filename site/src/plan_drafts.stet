@@ -13,7 +13,10 @@ data TypedChore { text: Text, limits: Limits = Limits {} }
 
 fn typed_in(draft: Draft<Plan?>) -> Typed {
   Typed {
-    chores: draft.chores.map(chore => TypedChore { text: chore.text.text(), limits: limits_in(chore) }),
+    chores: draft.chores.map(chore => TypedChore {
+      text: chore.text.text(),
+      limits: limits_in(chore),
+    }),
     treats: draft.treats.map(treat => Text(treat.text())),
   }
 }
@@ -23,7 +26,10 @@ pub fn limits_in(chore: Draft<PlannedChore>) -> Limits {
 }
 
 fn words_of(plan: Plan) -> Typed {
-  Typed { chores: plan.chores.map(it => TypedChore { text: it.text, limits: it.limits }), treats: plan.treats.map(it => Text(it)) }
+  Typed {
+    chores: plan.chores.map(it => TypedChore { text: it.text, limits: it.limits }),
+    treats: plan.treats.map(it => Text(it)),
+  }
 }
 
 fn Typed.all(self) -> List<Text> { @chores.map(chore => chore.text) + @treats }
@@ -69,7 +75,10 @@ pub fn resize(edit draft: Draft<Plan?>, side: Side) -> List<Text> {
 fn laid_out(side: Side, sources: [Typed]) -> Typed {
   Typed {
     chores: grid.positions(side)
-      .map(at => sources.filter_map(it => it.chore_at(at / side, at % side)).first() else TypedChore { text: "" }),
+      .map(
+        at => sources.filter_map(it => it.chore_at(at / side, at % side)).first()
+          else TypedChore { text: "" }
+      ),
     treats: grid.lines(side).map(
       line => Text(
         sources.filter_map(it => it.treat_for(grid.direction(side, line))).first() else ""
@@ -140,7 +149,8 @@ pub fn keep_up(edit draft: Draft<Plan?>, planning: Planning) -> List<Text> {
 // Where the chore that's saved at `at` is among the typed ones, or else `at`. Two chores may differ
 // only in their limits, so one that matches in those too is the best guess.
 fn moved_to(typed: [TypedChore], saved: [TypedChore], at: Size) -> Size {
-  places = [at] + List.filled_by(typed.size, other => other).filter(other => typed[other] != saved[other])
+  places =
+    [at] + List.filled_by(typed.size, other => other).filter(other => typed[other] != saved[other])
   places.first_where(other => typed[other] == saved[at])
     else places.first_where(other => typed[other].text == saved[at].text)
     else at

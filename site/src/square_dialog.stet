@@ -6,7 +6,7 @@ import ../../src/tiles { Tile }
 import ./finishes { Stakes }
 import ./ideas
 import ./move_buttons { MoveButtons }
-import ./tile { stage_words }
+import ./tile { limits_words, stage_words }
 
 pub view SquareDialog(chosen: Tile, is_parent: Bool, on.close) {
   <dialog.Dialog aria-label={chosen.square.chore} on.close={on.close()}>
@@ -39,6 +39,7 @@ pub view SquareSummary(chosen: Tile) {
         {stage_words(chosen)}
         if square.since is some(at) { " · " <RelativeTime at={at} is_past={true}/> }
       </p>
+      if limits_words(chosen) is some(words) { <p class="limits">{words}</p> }
     </div>
   </div>
   if not square.note.is_blank() { <p class="alert warning note">"“{square.note}”"</p> }

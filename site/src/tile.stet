@@ -1,23 +1,31 @@
 // One square of the bingo card.
 import icons { Icon }
+import ../../share/chore_limits { Limits }
 import ../../src/tiles { Tile }
 import ./finishes
 import ./ideas
+import ./limit_words { BriefLimits }
 
 pub view SquareTile(tile: Tile, ...button) {
   live square = tile.square
   live flag = finishes.flag_words(tile)
+  live notes = [@flag, limits_words(tile)].filter_map(words => words)
+  live is_missed = @square.stage is :open and tile.timing is :too_late
 
   <button
     class="plain tile tile-{@square.stage.name} mascot-{@square.child?.mascot.name else "none"}"
     class.winning={tile.is_in_won_line}
     class.glowing={@flag is not none}
-    aria-description={@flag}
+    class.dimmed={tile.is_locked or @is_missed}
+    aria-description={if not @notes.is_empty() { @notes.join(" · ") }}
     aria-label="{@square.chore}: {stage_words(tile)}"
     ...
   >
     <span class="picture">{ideas.chore_emoji(@square.chore)}</span>
     <span class="chore">{@square.chore}</span>
+    <BriefLimits limits={tile.limits} children={tile.chosen}/>
+    if tile.is_locked { <span class="lock"><Icon name={icons.lock}/></span> }
+    if @is_missed { <span class="missed">"Missed"</span> }
     if @square.child is some(child) {
       <span class="stamp">{child.mascot.emoji}</span>
       <span class="who">
@@ -35,14 +43,29 @@ pub view SquareTile(tile: Tile, ...button) {
   </button>
 }
 
+// Returns none for a square that has no limits.
+pub fn limits_words(tile: Tile) -> Text? {
+  if tile.limits == Limits {} { none } else { limit_words.in_full(tile.limits, tile.chosen) }
+}
+
 pub fn stage_words(tile: Tile) -> Text {
   name = tile.square.child?.name else ""
   match tile.square.stage {
-    :open if tile.is_this_week => "Up for grabs"
-    :open => "Not claimed"
+    :open => free_words(tile)
     :claimed => "{name} is on it"
     :ready => "{name} is ready"
     :sent_back => "Back to {name}"
     :approved => "{name} did it"
+  }
+}
+
+fn free_words(tile: Tile) -> Text {
+  match tile.timing {
+    :other_week => "Not claimed"
+    :too_late => "Missed"
+    _ if limit_words.has_no_child(tile.limits, tile.chosen) => "Nobody can claim it"
+    :later => "Not today"
+    :today if tile.is_locked => "For someone else"
+    :today => "Up for grabs"
   }
 }

@@ -1,0 +1,76 @@
+// What the page says about who a square is for, and on which days.
+import locale
+import ../../share/chore_limits { Day, Limits }
+import ../../src/shown { KnownChild }
+
+// More children than this don't fit on a square.
+const most_named = 3
+
+// The limits as they fit on a square. A phone only has room for the children's mascots.
+pub view BriefLimits(limits: Limits, children: List<KnownChild>) {
+  live present = present_of(limits, children)
+
+  if limits.children is not none {
+    <span class="limit">
+      if @present.is_empty() {
+        {removed_words(limits)}
+      } else if @present.size > most_named {
+        {@present.size.with_noun("child", "children")}
+      } else {
+        <span class="faces">
+          {@present.map(child => Text(child.profile.mascot.emoji)).join("")}
+        </span>
+        <span class="wide-only">" {names_of(@present).join(", ")}"</span>
+      }
+    </span>
+  }
+  if limits.days is not none {
+    <span class="limit">{days_of(limits).map(day => Text(day.label[..3])).join(" ")}</span>
+  }
+}
+
+// Such as "For Mia and Leo, on Monday or Thursday".
+pub fn in_full(limits: Limits, children: [KnownChild]) -> Text {
+  names = children.filter(child => limits.is_for(child.id)).map(child => {
+    Text("{child.profile.name}{if child.has_left { " (removed)" } else { "" }}")
+  })
+
+  who: Text = if limits.children is none { "anyone" } else { locale.list(names) }
+  "For {who}, on {when_words(limits)}"
+}
+
+// What someone is told before they free a square that has a day left.
+pub fn who_can_then_claim(limits: Limits, children: [KnownChild]) -> Text {
+  if has_no_child(limits, children) { return "{removed_words(limits)}, so nobody can claim it." }
+  names = locale.list(names_of(present_of(limits, children)), :disjunction)
+  who: Text = if limits.children is none { "Anyone" } else { names }
+  if limits.days is none {
+    "{who} can then claim it."
+  } else {
+    "{who} can then claim it on {when_words(limits)}."
+  }
+}
+
+// Whether all of the children who were chosen have been removed.
+pub fn has_no_child(limits: Limits, children: [KnownChild]) -> Bool {
+  limits.children is not none and present_of(limits, children).is_empty()
+}
+
+fn removed_words(limits: Limits) -> Text {
+  if limits.children?.size == 1 { "Its child was removed" } else { "Its children were removed" }
+}
+
+fn when_words(limits: Limits) -> Text {
+  if limits.days is none { return "any day" }
+  locale.list(days_of(limits).map(day => Text(day.label)), :disjunction)
+}
+
+fn days_of(limits: Limits) -> List<Day> { Day.all.filter(day => limits.is_on(day)) }
+
+fn present_of(limits: Limits, children: [KnownChild]) -> List<KnownChild> {
+  children.filter(child => limits.is_for(child.id) and not child.has_left)
+}
+
+fn names_of(children: [KnownChild]) -> List<Text> {
+  children.map(child => Text(child.profile.name))
+}
