@@ -65,3 +65,7 @@ pub fn line_name(side: Side, line: Int) -> Text {
     :rising => "Up diagonal"
   }
 }
+
+pub fn square_name(side: Side, position: Int) -> Text {
+  "Row {position / side + 1}, column {position % side + 1}"
+}

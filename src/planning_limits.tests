@@ -1,9 +1,9 @@
 // A parent says who a chore is for, and on which days.
 import calls { Edit }
-import test_tabs { css }
+import test_tabs { BrowserTab, css }
 import server/scenarios { TestClient, kill, start, wait }
 import ../share/chore_limits { Limits }
-import ./children { child_of, listed_child }
+import ./children { child_of, listed_child, remove_child }
 import ./families { founder }
 import ./main { play }
 import ./parents { id_of, partner_of }
@@ -137,5 +137,66 @@ test "one parent's shuffle can't give the other's new limit to a different chore
     his.click("Save the board")
     expect limited(saved_plan(mom)).map(chore => Text(chore.text))
       == if keeps_his { [] } else { ["Trash"] }
+  })
+}
+
+// Presses each of these choices in a square's dialog.
+pub fn choose(tab: BrowserTab, place: Str, choices: [Str]) {
+  tab.click("Who and when: {place}")
+  for choice in choices { tab.click(choice) }
+  tab.click("Done")
+}
+
+test "a parent chooses a square's children and days, and takes the limits off again" {
+  play(() => {
+    mom = the_parkers().mom
+    tab = mom.open_tab("/plan/{monday}")
+    choose(tab, "Row 1, column 1", ["Leo", "Ava", "Mia", "Ava"])
+    choose(tab, "Row 2, column 1", ["Saturday", "Thursday", "Ava"])
+    expect tab.texts(css(".limit")) == ["🦊🐸 Mia, Leo", "🐳 Ava", "Thu Sat"]
+    expect saved_plan(mom) == small_plan()
+    tab.click("Save the board")
+    expect limited(saved_plan(mom)) == [
+      PlannedChore { text: "Dishes", limits: limits_for(mom, ["Mia", "Leo"]) },
+      PlannedChore { text: "Trash", limits: limits_for(mom, ["Ava"], [:thursday, :saturday]) },
+    ]
+
+    tab.click("Edit the board")
+    choose(tab, "Row 1, column 1", ["Anyone"])
+    choose(tab, "Row 2, column 1", each(["Ava", "Any day"], ["Thursday", "Saturday", "Anyone"]))
+    tab.click("Save the board")
+    expect saved_plan(mom) == small_plan()
+  })
+}
+
+test "a removed child stays chosen while a square's other limits change, and isn't offered elsewhere" {
+  play(() => {
+    mom = the_parkers().mom
+    limit(mom, "Toys", ["Ava"])
+    wanted = limits_for(mom, ["Leo", "Ava"], [:friday])
+    remove_child(mom, "Ava")
+    tab = mom.open_tab("/plan/{monday}")
+    expect tab.texts(css(".limit")) == ["Its child was removed"]
+    tab.click("Who and when: Row 1, column 1")
+    expect tab.is_visible("Leo") and not tab.has_text(css("dialog"), "Ava")
+    tab.click("Done")
+    choose(tab, "Row 3, column 1", ["Friday", "Ava (removed)", "Ava (removed)", "Leo"])
+    tab.click("Save the board")
+    expect saved_plan(mom).chores[6].limits == wanted
+  })
+}
+
+test "a claim closes its square's dialog, and puts its limits back" {
+  play(() => {
+    Parkers { mom, mia, .. } = the_parkers()
+    tab = mom.open_tab("/plan/{monday}")
+    choose(tab, "Row 1, column 2", ["Ava"])
+    tab.click("Who and when: Row 1, column 1")
+    tab.click("Ava")
+    get_ready(mia, "Dishes")
+    wait(5s)
+    expect tab.count(css("dialog")) == 0 and tab.is_disabled("Who and when: Row 1, column 1")
+    tab.click("Save the board")
+    expect limited(saved_plan(mom)).map(chore => chore.text) == ["Beds"]
   })
 }

@@ -8,6 +8,7 @@ import ./access
 import ./board { Board, Chore, Prize, Square, Treat }
 import ./fair_play { BoardChange }
 import ./family { Family }
+import ./shown { KnownChild }
 import ./state { State }
 
 // The limits aren't a list of their own, or a merge of two parents' edits could give them to
@@ -31,6 +32,7 @@ pub data Planning {
   previous: Plan?,                // the latest earlier board's, to start from
   fixed_chores: List<Size> = [],  // those that a child has claimed or done
   fixed_treats: List<Size> = [],  // those that have been won
+  children: List<KnownChild> = [],
 }
 
 export query planning(user: User, db: State, now: Now, week: Date) -> Planning {
@@ -38,12 +40,14 @@ export query planning(user: User, db: State, now: Now, week: Date) -> Planning {
   check_can_plan(viewer.family, now, week)
   earlier = viewer.weeks(db).last_where(other => other < week)
   previous = earlier.map(other => Plan(viewer.board(db, other)))
-  saved = viewer.find_board(db, week) else return Planning { plan: none, previous }
+  children = viewer.family.children.map(child => KnownChild(child))
+  saved = viewer.find_board(db, week) else return Planning { plan: none, previous, children }
   Planning {
     plan: Plan(saved),
     previous,
     fixed_chores: grid.positions(saved.side).filter(at => saved.squares[at].progress is not :open),
     fixed_treats: saved.won_lines(),
+    children,
   }
 }
 

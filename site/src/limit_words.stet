@@ -31,12 +31,13 @@ pub view BriefLimits(limits: Limits, children: List<KnownChild>) {
 
 // Such as "For Mia and Leo, on Monday or Thursday".
 pub fn in_full(limits: Limits, children: [KnownChild]) -> Text {
-  names = children.filter(child => limits.is_for(child.id)).map(child => {
-    Text("{child.profile.name}{if child.has_left { " (removed)" } else { "" }}")
-  })
-
+  names = children.filter(child => limits.is_for(child.id)).map(name_of)
   who: Text = if limits.children is none { "anyone" } else { locale.list(names) }
   "For {who}, on {when_words(limits)}"
+}
+
+pub fn name_of(child: KnownChild) -> Text {
+  if child.has_left { "{child.profile.name} (removed)" } else { child.profile.name }
 }
 
 // What someone is told before they free a square that has a day left.

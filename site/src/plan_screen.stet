@@ -4,11 +4,15 @@ import icons { Icon }
 import router
 import time { Date }
 import widgets/combobox
+import ../../share/chore_limits { Limits }
 import ../../share/grid { Side }
 import ../../src/board { Label }
-import ../../src/plans { Plan }
+import ../../src/plans { Plan, PlannedChore }
+import ../../src/shown { KnownChild }
 import ./ideas { Idea }
 import ./layout { FamilyLayout }
+import ./limit_words { BriefLimits }
+import ./limits_dialog { LimitsDialog }
 import ./line_icon { LineIcon }
 import ./plan_drafts
 import ./week_words
@@ -52,7 +56,7 @@ view PlanScreen(week: Date) at "/plan/{week}" in FamilyLayout {
       <Shortcuts draft={edit @draft} previous={@planning.previous} on.replace={@replaced += value}/>
     } else {
       <p class="alert">
-        "The children have begun. Claimed chores and won treats stay as they are."
+        "The children have begun. Claimed chores, their limits and won treats stay as they are."
       </p>
     }
     if not @lost.is_empty() {
@@ -64,19 +68,14 @@ view PlanScreen(week: Date) at "/plan/{week}" in FamilyLayout {
       <section class="panel">
         <h2>"A chore for each square"</h2>
         <div class="chores side-{@side}">
-          for at, chore in @draft.chores key at {
-            <div class="chore">
-              <span class="picture" aria-hidden="true">
-                if not chore.text.text().is_blank() { {ideas.chore_emoji(chore.text.text())} }
-              </span>
-              <IdeaField
-                text={edit @draft.chores[at].text}
-                among={ideas.chores}
-                aria-label="Row {at / @side + 1}, column {at % @side + 1}"
-                placeholder="Chore"
-                disabled={@planning.fixed_chores.has(Size(at))}
-              />
-            </div>
+          for at, _ in @draft.chores key at {
+            if at % @side == 0 { <h3 class="row-name">"Row {at / @side + 1}"</h3> }
+            <ChoreFields
+              chore={edit @draft.chores[at]}
+              place={grid.square_name(@side, at)}
+              children={@planning.children}
+              is_fixed={@planning.fixed_chores.has(Size(at))}
+            />
           }
         </div>
       </section>
@@ -103,6 +102,63 @@ view PlanScreen(week: Date) at "/plan/{week}" in FamilyLayout {
       <button class="primary">"Save the board"</button>
     </footer>
   </form>
+}
+
+view ChoreFields(
+  edit chore: Draft<PlannedChore>,
+  place: Text,
+  children: List<KnownChild>,
+  is_fixed: Bool,
+) {
+  live text: Text = @chore.text.text()
+  live limits = plan_drafts.limits_in(@chore)
+  var is_limiting = false
+
+  // The dialog doesn't outlast a child's claim, or go on to a chore that another parent put here.
+  task close_dialog {
+    restart on is_fixed, @text
+
+    @is_limiting = false
+  }
+
+  <div class="chore">
+    <span class="picture" aria-hidden="true">
+      if not @text.is_blank() { {ideas.chore_emoji(@text)} }
+    </span>
+    <div class="words">
+      <IdeaField
+        text={edit @chore.text}
+        among={ideas.chores}
+        aria-label={place}
+        placeholder="Chore"
+        disabled={is_fixed}
+      />
+    </div>
+    <button
+      type="button"
+      class="small who-and-when"
+      class.is-limited={@limits != Limits {}}
+      aria-label="Who and when: {place}"
+      aria-description={limit_words.in_full(@limits, children)}
+      disabled={is_fixed}
+      on.click={@is_limiting = true}
+    >
+      if @limits == Limits {} {
+        "Anyone, any day"
+      } else {
+        <BriefLimits limits={@limits} children={children}/>
+      }
+    </button>
+  </div>
+  if @is_limiting {
+    <LimitsDialog
+      chore={if @text.is_blank() { place } else { @text }}
+      limits={@limits}
+      children={children}
+      on.change={@chore.limits.set(value)}
+      on.close={@is_limiting = false}
+    />
+  }
 }
 
 view Shortcuts(edit draft: Draft<Plan?>, previous: Plan?, on.replace: List<Text>) {
