@@ -15,6 +15,7 @@
 .ticket-solo .prize { filter: grayscale(1); opacity: .5 }
 .rosette { position: absolute; top: -.5rem; right: -.5rem; display: grid; place-items: center; width: 1.5rem; height: 1.5rem; border-radius: 50%; background: #fff }
 .about { display: flex; align-items: center; gap: .75rem; color: var(--foreground) }
+.treat-names { display: none }
 
 @media screen and (max-width: 40rem) {
   .bingo { grid-template-columns: repeat(var(--side), minmax(0, 1fr)) 2.1rem; gap: .25rem; margin-inline: -.6rem; padding: .45rem; border-radius: 1.1rem }
@@ -22,4 +23,10 @@
   .ticket { padding: .3rem 0; border-width: 1px; border-radius: .7rem }
   .prize { font-size: 1.15rem }
   .treat, .rosette, .prize :global(.line-icon) { display: none }
+  .treat-names { grid-column: 1 / -1; display: grid; grid-template-columns: repeat(2, minmax(0, 1fr)); gap: .15rem; padding: .3rem 0 0; list-style: none }
+  .treat-names li { display: flex; align-items: center; gap: .4rem; margin: 0; padding: .2rem .3rem; border-radius: .7rem; font-size: .875rem; line-height: 1.2; overflow-wrap: anywhere }
+  .treat-names small { display: block; color: inherit; font-size: .7rem }
+  .treat-names :global(.line-icon) { width: 1.5rem; height: 1.5rem; color: inherit }
+  .named-won { background: var(--gold); color: var(--on-gold) }
+  .named-solo b { text-decoration: line-through }
 }

@@ -30,7 +30,24 @@ pub view BoardGrid(board: ShownBoard, on.choose: Size) {
       <Ticket line={board.lines[row]}/>
     }
     for line in @side..=2 * @side { <Ticket line={board.lines[line]}/> }
+    <TreatNames lines={board.lines}/>
   </section>
+}
+
+// For a phone, where a ticket only has room for its picture.
+view TreatNames(lines: List<ShownLine>) {
+  <ul class="treat-names" aria-label="The treats">
+    for line in lines key line.number {
+      <li class="named-{line.outcome.name}">
+        <LineIcon side={line.side} line={line.number}/>
+        <span>
+          <small>{grid.line_name(line.side, line.number)}</small>
+          <span aria-hidden="true">"{ideas.treat_emoji(line.treat)} "</span>
+          <b>{line.treat}</b>
+        </span>
+      </li>
+    }
+  </ul>
 }
 
 view Ticket(line: ShownLine) {

@@ -1,0 +1,113 @@
+// The largest board, on a phone that's 390 pixels wide.
+import test_tabs { BrowserTab, css }
+import server/scenarios { TestClient }
+import ../share/chore_limits { Day }
+import ./board { Treat }
+import ./main { play }
+import ./parkers { Parkers, finish, get_ready, limits_for, the_parkers }
+import ./plans { Plan, PlannedChore, monday, plan_week }
+
+with scenarios, test_tabs
+
+const chores: [Str] = [
+  "Empty the dishwasher",
+  "Sort the recycling",
+  "Unpack the groceries",
+  "Vacuum the stairs",
+  "Wipe the counters",
+  "Clean the bathroom",
+  "Fold the laundry",
+  "Polish the mirrors",
+  "Take out the trash",
+  "Water the plants",
+  "Sweep the kitchen",
+  "Pack the lunches",
+  "Help cook dinner",
+  "Dust the shelves",
+  "Line up the shoes",
+  "Make the beds",
+  "Walk the dog",
+  "Feed the pet",
+  "Brush the cat",
+  "Wash the car",
+  "Match the socks",
+  "Rake the leaves",
+  "Tidy the books",
+  "Finish homework",
+  "Put every last toy back where it belongs",
+]
+
+const treats: List<Treat> = [
+  "Trampoline afternoon",
+  "Pancake breakfast",
+  "Stickers",
+  "Bowling",
+  "Hot chocolate",
+  "Aquarium",
+  "Choose what the whole family has for tea",
+  "Extra screen time",
+  "Marshmallows",
+  "Roller skating",
+  "A new comic",
+  "Planetarium",
+]
+
+// Every square is for two children, on three days.
+pub fn crowded_board() -> Parkers {
+  parkers = the_parkers()
+  Parkers { mom, mia, leo, .. } = parkers
+  limits = [
+    limits_for(mom, ["Mia", "Leo"], [:monday, :wednesday, :saturday]),
+    limits_for(mom, ["Mia", "Ava"], [:monday, :thursday, :sunday]),
+    limits_for(mom, ["Leo", "Ava"], [:tuesday, :wednesday, :friday]),
+  ]
+
+  plan_week(mom, plan: Plan {
+    side: 5,
+    chores: List.filled_by(25, at => PlannedChore {
+      text: chores[at],
+      limits: limits[if at < 9 { 0 } else { at % 3 }],
+    }),
+    treats,
+  })
+
+  finish(mom, mia, chores[..4])
+  finish(mom, leo, chores[4..9])
+  get_ready(mia, chores[12])
+  parkers
+}
+
+fn on_a_phone(viewer: TestClient, address: Str) -> BrowserTab {
+  tab = viewer.open_tab(address)
+  tab.resize(390, 844)
+  tab
+}
+
+test "the board fits a phone, and each treat's name is there to read" {
+  set_time_limit(2m)
+  play(() => {
+    Parkers { mom, leo, .. } = crowded_board()
+    tab = on_a_phone(each(mom, leo), "/")
+    expect tab.texts(css(".treat-names b")) == treats.map(treat => Text(treat))
+    expect tab.texts(css(".named-won small")) == ["Row 1"] and tab.count(css(".tile .limit")) == 50
+    expect not tab.overflows_horizontally(
+      css("html, .bingo, .tile .chore, .limit, .flag, .treat-names li")
+    )
+
+    tab.resize(1200, 800)
+    expect tab.texts(css(".treat-names b")) == [] and tab.texts(css(".bingo .treat")).size == 12
+  })
+}
+
+test "the planner fits a phone" {
+  set_time_limit(2m)
+  play(() => {
+    tab = on_a_phone(crowded_board().mom, "/plan/{monday}")
+    expect tab.count(css(".who-and-when .limit")) == 50
+    expect not tab.overflows_horizontally(css("html, .chores, .chore, textarea, .who-and-when"))
+    expect tab.bounding_boxes(css("textarea")).all(box => box.width >= 150)
+
+    tab.click("Who and when: Row 5, column 5")
+    expect not tab.overflows_horizontally(css("html, dialog, .choice"))
+  })
+}
