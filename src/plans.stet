@@ -4,6 +4,7 @@ import time { Date }
 import server/backend { Now, User }
 import ../share/chore_limits { Limits }
 import ../share/grid { Side }
+import ../share/prospects { Outlook }
 import ./access
 import ./board { Board, Chore, Prize, Square, Treat }
 import ./fair_play { BoardChange }
@@ -33,6 +34,7 @@ pub data Planning {
   fixed_chores: List<Size> = [],  // those that a child has claimed or done
   fixed_treats: List<Size> = [],  // those that have been won
   children: List<KnownChild> = [],
+  outlook: Outlook,
 }
 
 export query planning(user: User, db: State, now: Now, week: Date) -> Planning {
@@ -41,13 +43,16 @@ export query planning(user: User, db: State, now: Now, week: Date) -> Planning {
   earlier = viewer.weeks(db).last_where(other => other < week)
   previous = earlier.map(other => Plan(viewer.board(db, other)))
   children = viewer.family.children.map(child => KnownChild(child))
-  saved = viewer.find_board(db, week) else return Planning { plan: none, previous, children }
+  found = viewer.find_board(db, week)
+  outlook = shown.outlook(viewer.family, now, week, found)
+  saved = found else return Planning { plan: none, previous, children, outlook }
   Planning {
     plan: Plan(saved),
     previous,
     fixed_chores: grid.positions(saved.side).filter(at => saved.squares[at].progress is not :open),
     fixed_treats: saved.won_lines(),
     children,
+    outlook,
   }
 }
 

@@ -35,10 +35,11 @@ test "a plan is saved, and is offered as a start for the next week" {
   play(() => {
     mom = founder("mom")
     plan_week(mom)
+    outlook = Outlook { players: [], first_day: :monday, work: List.filled(9, :free) }
     expect mom.send(Server.plans.planning(monday))
-      == Planning { plan: small_plan(), previous: none }
+      == Planning { plan: small_plan(), previous: none, outlook }
     expect mom.send(Server.plans.planning(next_monday))
-      == Planning { plan: none, previous: small_plan() }
+      == Planning { plan: none, previous: small_plan(), outlook: Outlook { ..outlook, work: [] } }
   })
 }
 

@@ -1,7 +1,8 @@
 // Squares and lines as the page is sent them, with children's names in place of their ids.
 import time { Date }
 import ../share/grid { Side }
-import ./board { Board }
+import ../share/prospects { Outlook, Player, Work }
+import ./board { Board, Progress }
 import ./family { Child, Family, Profile }
 
 pub type Stage = open | claimed | ready | sent_back | approved
@@ -81,6 +82,23 @@ pub fn line(owners: Family, week: Date, saved: Board, number: Size) -> ShownLine
     is_given: saved.prizes[number].is_given,
     approved: doers.size,
     team: owners.children.filter(child => doers.has(child.id)).map(child => child.profile),
+  }
+}
+
+// This is for a week that can be planned, so it's this one or the next.
+pub fn outlook(owners: Family, now: Moment, week: Date, saved: Board?) -> Outlook {
+  Outlook {
+    players: owners.players().map(child => Player { id: child.id, name: child.profile.name }),
+    first_day: if week == owners.this_week(now) { owners.weekday(now) } else { :monday },
+    work: saved?.squares.map(it => work_of(it.progress)) else [],
+  }
+}
+
+fn work_of(progress: Progress) -> Work {
+  match progress {
+    :open => :free
+    :claimed(child) | :ready(child, _) | :sent_back(child, _) => :held(child)
+    :approved(child, _) => :done(child)
   }
 }
 

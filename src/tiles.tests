@@ -3,7 +3,7 @@ import ./family { Parent, Profile, Settings }
 import ./plans { monday }
 
 // A family with a child for each letter, such as "m l". A capital is a child who has left.
-fn family_of(letters: Str) -> Family {
+pub fn family_of(letters: Str) -> Family {
   Family {
     settings: Settings { name: "The Parkers", time_zone: "UTC" },
     parents: [Parent { id: "mom", name: "Mom" }],

@@ -3,6 +3,7 @@ import calls
 import time { Date }
 import server/backend { Now, User }
 import ../share/grid { Side }
+import ../share/prospects { Outlook }
 import ./access { Viewer }
 import ./board { Board }
 import ./family { Family }
@@ -22,6 +23,7 @@ pub data Week {
   may_plan: Bool,
   needs_children: Bool,  // Nothing can be won until there are two.
   board: ShownBoard?,
+  outlook: Outlook?,  // for someone who may plan the week
   in_hand: List<Tile>,
 }
 
@@ -36,16 +38,18 @@ export query get(user: User, db: State, now: Now, day: Date?) -> Week {
   if not known.has(monday) { fail calls.not_found("That week has no board.") }
 
   turn = viewer.turn(db, monday, now)
+  found = viewer.find_board(db, monday)
+  may_plan = viewer.role is :parent and viewer.family.can_plan(monday, now)
   Week {
     monday,
     when: timing(monday, viewer.family.today(now)),
     earlier: known.last_where(week => week < monday),
     later: known.first_where(week => week > monday),
     is_parent: viewer.role is :parent,
-    may_plan: viewer.role is :parent and viewer.family.can_plan(monday, now),
+    may_plan,
     needs_children: viewer.family.players().size < 2,
-    board: viewer.find_board(db, monday)
-      .map(saved => shown_board(viewer.family, turn, monday, saved)),
+    board: found.map(saved => shown_board(viewer.family, turn, monday, saved)),
+    outlook: if may_plan { shown.outlook(viewer.family, now, monday, found) } else { none },
     in_hand: in_hand(db, viewer, now),
   }
 }

@@ -3,6 +3,7 @@ import icons { Icon }
 import time { Date }
 import ../../src/weeks { ShownBoard, Week }
 import ./board_grid { BoardGrid }
+import ./cannot_win { CannotWin }
 import ./celebration { WatchForWins }
 import ./finishes { OneToGo }
 import ./in_hand { InHand }
@@ -43,6 +44,15 @@ view WeekPage(week: Week) {
     </div>
     if week.board is some(board) {
       <div class="stack beside">
+        if week.outlook is some(outlook) {
+          <CannotWin
+            outlook={outlook}
+            side={board.side}
+            chores={board.tiles.map(tile => tile.square.chore)}
+            limits={board.tiles.map(tile => tile.limits)}
+            treats={board.lines.map(line => line.treat)}
+          />
+        }
         <OneToGo tiles={board.tiles} on.choose={@chosen = value}/>
         <Team tallies={board.tallies}/>
       </div>

@@ -9,6 +9,7 @@ import ../../share/grid { Side }
 import ../../src/board { Label }
 import ../../src/plans { Plan, PlannedChore }
 import ../../src/shown { KnownChild }
+import ./cannot_win { CannotWin }
 import ./ideas { Idea }
 import ./layout { FamilyLayout }
 import ./limit_words { BriefLimits }
@@ -97,6 +98,17 @@ view PlanScreen(week: Date) at "/plan/{week}" in FamilyLayout {
         }
       </section>
     </div>
+    // Until `keep_up` has run, another parent's new size may not match the lists.
+    if @draft.chores.size == grid.square_count(@side)
+        and @draft.treats.size == grid.line_count(@side) {
+      <CannotWin
+        outlook={@planning.outlook}
+        side={@side}
+        chores={@draft.chores.map(chore => Text(chore.text.text()))}
+        limits={@draft.chores.map(chore => plan_drafts.limits_in(chore))}
+        treats={@draft.treats.map(treat => Text(treat.text()))}
+      />
+    }
     <footer>
       <button type="button" on.click={router.push("/week/{week}")}>"Cancel"</button>
       <button class="primary">"Save the board"</button>
