@@ -31,10 +31,25 @@ pub fn obstacle(outlook: Outlook, side: Side, limits: [Limits], line: Int) -> Ob
     return if has_child { :no_day(at) } else { :no_child(at) }
   }
 
-  // Every square could be done, so any second child could share the line with the first.
-  first = doers(outlook, limits[squares[0]], squares[0])[0]
-  is_shared = squares.any(at => doers(outlook, limits[at], at).any(child => child != first))
-  if is_shared { none } else { :one_child(first) }
+  prove every at in squares {
+    could_do(outlook, limits[at], at, doers(outlook, limits[at], at)[0])
+  }
+
+  if squares.any(
+    one => squares.any(other => one != other and are_for_two(outlook, limits, one, other))
+  ) {
+    return none
+  }
+
+  :one_child(doers(outlook, limits[squares[0]], squares[0])[0])
+}
+
+fn are_for_two(outlook: Outlook, limits: [Limits], one: Size, other: Size) -> Bool {
+  require one < limits.size and other < limits.size
+  claim result == could_share(outlook, limits, one, other)
+
+  helpers = doers(outlook, limits[other], other)
+  doers(outlook, limits[one], one).any(child => helpers.any(helper => helper != child))
 }
 
 // A holder may give a square back, so those who could then claim it count too.
@@ -68,20 +83,25 @@ spec fn can_win(outlook: Outlook, side: Side, limits: [Limits], line: Int) -> Bo
   every at, its_limits in limits {
     not grid.crosses(side, line, at) or any child: Text { could_do(outlook, its_limits, at, child) }
   }
-    and any one, ones_limits in limits {
-      any other, others_limits in limits {
+    and any one in 0..limits.size {
+      any other in 0..limits.size {
         one != other
           and grid.crosses(side, line, one)
           and grid.crosses(side, line, other)
-          and any child: Text {
-            any helper: Text {
-              child != helper
-                and could_do(outlook, ones_limits, one, child)
-                and could_do(outlook, others_limits, other, helper)
-            }
-          }
+          and could_share(outlook, limits, one, other)
       }
     }
+}
+
+spec fn could_share(outlook: Outlook, limits: [Limits], one: Size, other: Size) -> Bool {
+  opaque
+  any child: Text {
+    any helper: Text {
+      child != helper
+        and could_do(outlook, limits[one], one, child)
+        and could_do(outlook, limits[other], other, helper)
+    }
+  }
 }
 
 spec fn could_do(outlook: Outlook, limits: Limits, position: Size, child: Text) -> Bool {

@@ -101,7 +101,9 @@ pub fn tile(owners: Family, turn: Turn, week: Date, saved: Board, position: Size
   Tile {
     square: shown.square(owners, week, saved, position),
     limits,
-    chosen: owners.children.filter(child => limits.children?.has(child.id) == true).map(child => KnownChild(child)),
+    chosen: owners.children
+      .filter(child => limits.children?.has(child.id) == true)
+      .map(child => KnownChild(child)),
     timing,
     is_locked: may_want and (not limits.is_for(turn.user_id) or timing is :later | :too_late),
     is_in_won_line: saved.is_in_won_line(position),
@@ -144,23 +146,28 @@ fn who_wins_most(owners: Family, limits: Limits, saved: Board, lines: [Size]) ->
   claim names_the_best(result, owners, limits, saved, lines)
   claim asks_only_its_children(result, owners, limits)
 
-  players = owners.players()
-  allowed = players.filter(child => limits.is_for(child.id))
+  (players, best) = (owners.players(), best_children(owners, limits, saved, lines))
+  if best.is_empty() or players.any(child => not best.has(child)) {
+    return :only(best.map(child => Text(child.profile.name)))
+  }
+
+  if lines.any(line => divides(players, saved, line)) { :anyone_picks } else { :anyone }
+}
+
+fn best_children(owners: Family, limits: Limits, saved: Board, lines: [Size]) -> List<Child> {
+  claim every child in owners.children {
+    result.has(child) == wins_most(child, owners, limits, saved, lines)
+  }
+
+  claim every child in result {
+    owners.children.has(child) and not child.has_left and limits.is_for(child.id)
+  }
+
+  allowed = owners.children.filter(child => not child.has_left and limits.is_for(child.id))
   most = allowed.map(child => count_wins(child, saved, lines)).max() else 0
   prove every child in allowed { wins_for(child.id, saved, lines) <= most }
   prove most == 0 or any child in allowed { wins_for(child.id, saved, lines) == most }
-  prove every child in owners.children {
-    wins_most(child, owners, limits, saved, lines)
-      == (not child.has_left
-        and limits.is_for(child.id)
-        and most > 0
-        and wins_for(child.id, saved, lines) == most)
-  }
-
-  if most == 0 { return :only([]) }
-  best = allowed.filter(child => count_wins(child, saved, lines) == most)
-  if best.size != players.size { return :only(best.map(child => Text(child.profile.name))) }
-  if lines.any(line => divides(players, saved, line)) { :anyone_picks } else { :anyone }
+  allowed.filter(child => most > 0 and count_wins(child, saved, lines) == most)
 }
 
 // Whether some of these children would win a line, and some wouldn't.
