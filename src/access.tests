@@ -10,7 +10,7 @@ import ./children { child_of, listed_child, remove_child, set_username }
 import ./families { founder }
 import ./main { play }
 import ./parents { id_of, partner_of }
-import ./parkers { finish, get_ready, seen }
+import ./parkers { finish, get_ready, limit, seen }
 import ./plans { Plan, plan_week, small_plan }
 import ./squares
 import ./treats
@@ -62,6 +62,7 @@ fn set_up_family(name: Str) -> Customer {
   (second_device, partner) = (signed_in(name), partner_of(parent, "ex-{name}"))
   (child, sibling) = (child_of(parent, "kid-{name}"), child_of(parent, "sib-{name}"))
   plan_week(parent, plan: Plan { ..small_plan(), treats: List.filled(8, Treat("{name} pie")) })
+  limit(parent, "Sweep", ["sib-{name}"], [:friday])
   make_every_move(parent, child)
   finish(parent, sibling, ["Trash", "Toys"])
   parent.send(Server.treats.set_given(Seen.of(parent.send(Server.treats.shelf()).owed[0]), true))

@@ -1,3 +1,6 @@
+import bytes { Bytes }
+import codec
+
 // Makes a board from a sketch such as "M l . / . m? . / . . .". A dot is an open square, and a
 // letter is a child's id. A capital is approved, a small letter is claimed, and ? means ready.
 pub fn sketched(sketch: Str) -> Board {
@@ -45,4 +48,16 @@ test "wins agree with a count of each line's children" (picks: [Mark; 9]) {
     found = Set.of(positions.map(position => Text(marks[position])))
     expect won.has(line) == (found.size >= 2 and not found.has("m?") and not found.has("."))
   }
+}
+
+data Row { board: Board }
+Row is Bytes
+
+// The release before limits wrote these bytes.
+const before_limits = "gbkRg/EGGRTkSakCToXDrcJ0oEFtAEdDaG9yZSAwwnSgQW0AR0Nob3JlIDHAlxdHQ2hvcmUgMsJ0oEFsAEdDaG9yZSAzwJcXR0Nob3JlIDTAlxdHQ2hvcmUgNcJ0oEFsAEdDaG9yZSA2wvqmQWEAR0Nob3JlIDfAlxdHQ2hvcmUgOKgCA29d2wBHVHJlYXQgMABHVHJlYXQgMQBHVHJlYXQgMgBHVHJlYXQgMwBHVHJlYXQgNABHVHJlYXQgNQBHVHJlYXQgNgBHVHJlYXQgNwM="
+
+test "a board from before limits opens with none, and with the same holders and wins" {
+  opened = bytes.try_decode<Row>(codec.from_base64(before_limits) else never)?.board else never
+  expect opened == sketched("M M . / L . . / L a? .") and opened.won_lines() == [3]
+  expect opened.squares.all(square => square.limits.children is none and square.limits.days is none)
 }

@@ -10,7 +10,7 @@ import ./families { founder }
 import ./family { Profile }
 import ./main { play }
 import ./parents { id_of, partner_of }
-import ./parkers { Parkers, board_of, finish, get_ready, seen, the_parkers }
+import ./parkers { Parkers, board_of, finish, get_ready, limit, seen, the_parkers }
 import ./plans { plan_week }
 import ./squares
 import ./treats
@@ -18,7 +18,7 @@ import ./weeks
 
 with scenarios
 
-test "no outsider can tell a family's names, progress, notes or treats" {
+test "no outsider can tell a family's names, limits, progress, notes or treats" {
   set_time_limit(20m)
   two_worlds.run(play, worlds => {
     parkers = the_parkers()
@@ -55,6 +55,7 @@ fn make_secrets(parkers: Parkers) -> Reply {
   })))
 
   _ = mom.send(Server.children.add(Profile { name: "Otto", mascot: :turtle }, "otto", "a-password"))
+  limit(mom, "Sweep", ["Otto"], [:friday])
   remove_child(mom, "Otto")
 
   finish(mom, mia, ["Beds", "Cat", "Trash", "Toys"])

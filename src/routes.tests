@@ -1,12 +1,13 @@
 // The store keeps each save's reply for a day, to answer a repeat, and anyone can get an account.
 import calls { Edit, Seen }
 import server/scenarios { wait }
+import ../share/chore_limits { Day, Limits }
 import ./account { signed_in }
 import ./children { child_of }
 import ./families { founder }
 import ./main { play }
 import ./parkers { get_ready, seen }
-import ./plans { chores_of, monday, numbered_plan, plan_week, small_plan }
+import ./plans { chores_of, monday, numbered_plan, plan_week, saved_plan, small_plan }
 
 with scenarios
 
@@ -47,5 +48,26 @@ test "the largest family can play a whole board in a day, with every chore sent 
     }
 
     expect mom.send(Server.treats.shelf()).enjoyed.size == 12
+  })
+}
+
+test "the largest family can choose every child and every day for each square of the largest board" {
+  set_time_limit(5m)
+  play(() => {
+    mom = founder("Mom")
+    team = List.filled_by(29, i => child_of(mom, "kid{i}"))
+    ids = mom.send(Server.families.roster()).children.map(child => child.id)
+    var plan = numbered_plan(5)
+    for edit chore in plan.chores {
+      chore.limits = Limits { children: ids, days: Day.all.map(day => day) }
+    }
+
+    plan_week(mom, plan: plan)
+    get_ready(team[28], "Job 24")
+
+    // This request is the largest, since it has the plan both as it was and as it is.
+    plan.chores[0].text = "Mop"
+    plan_week(mom, plan: plan)
+    expect saved_plan(mom) == plan
   })
 }
