@@ -1,7 +1,7 @@
 # Notes
 
 ## Open questions
-There are none.
+- Should a line be listed as one that can't win while its last square is held by the child who did the rest? For now it isn't, so long as another child could claim that square if it were given back. That matches the square's highlight, which still asks for the other child.
 
 ## Who may do what
 - **A visitor** can sign in, or create an account. Anyone with an email address may, and there's no limit on how many accounts there are. They see nothing of any family.

@@ -2,6 +2,8 @@
 
 A weekly chore grid that nobody wins alone. A parent fills a board of 3 × 3 to 5 × 5 with chores, and names a treat for each line. Children claim a square, do the chore and mark it ready, and a parent approves it or sends it back. A row, column or diagonal wins only if at least two children helped. Squares that would finish a line glow, and say who has to do them.
 
+A parent can make a square for chosen children, or for chosen days. The planner and the board then warn parents of any line that can no longer win.
+
 One server holds any number of families. NOTES.md has the rules.
 
 A parent can change a child's username, or remove a child and later bring them back, and they stay the same child. **The app only recognizes a removed child by their name.** One who is added again under a different name counts as a second child, and can finish their own line, so use Bring back under Family. The same goes for a child whom the first release removed, since they can't be brought back.
@@ -19,10 +21,10 @@ The proofs take the store's word for how it keeps rows, and say nothing of a cal
 ### For every mutation
 That includes any that's added later (src/state.stet, src/fair_play.stet and src/membership.stet). These are also checked on each save. They're about changes, so they don't cover rows that another release saved.
 - No child comes to hold two unfinished squares, counting all of their family's weeks.
-- A child claims only a free square, only for themselves, and only on this week's board. Only its holder marks it ready. Only a parent approves it or sends it back, and it stays that child's.
+- A child claims only a free square, only for themselves, and only on this week's board. It has to be for them, and today has to be one of its days. Only its holder marks it ready. Only a parent approves it or sends it back, and it stays that child's.
 - A line that has won stays won, with the same children and the same treat, until its family is deleted. So it can't win twice.
 - A treat is only marked as given for a line that has won, and only by a parent.
-- Only a parent in the family changes its chores and treats, and only for this week or next. While a square is held or approved, neither its chore nor its board's size changes.
+- Only a parent in the family changes its chores, limits and treats, and only for this week or next. While a square is held or approved, its chore, its limits and its board's size don't change.
 - A new family has nobody but its founder, and nobody is made a parent by someone else.
 - Only its parents change a family, except that a newcomer may use up its unexpired invitation to add themselves. This rule can't see the invitation's code, which `access.invitee` checks.
 - A child stays in their family's list, under the id that the boards know, and one who is removed stays listed as able to return.
@@ -38,9 +40,10 @@ The proof doesn't say that this family is the saved one, so it wouldn't stop cod
 ### For the functions that decide
 - **Lines.** Each row, column and diagonal is just the squares on a straight walk across the board, at every size.
 - **Wins.** A line wins if all its squares are approved and two different children did them, and not otherwise. A board's wins list each such line once, and a line is marked for the page as won just when it has won.
-- **Moves.** Each of the six is accepted by `moves.make` just when the rules allow it, counting what the child holds in other weeks. One that's accepted is saved, takes its square to the right stage, and changes nothing else on that board. That each export asks for the right move, and refuses a screen that's out of date but no other, is only tested.
-- **Plans and treats.** A plan is accepted for a board just when it leaves each claimed chore and won treat in place, and doesn't resize a begun board. The new board has the plan's words and all of the children's progress, and a treat that was given stays given. Any won treat that's still owed can be given, and that changes nothing else on the board. The Treats screen is sent every won line that was found, as owed or as given. Finding them in each week, and that the exports save those boards, are only tested.
-- **Highlights.** A square's tile lists just the lines that it would finish, each with its treat. Outside its week, it lists only those that its holder would win. For each line it names just the children who would win it, and for the square, those who would win the most. It's said to be anyone's only if every child would win the same lines, and is a pick if they'd win as many but not the same. It never names a child who has left. Approving the square wins exactly the lines that the hints gave for its holder. That `weeks.get` passes each tile the right board and viewer, and the page's words for it, are only tested.
+- **Moves.** Each of the six is accepted by `moves.make` just when the rules allow it, counting the square's limits and what the child holds in other weeks. One that's accepted is saved, takes its square to the right stage, and changes nothing else on that board. That each export asks for the right move, and refuses a screen that's out of date but no other, is only tested.
+- **Plans and treats.** A plan is accepted for a board just when it leaves each claimed chore, with its limits, and each won treat in place, and doesn't resize a begun board. A separate check accepts its limits just when they name only that family's children. The new board has the plan's words and limits, all of the children's progress and the same wins, and a treat that was given stays given. Any won treat that's still owed can be given, and that changes nothing else on the board. The Treats screen is sent every won line that was found, as owed or as given. Finding them in each week, and that the exports make that check and save those boards, are only tested.
+- **Highlights.** A square's tile lists just the lines that it would finish, each with its treat. Outside its week or after its last day, it lists only those that its holder would win. Out of the children whom it's for, it names for each line just those who would win it, and for the square, those who would win the most. It's said to be anyone's only if it's for every present child and they'd all win the same lines, and is a pick if they'd win as many but not the same. It never asks for a child who has left, or whom it isn't for. Approving the square wins exactly the lines that the hints gave for its holder. That `weeks.get` passes each tile the right board and viewer, and the page's words for it, are only tested.
+- **Lines that can't win.** `prospects.obstacle` finds one for a line just when that's unfinished, and its squares couldn't all be done so that two children share it. Which reason it gives, that it's passed the right board, children and day, and the page's list, are only tested.
 - **Access.** Apart from the store's own rules and indexes, a family's saved rows are only opened for one of its members, or for someone with its unexpired invitation.
 - **The same child.** Removing a child doesn't change which lines have won. Bringing them back or changing their username changes no board at all.
 
@@ -50,21 +53,23 @@ The proof doesn't say that this family is the saved one, so it wouldn't stop cod
 - A child who is added, brought back or given a new username is the account that has that username, by a `guard_rule`. So a parent can't list a grown-up's account as a child's, and then set its password.
 
 ## What's only tested
-- That no reply to an outsider depends on a family's plan, children's names, progress, notes or treats, and that an invitation shows just the family's name (src/access.tests and src/privacy.tests). They don't compare how long a reply takes. Any parent can tell that a username is taken.
-- Which week it is in a family's time zone. The proofs share `Family.this_week` and `Family.can_plan` with the code.
+- That no reply to an outsider depends on a family's plan, limits, children's names, progress, notes or treats, and that an invitation shows just the family's name (src/access.tests and src/privacy.tests). They don't compare how long a reply takes. Any parent can tell that a username is taken.
+- Which day and week it is in a family's time zone, and that an open screen keeps up at midnight. The proofs share `Family.weekday`, `Family.this_week` and `Family.can_plan` with the code.
+- That the planner keeps each chore's limits with it, and that a board from before limits opens with none.
 - The order of the treats, the history and each child's tally.
 - The rest of accounts and passwords, such as that removal frees a username and ends the old password and sign-ins, and the limit on one account's saves.
 - That removing a child frees their square, and keeps their name on those that they finished.
 - Which lines an approval is cheered for, and that an invitation link is only shown while it works.
 - Races, screens that are out of date, lost replies, crashes and restarts.
-- Everything that the page draws, including each count, highlight and treat.
+- Everything that the page draws, including each count, highlight, treat, limit, lock and “Missed”, the words of each refusal and warning, and that it fits a phone.
 
 ## Reading the code
-Start with src/board.stet and src/moves.stet, which are the game, and src/access.stet, which says who may see what. src/routes.stet lists the files whose exports the page calls. The page starts in site/src/app.stet, and share/ has what both sides need.
+Start with src/board.stet and src/moves.stet, which are the game, and src/access.stet, which says who may see what. src/routes.stet lists the files whose exports the page calls. The page starts in site/src/app.stet, and share/ has what both sides need, including a square's limits and which lines can't win.
 
 The page uses Stet's look, dialogs, menus, toasts, comboboxes, icons and data table. It leaves these parts:
 - extra/sortable, in the planner. A drop shifts every chore in between, where a claimed one has to stay put, so there's a Shuffle button.
 - extra/data_table, for the bingo card, whose squares have fixed places and aren't rows to sort.
+- MultiSelect, for a square's children and days. There are only a few of each, so they're all on show as buttons, with nothing to type.
 - Tooltips, since children play by touch. A treat's ticket opens a popover.
 - Tabs and shortcuts, since each screen has an address and only a few buttons.
 
@@ -76,5 +81,5 @@ Stet's pages are experimental.
 For a hosting service, run `stet release --verify --target x86_64-linux-gnu` and then `stet deploy docker`, which adds a Dockerfile and out/backup. Ship everything in out/, and give it these settings. `stet doc DEPLOY BACKUPS` has the rest.
 - HOST=0.0.0.0 serves other machines, and PORT is 8080 by default. HOSTS lists the names that people call it by, separated by commas, such as notes.example.com or a router's nas.lan or nas.fritz.box. The server refuses any other, apart from an address or a local name such as localhost.
 - STET_BEHIND_PROXY=https says that a proxy in front of it handles TLS. With no proxy, as on a local network, set it to `none`. Passwords and cookies then travel unencrypted.
-- DATA is the folder that it saves in, which has to be on a disk that lasts. After the first start, set DATA_THERE=1, so that it won't start empty if that disk is missing. Back it up with `out/backup --from FOLDER --to NEW_FOLDER`, and never with cp. Do that before an upgrade, since the first release can't read what later ones save.
+- DATA is the folder that it saves in, which has to be on a disk that lasts. After the first start, set DATA_THERE=1, so that it won't start empty if that disk is missing. Back it up with `out/backup --from FOLDER --to NEW_FOLDER`, and never with cp. Do that before an upgrade, since an earlier release can't read what later ones save.
 - SMTP is the mail relay's HOST:PORT, and SMTP_LOGIN is user:password@HOST if it needs a login. MAIL_FROM is the sender's address, and SITE_URL is where a mail's links lead.
