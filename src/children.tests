@@ -150,7 +150,9 @@ test "nobody sets the password of anyone but their own child" {
 
 pub fn set_username(parent: TestClient, name: Str, username: Username) {
   child = listed_child(parent, name)
-  _ = parent.send(Server.children.change_username(child.id, username_edit(child.username, username)))
+  _ = parent.send(
+    Server.children.change_username(child.id, username_edit(child.username, username))
+  )
 }
 
 pub fn username_edit(was: Username, now: Username) -> Edit<Login> {

@@ -37,9 +37,9 @@ fn has_same_chore(before: Board?, after: Board?, position: Size) -> Bool {
 pub fn only_parents_plan(change: BoardChange) -> Bool {
   BoardChange { before, after, role, .. } = change
   role == :parent
-    or (role == :child and before?.prizes == after?.prizes and every position in 0..max_squares {
-      has_same_chore(before, after, position)
-    })
+    or (role == :child
+      and before?.prizes == after?.prizes
+      and every position in 0..max_squares { has_same_chore(before, after, position) })
 }
 
 // The size counts too, since the same position is in other lines on a board of another size.
@@ -47,8 +47,7 @@ pub fn claimed_chores_stay(change: BoardChange) -> Bool {
   BoardChange { before, after, .. } = change
   every position in 0..max_squares {
     progress_at(before, position) is :open
-      or (before?.side == after?.side
-        and has_same_chore(before, after, position))
+      or (before?.side == after?.side and has_same_chore(before, after, position))
   }
 }
 
@@ -76,7 +75,8 @@ pub fn squares_go_to_their_children(change: BoardChange) -> Bool {
   }
 }
 
-// Whether any chore, limit or treat is added, changed or removed. That has to stop once its week is over.
+// Whether any chore, limit or treat is added, changed or removed. That has to stop once its week is
+// over.
 pub fn changes_the_plan(before: Board?, after: Board?) -> Bool {
   any at in 0..max_squares {
     not has_same_chore(before, after, at)

@@ -70,7 +70,10 @@ pub fn finish(parent: TestClient, child: TestClient, chores: [Str], week: Date =
 // Limits for these children and days. An empty list stands for anyone, or any day.
 pub fn limits_for(parent: TestClient, names: [Str], days: [Day] = []) -> Limits {
   var limits = Limits {}
-  if not names.is_empty() { limits.children = names.map(name => listed_child(parent, name).id) }
+  if not names.is_empty() {
+    limits.children = names.map(name => listed_child(parent, name).id)
+  }
+
   if not days.is_empty() { limits.days = days.map(day => day) }
   limits
 }
