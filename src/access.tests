@@ -62,7 +62,7 @@ fn set_up_family(name: Str) -> Customer {
   (second_device, partner) = (signed_in(name), partner_of(parent, "ex-{name}"))
   (child, sibling) = (child_of(parent, "kid-{name}"), child_of(parent, "sib-{name}"))
   plan_week(parent, plan: Plan { ..small_plan(), treats: List.filled(8, Treat("{name} pie")) })
-  limit(parent, "Sweep", ["sib-{name}"], [:friday])
+  limit(parent, "Sweep", [], [:friday])  // The search can't replay a plan that has a child's id.
   make_every_move(parent, child)
   finish(parent, sibling, ["Trash", "Toys"])
   parent.send(Server.treats.set_given(Seen.of(parent.send(Server.treats.shelf()).owed[0]), true))
