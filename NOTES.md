@@ -1,7 +1,9 @@
 # Notes
 
 ## Open questions
-- Should a line be listed as one that can't win while its last square is held by the child who did the rest? For now it isn't, so long as another child could claim that square if it were given back. That matches the square's highlight, which still asks for the other child.
+- Should an approved square be sent back while its child holds another? For now that's refused, since a child holds at most one (rule 1). The parent is told so, and can approve or free the other square first.
+- Should a square in a winning line be sent back? For now that's refused, as Reopen is, since a line that has won stays won (rule 6).
+- Should a square be sent back to a child who has been removed? For now that's refused until they're brought back, since they couldn't finish it or give it back, and it may go to nobody else (rule 15).
 
 ## Who may do what
 - **A visitor** can sign in, or create an account. Anyone with an email address may, and there's no limit on how many accounts there are. They see nothing of any family.
@@ -24,6 +26,8 @@
 12. A family starts with just its founder. A grown-up only ever joins by their own act, and a child only as a new account, or by being brought back to the family that removed them.
 13. Nobody changes another person's account, except a parent for a child of their own family.
 14. Removing a child, bringing them back or changing their username never changes which lines have won, and never makes one child count as two.
+15. Only a parent sends a square back, once it's ready or approved, and only ever to the child who did it.
+16. Sending a square back changes no other square.
 
 ## Other rules that a user would notice
 - A week runs from Monday to Sunday in the family's time zone, which starts as the first parent's browser's.
@@ -36,10 +40,12 @@
 - A chosen child stays chosen through renaming, removal and bringing back. A square whose children are all removed says so, and stays closed to the others.
 - A refused claim says who the square is for, or else when. The days only limit claiming, so a held square can be finished on any day. Open screens keep up at midnight.
 - On this week's board, a free square whose last day has passed says "Missed", until a parent gives it another day.
-- A square shows its children's mascots and its days, and says them in full when it's tapped. On a child's screen, a free square is gray and has a lock if it isn't for them, or if it's this week's and isn't for today.
+- A square shows its children's mascots and its days, and says them in full when it's tapped. An approved square shows them only when it's tapped. On a child's screen, a free square is gray and has a lock if it isn't for them, or if it's this week's and isn't for today.
 - An unfinished line can still win if each of its unapproved squares could be done so that two children share the line. A square could be done by its holder, or by a present child whom it's for if it has a day left, even while another child holds it, since they could give it back. What else they hold is ignored.
 - Every other unfinished line is listed with its treat and the reason, in the planner as it's edited, and for parents beside this week's and next week's boards. The plan still saves. Nothing is listed with fewer than two present children, when the board has its own warning.
 - If a new size, a copied board or a child's claim displaces words that a parent has typed and not saved, the planner lists them until it's closed.
+- A parent can send back an approved square on any week's board, with a note that may be empty. It's then like any square that was sent back: it keeps its chore and its limits, isn't missed whatever its days, and doesn't count as done until it's approved again.
+- That's refused if the square is in a winning line, if its child has been removed, or if they hold another square in any week. Tapping it then gives a parent the first of those reasons, in place of the button.
 - A parent can free a square that a child holds, and reopen an approved one unless it's in a winning line. The page first warns that it will be missed if its last day has passed, or after its week that nobody can claim it again, as it does for a child who gives one back.
 - A square that's for every present child, and by which they'd all win as many lines, says "Anyone wins!" if those are the same lines, and "Pick a treat!" if not. Each line still names who would win it, and only says "anyone" for such a square. If none of a square's children would win, it says "Needs another child".
 - A held square says "Bingo next!" in place of names, if its holder would win any line by it.
