@@ -139,8 +139,10 @@ pub fn Viewer.week_held_by(self, db: State, child_id: Str) -> Date? {
 pub fn Viewer.turn(self, db: State, week: Date, now: Moment) -> Turn {
   claim result.is_this_week == (week == @family.this_week(now))
   claim result.today == @family.weekday(now)
-  claim result.holds_on_another_board
-    == any other: Date { other != week and db.holds_in(@reader.owner, other, @id) }
+  claim every id in @family.member_ids() {
+    result.busy_elsewhere.has(id)
+      == any other: Date { other != week and db.holds_in(@reader.owner, other, id) }
+  }
 
   Turn {
     user_id: @id,
@@ -149,7 +151,7 @@ pub fn Viewer.turn(self, db: State, week: Date, now: Moment) -> Turn {
     now,
     today: @family.weekday(now),
     is_this_week: week == @family.this_week(now),
-    holds_on_another_board: @week_held_by(db, @id) is some(other) and other != week,
+    busy_elsewhere: @family.member_ids().filter(id => @week_held_by(db, id) is some(other) and other != week),
   }
 }
 

@@ -111,8 +111,9 @@ fn is_fair_step(was: Progress, now: Progress, change: BoardChange) -> Bool {
   match now {
     :claimed(child) => was is :open and by_child and child == change.user_id
     :ready(child, _) => by_holder and child == change.user_id
-    :approved(child, _) | :sent_back(child, _) =>
-      by_parent and was is :ready(holder, _) and holder == child
+    :approved(child, _) => by_parent and was is :ready(holder, _) and holder == child
+    :sent_back(child, _) =>
+      by_parent and was is :ready(doer, _) | :approved(doer, _) and doer == child
     :open => by_parent or by_holder
   }
 }

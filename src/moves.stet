@@ -15,7 +15,7 @@ pub data Turn {
   now: Moment,
   today: Day,
   is_this_week: Bool,
-  holds_on_another_board: Bool,
+  busy_elsewhere: List<Text>,  // the ids of those who hold a square on another week's board
 }
 
 // What someone is to one square.
@@ -23,20 +23,21 @@ type Standing = parent | holder | sibling
 
 // The first row that matches wins.
 table step_refusal(move: Move, standing: Standing, progress: Progress) -> Str? {
-  :claim or :mark_ready             | :parent             | _               => "The chores are for the children to do."
-  :approve or :send_back or :reopen | :holder or :sibling | _               => "Only a parent can do that."
-  :reopen                           | _                   | :approved(_, _) => none
-  :reopen                           | _                   | _               => "That square isn't approved."
-  _                                 | _                   | :approved(_, _) => "That square is already done."
-  :claim                            | _                   | :open           => none
-  _                                 | _                   | :open           => "Nobody has that square now."
-  :claim                            | :holder             | _               => "That square is already yours."
-  :claim                            | _                   | _               => "Someone else got that square first."
-  _                                 | :sibling            | _               => "That's someone else's square."
-  :mark_ready                       | _                   | :ready(_, _)    => "That square is already waiting for a parent."
-  :mark_ready or :release           | _                   | _               => none
-  _                                 | _                   | :ready(_, _)    => none
-  _                                 | _                   | _               => "That square isn't ready to be checked."
+  :claim or :mark_ready             | :parent             | _                => "The chores are for the children to do."
+  :approve or :send_back or :reopen | :holder or :sibling | _                => "Only a parent can do that."
+  :send_back or :reopen             | _                   | :approved(_, _)  => none
+  :send_back                        | _                   | :sent_back(_, _) => "That square has already been sent back."
+  :reopen                           | _                   | _                => "That square isn't approved."
+  _                                 | _                   | :approved(_, _)  => "That square is already done."
+  :claim                            | _                   | :open            => none
+  _                                 | _                   | :open            => "Nobody has that square now."
+  :claim                            | :holder             | _                => "That square is already yours."
+  :claim                            | _                   | _                => "Someone else got that square first."
+  _                                 | :sibling            | _                => "That's someone else's square."
+  :mark_ready                       | _                   | :ready(_, _)     => "That square is already waiting for a parent."
+  :mark_ready or :release           | _                   | _                => none
+  _                                 | _                   | :ready(_, _)     => none
+  _                                 | _                   | _                => "That square isn't ready to be checked."
 }
 
 // Returns why a move can't be made, or none if it can. The page offers just the moves that can.
@@ -47,11 +48,28 @@ pub fn refusal(current: Board, position: Size, move: Move, turn: Turn) -> Text? 
     :claim if not turn.is_this_week => "You can only claim a square on this week's board."
     :claim if not limits.is_for(turn.user_id) => who_it_is_for(limits, turn.children)
     :claim if not limits.is_on(turn.today) => when_it_is_for(limits)
-    :claim if turn.holds_on_another_board or current.held_by(turn.user_id) is not none =>
+    :claim if has_a_square(current, turn.user_id, turn) =>
       "You already have a square. You can claim another once it's approved, or if you give it back."
-    :reopen if current.is_in_won_line(position) => "That square is in a winning line, so it stays."
+    :send_back | :reopen if current.is_in_won_line(position) =>
+      "That square is in a winning line, so it stays."
+    :send_back if progress is :approved(child, _) => why_not_back_to(current, child, turn)
     else => none
   }
+}
+
+fn has_a_square(current: Board, child: Text, turn: Turn) -> Bool {
+  turn.busy_elsewhere.has(child) or current.held_by(child) is not none
+}
+
+// Since a square was approved, its child may have taken another, or been removed.
+fn why_not_back_to(current: Board, id: Text, turn: Turn) -> Text? {
+  name = names_of(turn.children.filter(child => child.id == id))
+  if not turn.children.any(child => child.id == id and not child.has_left) {
+    return "{name} was removed, so this can't be sent back until you bring them back."
+  }
+
+  if not has_a_square(current, id, turn) { return none }
+  "{name} already has a square. You can send this one back once that's approved, or if you free it."
 }
 
 fn who_it_is_for(limits: Limits, children: [Child]) -> Text {
@@ -82,6 +100,9 @@ pub fn make(current: Board, position: Size, move: Move, turn: Turn, note: Note =
   spec was = current.squares[position].progress
   spec by_parent = turn.role is :parent
   spec by_holder = turn.role is :child and was.holder() == turn.user_id
+  spec has_won = any line in 0..current.prizes.size {
+    current.crosses(line, position) and current.is_won(line)
+  }
 
   claim if succeeds {
     fair_play.is_fair(BoardChange {
@@ -103,9 +124,8 @@ pub fn make(current: Board, position: Size, move: Move, turn: Turn, note: Note =
         and turn.is_this_week
         and current.squares[position].limits.is_for(turn.user_id)
         and current.squares[position].limits.is_on(turn.today)
-        and not turn.holds_on_another_board
         and was is :open
-        and every square in current.squares { square.progress.holder() != turn.user_id })
+        and holds_nothing(turn.user_id, current, turn))
   }
 
   claim if move is :mark_ready { succeeds == (by_holder and was is not :ready(_, _)) }
@@ -113,12 +133,20 @@ pub fn make(current: Board, position: Size, move: Move, turn: Turn, note: Note =
     succeeds == (by_holder or (by_parent and was.holder() is not none))
   }
 
-  claim if move is :approve | :send_back { succeeds == (by_parent and was is :ready(_, _)) }
-  claim if move is :reopen {
+  claim if move is :approve { succeeds == (by_parent and was is :ready(_, _)) }
+  claim if move is :send_back {
     succeeds
-      == (by_parent and was is :approved(_, _) and every line in 0..current.prizes.size {
-        not (current.crosses(line, position) and current.is_won(line))
+      == (by_parent and match was {
+        :ready(_, _) => true
+        :approved(doer, _) => not has_won
+          and holds_nothing(doer, current, turn)
+          and any child in turn.children { child.id == doer and not child.has_left }
+        else => false
       })
+  }
+
+  claim if move is :reopen {
+    succeeds == (by_parent and was is :approved(_, _) and not has_won)
   }
 
   // They'd also hold if a move did nothing, or freed some other square too.
@@ -135,7 +163,8 @@ pub fn make(current: Board, position: Size, move: Move, turn: Turn, note: Note =
     not (current.crosses(line, position) and current.is_won(line))
   }
 
-  child = current.squares[position].progress.holder() else turn.user_id
+  child =
+    current.squares[position].progress.holder() else current.done_by(position) else turn.user_id
   var next = copy current
   next.squares[position].progress = match move {
     :claim => :claimed(child)
@@ -146,6 +175,11 @@ pub fn make(current: Board, position: Size, move: Move, turn: Turn, note: Note =
   }
 
   next
+}
+
+spec fn holds_nothing(child: Text, current: Board, turn: Turn) -> Bool {
+  not turn.busy_elsewhere.has(child)
+    and every square in current.squares { square.progress.holder() != child }
 }
 
 pub spec fn leads_to(
@@ -161,7 +195,7 @@ pub spec fn leads_to(
     :claim => next == :claimed(user_id)
     :mark_ready => next == :ready(user_id, now)
     :approve => was is :ready(child, _) and next == :approved(child, now)
-    :send_back => was is :ready(child, _) and next == :sent_back(child, note)
+    :send_back => was is :ready(child, _) | :approved(child, _) and next == :sent_back(child, note)
     :release | :reopen => next is :open
   }
 }

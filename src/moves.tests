@@ -1,15 +1,16 @@
 import ./board { sketched }
+import ./tiles { family_of }
 
 pub fn turn_of(user_id: Str) -> Turn {
   role: Role = if user_id == "mom" { :parent } else { :child }
   Turn {
     user_id,
     role,
-    children: [],
+    children: family_of("m l A").children,
     now: Moment.epoch(),
     today: :wednesday,
     is_this_week: true,
-    holds_on_another_board: false,
+    busy_elsewhere: [],
   }
 }
 
@@ -26,7 +27,7 @@ fn everyones_moves(current: Board) -> List<Text> {
 test "each person has just their own moves at each stage" {
   expect everyones_moves(sketched(". . . / . . . / . . .")) == ["", "claim", "claim"]
   expect everyones_moves(sketched("m . . / . . . / . . .")) == ["release", "mark_ready release", ""]
-  expect everyones_moves(sketched("M . . / . . . / . . .")) == ["reopen", "", ""]
+  expect everyones_moves(sketched("M . . / . . . / . . .")) == ["send_back reopen", "", ""]
 
   ready = sketched("m? . . / . . . / . . .")
   expect everyones_moves(ready) == ["release approve send_back", "release", ""]
@@ -46,7 +47,7 @@ test "a child can't claim a second square until the first is approved" {
   expect offered(sketched(". . . / . . . / . . {each("m", "m?")}"), turn_of("m")).is_empty()
   expect offered(sketched(". . . / . l . / . . M"), turn_of("m")) == [:claim]
 
-  busy = Turn { ..turn_of("m"), holds_on_another_board: true }
+  busy = Turn { ..turn_of("m"), busy_elsewhere: ["m"] }
   expect offered(sketched(". . . / . . . / . . ."), busy).is_empty()
 }
 
@@ -56,9 +57,25 @@ test "after its week a square can be finished, but not claimed" {
   expect offered(sketched("m . . / . . . / . . ."), late) == [:mark_ready, :release]
 }
 
-test "a square can be reopened unless it's in a winning line" {
-  expect offered(sketched("M M M / L A L / . . ."), turn_of("mom")) == [:reopen]
+test "an approved square can be sent back or reopened unless it's in a winning line" {
+  expect offered(sketched("M M M / L A L / . . ."), turn_of("mom")) == [:send_back, :reopen]
   expect offered(sketched("M M M / . L . / . . M"), turn_of("mom")).is_empty()
+}
+
+test "an approved square goes back to the child who did it, and no other square changes" {
+  current = sketched("M L . / l? M . / . . .")
+  var expected = copy current
+  expected.squares[0].progress = :sent_back("m", "Look under the bed")
+  turn = Turn { ..turn_of("mom"), is_this_week: each(true, false), busy_elsewhere: ["a"] }
+  expect make(current, 0, :send_back, turn, "Look under the bed") == expected
+}
+
+test "an approved square isn't sent back to a child who has another, or who was removed" {
+  mom = turn_of("mom")
+  expect offered(sketched("M . . / . . . / . . {each("m", "m?")}"), mom) == [:reopen]
+  expect offered(sketched("M . . / . . . / . . ."), Turn { ..mom, busy_elsewhere: ["m"] })
+    == [:reopen]
+  expect offered(sketched("A . . / . . . / . . ."), mom) == [:reopen]
 }
 
 test "a square's limits stop a claim, and no other move" {

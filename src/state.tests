@@ -217,12 +217,19 @@ test "a child claims a free square and marks it ready, and then a parent checks 
   expect who_may_play("M . .", ". . .") == ["mom"]
 }
 
-test "only a parent sends a square back, once it's ready, and to the same child" {
-  for (mark, allowed) in [("m?", "mom"), (".", ""), ("m", ""), ("M", ""), ("l?", "")] {
+test "only a parent sends a square back, once it's ready or approved, and to the same child" {
+  for (mark, allowed) in [
+    ("m?", "mom"), (".", ""), ("m", ""), ("M", "mom"), ("l?", ""), ("L", ""),
+  ] {
     senders =
       who_may("{mark} . . / . . . / . . .", it => it.squares[0].progress = :sent_back("m", ""))
     expect senders.join(" ") == allowed
   }
+}
+
+test "a square isn't sent back to a child who has another, or out of a winning line" {
+  sketch: Text = "{each("M m .", "M . m?", "M L M")} / . . . / . . ."
+  expect who_may(sketch, it => it.squares[0].progress = :sent_back("m", "")).is_empty()
 }
 
 test "no step is skipped, and no square passes to another child" {
