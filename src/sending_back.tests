@@ -1,0 +1,170 @@
+// A parent sends back a square that was already approved.
+import test_tabs { BrowserTab, css }
+import server/scenarios { TestClient, kill, start, wait }
+import ./families { founder }
+import ./main { play }
+import ./parents { partner_of }
+import ./parkers { Parkers, board_of, finish, limit, seen, the_parkers }
+import ./plans { monday, plan_week }
+import ./squares
+
+with scenarios, test_tabs
+
+// The page ignores a click on something that has only just moved.
+fn let_screens_catch_up() { wait(2s) }
+
+fn send_back_on(tab: BrowserTab, chore: Str, child: Str, note: Str) {
+  tab.click("{chore}: {child} did it")
+  tab.click("Send back {chore}")
+  tab.type("What's left to do?", note)
+  tab.click("Send to {child}")
+  let_screens_catch_up()
+}
+
+fn redo(child: BrowserTab, parent: BrowserTab, chore: Str) {
+  child.click("It's ready!")
+  let_screens_catch_up()
+  parent.click("Approve {chore}")
+  let_screens_catch_up()
+}
+
+fn give_back(child: BrowserTab) {
+  child.click("Give it back")
+  child.click("Yes, free it")
+}
+
+fn tallies(tab: BrowserTab) -> Text { tab.texts(css(".tally p")).join(", ") }
+
+test "an approved square goes back to its child with a note, and counts once it's approved again" {
+  play(() => {
+    Parkers { mom, mia, leo, .. } = the_parkers()
+    dad = partner_of(mom, "Dad")
+    finish(mom, mia, ["Toys"])
+    (moms, dads, mias) = (mom.open_tab("/"), dad.open_tab("/"), mia.open_tab("/"))
+    send_back_on(moms, "Toys", "Mia", "Look under the bed")
+    expect moms.count(css("dialog[open]")) == 0
+    expect mias.texts(css(".in-hand :is(h2, h3, .note)"))
+      == ["Your square", "Toys", "“Look under the bed”"]
+
+    for tab in [moms, dads, mias] {
+      expect tab.is_visible("Toys: Back to Mia")
+      expect tab.is_visible("0 of 9 chores done · 0 treats won")
+      expect tallies(tab) == "Mia 0 chores, Leo 0 chores, Ava 0 chores"
+    }
+
+    expect leo.send(Server.squares.claim(seen(leo, "Toys"))) fails e
+      and e.message == "Someone else got that square first."
+
+    redo(mias, dads, "Toys")
+    expect mias.is_visible("1 of 9 chores done · 0 treats won")
+    expect tallies(mias) == "Mia 1 chore, Leo 0 chores, Ava 0 chores"
+  })
+}
+
+test "a highlight goes out while another square of its line is sent back" {
+  play(() => {
+    Parkers { mom, mia, .. } = the_parkers()
+    finish(mom, mia, ["Dishes", "Beds"])
+    (moms, mias) = (mom.open_tab("/"), mia.open_tab("/"))
+    expect mias.texts(css(".glowing :is(.chore, .flag)")) == ["Cat", "Needs Leo or Ava"]
+    send_back_on(moms, "Beds", "Mia", "")
+    for tab in [moms, mias] {
+      expect tab.count(css(".glowing, .flag, .one-to-go .finish, .note")) == 0
+      expect tab.is_visible("Beds: Back to Mia") and tab.is_visible("Dishes: Mia did it")
+    }
+
+    redo(mias, moms, "Beds")
+    expect mias.texts(css(".glowing :is(.chore, .flag)")) == ["Cat", "Needs Leo or Ava"]
+  })
+}
+
+test "a line that one child did alone can win after a square of it is sent back" {
+  play(() => {
+    Parkers { mom, mia, leo, .. } = the_parkers()
+    finish(mom, mia, ["Dishes", "Beds", "Cat"])
+    tab = mom.open_tab("/")
+    expect tab.is_visible("3 of 9 chores done · 0 treats won")
+    send_back_on(tab, "Cat", "Mia", "")
+    expect tab.is_visible("Cat: Back to Mia") and tab.count(css(".cannot-win")) == 0
+
+    give_back(mia.open_tab("/"))
+    finish(mom, leo, ["Cat"])
+    let_screens_catch_up()
+    expect tab.texts(css(".ticket-won .treat")) == ["Pizza"]
+    expect tallies(tab) == "Mia 2 chores, Leo 1 chore, Ava 0 chores"
+  })
+}
+
+test "a square that's sent back after its day keeps its limits, and is only missed if it's given back" {
+  play(() => {
+    Parkers { mom, leo, .. } = the_parkers()
+    limit(mom, "Trash", ["Leo"], [:thursday])
+    wait(3 * 24h)
+    finish(mom, leo, ["Trash"])
+    wait(2 * 24h)
+    (moms, leos) = (mom.open_tab("/"), leo.open_tab("/"))
+    send_back_on(moms, "Trash", "Leo", "")
+    expect leos.is_visible("Trash: Back to Leo") and not leos.screen().contains("Missed")
+    expect leos.texts(css(".in-hand .limits")) == ["For Leo, on Thursday"]
+
+    if each("finishes it", "gives it back") == "finishes it" {
+      redo(leos, moms, "Trash")
+      expect leos.is_visible("Trash: Leo did it")
+    } else {
+      leos.click("Give it back")
+      expect leos.has_text(css("dialog"), "Its last day has passed, so it will be missed")
+      leos.click("Yes, free it")
+      expect leos.is_visible("Trash: Missed") and leos.texts(css(".missed")) == ["Missed"]
+    }
+  })
+}
+
+test "last week's square can be sent back, and History counts it once it's approved again" {
+  play(() => {
+    Parkers { mom, mia, .. } = the_parkers()
+    wait(6 * 24h)
+    finish(mom, mia, ["Table", "Sweep"])
+    wait(24h)
+    (moms, mias, history) = (mom.open_tab("/"), mia.open_tab("/"), mom.open_tab("/history"))
+    moms.click("Earlier week")
+    send_back_on(moms, "Sweep", "Mia", "")
+    expect mias.texts(css(".in-hand :is(h2, h3, a)"))
+      == ["Your square", "Sweep", "From Mar 1 – Mar 7"]
+    expect history.texts(css("tbody td")).join(" | ").ends_with("🦊 Mia 1 | 1 of 9 | 0")
+    expect history.texts(css(".totals dd")) == ["1", "1", "0"]
+
+    redo(mias, moms, "Sweep")
+    expect history.texts(css("tbody td")).join(" | ").ends_with("🦊 Mia 2 | 2 of 9 | 0")
+  })
+}
+
+test "only a parent with an up-to-date screen sends a square back, and that outlasts a restart" {
+  play(() => {
+    Parkers { mom, mia, leo, .. } = the_parkers()
+    (dad, neighbor) = (partner_of(mom, "Dad"), founder("neighbor"))
+    finish(mom, mia, ["Toys"])
+    (before, toys) = (board_of(mom), seen(dad, "Toys"))
+    asking = Server.squares.send_back(toys, "Again")
+    for child in [mia, leo] {
+      expect child.send(asking) fails e and e.message == "Only a parent can do that."
+    }
+
+    expect neighbor.send(asking) fails e and e.message == "That week has no board."
+    plan_week(neighbor)
+    expect neighbor.send(asking) fails e and e.message == "Nobody has that square now."
+
+    // A Note can't hold this, so the request is edited as text.
+    reply = mom.post(asking.path, asking.body.replace("Again", "x".repeat(201)))
+    expect reply.status() == 400 and reply.contains("Keep the note to 200 characters.")
+    expect board_of(mom) == before
+
+    mom.send(asking)
+    expect dad.send(Server.squares.send_back(toys, "Redo")) fails e
+      and e.message == "That square has already been sent back."
+
+    kill()
+    start([])
+    now = seen(mia, "Toys").value
+    expect now.stage is :sent_back and now.child?.name == "Mia" and now.note == "Again"
+  })
+}
