@@ -69,7 +69,7 @@ fn why_not_back_to(current: Board, id: Text, turn: Turn) -> Text? {
   }
 
   if not has_a_square(current, id, turn) { return none }
-  "{name} already has a square. You can send this one back once that's approved, or if you free it."
+  "{name} already has another square. Once that's approved or freed, you can send this one back."
 }
 
 fn who_it_is_for(limits: Limits, children: [Child]) -> Text {

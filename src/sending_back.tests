@@ -1,11 +1,13 @@
 // A parent sends back a square that was already approved.
 import test_tabs { BrowserTab, css }
+import time { Date }
 import server/scenarios { TestClient, kill, start, wait }
+import ./children { listed_child, remove_child, signed_in_child }
 import ./families { founder }
 import ./main { play }
 import ./parents { partner_of }
-import ./parkers { Parkers, board_of, finish, limit, seen, the_parkers }
-import ./plans { monday, plan_week }
+import ./parkers { Parkers, board_of, finish, get_ready, limit, seen, the_parkers }
+import ./plans { monday, next_monday, plan_week }
 import ./squares
 
 with scenarios, test_tabs
@@ -166,5 +168,96 @@ test "only a parent with an up-to-date screen sends a square back, and that outl
     start([])
     now = seen(mia, "Toys").value
     expect now.stage is :sent_back and now.child?.name == "Mia" and now.note == "Again"
+  })
+}
+
+// ## Where another rule comes first
+
+// Why Mia's square can't be sent back. Tapping it and asking anyway have to agree.
+fn why_not_back(parent: TestClient, chore: Str, week: Date = monday) -> Text {
+  before = board_of(parent, week)
+  tab = parent.open_tab("/week/{week}")
+  tab.click("{chore}: Mia did it")
+  expect tab.count(css("dialog button", text: "Send back")) == 0
+  reason = tab.texts(css("dialog .stack > p.muted")).join(" ")
+  tab.close()
+
+  expect parent.send(Server.squares.send_back(seen(parent, chore, week), "")) fails e
+    and e.message == reason
+  expect board_of(parent, week) == before
+  reason
+}
+
+const mia_is_busy =
+  "Mia already has another square. Once that's approved or freed, you can send this one back."
+
+test "a square isn't sent back to a child who has another, until that's out of the way" {
+  play(() => {
+    Parkers { mom, mia, .. } = the_parkers()
+    finish(mom, mia, ["Toys"])
+    mia.send(Server.squares.claim(seen(mia, "Cat")))
+    expect why_not_back(mom, "Toys") == mia_is_busy
+    mia.send(Server.squares.mark_ready(seen(mia, "Cat")))
+    expect why_not_back(mom, "Toys") == mia_is_busy
+
+    _ = mom.send(Server.squares.approve(seen(mom, "Cat")))
+    mom.send(Server.squares.send_back(seen(mom, "Toys"), ""))
+    expect why_not_back(mom, "Cat") == mia_is_busy
+    expect mia.send(Server.squares.claim(seen(mia, "Beds"))) fails e
+      and e.message.starts_with("You already have a square.")
+
+    mom.send(Server.squares.release(seen(mom, "Toys")))
+    mom.send(Server.squares.send_back(seen(mom, "Cat"), ""))
+  })
+}
+
+test "a child's square in another week counts too, and a sibling's doesn't" {
+  play(() => {
+    Parkers { mom, mia, leo, .. } = the_parkers()
+    plan_week(mom, next_monday)
+    finish(mom, mia, ["Toys"])
+    wait(7 * 24h)
+    finish(mom, mia, ["Beds"], next_monday)
+    get_ready(mia, "Cat", next_monday)
+    expect why_not_back(mom, "Toys") == mia_is_busy
+
+    mia.send(Server.squares.release(seen(mia, "Cat", next_monday)))
+    get_ready(leo, "Cat", next_monday)
+    mom.send(Server.squares.send_back(seen(mom, "Toys"), ""))
+    expect why_not_back(mom, "Beds", next_monday) == mia_is_busy
+    expect mia.send(Server.squares.claim(seen(mia, "Socks", next_monday))) fails e
+      and e.message.starts_with("You already have a square.")
+  })
+}
+
+test "a square in a winning line isn't sent back, and only a parent is told so" {
+  play(() => {
+    Parkers { mom, mia, leo, .. } = the_parkers()
+    finish(mom, mia, ["Dishes", "Beds", "Toys"])
+    finish(mom, leo, ["Cat"])
+    expect why_not_back(mom, "Beds") == "That square is in a winning line, so it stays."
+    expect board_of(mia).tiles.all(tile => tile.why_not is none)
+
+    mom.send(Server.squares.send_back(seen(mom, "Toys"), ""))
+    expect board_of(mia).lines[0].outcome is :won
+  })
+}
+
+test "a removed child's square isn't sent back, until they're brought back" {
+  play(() => {
+    Parkers { mom, mia, .. } = the_parkers()
+    finish(mom, mia, ["Toys"])
+    id = listed_child(mom, "Mia").id
+    remove_child(mom, "Mia")
+    expect why_not_back(mom, "Toys")
+      == "Mia was removed, so this can't be sent back until you bring them back."
+
+    mom.send(Server.children.bring_back(id, "mia.again", "a-password"))
+    mom.send(Server.squares.send_back(seen(mom, "Toys"), "Welcome home"))
+    tab = signed_in_child("mia.again", "a-password").open_tab("/")
+    expect tab.texts(css(".in-hand :is(h3, .note)")) == ["Toys", "“Welcome home”"]
+
+    remove_child(mom, "Mia")
+    expect seen(mom, "Toys").value.stage is :open
   })
 }

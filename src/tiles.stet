@@ -16,7 +16,7 @@ pub data Tile {
   is_locked: Bool,  // It's free, but its limits keep the child who is looking from it.
   is_in_won_line: Bool,
   moves: List<Move>,
-  why_not_claim: Text?,  // for a child who can't have a free square
+  why_not: Text?,  // for a child who can't have a free square, or a parent who can't send one back
   finishes: List<Finish>,
   best_winners: Winners?,  // those who would win the most of those lines, if there are any
 }
@@ -108,7 +108,11 @@ pub fn tile(owners: Family, turn: Turn, week: Date, saved: Board, position: Size
     is_locked: may_want and (not limits.is_for(turn.user_id) or timing is :later | :too_late),
     is_in_won_line: saved.is_in_won_line(position),
     moves: offered,
-    why_not_claim: if may_want { moves.refusal(saved, position, :claim, turn) } else { none },
+    why_not: match progress {
+      :open if turn.role is :child => moves.refusal(saved, position, :claim, turn)
+      :approved(_, _) if turn.role is :parent => moves.refusal(saved, position, :send_back, turn)
+      else => none
+    },
     finishes: lines.map(line => Finish {
       line,
       side: saved.side,

@@ -13,7 +13,7 @@ pub view SquareDialog(chosen: Tile, is_parent: Bool, on.close) {
     <div class="stack">
       <SquareSummary chosen={chosen}/>
       <Stakes tile={chosen} is_parent={is_parent}/>
-      if chosen.why_not_claim is some(reason) { <p class="muted">{reason}</p> }
+      if chosen.why_not is some(reason) { <p class="muted">{reason}</p> }
       <MoveButtons tile={chosen} is_parent={is_parent} on.moved={on.close()}/>
     </div>
     <button class="ghost icon close" aria-label="Close" on.click={on.close()}>
