@@ -89,7 +89,9 @@ fn set_up_family(name: Str) -> Customer {
 
 // The test can't make up a square, so it copies these requests.
 fn make_every_move(parent: TestClient, child: TestClient) {
-  finish(parent, child, ["Dishes", "Toys"])
+  finish(parent, child, ["Dishes", "Toys", "Table"])
+  parent.send(Server.squares.send_back(seen(parent, "Table"), "Not done after all"))
+  child.send(Server.squares.release(seen(child, "Table")))
   parent.send(Server.squares.reopen(seen(parent, "Toys")))
   get_ready(child, "Beds")
   parent.send(Server.squares.send_back(seen(parent, "Beds"), "Once more"))

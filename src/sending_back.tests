@@ -1,4 +1,5 @@
 // A parent sends back a square that was already approved.
+import tasks
 import test_tabs { BrowserTab, css }
 import time { Date }
 import server/scenarios { TestClient, kill, start, wait }
@@ -9,6 +10,7 @@ import ./parents { partner_of }
 import ./parkers { Parkers, board_of, finish, get_ready, limit, seen, the_parkers }
 import ./plans { monday, next_monday, plan_week }
 import ./squares
+import ./weeks
 
 with scenarios, test_tabs
 
@@ -259,5 +261,102 @@ test "a removed child's square isn't sent back, until they're brought back" {
 
     remove_child(mom, "Mia")
     expect seen(mom, "Toys").value.stage is :open
+  })
+}
+
+// ## Old screens, races and crashes
+
+test "a screen that showed an earlier approval can't send back a later one" {
+  play(() => {
+    Parkers { mom, mia, leo, .. } = the_parkers()
+    get_ready(mia, "Toys")
+    ready = seen(mom, "Toys")
+    _ = mom.send(Server.squares.approve(ready))
+    approved = seen(mom, "Toys")
+    expect mom.send(Server.squares.send_back(ready, "")) fails e and e.code == "changed_elsewhere"
+
+    wait(1m)
+    mom.send(Server.squares.reopen(approved))
+    finish(mom, each(mia, leo), ["Toys"])
+    expect mom.send(Server.squares.send_back(approved, "")) fails e
+      and e.code == "changed_elsewhere"
+    expect seen(mom, "Toys").value.stage is :approved
+  })
+}
+
+test "a parent who is writing a note as the square is approved has to send it a second time" {
+  play(() => {
+    Parkers { mom, mia, .. } = the_parkers()
+    get_ready(mia, "Toys")
+    tab = partner_of(mom, "Dad").open_tab("/")
+    tab.click("Toys: Mia is ready")
+    tab.click(css("dialog button", text: "Send back"))
+    tab.type("What's left to do?", "Redo")
+    _ = mom.send(Server.squares.approve(seen(mom, "Toys")))
+    let_screens_catch_up()
+
+    tab.click("Send to Mia")
+    expect seen(mom, "Toys").value.stage is :approved and tab.has_text(css("dialog"), "changed")
+    let_screens_catch_up()
+    tab.click("Send to Mia")
+    expect seen(mom, "Toys").value.note == "Redo"
+  })
+}
+
+test "if sending a square back races a move that rules it out, just one of them is saved" {
+  set_time_limit(2m)
+  play(() => {
+    Parkers { mom, mia, .. } = the_parkers()
+    dad = partner_of(mom, "Dad")
+    finish(mom, mia, ["Dishes", "Beds"])
+    rivals = [
+      dad.new_call(Server.squares.send_back(seen(dad, "Beds"), "Redo")),
+      dad.new_call(Server.squares.send_back(seen(dad, "Dishes"), "Redo")),
+      dad.new_call(Server.squares.reopen(seen(dad, "Beds"))),
+      mia.new_call(Server.squares.claim(seen(mia, "Toys"))),
+    ]
+
+    both = [mom.new_call(Server.squares.send_back(seen(mom, "Beds"), "Again")), rivals[each(0..4)]]
+    first = each(0, 1)
+    simulate(only: [], () => {
+      statuses = tasks.map_index(2, i => both[(first + i) % 2].send().status())
+      expect statuses.sorted() == [200, 403]
+      expect (seen(mom, "Beds").value.note == "Again") == (statuses[first] == 200)
+    })
+  })
+}
+
+test "if sending a square back races the approval that wins its line, the line stays won or waits" {
+  play(() => {
+    Parkers { mom, mia, leo, .. } = the_parkers()
+    finish(mom, mia, ["Dishes", "Beds"])
+    get_ready(leo, "Cat")
+    both = [
+      mom.new_call(Server.squares.send_back(seen(mom, "Beds"), "Again")),
+      partner_of(mom, "Dad").new_call(Server.squares.approve(seen(mom, "Cat"))),
+    ]
+
+    first = each(0, 1)
+    simulate(only: [], () => {
+      replies = tasks.map_index(2, i => both[(first + i) % 2].send())
+      (sending, approving) = (replies[first], replies[1 - first])
+      is_won = board_of(mom).lines[0].outcome is :won
+      expect approving.status() == 200 and approving.contains("Pizza") == is_won
+      expect sending.status() == if is_won { 403 } else { 200 }
+    })
+  })
+}
+
+test "a square is sent back once, even if the server crashes or its disk fails" {
+  play(() => {
+    Parkers { mom, mia, .. } = the_parkers()
+    finish(mom, mia, ["Toys"])
+    same_call = mom.with_header("idempotency-key", "sending-back")
+    sending = Server.squares.send_back(seen(mom, "Toys"), "Again")
+    _ = simulate(() => same_call.post_call(sending))
+    same_call.send(sending)
+    kill()
+    start([])
+    expect mia.send(Server.weeks.get(none)).in_hand.map(tile => tile.square.note) == ["Again"]
   })
 }
