@@ -1,11 +1,12 @@
 // The largest board, on a phone that's 390 pixels wide.
 import test_tabs { BrowserTab, css }
-import server/scenarios { TestClient }
+import server/scenarios { TestClient, wait }
 import ../share/chore_limits { Day }
 import ./board { Treat }
 import ./main { play }
-import ./parkers { Parkers, finish, get_ready, limits_for, the_parkers }
+import ./parkers { Parkers, finish, get_ready, limit, limits_for, seen, the_parkers }
 import ./plans { Plan, PlannedChore, monday, plan_week }
+import ./squares
 
 with scenarios, test_tabs
 
@@ -89,13 +90,33 @@ test "the board fits a phone, and each treat's name is there to read" {
     Parkers { mom, leo, .. } = crowded_board()
     tab = on_a_phone(each(mom, leo), "/")
     expect tab.texts(css(".treat-names b")) == treats.map(treat => Text(treat))
-    expect tab.texts(css(".named-won small")) == ["Row 1"] and tab.count(css(".tile .limit")) == 50
+    expect tab.texts(css(".named-won small")) == ["Row 1"]
+    expect tab.count(css(".tile .limit")) == 32  // The nine approved squares show none.
     expect not tab.overflows_horizontally(
       css("html, .bingo, .tile .chore, .limit, .flag, .treat-names li")
     )
 
     tab.resize(1200, 800)
     expect tab.texts(css(".treat-names b")) == [] and tab.texts(css(".bingo .treat")).size == 12
+  })
+}
+
+test "an approved square shows who did it, and its limits only when it's tapped" {
+  set_time_limit(2m)
+  play(() => {
+    Parkers { mom, mia, .. } = the_parkers()
+    limit(mom, "Dishes", ["Mia", "Leo"], [:monday, :wednesday])
+    finish(mom, mia, ["Dishes"])
+    tab = on_a_phone(mom, "/")
+    expect tab.texts(css(".tile-approved > *")) == ["🧼", "Dishes", "🦊", "Mia"]
+    expect tab.attribute(css(".tile-approved"), "aria-description") is none
+    tab.click("Dishes: Mia did it")
+    expect tab.texts(css(".limits")) == ["For Mia and Leo, on Monday or Wednesday"]
+    tab.click("Close")
+
+    mom.send(Server.squares.send_back(seen(mom, "Dishes"), ""))
+    wait(2s)
+    expect tab.texts(css(".tile .limit")) == ["🦊🐸", "Mon Wed"]
   })
 }
 

@@ -9,7 +9,11 @@ import ./limit_words { BriefLimits }
 pub view SquareTile(tile: Tile, ...button) {
   live square = tile.square
   live flag = finishes.flag_words(tile)
-  live notes = [@flag, limits_words(tile)].filter_map(words => words)
+
+  // The chosen children's mascots would make it hard to see who did an approved square.
+  live shows_limits = @square.stage is not :approved
+  live limits = if @shows_limits { limits_words(tile) } else { none }
+  live notes = [@flag, @limits].filter_map(words => words)
   live is_missed = @square.stage is :open and tile.timing is :too_late
 
   <button
@@ -23,7 +27,7 @@ pub view SquareTile(tile: Tile, ...button) {
   >
     <span class="picture">{ideas.chore_emoji(@square.chore)}</span>
     <span class="chore">{@square.chore}</span>
-    <BriefLimits limits={tile.limits} children={tile.chosen}/>
+    if @shows_limits { <BriefLimits limits={tile.limits} children={tile.chosen}/> }
     if tile.is_locked { <span class="lock"><Icon name={icons.lock}/></span> }
     if @is_missed { <span class="missed">"Missed"</span> }
     if @square.child is some(child) {
