@@ -200,3 +200,17 @@ test "a claim closes its square's dialog, and puts its limits back" {
     expect limited(saved_plan(mom)).map(chore => chore.text) == ["Beds"]
   })
 }
+
+test "in the planner, a square's days are level with the names beside them" {
+  set_time_limit(2m)
+  play(() => {
+    mom = the_parkers().mom
+    limit(mom, "Dishes", ["Mia", "Leo"], [:monday, :wednesday])
+    tab = mom.open_tab("/plan/{monday}")
+    tab.resize(1200, 800)
+    names = tab.bounding_box(css(".limit .wide-only"))
+    days = tab.bounding_box(css(".limit", text: "Mon Wed"))
+    expect days.x >= names.x + names.width
+    expect ((days.y + days.height / 2.0) - (names.y + names.height / 2.0)).abs() <= 0.5
+  })
+}

@@ -4,7 +4,7 @@
 .chores { display: grid; grid-template-columns: repeat(var(--side), minmax(0, 1fr)); gap: .5rem }
 .chore { display: grid; align-content: start; gap: .25rem; min-height: 7rem; padding: .7rem .4rem; border-radius: 1rem; background: var(--muted); text-align: center }
 .chore textarea { padding-inline: .2rem; text-align: center }
-.who-and-when { flex-flow: row wrap; gap: 0 .4rem; min-width: 0; height: auto; padding: .25rem .3rem; border: 1px dashed var(--muted-foreground); color: var(--muted-foreground); white-space: normal }
+.who-and-when { flex-flow: row wrap; align-items: baseline; align-content: center; gap: 0 .4rem; min-width: 0; height: auto; padding: .25rem .3rem; border: 1px dashed var(--muted-foreground); color: var(--muted-foreground); white-space: normal }
 .is-limited { border: 1px solid var(--primary); background: var(--card); color: var(--foreground); font-size: 1rem }
 .row-name { display: none }
 .picture { min-height: 1lh; font-size: 2rem; line-height: 1.3 }
