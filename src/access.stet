@@ -136,6 +136,14 @@ pub fn Viewer.week_held_by(self, db: State, child_id: Str) -> Date? {
   if family_id == @reader.owner { week } else { none }
 }
 
+// This is asked of the whole family, so it reads just the keys, where `find` would copy each board.
+fn Viewer.is_busy_elsewhere(self, db: State, id: Text, week: Date) -> Bool {
+  claim result == any other: Date { other != week and db.holds_in(@reader.owner, other, id) }
+
+  db.boards.all_with_key(it => it.holder, id).keys()
+    .any(((family_id, other)) => family_id == @reader.owner and other != week)
+}
+
 pub fn Viewer.turn(self, db: State, week: Date, now: Moment) -> Turn {
   claim result.is_this_week == (week == @family.this_week(now))
   claim result.today == @family.weekday(now)
@@ -151,7 +159,7 @@ pub fn Viewer.turn(self, db: State, week: Date, now: Moment) -> Turn {
     now,
     today: @family.weekday(now),
     is_this_week: week == @family.this_week(now),
-    busy_elsewhere: @family.member_ids().filter(id => @week_held_by(db, id) is some(other) and other != week),
+    busy_elsewhere: @family.member_ids().filter(id => @is_busy_elsewhere(db, id, week)),
   }
 }
 
