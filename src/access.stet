@@ -140,7 +140,9 @@ pub fn Viewer.week_held_by(self, db: State, child_id: Str) -> Date? {
 fn Viewer.is_busy_elsewhere(self, db: State, id: Text, week: Date) -> Bool {
   claim result == any other: Date { other != week and db.holds_in(@reader.owner, other, id) }
 
-  db.boards.all_with_key(it => it.holder, id).keys()
+  db.boards
+    .all_with_key(it => it.holder, id)
+    .keys()
     .any(((family_id, other)) => family_id == @reader.owner and other != week)
 }
 

@@ -4,7 +4,6 @@ import test_tabs { BrowserTab, css }
 import time
 import server/scenarios { TestClient, wait }
 import ../share/chore_limits { Day, Limits }
-import ../share/grid
 import ../share/prospects
 import ./board { Board, sketched }
 import ./children { listed_child, remove_child }

@@ -1,7 +1,6 @@
 // The largest board, on a phone that's 390 pixels wide.
 import test_tabs { BrowserTab, css }
 import server/scenarios { TestClient, wait }
-import ../share/chore_limits { Day }
 import ./board { Treat }
 import ./main { play }
 import ./parkers { Parkers, finish, get_ready, limit, limits_for, seen, the_parkers }

@@ -27,7 +27,9 @@ pub view SquareTile(tile: Tile, ...button) {
   >
     <span class="picture">{ideas.chore_emoji(@square.chore)}</span>
     <span class="chore">{@square.chore}</span>
-    if @shows_limits { <BriefLimits limits={tile.limits} children={tile.chosen}/> }
+    if @shows_limits {
+      <BriefLimits limits={tile.limits} children={tile.chosen}/>
+    }
     if tile.is_locked { <span class="lock"><Icon name={icons.lock}/></span> }
     if @is_missed { <span class="missed">"Missed"</span> }
     if @square.child is some(child) {
