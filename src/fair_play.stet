@@ -17,6 +17,7 @@ pub spec fn is_fair(change: BoardChange) -> Bool {
     and claimed_chores_stay(change)
     and one_square_each(change)
     and squares_move_fairly(change)
+    and sending_back_changes_one_square(change)
     and squares_go_to_their_children(change)
     and wins_last(change)
     and only_won_treats_are_given(change)
@@ -115,6 +116,17 @@ fn is_fair_step(was: Progress, now: Progress, change: BoardChange) -> Bool {
     :sent_back(child, _) =>
       by_parent and was is :ready(doer, _) | :approved(doer, _) and doer == child
     :open => by_parent or by_holder
+  }
+}
+
+pub fn sending_back_changes_one_square(change: BoardChange) -> Bool {
+  BoardChange { before, after, .. } = change
+  every position in 0..max_squares {
+    progress_at(after, position) is not :sent_back(_, _)
+      or progress_at(after, position) == progress_at(before, position)
+      or every other in 0..max_squares {
+        other == position or square_at(before, other) == square_at(after, other)
+      }
   }
 }
 

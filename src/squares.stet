@@ -1,5 +1,6 @@
 // Playing a square. moves.stet says who may make each move.
 import calls { Seen }
+import time { Date }
 import server/backend { Tx, User }
 import ./access
 import ./board { Note }
@@ -62,6 +63,7 @@ fn make_move(
     access.find_viewer(old db, user) is some(mover)
       and mover.find_board(old db, seen.value.week) is some(before)
       and mover.find_board(db, seen.value.week) is some(after)
+      and db.boards.differs_only_at((old db).boards, (mover.family_id(), seen.value.week))
       and moves.only_progress_differs(before, after, at)
       and moves.leads_to(
         move,
@@ -71,6 +73,15 @@ fn make_move(
         now,
         note,
       )
+  }
+
+  // No square is handed to a child who has been removed, and so could never finish it.
+  claim if succeeds {
+    access.find_viewer(old db, user) is some(mover) and every child: Text {
+      (old db).holds_in(mover.family_id(), seen.value.week, child)
+        or not db.holds_in(mover.family_id(), seen.value.week, child)
+        or mover.family.role_of(child) is not none
+    }
   }
 
   viewer = access.member(db, user)
@@ -89,4 +100,13 @@ fn make_move(
   spec kept = next
   viewer.save_board(edit db, week, next)
   prove identical(db.board_at(viewer.family_id(), week), some(kept))
+
+  // Whoever gains a square by this move, which may not be the mover, holds none in another week.
+  prove every child: Text {
+    if state.has_holder(kept.squares, child) and not state.has_holder(saved.squares, child) {
+      every other: Date {
+        other == week or not (old db).holds_in(viewer.family_id(), other, child)
+      }
+    }
+  }
 }

@@ -169,6 +169,12 @@ pub State is saved_state.Stored {
     )
     proved require kept_steps
 
+    kept_others = tx.keeps_rule(
+      "sending a square back changes no other square",
+      boards_follow(before, after, user_id, fair_play.sending_back_changes_one_square),
+    )
+    proved require kept_others
+
     kept_chosen = tx.keeps_rule(
       "a child only claims a square that's for them",
       boards_follow(before, after, user_id, fair_play.squares_go_to_their_children),

@@ -232,6 +232,21 @@ test "a square isn't sent back to a child who has another, or out of a winning l
   expect who_may(sketch, it => it.squares[0].progress = :sent_back("m", "")).is_empty()
 }
 
+test "sending a square back changes no other square" {
+  was = top_row("{each("M", "m?")} l? .")
+  var now = copy was
+  now.squares[0].progress = :sent_back("m", "")
+  expect may_save_board("mom", was, now)
+
+  match each("freed", "sent back", "retyped") {
+    "freed" => now.squares[1].progress = :open
+    "sent back" => now.squares[1].progress = :sent_back("l", "")
+    else => now.squares[8].chore = "Nap"
+  }
+
+  expect not may_save_board("mom", was, now)
+}
+
 test "no step is skipped, and no square passes to another child" {
   expect who_may_play(each(". . .", "m . .", "l? . .", "L . ."), "M . .").is_empty()
   expect who_may_play(each("l . .", "l? . .", "L . ."), each("m . .", "m? . .")).is_empty()
