@@ -6,7 +6,7 @@ import ./account { signed_in }
 import ./children { child_of }
 import ./families { founder }
 import ./main { play }
-import ./parkers { get_ready, seen }
+import ./parkers { board_of, finish, get_ready, seen }
 import ./plans { chores_of, monday, numbered_plan, plan_week, saved_plan, small_plan }
 
 with scenarios
@@ -48,6 +48,26 @@ test "the largest family can play a whole board in a day, with every chore sent 
     }
 
     expect mom.send(Server.treats.shelf()).enjoyed.size == 12
+  })
+}
+
+test "the largest family can have the longest note sent back on every approved square at once" {
+  set_time_limit(5m)
+  play(() => {
+    (mom, plan) = (founder("Mom"), numbered_plan(5))
+    team = List.filled_by(29, i => child_of(mom, "kid{i}"))
+    plan_week(mom, plan: plan)
+    note = "🧸".repeat(200)
+
+    // Each goes back before the next is done, so that no line wins.
+    for at, chore in chores_of(plan) {
+      finish(mom, team[at], [chore])
+      mom.send(Server.squares.send_back(seen(mom, chore), note))
+    }
+
+    for at, tile in board_of(mom).tiles {
+      expect tile.square.child?.name == "kid{at}" and tile.square.note == note
+    }
   })
 }
 
