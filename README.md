@@ -2,6 +2,8 @@
 
 A weekly chore grid that nobody wins alone. A parent fills a board of 3 × 3 to 5 × 5 with chores, and names a treat for each line. Children claim a square, do the chore and mark it ready, and a parent approves it or sends it back. A row, column or diagonal wins only if at least two children helped. Squares that would finish a line glow, and say who has to do them.
 
+A parent can also send a square back after approving it, in any week. That's refused if its line has won, or if its child holds another square or has been removed.
+
 A parent can make a square for chosen children, or for chosen days. The planner and the board then warn parents of any line that can no longer win.
 
 One server holds any number of families. NOTES.md has the rules.
@@ -21,7 +23,8 @@ The proofs take the store's word for how it keeps rows, and say nothing of a cal
 ### For every mutation
 That includes any that's added later (src/state.stet, src/fair_play.stet and src/membership.stet). These are also checked on each save. They're about changes, so they don't cover rows that another release saved.
 - No child comes to hold two unfinished squares, counting all of their family's weeks.
-- A child claims only a free square, only for themselves, and only on this week's board. It has to be for them, and today has to be one of its days. Only its holder marks it ready. Only a parent approves it or sends it back, and it stays that child's.
+- A child claims only a free square, only for themselves, and only on this week's board. It has to be for them, and today has to be one of its days. Only its holder marks it ready. Only a parent approves it, and it stays that child's.
+- Only a parent sends a square back, once it's ready or approved, and only to the child who did it. No other square on its board changes with it.
 - A line that has won stays won, with the same children and the same treat, until its family is deleted. So it can't win twice.
 - A treat is only marked as given for a line that has won, and only by a parent.
 - Only a parent in the family changes its chores, limits and treats, and only for this week or next. While a square is held or approved, its chore, its limits and its board's size don't change.
@@ -40,7 +43,7 @@ The proof doesn't say that this family is the saved one, so it wouldn't stop cod
 ### For the functions that decide
 - **Lines.** Each row, column and diagonal is just the squares on a straight walk across the board, at every size.
 - **Wins.** A line wins if all its squares are approved and two different children did them, and not otherwise. A board's wins list each such line once, and a line is marked for the page as won just when it has won.
-- **Moves.** Each of the six is accepted by `moves.make` just when the rules allow it, counting the square's limits and what the child holds in other weeks. One that's accepted is saved, takes its square to the right stage, and changes nothing else on that board. That each export asks for the right move, and refuses a screen that's out of date but no other, is only tested.
+- **Moves.** Each of the six is accepted by `moves.make` just when the rules allow it, counting the square's limits and what the child holds in other weeks. So an approved square can be sent back whatever its week or its days, unless it's in a winning line, or its child holds another or has been removed. A move that's accepted is saved, takes its square to the right stage with any note, and changes nothing else on that board or any other. It never hands a square to someone who is no longer in the family. That each export asks for the right move, and refuses a screen that's out of date but no other, is only tested.
 - **Plans and treats.** A plan is accepted for a board just when it leaves each claimed chore, with its limits, and each won treat in place, and doesn't resize a begun board. A separate check accepts its limits just when they name only that family's children. The new board has the plan's words and limits, all of the children's progress and the same wins, and a treat that was given stays given. Any won treat that's still owed can be given, and that changes nothing else on the board. The Treats screen is sent every won line that was found, as owed or as given. Finding them in each week, and that the exports make that check and save those boards, are only tested.
 - **Highlights.** A square's tile lists just the lines that it would finish, each with its treat. Outside its week or after its last day, it lists only those that its holder would win. Out of the children whom it's for, it names for each line just those who would win it, and for the square, those who would win the most. It's said to be anyone's only if it's for every present child and they'd all win the same lines, and is a pick if they'd win as many but not the same. It never asks for a child who has left, or whom it isn't for. Approving the square wins exactly the lines that the hints gave for its holder. That `weeks.get` passes each tile the right board and viewer, and the page's words for it, are only tested.
 - **Lines that can't win.** `prospects.obstacle` finds one for a line just when that's unfinished, and its squares couldn't all be done so that two children share it. Which reason it gives, that it's passed the right board, children and day, and the page's list, are only tested.
@@ -56,7 +59,7 @@ The proof doesn't say that this family is the saved one, so it wouldn't stop cod
 - That no reply to an outsider depends on a family's plan, limits, children's names, progress, notes or treats, and that an invitation shows just the family's name (src/access.tests and src/privacy.tests). They don't compare how long a reply takes. Any parent can tell that a username is taken.
 - Which day and week it is in a family's time zone, and that an open screen keeps up at midnight. The proofs share `Family.weekday`, `Family.this_week` and `Family.can_plan` with the code.
 - That the planner keeps each chore's limits with it, and that a board from before limits opens with none.
-- The order of the treats, the history and each child's tally.
+- The order of the treats, the history and each child's tally, and that a square that's sent back drops out of those counts.
 - The rest of accounts and passwords, such as that removal frees a username and ends the old password and sign-ins, and the limit on one account's saves.
 - That removing a child frees their square, and keeps their name on those that they finished.
 - Which lines an approval is cheered for, and that an invitation link is only shown while it works.
