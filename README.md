@@ -18,37 +18,42 @@ A parent can change a child's username, or remove a child and later bring them b
 It needs no settings. Create an account with the code that it prints in place of a mail, and start your family. Under Family, give each child a username and a password, and invite another parent. Then plan the board.
 
 ## What's proved
-The proofs take the store's word for how it keeps rows, and say nothing of a call that panics. A square has room for only one holder, by its type.
+The proofs trust the store to keep what's saved and to say who is signed in, and they say nothing of a call that panics. To them a child is an account, so one child with two accounts counts as two. Working out which day and week it is for a family is only tested.
 
-### For every mutation
-That includes any that's added later (src/state.stet, src/fair_play.stet and src/membership.stet). These are also checked on each save. They're about changes, so they don't cover rows that another release saved.
-- No child comes to hold two unfinished squares, counting all of their family's weeks.
-- A child claims only a free square, only for themselves, and only on this week's board. It has to be for them, and today has to be one of its days. Only its holder marks it ready. Only a parent approves it, and it stays that child's.
+### Whatever request is made
+These hold for every change that the server saves, including any kind that's added later (src/state.stet, src/fair_play.stet and src/membership.stet). They're also checked on each save. They don't vouch for data that another release saved.
+- No square has two holders, and no child comes to hold two unfinished squares, counting all of their family's weeks.
+- A child claims only a free square, only for themselves, and only on this week's board. It has to be for them, and today has to be one of its days.
+- Only a square's holder marks it ready. Only a parent approves it, once it's ready, and it counts for the child who held it.
 - Only a parent sends a square back, once it's ready or approved, and only to the child who did it. No other square on its board changes with it.
 - A line that has won stays won, with the same children and the same treat, until its family is deleted. So it can't win twice.
 - A treat is only marked as given for a line that has won, and only by a parent.
 - Only a parent in the family changes its chores, limits and treats, and only for this week or next. While a square is held or approved, its chore, its limits and its board's size don't change.
 - A new family has nobody but its founder, and nobody is made a parent by someone else.
-- Only its parents change a family, except that a newcomer may use up its unexpired invitation to add themselves. This rule can't see the invitation's code, which `access.invitee` checks.
-- A child stays in their family's list, under the id that the boards know, and one who is removed stays listed as able to return.
-- No child is added or renamed under the name of one who is present or can be brought back.
+- Only its parents change a family, except that a newcomer may add themselves by using up its unexpired invitation. That they need the invitation's code is under Access, below.
+- A child stays in their family's list as the same child, and one who is removed stays listed as able to return.
+- No child is given the name of one who is present or can be brought back. A name that only looks the same, as with an extra space in the middle, counts as different.
 - When a parent leaves or is removed, each present child is marked as needing a new password. What clears a mark is only tested.
 - Only its last member deletes a family, and its boards go with it.
 
-### For every export
-No export, present or future, sets the password of another person's account, or renames, closes, reopens or deletes it, except through `child_accounts.change`. `stet check` refuses any other way (src/main.stet and package.stet), and test/planted_exports.sh tries some. That function is proved to do those only to a child of a family that lists the caller as a parent.
+### Other people's accounts
+Only one function, `child_accounts.change`, can set the password of someone else's account, or rename, close, reopen or delete it. `stet check` refuses any other way, in code that's added later too (src/main.stet and package.stet), and test/planted_exports.sh tries some. That function is proved to act only for a parent, on a child of the family that it's given.
 
-The proof doesn't say that this family is the saved one, so it wouldn't stop code that forged a family on purpose. Even then a grown-up's account is refused, by a check on every call that the account has the name that its child should. Changing your own password, and resetting it by mail, are the library's work.
+It isn't proved that this family is the saved one, so code that made one up on purpose could reach another family's child. A grown-up's account would still be refused, which is checked on every call. Changing your own password, and resetting it by mail, are left to Stet's library.
 
-### For the functions that decide
-- **Lines.** Each row, column and diagonal is just the squares on a straight walk across the board, at every size.
-- **Wins.** A line wins if all its squares are approved and two different children did them, and not otherwise. A board's wins list each such line once, and a line is marked for the page as won just when it has won.
-- **Moves.** Each of the six is accepted by `moves.make` just when the rules allow it, counting the square's limits and what the child holds in other weeks. So an approved square can be sent back whatever its week or its days, unless it's in a winning line, or its child holds another or has been removed. A move that's accepted is saved, takes its square to the right stage with any note, and changes nothing else on that board or any other. It never hands a square to someone who is no longer in the family. That each export asks for the right move, and refuses a screen that's out of date but no other, is only tested.
-- **Plans and treats.** A plan is accepted for a board just when it leaves each claimed chore, with its limits, and each won treat in place, and doesn't resize a begun board. A separate check accepts its limits just when they name only that family's children. The new board has the plan's words and limits, all of the children's progress and the same wins, and a treat that was given stays given. Any won treat that's still owed can be given, and that changes nothing else on the board. The Treats screen is sent every won line that was found, as owed or as given. Finding them in each week, and that the exports make that check and save those boards, are only tested.
-- **Highlights.** A square's tile lists just the lines that it would finish, each with its treat. Outside its week or after its last day, it lists only those that its holder would win. Out of the children whom it's for, it names for each line just those who would win it, and for the square, those who would win the most. It's said to be anyone's only if it's for every present child and they'd all win the same lines, and is a pick if they'd win as many but not the same. It never asks for a child who has left, or whom it isn't for. Approving the square wins exactly the lines that the hints gave for its holder. That `weeks.get` passes each tile the right board and viewer, and the page's words for it, are only tested.
-- **Lines that can't win.** `prospects.obstacle` finds one for a line just when that's unfinished, and its squares couldn't all be done so that two children share it. Which reason it gives, that it's passed the right board, children and day, and the page's list, are only tested.
-- **Access.** Apart from the store's own rules and indexes, a family's saved rows are only opened for one of its members, or for someone with its unexpired invitation.
-- **The same child.** Removing a child doesn't change which lines have won. Bringing them back or changing their username changes no board at all.
+### How the server decides
+Each of these is proved of the function that makes the decision. **The code around those functions is only tested,** except where a rule says otherwise. That code hands each one the right board, children, move and note, refuses a screen that's out of date, and saves or shows the answer. So where a rule says that something is accepted, only tests show that nothing else turns it away.
+- **Lines.** Each row, column and diagonal has just the squares that it should, at every size.
+- **Wins.** A line wins if all its squares are approved and two different children did them, and not otherwise. A board lists each such line once, and no other is marked as won.
+- **Moves.** Claiming, marking ready, giving back or freeing, approving, sending back and reopening are each accepted just when the rules in NOTES.md allow it. It's also proved that an accepted move is saved, takes its square to the right stage, and changes nothing else on any board. It never hands a square to someone who has left the family.
+- **Sending back.** An approved square can be sent back whatever its week or its days, unless it's in a winning line, or its child holds another square or has been removed.
+- **Plans.** A plan is accepted just when it leaves each claimed chore, with its limits, and each won treat in place, doesn't resize a begun board, and names only that family's children. The new board has the plan's words and limits, all of the children's progress and the same wins. A treat that was given stays given.
+- **Treats.** Any won treat that's still owed can be given, and that changes nothing else on the board. Each won line that's found is listed as owed or as given. Finding them in each week is only tested.
+- **Which squares glow.** A square lists just the lines that it would finish, each with its treat. Outside its week or after its last day, it lists only those that its holder would win. Approving it wins exactly the lines that it said its holder would.
+- **Whom they name.** Of the present children whom a square is for, each line names just those who would win it, and the square names those who would win the most. A square is only anyone's if it's for every present child and they'd all win the same lines. It's a pick of treats if they'd win as many, but not the same ones.
+- **Lines that can't win.** An unfinished line is reported just when its squares couldn't all be done so that two children share it. That supposes that any held square may be given back. The reason that's given is only tested.
+- **Access.** Apart from the store's own rules and indexes, no code can open a family's saved data except for one of its members, or for someone with the code of its unexpired invitation. How much of it a child or an invited person is then shown is only tested.
+- **The same child.** Removing a child doesn't change which lines have won. Bringing them back or changing their username changes no board at all. These are proved of the whole saved change.
 
 ## What's only checked on each save
 - Nobody is in two families, by a unique index.
@@ -58,7 +63,7 @@ The proof doesn't say that this family is the saved one, so it wouldn't stop cod
 ## What's only tested
 - That no reply to an outsider depends on a family's plan, limits, children's names, progress, notes or treats, and that an invitation shows just the family's name (src/access.tests and src/privacy.tests). They don't compare how long a reply takes. Any parent can tell that a username is taken.
 - Which day and week it is in a family's time zone, and that an open screen keeps up at midnight. The proofs share `Family.weekday`, `Family.this_week` and `Family.can_plan` with the code.
-- That the planner keeps each chore's limits with it, and that a board from before limits opens with none.
+- That the planner keeps each chore's limits with it, what it does when two parents edit at once, and that a board from before limits opens with none.
 - The order of the treats, the history and each child's tally, and that a square that's sent back drops out of those counts.
 - The rest of accounts and passwords, such as that removal frees a username and ends the old password and sign-ins, and the limit on one account's saves.
 - That removing a child frees their square, and keeps their name on those that they finished.
