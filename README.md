@@ -14,6 +14,7 @@ A parent can change a child's username, or remove a child and later bring them b
     stet run --watch    # then open http://127.0.0.1:8081
     stet test           # this and `run --watch` need Node 22.15 or later, and some tests need Chromium
     stet prove
+    slow/release.sh     # checks that the last commit can be released, which takes minutes
 
 It needs no settings. Create an account with the code that it prints in place of a mail, and start your family. Under Family, give each child a username and a password, and invite another parent. Then plan the board.
 
