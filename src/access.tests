@@ -71,7 +71,7 @@ fn set_up_family(name: Str) -> Customer {
   settings = parent.send(Server.families.roster()).settings
   _ = parent.send(Server.families.change_settings(Edit.of(settings, settings)))
   newcomer = joined("new-{name}")
-  newcomer.send(Server.families.start("UTC", "{name} by mistake", name))
+  newcomer.send(Server.families.start("UTC", "{name} by mistake", "new-{name}"))
   newcomer.send(Server.families.delete())
   code = parent.send(Server.parents.invite())
   expect parent.send(Server.parents.link_works(sha256(code)))
@@ -96,7 +96,11 @@ fn make_every_move(parent: TestClient, child: TestClient) {
   get_ready(child, "Beds")
   parent.send(Server.squares.send_back(seen(parent, "Beds"), "Once more"))
   child.send(Server.squares.release(seen(child, "Beds")))
+
+  // No square is left ready, or the test would use it up on a trial note, and then couldn't try
+  // sending back as the other family.
   get_ready(child, "Socks")
+  parent.send(Server.squares.send_back(seen(parent, "Socks"), "One is missing"))
 }
 
 fn remove_and_bring_back(parent: TestClient, name: Str) {
