@@ -1,9 +1,7 @@
 # Notes
 
 ## Open questions
-- Should an approved square be sent back while its child holds another? For now that's refused, since a child holds at most one (rule 1). The parent is told so, and can approve or free the other square first.
-- Should a square in a winning line be sent back? For now that's refused, as Reopen is, since a line that has won stays won (rule 6).
-- Should a square be sent back to a child who has been removed? For now that's refused until they're brought back, since they couldn't finish it or give it back, and it may go to nobody else (rule 15).
+None.
 
 ## Who may do what
 - **A visitor** can sign in, or create an account. Anyone with an email address may, and there's no limit on how many accounts there are. They see nothing of any family.
@@ -43,9 +41,9 @@
 - A square shows its children's mascots and its days, and says them in full when it's tapped. An approved square shows them only when it's tapped. On a child's screen, a free square is gray and has a lock if it isn't for them, or if it's this week's and isn't for today.
 - An unfinished line can still win if each of its unapproved squares could be done so that two children share the line. A square could be done by its holder, or by a present child whom it's for if it has a day left, even while another child holds it, since they could give it back. What else they hold is ignored.
 - Every other unfinished line is listed with its treat and the reason, in the planner as it's edited, and for parents beside this week's and next week's boards. The plan still saves. Nothing is listed with fewer than two present children, when the board has its own warning.
-- If a new size, a copied board or a child's claim displaces words that a parent has typed and not saved, the planner lists them until it's closed.
+- If a new size, a copied board or a child's claim displaces words that a parent has typed and not saved, the planner lists them until it's closed. It leaves out words that are still at hand, among the ideas or on the saved or the last board.
 - A parent can send back an approved square on any week's board, with a note that may be empty. It's then like any square that was sent back: it keeps its chore and its limits, isn't missed whatever its days, and doesn't count as done until it's approved again.
-- That's refused if the square is in a winning line, if its child has been removed, or if they hold another square in any week. Tapping it then gives a parent the first of those reasons, in place of the button.
+- That's refused if the square is in a winning line (rule 6), while its child is removed (rule 15), and while they hold another square in any week (rule 1). Tapping it then gives a parent the first of those reasons, in place of the button.
 - A parent can free a square that a child holds, and reopen an approved one unless it's in a winning line. The page first warns that it will be missed if its last day has passed, or after its week that nobody can claim it again, as it does for a child who gives one back.
 - A square that's for every present child, and by which they'd all win as many lines, says "Anyone wins!" if those are the same lines, and "Pick a treat!" if not. Each line still names who would win it, and only says "anyone" for such a square. If none of a square's children would win, it says "Needs another child".
 - A held square says "Bingo next!" in place of names, if its holder would win any line by it.
