@@ -1,10 +1,13 @@
 // What a parent is told before they remove a child.
+import calls { Seen }
 import test_tabs { BrowserTab, css }
 import server/scenarios { TestClient, wait }
 import ./main { play }
-import ./parkers { Parkers, board_of, finish, get_ready, seen, the_parkers }
+import ./parkers { Parkers, board_of, finish, get_ready, limit, seen, the_parkers }
 import ./squares
+import ../share/chore_limits { Day }
 import ./families
+import ./weeks
 
 with scenarios, test_tabs
 
@@ -66,5 +69,67 @@ test "a child who takes a square while the question is open isn't removed until 
     agree(tab)
     expect not is_present(mom, "Ava")
     get_ready(each(mia, leo), "Toys")
+  })
+}
+
+type Holding = nothing | claimed_toys | ready_toys | sent_back_toys | ready_cat
+
+fn make_ava_hold(parkers: Parkers, holding: Holding) {
+  Parkers { mom, ava, .. } = parkers
+  for tile in ava.send(Server.weeks.get(none)).in_hand {
+    ava.send(Server.squares.release(Seen.of(tile.square)))
+  }
+
+  match holding {
+    :nothing => {}
+    :claimed_toys => ava.send(Server.squares.claim(seen(ava, "Toys")))
+    :ready_toys | :sent_back_toys => get_ready(ava, "Toys")
+    :ready_cat => get_ready(ava, "Cat")
+  }
+
+  if holding is :sent_back_toys { mom.send(Server.squares.send_back(seen(mom, "Toys"), "")) }
+}
+
+test "whatever changes meanwhile, a child is only removed on a question that's true of their square" {
+  set_time_limit(5m)
+  play(() => {
+    parkers = the_parkers()
+    mom = parkers.mom
+
+    // The question is opened at 23:59 on the square's only day.
+    (day, passes_midnight) = each((Day.monday, false), (Day.monday, true), (Day.sunday, true))
+    for chore in ["Toys", "Cat"] { limit(mom, chore, ["Mia", "Ava"], [day]) }
+    wait(Int(day) * 24h + 14h + 59m)
+    (at_first, at_last) = (each(Holding.all), each(Holding.all))
+    make_ava_hold(parkers, at_first)
+    tab = mom.open_tab("/family")
+    go_to_remove(tab, "Ava")
+    if each(false, true) { tab.set_network(:offline) }
+    if at_last != at_first { make_ava_hold(parkers, at_last) }
+    wait(if passes_midnight { 70s } else { 1s })
+
+    var agreed_to = question(tab)
+    tab.set_network(:ok)
+    tab.click("Yes, remove")
+    if is_present(mom, "Ava") {
+      expect at_last != at_first or (at_last is not :nothing and passes_midnight)
+      agreed_to = question(tab)
+      agree(tab)
+    }
+
+    expect not is_present(mom, "Ava")
+    holds = at_last is not :nothing
+    for (words, is_true) in [
+      ("“Toys”", holds and at_last is not :ready_cat),
+      ("“Cat”", at_last is :ready_cat),
+      ("It will be freed, and won't count.", holds),
+      ("approve it first", at_last is :ready_toys | :ready_cat),
+      (". Mia can then claim it on Monday.", holds and not passes_midnight),
+      ("it will be missed", holds and passes_midnight and day is :monday),
+      ("Mar 1 – Mar 7", holds and day is :sunday),
+      ("nobody can claim it", holds and day is :sunday),
+    ] {
+      expect agreed_to.contains(words) == is_true
+    }
   })
 }
