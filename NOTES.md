@@ -26,6 +26,7 @@ None.
 14. Removing a child, bringing them back or changing their username never changes which lines have won, and never makes one child count as two.
 15. Only a parent sends a square back, once it's ready or approved, and only ever to the child who did it.
 16. Sending a square back changes no other square.
+17. The page never removes a child who holds a square without first telling the parent about that square.
 
 ## Other rules that a user would notice
 - A week runs from Monday to Sunday in the family's time zone, which starts as the first parent's browser's.
@@ -57,6 +58,7 @@ None.
 - Children in a family have different names, counting those who can be brought back. A username is unique on the whole server, so a parent can tell that one is taken.
 - A parent can change a present child's username, under the rules for a new one, which frees the old one. The child keeps their password, their sign-ins, their square and their record.
 - Removing a child closes their account, and frees their square and their username. What they finished still counts, under their name.
+- The question before a removal names the child's square, with its week if that isn't this one. It says that the square will be freed and won't count, what Free it would say of it once they've gone, and, if it's ready, that it can be approved first. If any of that changes while it's open, agreeing only asks it again, as things now are.
 - A parent can bring a removed child back, with a username and a new password. They're the same child in every week, and hold nothing. Their old password and sign-ins stay dead.
 - A child whose account was deleted, as the first release did on removal, can't be brought back, and their name is free.
 - A family has up to 30 people, counting children who have left, so one who comes back takes no second place. Its last member can delete it, with all its boards and its removed children's accounts.

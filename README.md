@@ -54,6 +54,7 @@ Each of these is proved of the function that makes the decision. **The code arou
 - **Whom they name.** Of the present children whom a square is for, each line names just those who would win it, and the square names those who would win the most. A square is only anyone's if it's for every present child and they'd all win the same lines. It's a pick of treats if they'd win as many, but not the same ones.
 - **Lines that can't win.** An unfinished line is reported just when its squares couldn't all be done so that two children share it. That supposes that any held square may be given back. The reason that's given is only tested.
 - **Access.** Apart from the store's own rules and indexes, no code can open a family's saved data except for one of its members, or for someone with the code of its unexpired invitation. How much of it a child or an invited person is then shown is only tested.
+- **Removal.** A child who holds a square is only removed by a request that has that square's week and chore, and says truly whether it's ready. That the page sends the square that its question named is only tested.
 - **The same child.** Removing a child doesn't change which lines have won. Bringing them back or changing their username changes no board at all. These are proved of the whole saved change.
 
 ## What's only checked on each save

@@ -5,18 +5,45 @@ import time { Date }
 import unicode
 import server/backend { After, Password, Tx, User }
 import server/members { PasswordHash }
+import ../share/chore_limits { Limits }
 import ./access { Viewer }
 import ./child_accounts
 import ./fair_play { BoardChange }
 import ./family { Child, Family, Profile, Username }
 import ./membership
 import ./moves
+import ./shown { KnownChild, ShownSquare }
 import ./state { database, State }
+import ./tiles { Timing }
+import ./weeks
 
-pub data ListedChild { key id: Text, profile: Profile, username: Username }
+// The page passes this back to remove a child, so nobody frees a square that they weren't told of.
+pub data ListedChild { key id: Text, profile: Profile, username: Username, held: HeldSquare? }
 
-pub fn ListedChild.new(child: Child) -> ListedChild {
-  ListedChild { id: child.id, profile: child.profile, username: child.username }
+// The parts of a Tile that say what freeing it would do.
+pub data HeldSquare {
+  square: ShownSquare,
+  limits: Limits,
+  chosen: List<KnownChild>,
+  timing: Timing,
+}
+
+pub fn listed(db: State, viewer: Viewer, now: Moment, child: Child) -> ListedChild {
+  claim if succeeds {
+    weeks.names_the_square(result.held?.square, db, viewer, child.id)
+  }
+
+  ListedChild {
+    id: child.id,
+    profile: child.profile,
+    username: child.username,
+    held: weeks.tile_held_by(db, viewer, now, child.id).map(tile => HeldSquare {
+      square: tile.square,
+      limits: tile.limits,
+      chosen: tile.chosen,
+      timing: tile.timing,
+    }),
+  }
 }
 
 // Hashing a password is too slow for a transaction, so it comes first, and `save` is the change.
@@ -107,10 +134,15 @@ NewPassword is backend.Change {
 export mutation remove(user: User, edit db: State, edit tx: Tx, seen: Seen<ListedChild>) {
   claim if succeeds { db.has_same_wins(old db) }
 
+  claim if succeeds {
+    access.find_viewer(old db, user) is some(parent)
+      and weeks.names_the_square(seen.value.held?.square, old db, parent, seen.value.id)
+  }
+
   viewer = access.parent(db, user)
   id = seen.value.id
   own = viewer.own_child(id)
-  seen.check_unchanged(ListedChild(own.child()))
+  seen.check_unchanged(listed(db, viewer, tx.now, own.child()))
   if viewer.week_held_by(db, id) is some(week) { free_square_of(edit db, viewer, id, week, tx.now) }
 
   var changed = copy viewer.family

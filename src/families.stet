@@ -1,7 +1,7 @@
 // Starting a family, and looking after it.
 import calls { Edit }
 import tzdata
-import server/backend { Tx, User }
+import server/backend { Now, Tx, User }
 import server/private_rows { Private }
 import ../share/mascots { Mascot }
 import ./access
@@ -32,7 +32,7 @@ pub data Roster {
   may_delete: Bool,
 }
 
-export query roster(user: User, db: State) -> Roster {
+export query roster(user: User, db: State, now: Now) -> Roster {
   viewer = access.parent(db, user)
   Roster {
     settings: viewer.family.settings,
@@ -41,8 +41,9 @@ export query roster(user: User, db: State) -> Roster {
       name: it.name,
       is_me: it.id == viewer.id,
     }),
-    children: viewer.family.players().map(it => ListedChild(it)),
-    removed_children: viewer.family.removed_children().map(it => ListedChild(it)),
+    children: viewer.family.players().map(it => children.listed(db, viewer, now, it)),
+    removed_children: viewer.family.removed_children()
+      .map(it => children.listed(db, viewer, now, it)),
     needing_passwords: viewer.family.players().filter(it => it.needs_new_password).map(it => it.id),
     may_delete: viewer.is_alone(),
   }

@@ -133,3 +133,19 @@ test "whatever changes meanwhile, a child is only removed on a question that's t
     }
   })
 }
+
+test "a square that was claimed before the question is asked about once, and may be for nobody else" {
+  play(() => {
+    Parkers { mom, ava, .. } = the_parkers()
+    limit(mom, "Toys", ["Ava"])
+    tab = mom.open_tab("/family")
+    ava.send(Server.squares.claim(seen(ava, "Toys")))
+    wait(5s)
+    go_to_remove(tab, "Ava")
+    expect question(tab)
+      == "Ava holds “Toys”. It will be freed, and won't count. "
+        + "It's for no other child, so nobody can claim it. {closing}"
+    agree(tab)
+    expect not is_present(mom, "Ava")
+  })
+}

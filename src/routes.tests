@@ -3,7 +3,7 @@ import calls { Edit, Seen }
 import server/scenarios { wait }
 import ../share/chore_limits { Day, Limits }
 import ./account { signed_in }
-import ./children { child_of }
+import ./children { child_of, remove_child }
 import ./families { founder }
 import ./main { play }
 import ./parkers { board_of, finish, get_ready, seen }
@@ -89,5 +89,11 @@ test "the largest family can choose every child and every day for each square of
     plan.chores[0].text = "Mop"
     plan_week(mom, plan: plan)
     expect saved_plan(mom) == plan
+
+    // Family lists each child's square, and a removal sends one back.
+    for at in 1..24 { get_ready(team[at], "Job {at}") }
+    expect mom.send(Server.families.roster()).children.count(it => it.held is not none) == 24
+    remove_child(mom, "kid28")
+    expect seen(mom, "Job 24").value.stage is :open
   })
 }

@@ -1,18 +1,20 @@
 // Where parents see and change who is in the family.
-import calls
+import calls { Seen }
 import icons { Icon }
 import widgets/dialog
 import widgets/menus
 import ../../share/mascots { Mascot }
-import ../../src/children { ListedChild }
+import ../../src/children { HeldSquare, ListedChild }
 import ../../src/families
 import ./child_forms {
   AddChildDialog, BringBackDialog, ChildPasswordDialog, ChildUsernameDialog, EditChildDialog,
 }
 import ./layout { FamilyLayout }
+import ./limit_words
 import ./mascot_badge { MascotBadge }
 import ./parents_panel { ParentsPanel }
 import ./settings_panel { SettingsPanel }
+import ./week_words
 
 view FamilyScreen() at "/family" in FamilyLayout {
   live roster = await Server.families.roster()
@@ -63,20 +65,29 @@ view FamilyScreen() at "/family" in FamilyLayout {
 type Changing = profile | username | password
 
 view ChildRow(child: ListedChild, needs_password: Bool) {
-  live decision = calls.deciding_on(child)
   var changing: Changing? = none
 
+  // The server is sent what the question was made from. If that's out of date, it's asked again.
   action remove() {
     skip if running
 
-    detail = "Their account is closed until a parent brings them back. The chores that they finished still count."
-    if await dialog.confirm(
-      "Remove {child.profile.name}?",
-      detail,
+    var told = child, lead = ""
+    while await dialog.confirm(
+      "Remove {told.profile.name}?",
+      lead + removal_words(told),
       accept: "Yes, remove",
       is_destructive: true,
     ) {
-      await Server.children.remove(@decision.seen)
+      // allow(unchecked-edit): No refresh changes `told`, and the question has just said it.
+      await Server.children.remove(Seen.of(told)) catch error {
+        if error.code != "changed_elsewhere" { fail error }
+        roster = await Server.families.roster()
+        told = roster.children.first_where(it => it.id == child.id) else return
+        lead = "Something has changed, so {told.profile.name} hasn't been removed yet. "
+        continue
+      }
+
+      return
     }
   }
 
@@ -103,6 +114,16 @@ view ChildRow(child: ListedChild, needs_password: Bool) {
       <ChildPasswordDialog child={child} on.close={@changing = none}/>
     }
   </li>
+}
+
+fn removal_words(child: ListedChild) -> Text {
+  closing = "Their account is closed until a parent brings them back. The chores that they finished still count."
+  HeldSquare { square, limits, chosen, timing } = child.held else return closing
+  week: Text = if timing is :other_week { ", from {week_words.dates_of(square.week)}" } else { "" }
+  once_free = limit_words.once_free(timing, limits, chosen.filter(it => it.id != child.id))
+  advice = if square.stage is :ready { "It's ready, so you can approve it first. " } else { "" }
+  "{child.profile.name} holds “{square.chore}”{week}. It will be freed, and won't count. "
+    + "{once_free} {advice}{closing}"
 }
 
 view RemovedChildRow(child: ListedChild) {

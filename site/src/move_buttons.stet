@@ -12,13 +12,7 @@ pub view MoveButtons(tile: Tile, is_parent: Bool, on.moved) {
   live decision = calls.deciding_on(tile.square)
   live chore = tile.square.chore
   live name: Text = tile.square.child?.name else ""
-  live once_free: Text = match tile.timing {
-    :today | :later => limit_words.who_can_then_claim(tile.limits, tile.chosen)
-    :too_late =>
-      "Its last day has passed, so it will be missed, unless a parent gives it another day."
-    :other_week => "It isn't on this week's board, so nobody can claim it or win its lines."
-  }
-
+  live once_free = limit_words.once_free(tile.timing, tile.limits, tile.chosen)
   var is_sending_back = false
 
   // A handler that waits goes on seeing the tile that it began with, so this tells it of a change.
