@@ -1,10 +1,12 @@
 // Two parents have the planner open at once. Mom saves first.
 import test_tabs { BrowserTab, css }
 import server/scenarios { TestClient, wait }
+import ../share/chore_limits { Limits }
+import ../share/grid { Side }
 import ./main { play }
 import ./parkers { Foursome, limits_for, the_foursome }
 import ./planning_limits { choose }
-import ./plans { PlannedChore, monday, saved_plan, small_plan }
+import ./plans { Plan, PlannedChore, monday, numbered_plan, plan_week, saved_plan, small_plan }
 
 with scenarios, test_tabs
 
@@ -66,5 +68,122 @@ test "a parent who changed the same square is shown the other's, and chooses one
     var chosen = small_plan()
     chosen.chores[8] = if answer == "Use theirs" { dust } else { PlannedChore { text: "Mop" } }
     expect saved_plan(mom) == chosen and his.address() == "/week/{monday}"
+  })
+}
+
+// ## Any two sets of changes
+
+// There are few places to change, so that the parents often choose the same one.
+type Spot = first | second | last
+type Change = retype(Spot) | limit(Spot) | treat(Spot) | shuffle | resize(Side)
+
+fn Spot.among(self, count: Int) -> Int {
+  if self is :last { count - 1 } else { Int(self) }
+}
+
+fn moms_plan(changes: [Change]) -> Plan {
+  var plan = numbered_plan(4)
+  for change in changes {
+    match change {
+      :retype(spot) => plan.chores[spot.among(plan.chores.size)].text = "Dust"
+      :limit(spot) => plan.chores[spot.among(plan.chores.size)].limits = Limits { days: [:friday] }
+      :treat(spot) => plan.treats[spot.among(plan.treats.size)] = "Circus"
+      :shuffle => plan.chores.swap(0, 1)
+      :resize(side) => plan = numbered_plan(side)
+    }
+  }
+
+  plan
+}
+
+fn side_in(tab: BrowserTab) -> Side {
+  grid.sides.first_where(side => tab.count(css(".chore")) == side * side) else never
+}
+
+fn make(tab: BrowserTab, change: Change) {
+  side = side_in(tab)
+  match change {
+    :retype(spot) => tab.type(grid.square_name(side, spot.among(side * side)), "Mop")
+    :limit(spot) => choose(tab, grid.square_name(side, spot.among(side * side)), ["Saturday"])
+    :treat(spot) => tab.type("Treat for {grid.line_name(side, spot.among(2 * side + 2))}", "Farm")
+    :shuffle => tab.click("Shuffle")
+    :resize(new_side) => {
+      tab.click("{new_side} × {new_side}")
+      tab.click("Fill the blanks with ideas")
+    }
+  }
+}
+
+// What a planner's fields say of the size, each square and each treat.
+fn places_in(tab: BrowserTab) -> Map<Text, Text> {
+  side = side_in(tab)
+  var places = Map<Text, Text>()
+  places["Size"] = "{side} × {side}"
+  for name in grid.positions(side).map(at => grid.square_name(side, at)) {
+    limits = tab.attribute("Who and when: {name}", "aria-description") else never
+    places[name] = "“{tab.value(name)}”. {limits}"
+  }
+
+  for name in grid.lines(side).map(line => "Treat for {grid.line_name(side, line)}") {
+    places[name] = "“{tab.value(name)}”"
+  }
+
+  places
+}
+
+fn saved_places(parent: TestClient) -> Map<Text, Text> {
+  tab = planner_of(parent)
+  places = places_in(tab)
+  tab.close()
+  places
+}
+
+fn changed(before: Map<Text, Text>, after: Map<Text, Text>) -> List<Text> {
+  after.keys().filter(place => before.get(place) != after.get(place))
+}
+
+test "a save only undoes the changes that it was shown, and only asks if the two sets meet" (
+  moms: (Change, Change?),
+  dads: (Change, Change?),
+  is_offline: Bool,
+  keeps_his: Bool,
+) {
+  set_time_limit(5m)
+  play(() => {
+    Foursome { mom, dad, .. } = the_foursome()
+    plan_week(mom, plan: numbered_plan(4))
+    tab = planner_of(dad)
+    at_first = places_in(tab)
+    make(tab, dads.0)
+    if dads.1 is some(change) { make(tab, change) }
+    his = places_in(tab)
+    if is_offline { tab.set_network(:offline) }
+    plan_week(mom, plan: moms_plan([moms.0] + [moms.1].filter_map(change => change)))
+    hers = saved_places(mom)
+    wait(5s)
+
+    tab.set_network(:ok)
+    press(tab, "Save the board")
+    (to_undo, questions) = (tab.texts(css(".clash li")), tab.count("Keep mine"))
+    answer = if keeps_his { "Keep mine" } else { "Use theirs" }
+    for _ in 0..questions { press(tab, css("footer ~ :last-child button", text: answer)) }
+    if tab.is_visible("Save the board") { press(tab, "Save the board") }
+    expect tab.address() == "/week/{monday}"
+
+    (by_him, by_her, saved) = (changed(at_first, his), changed(at_first, hers), saved_places(mom))
+    is_resized = by_him.has("Size") or by_her.has("Size")
+    must_ask = by_him.any(place => by_her.has(place) and his[place] != hers[place])
+      or (is_resized and not by_him.is_empty() and not by_her.is_empty())
+    expect (questions > 0) == must_ask
+    for place in by_her {
+      is_undone = saved.get(place) != hers[place]
+      expect is_undone == (keeps_his and to_undo.has("{place}: {hers[place]}"))
+    }
+
+    if keeps_his or not must_ask {
+      expect by_him.all(place => not saved.has(place) or saved[place] == his[place])
+    }
+
+    expect changed(at_first, saved).all(place => by_him.has(place) or by_her.has(place))
   })
 }
