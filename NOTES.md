@@ -27,6 +27,7 @@ None.
 15. Only a parent sends a square back, once it's ready or approved, and only ever to the child who did it.
 16. Sending a square back changes no other square.
 17. The page never removes a child who holds a square without first telling the parent about that square.
+18. A parent's save never undoes another parent's saved change that they weren't shown.
 
 ## Other rules that a user would notice
 - A week runs from Monday to Sunday in the family's time zone, which starts as the first parent's browser's.
@@ -43,6 +44,9 @@ None.
 - An unfinished line can still win if each of its unapproved squares could be done so that two children share the line. A square could be done by its holder, or by a present child whom it's for if it has a day left, even while another child holds it, since they could give it back. What else they hold is ignored.
 - Every other unfinished line is listed with its treat and the reason, in the planner as it's edited, and for parents beside this week's and next week's boards. The plan still saves. Nothing is listed with fewer than two present children, when the board has its own warning.
 - If a new size, a copied board or a child's claim displaces words that a parent has typed and not saved, the planner lists them until it's closed. It leaves out words that are still at hand, among the ideas or on the saved or the last board.
+- Another parent's saved changes come into an open planner as they're made. If this parent has changes of their own, their next press of Save only lists the other's.
+- Both sets are kept if neither changed the size, and no square or treat was changed in two different ways. A square is its chore and its limits, and a shuffle changes each square that it moves.
+- Otherwise the parent is asked about the chores as a whole, or the treats, or each in turn, and is shown every saved change that "Keep mine" would undo. "Use theirs" also takes the saved size.
 - A parent can send back an approved square on any week's board, with a note that may be empty. It's then like any square that was sent back: it keeps its chore and its limits, isn't missed whatever its days, and doesn't count as done until it's approved again.
 - That's refused if the square is in a winning line (rule 6), while its child is removed (rule 15), and while they hold another square in any week (rule 1). Tapping it then gives a parent the first of those reasons, in place of the button.
 - A parent can free a square that a child holds, and reopen an approved one unless it's in a winning line. The page first warns that it will be missed if its last day has passed, or after its week that nobody can claim it again, as it does for a child who gives one back.

@@ -49,6 +49,7 @@ Each of these is proved of the function that makes the decision. **The code arou
 - **Moves.** Claiming, marking ready, giving back or freeing, approving, sending back and reopening are each accepted just when the rules in NOTES.md allow it. It's also proved that an accepted move is saved, takes its square to the right stage, and changes nothing else on any board. It never hands a square to someone who has left the family.
 - **Sending back.** An approved square can be sent back whatever its week or its days, unless it's in a winning line, or its child holds another square or has been removed.
 - **Plans.** A plan is accepted just when it leaves each claimed chore, with its limits, and each won treat in place, doesn't resize a begun board, and names only that family's children. The new board has the plan's words and limits, all of the children's progress and the same wins. A treat that was given stays given.
+- **Two parents' plans.** Merging two lists of chores or treats keeps every change in each, and adds none. Lists of the same length are only refused if one place was changed in two different ways. This runs in the page. When it's used, and what a parent is then shown, are only tested.
 - **Treats.** Any won treat that's still owed can be given, and that changes nothing else on the board. Each won line that's found is listed as owed or as given. Finding them in each week is only tested.
 - **Which squares glow.** A square lists just the lines that it would finish, each with its treat. Outside its week or after its last day, it lists only those that its holder would win. Approving it wins exactly the lines that it said its holder would.
 - **Whom they name.** Of the present children whom a square is for, each line names just those who would win it, and the square names those who would win the most. A square is only anyone's if it's for every present child and they'd all win the same lines. It's a pick of treats if they'd win as many, but not the same ones.
@@ -78,6 +79,7 @@ Start with src/board.stet and src/moves.stet, which are the game, and src/access
 
 The page uses Stet's look, dialogs, menus, toasts, comboboxes, icons and data table. It leaves these parts:
 - extra/sortable, in the planner. A drop shifts every chore in between, where a claimed one has to stay put, so there's a Shuffle button.
+- A form's own merging and its "Keep mine" question, in the planner. It takes a list for one change and doesn't show it, or else merges a chore apart from its limits.
 - extra/data_table, for the bingo card, whose squares have fixed places and aren't rows to sort.
 - MultiSelect, for a square's children and days. There are only a few of each, so they're all on show as buttons, with nothing to type.
 - Tooltips, since children play by touch. A treat's ticket opens a popover.

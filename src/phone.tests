@@ -3,6 +3,7 @@ import test_tabs { BrowserTab, css }
 import server/scenarios { TestClient, wait }
 import ./board { Treat }
 import ./main { play }
+import ./parents { partner_of }
 import ./parkers { Parkers, finish, get_ready, limit, limits_for, seen, the_parkers }
 import ./plans { Plan, PlannedChore, monday, plan_week }
 import ./squares
@@ -129,5 +130,23 @@ test "the planner fits a phone" {
 
     tab.click("Who and when: Row 5, column 5")
     expect not tab.overflows_horizontally(css("html, dialog, .choice"))
+  })
+}
+
+test "another parent's changes to the whole board are brought into view, and fit a phone" {
+  set_time_limit(2m)
+  play(() => {
+    mom = the_parkers().mom
+    tab = on_a_phone(partner_of(mom, "Dad"), "/plan/{monday}")
+    tab.click("Shuffle")
+    limits = limits_for(mom, ["Mia", "Leo", "Ava"], [:monday, :wednesday, :saturday])
+    longest = PlannedChore { text: "W".repeat(40), limits }
+    plan_week(mom, plan: Plan { side: 5, chores: List.filled(25, longest), treats })
+    wait(5s)
+    tab.click("Save the board")
+    wait(1s)
+    expect tab.count(css(".clash li")) == 9 and tab.count(css(".their-changes li")) == 1 + 16 + 12
+    expect 50.0 <= tab.bounding_box(css(".their-changes")).y <= 100.0  // under the top bar
+    expect not tab.overflows_horizontally(css("html, .alert"))
   })
 }

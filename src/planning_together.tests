@@ -6,7 +6,9 @@ import ../share/grid { Side }
 import ./main { play }
 import ./parkers { Foursome, limits_for, the_foursome }
 import ./planning_limits { choose }
-import ./plans { Plan, PlannedChore, monday, numbered_plan, plan_week, saved_plan, small_plan }
+import ./plans {
+  Plan, PlannedChore, monday, next_monday, numbered_plan, plan_week, saved_plan, small_plan,
+}
 
 with scenarios, test_tabs
 
@@ -71,6 +73,110 @@ test "a parent who changed the same square is shown the other's, and chooses one
   })
 }
 
+test "a planner that was out of touch needs two presses, even if the other's plan is slow to come" {
+  play(() => {
+    Foursome { mom, dad, .. } = the_foursome()
+    tab = planner_of(dad)
+    tab.type("Row 3, column 3", "#1")
+    tab.set_network(:offline)
+    plan_week(mom, plan: with_chore(0, "Dust"))
+    wait(1m)
+    tab.set_network(each(:late_reply(3s), :lost_reply(1)), only: "plans/planning")
+    tab.click("Save the board")
+    wait(10s)
+    expect tab.texts(css(".alert li")) == ["Row 1, column 1: “Dust”. For anyone, on any day"]
+    press(tab, "Save the board")
+    expect saved_plan(mom).chores[0].text == "Dust" and saved_plan(mom).chores[8].text == "#1"
+  })
+}
+
+test "the other's change comes in without moving the cursor, or being listed as lost" {
+  set_time_limit(2m)
+  play(() => {
+    Foursome { mom, dad, .. } = the_foursome()
+    tab = planner_of(dad)
+    tab.type("Row 3, column 3", "Mp")
+    tab.press("left")
+    plan_week(mom, plan: with_chore(0, "Dust"))
+    wait(5s)
+    tab.press("o")
+    expect tab.value("Row 3, column 3") == "Mop" and tab.value("Row 1, column 1") == "Dust"
+    expect tab.count(css(".set-aside")) == 0
+  })
+}
+
+fn with_chore(at: Size, text: Text) -> Plan {
+  var plan = small_plan()
+  plan.chores[at].text = text
+  plan
+}
+
+test "a change that's saved during the question, or after it, is shown before it's undone" {
+  play(() => {
+    Foursome { mom, dad, .. } = the_foursome()
+    tab = planner_of(dad)
+    tab.type("Row 3, column 3", "#1")
+    plan_week(mom, plan: with_chore(8, "Dust"))
+    wait(5s)
+    press(tab, "Save the board")
+
+    is_during = each(true, false)
+    if not is_during { press(tab, "Keep mine") }
+    plan_week(mom, plan: with_chore(8, "Polish"))
+    if is_during { press(tab, "Keep mine") }
+    wait(5s)
+    press(tab, "Save the board")
+    expect saved_plan(mom) == with_chore(8, "Polish")
+    expect tab.texts(css(".alert li")) == ["Row 3, column 3: “Polish”. For anyone, on any day"]
+  })
+}
+
+test "if both parents plan a week's first board, the second is shown the first one's" {
+  play(() => {
+    Foursome { mom, dad, .. } = the_foursome()
+    tab = dad.open_tab("/plan/{next_monday}")
+    tab.click("Fill the blanks with ideas")
+    plan_week(mom, next_monday)
+    wait(5s)
+    press(tab, "Save the board")
+    expect tab.count(css(".clash li")) == 17
+    for part in ["Chores", "Treats"] {
+      press(tab, css("[aria-label={part}] button", text: "Use theirs"))
+    }
+
+    press(tab, "Save the board")
+    expect saved_plan(mom, next_monday) == small_plan() and tab.address() == "/week/{next_monday}"
+  })
+}
+
+test "words that were left unsaved don't come back over the other's change" {
+  play(() => {
+    Foursome { mom, dad, .. } = the_foursome()
+    tab = planner_of(dad)
+    tab.type("Row 3, column 3", "#1")
+    tab.set_allowed(:dialogs, true)
+    way_out = each("Cancel", "Family", "reload")
+    if way_out == "reload" { tab.set_network(:offline) } else { press(tab, way_out) }
+    plan_week(mom, plan: with_chore(8, "Dust"))
+    tab.set_network(:ok)
+    if way_out == "reload" { tab.reload() } else { tab.back() }
+    wait(5s)
+    expect tab.value("Row 3, column 3") == "Dust"
+  })
+}
+
+test "a parent's own save isn't taken for the other's, if its reply is lost or late" {
+  play(() => {
+    Foursome { mom, dad, .. } = the_foursome()
+    tab = planner_of(dad)
+    tab.type("Row 3, column 3", "#1")
+    tab.set_network(each(:lost_reply(2), :late_reply(5s), :repeat(5s)))
+    tab.click("Save the board")
+    wait(30s)
+    expect saved_plan(mom) == with_chore(8, "#1") and tab.address() == "/week/{monday}"
+  })
+}
+
 // ## Any two sets of changes
 
 // There are few places to change, so that the parents often choose the same one.
@@ -100,12 +206,13 @@ fn side_in(tab: BrowserTab) -> Side {
   grid.sides.first_where(side => tab.count(css(".chore")) == side * side) else never
 }
 
+// The words match no idea, since a list of suggestions would need Chromium.
 fn make(tab: BrowserTab, change: Change) {
   side = side_in(tab)
   match change {
-    :retype(spot) => tab.type(grid.square_name(side, spot.among(side * side)), "Mop")
+    :retype(spot) => tab.type(grid.square_name(side, spot.among(side * side)), "#1")
     :limit(spot) => choose(tab, grid.square_name(side, spot.among(side * side)), ["Saturday"])
-    :treat(spot) => tab.type("Treat for {grid.line_name(side, spot.among(2 * side + 2))}", "Farm")
+    :treat(spot) => tab.type("Treat for {grid.line_name(side, spot.among(2 * side + 2))}", "#2")
     :shuffle => tab.click("Shuffle")
     :resize(new_side) => {
       tab.click("{new_side} × {new_side}")
@@ -166,7 +273,7 @@ test "a save only undoes the changes that it was shown, and only asks if the two
     press(tab, "Save the board")
     (to_undo, questions) = (tab.texts(css(".clash li")), tab.count("Keep mine"))
     answer = if keeps_his { "Keep mine" } else { "Use theirs" }
-    for _ in 0..questions { press(tab, css("footer ~ :last-child button", text: answer)) }
+    while tab.is_visible(answer) { press(tab, css("footer ~ :last-child button", text: answer)) }
     if tab.is_visible("Save the board") { press(tab, "Save the board") }
     expect tab.address() == "/week/{monday}"
 

@@ -233,7 +233,7 @@ test "whatever is saved meanwhile, the planner has a field for everything, and c
     // The first press may only show what has changed, and ask whose words to keep.
     tab.click("Save the board")
     answer = css("footer ~ :last-child button", text: each("Keep mine", "Use theirs"))
-    for _ in 0..tab.count("Keep mine") {
+    while tab.is_visible("Keep mine") {
       tab.click(answer)
       wait(1s)
       expect has_every_field(tab)

@@ -6,13 +6,11 @@ import ../../share/chore_limits { Limits }
 import ../../share/grid { Direction, Side }
 import ../../src/plans { Plan, PlannedChore, Planning }
 import ./ideas { Idea }
+import ./plan_merge { Part, Typed, TypedChore }
 
-// What's in the fields, which may be blank or too long.
-data Typed { chores: List<TypedChore>, treats: List<Text> }
-data TypedChore { text: Text, limits: Limits = Limits {} }
-
-fn typed_in(draft: Draft<Plan?>) -> Typed {
+pub fn typed_in(draft: Draft<Plan>) -> Typed {
   Typed {
+    side: draft.side.value() else 3,
     chores: draft.chores.map(chore => TypedChore {
       text: chore.text.text(),
       limits: limits_in(chore),
@@ -25,17 +23,27 @@ pub fn limits_in(chore: Draft<PlannedChore>) -> Limits {
   chore.limits.value() else panic("limits are only ever set whole")
 }
 
-fn words_of(plan: Plan) -> Typed {
+pub fn words_of(plan: Plan) -> Typed {
   Typed {
+    side: plan.side,
     chores: plan.chores.map(it => TypedChore { text: it.text, limits: it.limits }),
     treats: plan.treats.map(it => Text(it)),
   }
 }
 
-fn Typed.all(self) -> List<Text> { @chores.map(chore => chore.text) + @treats }
+pub fn starting_point(planning: Planning) -> Typed {
+  planning.plan.map(words_of) else laid_out(planning.previous?.side else 3, [])
+}
 
-fn retype(edit draft: Draft<Plan?>, typed: Typed) -> List<Text> {
-  replaced = typed_in(draft).all().filter(text => not typed.all().has(text))
+fn all_words(typed: Typed) -> List<Text> { typed.chores.map(chore => chore.text) + typed.treats }
+
+fn displaced(before: Typed, after: Typed) -> List<Text> {
+  all_words(before).filter(text => not all_words(after).has(text))
+}
+
+pub fn retype(edit draft: Draft<Plan>, typed: Typed) -> List<Text> {
+  replaced = displaced(typed_in(draft), typed)
+  draft.side.set(typed.side)
   draft.chores.clear()
   for chore in typed.chores {
     edit added = draft.chores.add()
@@ -49,10 +57,10 @@ fn retype(edit draft: Draft<Plan?>, typed: Typed) -> List<Text> {
 }
 
 // Those of the replaced words that a parent would have to think of again.
-pub fn lost_words(draft: Draft<Plan?>, replaced: [Text], planning: Planning) -> List<Text> {
-  var at_hand = typed_in(draft).all() + (ideas.chores + ideas.treats).map(idea => idea.text)
-  if planning.plan is some(saved) { at_hand += words_of(saved).all() }
-  if planning.previous is some(previous) { at_hand += words_of(previous).all() }
+pub fn lost_words(draft: Draft<Plan>, replaced: [Text], planning: Planning) -> List<Text> {
+  var at_hand = all_words(typed_in(draft)) + (ideas.chores + ideas.treats).map(idea => idea.text)
+  if planning.plan is some(saved) { at_hand += all_words(words_of(saved)) }
+  if planning.previous is some(previous) { at_hand += all_words(words_of(previous)) }
   var lost = List<Text>()
   for text in replaced {
     if not (text.is_blank() or at_hand.has(text) or lost.has(text)) { lost.push(text) }
@@ -61,45 +69,42 @@ pub fn lost_words(draft: Draft<Plan?>, replaced: [Text], planning: Planning) -> 
   lost
 }
 
-pub fn copy_from(edit draft: Draft<Plan?>, plan: Plan) -> List<Text> {
-  draft.side.set(plan.side)
+pub fn copy_from(edit draft: Draft<Plan>, plan: Plan) -> List<Text> {
   retype(edit draft, words_of(plan))
 }
 
-pub fn resize(edit draft: Draft<Plan?>, side: Side) -> List<Text> {
-  draft.side.set(side)
+pub fn resize(edit draft: Draft<Plan>, side: Side) -> List<Text> {
   retype(edit draft, laid_out(side, [typed_in(draft)]))
 }
 
 // Gives each square and line the words from the first of `sources` that has that place.
 fn laid_out(side: Side, sources: [Typed]) -> Typed {
   Typed {
+    side,
     chores: grid.positions(side)
       .map(
-        at => sources.filter_map(it => it.chore_at(at / side, at % side)).first()
+        at => sources.filter_map(it => chore_at(it, at / side, at % side)).first()
           else TypedChore { text: "" }
       ),
     treats: grid.lines(side).map(
       line => Text(
-        sources.filter_map(it => it.treat_for(grid.direction(side, line))).first() else ""
+        sources.filter_map(it => treat_for(it, grid.direction(side, line))).first() else ""
       )
     ),
   }
 }
 
-// Another parent's size, chores and treats are merged into the draft separately. So these two go by
-// the length of their own list, which needn't match the draft's size.
-fn Typed.chore_at(self, row: Int, column: Int) -> TypedChore? {
-  side = try grid.sides.first_where(it => grid.square_count(it) == @chores.size)
-  if row < side and column < side { @chores[row * side + column] } else { none }
+fn chore_at(typed: Typed, row: Int, column: Int) -> TypedChore? {
+  side = try typed.side_of_chores()
+  if row < side and column < side { typed.chores[row * side + column] } else { none }
 }
 
-fn Typed.treat_for(self, direction: Direction) -> Text? {
-  side = try grid.sides.first_where(it => grid.line_count(it) == @treats.size)
-  @treats[try grid.lines(side).first_where(line => grid.direction(side, line) == direction)]
+fn treat_for(typed: Typed, direction: Direction) -> Text? {
+  side = try typed.side_of_treats()
+  typed.treats[try grid.lines(side).first_where(line => grid.direction(side, line) == direction)]
 }
 
-pub fn fill_blanks(edit draft: Draft<Plan?>, seed: u64) {
+pub fn fill_blanks(edit draft: Draft<Plan>, seed: u64) {
   var typed = typed_in(draft)
   var texts = typed.chores.map(chore => chore.text)
   fill_from(edit texts, ideas.chores, seed)
@@ -116,34 +121,38 @@ fn fill_from(edit texts: List<Text>, among: [Idea], seed: u64) {
   }
 }
 
-pub fn shuffle(edit draft: Draft<Plan?>, seed: u64) {
+pub fn shuffle(edit draft: Draft<Plan>, seed: u64) {
   var typed = typed_in(draft), dice = random.new(seed)
   dice.shuffle(edit typed.chores)
   _ = retype(edit draft, typed)
 }
 
-// Keeps the draft fit to save, whatever the rest of the family has done meanwhile.
-pub fn keep_up(edit draft: Draft<Plan?>, planning: Planning) -> List<Text> {
-  saved = planning.plan else return []
-  side = if planning.fixed_chores.is_empty() {
-    draft.side.value() else saved.side
-  } else {
-    saved.side
-  }
+pub fn use_theirs(edit draft: Draft<Plan>, part: Part, theirs: Typed) -> List<Text> {
+  chosen = typed_in(draft).with_part(part, theirs)
+  typed = laid_out(theirs.side, [chosen, theirs])
+  _ = retype(edit draft, typed)
+  displaced(chosen, typed)
+}
 
-  if draft.side.value() != side { draft.side.set(side) }
-  var typed = laid_out(side, [typed_in(draft), words_of(saved)])
+// Keeps the draft fit to save, whatever the rest of the family has done meanwhile.
+pub fn keep_up(edit draft: Draft<Plan>, edit base: Typed, planning: Planning) -> List<Text> {
+  saved = words_of(planning.plan else return [])
+  var mine = typed_in(draft)
+  if not planning.fixed_chores.is_empty() { mine.side = saved.side }
+  plan_merge.take_in(edit base, edit mine, saved)
+  var typed = laid_out(mine.side, [mine, saved])
 
   // The field of a claimed chore or a won treat is disabled, so whatever was typed or shuffled
   // there has to be put back.
-  fixed = words_of(saved).chores
   for at in planning.fixed_chores {
-    typed.chores.swap(at, moved_to(typed.chores, fixed, at))
-    typed.chores[at] = fixed[at]
+    typed.chores.swap(at, moved_to(typed.chores, saved.chores, at))
+    typed.chores[at] = saved.chores[at]
+    if base.chores.size == saved.chores.size { base.chores[at] = saved.chores[at] }
   }
 
   for line in planning.fixed_treats { typed.treats[line] = saved.treats[line] }
-  if typed == typed_in(draft) { [] } else { retype(edit draft, typed) }
+  if typed != typed_in(draft) { _ = retype(edit draft, typed) }
+  displaced(mine, typed)
 }
 
 // Where the chore that's saved at `at` is among the typed ones, or else `at`. Two chores may differ

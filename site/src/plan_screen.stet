@@ -1,4 +1,5 @@
 // Where a parent fills in a week's chores and treats.
+import calls { Edit }
 import editing { Draft }
 import icons { Icon }
 import router
@@ -16,28 +17,53 @@ import ./limit_words { BriefLimits }
 import ./limits_dialog { LimitsDialog }
 import ./line_icon { LineIcon }
 import ./plan_drafts
+import ./plan_merge { Entry }
+import ./their_changes { Clash, TheirChanges }
 import ./week_words
 
 view PlanScreen(week: Date) at "/plan/{week}" in FamilyLayout {
   live planning = await Server.plans.planning(week)
-  var draft = Draft.of(@planning.plan).preset((edit new) => {
-    if @planning.plan is none {
-      _ = plan_drafts.resize(edit new, @planning.previous?.side else 3)
-    }
-  })
+
+  // A form that follows a saved value takes a whole list for one change. So this one is only given
+  // the plan that it opens on, and `keep_up` brings in the rest.
+  var opened = plan_drafts.starting_point(@planning)
+  var draft = Draft<Plan>.blank().preset((edit new) => _ = plan_drafts.retype(edit new, @opened))
+
+  live mine = plan_drafts.typed_in(@draft)
+  live theirs = @planning.plan.map(plan_drafts.words_of) else @opened
+  var base = @theirs             // as far as the draft has taken it in
+  var told = @theirs             // as far as this parent knows of it
+  var news: List<Entry>? = none  // since a press was stopped
 
   var replaced: List<Text> = []
   live lost = plan_drafts.lost_words(@draft, @replaced, @planning).map(text => "“{text}”")
-  live side: Side = @draft.side.value() else 3
+  live side = @mine.side
 
   task keep_up {
     restart on @planning, @draft
 
-    // The form takes in a new plan just after it's drawn. An edit before that would keep the old
-    // one.
-    await next_draw()
-    overwritten = plan_drafts.keep_up(edit @draft, @planning)
+    overwritten = plan_drafts.keep_up(edit @draft, edit @base, @planning)
     @replaced += overwritten
+    if @mine == @base { @told = @base }
+  }
+
+  fn show_their_changes() {
+    @news = plan_merge.news(@told, @base, @mine, @theirs)
+    @told = @theirs
+    Window.focus("their-changes")
+    Window.scroll_to("their-changes")
+  }
+
+  fn save(take plan: Plan) {
+    // allow(unchecked-edit): A press is stopped until this plan has been taken in, and shown.
+    _ = await Server.plans.save(week, Edit.of(@planning.plan, some(plan))) catch error {
+      if error.code != "changed_elsewhere" { fail error }
+      await next_draw()  // The refusal has brought the newer plan, for `keep_up` to take in.
+      show_their_changes()
+      return
+    }
+
+    router.push("/week/{week}")
   }
 
   <title>"Plan the board"</title>
@@ -49,8 +75,7 @@ view PlanScreen(week: Date) at "/plan/{week}" in FamilyLayout {
     edits={edit @draft}
     key={week}
     on.submit={
-      await Server.plans.save(week, form)
-      router.push("/week/{week}")
+      if @told == @theirs and @base == @theirs { await save(form) } else { show_their_changes() }
     }
   >
     if @planning.fixed_chores.is_empty() {
@@ -98,21 +123,29 @@ view PlanScreen(week: Date) at "/plan/{week}" in FamilyLayout {
         }
       </section>
     </div>
-    // Until `keep_up` has run, another parent's new size may not match the lists.
-    if @draft.chores.size == grid.square_count(@side)
-        and @draft.treats.size == grid.line_count(@side) {
-      <CannotWin
-        outlook={@planning.outlook}
-        side={@side}
-        chores={@draft.chores.map(chore => Text(chore.text.text()))}
-        limits={@draft.chores.map(chore => plan_drafts.limits_in(chore))}
-        treats={@draft.treats.map(treat => Text(treat.text()))}
-      />
-    }
+    <CannotWin
+      outlook={@planning.outlook}
+      side={@side}
+      chores={@mine.chores.map(chore => chore.text)}
+      limits={@mine.chores.map(chore => chore.limits)}
+      treats={@mine.treats}
+    />
     <footer>
       <button type="button" on.click={router.push("/week/{week}")}>"Cancel"</button>
       <button class="primary">"Save the board"</button>
     </footer>
+    if @news is some(changes) {
+      <TheirChanges id="their-changes" changes={changes} children={@planning.children}/>
+      for part in plan_merge.clashes(@base, @theirs) {
+        <Clash
+          part={part}
+          undone={plan_merge.undone(@base, @mine, @theirs, part)}
+          children={@planning.children}
+          on.keep_mine={@base = @base.with_part(part, @theirs)}
+          on.use_theirs={@replaced += plan_drafts.use_theirs(edit @draft, part, @theirs)}
+        />
+      }
+    }
   </form>
 }
 
@@ -173,7 +206,7 @@ view ChoreFields(
   }
 }
 
-view Shortcuts(edit draft: Draft<Plan?>, previous: Plan?, on.replace: List<Text>) {
+view Shortcuts(edit draft: Draft<Plan>, previous: Plan?, on.replace: List<Text>) {
   <div class="row">
     <div class="segmented" role="group" aria-label="Size">
       for side in grid.sides {
