@@ -1,0 +1,74 @@
+// Leaving the planner before it's saved. A tab answers no, until its dialogs are allowed.
+import test_tabs { BrowserTab, css }
+import time { Date }
+import server/scenarios { TestClient, wait }
+import ../share/chore_limits { Limits }
+import ./main { play }
+import ./parkers { Foursome, seen, the_foursome }
+import ./planning_limits { choose }
+import ./plans { monday, next_monday, plan_week, saved_plan, small_plan }
+import ./squares
+
+with scenarios, test_tabs
+
+const question = "Leave without saving the board?"
+
+// Comes from the week's board, so that there's somewhere to go Back to.
+fn planner_of(parent: TestClient, week: Date = monday) -> BrowserTab {
+  tab = parent.open_tab("/week/{week}")
+  tab.click(if week == monday { "Edit the board" } else { "Plan the board" })
+  tab
+}
+
+test "a link asks before a new limit is lost, and Save doesn't" {
+  play(() => {
+    mom = the_foursome().mom
+    tab = planner_of(mom)
+    choose(tab, "Row 1, column 2", ["Saturday"])
+    tab.click("Family")
+    expect tab.browser_messages() == [question] and tab.address() == "/plan/{monday}"
+    expect tab.texts(css(".limit")) == ["Sat"]
+
+    tab.click("Save the board")
+    expect tab.browser_messages() == [question] and tab.address() == "/week/{monday}"
+    expect saved_plan(mom).chores[1].limits == Limits { days: [:saturday] }
+  })
+}
+
+test "Back and a reload ask before a new board is lost, and Cancel doesn't" {
+  play(() => {
+    mom = the_foursome().mom
+    tab = planner_of(mom, next_monday)
+    tab.click("4 × 4")
+    tab.type("Row 4, column 4", "Paint")
+    tab.back()
+    expect tab.browser_messages() == [question] and tab.address() == "/plan/{next_monday}"
+    expect tab.count(css(".chore")) == 16 and tab.value("Row 4, column 4") == "Paint"
+
+    // A test's tab can't say no to the browser's own question.
+    if each(false, true) {
+      tab.reload()
+      expect tab.browser_messages() == [question, "Leave site?"]
+    } else {
+      tab.click("Cancel")
+      expect tab.browser_messages() == [question] and tab.address() == "/week/{next_monday}"
+    }
+
+    expect mom.send(Server.plans.planning(next_monday)).plan is none
+  })
+}
+
+test "a planner that its parent hasn't changed doesn't ask" {
+  play(() => {
+    Foursome { mom, dad, mia, .. } = the_foursome()
+    tab = planner_of(mom)
+    mia.send(Server.squares.claim(seen(mia, "Cat")))
+    var plan = small_plan()
+    plan.chores[8].text = "Mop"
+    plan_week(dad, plan: plan)
+    wait(5s)
+    expect tab.value("Row 3, column 3") == "Mop"
+    for link in ["Family", "Board", "Later week", "Plan the board", "Family"] { tab.click(link) }
+    expect tab.browser_messages() == [] and tab.address() == "/family"
+  })
+}
