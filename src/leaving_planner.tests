@@ -6,7 +6,8 @@ import ../share/chore_limits { Limits }
 import ./main { play }
 import ./parkers { Foursome, seen, the_foursome }
 import ./planning_limits { choose }
-import ./plans { monday, next_monday, plan_week, saved_plan, small_plan }
+import ./planning_together { Change, make, moms_plan, places_in, saved_places }
+import ./plans { monday, next_monday, numbered_plan, plan_week, saved_plan, small_plan }
 import ./squares
 
 with scenarios, test_tabs
@@ -70,5 +71,40 @@ test "a planner that its parent hasn't changed doesn't ask" {
     expect tab.value("Row 3, column 3") == "Mop"
     for link in ["Family", "Board", "Later week", "Plan the board", "Family"] { tab.click(link) }
     expect tab.browser_messages() == [] and tab.address() == "/family"
+  })
+}
+
+type WayOut = link | back | reload
+
+test "whatever anyone does, leaving asks just when there's work to lose, and staying keeps it" (
+  dads: (Change?, Change?),
+  moms: Change?,
+  is_claimed: Bool,
+  way_out: WayOut,
+) {
+  set_time_limit(5m)
+  play(() => {
+    Foursome { mom, dad, mia, .. } = the_foursome()
+    plan_week(mom, plan: numbered_plan(4))
+    tab = planner_of(dad)
+    for change in [dads.0, dads.1].filter_map(change => change) { make(tab, change) }
+    plan = moms_plan([moms].filter_map(change => change))
+    plan_week(mom, plan: plan)
+    if is_claimed {
+      mia.send(Server.squares.claim(seen(mia, plan.chores[1].text)))
+    }
+
+    wait(5s)
+
+    shown = places_in(tab)
+    has_work = shown != saved_places(mom)
+    match way_out {
+      :link => tab.click("Treats")
+      :back => tab.back()
+      :reload => tab.reload()
+    }
+
+    expect tab.browser_messages().size == if has_work { 1 } else { 0 }
+    if has_work and way_out is not :reload { expect places_in(tab) == shown }
   })
 }

@@ -180,14 +180,14 @@ test "a parent's own save isn't taken for the other's, if its reply is lost or l
 // ## Any two sets of changes
 
 // There are few places to change, so that the parents often choose the same one.
-type Spot = first | second | last
-type Change = retype(Spot) | limit(Spot) | treat(Spot) | shuffle | resize(Side)
+pub type Spot = first | second | last
+pub type Change = retype(Spot) | limit(Spot) | treat(Spot) | shuffle | resize(Side)
 
 fn Spot.among(self, count: Int) -> Int {
   if self is :last { count - 1 } else { Int(self) }
 }
 
-fn moms_plan(changes: [Change]) -> Plan {
+pub fn moms_plan(changes: [Change]) -> Plan {
   var plan = numbered_plan(4)
   for change in changes {
     match change {
@@ -207,7 +207,7 @@ fn side_in(tab: BrowserTab) -> Side {
 }
 
 // The words match no idea, since a list of suggestions would need Chromium.
-fn make(tab: BrowserTab, change: Change) {
+pub fn make(tab: BrowserTab, change: Change) {
   side = side_in(tab)
   match change {
     :retype(spot) => tab.type(grid.square_name(side, spot.among(side * side)), "#1")
@@ -222,7 +222,7 @@ fn make(tab: BrowserTab, change: Change) {
 }
 
 // What a planner's fields say of the size, each square and each treat.
-fn places_in(tab: BrowserTab) -> Map<Text, Text> {
+pub fn places_in(tab: BrowserTab) -> Map<Text, Text> {
   side = side_in(tab)
   var places = Map<Text, Text>()
   places["Size"] = "{side} × {side}"
@@ -238,7 +238,7 @@ fn places_in(tab: BrowserTab) -> Map<Text, Text> {
   places
 }
 
-fn saved_places(parent: TestClient) -> Map<Text, Text> {
+pub fn saved_places(parent: TestClient) -> Map<Text, Text> {
   tab = planner_of(parent)
   places = places_in(tab)
   tab.close()
