@@ -44,6 +44,7 @@ None.
 - An unfinished line can still win if each of its unapproved squares could be done so that two children share the line. A square could be done by its holder, or by a present child whom it's for if it has a day left, even while another child holds it, since they could give it back. What else they hold is ignored.
 - Every other unfinished line is listed with its treat and the reason, in the planner as it's edited, and for parents beside this week's and next week's boards. The plan still saves. Nothing is listed with fewer than two present children, when the board has its own warning.
 - If a new size, a copied board or a child's claim displaces words that a parent has typed and not saved, the planner lists them until it's closed. It leaves out words that are still at hand, among the ideas or on the saved or the last board.
+- While the planner has unsaved changes of this parent's, a link, Back, a reload or signing out asks first, in the browser's own pop-up. Save and Cancel don't. A change that has been taken back, or displaced by a claim, doesn't count.
 - Another parent's saved changes come into an open planner as they're made. If this parent has changes of their own, their next press of Save only lists the other's.
 - Both sets are kept if neither changed the size, and no square or treat was changed in two different ways. A square is its chore and its limits, and a shuffle changes each square that it moves.
 - Otherwise the parent is asked about the chores as a whole, or the treats, or each in turn, and is shown every saved change that "Keep mine" would undo. "Use theirs" also takes the saved size.

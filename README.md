@@ -66,7 +66,7 @@ Each of these is proved of the function that makes the decision. **The code arou
 ## What's only tested
 - That no reply to an outsider depends on a family's plan, limits, children's names, progress, notes or treats, and that an invitation shows just the family's name (src/access.tests and src/privacy.tests). They don't compare how long a reply takes. Any parent can tell that a username is taken.
 - Which day and week it is in a family's time zone, and that an open screen keeps up at midnight. The proofs share `Family.weekday`, `Family.this_week` and `Family.can_plan` with the code.
-- That the planner keeps each chore's limits with it, what it does when two parents edit at once, and that a board from before limits opens with none.
+- That the planner keeps each chore's limits with it, what it does when two parents edit at once, that it asks before unsaved changes are left (which a phone may skip at a reload), and that a board from before limits opens with none.
 - The order of the treats, the history and each child's tally, and that a square that's sent back drops out of those counts.
 - The rest of accounts and passwords, such as that removal frees a username and ends the old password and sign-ins, and the limit on one account's saves.
 - That removing a child frees their square, and keeps their name on those that they finished.

@@ -192,7 +192,7 @@ pub fn moms_plan(changes: [Change]) -> Plan {
   for change in changes {
     match change {
       :retype(spot) => plan.chores[spot.among(plan.chores.size)].text = "Dust"
-      :limit(spot) => plan.chores[spot.among(plan.chores.size)].limits = Limits { days: [:friday] }
+      :limit(spot) => plan.chores[spot.among(plan.chores.size)].limits = Limits { days: [:monday] }
       :treat(spot) => plan.treats[spot.among(plan.treats.size)] = "Circus"
       :shuffle => plan.chores.swap(0, 1)
       :resize(side) => plan = numbered_plan(side)

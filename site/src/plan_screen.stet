@@ -34,6 +34,7 @@ view PlanScreen(week: Date) at "/plan/{week}" in FamilyLayout {
   var base = @theirs             // as far as the draft has taken it in
   var told = @theirs             // as far as this parent knows of it
   var news: List<Entry>? = none  // since a press was stopped
+  live has_changes = @mine != @base
 
   var replaced: List<Text> = []
   live lost = plan_drafts.lost_words(@draft, @replaced, @planning).map(text => "“{text}”")
@@ -44,7 +45,14 @@ view PlanScreen(week: Date) at "/plan/{week}" in FamilyLayout {
 
     overwritten = plan_drafts.keep_up(edit @draft, edit @base, @planning)
     @replaced += overwritten
-    if @mine == @base { @told = @base }
+    if not @has_changes { @told = @base }
+  }
+
+  // Save and Cancel aren't asked about, since they leave by code.
+  task guard_changes {
+    run while @has_changes
+
+    await router.ask_before_leaving("Leave without saving the board?")
   }
 
   fn show_their_changes() {
