@@ -2,7 +2,8 @@
 import test_tabs { BrowserTab, css }
 import server/scenarios { wait }
 import ./main { play }
-import ./parkers { Foursome, finish, get_ready, seen, the_foursome }
+import ./parents { partner_of }
+import ./parkers { Foursome, Parkers, finish, get_ready, seen, the_foursome, the_parkers }
 import ./plans { next_monday, plan_week }
 import ./squares
 
@@ -81,5 +82,38 @@ test "the cheer is for what was really won, even if the parent's screen was behi
     tab.click("Approve Cat")
     _ = dad.post_call(Server.squares.approve(seen(dad, "Beds")))
     expect cheers(tab) == ["Bingo! Pizza"]
+  })
+}
+
+test "a cheer is over an open square, and leaves a note that's being typed alone" {
+  set_time_limit(2m)
+  play(() => {
+    Parkers { mom, mia, leo, ava } = the_parkers()
+    finish(mom, mia, ["Dishes", "Beds"])
+    get_ready(leo, "Cat")
+    get_ready(ava, "Toys")
+    (leos, dads) = (leo.open_tab("/"), partner_of(mom, "Dad").open_tab("/"))
+    width = each(390, 1200)
+    for tab in [leos, dads] { tab.resize(width, 800) }
+    leos.click(css(".tile[aria-label^=Cat]"))
+    dads.click(css(".tile[aria-label^=Toys]"))
+    dads.click(css("dialog button", text: "Send back"))
+    dads.type("What's left to do?", "Under the")
+    _ = mom.send(Server.squares.approve(seen(mom, "Cat")))
+    wait(2s)
+
+    // Only a popover inside a modal dialog is both over it and heard by a screen reader.
+    for tab in [leos, dads] {
+      expect tab.texts(css(".cheer")) == ["Bingo! Pizza"]
+      expect tab.count(css("dialog :popover-open .cheer")) == 1
+    }
+
+    for key in ["space", "b", "e", "d"] { dads.press(key) }
+    expect dads.value("What's left to do?") == "Under the bed"
+    dads.click("Send to Ava")
+    expect seen(mom, "Toys").value.note == "Under the bed"
+    expect cheers(dads) == ["Bingo! Pizza"]  // It outlasts the dialog.
+    leos.click("Close")
+    expect cheers(leos) == []
   })
 }
