@@ -54,7 +54,7 @@ None.
 - A square that's for every present child, and by which they'd all win as many lines, says "Anyone wins!" if those are the same lines, and "Pick a treat!" if not. Each line still names who would win it, and only says "anyone" for such a square. If none of a square's children would win, it says "Needs another child".
 - A held square says "Bingo next!" in place of names, if its holder would win any line by it.
 - A square whose day is still to come is highlighted as usual. After its last day or its week, it's highlighted only while it's held, and only for the lines that its holder would win.
-- A win is cheered once, with its treats, for anyone who is looking at its board, and for the parent who approved it, whichever screen they're on.
+- A win is cheered once, with its treats, for anyone who is looking at its board, and for the parent who approved it, whichever screen they're on. It's drawn over whatever is open, and leaves the focus and any typing alone. Over a dialog it's at the top of the window.
 - A treat stays owed, however long, until a parent marks it given, which they can undo. Treats lists the 12 given ones from the latest weeks, and a button shows the rest.
 - A chore's or a treat's picture comes from English words in it. On a phone, where a ticket only has room for the picture, the treats are named under the board.
 - All of a family's parents are equal. Any can remove another, or set a child's password and so sign in as them.

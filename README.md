@@ -70,7 +70,7 @@ Each of these is proved of the function that makes the decision. **The code arou
 - The order of the treats, the history and each child's tally, and that a square that's sent back drops out of those counts.
 - The rest of accounts and passwords, such as that removal frees a username and ends the old password and sign-ins, and the limit on one account's saves.
 - That removing a child frees their square, and keeps their name on those that they finished.
-- Which lines an approval is cheered for, and that an invitation link is only shown while it works.
+- Which lines an approval is cheered for, that nothing covers the cheer, and that an invitation link is only shown while it works.
 - Races, screens that are out of date, lost replies, crashes and restarts.
 - Everything that the page draws, including each count, highlight, treat, limit, lock and “Missed”, the words of each refusal and warning, and that it fits a phone.
 
@@ -83,6 +83,7 @@ The page uses Stet's look, dialogs, menus, toasts, comboboxes, icons and data ta
 - extra/data_table, for the bingo card, whose squares have fixed places and aren't rows to sort.
 - MultiSelect, for a square's children and days. There are only a few of each, so they're all on show as buttons, with nothing to type.
 - Tooltips, since children play by touch. A treat's ticket opens a popover.
+- Toasts, for a cheer, which is meant to fill the window and not wait in a corner.
 - Tabs and shortcuts, since each screen has an address and only a few buttons.
 
 ## Putting it online

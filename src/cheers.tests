@@ -108,6 +108,12 @@ test "a cheer is over an open square, and leaves a note that's being typed alone
       expect tab.count(css("dialog :popover-open .cheer")) == 1
     }
 
+    expect dads.is_focused("What's left to do?")
+
+    // A tap on the cheer doesn't reach the backdrop, and the note isn't under it.
+    dads.click(css(".cheer"))
+    expect not dads.bounding_box(css(".cheer")).overlaps(dads.bounding_box(css("dialog form")))
+    dads.press_in("What's left to do?", "end")
     for key in ["space", "b", "e", "d"] { dads.press(key) }
     expect dads.value("What's left to do?") == "Under the bed"
     dads.click("Send to Ava")

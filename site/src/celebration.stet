@@ -1,5 +1,6 @@
 // A cheer for each line that wins while its board is on the screen, or by the viewer's own
 // approval.
+import browser
 import locale
 import time { Date }
 import ../../src/shown { ShownLine }
@@ -39,19 +40,36 @@ pub view Celebration() {
   // Someone who comes to another family has cheered none of its lines.
   task forget { @cheered = [] }
 
-  <div class="celebration" role="status">
+  <div>
     if not @treats.is_empty() {
-      for piece in 0..30 {
-        <span
-          class="confetti"
-          aria-hidden="true"
-          style.left="{piece * 37 % 96}%"
-          style.animation-delay="{piece * 530 % 1800}ms"
-        >
-          if piece % 2 == 0 { {ideas.treat_emoji(@treats[piece / 2 % @treats.size])} } else { "⭐" }
-        </span>
-      }
-      <p class="cheer"><b>"Bingo!"</b> " " <span>{locale.list(@treats)}</span></p>
+      <div class="celebration" popover="manual" role="alert" on.mount={keep_on_top(element)}>
+        for piece in 0..30 {
+          <span
+            class="confetti"
+            aria-hidden="true"
+            style.left="{piece * 37 % 96}%"
+            style.animation-delay="{piece * 530 % 1800}ms"
+          >
+            if piece % 2 == 0 { {ideas.treat_emoji(@treats[piece / 2 % @treats.size])} } else { "⭐" }
+          </span>
+        }
+        <p class="cheer"><b>"Bingo!"</b> " " <span>{locale.list(@treats)}</span></p>
+      </div>
     }
   </div>
+}
+
+// No z-index is above a dialog or a popover. The browser draws those in the order that they opened,
+// so the cheer opens again after any other does. It never takes the focus.
+fn keep_on_top(popover: HTMLElement) {
+  Window.show_above_modals(popover)
+  document.on_toggle(
+    event => {
+      if event.new_state == "open" and event.target?.as<HTMLElement>() != popover {
+        popover.hide_popover()
+        popover.show_popover()
+      }
+    },
+    capture: true,
+  )
 }
