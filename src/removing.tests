@@ -18,7 +18,7 @@ fn go_to_remove(tab: BrowserTab, name: Str) {
   tab.click("Remove from the family")
 }
 
-fn question(tab: BrowserTab) -> Text { tab.texts(css("dialog p")).join(" ") }
+fn question(tab: BrowserTab) -> Text { tab.texts(css("dialog p:not(.cheer)")).join(" ") }
 
 fn agree(tab: BrowserTab) {
   wait(1s)  // A quicker press would be taken for a double tap.
