@@ -12,7 +12,7 @@ A parent can change a child's username, or remove a child and later bring them b
 
 ## Starting it
     stet run --watch    # then open http://127.0.0.1:8081
-    stet test           # this and `run --watch` need Node 22.15 or later, and some tests need Chromium
+    stet test           # this and `run --watch` need Node 22.15 or later, and some tests need Chromium and Python 3
     stet prove
     slow/release.sh     # checks that the last commit can be released, which takes minutes
 
@@ -69,7 +69,7 @@ Each of these is proved of the function that makes the decision. **The code arou
 - That the planner keeps each chore's limits with it, what it does when two parents edit at once, that it asks before unsaved changes are left (which a phone may skip at a reload), and that a board from before limits opens with none.
 - The order of the treats, the history and each child's tally, and that a square that's sent back drops out of those counts.
 - The rest of accounts and passwords, such as that removal frees a username and ends the old password and sign-ins, and the limit on one account's saves.
-- That removing a child frees their square, and keeps their name on those that they finished.
+- That the question before a removal is true of the child's square. That removing a child frees it, and keeps their name on those that they finished.
 - Which lines an approval is cheered for, that nothing covers the cheer, and that an invitation link is only shown while it works.
 - Races, screens that are out of date, lost replies, crashes and restarts.
 - Everything that the page draws, including each count, highlight, treat, limit, lock and “Missed”, the words of each refusal and warning, and that it fits a phone.
@@ -79,7 +79,7 @@ Start with src/board.stet and src/moves.stet, which are the game, and src/access
 
 The page uses Stet's look, dialogs, menus, toasts, comboboxes, icons and data table. It leaves these parts:
 - extra/sortable, in the planner. A drop shifts every chore in between, where a claimed one has to stay put, so there's a Shuffle button.
-- A form's own merging and its "Keep mine" question, in the planner. It takes a list for one change and doesn't show it, or else merges a chore apart from its limits.
+- A form's own merging and its "Keep mine" question, in the planner, which has site/src/plan_merge.stet instead. A form takes a whole list for one change, and doesn't show it. With keyed rows, it would merge a chore apart from its limits.
 - extra/data_table, for the bingo card, whose squares have fixed places and aren't rows to sort.
 - MultiSelect, for a square's children and days. There are only a few of each, so they're all on show as buttons, with nothing to type.
 - Tooltips, since children play by touch. A treat's ticket opens a popover.

@@ -50,7 +50,11 @@ pub view Celebration() {
             style.left="{piece * 37 % 96}%"
             style.animation-delay="{piece * 530 % 1800}ms"
           >
-            if piece % 2 == 0 { {ideas.treat_emoji(@treats[piece / 2 % @treats.size])} } else { "⭐" }
+            if piece % 2 == 0 {
+              {ideas.treat_emoji(@treats[piece / 2 % @treats.size])}
+            } else {
+              "⭐"
+            }
           </span>
         }
         <p class="cheer"><b>"Bingo!"</b> " " <span>{locale.list(@treats)}</span></p>
@@ -63,13 +67,10 @@ pub view Celebration() {
 // so the cheer opens again after any other does. It never takes the focus.
 fn keep_on_top(popover: HTMLElement) {
   Window.show_above_modals(popover)
-  document.on_toggle(
-    event => {
-      if event.new_state == "open" and event.target?.as<HTMLElement>() != popover {
-        popover.hide_popover()
-        popover.show_popover()
-      }
-    },
-    capture: true,
-  )
+  document.on_toggle(event => {
+    if event.new_state == "open" and event.target?.as<HTMLElement>() != popover {
+      popover.hide_popover()
+      popover.show_popover()
+    }
+  }, capture: true)
 }
