@@ -4,14 +4,17 @@ import server/access_test { Customer }
 import server/request_search
 import server/scenarios { TestClient, anonymous }
 import server/two_worlds
-import ./account { joined, signed_in }
 import ./board { Treat }
-import ./children { child_of, listed_child, remove_child, set_username }
-import ./families { founder }
+import ./children
+import ./families
+import ./helpers/parkers { finish, get_ready, limit, seen }
+import ./helpers/people {
+  child_of, founder, id_of, joined, listed_child, partner_of, remove_child, set_username, signed_in,
+}
+import ./helpers/sample_plans { monday, plan_week, small_plan }
 import ./main { play }
-import ./parents { id_of, partner_of }
-import ./parkers { finish, get_ready, limit, seen }
-import ./plans { Plan, plan_week, small_plan }
+import ./parents
+import ./plans { Plan }
 import ./squares
 import ./treats
 
@@ -36,7 +39,7 @@ test "nobody outside a family can tell what's on its board" with scenarios {
   two_worlds.run(play, worlds => {
     (mom, neighbor) = (founder("mom"), founder("neighbor"))
     _ = worlds.secretly(owner: mom, outsiders: [neighbor, joined("drifter"), anonymous()], () => {
-      mom.post_call(Server.plans.save(plans.monday, Edit.of(none, some(small_plan()))))
+      mom.post_call(Server.plans.save(monday, Edit.of(none, some(small_plan()))))
     })
   })
 }

@@ -6,12 +6,13 @@ import server/scenarios { TestClient, wait }
 import ../share/chore_limits { Day, Limits }
 import ../share/prospects
 import ./board { Board, sketched }
-import ./children { listed_child, remove_child }
+import ./children
+import ./helpers/parkers { Parkers, finish, get_ready, limit, limits_for, seen, the_parkers }
+import ./helpers/people { listed_child, remove_child }
+import ./helpers/sample_plans { monday, next_monday, plan_week, saved_plan }
 import ./main { play }
 import ./moves { Turn }
-import ./parkers { Parkers, finish, get_ready, limit, limits_for, seen, the_parkers }
 import ./planning_limits { choose }
-import ./plans { monday, next_monday, plan_week, saved_plan }
 import ./shown
 import ./squares
 import ./tiles { family_of }

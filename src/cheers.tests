@@ -1,10 +1,10 @@
 // The cheer for a win, on each person's page.
 import test_tabs { BrowserTab, css }
 import server/scenarios { wait }
+import ./helpers/parkers { Foursome, Parkers, finish, get_ready, seen, the_foursome, the_parkers }
+import ./helpers/people { partner_of }
+import ./helpers/sample_plans { next_monday, plan_week }
 import ./main { play }
-import ./parents { partner_of }
-import ./parkers { Foursome, Parkers, finish, get_ready, seen, the_foursome, the_parkers }
-import ./plans { next_monday, plan_week }
 import ./squares
 
 with scenarios, test_tabs

@@ -1,28 +1,13 @@
 import test_tabs { css, open_tab }
 import server/scenarios { TestClient, anonymous, as_user, checkpoint, wait }
-import ../share/mascots { Mascot }
 import ./account
-import ./families { founder }
+import ./families
+import ./helpers/parkers { Parkers, board_of, finish, get_ready, the_parkers }
+import ./helpers/people { child_of, founder, listed_child, remove_child }
 import ./main { play }
-import ./parkers { Parkers, board_of, finish, get_ready, seen, the_parkers }
 import ./reset
 
 with scenarios
-
-// Adds a child, and signs them in.
-pub fn child_of(parent: TestClient, name: Str, mascot: Mascot = :fox) -> TestClient {
-  username = name.lower_ascii()
-  _ = parent.send(Server.children.add(Profile { name, mascot }, username, "a-password"))
-  as_user(name).with_login(anonymous().post_call(Server.account.sign_in(username, "a-password")))
-}
-
-pub fn signed_in_child(username: Str, password: Str) -> TestClient {
-  as_user(username).with_login(anonymous().post_call(Server.account.sign_in(username, password)))
-}
-
-pub fn can_sign_in(login: Str, password: Str) -> Bool {
-  anonymous().post_call(Server.account.sign_in(login, password)).status() == 200
-}
 
 test "a parent adds a child, who signs in with a username" with test_tabs {
   play(() => {
@@ -87,11 +72,6 @@ test "nobody creates an account for themselves without an email address" {
   })
 }
 
-pub fn listed_child(parent: TestClient, name: Str) -> ListedChild {
-  listed = parent.send(Server.families.roster()).children
-  listed.first_where(child => child.profile.name == name) else panic("no such child")
-}
-
 test "a parent renames a child, gives them a new password, and removes another" with test_tabs {
   play(() => {
     Parkers { mom, mia, .. } = the_parkers()
@@ -146,21 +126,6 @@ test "nobody sets the password of anyone but their own child" {
     expect mom.send(Server.children.set_password(parent_id, "stolen password")) fails e
       and e.kind is :not_found
   })
-}
-
-pub fn set_username(parent: TestClient, name: Str, username: Username) {
-  child = listed_child(parent, name)
-  _ = parent.send(
-    Server.children.change_username(child.id, username_edit(child.username, username))
-  )
-}
-
-pub fn username_edit(was: Username, now: Username) -> Edit<Login> {
-  Edit.of(Login { username: was }, Login { username: now })
-}
-
-pub fn remove_child(parent: TestClient, name: Str) {
-  parent.send(Server.children.remove(Seen.of(listed_child(parent, name))))
 }
 
 test "a removed child can't be added again, to finish her own line as a second child" {

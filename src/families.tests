@@ -1,17 +1,10 @@
 import calls { Seen }
 import test_tabs { css, open_tab }
 import server/scenarios { TestClient }
-import ./account { join_by_form, joined }
-import ./children { child_of, listed_child }
+import ./children
+import ./helpers/people { child_of, founder, join_by_form, listed_child }
+import ./helpers/sample_plans { plan_week }
 import ./main { play }
-import ./plans { plan_week }
-
-// Returns a parent who has just started a family.
-pub fn founder(name: Str, time_zone: Str = "UTC") -> TestClient {
-  parent = joined(name)
-  parent.send(Server.families.start(time_zone, "{name}'s family", name))
-  parent
-}
 
 test "a new grown-up starts a family" with scenarios, test_tabs {
   play(() => {

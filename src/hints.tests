@@ -2,11 +2,14 @@ import calls { Seen }
 import test_tabs { BrowserTab, css }
 import server/scenarios { TestClient, wait }
 import ./board { Treat }
-import ./children { child_of, listed_child, remove_child }
-import ./families { founder }
+import ./children
+import ./helpers/parkers {
+  Foursome, Parkers, finish, get_ready, limit, seen, the_foursome, the_parkers,
+}
+import ./helpers/people { child_of, founder, listed_child, remove_child }
+import ./helpers/sample_plans { plan_week }
 import ./main { play }
-import ./parkers { Foursome, Parkers, finish, get_ready, limit, seen, the_foursome, the_parkers }
-import ./plans { Plan, PlannedChore, plan_week }
+import ./plans { Plan, PlannedChore }
 import ./squares
 import ./treats
 

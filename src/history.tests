@@ -1,9 +1,9 @@
 import test_tabs { css }
 import server/scenarios { wait }
-import ./families { founder }
+import ./helpers/parkers { Parkers, finish, get_ready, the_parkers }
+import ./helpers/people { founder }
+import ./helpers/sample_plans { next_monday, plan_week }
 import ./main { play }
-import ./parkers { Parkers, finish, get_ready, the_parkers }
-import ./plans { next_monday, plan_week }
 
 with scenarios, test_tabs
 

@@ -2,16 +2,19 @@
 import calls { Edit }
 import test_tabs { BrowserTab, css }
 import server/scenarios { TestClient, kill, start }
-import ./children { can_sign_in, child_of, listed_child, remove_child, set_username }
-import ./family { Profile }
-import ./parents { id_of, partner_of }
-import ./main { play }
-import ./parkers { Foursome, the_foursome }
-import ./families
 import ./account
-import ./weeks
-import ./treats
+import ./children
+import ./families
+import ./family { Profile }
+import ./helpers/parkers { Foursome, the_foursome }
+import ./helpers/people {
+  can_sign_in, child_of, id_of, listed_child, partner_of, remove_child, set_username,
+}
 import ./history
+import ./main { play }
+import ./parents
+import ./treats
+import ./weeks
 
 with scenarios, test_tabs
 

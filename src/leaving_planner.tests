@@ -3,11 +3,14 @@ import test_tabs { BrowserTab, css }
 import time { Date }
 import server/scenarios { TestClient, wait }
 import ../share/chore_limits { Limits }
+import ./helpers/parkers { Foursome, seen, the_foursome }
+import ./helpers/sample_plans {
+  monday, next_monday, numbered_plan, plan_week, saved_plan, small_plan,
+}
 import ./main { play }
-import ./parkers { Foursome, seen, the_foursome }
 import ./planning_limits { choose }
 import ./planning_together { Change, make, moms_plan, places_in, saved_places }
-import ./plans { monday, next_monday, numbered_plan, plan_week, saved_plan, small_plan }
+import ./plans
 import ./squares
 
 with scenarios, test_tabs

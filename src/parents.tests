@@ -1,22 +1,11 @@
 import tasks
 import test_tabs { BrowserTab, css, open_tab }
 import server/scenarios { TestClient, becomes_true, move_clock, wait }
-import ./account { join_by_form, joined }
-import ./children { child_of }
-import ./families { founder }
+import ./families
+import ./helpers/people { child_of, founder, id_of, join_by_form, joined, partner_of }
 import ./main { play }
 
 with scenarios
-
-pub fn partner_of(parent: TestClient, name: Str) -> TestClient {
-  partner = joined(name)
-  partner.send(Server.parents.accept(parent.send(Server.parents.invite()), name))
-  partner
-}
-
-pub fn id_of(parent: TestClient) -> Text {
-  parent.send(Server.families.roster()).parents.first_where(it => it.is_me)?.id else never
-}
 
 test "a newcomer follows a parent's link, creates an account and joins" with test_tabs {
   play(() => {

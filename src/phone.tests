@@ -2,10 +2,11 @@
 import test_tabs { BrowserTab, css }
 import server/scenarios { TestClient, wait }
 import ./board { Treat }
+import ./helpers/parkers { Parkers, finish, get_ready, limit, limits_for, seen, the_parkers }
+import ./helpers/people { partner_of }
+import ./helpers/sample_plans { monday, plan_week }
 import ./main { play }
-import ./parents { partner_of }
-import ./parkers { Parkers, finish, get_ready, limit, limits_for, seen, the_parkers }
-import ./plans { Plan, PlannedChore, monday, plan_week }
+import ./plans { Plan, PlannedChore }
 import ./squares
 
 with scenarios, test_tabs

@@ -3,12 +3,11 @@ import calls { Edit }
 import test_tabs { BrowserTab, css }
 import server/scenarios { TestClient, kill, start, wait }
 import ../share/chore_limits { Limits }
-import ./children { child_of, listed_child, remove_child }
-import ./families { founder }
+import ./helpers/parkers { Parkers, finish, get_ready, limit, limits_for, the_parkers }
+import ./helpers/people { child_of, founder, id_of, listed_child, partner_of, remove_child }
+import ./helpers/sample_plans { monday, next_monday, plan_week, saved_plan, small_plan }
 import ./main { play }
-import ./parents { id_of, partner_of }
-import ./parkers { Parkers, finish, get_ready, limit, limits_for, the_parkers }
-import ./plans { Plan, PlannedChore, monday, next_monday, plan_week, saved_plan, small_plan }
+import ./plans { Plan, PlannedChore }
 
 with scenarios, test_tabs
 

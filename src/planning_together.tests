@@ -3,12 +3,13 @@ import test_tabs { BrowserTab, css }
 import server/scenarios { TestClient, wait }
 import ../share/chore_limits { Limits }
 import ../share/grid { Side }
-import ./main { play }
-import ./parkers { Foursome, limits_for, the_foursome }
-import ./planning_limits { choose }
-import ./plans {
-  Plan, PlannedChore, monday, next_monday, numbered_plan, plan_week, saved_plan, small_plan,
+import ./helpers/parkers { Foursome, limits_for, the_foursome }
+import ./helpers/sample_plans {
+  monday, next_monday, numbered_plan, plan_week, saved_plan, small_plan,
 }
+import ./main { play }
+import ./planning_limits { choose }
+import ./plans { Plan, PlannedChore }
 
 with scenarios, test_tabs
 

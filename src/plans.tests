@@ -1,35 +1,13 @@
 import test_tabs { BrowserTab, css }
 import server/scenarios { TestClient, wait }
-import ./children { child_of }
-import ./families { founder }
+import ./helpers/parkers { Parkers, finish, get_ready, the_parkers }
+import ./helpers/people { child_of, founder, partner_of }
+import ./helpers/sample_plans {
+  chores_of, monday, next_monday, numbered_plan, plan_week, saved_plan, small_plan,
+}
 import ./main { play }
-import ./parents { partner_of }
-import ./parkers { Parkers, finish, get_ready, the_parkers }
 
 with scenarios
-
-// Every scene starts on this day.
-pub const monday = Date { year: 2027, month: 3, day: 1 }
-pub const next_monday = Date { year: 2027, month: 3, day: 8 }
-
-pub fn unlimited(texts: [Text]) -> List<PlannedChore> { texts.map(text => PlannedChore { text }) }
-
-pub fn chores_of(plan: Plan) -> List<Text> { plan.chores.map(chore => Text(chore.text)) }
-
-pub fn small_plan() -> Plan {
-  Plan {
-    side: 3,
-    chores: unlimited([
-      "Dishes", "Beds", "Cat", "Trash", "Socks", "Plants", "Toys", "Table", "Sweep",
-    ]),
-    treats: ["Pizza", "Movie", "Park", "Cookies", "Swim", "Games", "Pancakes", "Zoo"],
-  }
-}
-
-pub fn plan_week(parent: TestClient, week: Date = monday, plan: Plan = small_plan()) {
-  saved = parent.send(Server.plans.planning(week)).plan
-  _ = parent.send(Server.plans.save(week, Edit.of(saved, some(plan))))
-}
 
 test "a plan is saved, and is offered as a start for the next week" {
   play(() => {
@@ -76,10 +54,6 @@ test "a child can't plan, and a parent can't overwrite a plan that they haven't 
 }
 
 // ## Through the page
-
-pub fn saved_plan(parent: TestClient, week: Date = monday) -> Plan {
-  parent.send(Server.plans.planning(week)).plan else panic("nothing was saved")
-}
 
 test "a parent types some chores, and fills the rest with ideas" with test_tabs {
   play(() => {
@@ -180,14 +154,6 @@ test "the planner keeps up if the board is resized and then begun meanwhile" wit
     expect his.browser_messages().is_empty() and his.count(css(".chores textarea")) == 16
     expect his.value("Row 1, column 1") == "Cat"
   })
-}
-
-pub fn numbered_plan(side: Side) -> Plan {
-  Plan {
-    side,
-    chores: grid.positions(side).map(at => PlannedChore { text: "Job {at}" }),
-    treats: grid.lines(side).map(line => Treat("Treat {line}")),
-  }
 }
 
 test "if one parent enlarges the board, the other's chores stay put and can be saved"

@@ -1,9 +1,9 @@
 // A week's play, through each person's page.
 import test_tabs { BrowserTab, css }
 import server/scenarios { becomes_true, wait }
+import ./helpers/parkers { Parkers, finish, get_ready, seen, the_parkers }
+import ./helpers/sample_plans { monday, next_monday, plan_week }
 import ./main { play }
-import ./parkers { Parkers, board_of, finish, get_ready, seen, the_parkers }
-import ./plans { monday, next_monday, plan_week }
 import ./squares
 
 with scenarios, test_tabs

@@ -3,11 +3,13 @@ import calls { Edit }
 import tasks
 import test_tabs { BrowserTab, css }
 import server/scenarios { TestClient, becomes_true, wait }
-import ./children { child_of, listed_child, remove_child, signed_in_child }
+import ./children
 import ./family { Profile }
+import ./helpers/parkers { Parkers, get_ready, limit, limits_for, seen, the_parkers }
+import ./helpers/people { child_of, listed_child, remove_child, signed_in_child }
+import ./helpers/sample_plans { monday, next_monday, plan_week, saved_plan, small_plan }
 import ./main { play }
-import ./parkers { Parkers, board_of, finish, get_ready, limit, limits_for, seen, the_parkers }
-import ./plans { monday, next_monday, plan_week, saved_plan, small_plan }
+import ./plans
 import ./squares
 
 with scenarios, test_tabs

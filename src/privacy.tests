@@ -4,14 +4,14 @@ import calls { Edit, Seen }
 import sha256 { sha256 }
 import server/scenarios { Reply, TestClient, anonymous }
 import server/two_worlds
-import ./account { joined }
-import ./children { child_of, listed_child, remove_child }
-import ./families { founder }
+import ./children
+import ./families
 import ./family { Profile }
+import ./helpers/parkers { Parkers, board_of, finish, get_ready, limit, seen, the_parkers }
+import ./helpers/people { child_of, founder, id_of, joined, listed_child, partner_of, remove_child }
+import ./helpers/sample_plans { plan_week }
 import ./main { play }
-import ./parents { id_of, partner_of }
-import ./parkers { Parkers, board_of, finish, get_ready, limit, seen, the_parkers }
-import ./plans { plan_week }
+import ./parents
 import ./squares
 import ./treats
 import ./weeks

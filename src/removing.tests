@@ -2,11 +2,11 @@
 import calls { Seen }
 import test_tabs { BrowserTab, css }
 import server/scenarios { TestClient, wait }
-import ./main { play }
-import ./parkers { Parkers, board_of, finish, get_ready, limit, seen, the_parkers }
-import ./squares
 import ../share/chore_limits { Day }
 import ./families
+import ./helpers/parkers { Parkers, board_of, finish, get_ready, limit, seen, the_parkers }
+import ./main { play }
+import ./squares
 import ./weeks
 
 with scenarios, test_tabs

@@ -2,12 +2,14 @@
 import calls { Edit, Seen }
 import server/scenarios { wait }
 import ../share/chore_limits { Day, Limits }
-import ./account { signed_in }
-import ./children { child_of, remove_child }
-import ./families { founder }
+import ./families
+import ./helpers/parkers { board_of, finish, get_ready, seen }
+import ./helpers/people { child_of, founder, remove_child, signed_in }
+import ./helpers/sample_plans {
+  chores_of, monday, numbered_plan, plan_week, saved_plan, small_plan,
+}
 import ./main { play }
-import ./parkers { board_of, finish, get_ready, seen }
-import ./plans { chores_of, monday, numbered_plan, plan_week, saved_plan, small_plan }
+import ./plans
 
 with scenarios
 

@@ -2,18 +2,20 @@
 import tasks
 import test_tabs { css }
 import server/scenarios { TestClient, becomes_true, kill, start, stored_rows, wait }
-import ./children {
-  can_sign_in, child_of, listed_child, remove_child, set_username, signed_in_child, username_edit,
-}
-import ./families { founder }
+import ./children
+import ./families
 import ./family { Profile, Username }
+import ./helpers/parkers { Foursome, board_of, finish, get_ready, seen, the_foursome }
+import ./helpers/people {
+  can_sign_in, child_of, founder, id_of, listed_child, remove_child, set_username, signed_in_child,
+  username_edit,
+}
+import ./history
 import ./main { play }
-import ./parents { id_of, partner_of }
-import ./parkers { Foursome, board_of, finish, get_ready, seen, the_foursome }
+import ./parents
 import ./squares
 import ./treats
 import ./weeks
-import ./history
 
 with scenarios
 

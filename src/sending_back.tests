@@ -3,12 +3,11 @@ import tasks
 import test_tabs { BrowserTab, css }
 import time { Date }
 import server/scenarios { TestClient, kill, start, wait }
-import ./children { listed_child, remove_child, signed_in_child }
-import ./families { founder }
+import ./children
+import ./helpers/parkers { Parkers, board_of, finish, get_ready, limit, seen, the_parkers }
+import ./helpers/people { founder, listed_child, partner_of, remove_child, signed_in_child }
+import ./helpers/sample_plans { monday, next_monday, plan_week }
 import ./main { play }
-import ./parents { partner_of }
-import ./parkers { Parkers, board_of, finish, get_ready, limit, seen, the_parkers }
-import ./plans { monday, next_monday, plan_week }
 import ./squares
 import ./weeks
 

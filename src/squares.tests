@@ -1,10 +1,10 @@
 import tasks
 import server/scenarios { anonymous, kill, start, wait }
-import ./account { joined }
-import ./families { founder }
+import ./helpers/parkers { Parkers, board_of, finish, get_ready, seen, the_parkers }
+import ./helpers/people { founder, joined }
+import ./helpers/sample_plans { next_monday, plan_week, small_plan }
 import ./main { play }
-import ./parkers { Parkers, board_of, finish, get_ready, seen, the_parkers }
-import ./plans { next_monday, plan_week, small_plan }
+import ./plans
 
 with scenarios
 

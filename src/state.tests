@@ -3,7 +3,7 @@
 import ../share/chore_limits { Limits }
 import ./board { sketched }
 import ./family { Child, Invitation, Parent, Profile, Settings }
-import ./plans { monday, next_monday }
+import ./helpers/sample_plans { monday, next_monday }
 
 fn parkers() -> Family {
   Family {

@@ -1,6 +1,6 @@
 import ./board { Progress, sketched }
 import ./family { Parent, Profile, Settings }
-import ./plans { monday }
+import ./helpers/sample_plans { monday }
 
 // A family with a child for each letter, such as "m l". A capital is a child who has left.
 pub fn family_of(letters: Str) -> Family {

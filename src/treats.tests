@@ -2,9 +2,10 @@ import tasks
 import test_tabs { css }
 import server/scenarios { becomes_true, wait }
 import ./board { Treat }
+import ./helpers/parkers { Parkers, board_of, finish, the_parkers }
+import ./helpers/sample_plans { monday, next_monday, plan_week, small_plan }
 import ./main { play }
-import ./parkers { Parkers, board_of, finish, the_parkers }
-import ./plans { Plan, monday, next_monday, plan_week, small_plan }
+import ./plans { Plan }
 
 with scenarios
 

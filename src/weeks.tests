@@ -1,9 +1,8 @@
 import test_tabs { css }
 import server/scenarios { becomes_true, wait }
-import ./children { child_of }
-import ./families { founder }
+import ./helpers/people { child_of, founder }
+import ./helpers/sample_plans { monday, next_monday, plan_week }
 import ./main { play }
-import ./plans { monday, next_monday, plan_week, small_plan }
 
 with scenarios
 

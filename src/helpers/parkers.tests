@@ -1,15 +1,13 @@
-// Families for scenes to start from.
+// Families for scenes to start from, and playing their squares without the page.
 import calls { Seen }
 import time { Date }
 import server/scenarios { TestClient }
-import ../share/chore_limits { Day, Limits }
-import ./children { child_of, listed_child }
-import ./families { founder }
-import ./parents { partner_of }
-import ./plans { chores_of, monday, plan_week, saved_plan }
-import ./shown { ShownSquare }
-import ./squares
-import ./weeks { ShownBoard }
+import ../../share/chore_limits { Day, Limits }
+import ../shown { ShownSquare }
+import ../squares
+import ../weeks { ShownBoard }
+import ./people { child_of, founder, listed_child, partner_of }
+import ./sample_plans { chores_of, monday, plan_week, saved_plan }
 
 pub type Parkers {
   pub mom: TestClient,
