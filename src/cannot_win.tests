@@ -9,10 +9,10 @@ import ./board { Board, sketched }
 import ./children
 import ./helpers/parkers { Parkers, finish, get_ready, limit, limits_for, seen, the_parkers }
 import ./helpers/people { listed_child, remove_child }
+import ./helpers/planner { choose, planner_of }
 import ./helpers/sample_plans { monday, next_monday, plan_week, saved_plan }
 import ./main { play }
 import ./moves { Turn }
-import ./planning_limits { choose }
 import ./shown
 import ./squares
 import ./tiles { family_of }
@@ -112,7 +112,7 @@ test "the planner lists a line as it's edited, keeps up with a claim, and still 
   play(() => {
     Parkers { mom, mia, .. } = the_parkers()
     limit(mom, "Trash", ["Leo"], [:thursday])
-    tab = mom.open_tab("/plan/{monday}")
+    tab = planner_of(mom)
     for column in 1..=3 {
       expect treats_in(tab) == []
       choose(tab, "Row 1, column {column}", ["Ava"])
@@ -136,7 +136,7 @@ test "a board that isn't saved or filled in yet is warned of too" {
   play(() => {
     mom = the_parkers().mom
     wait(8 * 24h)
-    tab = mom.open_tab("/plan/{next_monday}")
+    tab = planner_of(mom, next_monday)
     tab.click("4 × 4")
     choose(tab, "Row 4, column 2", ["Monday"])
     expect treats_in(tab) == ["No treat yet", "No treat yet"]

@@ -4,12 +4,11 @@ import time { Date }
 import server/scenarios { TestClient, wait }
 import ../share/chore_limits { Limits }
 import ./helpers/parkers { Foursome, seen, the_foursome }
+import ./helpers/planner { Change, choose, make_change, moms_plan, places_in, saved_places }
 import ./helpers/sample_plans {
-  monday, next_monday, numbered_plan, plan_week, saved_plan, small_plan,
+  monday, next_monday, numbered_plan, plan_week, saved_plan, with_chore,
 }
 import ./main { play }
-import ./planning_limits { choose }
-import ./planning_together { Change, make, moms_plan, places_in, saved_places }
 import ./plans
 import ./squares
 
@@ -18,7 +17,7 @@ with scenarios, test_tabs
 const question = "Leave without saving the board?"
 
 // Comes from the week's board, so that there's somewhere to go Back to.
-fn planner_of(parent: TestClient, week: Date = monday) -> BrowserTab {
+fn planner_from_board(parent: TestClient, week: Date = monday) -> BrowserTab {
   tab = parent.open_tab("/week/{week}")
   tab.click(if week == monday { "Edit the board" } else { "Plan the board" })
   tab
@@ -27,7 +26,7 @@ fn planner_of(parent: TestClient, week: Date = monday) -> BrowserTab {
 test "a link asks before a new limit is lost, and Save doesn't" {
   play(() => {
     mom = the_foursome().mom
-    tab = planner_of(mom)
+    tab = planner_from_board(mom)
     choose(tab, "Row 1, column 2", ["Saturday"])
     tab.click("Family")
     expect tab.browser_messages() == [question] and tab.address() == "/plan/{monday}"
@@ -42,7 +41,7 @@ test "a link asks before a new limit is lost, and Save doesn't" {
 test "Back and a reload ask before a new board is lost, and Cancel doesn't" {
   play(() => {
     mom = the_foursome().mom
-    tab = planner_of(mom, next_monday)
+    tab = planner_from_board(mom, next_monday)
     tab.click("4 × 4")
     tab.type("Row 4, column 4", "Paint")
     tab.back()
@@ -65,11 +64,9 @@ test "Back and a reload ask before a new board is lost, and Cancel doesn't" {
 test "a planner that its parent hasn't changed doesn't ask" {
   play(() => {
     Foursome { mom, dad, mia, .. } = the_foursome()
-    tab = planner_of(mom)
+    tab = planner_from_board(mom)
     mia.send(Server.squares.claim(seen(mia, "Cat")))
-    var plan = small_plan()
-    plan.chores[8].text = "Mop"
-    plan_week(dad, plan: plan)
+    plan_week(dad, plan: with_chore(8, "Mop"))
     wait(5s)
     expect tab.value("Row 3, column 3") == "Mop"
     for link in ["Family", "Board", "Later week", "Plan the board", "Family"] { tab.click(link) }
@@ -89,8 +86,8 @@ test "whatever anyone does, leaving asks just when there's work to lose, and sta
   play(() => {
     Foursome { mom, dad, mia, .. } = the_foursome()
     plan_week(mom, plan: numbered_plan(4))
-    tab = planner_of(dad)
-    for change in [dads.0, dads.1].filter_map(change => change) { make(tab, change) }
+    tab = planner_from_board(dad)
+    for change in [dads.0, dads.1].filter_map(change => change) { make_change(tab, change) }
     plan = moms_plan([moms].filter_map(change => change))
     plan_week(mom, plan: plan)
     if is_claimed {

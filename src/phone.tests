@@ -1,10 +1,11 @@
 // The largest board, on a phone that's 390 pixels wide.
 import test_tabs { BrowserTab, css }
-import server/scenarios { TestClient, wait }
+import server/scenarios { wait }
 import ./board { Treat }
 import ./helpers/parkers { Parkers, finish, get_ready, limit, limits_for, seen, the_parkers }
 import ./helpers/people { partner_of }
-import ./helpers/sample_plans { monday, plan_week }
+import ./helpers/planner { planner_of }
+import ./helpers/sample_plans { plan_week }
 import ./main { play }
 import ./plans { Plan, PlannedChore }
 import ./squares
@@ -79,8 +80,7 @@ pub fn crowded_board() -> Parkers {
   parkers
 }
 
-fn on_a_phone(viewer: TestClient, address: Str) -> BrowserTab {
-  tab = viewer.open_tab(address)
+fn on_a_phone(take tab: BrowserTab) -> BrowserTab {
   tab.resize(390, 844)
   tab
 }
@@ -89,7 +89,7 @@ test "the board fits a phone, and each treat's name is there to read" {
   set_time_limit(2m)
   play(() => {
     Parkers { mom, leo, .. } = crowded_board()
-    tab = on_a_phone(each(mom, leo), "/")
+    tab = on_a_phone(each(mom, leo).open_tab("/"))
     expect tab.texts(css(".treat-names b")) == treats.map(treat => Text(treat))
     expect tab.texts(css(".named-won small")) == ["Row 1"]
     expect tab.count(css(".tile .limit")) == 32  // The nine approved squares show none.
@@ -108,7 +108,7 @@ test "an approved square shows who did it, and its limits only when it's tapped"
     Parkers { mom, mia, .. } = the_parkers()
     limit(mom, "Dishes", ["Mia", "Leo"], [:monday, :wednesday])
     finish(mom, mia, ["Dishes"])
-    tab = on_a_phone(mom, "/")
+    tab = on_a_phone(mom.open_tab("/"))
     expect tab.texts(css(".tile-approved > *")) == ["🧼", "Dishes", "🦊", "Mia"]
     expect tab.attribute(css(".tile-approved"), "aria-description") is none
     tab.click("Dishes: Mia did it")
@@ -124,7 +124,7 @@ test "an approved square shows who did it, and its limits only when it's tapped"
 test "the planner fits a phone" {
   set_time_limit(2m)
   play(() => {
-    tab = on_a_phone(crowded_board().mom, "/plan/{monday}")
+    tab = on_a_phone(planner_of(crowded_board().mom))
     expect tab.count(css(".who-and-when .limit")) == 50
     expect not tab.overflows_horizontally(css("html, .chores, .chore, textarea, .who-and-when"))
     expect tab.bounding_boxes(css("textarea")).all(box => box.width >= 150)
@@ -138,7 +138,7 @@ test "another parent's changes to the whole board are brought into view, and fit
   set_time_limit(2m)
   play(() => {
     mom = the_parkers().mom
-    tab = on_a_phone(partner_of(mom, "Dad"), "/plan/{monday}")
+    tab = on_a_phone(planner_of(partner_of(mom, "Dad")))
     tab.click("Shuffle")
     limits = limits_for(mom, ["Mia", "Leo", "Ava"], [:monday, :wednesday, :saturday])
     longest = PlannedChore { text: "W".repeat(40), limits }

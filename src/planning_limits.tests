@@ -4,16 +4,15 @@ import test_tabs { BrowserTab, css }
 import server/scenarios { TestClient, kill, start, wait }
 import ../share/chore_limits { Limits }
 import ./helpers/parkers { Parkers, finish, get_ready, limit, limits_for, the_parkers }
-import ./helpers/people { child_of, founder, id_of, listed_child, partner_of, remove_child }
-import ./helpers/sample_plans { monday, next_monday, plan_week, saved_plan, small_plan }
+import ./helpers/people { child_of, founder, id_of, listed_child, remove_child }
+import ./helpers/planner { choose, planner_of }
+import ./helpers/sample_plans {
+  limited_chores, monday, next_monday, plan_week, saved_plan, small_plan,
+}
 import ./main { play }
 import ./plans { Plan, PlannedChore }
 
 with scenarios, test_tabs
-
-fn limited(plan: Plan) -> List<PlannedChore> {
-  plan.chores.filter(chore => chore.limits != Limits {})
-}
 
 test "a square can't be for a parent or for another family's child, and a child can't limit one" {
   play(() => {
@@ -68,7 +67,7 @@ test "the limits of a square that's held or approved can't change" {
     expect saved_plan(mom) == before
 
     limit(mom, "Beds", ["Leo"])
-    expect limited(saved_plan(mom)).map(chore => chore.text) == ["Beds", "Cat"]
+    expect limited_chores(saved_plan(mom)).map(chore => chore.text) == ["Beds", "Cat"]
   })
 }
 
@@ -76,7 +75,7 @@ test "limits go with their chore through a copy, a shuffle, a new size and a res
   play(() => {
     mom = the_parkers().mom
     limit(mom, "Trash", ["Leo"], [:thursday])
-    tab = mom.open_tab("/plan/{next_monday}")
+    tab = planner_of(mom, next_monday)
     tab.click("Copy the last board")
     while tab.value("Row 2, column 1") == "Trash" { tab.click("Shuffle") }
     for button in ["4 × 4", "Fill the blanks with ideas", "Save the board"] { tab.click(button) }
@@ -85,7 +84,7 @@ test "limits go with their chore through a copy, a shuffle, a new size and a res
     start([])
     next = saved_plan(mom, next_monday)
     expect next.side == 4 and next.chores[4].text != "Trash"
-    expect limited(next)
+    expect limited_chores(next)
       == [PlannedChore { text: "Trash", limits: limits_for(mom, ["Leo"], [:thursday]) }]
   })
 }
@@ -94,7 +93,7 @@ test "retyping a chore keeps its limits, even by way of a blank" {
   play(() => {
     mom = the_parkers().mom
     limit(mom, "Trash", ["Leo"], [:thursday])
-    tab = mom.open_tab("/plan/{monday}")
+    tab = planner_of(mom)
     tab.type("Row 2, column 1", each("", "Bins"))
     tab.click("Fill the blanks with ideas")
     tab.click("Save the board")
@@ -112,7 +111,7 @@ test "a claim during a shuffle loses none of the chores that differ only in thei
     }
 
     plan_week(mom, plan: plan)
-    tab = mom.open_tab("/plan/{monday}")
+    tab = planner_of(mom)
     for _ in 0..each(1, 2, 3) { tab.click("Shuffle") }
     get_ready(mia, "Dishes")
     wait(5s)
@@ -122,40 +121,16 @@ test "a claim during a shuffle loses none of the chores that differ only in thei
   })
 }
 
-test "one parent's shuffle can't give the other's new limit to a different chore" {
-  play(() => {
-    mom = the_parkers().mom
-    his = partner_of(mom, "Dad").open_tab("/plan/{monday}")
-    his.click("Shuffle")
-    limit(mom, "Trash", ["Leo"])
-    wait(5s)
-    his.click("Save the board")
-    keeps_his = each(true, false)
-    his.click(if keeps_his { "Keep mine" } else { "Use theirs" })
-    wait(1s)
-    his.click("Save the board")
-    expect limited(saved_plan(mom)).map(chore => Text(chore.text))
-      == if keeps_his { [] } else { ["Trash"] }
-  })
-}
-
-// Presses each of these choices in a square's dialog.
-pub fn choose(tab: BrowserTab, place: Str, choices: [Str]) {
-  tab.click("Who and when: {place}")
-  for choice in choices { tab.click(choice) }
-  tab.click("Done")
-}
-
 test "a parent chooses a square's children and days, and takes the limits off again" {
   play(() => {
     mom = the_parkers().mom
-    tab = mom.open_tab("/plan/{monday}")
+    tab = planner_of(mom)
     choose(tab, "Row 1, column 1", ["Leo", "Ava", "Mia", "Ava"])
     choose(tab, "Row 2, column 1", ["Saturday", "Thursday", "Ava"])
     expect tab.texts(css(".limit")) == ["🦊🐸 Mia, Leo", "🐳 Ava", "Thu Sat"]
     expect saved_plan(mom) == small_plan()
     tab.click("Save the board")
-    expect limited(saved_plan(mom)) == [
+    expect limited_chores(saved_plan(mom)) == [
       PlannedChore { text: "Dishes", limits: limits_for(mom, ["Mia", "Leo"]) },
       PlannedChore { text: "Trash", limits: limits_for(mom, ["Ava"], [:thursday, :saturday]) },
     ]
@@ -174,7 +149,7 @@ test "a removed child stays chosen while a square's other limits change, and isn
     limit(mom, "Toys", ["Ava"])
     wanted = limits_for(mom, ["Leo", "Ava"], [:friday])
     remove_child(mom, "Ava")
-    tab = mom.open_tab("/plan/{monday}")
+    tab = planner_of(mom)
     expect tab.texts(css(".limit")) == ["Its child was removed"]
     tab.click("Who and when: Row 1, column 1")
     expect tab.is_visible("Leo") and not tab.has_text(css("dialog"), "Ava")
@@ -188,7 +163,7 @@ test "a removed child stays chosen while a square's other limits change, and isn
 test "a claim closes its square's dialog, and puts its limits back" {
   play(() => {
     Parkers { mom, mia, .. } = the_parkers()
-    tab = mom.open_tab("/plan/{monday}")
+    tab = planner_of(mom)
     choose(tab, "Row 1, column 2", ["Ava"])
     tab.click("Who and when: Row 1, column 1")
     tab.click("Ava")
@@ -196,7 +171,7 @@ test "a claim closes its square's dialog, and puts its limits back" {
     wait(5s)
     expect tab.count(css("dialog")) == 0 and tab.is_disabled("Who and when: Row 1, column 1")
     tab.click("Save the board")
-    expect limited(saved_plan(mom)).map(chore => chore.text) == ["Beds"]
+    expect limited_chores(saved_plan(mom)).map(chore => chore.text) == ["Beds"]
   })
 }
 
@@ -205,7 +180,7 @@ test "in the planner, a square's days are level with the names beside them" {
   play(() => {
     mom = the_parkers().mom
     limit(mom, "Dishes", ["Mia", "Leo"], [:monday, :wednesday])
-    tab = mom.open_tab("/plan/{monday}")
+    tab = planner_of(mom)
     tab.resize(1200, 800)
     names = tab.bounding_box(css(".limit .wide-only"))
     days = tab.bounding_box(css(".limit", text: "Mon Wed"))

@@ -1,19 +1,37 @@
 // Two parents have the planner open at once. Mom saves first.
 import test_tabs { BrowserTab, css }
 import server/scenarios { TestClient, wait }
-import ../share/chore_limits { Limits }
-import ../share/grid { Side }
-import ./helpers/parkers { Foursome, limits_for, the_foursome }
+import ../share/grid
+import ./board { Treat }
+import ./helpers/parkers {
+  Foursome, Parkers, finish, get_ready, limit, limits_for, the_foursome, the_parkers,
+}
+import ./helpers/people { child_of, founder, partner_of }
+import ./helpers/planner {
+  Change, choose, make_change, moms_plan, places_in, planner_of, saved_places,
+}
 import ./helpers/sample_plans {
-  monday, next_monday, numbered_plan, plan_week, saved_plan, small_plan,
+  chores_of, limited_chores, monday, next_monday, numbered_plan, plan_week, saved_plan, small_plan,
+  with_chore,
 }
 import ./main { play }
-import ./planning_limits { choose }
 import ./plans { Plan, PlannedChore }
 
 with scenarios, test_tabs
 
-fn planner_of(parent: TestClient) -> BrowserTab { parent.open_tab("/plan/{monday}") }
+fn has_every_field(tab: BrowserTab) -> Bool {
+  grid.sides.any(side => {
+    tab.count(css(".side-{side} textarea")) == side * side
+      and tab.count(css(".treat textarea")) == 2 * side + 2
+  })
+}
+
+fn changed(before: Map<Text, Text>, after: Map<Text, Text>) -> List<Text> {
+  after.keys().filter(place => before.get(place) != after.get(place))
+}
+
+// A button in the last question about a clash. If both lists clash, each question has the same two.
+fn last_answer(label: Str) -> Text { css(".clash:last-child button", text: label) }
 
 fn press(tab: BrowserTab, button: Str) {
   tab.click(button)
@@ -106,12 +124,6 @@ test "the other's change comes in without moving the cursor, or being listed as 
   })
 }
 
-fn with_chore(at: Size, text: Text) -> Plan {
-  var plan = small_plan()
-  plan.chores[at].text = text
-  plan
-}
-
 test "a change that's saved during the question, or after it, is shown before it's undone" {
   play(() => {
     Foursome { mom, dad, .. } = the_foursome()
@@ -135,7 +147,7 @@ test "a change that's saved during the question, or after it, is shown before it
 test "if both parents plan a week's first board, the second is shown the first one's" {
   play(() => {
     Foursome { mom, dad, .. } = the_foursome()
-    tab = dad.open_tab("/plan/{next_monday}")
+    tab = planner_of(dad, next_monday)
     tab.click("Fill the blanks with ideas")
     plan_week(mom, next_monday)
     wait(5s)
@@ -178,77 +190,136 @@ test "a parent's own save isn't taken for the other's, if its reply is lost or l
   })
 }
 
+// ## A new size, a shuffle or a claim meanwhile
+
+test "the planner keeps up if the board is resized and then begun meanwhile" {
+  play(() => {
+    mom = founder("Mom")
+    plan_week(mom)
+    his = planner_of(partner_of(mom, "Dad"))
+    his.type("Row 1, column 1", "Mop")
+    larger = Plan {
+      side: 4,
+      chores: List.filled(16, PlannedChore { text: "Cat" }),
+      treats: List.filled(10, Treat("Zoo")),
+    }
+
+    plan_week(mom, plan: larger)
+    wait(5s)
+    get_ready(child_of(mom, "Mia"), "Cat")
+    wait(5s)
+    expect his.browser_messages().is_empty() and his.count(css(".chores textarea")) == 16
+    expect his.value("Row 1, column 1") == "Cat"
+  })
+}
+
+test "if one parent enlarges the board, the other's chores stay put and can be saved" {
+  play(() => {
+    mom = founder("Mom")
+    plan_week(mom)
+    his = planner_of(partner_of(mom, "Dad"))
+    his.type("Row 2, column 1", "Mop")
+    plan_week(mom, plan: numbered_plan(4))
+    wait(5s)
+    expect his.count(css(".chores textarea")) == 16 and his.value("Row 2, column 1") == "Mop"
+
+    his.click("Save the board")
+    his.click("Keep mine")
+    wait(1s)
+    his.click("Save the board")
+    expect chores_of(saved_plan(mom))[..5] == ["Dishes", "Beds", "Cat", "Job 3", "Mop"]
+    expect saved_plan(mom).treats == numbered_plan(4).treats
+  })
+}
+
+test "whatever is saved meanwhile, the planner has a field for everything, and can be saved" {
+  set_time_limit(5m)
+  play(() => {
+    mom = founder("Mom")
+    plan_week(mom, plan: numbered_plan(4))
+    tab = planner_of(mom)
+    match each("chore", "treat", "size") {
+      "chore" => tab.type("Row 2, column 1", "Mop")
+      "treat" => tab.type("Treat for Column 1", "Circus")
+      else => tab.click("3 × 3")
+    }
+
+    var theirs = numbered_plan(each(3, 4, 5))
+    (theirs.chores[0].text, theirs.treats[0]) = ("Cat", "Zoo")
+    plan_week(mom, plan: theirs)
+    if each(false, true) { get_ready(child_of(mom, "Mia"), "Cat") }
+    wait(5s)
+    expect has_every_field(tab)
+
+    // The first press may only show what has changed, and ask whose words to keep.
+    tab.click("Save the board")
+    answer = last_answer(each("Keep mine", "Use theirs"))
+    while tab.is_visible("Keep mine") {
+      tab.click(answer)
+      wait(1s)
+      expect has_every_field(tab)
+    }
+
+    wait(1s)
+    if tab.is_visible("Save the board") { tab.click("Save the board") }
+    expect tab.address() == "/week/{monday}" and tab.browser_messages().is_empty()
+  })
+}
+
+test "a planner that was left in a hidden tab shows the board as it now is" {
+  play(() => {
+    Parkers { mom, mia, .. } = the_parkers()
+    tab = planner_of(mom)
+    tab.hide()
+    wait(1m)
+    plan_week(mom, plan: numbered_plan(each(3, 4)))
+    get_ready(mia, "Job 0")
+    tab.show()
+    wait(5s)
+    expect tab.value("Row 1, column 1") == "Job 0" and tab.value("Row 1, column 2") == "Job 1"
+  })
+}
+
+test "a parent who has changed nothing is asked nothing, and their save changes nothing" {
+  play(() => {
+    Parkers { mom, mia, leo, .. } = the_parkers()
+    tab = planner_of(mom)
+    is_hidden = each(false, true)
+    if is_hidden { tab.hide() }
+    wait(1m)
+
+    theirs = numbered_plan(each(3, 4))
+    plan_week(mom, plan: theirs)
+    for at in 0..each(0, 1, 4) {
+      finish(mom, if at == 0 { mia } else { leo }, [theirs.chores[at].text])
+    }
+
+    if is_hidden { tab.show() }
+    wait(5s)
+
+    tab.click("Save the board")
+    expect tab.address() == "/week/{monday}" and saved_plan(mom) == theirs
+  })
+}
+
+test "one parent's shuffle can't give the other's new limit to a different chore" {
+  play(() => {
+    mom = the_parkers().mom
+    his = planner_of(partner_of(mom, "Dad"))
+    his.click("Shuffle")
+    limit(mom, "Trash", ["Leo"])
+    wait(5s)
+    his.click("Save the board")
+    keeps_his = each(true, false)
+    his.click(if keeps_his { "Keep mine" } else { "Use theirs" })
+    wait(1s)
+    his.click("Save the board")
+    expect limited_chores(saved_plan(mom)).map(chore => Text(chore.text))
+      == if keeps_his { [] } else { ["Trash"] }
+  })
+}
+
 // ## Any two sets of changes
-
-// There are few places to change, so that the parents often choose the same one.
-pub type Spot = first | second | last
-pub type Change = retype(Spot) | limit(Spot) | treat(Spot) | shuffle | resize(Side)
-
-fn Spot.among(self, count: Int) -> Int {
-  if self is :last { count - 1 } else { Int(self) }
-}
-
-pub fn moms_plan(changes: [Change]) -> Plan {
-  var plan = numbered_plan(4)
-  for change in changes {
-    match change {
-      :retype(spot) => plan.chores[spot.among(plan.chores.size)].text = "Dust"
-      :limit(spot) => plan.chores[spot.among(plan.chores.size)].limits = Limits { days: [:monday] }
-      :treat(spot) => plan.treats[spot.among(plan.treats.size)] = "Circus"
-      :shuffle => plan.chores.swap(0, 1)
-      :resize(side) => plan = numbered_plan(side)
-    }
-  }
-
-  plan
-}
-
-fn side_in(tab: BrowserTab) -> Side {
-  grid.sides.first_where(side => tab.count(css(".chore")) == side * side) else never
-}
-
-// The words match no idea, since a list of suggestions would need Chromium.
-pub fn make(tab: BrowserTab, change: Change) {
-  side = side_in(tab)
-  match change {
-    :retype(spot) => tab.type(grid.square_name(side, spot.among(side * side)), "#1")
-    :limit(spot) => choose(tab, grid.square_name(side, spot.among(side * side)), ["Saturday"])
-    :treat(spot) => tab.type("Treat for {grid.line_name(side, spot.among(2 * side + 2))}", "#2")
-    :shuffle => tab.click("Shuffle")
-    :resize(new_side) => {
-      tab.click("{new_side} × {new_side}")
-      tab.click("Fill the blanks with ideas")
-    }
-  }
-}
-
-// What a planner's fields say of the size, each square and each treat.
-pub fn places_in(tab: BrowserTab) -> Map<Text, Text> {
-  side = side_in(tab)
-  var places = Map<Text, Text>()
-  places["Size"] = "{side} × {side}"
-  for name in grid.positions(side).map(at => grid.square_name(side, at)) {
-    limits = tab.attribute("Who and when: {name}", "aria-description") else never
-    places[name] = "“{tab.value(name)}”. {limits}"
-  }
-
-  for name in grid.lines(side).map(line => "Treat for {grid.line_name(side, line)}") {
-    places[name] = "“{tab.value(name)}”"
-  }
-
-  places
-}
-
-pub fn saved_places(parent: TestClient) -> Map<Text, Text> {
-  tab = planner_of(parent)
-  places = places_in(tab)
-  tab.close()
-  places
-}
-
-fn changed(before: Map<Text, Text>, after: Map<Text, Text>) -> List<Text> {
-  after.keys().filter(place => before.get(place) != after.get(place))
-}
 
 test "a save only undoes the changes that it was shown, and only asks if the two sets meet" (
   moms: (Change, Change?),
@@ -262,8 +333,8 @@ test "a save only undoes the changes that it was shown, and only asks if the two
     plan_week(mom, plan: numbered_plan(4))
     tab = planner_of(dad)
     at_first = places_in(tab)
-    make(tab, dads.0)
-    if dads.1 is some(change) { make(tab, change) }
+    make_change(tab, dads.0)
+    if dads.1 is some(change) { make_change(tab, change) }
     his = places_in(tab)
     if is_offline { tab.set_network(:offline) }
     plan_week(mom, plan: moms_plan([moms.0] + [moms.1].filter_map(change => change)))
@@ -274,7 +345,7 @@ test "a save only undoes the changes that it was shown, and only asks if the two
     press(tab, "Save the board")
     (to_undo, questions) = (tab.texts(css(".clash li")), tab.count("Keep mine"))
     answer = if keeps_his { "Keep mine" } else { "Use theirs" }
-    while tab.is_visible(answer) { press(tab, css("footer ~ :last-child button", text: answer)) }
+    while tab.is_visible(answer) { press(tab, last_answer(answer)) }
     if tab.is_visible("Save the board") { press(tab, "Save the board") }
     expect tab.address() == "/week/{monday}"
 

@@ -1,7 +1,8 @@
 import test_tabs { BrowserTab, css }
 import server/scenarios { TestClient, wait }
-import ./helpers/parkers { Parkers, finish, get_ready, the_parkers }
-import ./helpers/people { child_of, founder, partner_of }
+import ./helpers/parkers { Parkers, get_ready, the_parkers }
+import ./helpers/people { child_of, founder }
+import ./helpers/planner { planner_of }
 import ./helpers/sample_plans {
   chores_of, monday, next_monday, numbered_plan, plan_week, saved_plan, small_plan,
 }
@@ -58,7 +59,7 @@ test "a child can't plan, and a parent can't overwrite a plan that they haven't 
 test "a parent types some chores, and fills the rest with ideas" with test_tabs {
   play(() => {
     mom = founder("mom")
-    tab = mom.open_tab("/plan/{monday}")
+    tab = planner_of(mom)
     tab.type("Row 2, column 3", "Polish the tuba")
     tab.type("Treat for Up diagonal", "piz")
     tab.click("🍕 Pizza night")
@@ -78,7 +79,7 @@ test "a parent copies the last board and shuffles it" with test_tabs {
   play(() => {
     mom = founder("mom")
     plan_week(mom)
-    tab = mom.open_tab("/plan/{next_monday}")
+    tab = planner_of(mom, next_monday)
     tab.click("Copy the last board")
     tab.click("Shuffle")
     tab.click("Save the board")
@@ -92,7 +93,7 @@ test "a chore that's too long is explained, and stays to be mended" with test_ta
   play(() => {
     mom = founder("mom")
     plan_week(mom)
-    tab = mom.open_tab("/plan/{monday}")
+    tab = planner_of(mom)
     tab.type("Row 1, column 1", "x".repeat(41))
     tab.click("Save the board")
     expect tab.is_visible("Fill this in, with up to 40 characters.")
@@ -104,7 +105,7 @@ test "if a child claims a square while a parent is editing, the rest can still b
     with test_tabs {
   play(() => {
     Parkers { mom, mia, .. } = the_parkers()
-    tab = mom.open_tab("/plan/{monday}")
+    tab = planner_of(mom)
     tab.type("Treat for Row 1", "Circus")
     tab.click(each("Shuffle", "4 × 4"))
     get_ready(mia, "Cat")
@@ -118,146 +119,9 @@ test "if a child claims a square while a parent is editing, the rest can still b
   })
 }
 
-test "two parents who edit at once keep both their changes" with test_tabs {
-  play(() => {
-    mom = founder("Mom")
-    plan_week(mom)
-    (hers, his) =
-      (mom.open_tab("/plan/{monday}"), partner_of(mom, "Dad").open_tab("/plan/{monday}"))
-    hers.type("Row 1, column 1", "Mop")
-    his.type("Treat for Row 1", "Circus")
-    hers.click("Save the board")
-    wait(5s)
-    his.click("Save the board")  // This press only shows him her change.
-    wait(1s)
-    his.click("Save the board")
-    expect saved_plan(mom).chores[0].text == "Mop" and saved_plan(mom).treats[0] == "Circus"
-  })
-}
-
-test "the planner keeps up if the board is resized and then begun meanwhile" with test_tabs {
-  play(() => {
-    mom = founder("Mom")
-    plan_week(mom)
-    his = partner_of(mom, "Dad").open_tab("/plan/{monday}")
-    his.type("Row 1, column 1", "Mop")
-    larger = Plan {
-      side: 4,
-      chores: List.filled(16, PlannedChore { text: "Cat" }),
-      treats: List.filled(10, Treat("Zoo")),
-    }
-
-    plan_week(mom, plan: larger)
-    wait(5s)
-    get_ready(child_of(mom, "Mia"), "Cat")
-    wait(5s)
-    expect his.browser_messages().is_empty() and his.count(css(".chores textarea")) == 16
-    expect his.value("Row 1, column 1") == "Cat"
-  })
-}
-
-test "if one parent enlarges the board, the other's chores stay put and can be saved"
-    with test_tabs {
-  play(() => {
-    mom = founder("Mom")
-    plan_week(mom)
-    his = partner_of(mom, "Dad").open_tab("/plan/{monday}")
-    his.type("Row 2, column 1", "Mop")
-    plan_week(mom, plan: numbered_plan(4))
-    wait(5s)
-    expect his.count(css(".chores textarea")) == 16 and his.value("Row 2, column 1") == "Mop"
-
-    his.click("Save the board")
-    his.click("Keep mine")
-    wait(1s)
-    his.click("Save the board")
-    expect chores_of(saved_plan(mom))[..5] == ["Dishes", "Beds", "Cat", "Job 3", "Mop"]
-    expect saved_plan(mom).treats == numbered_plan(4).treats
-  })
-}
-
-test "whatever is saved meanwhile, the planner has a field for everything, and can be saved"
-    with test_tabs {
-  set_time_limit(5m)
-  play(() => {
-    mom = founder("Mom")
-    plan_week(mom, plan: numbered_plan(4))
-    tab = mom.open_tab("/plan/{monday}")
-    match each("chore", "treat", "size") {
-      "chore" => tab.type("Row 2, column 1", "Mop")
-      "treat" => tab.type("Treat for Column 1", "Circus")
-      else => tab.click("3 × 3")
-    }
-
-    var theirs = numbered_plan(each(3, 4, 5))
-    (theirs.chores[0].text, theirs.treats[0]) = ("Cat", "Zoo")
-    plan_week(mom, plan: theirs)
-    if each(false, true) { get_ready(child_of(mom, "Mia"), "Cat") }
-    wait(5s)
-    expect has_every_field(tab)
-
-    // The first press may only show what has changed, and ask whose words to keep.
-    tab.click("Save the board")
-    answer = css("footer ~ :last-child button", text: each("Keep mine", "Use theirs"))
-    while tab.is_visible("Keep mine") {
-      tab.click(answer)
-      wait(1s)
-      expect has_every_field(tab)
-    }
-
-    wait(1s)
-    if tab.is_visible("Save the board") { tab.click("Save the board") }
-    expect tab.address() == "/week/{monday}" and tab.browser_messages().is_empty()
-  })
-}
-
-fn has_every_field(tab: BrowserTab) -> Bool {
-  grid.sides.any(side => {
-    tab.count(css(".side-{side} textarea")) == side * side
-      and tab.count(css(".treat textarea")) == 2 * side + 2
-  })
-}
-
-test "a planner that was left in a hidden tab shows the board as it now is" with test_tabs {
-  play(() => {
-    Parkers { mom, mia, .. } = the_parkers()
-    tab = mom.open_tab("/plan/{monday}")
-    tab.hide()
-    wait(1m)
-    plan_week(mom, plan: numbered_plan(each(3, 4)))
-    get_ready(mia, "Job 0")
-    tab.show()
-    wait(5s)
-    expect tab.value("Row 1, column 1") == "Job 0" and tab.value("Row 1, column 2") == "Job 1"
-  })
-}
-
-test "a parent who has changed nothing is asked nothing, and their save changes nothing"
-    with test_tabs {
-  play(() => {
-    Parkers { mom, mia, leo, .. } = the_parkers()
-    tab = mom.open_tab("/plan/{monday}")
-    is_hidden = each(false, true)
-    if is_hidden { tab.hide() }
-    wait(1m)
-
-    theirs = numbered_plan(each(3, 4))
-    plan_week(mom, plan: theirs)
-    for at in 0..each(0, 1, 4) {
-      finish(mom, if at == 0 { mia } else { leo }, [theirs.chores[at].text])
-    }
-
-    if is_hidden { tab.show() }
-    wait(5s)
-
-    tab.click("Save the board")
-    expect tab.address() == "/week/{monday}" and saved_plan(mom) == theirs
-  })
-}
-
 test "a chore that's typed where a smaller board has no room is still shown" with test_tabs {
   play(() => {
-    tab = founder("Mom").open_tab("/plan/{monday}")
+    tab = planner_of(founder("Mom"))
     tab.click("4 × 4")
     tab.type("Row 4, column 4", "Polish the tuba")
     tab.type("Treat for Row 4", "Circus")
@@ -275,7 +139,7 @@ test "what a parent has typed stays on the screen, whatever else edits the plan"
     Parkers { mom, mia, .. } = the_parkers()
     wait(7 * 24h)
     plan_week(mom, next_monday, numbered_plan(4))
-    tab = mom.open_tab("/plan/{next_monday}")
+    tab = planner_of(mom, next_monday)
     tab.type(each("Row 1, column 4", "Treat for Row 4"), "Tuba time")
     match each("claimed", "shrunk", "3 × 3", "5 × 5", "Copy the last board", "Shuffle") {
       "claimed" => get_ready(mia, "Job 3", next_monday)

@@ -7,6 +7,7 @@ import ./children
 import ./family { Profile }
 import ./helpers/parkers { Parkers, get_ready, limit, limits_for, seen, the_parkers }
 import ./helpers/people { child_of, listed_child, remove_child, signed_in_child }
+import ./helpers/planner { planner_of }
 import ./helpers/sample_plans { monday, next_monday, plan_week, saved_plan, small_plan }
 import ./main { play }
 import ./plans
@@ -86,7 +87,7 @@ test "a chosen child stays chosen through removal, a return and a new name" {
     expect tab.texts(css(".limits")) == ["For Ava (removed), on any day"]
 
     toys = saved_plan(mom).chores[6]
-    planner = mom.open_tab("/plan/{monday}")
+    planner = planner_of(mom)
     planner.type("Row 1, column 2", "Mop")
     planner.click("Save the board")
     expect saved_plan(mom).chores[1].text == "Mop" and saved_plan(mom).chores[6] == toys

@@ -2,6 +2,7 @@
 import calls { Edit }
 import time { Date }
 import server/scenarios { TestClient }
+import ../../share/chore_limits { Limits }
 import ../../share/grid { Side }
 import ../board { Treat }
 import ../plans { Plan, PlannedChore }
@@ -14,6 +15,10 @@ fn unlimited(texts: [Text]) -> List<PlannedChore> { texts.map(text => PlannedCho
 
 pub fn chores_of(plan: Plan) -> List<Text> { plan.chores.map(chore => Text(chore.text)) }
 
+pub fn limited_chores(plan: Plan) -> List<PlannedChore> {
+  plan.chores.filter(chore => chore.limits != Limits {})
+}
+
 pub fn small_plan() -> Plan {
   Plan {
     side: 3,
@@ -22,6 +27,13 @@ pub fn small_plan() -> Plan {
     ]),
     treats: ["Pizza", "Movie", "Park", "Cookies", "Swim", "Games", "Pancakes", "Zoo"],
   }
+}
+
+// The small plan, with one chore retyped.
+pub fn with_chore(at: Size, text: Text) -> Plan {
+  var plan = small_plan()
+  plan.chores[at].text = text
+  plan
 }
 
 pub fn numbered_plan(side: Side) -> Plan {
