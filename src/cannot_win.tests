@@ -8,6 +8,7 @@ import ../share/prospects
 import ./board { Board, sketched }
 import ./children
 import ./helpers/parkers { Parkers, finish, get_ready, limit, limits_for, seen, the_parkers }
+import ./helpers/pauses { let_screens_catch_up }
 import ./helpers/people { listed_child, remove_child }
 import ./helpers/planner { choose, planner_of }
 import ./helpers/sample_plans { monday, next_monday, plan_week, saved_plan }
@@ -121,7 +122,7 @@ test "the planner lists a line as it's edited, keeps up with a claim, and still 
     expect treats_in(tab) == ["Pizza"]
     is_claimed = each(true, false)
     if is_claimed { mia.send(Server.squares.claim(seen(mia, "Dishes"))) }
-    wait(5s)
+    let_screens_catch_up()
     tab.click("Save the board")
     expect tab.address() == "/week/{monday}"
       and treats_in(tab) == if is_claimed { [] } else { ["Pizza"] }

@@ -2,6 +2,7 @@
 import test_tabs { BrowserTab, css }
 import server/scenarios { wait }
 import ./helpers/parkers { Foursome, Parkers, finish, get_ready, seen, the_foursome, the_parkers }
+import ./helpers/pauses { let_screens_catch_up }
 import ./helpers/people { partner_of }
 import ./helpers/sample_plans { next_monday, plan_week }
 import ./main { play }
@@ -100,7 +101,7 @@ test "a cheer is over an open square, and leaves a note that's being typed alone
     dads.click(css("dialog button", text: "Send back"))
     dads.type("What's left to do?", "Under the")
     _ = mom.send(Server.squares.approve(seen(mom, "Cat")))
-    wait(2s)
+    let_screens_catch_up()
 
     // Only a popover inside a modal dialog is both over it and heard by a screen reader.
     for tab in [leos, dads] {

@@ -1,5 +1,5 @@
 import test_tabs { css, open_tab }
-import server/scenarios { TestClient, anonymous, as_user, checkpoint, wait }
+import server/scenarios { anonymous }
 import ./account
 import ./families
 import ./helpers/parkers { Parkers, board_of, finish, get_ready, the_parkers }

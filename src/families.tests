@@ -1,6 +1,6 @@
 import calls { Seen }
 import test_tabs { css, open_tab }
-import server/scenarios { TestClient }
+import server/scenarios
 import ./children
 import ./helpers/people { child_of, founder, join_by_form, listed_child }
 import ./helpers/sample_plans { plan_week }

@@ -1,9 +1,10 @@
 // Leaving the planner before it's saved. A tab answers no, until its dialogs are allowed.
 import test_tabs { BrowserTab, css }
 import time { Date }
-import server/scenarios { TestClient, wait }
+import server/scenarios { TestClient }
 import ../share/chore_limits { Limits }
 import ./helpers/parkers { Foursome, seen, the_foursome }
+import ./helpers/pauses { let_screens_catch_up }
 import ./helpers/planner { Change, choose, make_change, moms_plan, places_in, saved_places }
 import ./helpers/sample_plans {
   monday, next_monday, numbered_plan, plan_week, saved_plan, with_chore,
@@ -67,7 +68,7 @@ test "a planner that its parent hasn't changed doesn't ask" {
     tab = planner_from_board(mom)
     mia.send(Server.squares.claim(seen(mia, "Cat")))
     plan_week(dad, plan: with_chore(8, "Mop"))
-    wait(5s)
+    let_screens_catch_up()
     expect tab.value("Row 3, column 3") == "Mop"
     for link in ["Family", "Board", "Later week", "Plan the board", "Family"] { tab.click(link) }
     expect tab.browser_messages() == [] and tab.address() == "/family"
@@ -94,7 +95,7 @@ test "whatever anyone does, leaving asks just when there's work to lose, and sta
       mia.send(Server.squares.claim(seen(mia, plan.chores[1].text)))
     }
 
-    wait(5s)
+    let_screens_catch_up()
 
     shown = places_in(tab)
     has_work = shown != saved_places(mom)

@@ -1,7 +1,8 @@
 import tasks
 import test_tabs { BrowserTab, css, open_tab }
-import server/scenarios { TestClient, becomes_true, move_clock, wait }
+import server/scenarios { becomes_true, move_clock, wait }
 import ./families
+import ./helpers/pauses { let_screens_catch_up }
 import ./helpers/people { child_of, founder, id_of, join_by_form, joined, partner_of }
 import ./main { play }
 
@@ -18,9 +19,9 @@ test "a newcomer follows a parent's link, creates an account and joins" with tes
     dad.type("What the children call you", "Dad")
     dad.click("Join as a parent")
     expect dad.address() == "/" and dad.is_visible("Plan the board")
-    expect becomes_true(5s, () => mom.texts(css(".parents b")) == ["Mom", "Dad"])
+    let_screens_catch_up()
+    expect mom.texts(css(".parents b")) == ["Mom", "Dad"]
 
-    wait(1s)
     mom.click("Remove Dad")
     mom.click("Yes")
     expect becomes_true(5s, () => dad.is_visible("Start your family"))
@@ -76,7 +77,7 @@ test "a link gives way to the invite button once another parent makes one" with 
   play(() => {
     mom = founder("Mom")
     (hers, his) = (mom.open_tab("/family"), partner_of(mom, "Dad").open_tab("/family"))
-    wait(2s)
+    let_screens_catch_up()
     for tab in [hers, his] { tab.click("Invite another parent") }
     expect becomes_true(5s, () => hers.is_visible("Invite another parent"))
     expect not hers.is_visible("Invitation link")
@@ -121,13 +122,13 @@ test "a link is on show for just as long as it works" with test_tabs {
       else => _ = child_of(mom, "Mia")
     }
 
-    wait(10s)
+    wait(10s)  // A page that was offline, or whose clock has jumped, takes longer to catch up.
     works = joined("late").post_call(Server.parents.inviting_family(code)).status() == 200
     expect tab.is_visible("Invitation link") == works
     expect tab.is_visible("Invite another parent") == not works
 
     if not works { tab.click("Invite another parent") }
-    wait(10s)
+    wait(10s)  // The new link has to outlast several refreshes.
     joined("next").send(Server.parents.accept(shown_code(tab), "Next"))
   })
 }

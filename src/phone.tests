@@ -1,8 +1,9 @@
 // The largest board, on a phone that's 390 pixels wide.
 import test_tabs { BrowserTab, css }
-import server/scenarios { wait }
+import server/scenarios
 import ./board { Treat }
 import ./helpers/parkers { Parkers, finish, get_ready, limit, limits_for, seen, the_parkers }
+import ./helpers/pauses { let_screens_catch_up, press }
 import ./helpers/people { partner_of }
 import ./helpers/planner { planner_of }
 import ./helpers/sample_plans { plan_week }
@@ -116,7 +117,7 @@ test "an approved square shows who did it, and its limits only when it's tapped"
     tab.click("Close")
 
     mom.send(Server.squares.send_back(seen(mom, "Dishes"), ""))
-    wait(2s)
+    let_screens_catch_up()
     expect tab.texts(css(".tile .limit")) == ["🦊🐸", "Mon Wed"]
   })
 }
@@ -143,9 +144,8 @@ test "another parent's changes to the whole board are brought into view, and fit
     limits = limits_for(mom, ["Mia", "Leo", "Ava"], [:monday, :wednesday, :saturday])
     longest = PlannedChore { text: "W".repeat(40), limits }
     plan_week(mom, plan: Plan { side: 5, chores: List.filled(25, longest), treats })
-    wait(5s)
-    tab.click("Save the board")
-    wait(1s)
+    let_screens_catch_up()
+    press(tab, "Save the board")
     expect tab.count(css(".clash li")) == 9 and tab.count(css(".their-changes li")) == 1 + 16 + 12
     expect 50.0 <= tab.bounding_box(css(".their-changes")).y <= 100.0  // under the top bar
     expect not tab.overflows_horizontally(css("html, .alert"))

@@ -1,16 +1,17 @@
 // A parent says who a chore is for, and on which days.
 import calls { Edit }
-import test_tabs { BrowserTab, css }
-import server/scenarios { TestClient, kill, start, wait }
+import test_tabs { css }
+import server/scenarios { kill, start }
 import ../share/chore_limits { Limits }
 import ./helpers/parkers { Parkers, finish, get_ready, limit, limits_for, the_parkers }
+import ./helpers/pauses { let_screens_catch_up }
 import ./helpers/people { child_of, founder, id_of, listed_child, remove_child }
 import ./helpers/planner { choose, planner_of }
 import ./helpers/sample_plans {
   limited_chores, monday, next_monday, plan_week, saved_plan, small_plan,
 }
 import ./main { play }
-import ./plans { Plan, PlannedChore }
+import ./plans { PlannedChore }
 
 with scenarios, test_tabs
 
@@ -114,7 +115,7 @@ test "a claim during a shuffle loses none of the chores that differ only in thei
     tab = planner_of(mom)
     for _ in 0..each(1, 2, 3) { tab.click("Shuffle") }
     get_ready(mia, "Dishes")
-    wait(5s)
+    let_screens_catch_up()
     tab.click("Save the board")
     shuffled = saved_plan(mom).chores
     expect shuffled != plan.chores and plan.chores.all(chore => shuffled.has(chore))
@@ -168,7 +169,7 @@ test "a claim closes its square's dialog, and puts its limits back" {
     tab.click("Who and when: Row 1, column 1")
     tab.click("Ava")
     get_ready(mia, "Dishes")
-    wait(5s)
+    let_screens_catch_up()
     expect tab.count(css("dialog")) == 0 and tab.is_disabled("Who and when: Row 1, column 1")
     tab.click("Save the board")
     expect limited_chores(saved_plan(mom)).map(chore => chore.text) == ["Beds"]

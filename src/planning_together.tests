@@ -1,11 +1,12 @@
 // Two parents have the planner open at once. Mom saves first.
 import test_tabs { BrowserTab, css }
-import server/scenarios { TestClient, wait }
+import server/scenarios { wait }
 import ../share/grid
 import ./board { Treat }
 import ./helpers/parkers {
   Foursome, Parkers, finish, get_ready, limit, limits_for, the_foursome, the_parkers,
 }
+import ./helpers/pauses { let_screens_catch_up, press }
 import ./helpers/people { child_of, founder, partner_of }
 import ./helpers/planner {
   Change, choose, make_change, moms_plan, places_in, planner_of, saved_places,
@@ -18,6 +19,9 @@ import ./main { play }
 import ./plans { Plan, PlannedChore }
 
 with scenarios, test_tabs
+
+// A page that's offline or hidden for this long has stopped listening for changes.
+const long_absence = 1m
 
 fn has_every_field(tab: BrowserTab) -> Bool {
   grid.sides.any(side => {
@@ -33,11 +37,6 @@ fn changed(before: Map<Text, Text>, after: Map<Text, Text>) -> List<Text> {
 // A button in the last question about a clash. If both lists clash, each question has the same two.
 fn last_answer(label: Str) -> Text { css(".clash:last-child button", text: label) }
 
-fn press(tab: BrowserTab, button: Str) {
-  tab.click(button)
-  wait(1s)
-}
-
 test "changes to different squares and treats are all kept, with no choice to make" {
   play(() => {
     Foursome { mom, dad, .. } = the_foursome()
@@ -48,7 +47,7 @@ test "changes to different squares and treats are all kept, with no choice to ma
     choose(hers, "Row 1, column 1", ["Mia", "Friday"])
     hers.type("Treat for Row 1", "Circus")
     hers.click("Save the board")
-    wait(1m)
+    wait(long_absence)
 
     his.set_network(:ok)
     press(his, "Save the board")
@@ -73,7 +72,7 @@ test "a parent who changed the same square is shown the other's, and chooses one
     hers.type("Row 3, column 3", "Dust")
     choose(hers, "Row 3, column 3", ["Leo", "Saturday"])
     hers.click("Save the board")
-    wait(1m)
+    wait(long_absence)
 
     his.set_network(:ok)
     dust = PlannedChore { text: "Dust", limits: limits_for(mom, ["Leo"], [:saturday]) }
@@ -99,10 +98,10 @@ test "a planner that was out of touch needs two presses, even if the other's pla
     tab.type("Row 3, column 3", "#1")
     tab.set_network(:offline)
     plan_week(mom, plan: with_chore(0, "Dust"))
-    wait(1m)
+    wait(long_absence)
     tab.set_network(each(:late_reply(3s), :lost_reply(1)), only: "plans/planning")
     tab.click("Save the board")
-    wait(10s)
+    wait(10s)  // The newer plan comes late, or is asked for again.
     expect tab.texts(css(".alert li")) == ["Row 1, column 1: “Dust”. For anyone, on any day"]
     press(tab, "Save the board")
     expect saved_plan(mom).chores[0].text == "Dust" and saved_plan(mom).chores[8].text == "#1"
@@ -117,7 +116,7 @@ test "the other's change comes in without moving the cursor, or being listed as 
     tab.type("Row 3, column 3", "Mp")
     tab.press("left")
     plan_week(mom, plan: with_chore(0, "Dust"))
-    wait(5s)
+    let_screens_catch_up()
     tab.press("o")
     expect tab.value("Row 3, column 3") == "Mop" and tab.value("Row 1, column 1") == "Dust"
     expect tab.count(css(".set-aside")) == 0
@@ -130,14 +129,14 @@ test "a change that's saved during the question, or after it, is shown before it
     tab = planner_of(dad)
     tab.type("Row 3, column 3", "#1")
     plan_week(mom, plan: with_chore(8, "Dust"))
-    wait(5s)
+    let_screens_catch_up()
     press(tab, "Save the board")
 
     is_during = each(true, false)
     if not is_during { press(tab, "Keep mine") }
     plan_week(mom, plan: with_chore(8, "Polish"))
     if is_during { press(tab, "Keep mine") }
-    wait(5s)
+    let_screens_catch_up()
     press(tab, "Save the board")
     expect saved_plan(mom) == with_chore(8, "Polish")
     expect tab.texts(css(".alert li")) == ["Row 3, column 3: “Polish”. For anyone, on any day"]
@@ -150,7 +149,7 @@ test "if both parents plan a week's first board, the second is shown the first o
     tab = planner_of(dad, next_monday)
     tab.click("Fill the blanks with ideas")
     plan_week(mom, next_monday)
-    wait(5s)
+    let_screens_catch_up()
     press(tab, "Save the board")
     expect tab.count(css(".clash li")) == 17
     for part in ["Chores", "Treats"] {
@@ -173,7 +172,7 @@ test "words that were left unsaved don't come back over the other's change" {
     plan_week(mom, plan: with_chore(8, "Dust"))
     tab.set_network(:ok)
     if way_out == "reload" { tab.reload() } else { tab.back() }
-    wait(5s)
+    wait(5s)  // This is ample for the page to put back any typing that it kept.
     expect tab.value("Row 3, column 3") == "Dust"
   })
 }
@@ -185,7 +184,7 @@ test "a parent's own save isn't taken for the other's, if its reply is lost or l
     tab.type("Row 3, column 3", "#1")
     tab.set_network(each(:lost_reply(2), :late_reply(5s), :repeat(5s)))
     tab.click("Save the board")
-    wait(30s)
+    wait(30s)  // The page goes on trying for this long.
     expect saved_plan(mom) == with_chore(8, "#1") and tab.address() == "/week/{monday}"
   })
 }
@@ -205,9 +204,9 @@ test "the planner keeps up if the board is resized and then begun meanwhile" {
     }
 
     plan_week(mom, plan: larger)
-    wait(5s)
+    let_screens_catch_up()
     get_ready(child_of(mom, "Mia"), "Cat")
-    wait(5s)
+    let_screens_catch_up()
     expect his.browser_messages().is_empty() and his.count(css(".chores textarea")) == 16
     expect his.value("Row 1, column 1") == "Cat"
   })
@@ -220,12 +219,11 @@ test "if one parent enlarges the board, the other's chores stay put and can be s
     his = planner_of(partner_of(mom, "Dad"))
     his.type("Row 2, column 1", "Mop")
     plan_week(mom, plan: numbered_plan(4))
-    wait(5s)
+    let_screens_catch_up()
     expect his.count(css(".chores textarea")) == 16 and his.value("Row 2, column 1") == "Mop"
 
     his.click("Save the board")
-    his.click("Keep mine")
-    wait(1s)
+    press(his, "Keep mine")
     his.click("Save the board")
     expect chores_of(saved_plan(mom))[..5] == ["Dishes", "Beds", "Cat", "Job 3", "Mop"]
     expect saved_plan(mom).treats == numbered_plan(4).treats
@@ -248,19 +246,17 @@ test "whatever is saved meanwhile, the planner has a field for everything, and c
     (theirs.chores[0].text, theirs.treats[0]) = ("Cat", "Zoo")
     plan_week(mom, plan: theirs)
     if each(false, true) { get_ready(child_of(mom, "Mia"), "Cat") }
-    wait(5s)
+    let_screens_catch_up()
     expect has_every_field(tab)
 
     // The first press may only show what has changed, and ask whose words to keep.
-    tab.click("Save the board")
+    press(tab, "Save the board")
     answer = last_answer(each("Keep mine", "Use theirs"))
     while tab.is_visible("Keep mine") {
-      tab.click(answer)
-      wait(1s)
+      press(tab, answer)
       expect has_every_field(tab)
     }
 
-    wait(1s)
     if tab.is_visible("Save the board") { tab.click("Save the board") }
     expect tab.address() == "/week/{monday}" and tab.browser_messages().is_empty()
   })
@@ -271,11 +267,11 @@ test "a planner that was left in a hidden tab shows the board as it now is" {
     Parkers { mom, mia, .. } = the_parkers()
     tab = planner_of(mom)
     tab.hide()
-    wait(1m)
+    wait(long_absence)
     plan_week(mom, plan: numbered_plan(each(3, 4)))
     get_ready(mia, "Job 0")
     tab.show()
-    wait(5s)
+    let_screens_catch_up()
     expect tab.value("Row 1, column 1") == "Job 0" and tab.value("Row 1, column 2") == "Job 1"
   })
 }
@@ -286,7 +282,7 @@ test "a parent who has changed nothing is asked nothing, and their save changes 
     tab = planner_of(mom)
     is_hidden = each(false, true)
     if is_hidden { tab.hide() }
-    wait(1m)
+    wait(long_absence)
 
     theirs = numbered_plan(each(3, 4))
     plan_week(mom, plan: theirs)
@@ -295,7 +291,7 @@ test "a parent who has changed nothing is asked nothing, and their save changes 
     }
 
     if is_hidden { tab.show() }
-    wait(5s)
+    let_screens_catch_up()
 
     tab.click("Save the board")
     expect tab.address() == "/week/{monday}" and saved_plan(mom) == theirs
@@ -308,11 +304,10 @@ test "one parent's shuffle can't give the other's new limit to a different chore
     his = planner_of(partner_of(mom, "Dad"))
     his.click("Shuffle")
     limit(mom, "Trash", ["Leo"])
-    wait(5s)
+    let_screens_catch_up()
     his.click("Save the board")
     keeps_his = each(true, false)
-    his.click(if keeps_his { "Keep mine" } else { "Use theirs" })
-    wait(1s)
+    press(his, if keeps_his { "Keep mine" } else { "Use theirs" })
     his.click("Save the board")
     expect limited_chores(saved_plan(mom)).map(chore => Text(chore.text))
       == if keeps_his { [] } else { ["Trash"] }
@@ -339,7 +334,7 @@ test "a save only undoes the changes that it was shown, and only asks if the two
     if is_offline { tab.set_network(:offline) }
     plan_week(mom, plan: moms_plan([moms.0] + [moms.1].filter_map(change => change)))
     hers = saved_places(mom)
-    wait(5s)
+    let_screens_catch_up()
 
     tab.set_network(:ok)
     press(tab, "Save the board")

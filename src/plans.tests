@@ -1,6 +1,7 @@
-import test_tabs { BrowserTab, css }
-import server/scenarios { TestClient, wait }
+import test_tabs { css }
+import server/scenarios { wait }
 import ./helpers/parkers { Parkers, get_ready, the_parkers }
+import ./helpers/pauses { let_screens_catch_up }
 import ./helpers/people { child_of, founder }
 import ./helpers/planner { planner_of }
 import ./helpers/sample_plans {
@@ -109,7 +110,7 @@ test "if a child claims a square while a parent is editing, the rest can still b
     tab.type("Treat for Row 1", "Circus")
     tab.click(each("Shuffle", "4 × 4"))
     get_ready(mia, "Cat")
-    wait(5s)
+    let_screens_catch_up()
     expect tab.is_disabled("Row 1, column 3") and tab.value("Row 1, column 3") == "Cat"
 
     tab.click("Save the board")
@@ -147,7 +148,7 @@ test "what a parent has typed stays on the screen, whatever else edits the plan"
       button => tab.click(button)
     }
 
-    wait(5s)
+    let_screens_catch_up()
     expect tab.screen().lines().count(line => line.contains("Tuba time")) == 1
   })
 }

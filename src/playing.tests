@@ -1,18 +1,13 @@
 // A week's play, through each person's page.
-import test_tabs { BrowserTab, css }
+import test_tabs { css }
 import server/scenarios { becomes_true, wait }
 import ./helpers/parkers { Parkers, finish, get_ready, seen, the_parkers }
+import ./helpers/pauses { let_screens_catch_up }
 import ./helpers/sample_plans { monday, next_monday, plan_week }
 import ./main { play }
 import ./squares
 
 with scenarios, test_tabs
-
-fn soon_shows(tab: BrowserTab, text: Str) -> Bool {
-  is_shown = becomes_true(5s, () => tab.is_visible(text))
-  wait(1s)  // The page ignores a click on something that has only just moved.
-  is_shown
-}
 
 test "a square is claimed, marked ready, sent back, and then approved" {
   play(() => {
@@ -20,19 +15,24 @@ test "a square is claimed, marked ready, sent back, and then approved" {
     (mom, mia) = (parkers.mom.open_tab("/"), parkers.mia.open_tab("/"))
     mia.click("Cat: Up for grabs")
     mia.click("I'll do it!")
-    expect soon_shows(mom, "Cat: Mia is on it") and not mom.is_visible("Ready to check")
+    let_screens_catch_up()
+    expect mom.is_visible("Cat: Mia is on it") and not mom.is_visible("Ready to check")
     mia.click("It's ready!")
 
-    expect soon_shows(mom, "Ready to check")
+    let_screens_catch_up()
+    expect mom.is_visible("Ready to check")
     mom.click("Send back Cat")
     mom.type("What's left to do?", "Water too")
     mom.click("Send to Mia")
-    expect soon_shows(mia, "“Water too”") and mia.is_visible("Cat: Back to Mia")
+    let_screens_catch_up()
+    expect mia.is_visible("“Water too”") and mia.is_visible("Cat: Back to Mia")
     mia.click("It's ready!")
 
-    expect soon_shows(mom, "Approve Cat") and not mia.is_visible("Approve Cat")
+    let_screens_catch_up()
+    expect mom.is_visible("Approve Cat") and not mia.is_visible("Approve Cat")
     mom.click("Approve Cat")
-    expect soon_shows(mia, "Cat: Mia did it") and not mom.is_visible("Ready to check")
+    let_screens_catch_up()
+    expect mia.is_visible("Cat: Mia did it") and not mom.is_visible("Ready to check")
   })
 }
 
@@ -61,7 +61,7 @@ test "of two children who both see a square as free, the slower is told what hap
     tab.set_network(:late_request(2s))
     tab.click("I'll do it!")
     mia.send(Server.squares.claim(seen(mia, "Cat")))
-    expect soon_shows(tab, "Someone else got that square first.")
+    expect becomes_true(5s, () => tab.is_visible("Someone else got that square first."))
   })
 }
 
@@ -72,7 +72,7 @@ test "an approval counts once, whatever the network does" {
     tab = mom.open_tab("/")
     tab.set_network(each(:lost_request(1), :lost_reply(1), :repeat(5s)))
     tab.click("Approve Cat")
-    wait(45s)
+    wait(45s)  // The page has given up trying again by then.
     expect tab.is_visible("1 of 9 chores done · 0 treats won")
     expect not tab.has_text(css("body"), "already done")
   })

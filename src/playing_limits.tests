@@ -6,6 +6,7 @@ import server/scenarios { TestClient, becomes_true, wait }
 import ./children
 import ./family { Profile }
 import ./helpers/parkers { Parkers, get_ready, limit, limits_for, seen, the_parkers }
+import ./helpers/pauses { press }
 import ./helpers/people { child_of, listed_child, remove_child, signed_in_child }
 import ./helpers/planner { planner_of }
 import ./helpers/sample_plans { monday, next_monday, plan_week, saved_plan, small_plan }
@@ -53,9 +54,9 @@ test "a square opens at the family's midnight, and can be finished after its day
     tab = leo.open_tab("/")
     tab.click("Trash: Not today")
     expect tab.has_text(css("dialog"), "That square can only be claimed on Thursday.")
-    wait(50s)
+    wait(50s)  // It's still Wednesday.
     expect not tab.is_visible("I'll do it!") and locked(tab) == ["Trash"]
-    wait(15s)
+    wait(15s)  // It's just past midnight.
     expect locked(tab) == []
     tab.click("I'll do it!")
     tab.close()
@@ -154,7 +155,7 @@ test "each square shows its limits, and a lock to a child whom it isn't for toda
 test "a square that's given back after its day is missed, until a parent gives it another" {
   play(() => {
     Parkers { mom, mia, leo, .. } = late_in_new_york()
-    wait(2m)
+    wait(2m)  // It's then Thursday.
     expect try_claim(leo, "Trash") == ""
     wait(24h)
     tab = leo.open_tab("/")
@@ -200,10 +201,9 @@ test "however a square is freed, the page first says who can claim it, or that i
     tab.click(css("dialog button", text: button))
     expect tab.has_text(css("dialog"), "Mia or Leo can then claim it on Monday or Wednesday.")
     wait(70s)
-    tab.click(accept)
+    press(tab, accept)
     expect tab.has_text(css("dialog"), "it will be missed")
       and seen(mom, "Cat").value.stage is not :open
-    wait(1s)
     tab.click(accept)
     expect tab.is_visible("Cat: Missed")
   })

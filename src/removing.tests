@@ -5,6 +5,7 @@ import server/scenarios { TestClient, wait }
 import ../share/chore_limits { Day }
 import ./families
 import ./helpers/parkers { Parkers, board_of, finish, get_ready, limit, seen, the_parkers }
+import ./helpers/pauses { let_screens_catch_up, press }
 import ./main { play }
 import ./squares
 import ./weeks
@@ -15,15 +16,10 @@ const closing = "Their account is closed until a parent brings them back. The ch
 
 fn go_to_remove(tab: BrowserTab, name: Str) {
   tab.click("Options for {name}")
-  tab.click("Remove from the family")
+  press(tab, "Remove from the family")
 }
 
 fn question(tab: BrowserTab) -> Text { tab.texts(css("dialog p:not(.cheer)")).join(" ") }
-
-fn agree(tab: BrowserTab) {
-  wait(1s)  // A quicker press would be taken for a double tap.
-  tab.click("Yes, remove")
-}
 
 fn is_present(parent: TestClient, name: Str) -> Bool {
   parent.send(Server.families.roster()).children.any(child => child.profile.name == name)
@@ -45,7 +41,7 @@ test "a parent is told of last week's ready square, and approves it before remov
     for button in ["Cancel", "Board", "Approve Cat", "Family"] { tab.click(button) }
     go_to_remove(tab, "Leo")
     expect question(tab) == closing
-    agree(tab)
+    press(tab, "Yes, remove")
     pizza = board_of(mom).lines[0]
     expect not is_present(mom, "Leo") and pizza.outcome is :won
     expect pizza.team.map(child => child.name) == ["Mia", "Leo"]
@@ -59,14 +55,14 @@ test "a child who takes a square while the question is open isn't removed until 
     go_to_remove(tab, "Ava")
     expect question(tab) == closing
     get_ready(ava, "Toys")
-    agree(tab)
+    press(tab, "Yes, remove")
     expect is_present(mom, "Ava") and seen(mom, "Toys").value.stage is :ready
     expect question(tab)
       == "Something has changed, so Ava hasn't been removed yet. "
         + "Ava holds “Toys”. It will be freed, and won't count. Anyone can then claim it. "
         + "It's ready, so you can approve it first. {closing}"
 
-    agree(tab)
+    press(tab, "Yes, remove")
     expect not is_present(mom, "Ava")
     get_ready(each(mia, leo), "Toys")
   })
@@ -106,15 +102,15 @@ test "whatever changes meanwhile, a child is only removed on a question that's t
     go_to_remove(tab, "Ava")
     if each(false, true) { tab.set_network(:offline) }
     if at_last != at_first { make_ava_hold(parkers, at_last) }
-    wait(if passes_midnight { 70s } else { 1s })
+    if passes_midnight { wait(70s) } else { let_screens_catch_up() }
 
     var agreed_to = question(tab)
     tab.set_network(:ok)
-    tab.click("Yes, remove")
+    press(tab, "Yes, remove")
     if is_present(mom, "Ava") {
       expect at_last != at_first or (at_last is not :nothing and passes_midnight)
       agreed_to = question(tab)
-      agree(tab)
+      press(tab, "Yes, remove")
     }
 
     expect not is_present(mom, "Ava")
@@ -140,12 +136,12 @@ test "a square that was claimed before the question is asked about once, and may
     limit(mom, "Toys", ["Ava"])
     tab = mom.open_tab("/family")
     ava.send(Server.squares.claim(seen(ava, "Toys")))
-    wait(5s)
+    let_screens_catch_up()
     go_to_remove(tab, "Ava")
     expect question(tab)
       == "Ava holds “Toys”. It will be freed, and won't count. "
         + "It's for no other child, so nobody can claim it. {closing}"
-    agree(tab)
+    press(tab, "Yes, remove")
     expect not is_present(mom, "Ava")
   })
 }

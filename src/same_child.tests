@@ -1,7 +1,7 @@
 // A child is the same child, whatever happens to their account.
 import tasks
 import test_tabs { css }
-import server/scenarios { TestClient, becomes_true, kill, start, stored_rows, wait }
+import server/scenarios { TestClient, becomes_true, kill, start, stored_rows }
 import ./children
 import ./families
 import ./family { Profile, Username }

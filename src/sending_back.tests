@@ -5,6 +5,7 @@ import time { Date }
 import server/scenarios { TestClient, kill, start, wait }
 import ./children
 import ./helpers/parkers { Parkers, board_of, finish, get_ready, limit, seen, the_parkers }
+import ./helpers/pauses { let_screens_catch_up }
 import ./helpers/people { founder, listed_child, partner_of, remove_child, signed_in_child }
 import ./helpers/sample_plans { monday, next_monday, plan_week }
 import ./main { play }
@@ -12,9 +13,6 @@ import ./squares
 import ./weeks
 
 with scenarios, test_tabs
-
-// The page ignores a click on something that has only just moved.
-fn let_screens_catch_up() { wait(2s) }
 
 fn send_back_on(tab: BrowserTab, chore: Str, child: Str, note: Str) {
   tab.click("{chore}: {child} did it")
@@ -274,7 +272,7 @@ test "a screen that showed an earlier approval can't send back a later one" {
     approved = seen(mom, "Toys")
     expect mom.send(Server.squares.send_back(ready, "")) fails e and e.code == "changed_elsewhere"
 
-    wait(1m)
+    wait(1m)  // The second approval then has a later time.
     mom.send(Server.squares.reopen(approved))
     finish(mom, each(mia, leo), ["Toys"])
     expect mom.send(Server.squares.send_back(approved, "")) fails e

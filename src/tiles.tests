@@ -1,4 +1,4 @@
-import ./board { Progress, sketched }
+import ./board { sketched }
 import ./family { Parent, Profile, Settings }
 import ./helpers/sample_plans { monday }
 

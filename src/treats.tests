@@ -1,8 +1,9 @@
 import tasks
 import test_tabs { css }
-import server/scenarios { becomes_true, wait }
+import server/scenarios { wait }
 import ./board { Treat }
 import ./helpers/parkers { Parkers, board_of, finish, the_parkers }
+import ./helpers/pauses { let_screens_catch_up, press }
 import ./helpers/sample_plans { monday, next_monday, plan_week, small_plan }
 import ./main { play }
 import ./plans { Plan }
@@ -17,11 +18,11 @@ test "one approval wins two treats, which are cheered once and kept until they'r
     finish(mom, leo, ["Plants", "Sweep"])
     watching = mia.open_tab("/")
     finish(mom, ava, ["Cat"])
-    wait(3s)
+    let_screens_catch_up()
     expect watching.texts(css(".cheer")) == ["Bingo! Pizza and Games"]
-    wait(10s)
+    wait(10s)  // That cheer is over by then.
     finish(mom, ava, ["Table"])
-    wait(2s)
+    let_screens_catch_up()
     expect watching.count(css(".cheer")) == 0
     watching.click("Treats")
     expect watching.texts(css(".owed h3, .owed p"))
@@ -31,9 +32,8 @@ test "one approval wins two treats, which are cheered once and kept until they'r
 
     wait(14 * 24h)
     tab = mom.open_tab("/treats")
-    tab.click("Mark Games as given")
+    press(tab, "Mark Games as given")
     expect tab.texts(css(".owed h3")) == ["Pizza"] and tab.texts(css(".enjoyed h3")) == ["Games"]
-    wait(1s)
     tab.click("Undo giving Games")
     expect tab.texts(css(".owed h3")) == ["Pizza", "Games"]
   })
@@ -100,9 +100,8 @@ test "a parent can undo giving an old treat, however many have been given since"
     for line in owed[1..] { mom.send(Server.treats.set_given(Seen.of(line), true)) }
 
     tab = mom.open_tab("/treats")
-    tab.click("Mark Pizza as given")
+    press(tab, "Mark Pizza as given")
     expect tab.count(css(".owed h3")) == 0 and tab.count(css(".enjoyed h3")) == 12
-    wait(1s)
     tab.click("Show 4 earlier treats")
     tab.click("Undo giving Pizza")
     expect tab.texts(css(".owed h3")) == ["Pizza"] and tab.count(css(".enjoyed h3")) == 15
