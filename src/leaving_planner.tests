@@ -3,9 +3,11 @@ import test_tabs { BrowserTab, css }
 import time { Date }
 import server/scenarios { TestClient }
 import ../share/chore_limits { Limits }
-import ./helpers/parkers { Foursome, seen, the_foursome }
+import ./helpers/parkers { Foursome, seen, the_foursome, the_parkers }
 import ./helpers/pauses { let_screens_catch_up }
-import ./helpers/planner { Change, choose, make_change, moms_plan, places_in, saved_places }
+import ./helpers/planner {
+  Change, choose, make_change, moms_plan, places_in, planner_of, saved_places,
+}
 import ./helpers/sample_plans {
   monday, next_monday, numbered_plan, plan_week, saved_plan, with_chore,
 }
@@ -72,6 +74,21 @@ test "a planner that its parent hasn't changed doesn't ask" {
     expect tab.value("Row 3, column 3") == "Mop"
     for link in ["Family", "Board", "Later week", "Plan the board", "Family"] { tab.click(link) }
     expect tab.browser_messages() == [] and tab.address() == "/family"
+  })
+}
+
+test "signing out asks too, and a change that's taken back doesn't count" {
+  play(() => {
+    tab = planner_of(the_parkers().mom)
+    tab.type("Row 3, column 3", "Mop")
+    tab.click("Menu for Mom")
+    tab.click("Sign out")
+    expect tab.browser_messages() == [question] and tab.value("Row 3, column 3") == "Mop"
+
+    tab.type("Row 3, column 3", "Sweep")
+    tab.click("Family")
+    expect tab.browser_messages() == [question] and tab.address() == "/family"
+    expect tab.texts(css(".children b")) == ["Mia", "Leo", "Ava"]
   })
 }
 

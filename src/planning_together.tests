@@ -91,6 +91,54 @@ test "a parent who changed the same square is shown the other's, and chooses one
   })
 }
 
+test "the same change by both parents is listed, with no choice to make" {
+  play(() => {
+    mom = the_parkers().mom
+    (hers, his) = (planner_of(mom), planner_of(partner_of(mom, "Dad")))
+    for tab in [hers, his] { tab.type("Row 3, column 3", "Mop") }
+    his.type("Treat for Row 1", "Circus")
+    hers.click("Save the board")
+    let_screens_catch_up()
+
+    press(his, "Save the board")
+    expect his.texts(css(".their-changes li")) == ["Row 3, column 3: “Mop”. For anyone, on any day"]
+    expect his.count(css(".clash")) == 0 and saved_plan(mom) == with_chore(8, "Mop")
+    press(his, "Save the board")
+
+    var both = with_chore(8, "Mop")
+    both.treats[0] = "Circus"
+    expect saved_plan(mom) == both
+  })
+}
+
+test "only the list that clashes is asked about, and the answer is for all of it" {
+  play(() => {
+    mom = the_parkers().mom
+    (hers, his) = (planner_of(mom), planner_of(partner_of(mom, "Dad")))
+    hers.type("Row 3, column 3", "Dust")
+    hers.type("Row 2, column 2", "Shoes")
+    hers.type("Treat for Row 1", "Circus")
+    his.type("Row 3, column 3", "Mop")
+    his.type("Row 1, column 2", "Hoover")
+    hers.click("Save the board")
+    let_screens_catch_up()
+
+    press(his, "Save the board")
+    expect his.texts(css(".their-changes li")) == ["Treat for Row 1: “Circus”"]
+    expect his.count(css(".clash")) == 1
+      and his.texts(css(".clash[aria-label=Chores] li")) == [
+        "Row 2, column 2: “Shoes”. For anyone, on any day",
+        "Row 3, column 3: “Dust”. For anyone, on any day",
+      ]
+
+    press(his, "Use theirs")
+    press(his, "Save the board")
+    var moms = with_chore(8, "Dust")
+    (moms.chores[4].text, moms.treats[0]) = ("Shoes", "Circus")
+    expect saved_plan(mom) == moms and his.address() == "/week/{monday}"
+  })
+}
+
 test "a planner that was out of touch needs two presses, even if the other's plan is slow to come" {
   play(() => {
     Foursome { mom, dad, .. } = the_foursome()
@@ -209,6 +257,18 @@ test "the planner keeps up if the board is resized and then begun meanwhile" {
     let_screens_catch_up()
     expect his.browser_messages().is_empty() and his.count(css(".chores textarea")) == 16
     expect his.value("Row 1, column 1") == "Cat"
+  })
+}
+
+test "a blank planner keeps its size when the last board is resized, until that's copied" {
+  play(() => {
+    mom = the_parkers().mom
+    tab = planner_of(mom, next_monday)
+    plan_week(partner_of(mom, "Dad"), plan: numbered_plan(4))
+    let_screens_catch_up()
+    expect tab.count(css(".chore")) == 9
+    tab.click("Copy the last board")
+    expect tab.count(css(".chore")) == 16 and places_in(tab) == saved_places(mom)
   })
 }
 

@@ -1,8 +1,8 @@
 // A week's play, through each person's page.
 import test_tabs { css }
 import server/scenarios { becomes_true, wait }
-import ./helpers/parkers { Parkers, finish, get_ready, seen, the_parkers }
-import ./helpers/pauses { let_screens_catch_up }
+import ./helpers/parkers { Parkers, board_of, finish, get_ready, seen, the_parkers }
+import ./helpers/pauses { let_screens_catch_up, press }
 import ./helpers/sample_plans { monday, next_monday, plan_week }
 import ./main { play }
 import ./squares
@@ -135,6 +135,32 @@ test "a child who gives back last week's square is warned that nobody can claim 
     tab = mia.open_tab("/")
     tab.click("Give it back")
     expect tab.has_text(css("dialog"), "nobody can claim it")
+  })
+}
+
+test "a parent is asked before freeing or reopening a square, and can decline" {
+  play(() => {
+    Parkers { mom, mia, leo, .. } = the_parkers()
+    finish(mom, mia, ["Dishes"])
+    leo.send(Server.squares.claim(seen(leo, "Cat")))
+    (before, tab) = (board_of(mom), mom.open_tab("/"))
+    for (square, button, question, detail) in [
+      ("Cat: Leo is on it", "Free it", "Take “Cat” away from Leo?", "Anyone can then claim it."),
+      (
+        "Dishes: Mia did it",
+        "Reopen this square",
+        "Reopen “Dishes”?",
+        "It will no longer count for Mia. Anyone can then claim it.",
+      ),
+    ] {
+      press(tab, square)
+      press(tab, button)
+      expect tab.is_visible(question) and tab.is_visible(detail)
+      press(tab, "Cancel")
+      press(tab, "Close")
+    }
+
+    expect board_of(mom) == before
   })
 }
 

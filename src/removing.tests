@@ -6,6 +6,7 @@ import ../share/chore_limits { Day }
 import ./families
 import ./helpers/parkers { Parkers, board_of, finish, get_ready, limit, seen, the_parkers }
 import ./helpers/pauses { let_screens_catch_up, press }
+import ./helpers/people { partner_of, remove_child }
 import ./main { play }
 import ./squares
 import ./weeks
@@ -143,5 +144,47 @@ test "a square that was claimed before the question is asked about once, and may
         + "It's for no other child, so nobody can claim it. {closing}"
     press(tab, "Yes, remove")
     expect not is_present(mom, "Ava")
+  })
+}
+
+test "removing the last of a square's children says that they were all removed" {
+  play(() => {
+    Parkers { mom, mia, leo, .. } = the_parkers()
+    limit(mom, "Toys", ["Leo", "Ava"])
+    leo.send(Server.squares.claim(seen(leo, "Toys")))
+    remove_child(mom, "Ava")
+    tab = mom.open_tab("/family")
+    go_to_remove(tab, "Leo")
+    expect question(tab)
+      == "Leo holds “Toys”. It will be freed, and won't count. "
+        + "Its children were removed, so nobody can claim it. {closing}"
+
+    press(tab, "Yes, remove")
+    mias = mia.open_tab("/")
+    expect mias.texts(css(".limit")) == ["Its children were removed"]
+    mias.click("Toys: Nobody can claim it")
+    expect mias.is_visible("That square is for Leo and Ava, who were removed.")
+  })
+}
+
+test "a second question can be declined, and a child isn't removed twice" {
+  play(() => {
+    Parkers { mom, ava, .. } = the_parkers()
+    dad = partner_of(mom, "Dad")
+    tab = mom.open_tab("/family")
+    go_to_remove(tab, "Ava")
+    get_ready(ava, "Toys")
+    press(tab, "Yes, remove")
+    expect question(tab).starts_with("Something has changed, so Ava hasn't been removed yet.")
+    press(tab, "Cancel")
+    expect is_present(mom, "Ava") and seen(mom, "Toys").value.stage is :ready
+
+    go_to_remove(tab, "Leo")
+    remove_child(dad, "Leo")
+    if each(false, true) { let_screens_catch_up() }
+    press(tab, "Yes, remove")
+    expect tab.screen().contains("That child isn't in your family.")
+    expect tab.texts(css(".children b")) == ["Mia", "Ava"]
+    expect tab.texts(css(".removed b")) == ["Leo"]
   })
 }

@@ -1,10 +1,13 @@
-import test_tabs { css }
+import test_tabs { BrowserTab, css }
 import server/scenarios { becomes_true, wait }
+import ./helpers/parkers { Parkers, the_parkers }
 import ./helpers/people { child_of, founder }
 import ./helpers/sample_plans { monday, next_monday, plan_week }
 import ./main { play }
 
 with scenarios
+
+fn heading(tab: BrowserTab) -> List<Text> { tab.texts(css(".week hgroup > *")) }
 
 test "a child's page shows the board once it's planned, with each treat at its line's end"
     with test_tabs {
@@ -45,6 +48,30 @@ test "next week's board takes over on Monday" {
     expect week.monday == next_monday and week.earlier == monday and week.when == :this_week(7)
     last = mom.send(Server.weeks.get(monday))
     expect last.when is :past and not last.may_plan and last.earlier is none
+  })
+}
+
+test "a week's heading says when it is" with test_tabs {
+  play(() => {
+    Parkers { mom, mia, .. } = the_parkers()
+    plan_week(mom, next_monday)
+    tab = mia.open_tab("/")
+    expect heading(tab) == ["This week", "Mar 1 – Mar 7 · 7 days left"]
+    tab.click("Later week")
+    expect heading(tab) == ["Next week", "Mar 8 – Mar 14 · opens on Monday"]
+    expect tab.is_visible("Cat: Not claimed")
+    tab.close()
+
+    wait(6 * 24h)
+    on_sunday = mia.open_tab("/")
+    expect heading(on_sunday) == ["This week", "Mar 1 – Mar 7 · last day!"]
+    on_sunday.close()
+
+    wait(24h)
+    on_monday = mia.open_tab("/")
+    on_monday.click("Earlier week")
+    expect heading(on_monday) == ["Mar 1 – Mar 7", "This week is over"]
+    expect on_monday.is_visible("Cat: Not claimed")
   })
 }
 
