@@ -1,15 +1,13 @@
-// The planner's shortcuts, each of which edits the form's draft. Those that can overwrite words
-// return them.
+// Reading and editing the planner form's draft. What can displace words returns them.
 import editing { Draft }
-import random
 import ../../share/chore_limits { Limits }
-import ../../share/grid { Direction, Side }
 import ../../src/plans { Plan, PlannedChore, Planning }
-import ./ideas { Idea }
-import ./plan_merge { Part, Typed, TypedChore }
+import ./ideas
+import ./plan_merge
+import ./typed_plan { Part, TypedChore, TypedPlan, laid_out }
 
-pub fn typed_in(draft: Draft<Plan>) -> Typed {
-  Typed {
+pub fn typed_in(draft: Draft<Plan>) -> TypedPlan {
+  TypedPlan {
     side: draft.side.value() else 3,
     chores: draft.chores.map(chore => TypedChore {
       text: chore.text.text(),
@@ -23,25 +21,15 @@ pub fn limits_in(chore: Draft<PlannedChore>) -> Limits {
   chore.limits.value() else panic("limits are only ever set whole")
 }
 
-pub fn words_of(plan: Plan) -> Typed {
-  Typed {
-    side: plan.side,
-    chores: plan.chores.map(it => TypedChore { text: it.text, limits: it.limits }),
-    treats: plan.treats.map(it => Text(it)),
-  }
+pub fn starting_point(planning: Planning) -> TypedPlan {
+  planning.plan.map(plan => TypedPlan(plan)) else laid_out(planning.previous?.side else 3, [])
 }
 
-pub fn starting_point(planning: Planning) -> Typed {
-  planning.plan.map(words_of) else laid_out(planning.previous?.side else 3, [])
+fn displaced(before: TypedPlan, after: TypedPlan) -> List<Text> {
+  before.words().filter(text => not after.words().has(text))
 }
 
-fn all_words(typed: Typed) -> List<Text> { typed.chores.map(chore => chore.text) + typed.treats }
-
-fn displaced(before: Typed, after: Typed) -> List<Text> {
-  all_words(before).filter(text => not all_words(after).has(text))
-}
-
-pub fn retype(edit draft: Draft<Plan>, typed: Typed) -> List<Text> {
+pub fn retype(edit draft: Draft<Plan>, typed: TypedPlan) -> List<Text> {
   replaced = displaced(typed_in(draft), typed)
   draft.side.set(typed.side)
   draft.chores.clear()
@@ -58,9 +46,9 @@ pub fn retype(edit draft: Draft<Plan>, typed: Typed) -> List<Text> {
 
 // Those of the replaced words that a parent would have to think of again.
 pub fn lost_words(draft: Draft<Plan>, replaced: [Text], planning: Planning) -> List<Text> {
-  var at_hand = all_words(typed_in(draft)) + (ideas.chores + ideas.treats).map(idea => idea.text)
-  if planning.plan is some(saved) { at_hand += all_words(words_of(saved)) }
-  if planning.previous is some(previous) { at_hand += all_words(words_of(previous)) }
+  var at_hand = typed_in(draft).words() + (ideas.chores + ideas.treats).map(idea => idea.text)
+  if planning.plan is some(saved) { at_hand += TypedPlan(saved).words() }
+  if planning.previous is some(previous) { at_hand += TypedPlan(previous).words() }
   var lost = List<Text>()
   for text in replaced {
     if not (text.is_blank() or at_hand.has(text) or lost.has(text)) { lost.push(text) }
@@ -69,65 +57,7 @@ pub fn lost_words(draft: Draft<Plan>, replaced: [Text], planning: Planning) -> L
   lost
 }
 
-pub fn copy_from(edit draft: Draft<Plan>, plan: Plan) -> List<Text> {
-  retype(edit draft, words_of(plan))
-}
-
-pub fn resize(edit draft: Draft<Plan>, side: Side) -> List<Text> {
-  retype(edit draft, laid_out(side, [typed_in(draft)]))
-}
-
-// Gives each square and line the words from the first of `sources` that has that place.
-fn laid_out(side: Side, sources: [Typed]) -> Typed {
-  Typed {
-    side,
-    chores: grid.positions(side)
-      .map(
-        at => sources.filter_map(it => chore_at(it, at / side, at % side)).first()
-          else TypedChore { text: "" }
-      ),
-    treats: grid.lines(side).map(
-      line => Text(
-        sources.filter_map(it => treat_for(it, grid.direction(side, line))).first() else ""
-      )
-    ),
-  }
-}
-
-fn chore_at(typed: Typed, row: Int, column: Int) -> TypedChore? {
-  side = try typed.side_of_chores()
-  if row < side and column < side { typed.chores[row * side + column] } else { none }
-}
-
-fn treat_for(typed: Typed, direction: Direction) -> Text? {
-  side = try typed.side_of_treats()
-  typed.treats[try grid.lines(side).first_where(line => grid.direction(side, line) == direction)]
-}
-
-pub fn fill_blanks(edit draft: Draft<Plan>, seed: u64) {
-  var typed = typed_in(draft)
-  var texts = typed.chores.map(chore => chore.text)
-  fill_from(edit texts, ideas.chores, seed)
-  for at, text in texts { typed.chores[at].text = text }
-  fill_from(edit typed.treats, ideas.treats, seed)
-  _ = retype(edit draft, typed)
-}
-
-fn fill_from(edit texts: List<Text>, among: [Idea], seed: u64) {
-  var unused = among.filter(idea => not texts.has(idea.text)), dice = random.new(seed)
-  dice.shuffle(edit unused)
-  for edit text in texts {
-    if text.is_blank() and unused.pop() is some(idea) { text = idea.text }
-  }
-}
-
-pub fn shuffle(edit draft: Draft<Plan>, seed: u64) {
-  var typed = typed_in(draft), dice = random.new(seed)
-  dice.shuffle(edit typed.chores)
-  _ = retype(edit draft, typed)
-}
-
-pub fn use_theirs(edit draft: Draft<Plan>, part: Part, theirs: Typed) -> List<Text> {
+pub fn use_theirs(edit draft: Draft<Plan>, part: Part, theirs: TypedPlan) -> List<Text> {
   chosen = typed_in(draft).with_part(part, theirs)
   typed = laid_out(theirs.side, [chosen, theirs])
   _ = retype(edit draft, typed)
@@ -135,8 +65,8 @@ pub fn use_theirs(edit draft: Draft<Plan>, part: Part, theirs: Typed) -> List<Te
 }
 
 // Keeps the draft fit to save, whatever the rest of the family has done meanwhile.
-pub fn keep_up(edit draft: Draft<Plan>, edit base: Typed, planning: Planning) -> List<Text> {
-  saved = words_of(planning.plan else return [])
+pub fn keep_up(edit draft: Draft<Plan>, edit base: TypedPlan, planning: Planning) -> List<Text> {
+  saved = TypedPlan(planning.plan else return [])
   var mine = typed_in(draft)
   if not planning.fixed_chores.is_empty() { mine.side = saved.side }
   plan_merge.take_in(edit base, edit mine, saved)

@@ -1,26 +1,7 @@
 // Brings another parent's saved changes into a plan that's being edited. `base` is the saved plan
 // as far as `mine` has taken it in, and `theirs` is the saved plan as it is now.
-import ../../share/chore_limits { Limits }
 import ../../share/grid { Side }
-
-// A plan whose words may be blank or too long. Its size and its two lists are merged separately, so
-// a list's length needn't match the size.
-pub data Typed { side: Side, chores: List<TypedChore>, treats: List<Text> }
-pub data TypedChore { text: Text, limits: Limits = Limits {} }
-
-pub fn Typed.side_of_chores(self) -> Side? {
-  grid.sides.first_where(side => grid.square_count(side) == @chores.size)
-}
-
-pub fn Typed.side_of_treats(self) -> Side? {
-  grid.sides.first_where(side => grid.line_count(side) == @treats.size)
-}
-
-// A list that can't be merged is asked about whole, since half of a shuffle would lose chores.
-pub table Part | label: Str {
-  chores       | "Chores"
-  treats       | "Treats"
-}
+import ./typed_plan { Part, TypedChore, TypedPlan }
 
 // Returns a list with both parents' changes, or none if they can't both be kept.
 fn merged<T: Equal + Copy + Owned>(base: List<T>, mine: List<T>, theirs: List<T>) -> List<T>? {
@@ -54,7 +35,7 @@ fn merged<T: Equal + Copy + Owned>(base: List<T>, mine: List<T>, theirs: List<T>
 }
 
 // Takes in each list that can be merged. `base` stays behind in one that can't.
-pub fn take_in(edit base: Typed, edit mine: Typed, theirs: Typed) {
+pub fn take_in(edit base: TypedPlan, edit mine: TypedPlan, theirs: TypedPlan) {
   if mine.side != base.side and mine.side != theirs.side { return }
   (base.side, mine.side) = (theirs.side, theirs.side)
   if merged(base.chores, mine.chores, theirs.chores) is some(both) {
@@ -67,50 +48,42 @@ pub fn take_in(edit base: Typed, edit mine: Typed, theirs: Typed) {
 }
 
 // The lists that haven't been taken in.
-pub fn clashes(base: Typed, theirs: Typed) -> List<Part> {
+pub fn clashes(base: TypedPlan, theirs: TypedPlan) -> List<Part> {
   Part.all.filter(part => match part {
     :chores => base.chores != theirs.chores
     :treats => base.treats != theirs.treats
   })
 }
 
-// This plan, with the other's size and one of its lists.
-pub fn Typed.with_part(self, part: Part, other: Typed) -> Typed {
-  match part {
-    :chores => Typed { ..self, side: other.side, chores: other.chores }
-    :treats => Typed { ..self, side: other.side, treats: other.treats }
-  }
-}
-
 // What a plan has in one place. A square or a line is named alike at every size.
 pub type Entry = size(Side) | chore(place: Text, chore: TypedChore) | treat(line: Text, treat: Text)
 
-fn Typed.entries(self, part: Part) -> List<Entry> {
-  var entries: List<Entry> = [:size(@side)]
-  if part is :chores and @side_of_chores() is some(side) {
-    for at, chore in @chores { entries.push(:chore(grid.square_name(side, at), chore)) }
+fn entries_of(plan: TypedPlan, part: Part) -> List<Entry> {
+  var entries: List<Entry> = [:size(plan.side)]
+  if part is :chores and plan.side_of_chores() is some(side) {
+    for at, chore in plan.chores { entries.push(:chore(grid.square_name(side, at), chore)) }
   }
 
-  if part is :treats and @side_of_treats() is some(side) {
-    for line, treat in @treats { entries.push(:treat(grid.line_name(side, line), treat)) }
+  if part is :treats and plan.side_of_treats() is some(side) {
+    for line, treat in plan.treats { entries.push(:treat(grid.line_name(side, line), treat)) }
   }
 
   entries
 }
 
-pub fn changes(before: Typed, after: Typed, part: Part) -> List<Entry> {
-  earlier = before.entries(part)
-  after.entries(part).filter(entry => not earlier.has(entry))
+pub fn changes(before: TypedPlan, after: TypedPlan, part: Part) -> List<Entry> {
+  earlier = entries_of(before, part)
+  entries_of(after, part).filter(entry => not earlier.has(entry))
 }
 
 // The saved changes that keeping this list of mine would undo.
-pub fn undone(base: Typed, mine: Typed, theirs: Typed, part: Part) -> List<Entry> {
-  kept = mine.entries(part)
+pub fn undone(base: TypedPlan, mine: TypedPlan, theirs: TypedPlan, part: Part) -> List<Entry> {
+  kept = entries_of(mine, part)
   changes(base, theirs, part).filter(entry => not kept.has(entry))
 }
 
 // The changes since `told`, apart from those that a question lists.
-pub fn news(told: Typed, base: Typed, mine: Typed, theirs: Typed) -> List<Entry> {
+pub fn news(told: TypedPlan, base: TypedPlan, mine: TypedPlan, theirs: TypedPlan) -> List<Entry> {
   asked = Part.all.flat_map(part => undone(base, mine, theirs, part))
   var found = List<Entry>()
   for entry in Part.all.flat_map(part => changes(told, theirs, part)) {

@@ -1,12 +1,11 @@
 // Where a parent fills in a week's chores and treats.
 import calls { Edit }
 import editing { Draft }
-import icons { Icon }
 import router
 import time { Date }
 import widgets/combobox
 import ../../share/chore_limits { Limits }
-import ../../share/grid { Side }
+import ../../share/grid
 import ../../src/board { Label }
 import ../../src/plans { Plan, PlannedChore }
 import ../../src/shown { KnownChild }
@@ -18,7 +17,9 @@ import ./limits_dialog { LimitsDialog }
 import ./line_icon { LineIcon }
 import ./plan_drafts
 import ./plan_merge { Entry }
+import ./plan_shortcuts { Shortcuts }
 import ./their_changes { Clash, TheirChanges }
+import ./typed_plan { TypedPlan }
 import ./week_words
 
 view PlanScreen(week: Date) at "/plan/{week}" in FamilyLayout {
@@ -30,7 +31,7 @@ view PlanScreen(week: Date) at "/plan/{week}" in FamilyLayout {
   var draft = Draft<Plan>.blank().preset((edit new) => _ = plan_drafts.retype(edit new, @opened))
 
   live mine = plan_drafts.typed_in(@draft)
-  live theirs = @planning.plan.map(plan_drafts.words_of) else @opened
+  live theirs = @planning.plan.map(plan => TypedPlan(plan)) else @opened
   var base = @theirs             // as far as the draft has taken it in
   var told = @theirs             // as far as this parent knows of it
   var news: List<Entry>? = none  // since a press was stopped
@@ -87,7 +88,11 @@ view PlanScreen(week: Date) at "/plan/{week}" in FamilyLayout {
     }
   >
     if @planning.fixed_chores.is_empty() {
-      <Shortcuts draft={edit @draft} previous={@planning.previous} on.replace={@replaced += value}/>
+      <Shortcuts
+        mine={@mine}
+        previous={@planning.previous}
+        on.change={@replaced += plan_drafts.retype(edit @draft, value)}
+      />
     } else {
       <p class="alert">
         "The children have begun. Claimed chores, their limits and won treats stay as they are."
@@ -213,35 +218,6 @@ view ChoreFields(
     />
   }
 }
-
-view Shortcuts(edit draft: Draft<Plan>, previous: Plan?, on.replace: List<Text>) {
-  <div class="row">
-    <div class="segmented" role="group" aria-label="Size">
-      for side in grid.sides {
-        <button
-          type="button"
-          aria-pressed={@draft.side.value() == side}
-          on.click={on.replace(plan_drafts.resize(edit @draft, side))}
-        >
-          "{side} × {side}"
-        </button>
-      }
-    </div>
-    if previous is some(plan) {
-      <button type="button" on.click={on.replace(plan_drafts.copy_from(edit @draft, plan))}>
-        <Icon name={icons.history}/>"Copy the last board"
-      </button>
-    }
-    <button type="button" on.click={plan_drafts.fill_blanks(edit @draft, new_seed())}>
-      <Icon name={icons.sparkles}/>"Fill the blanks with ideas"
-    </button>
-    <button type="button" on.click={plan_drafts.shuffle(edit @draft, new_seed())}>
-      <Icon name={icons.shuffle}/>"Shuffle"
-    </button>
-  </div>
-}
-
-fn new_seed() -> u64 { u64(Random.below(1 << 40)) }
 
 // A field that wraps its one line, and suggests ideas as it's typed in.
 view IdeaField(edit text: Draft<Label>, among: [Idea], ...textarea) {

@@ -1,7 +1,8 @@
 // What the planner says when another parent has saved the board meanwhile.
 import ../../src/shown { KnownChild }
 import ./limit_words
-import ./plan_merge { Entry, Part }
+import ./plan_merge { Entry }
+import ./typed_plan { Part }
 
 pub view TheirChanges(changes: List<Entry>, children: List<KnownChild>, ...div) {
   <div class="alert warning their-changes" role="alert" tabindex="-1" ...>
