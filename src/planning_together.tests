@@ -156,7 +156,7 @@ test "a planner that was out of touch needs two presses, even if the other's pla
   })
 }
 
-test "the other's change comes in without moving the cursor, or being listed as lost" {
+test "the other's change comes in without moving the cursor, or being listed as displaced" {
   set_time_limit(2m)
   play(() => {
     Foursome { mom, dad, .. } = the_foursome()
@@ -167,7 +167,7 @@ test "the other's change comes in without moving the cursor, or being listed as 
     let_screens_catch_up()
     tab.press("o")
     expect tab.value("Row 3, column 3") == "Mop" and tab.value("Row 1, column 1") == "Dust"
-    expect tab.count(css(".set-aside")) == 0
+    expect tab.count(css(".displaced")) == 0
   })
 }
 

@@ -102,6 +102,15 @@ test "a chore that's too long is explained, and stays to be mended" with test_ta
   })
 }
 
+test "a blank chore is explained in the same words" with test_tabs {
+  play(() => {
+    tab = planner_of(the_parkers().mom)
+    tab.type("Row 1, column 1", "")
+    tab.click("Save the board")
+    expect tab.texts(css(".field-error")) == ["Fill this in, with up to 40 characters."]
+  })
+}
+
 test "if a child claims a square while a parent is editing, the rest can still be saved"
     with test_tabs {
   play(() => {
@@ -128,9 +137,9 @@ test "a chore that's typed where a smaller board has no room is still shown" wit
     tab.type("Treat for Row 4", "Circus")
     tab.click("Fill the blanks with ideas")
     tab.click("3 × 3")
-    expect tab.texts(css(".set-aside")) == ["No longer on the board: “Polish the tuba”, “Circus”"]
+    expect tab.texts(css(".displaced")) == ["No longer on the board: “Polish the tuba”, “Circus”"]
     tab.type("Row 1, column 1", "Polish the tuba")
-    expect tab.texts(css(".set-aside")) == ["No longer on the board: “Circus”"]
+    expect tab.texts(css(".displaced")) == ["No longer on the board: “Circus”"]
   })
 }
 

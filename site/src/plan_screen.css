@@ -1,5 +1,5 @@
 .planner { max-width: none }
-.set-aside { overflow-wrap: anywhere }
+.displaced { overflow-wrap: anywhere }
 .parts { display: grid; gap: 1rem; align-items: start }
 .chores { display: grid; grid-template-columns: repeat(var(--side), minmax(0, 1fr)); gap: .5rem }
 .chore { display: grid; align-content: start; gap: .25rem; min-height: 7rem; padding: .7rem .4rem; border-radius: 1rem; background: var(--muted); text-align: center }

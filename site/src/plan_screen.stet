@@ -1,4 +1,5 @@
-// Where a parent fills in a week's chores and treats.
+// Where a parent fills in a week's chores and treats. plan_state.stet has the rules for saving
+// them.
 import calls { Edit }
 import editing { Draft }
 import router
@@ -16,8 +17,8 @@ import ./limit_words { BriefLimits }
 import ./limits_dialog { LimitsDialog }
 import ./line_icon { LineIcon }
 import ./plan_drafts
-import ./plan_merge { Entry }
 import ./plan_shortcuts { Shortcuts }
+import ./plan_state { PlanState }
 import ./their_changes { Clash, TheirChanges }
 import ./typed_plan { TypedPlan }
 import ./week_words
@@ -27,38 +28,33 @@ view PlanScreen(week: Date) at "/plan/{week}" in FamilyLayout {
 
   // A form that follows a saved value takes a whole list for one change. So this one is only given
   // the plan that it opens on, and `keep_up` brings in the rest.
-  var opened = plan_drafts.starting_point(@planning)
-  var draft = Draft<Plan>.blank().preset((edit new) => _ = plan_drafts.retype(edit new, @opened))
+  var opened = plan_state.starting_point(@planning)
+  var draft = Draft<Plan>.blank().preset((edit new) => plan_drafts.retype(edit new, @opened))
+  var state = PlanState(@opened)
 
   live mine = plan_drafts.typed_in(@draft)
   live theirs = @planning.plan.map(plan => TypedPlan(plan)) else @opened
-  var base = @theirs             // as far as the draft has taken it in
-  var told = @theirs             // as far as this parent knows of it
-  var news: List<Entry>? = none  // since a press was stopped
-  live has_changes = @mine != @base
-
-  var replaced: List<Text> = []
-  live lost = plan_drafts.lost_words(@draft, @replaced, @planning).map(text => "“{text}”")
+  live displaced = @state.displaced_to_list(@mine, @planning).map(text => "“{text}”")
   live side = @mine.side
+
+  // A call in the form's handler would let the browser's "This is required." come before our words.
+  live may_save = @state.may_save(@theirs)
 
   task keep_up {
     restart on @planning, @draft
 
-    overwritten = plan_drafts.keep_up(edit @draft, edit @base, @planning)
-    @replaced += overwritten
-    if not @has_changes { @told = @base }
+    @state.keep_up(edit @draft, @planning)
   }
 
   // Save and Cancel aren't asked about, since they leave by code.
   task guard_changes {
-    run while @has_changes
+    run while @state.has_changes(@mine)
 
     await router.ask_before_leaving("Leave without saving the board?")
   }
 
-  fn show_their_changes() {
-    @news = plan_merge.news(@told, @base, @mine, @theirs)
-    @told = @theirs
+  fn stop_save() {
+    @state.stop_save(@mine, @theirs)
     Window.focus("their-changes")
     Window.scroll_to("their-changes")
   }
@@ -68,7 +64,7 @@ view PlanScreen(week: Date) at "/plan/{week}" in FamilyLayout {
     _ = await Server.plans.save(week, Edit.of(@planning.plan, some(plan))) catch error {
       if error.code != "changed_elsewhere" { fail error }
       await next_draw()  // The refusal has brought the newer plan, for `keep_up` to take in.
-      show_their_changes()
+      stop_save()
       return
     }
 
@@ -83,24 +79,22 @@ view PlanScreen(week: Date) at "/plan/{week}" in FamilyLayout {
     class="planner"
     edits={edit @draft}
     key={week}
-    on.submit={
-      if @told == @theirs and @base == @theirs { await save(form) } else { show_their_changes() }
-    }
+    on.submit={if @may_save { await save(form) } else { stop_save() }}
   >
     if @planning.fixed_chores.is_empty() {
       <Shortcuts
         mine={@mine}
         previous={@planning.previous}
-        on.change={@replaced += plan_drafts.retype(edit @draft, value)}
+        on.change={@state.use_shortcut(edit @draft, value)}
       />
     } else {
       <p class="alert">
         "The children have begun. Claimed chores, their limits and won treats stay as they are."
       </p>
     }
-    if not @lost.is_empty() {
-      <p class="alert warning set-aside" role="alert">
-        "No longer on the board: {@lost.join(", ")}"
+    if not @displaced.is_empty() {
+      <p class="alert warning displaced" role="alert">
+        "No longer on the board: {@displaced.join(", ")}"
       </p>
     }
     <div class="parts">
@@ -147,15 +141,15 @@ view PlanScreen(week: Date) at "/plan/{week}" in FamilyLayout {
       <button type="button" on.click={router.push("/week/{week}")}>"Cancel"</button>
       <button class="primary">"Save the board"</button>
     </footer>
-    if @news is some(changes) {
+    if @state.news is some(changes) {
       <TheirChanges id="their-changes" changes={changes} children={@planning.children}/>
-      for part in plan_merge.clashes(@base, @theirs) {
+      for part in @state.clashes(@theirs) {
         <Clash
           part={part}
-          undone={plan_merge.undone(@base, @mine, @theirs, part)}
+          undone={@state.undone(@mine, @theirs, part)}
           children={@planning.children}
-          on.keep_mine={@base = @base.with_part(part, @theirs)}
-          on.use_theirs={@replaced += plan_drafts.use_theirs(edit @draft, part, @theirs)}
+          on.keep_mine={@state.keep_mine(@theirs, part)}
+          on.use_theirs={@state.use_theirs(edit @draft, @theirs, part)}
         />
       }
     }

@@ -33,7 +33,7 @@ pub table Part | label: Str {
 }
 
 // This plan, with the other's size and one of its lists.
-pub fn TypedPlan.with_part(self, part: Part, other: TypedPlan) -> TypedPlan {
+pub fn TypedPlan.with_part(take self, part: Part, other: TypedPlan) -> TypedPlan {
   match part {
     :chores => TypedPlan { ..self, side: other.side, chores: other.chores }
     :treats => TypedPlan { ..self, side: other.side, treats: other.treats }
