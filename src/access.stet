@@ -1,5 +1,8 @@
 // Who may see and do what. Saved rows are private, so queries and mutations get them from here, and
 // don't test the user themselves.
+//
+// Each function here that reads or saves a row has a `prove identical` step. It shows the proofs of
+// `State.rules` which two rows they're comparing, so that a mutation needs no steps of its own.
 import calls
 import time { Date }
 import server/backend { User }
@@ -115,7 +118,9 @@ pub fn Viewer.weeks(self, db: State) -> List<Date> {
 
 pub fn Viewer.find_board(self, db: State, week: Date) -> Board? {
   stored = try db.boards.get((@reader.owner, week))
-  stored.read(@reader) else panic("a board is saved under its own family's id")
+  found = stored.read(@reader) else panic("a board is saved under its own family's id")
+  prove identical(db.board_at(@reader.owner, week), some(found))
+  found
 }
 
 pub fn Viewer.board(self, db: State, week: Date) -> Board {
@@ -123,7 +128,9 @@ pub fn Viewer.board(self, db: State, week: Date) -> Board {
 }
 
 pub fn Viewer.save_board(self, edit db: State, week: Date, take changed: Board) {
+  spec kept = changed
   db.boards.put((@reader.owner, week), Private(@reader.owner, changed))
+  prove identical(db.board_at(@reader.owner, week), some(kept))
 }
 
 // The week of the board on which a child holds a square, if they do.

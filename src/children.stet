@@ -204,16 +204,13 @@ fn free_square_of(edit db: State, viewer: Viewer, child_id: Str, week: Date, now
     role: viewer.role,
   })
 
-  prove identical(db.board_at(viewer.family_id(), week), some(saved))
   prove every child: Text {
     if state.has_holder(freed.squares, child) { state.has_holder(saved.squares, child) }
   }
 
   prove every at in 0..saved.squares.size { freed.done_by(at) == saved.done_by(at) }
   prove every line: Int { freed.is_won(line) == saved.is_won(line) }
-  spec kept = freed
   viewer.save_board(edit db, week, freed)
-  prove identical(db.board_at(viewer.family_id(), week), some(kept)) by { unfold Viewer.save_board }
 }
 
 fn check_is_free(tx: Tx, username: Username, except_for: Str? = none) {

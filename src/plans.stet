@@ -71,11 +71,7 @@ export mutation save(
   check_children(viewer.family, plan)
   next = planned(saved, plan)
 
-  // These steps show the proofs of `State.rules` which two boards they're comparing.
-  prove identical(db.board_at(viewer.family_id(), week), saved)
-  spec kept = next
   viewer.save_board(edit db, week, next)
-  prove identical(db.board_at(viewer.family_id(), week), some(kept))
 
   plan
 }

@@ -95,11 +95,9 @@ fn make_move(
   next = moves.make(saved, position, move, viewer.turn(db, week, now), note)
   seen.check_unchanged(shown.square(viewer.family, week, saved, position))
 
-  // These steps show the proofs of `State.rules` which two boards they're comparing.
-  prove identical(db.board_at(viewer.family_id(), week), some(saved))
   spec kept = next
   viewer.save_board(edit db, week, next)
-  prove identical(db.board_at(viewer.family_id(), week), some(kept))
+  prove identical(viewer.find_board(db, week), some(kept))  // for the first claim above
 
   // Whoever gains a square by this move, which may not be the mover, holds none in another week.
   prove every child: Text {

@@ -40,11 +40,7 @@ export mutation set_given(user: User, edit db: State, seen: Seen<ShownLine>, is_
   next = with_given(saved, number, is_given)
   seen.check_unchanged(shown.line(viewer.family, week, saved, number))
 
-  // These steps show the proofs of `State.rules` which two boards they're comparing.
-  prove identical(db.board_at(viewer.family_id(), week), some(saved))
-  spec kept = next
   viewer.save_board(edit db, week, next)
-  prove identical(db.board_at(viewer.family_id(), week), some(kept))
 }
 
 fn with_given(saved: Board, line: Size, is_given: Bool) -> Board {
