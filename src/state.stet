@@ -73,10 +73,13 @@ pub State is saved_state.Stored {
   keeps_jobs = true
 
   // This runs after every change, whichever mutation made it. If a rule is broken, nothing is
-  // saved.
+  // saved. It's one long list because each `proved require` has to be in this very function, to be
+  // proved of the mutations. In a helper, it would have to hold for any two states at all.
   fn rules(before: State, after: State, edit tx: saved_state.Tx) {
-    State { families, boards } = after
+    State { families: _, boards: _ } = after  // A new table won't compile until it's listed here.
     (user_id, now) = (copy tx.user_id, tx.now)
+
+    // ## Families
 
     kept_family = tx.keeps_rule(
       "only a parent changes their family, or invites someone into it",
@@ -96,15 +99,7 @@ pub State is saved_state.Stored {
     )
     proved require kept_parents
 
-    // A parent can set their child's password, so listing another's account would take it over.
-    has_own_accounts = families.all_changes(before.families, (_, old_row, new_row) => {
-      (was, some(changed)) = (opened(old_row), opened(new_row)) else return true
-      changed.players().all(
-        child => was?.players().first_where(it => it.id == child.id)?.username == child.username
-          or tx.members.by_name(child.username)?.id == child.id
-      )
-    })
-
+    has_own_accounts = children_have_their_own_accounts(before, after, tx)
     tx.guard_rule("a child's account is the one that has their username", has_own_accounts)
 
     kept_children = tx.keeps_rule(
@@ -133,12 +128,11 @@ pub State is saved_state.Stored {
 
     kept_no_strays = tx.keeps_rule(
       "a family's boards are deleted with it",
-      families.all_changes(
-        before.families,
-        (id, _, new_row) => new_row is not none or boards.count_under(id) == 0,
-      ),
+      boards_go_with_their_family(before, after),
     )
     proved require kept_no_strays
+
+    // ## Boards
 
     kept_plans = tx.keeps_rule(
       "only a parent changes the chores, limits and treats",
@@ -193,35 +187,27 @@ pub State is saved_state.Stored {
     )
     proved require kept_treats
 
-    is_claimed_in_time = boards.all_changes(before.boards, ((id, week), old_row, new_row) => {
-      not fair_play.takes_a_square(opened(old_row), opened(new_row))
-        or (opened(before.families.get(id)) is some(owners) and week == owners.this_week(now))
-    })
-
-    kept_claim_week =
-      tx.keeps_rule("a square is only claimed on this week's board", is_claimed_in_time)
+    kept_claim_week = tx.keeps_rule(
+      "a square is only claimed on this week's board",
+      claims_are_on_this_weeks_board(before, after, now),
+    )
     proved require kept_claim_week
 
-    is_claimed_on_its_day = boards.all_changes(before.boards, ((id, _), old_row, new_row) => {
-      not fair_play.takes_a_square(opened(old_row), opened(new_row))
-        or (opened(before.families.get(id)) is some(owners)
-          and fair_play.claims_are_on(owners.weekday(now), opened(old_row), opened(new_row)))
-    })
-
-    kept_claim_day =
-      tx.keeps_rule("a square is only claimed on one of its days", is_claimed_on_its_day)
+    kept_claim_day = tx.keeps_rule(
+      "a square is only claimed on one of its days",
+      claims_are_on_their_days(before, after, now),
+    )
     proved require kept_claim_day
 
-    is_planned_in_time = boards.all_changes(before.boards, ((id, week), old_row, new_row) => {
-      (new_row is none and not families.has(id))
-        or not fair_play.changes_the_plan(opened(old_row), opened(new_row))
-        or (opened(before.families.get(id)) is some(owners) and owners.can_plan(week, now))
-    })
-
-    kept_plan_week = tx.keeps_rule("only this week and next are planned", is_planned_in_time)
+    kept_plan_week = tx.keeps_rule(
+      "only this week and next are planned",
+      plans_are_for_this_week_or_next(before, after, now),
+    )
     proved require kept_plan_week
   }
 }
+
+// ## The rules about families
 
 // Whether `rule` holds for each family that has been added, changed or deleted.
 fn families_follow(
@@ -236,6 +222,26 @@ fn families_follow(
   })
 }
 
+// A parent can set their child's password, so listing another's account would take it over.
+fn children_have_their_own_accounts(before: State, after: State, tx: saved_state.Tx) -> Bool {
+  after.families.all_changes(before.families, (_, old_row, new_row) => {
+    (was, some(changed)) = (opened(old_row), opened(new_row)) else return true
+    changed.players().all(
+      child => was?.players().first_where(it => it.id == child.id)?.username == child.username
+        or tx.members.by_name(child.username)?.id == child.id
+    )
+  })
+}
+
+fn boards_go_with_their_family(before: State, after: State) -> Bool {
+  after.families.all_changes(
+    before.families,
+    (id, _, new_row) => new_row is not none or after.boards.count_under(id) == 0,
+  )
+}
+
+// ## The rules about boards
+
 // Whether `rule` holds for each board that has been added, changed or removed. A board that goes
 // along with its family is let off.
 fn boards_follow(before: State, after: State, user_id: Str, rule: fn(BoardChange) -> Bool) -> Bool {
@@ -246,8 +252,41 @@ fn boards_follow(before: State, after: State, user_id: Str, rule: fn(BoardChange
   })
 }
 
-// Steps in access.stet use this to show the proofs of `State.rules` which families they're
-// comparing.
+fn claims_are_on_this_weeks_board(before: State, after: State, now: Moment) -> Bool {
+  after.boards.all_changes(before.boards, ((id, week), old_row, new_row) => {
+    not fair_play.takes_a_square(opened(old_row), opened(new_row))
+      or (opened(before.families.get(id)) is some(owners) and week == owners.this_week(now))
+  })
+}
+
+fn claims_are_on_their_days(before: State, after: State, now: Moment) -> Bool {
+  after.boards.all_changes(before.boards, ((id, _), old_row, new_row) => {
+    not fair_play.takes_a_square(opened(old_row), opened(new_row))
+      or (opened(before.families.get(id)) is some(owners)
+        and fair_play.claims_are_on(owners.weekday(now), opened(old_row), opened(new_row)))
+  })
+}
+
+fn plans_are_for_this_week_or_next(before: State, after: State, now: Moment) -> Bool {
+  after.boards.all_changes(before.boards, ((id, week), old_row, new_row) => {
+    (new_row is none and not after.families.has(id))
+      or not fair_play.changes_the_plan(opened(old_row), opened(new_row))
+      or (opened(before.families.get(id)) is some(owners) and owners.can_plan(week, now))
+  })
+}
+
+fn State.role_in(self, family_id: Str, user_id: Str) -> Role? {
+  opened(@families.get(family_id))?.role_of(user_id)
+}
+
+// This is only for the rules, and a claim in main.stet keeps it that way.
+fn opened<T: Copy + Owned>(row: Private<T>?) -> T? {
+  stored = try row
+  stored.read(private_rows.read_as(stored.owner))
+}
+
+// ## What the proofs speak of
+
 pub spec fn State.family_at(self, id: Text) -> Family? { opened(@families.row(id)) }
 
 pub spec fn State.board_at(self, family_id: Text, week: Date) -> Board? {
@@ -303,14 +342,4 @@ pub spec fn State.has_harmless_move(
     and every child: Text {
       if @holds_in(family_id, week, child) { before.holds_in(family_id, week, child) }
     }
-}
-
-fn State.role_in(self, family_id: Str, user_id: Str) -> Role? {
-  opened(@families.get(family_id))?.role_of(user_id)
-}
-
-// This is only for the rules, and a claim in main.stet keeps it that way.
-fn opened<T: Copy + Owned>(row: Private<T>?) -> T? {
-  stored = try row
-  stored.read(private_rows.read_as(stored.owner))
 }
