@@ -1,48 +1,29 @@
 // Children's accounts. A child needs no email address, since a parent chooses their username and
 // password.
 import calls { Edit, Seen }
-import time { Date }
 import unicode
 import server/backend { After, Password, Tx, User }
 import server/members { PasswordHash }
-import ../share/chore_limits { Limits }
 import ./access { Viewer }
 import ./child_accounts
-import ./fair_play { BoardChange }
 import ./family { Child, Family, Profile, Username }
+import ./held_squares { HeldSquare }
 import ./membership
-import ./moves
-import ./shown { KnownChild, ShownSquare }
 import ./state { database, State }
-import ./tiles { Timing }
-import ./weeks
 
 // The page passes this back to remove a child, so nobody frees a square that they weren't told of.
 pub data ListedChild { key id: Text, profile: Profile, username: Username, held: HeldSquare? }
 
-// The parts of a Tile that say what freeing it would do.
-pub data HeldSquare {
-  square: ShownSquare,
-  limits: Limits,
-  chosen: List<KnownChild>,
-  timing: Timing,
-}
-
 pub fn listed(db: State, viewer: Viewer, now: Moment, child: Child) -> ListedChild {
   claim if succeeds {
-    weeks.names_the_square(result.held?.square, db, viewer, child.id)
+    held_squares.names_the_square(result.held?.square, db, viewer, child.id)
   }
 
   ListedChild {
     id: child.id,
     profile: child.profile,
     username: child.username,
-    held: weeks.tile_held_by(db, viewer, now, child.id).map(tile => HeldSquare {
-      square: tile.square,
-      limits: tile.limits,
-      chosen: tile.chosen,
-      timing: tile.timing,
-    }),
+    held: held_squares.held_by(db, viewer, now, child.id),
   }
 }
 
@@ -136,14 +117,16 @@ export mutation remove(user: User, edit db: State, edit tx: Tx, seen: Seen<Liste
 
   claim if succeeds {
     access.find_viewer(old db, user) is some(parent)
-      and weeks.names_the_square(seen.value.held?.square, old db, parent, seen.value.id)
+      and held_squares.names_the_square(seen.value.held?.square, old db, parent, seen.value.id)
   }
 
   viewer = access.parent(db, user)
   id = seen.value.id
   own = viewer.own_child(id)
   seen.check_unchanged(listed(db, viewer, tx.now, own.child()))
-  if viewer.week_held_by(db, id) is some(week) { free_square_of(edit db, viewer, id, week, tx.now) }
+  if viewer.week_held_by(db, id) is some(week) {
+    held_squares.free_square_of(edit db, viewer, id, week, tx.now)
+  }
 
   var changed = copy viewer.family
   changed.children[own.at] = Child { ..own.child(), has_left: true, can_return: true }
@@ -183,34 +166,6 @@ ReturningChild is backend.Change {
     viewer.save_family(edit db, changed)
     child_accounts.change(edit tx, own, :reopen(@username, @password))
   }
-}
-
-fn free_square_of(edit db: State, viewer: Viewer, child_id: Str, week: Date, now: Moment) {
-  claim if succeeds { db.has_same_wins(old db) }
-
-  // These spare the proofs of `State.rules` from looking inside.
-  claim identical(db.families, (old db).families)
-  claim if succeeds {
-    db.has_harmless_move(old db, viewer.family_id(), week, viewer.id, viewer.role)
-  }
-
-  saved = viewer.board(db, week)
-  position = saved.held_by(child_id) else panic("the index says that they hold one")
-  freed = moves.make(saved, position, :release, viewer.turn(db, week, now))
-  prove fair_play.is_fair(BoardChange {
-    before: saved,
-    after: freed,
-    user_id: viewer.id,
-    role: viewer.role,
-  })
-
-  prove every child: Text {
-    if state.has_holder(freed.squares, child) { state.has_holder(saved.squares, child) }
-  }
-
-  prove every at in 0..saved.squares.size { freed.done_by(at) == saved.done_by(at) }
-  prove every line: Int { freed.is_won(line) == saved.is_won(line) }
-  viewer.save_board(edit db, week, freed)
 }
 
 fn check_is_free(tx: Tx, username: Username, except_for: Str? = none) {

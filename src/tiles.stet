@@ -10,15 +10,20 @@ import ./shown { KnownChild, ShownSquare }
 
 pub data Tile {
   square: ShownSquare,
-  limits: Limits,
-  chosen: List<KnownChild>,  // the children whom those limits name
-  timing: Timing,
+  terms: Terms,
   is_locked: Bool,  // It's free, but its limits keep the child who is looking from it.
   is_in_won_line: Bool,
   moves: List<Move>,
   why_not: Text?,  // for a child who can't have a free square, or a parent who can't send one back
   finishes: List<Finish>,
   best_winners: Winners?,  // those who would win the most of those lines, if there are any
+}
+
+// Who can claim a square and when, if it's free or once it's freed.
+pub data Terms {
+  limits: Limits,
+  chosen: List<KnownChild>,  // the children whom those limits name
+  timing: Timing,
 }
 
 // When a square can be claimed, once it's free. With `too_late`, it's then missed.
@@ -47,8 +52,8 @@ pub fn tile(owners: Family, turn: Turn, week: Date, saved: Board, position: Size
     result.moves.has(move) == (moves.refusal(saved, position, move, turn) is none)
   }
 
-  claim (result.timing is :too_late) == (turn.is_this_week and not has_day_left)
-  claim (result.timing is :today) == (turn.is_this_week and its_limits.is_on(turn.today))
+  claim (result.terms.timing is :too_late) == (turn.is_this_week and not has_day_left)
+  claim (result.terms.timing is :today) == (turn.is_this_week and its_limits.is_on(turn.today))
   claim if result.is_locked { not result.moves.has(:claim) }
 
   // Each line that's at stake is listed once, and no other is.
@@ -93,6 +98,7 @@ pub fn tile(owners: Family, turn: Turn, week: Date, saved: Board, position: Size
   }
 
   Square { limits, progress, .. } = saved.squares[position]
+  chosen = owners.children.filter(child => limits.children?.has(child.id) == true)
   timing = timing_of(limits, turn)
   offered = Move.all.filter(move => moves.refusal(saved, position, move, turn) is none)
   may_want = turn.role is :child and progress is :open
@@ -100,11 +106,7 @@ pub fn tile(owners: Family, turn: Turn, week: Date, saved: Board, position: Size
   lines = lines_at_stake(saved, position, timing is :today | :later)
   Tile {
     square: shown.square(owners, week, saved, position),
-    limits,
-    chosen: owners.children
-      .filter(child => limits.children?.has(child.id) == true)
-      .map(child => KnownChild(child)),
-    timing,
+    terms: Terms { limits, chosen: chosen.map(child => KnownChild(child)), timing },
     is_locked: may_want and (not limits.is_for(turn.user_id) or timing is :later | :too_late),
     is_in_won_line: saved.is_in_won_line(position),
     moves: offered,

@@ -7,8 +7,9 @@ import ../share/prospects { Outlook }
 import ./access { Viewer }
 import ./board { Board }
 import ./family { Family }
+import ./held_squares
 import ./moves { Turn }
-import ./shown { ShownLine, ShownSquare, Tally }
+import ./shown { ShownLine, Tally }
 import ./state { State }
 import ./tiles { Tile }
 
@@ -72,29 +73,7 @@ fn shown_board(owners: Family, turn: Turn, week: Date, saved: Board) -> ShownBoa
 // A child's own square, or for a parent, all those that are ready to check.
 fn in_hand(db: State, viewer: Viewer, now: Moment) -> List<Tile> {
   viewer.family.players().filter_map(child => {
-    held = try tile_held_by(db, viewer, now, child.id)
+    held = try held_squares.tile_held_by(db, viewer, now, child.id)
     if child.id == viewer.id or held.moves.has(:approve) { some(held) } else { none }
   })
-}
-
-// The square that a child holds, in any week.
-pub fn tile_held_by(db: State, viewer: Viewer, now: Moment, child_id: Str) -> Tile? {
-  claim if succeeds { names_the_square(result?.square, db, viewer, child_id) }
-
-  week = try viewer.week_held_by(db, child_id)
-  saved = viewer.board(db, week)
-  tiles.tile(viewer.family, viewer.turn(db, week, now), week, saved, try saved.held_by(child_id))
-}
-
-// If a child holds a square, whether `told` has its week and its chore, and says if it's ready.
-pub spec fn names_the_square(told: ShownSquare?, db: State, viewer: Viewer, child_id: Str) -> Bool {
-  every week: Date {
-    if db.board_at(viewer.family_id(), week) is some(saved)
-        and saved.held_by(child_id) is some(at) {
-      told is some(square)
-        and square.week == week
-        and square.chore == saved.squares[at].chore
-        and (square.stage is :ready) == (saved.squares[at].progress is :ready(_, _))
-    }
-  }
 }

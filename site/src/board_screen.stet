@@ -49,7 +49,7 @@ view WeekPage(week: Week) {
             outlook={outlook}
             side={board.side}
             chores={board.tiles.map(tile => tile.square.chore)}
-            limits={board.tiles.map(tile => tile.limits)}
+            limits={board.tiles.map(tile => tile.terms.limits)}
             treats={board.lines.map(line => line.treat)}
           />
         }

@@ -4,8 +4,9 @@ import icons { Icon }
 import widgets/dialog
 import widgets/menus
 import ../../share/mascots { Mascot }
-import ../../src/children { HeldSquare, ListedChild }
+import ../../src/children { ListedChild }
 import ../../src/families
+import ../../src/held_squares { HeldSquare }
 import ./child_forms {
   AddChildDialog, BringBackDialog, ChildPasswordDialog, ChildUsernameDialog, EditChildDialog,
 }
@@ -118,9 +119,14 @@ view ChildRow(child: ListedChild, needs_password: Bool) {
 
 fn removal_words(child: ListedChild) -> Text {
   closing = "Their account is closed until a parent brings them back. The chores that they finished still count."
-  HeldSquare { square, limits, chosen, timing } = child.held else return closing
-  week: Text = if timing is :other_week { ", from {week_words.dates_of(square.week)}" } else { "" }
-  once_free = limit_words.once_free(timing, limits, chosen.filter(it => it.id != child.id))
+  HeldSquare { square, terms } = child.held else return closing
+  week: Text = if terms.timing is :other_week {
+    ", from {week_words.dates_of(square.week)}"
+  } else {
+    ""
+  }
+
+  once_free = limit_words.once_free(terms, leaver: child.id)
   advice = if square.stage is :ready { "It's ready, so you can approve it first. " } else { "" }
   "{child.profile.name} holds “{square.chore}”{week}. It will be freed, and won't count. "
     + "{once_free} {advice}{closing}"

@@ -2,7 +2,7 @@
 import locale
 import ../../share/chore_limits { Day, Limits }
 import ../../src/shown { KnownChild }
-import ../../src/tiles { Timing }
+import ../../src/tiles { Terms }
 
 // More children than this don't fit on a square.
 const most_named = 3
@@ -41,10 +41,13 @@ pub fn name_of(child: KnownChild) -> Text {
   if child.has_left { "{child.profile.name} (removed)" } else { child.profile.name }
 }
 
-// What someone is told before they free a square.
-pub fn once_free(timing: Timing, limits: Limits, children: [KnownChild]) -> Text {
-  match timing {
-    :today | :later => who_can_then_claim(limits, children)
+// What someone is told before they free a square. `leaver` is the id of its holder, if they're
+// being removed and so couldn't claim it again.
+pub fn once_free(terms: Terms, leaver: Str? = none) -> Text {
+  match terms.timing {
+    :today | :later if terms.chosen is [only] and only.id == leaver =>
+      "It's for no other child, so nobody can claim it."
+    :today | :later => who_can_then_claim(terms.limits, terms.chosen.filter(it => it.id != leaver))
     :too_late =>
       "Its last day has passed, so it will be missed, unless a parent gives it another day."
     :other_week => "It isn't on this week's board, so nobody can claim it or win its lines."
@@ -52,11 +55,7 @@ pub fn once_free(timing: Timing, limits: Limits, children: [KnownChild]) -> Text
 }
 
 fn who_can_then_claim(limits: Limits, children: [KnownChild]) -> Text {
-  if has_no_child(limits, children) {
-    why: Text = if children.is_empty() { "It's for no other child" } else { removed_words(limits) }
-    return "{why}, so nobody can claim it."
-  }
-
+  if has_no_child(limits, children) { return "{removed_words(limits)}, so nobody can claim it." }
   names = locale.list(names_of(present_of(limits, children)), :disjunction)
   who: Text = if limits.children is none { "Anyone" } else { names }
   if limits.days is none {

@@ -12,7 +12,7 @@ pub view MoveButtons(tile: Tile, is_parent: Bool, on.moved) {
   live decision = calls.deciding_on(tile.square)
   live chore = tile.square.chore
   live name: Text = tile.square.child?.name else ""
-  live once_free = limit_words.once_free(tile.timing, tile.limits, tile.chosen)
+  live once_free = limit_words.once_free(tile.terms)
   var is_sending_back = false
 
   // A handler that waits goes on seeing the tile that it began with, so this tells it of a change.

@@ -14,7 +14,7 @@ pub view SquareTile(tile: Tile, ...button) {
   live shows_limits = @square.stage is not :approved
   live limits = if @shows_limits { limits_words(tile) } else { none }
   live notes = [@flag, @limits].filter_map(words => words)
-  live is_missed = @square.stage is :open and tile.timing is :too_late
+  live is_missed = @square.stage is :open and tile.terms.timing is :too_late
 
   <button
     class="plain tile tile-{@square.stage.name} mascot-{@square.child?.mascot.name else "none"}"
@@ -28,7 +28,7 @@ pub view SquareTile(tile: Tile, ...button) {
     <span class="picture">{ideas.chore_emoji(@square.chore)}</span>
     <span class="chore">{@square.chore}</span>
     if @shows_limits {
-      <BriefLimits limits={tile.limits} children={tile.chosen}/>
+      <BriefLimits limits={tile.terms.limits} children={tile.terms.chosen}/>
     }
     if tile.is_locked { <span class="lock"><Icon name={icons.lock}/></span> }
     if @is_missed { <span class="missed">"Missed"</span> }
@@ -51,7 +51,11 @@ pub view SquareTile(tile: Tile, ...button) {
 
 // Returns none for a square that has no limits.
 pub fn limits_words(tile: Tile) -> Text? {
-  if tile.limits == Limits {} { none } else { limit_words.in_full(tile.limits, tile.chosen) }
+  if tile.terms.limits == Limits {} {
+    none
+  } else {
+    limit_words.in_full(tile.terms.limits, tile.terms.chosen)
+  }
 }
 
 pub fn stage_words(tile: Tile) -> Text {
@@ -66,10 +70,10 @@ pub fn stage_words(tile: Tile) -> Text {
 }
 
 fn free_words(tile: Tile) -> Text {
-  match tile.timing {
+  match tile.terms.timing {
     :other_week => "Not claimed"
     :too_late => "Missed"
-    _ if limit_words.has_no_child(tile.limits, tile.chosen) => "Nobody can claim it"
+    _ if limit_words.has_no_child(tile.terms.limits, tile.terms.chosen) => "Nobody can claim it"
     :later => "Not today"
     :today if tile.is_locked => "For someone else"
     :today => "Up for grabs"
