@@ -3,6 +3,7 @@
 import ./chore_limits { Day, Limits }
 import ./grid { Side }
 
+// A child who is still in the family.
 pub data Player { key id: Text, name: Text }
 
 // Who has a square, by their id.
@@ -10,9 +11,9 @@ pub type Work = free | held(child: Text) | done(child: Text)
 
 // What a line's prospects depend on, apart from the plan.
 pub data Outlook {
-  players: List<Player>,  // the present children
-  first_day: Day,         // of those that are left in the board's week
-  work: List<Work>,       // for each square of the saved board, if there is one
+  players: List<Player>,
+  first_day: Day,    // of those that are left in the board's week
+  work: List<Work>,  // for each square of the saved board, if there is one
 }
 
 // The first two are about one of the line's squares.

@@ -1,8 +1,8 @@
 // Who may see and do what. Saved rows are private, so queries and mutations get them from here, and
 // don't test the user themselves.
 //
-// Each function here that reads or saves a row has a `prove identical` step. It shows the proofs of
-// `State.rules` which two rows they're comparing, so that a mutation needs no steps of its own.
+// Where a row is opened or saved, a `prove identical` step shows the proofs of `State.rules` which
+// two rows they're comparing. So a mutation doesn't have to.
 import calls
 import time { Date }
 import server/backend { User }

@@ -11,7 +11,8 @@ import ./held_squares { HeldSquare }
 import ./membership
 import ./state { database, State }
 
-// The page passes this back to remove a child, so nobody frees a square that they weren't told of.
+// A child as Family lists them. The page passes this back to remove them, so nobody frees a square
+// that they weren't told of.
 pub data ListedChild { key id: Text, profile: Profile, username: Username, held: HeldSquare? }
 
 pub fn listed(db: State, viewer: Viewer, now: Moment, child: Child) -> ListedChild {

@@ -26,9 +26,12 @@ pub data ListedParent { key id: Text, name: Text, is_me: Bool }
 pub data Roster {
   settings: Settings,
   parents: List<ListedParent>,
-  children: List<ListedChild>,
+  players: List<ListedChild>,
   removed_children: List<ListedChild>,
-  needing_passwords: List<Text>,  // children's ids
+
+  // These are players' ids. If the mark were in a ListedChild, a change to it would make the page
+  // ask about that child's removal again.
+  needing_passwords: List<Text>,
   may_delete: Bool,
 }
 
@@ -41,7 +44,7 @@ export query roster(user: User, db: State, now: Now) -> Roster {
       name: it.name,
       is_me: it.id == viewer.id,
     }),
-    children: viewer.family.players().map(it => children.listed(db, viewer, now, it)),
+    players: viewer.family.players().map(it => children.listed(db, viewer, now, it)),
     removed_children: viewer.family.removed_children()
       .map(it => children.listed(db, viewer, now, it)),
     needing_passwords: viewer.family.players().filter(it => it.needs_new_password).map(it => it.id),

@@ -62,7 +62,7 @@ pub fn Family.role_of(self, id: Str) -> Role? {
   if @children.any(child => child.id == id and not child.has_left) { :child } else { none }
 }
 
-// The children who are still in the family.
+// The children who are still in the family. `children` has those who have left too.
 pub fn Family.players(self) -> List<Child> { @children.filter(child => not child.has_left) }
 
 // The children who have been removed, and can be brought back.

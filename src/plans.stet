@@ -9,7 +9,7 @@ import ./access
 import ./board { Board, Chore, Prize, Square, Treat }
 import ./fair_play { BoardChange }
 import ./family { Family }
-import ./shown { KnownChild }
+import ./shown { ShownChild }
 import ./state { State }
 
 // The limits aren't a list of their own, or a merge of two parents' edits could give them to
@@ -33,7 +33,7 @@ pub data Planning {
   previous: Plan?,                // the latest earlier board's, to start from
   fixed_chores: List<Size> = [],  // those that a child has claimed or done
   fixed_treats: List<Size> = [],  // those that have been won
-  children: List<KnownChild> = [],
+  children: List<ShownChild> = [],
   outlook: Outlook,
 }
 
@@ -42,7 +42,7 @@ export query planning(user: User, db: State, now: Now, week: Date) -> Planning {
   check_can_plan(viewer.family, now, week)
   earlier = viewer.weeks(db).last_where(other => other < week)
   previous = earlier.map(other => Plan(viewer.board(db, other)))
-  children = viewer.family.children.map(child => KnownChild(child))
+  children = viewer.family.children.map(child => ShownChild(child))
   found = viewer.find_board(db, week)
   outlook = shown.outlook(viewer.family, now, week, found)
   saved = found else return Planning { plan: none, previous, children, outlook }

@@ -23,7 +23,7 @@ fn go_to_remove(tab: BrowserTab, name: Str) {
 fn question(tab: BrowserTab) -> Text { tab.texts(css("dialog p:not(.cheer)")).join(" ") }
 
 fn is_present(parent: TestClient, name: Str) -> Bool {
-  parent.send(Server.families.roster()).children.any(child => child.profile.name == name)
+  parent.send(Server.families.roster()).players.any(child => child.profile.name == name)
 }
 
 test "a parent is told of last week's ready square, and approves it before removing its child" {

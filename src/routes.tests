@@ -78,7 +78,7 @@ test "the largest family can choose every child and every day for each square of
   play(() => {
     mom = founder("Mom")
     team = List.filled_by(29, i => child_of(mom, "kid{i}"))
-    ids = mom.send(Server.families.roster()).children.map(child => child.id)
+    ids = mom.send(Server.families.roster()).players.map(child => child.id)
     var plan = numbered_plan(5)
     for edit chore in plan.chores {
       chore.limits = Limits { children: ids, days: Day.all.map(day => day) }
@@ -94,7 +94,7 @@ test "the largest family can choose every child and every day for each square of
 
     // Family lists each child's square, and a removal sends one back.
     for at in 1..24 { get_ready(team[at], "Job {at}") }
-    expect mom.send(Server.families.roster()).children.count(it => it.held is not none) == 24
+    expect mom.send(Server.families.roster()).players.count(it => it.held is not none) == 24
     remove_child(mom, "kid28")
     expect seen(mom, "Job 24").value.stage is :open
   })

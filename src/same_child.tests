@@ -120,7 +120,7 @@ test "a full family can bring a child back, and if both parents do at once, just
         expect can_sign_in(usernames[i], "purple pancake") == (statuses[i] == 200)
       }
 
-      expect mom.send(Server.families.roster()).children.size == 28
+      expect mom.send(Server.families.roster()).players.size == 28
     })
   })
 }

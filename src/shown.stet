@@ -39,11 +39,13 @@ pub fn square(owners: Family, week: Date, saved: Board, position: Size) -> Shown
   }
 }
 
-// A child whom a square's limits can name.
-pub data KnownChild { key id: Text, profile: Profile, has_left: Bool }
+// A child as anyone in the family may see them, even if they've left. Only parents are sent a
+// ListedChild, which has their username. A Player is for the code in share/, which can't use a
+// Profile.
+pub data ShownChild { key id: Text, profile: Profile, has_left: Bool }
 
-pub fn KnownChild.new(child: Child) -> KnownChild {
-  KnownChild { id: child.id, profile: child.profile, has_left: child.has_left }
+pub fn ShownChild.new(child: Child) -> ShownChild {
+  ShownChild { id: child.id, profile: child.profile, has_left: child.has_left }
 }
 
 // A line is `solo` if it's complete, but one child did all of it.

@@ -6,7 +6,7 @@ import ./board { Board, Square }
 import ./family { Child, Family }
 import ./hints
 import ./moves { Move, Turn }
-import ./shown { KnownChild, ShownSquare }
+import ./shown { ShownChild, ShownSquare }
 
 pub data Tile {
   square: ShownSquare,
@@ -22,7 +22,7 @@ pub data Tile {
 // Who can claim a square and when, if it's free or once it's freed.
 pub data Terms {
   limits: Limits,
-  chosen: List<KnownChild>,  // the children whom those limits name
+  chosen: List<ShownChild>,  // the children whom those limits name
   timing: Timing,
 }
 
@@ -106,7 +106,7 @@ pub fn tile(owners: Family, turn: Turn, week: Date, saved: Board, position: Size
   lines = lines_at_stake(saved, position, timing is :today | :later)
   Tile {
     square: shown.square(owners, week, saved, position),
-    terms: Terms { limits, chosen: chosen.map(child => KnownChild(child)), timing },
+    terms: Terms { limits, chosen: chosen.map(child => ShownChild(child)), timing },
     is_locked: may_want and (not limits.is_for(turn.user_id) or timing is :later | :too_late),
     is_in_won_line: saved.is_in_won_line(position),
     moves: offered,

@@ -43,7 +43,7 @@ export query get(user: User, db: State, now: Now, day: Date?) -> Week {
   may_plan = viewer.role is :parent and viewer.family.can_plan(monday, now)
   Week {
     monday,
-    when: timing(monday, viewer.family.today(now)),
+    when: when_is(monday, viewer.family.today(now)),
     earlier: known.last_where(week => week < monday),
     later: known.first_where(week => week > monday),
     is_parent: viewer.role is :parent,
@@ -56,7 +56,7 @@ export query get(user: User, db: State, now: Now, day: Date?) -> Week {
 }
 
 // Today counts as one of the days that are left.
-fn timing(monday: Date, today: Date) -> When {
+fn when_is(monday: Date, today: Date) -> When {
   days_gone = Int(today.day_number()) - monday.day_number()
   if days_gone < 0 { :to_come } else if days_gone < 7 { :this_week(7 - days_gone) } else { :past }
 }

@@ -20,7 +20,7 @@ import ./week_words
 view FamilyScreen() at "/family" in FamilyLayout {
   live roster = await Server.families.roster()
   live time_zones = await Server.families.time_zones()
-  live unused = Mascot.all.filter(mascot => @roster.children.all(it => it.profile.mascot != mascot))
+  live unused = Mascot.all.filter(mascot => @roster.players.all(it => it.profile.mascot != mascot))
   var is_adding = false
 
   <title>"Family"</title>
@@ -42,11 +42,11 @@ view FamilyScreen() at "/family" in FamilyLayout {
         </p>
       }
       <ul class="list children">
-        for child in @roster.children {
+        for child in @roster.players {
           <ChildRow child={child} needs_password={@roster.needing_passwords.has(child.id)}/>
         }
       </ul>
-      if @roster.children.size < 2 {
+      if @roster.players.size < 2 {
         <p class="empty">
           "It takes two children to win a line. They don't need an email address to play."
         </p>
@@ -58,7 +58,7 @@ view FamilyScreen() at "/family" in FamilyLayout {
         </ul>
       }
     </section>
-    <ParentsPanel listed={@roster.parents} has_children={not @roster.children.is_empty()}/>
+    <ParentsPanel listed={@roster.parents} has_players={not @roster.players.is_empty()}/>
     <SettingsPanel roster={@roster} time_zones={@time_zones}/>
   </div>
 }
@@ -83,7 +83,7 @@ view ChildRow(child: ListedChild, needs_password: Bool) {
       await Server.children.remove(Seen.of(told)) catch error {
         if error.code != "changed_elsewhere" { fail error }
         roster = await Server.families.roster()
-        told = roster.children.first_where(it => it.id == child.id) else return
+        told = roster.players.first_where(it => it.id == child.id) else return
         lead = "Something has changed, so {told.profile.name} hasn't been removed yet. "
         continue
       }

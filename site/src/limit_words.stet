@@ -1,14 +1,14 @@
 // What the page says about who a square is for, and on which days.
 import locale
 import ../../share/chore_limits { Day, Limits }
-import ../../src/shown { KnownChild }
+import ../../src/shown { ShownChild }
 import ../../src/tiles { Terms }
 
 // More children than this don't fit on a square.
 const most_named = 3
 
 // The limits as they fit on a square. A phone only has room for the children's mascots.
-pub view BriefLimits(limits: Limits, children: List<KnownChild>) {
+pub view BriefLimits(limits: Limits, children: List<ShownChild>) {
   live present = present_of(limits, children)
 
   if limits.children is not none {
@@ -31,13 +31,18 @@ pub view BriefLimits(limits: Limits, children: List<KnownChild>) {
 }
 
 // Such as "For Mia and Leo, on Monday or Thursday".
-pub fn in_full(limits: Limits, children: [KnownChild]) -> Text {
+pub fn in_full(limits: Limits, children: [ShownChild]) -> Text {
   names = children.filter(child => limits.is_for(child.id)).map(name_of)
   who: Text = if limits.children is none { "anyone" } else { locale.list(names) }
   "For {who}, on {when_words(limits)}"
 }
 
-pub fn name_of(child: KnownChild) -> Text {
+// Returns none for a square that has no limits.
+pub fn in_full_if_any(terms: Terms) -> Text? {
+  if terms.limits == Limits {} { none } else { in_full(terms.limits, terms.chosen) }
+}
+
+pub fn name_of(child: ShownChild) -> Text {
   if child.has_left { "{child.profile.name} (removed)" } else { child.profile.name }
 }
 
@@ -54,7 +59,7 @@ pub fn once_free(terms: Terms, leaver: Str? = none) -> Text {
   }
 }
 
-fn who_can_then_claim(limits: Limits, children: [KnownChild]) -> Text {
+fn who_can_then_claim(limits: Limits, children: [ShownChild]) -> Text {
   if has_no_child(limits, children) { return "{removed_words(limits)}, so nobody can claim it." }
   names = locale.list(names_of(present_of(limits, children)), :disjunction)
   who: Text = if limits.children is none { "Anyone" } else { names }
@@ -66,7 +71,7 @@ fn who_can_then_claim(limits: Limits, children: [KnownChild]) -> Text {
 }
 
 // Whether all of the children who were chosen have been removed.
-pub fn has_no_child(limits: Limits, children: [KnownChild]) -> Bool {
+pub fn has_no_child(limits: Limits, children: [ShownChild]) -> Bool {
   limits.children is not none and present_of(limits, children).is_empty()
 }
 
@@ -81,10 +86,10 @@ fn when_words(limits: Limits) -> Text {
 
 fn days_of(limits: Limits) -> List<Day> { Day.all.filter(day => limits.is_on(day)) }
 
-fn present_of(limits: Limits, children: [KnownChild]) -> List<KnownChild> {
+fn present_of(limits: Limits, children: [ShownChild]) -> List<ShownChild> {
   children.filter(child => limits.is_for(child.id) and not child.has_left)
 }
 
-fn names_of(children: [KnownChild]) -> List<Text> {
+fn names_of(children: [ShownChild]) -> List<Text> {
   children.map(child => Text(child.profile.name))
 }

@@ -2,13 +2,13 @@
 // planner's draft.
 import widgets/dialog
 import ../../share/chore_limits { Day, Limits }
-import ../../src/shown { KnownChild }
+import ../../src/shown { ShownChild }
 import ./limit_words
 
 pub view LimitsDialog(
   chore: Text,
   limits: Limits,
-  children: List<KnownChild>,
+  children: List<ShownChild>,
   on.change: Limits,
   on.close,
 ) {
@@ -63,10 +63,10 @@ view Choice(is_on: Bool, children: view(), ...button) {
   <button type="button" class="choice" aria-pressed={is_on} ...>children()</button>
 }
 
-fn is_chosen(limits: Limits, child: KnownChild) -> Bool { limits.children?.has(child.id) == true }
+fn is_chosen(limits: Limits, child: ShownChild) -> Bool { limits.children?.has(child.id) == true }
 
 // These two keep a fixed order, so that the same choices always make equal limits.
-fn with_child_toggled(limits: Limits, children: [KnownChild], id: Str) -> Limits {
+fn with_child_toggled(limits: Limits, children: [ShownChild], id: Str) -> Limits {
   ids = children
     .filter(child => is_chosen(limits, child) != (child.id == id))
     .map(child => child.id)

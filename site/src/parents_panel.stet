@@ -8,24 +8,24 @@ import widgets/toasts
 import ../../src/families { ListedParent }
 import ../../src/parents
 
-pub view ParentsPanel(listed: List<ListedParent>, has_children: Bool) {
+pub view ParentsPanel(listed: List<ListedParent>, has_players: Bool) {
   <section class="panel">
     <h2>"Parents"</h2>
     <ul class="list parents">
       for parent in listed {
-        <ParentRow parent={parent} may_remove={listed.size > 1} has_children={has_children}/>
+        <ParentRow parent={parent} may_remove={listed.size > 1} has_players={has_players}/>
       }
     </ul>
     <Invitation/>
   </section>
 }
 
-view ParentRow(parent: ListedParent, may_remove: Bool, has_children: Bool) {
+view ParentRow(parent: ListedParent, may_remove: Bool, has_players: Bool) {
   live verb: Text = if parent.is_me { "Leave this family" } else { "Remove {parent.name}" }
 
   fn remove() {
     var detail = "It takes a new invitation to come back."
-    if has_children {
+    if has_players {
       who = if parent.is_me { "You" } else { parent.name }
       detail += " {who} may know the children's passwords, and could still sign in as them."
       detail += " Each child will be marked “Needs a new password” until a parent sets one."

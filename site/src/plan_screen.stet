@@ -9,7 +9,7 @@ import ../../share/chore_limits { Limits }
 import ../../share/grid
 import ../../src/board { Label }
 import ../../src/plans { Plan, PlannedChore }
-import ../../src/shown { KnownChild }
+import ../../src/shown { ShownChild }
 import ./cannot_win { CannotWin }
 import ./ideas { Idea }
 import ./layout { FamilyLayout }
@@ -159,7 +159,7 @@ view PlanScreen(week: Date) at "/plan/{week}" in FamilyLayout {
 view ChoreFields(
   edit chore: Draft<PlannedChore>,
   place: Text,
-  children: List<KnownChild>,
+  children: List<ShownChild>,
   is_fixed: Bool,
 ) {
   live text: Text = @chore.text.text()

@@ -5,8 +5,9 @@ import widgets/relative_time { RelativeTime }
 import ../../src/tiles { Tile }
 import ./finishes { Stakes }
 import ./ideas
+import ./limit_words
 import ./move_buttons { MoveButtons }
-import ./tile { limits_words, stage_words }
+import ./tile { stage_words }
 
 pub view SquareDialog(chosen: Tile, is_parent: Bool, on.close) {
   <dialog.Dialog aria-label={chosen.square.chore} on.close={on.close()}>
@@ -39,7 +40,7 @@ pub view SquareSummary(chosen: Tile) {
         {stage_words(chosen)}
         if square.since is some(at) { " · " <RelativeTime at={at} is_past={true}/> }
       </p>
-      if limits_words(chosen) is some(words) { <p class="limits">{words}</p> }
+      if limit_words.in_full_if_any(chosen.terms) is some(words) { <p class="limits">{words}</p> }
     </div>
   </div>
   if not square.note.is_blank() { <p class="alert warning note">"“{square.note}”"</p> }

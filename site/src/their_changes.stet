@@ -1,10 +1,10 @@
 // What the planner says when another parent has saved the board meanwhile.
-import ../../src/shown { KnownChild }
+import ../../src/shown { ShownChild }
 import ./limit_words
 import ./plan_merge { Entry }
 import ./typed_plan { Part }
 
-pub view TheirChanges(changes: List<Entry>, children: List<KnownChild>, ...div) {
+pub view TheirChanges(changes: List<Entry>, children: List<ShownChild>, ...div) {
   <div class="alert warning their-changes" role="alert" tabindex="-1" ...>
     <p>
       "That wasn't saved, because another parent changed the board while you were editing. "
@@ -17,7 +17,7 @@ pub view TheirChanges(changes: List<Entry>, children: List<KnownChild>, ...div) 
 pub view Clash(
   part: Part,
   undone: List<Entry>,
-  children: List<KnownChild>,
+  children: List<ShownChild>,
   on.keep_mine,
   on.use_theirs,
 ) {
@@ -34,7 +34,7 @@ pub view Clash(
   </div>
 }
 
-view Entries(entries: List<Entry>, children: List<KnownChild>) {
+view Entries(entries: List<Entry>, children: List<ShownChild>) {
   if entries.is_empty() { return }
   <ul>
     for at, entry in entries key at {

@@ -1,6 +1,5 @@
 // One square of the bingo card.
 import icons { Icon }
-import ../../share/chore_limits { Limits }
 import ../../src/tiles { Tile }
 import ./finishes
 import ./ideas
@@ -12,7 +11,7 @@ pub view SquareTile(tile: Tile, ...button) {
 
   // The chosen children's mascots would make it hard to see who did an approved square.
   live shows_limits = @square.stage is not :approved
-  live limits = if @shows_limits { limits_words(tile) } else { none }
+  live limits = if @shows_limits { limit_words.in_full_if_any(tile.terms) } else { none }
   live notes = [@flag, @limits].filter_map(words => words)
   live is_missed = @square.stage is :open and tile.terms.timing is :too_late
 
@@ -47,15 +46,6 @@ pub view SquareTile(tile: Tile, ...button) {
     }
     if @flag is some(words) { <span class="flag">{words}</span> }
   </button>
-}
-
-// Returns none for a square that has no limits.
-pub fn limits_words(tile: Tile) -> Text? {
-  if tile.terms.limits == Limits {} {
-    none
-  } else {
-    limit_words.in_full(tile.terms.limits, tile.terms.chosen)
-  }
 }
 
 pub fn stage_words(tile: Tile) -> Text {

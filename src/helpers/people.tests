@@ -92,7 +92,7 @@ pub fn can_sign_in(login: Str, password: Str) -> Bool {
 }
 
 pub fn listed_child(parent: TestClient, name: Str) -> ListedChild {
-  listed = parent.send(Server.families.roster()).children
+  listed = parent.send(Server.families.roster()).players
   listed.first_where(child => child.profile.name == name) else panic("no such child")
 }
 
