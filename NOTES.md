@@ -59,9 +59,9 @@
 ### People
 - A child sees their family's boards, treats and past weeks. Only parents see Family.
 - All of a family's parents are equal. Any can remove another, or set a child's password and so sign in as them.
-- When a parent leaves or is removed, the children can still sign in, but Family marks each present one "Needs a new password", and says why. The confirmation warns of that, if there are any. Only a password that a parent sets clears a mark, as in bringing a child back, since a child's own change could be the leaver's.
+- When a parent leaves or is removed, the children can still sign in, but Family marks each present one "Needs a new password", and says why. The confirmation warns of that, if there are any. Only a password that a parent sets clears a mark, as in bringing a child back, since a child's own change could be the leaver's. Children see none of it.
 - An invitation works once, for a week. A newer one ends it, and so does any parent's leaving. A link that has stopped working gives way to the invite button on its maker's screen.
-- A username is unique on the whole server. A parent can change a present child's, which frees the old one, and the child keeps their password and their sign-ins.
+- A parent can change a present child's username to any that's free on the whole server, which frees the old one. The child keeps their password and their sign-ins.
 - Removing a child closes their account, and frees their square and their username. What they finished still counts, under their name.
 - The question before a removal names the child's square, with its week if that isn't this one. It says that the square will be freed and won't count, what Free it would say of it once they've gone, and, if it's ready, that it can be approved first. If any of that changes while it's open, agreeing only asks it again, as things now are.
 - A parent brings a removed child back with a username and a new password. They hold nothing, and their old password and sign-ins no longer work.
