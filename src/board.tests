@@ -1,27 +1,6 @@
 import bytes { Bytes }
 import codec
-
-// Makes a board from a sketch such as "M l . / . m? . / . . .". A dot is an open square, and a
-// letter is a child's id. A capital is approved, a small letter is claimed, and ? means ready.
-pub fn sketched(sketch: Str) -> Board {
-  marks = sketch.words().list().filter(mark => mark != "/")
-  side = Side(sketch.split('/').list().size)
-  Board {
-    side,
-    squares: List.filled_by(marks.size, i => Square {
-      chore: "Chore {i}",
-      progress: marked(marks[i]),
-    }),
-    prizes: List.filled_by(grid.line_count(side), line => Prize { treat: "Treat {line}" }),
-  }
-}
-
-fn marked(mark: Str) -> Progress {
-  child: Text = mark[..1].lower_ascii()
-  if mark == "." { return :open }
-  if mark.ends_with("?") { return :ready(child, Moment.epoch()) }
-  if mark == child { :claimed(child) } else { :approved(child, Moment.epoch()) }
-}
+import ./helpers/sketches { sketched }
 
 fn won_lines(sketch: Str) -> List<Size> { sketched(sketch).won_lines() }
 

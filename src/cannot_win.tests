@@ -5,18 +5,18 @@ import time
 import server/scenarios { TestClient, wait }
 import ../share/chore_limits { Day, Limits }
 import ../share/prospects
-import ./board { Board, sketched }
+import ./board { Board }
 import ./children
 import ./helpers/parkers { Parkers, finish, get_ready, limit, limits_for, seen, the_parkers }
 import ./helpers/pauses { let_screens_catch_up }
 import ./helpers/people { listed_child, remove_child }
 import ./helpers/planner { choose, planner_of }
 import ./helpers/sample_plans { monday, next_monday, plan_week, saved_plan }
+import ./helpers/sketches { family_of, sketched, turn_of }
 import ./main { play }
 import ./moves { Turn }
 import ./shown
 import ./squares
-import ./tiles { family_of }
 
 with scenarios, test_tabs
 
@@ -159,7 +159,7 @@ fn may_end_up_with(saved: Board, at: Size, child: Str, today: Day) -> Bool {
   var empty = sketched(". . . / . . . / . . .")
   empty.squares[at].limits = saved.squares[at].limits
   saved.squares[at].progress.holder() == child or Day.all[Int(today)..].any(day => {
-    moves.refusal(empty, at, :claim, Turn { ..moves.turn_of(child), today: day }) is none
+    moves.refusal(empty, at, :claim, Turn { ..turn_of(child), today: day }) is none
   })
 }
 

@@ -1,18 +1,4 @@
-import ./board { sketched }
-import ./tiles { family_of }
-
-pub fn turn_of(user_id: Str) -> Turn {
-  role: Role = if user_id == "mom" { :parent } else { :child }
-  Turn {
-    user_id,
-    role,
-    children: family_of("m l A").children,
-    now: Moment.epoch(),
-    today: :wednesday,
-    is_this_week: true,
-    busy_elsewhere: [],
-  }
-}
+import ./helpers/sketches { sketched, turn_of }
 
 // The moves that can be made on the first square.
 fn offered(current: Board, turn: Turn) -> List<Move> {

@@ -57,7 +57,7 @@ const treats: List<Treat> = [
 ]
 
 // Every square is for two children, on three days.
-pub fn crowded_board() -> Parkers {
+fn crowded_board() -> Parkers {
   parkers = the_parkers()
   Parkers { mom, mia, leo, .. } = parkers
   limits = [

@@ -1,9 +1,9 @@
 // These tests break each rule in `State.rules` on purpose. The mutations never do, so nothing else
 // would notice if a rule were weakened or removed.
 import ../share/chore_limits { Limits }
-import ./board { sketched }
 import ./family { Child, Invitation, Parent, Profile, Settings }
 import ./helpers/sample_plans { monday, next_monday }
+import ./helpers/sketches { sketched }
 
 fn parkers() -> Family {
   Family {

@@ -1,32 +1,8 @@
-import ./board { sketched }
-import ./family { Parent, Profile, Settings }
 import ./helpers/sample_plans { monday }
-
-// A family with a child for each letter, such as "m l". A capital is a child who has left.
-pub fn family_of(letters: Str) -> Family {
-  Family {
-    settings: Settings { name: "The Parkers", time_zone: "UTC" },
-    parents: [Parent { id: "mom", name: "Mom" }],
-    children: letters.words().list().map(letter => {
-      id: Text = letter.lower_ascii()
-      Child {
-        id,
-        profile: Profile { name: name_for(id), mascot: :fox },
-        username: "kid",
-        has_left: letter != id,
-      }
-    }),
-  }
-}
-
-table name_for(id: Str) -> Str {
-  "m"  => "Mia"
-  "l"  => "Leo"
-  else => "Ava"
-}
+import ./helpers/sketches { family_of, sketched, turn_of }
 
 fn tile_for(user_id: Str, owners: Family, saved: Board, position: Size) -> Tile {
-  tile(owners, moves.turn_of(user_id), monday, saved, position)
+  tile(owners, turn_of(user_id), monday, saved, position)
 }
 
 fn words(winners: Winners) -> Text {
