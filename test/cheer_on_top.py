@@ -63,7 +63,8 @@ with tempfile.TemporaryDirectory() as folder:
         f'{SET_UP}; tab.resize({width}, 800); {steps}; tab.screenshot("{name}")'
         for name, width, _, steps in shots
     ]
-    command, script = ["stet", "eval", "src/main.stet"], "\n".join(lines).encode()
+    command = ["nice", "-n", "19", "stet", "eval", "src/main.stet"]
+    script = "\n".join(lines).encode()
     subprocess.run(command, cwd=copy, input=script, stdout=subprocess.DEVNULL, check=True)
 
     first, covered = {}, []

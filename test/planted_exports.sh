@@ -30,7 +30,7 @@ END
 # Takes what the refusal has to say, and the line to plant.
 expect_refusal() {
   plant "$2"
-  if (cd "$copy" && stet check) > "$copy/log" 2>&1 || ! grep -q "$1" "$copy/log"; then
+  if (cd "$copy" && nice -n 19 stet check) > "$copy/log" 2>&1 || ! grep -q "$1" "$copy/log"; then
     echo "This wasn't refused with $1: $2"
     cat "$copy/log"
     status=1

@@ -7,7 +7,7 @@ trap 'rm -rf "$copy"' EXIT
 cp -R package.stet proofs saved share site src "$copy"
 cd "$copy" || exit
 
-if ! stet test src/access.tests --only "each route keeps families apart" > log 2>&1; then
+if ! nice -n 19 stet test src/access.tests --only "each route keeps families apart" > log 2>&1; then
   cat log
   exit 1
 fi
